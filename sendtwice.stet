@@ -1,0 +1,3 @@
+// Checks that a request handler tolerates duplicates.
+
+pub module
