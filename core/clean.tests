@@ -1,0 +1,38 @@
+import ./handler { Call, Step }
+
+// Counts down from a request's number, and replies with how many steps it has taken in all.
+data Countdown { steps: Int = 0 }
+
+Countdown is Handler {
+  Body = Int
+  Reply = Int
+  Effect = Int
+  Stage = Int
+
+  first_stage = 0
+
+  fn step(edit self, edit call: Call<Int, Int>, done: Int) -> Step<Int, Int> {
+    if call.body < 0 { return :refuse }
+    @steps += 1
+    call.emit(call.body - done)
+    if done + 1 < call.body { :next(done + 1) } else { :reply(@steps) }
+  }
+}
+
+fn counting(requests: [(Str, Int)]) -> List<Exchange<Countdown>> {
+  run_clean(Countdown {}, requests.map(((key, body)) => Request { key: Text(key), body }), 5)
+}
+
+test "each request's reply and effects are recorded, with the handler as it was before" {
+  clean = counting([("a", 2), ("b", 3)])
+  expect clean.map(exchange => exchange.reply) == [2, 5]
+  expect clean.map(exchange => exchange.effects) == [[2, 1], [3, 2, 1]]
+  expect clean.map(exchange => exchange.handler_before.steps) == [0, 2]
+}
+
+test "a script that has no clean run is an error" {
+  expect counting([]) fails :empty
+  expect counting([("a", 1), ("b", 1), ("a", 1)]) fails :repeated_key("a")
+  expect counting([("a", 1), ("b", -1)]) fails :refused("b")
+  expect counting([("a", 5), ("b", 6)]) fails :endless("b")
+}

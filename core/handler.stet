@@ -1,0 +1,47 @@
+// What the user supplies: a handler that works in steps, and the requests to send it.
+
+// One request of a script.
+pub data Request<Body: Owned> { key: Text, body: Body }
+
+// A handler is a value, which is copied so that each trial starts from the same place. It can't use
+// ports, so a difference from the clean run can only come from the duplicates.
+pub trait Handler: Copy + Owned {
+  // A request's contents.
+  type Body: Equal + Copy + Owned + Shown
+  type Reply: Equal + Copy + Owned + Shown
+
+  // Something that's done to the outside world, such as a charge or an e-mail.
+  type Effect: Key + Copy + Owned + Shown
+
+  // How far an attempt has got, and all that it holds in local variables.
+  type Stage: Copy + Owned + Shown
+
+  const first_stage: Self.Stage
+
+  // Does one piece of work that can't be interrupted, such as a transaction or an outside call.
+  step(
+    edit self,
+    edit call: Call<Self.Body, Self.Effect>,
+    stage: Self.Stage,
+  ) -> Step<Self.Stage, Self.Reply> uses nothing
+}
+
+// How a step ends.
+pub type Step<Stage: Owned, Reply: Owned> =
+  | next(Stage)   // The attempt goes on from this stage.
+  | reply(Reply)  // The answer, which may be an error such as "card declined".
+  | refuse        // The key was already used with different contents.
+
+// What a step is told, and where it reports its outside effects.
+pub type Call<Body: Owned, Effect: Owned> {
+  pub readonly key: Text,
+  pub readonly body: Body,
+  pub readonly effects: List<Effect>,
+}
+
+pub fn Call.new(take key: Text, take body: Body) -> Call<Body, Effect> {
+  Call { key, body, effects: [] }
+}
+
+// Reports an outside effect.
+pub fn Call.emit(edit self, take effect: Effect) { @effects.push(effect) }
