@@ -1,3 +1,46 @@
-// Checks that a request handler tolerates duplicates.
+// Checks that a request handler tolerates duplicates, by replaying a script of requests with
+// duplicates inserted, and comparing what happens with a single clean run.
 
 pub module
+
+import ./core/clean
+import ./core/handler
+import ./core/judge
+import ./core/replay { Replay }
+import ./core/report
+import ./core/trials
+
+pub trait Handler = handler.Handler
+pub type Request<Body: Owned> = handler.Request<Body>
+pub type Call<Body: Owned, Effect: Owned> = handler.Call<Body, Effect>
+pub type Step<Stage: Owned, Reply: Owned> = handler.Step<Stage, Reply>
+pub type ScriptError = clean.ScriptError
+pub type Report = report.Report
+pub type Finding = report.Finding
+pub type Problem = judge.Problem
+pub type Harm = judge.Harm
+
+// Runs every trial, and reports what went wrong. An attempt that takes more than `max_steps` steps
+// in a row is taken to be stuck.
+pub fn check<H: Handler>(subject: H, script: [Request<H.Body>], max_steps: Int = 1000) -> Report
+    fails ScriptError {
+  exchanges = clean.run_clean(subject, script, max_steps)
+  var outcome = Report {}
+  for target, request in script {
+    for trial in trials.plan(exchanges, target) {
+      var replay = Replay.new(exchanges, target, max_steps)
+      match take trial.verdict(edit replay) {
+        :passed => outcome.passed += 1
+        :failed(problems) => {
+          outcome.failed += 1
+          if report.is_news(outcome.findings, request.key, problems) {
+            scenario = trial.describe(exchanges, target)
+            outcome.findings.push(Finding { key: request.key, scenario, problems })
+          }
+        }
+      }
+    }
+  }
+
+  outcome
+}

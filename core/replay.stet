@@ -1,0 +1,74 @@
+// Sends a script again from one request on, and compares what happens with the clean run.
+
+import ./clean { Exchange }
+import ./handler { Handler }
+import ./judge { Problem, effect_problems, reply_problem }
+import ./run { Client, Run }
+
+// Ends a trial at the first comparison that shows problems, since later ones would only repeat
+// them.
+pub data Failed { problems: List<Problem> }
+
+pub type Replay<H: Handler> {
+  pub run: Run<H>,
+  clean: [Exchange<H>],
+  // The position of the request that the trial disturbs.
+  target: Size,
+  // The requests before these positions have been sent, and have had their effects compared.
+  sent: Size,
+  compared: Size,
+  problems: List<Problem> = [],
+}
+
+// Starts just before the target, which the caller is to send.
+pub fn Replay.new(clean: [Exchange<H>], target: Size, max_steps: Int) -> Replay<H> {
+  run = Run { handler: clean[target].handler_before, max_steps }
+  Replay { run, clean, target, sent: target + 1, compared: target }
+}
+
+// Returns a client with an exact copy of the target.
+pub fn Replay.client(self) -> Client<H> {
+  request = @clean[@target].request
+  Client { key: request.key, body: request.body }
+}
+
+// Sends the target, which has to get the clean run's reply.
+pub fn Replay.send_copy(edit self) {
+  var client = @client()
+  @finish(edit client, @target)
+}
+
+// Sends the later requests, up to and including the one at `last`.
+pub fn Replay.send_through(edit self, last: Size) {
+  while @sent <= last {
+    position = @sent
+    request = @clean[position].request
+    var client = Client<H> { key: request.key, body: request.body }
+    @finish(edit client, position)
+    @sent += 1
+  }
+}
+
+// Sends the rest of the script, since harm may only show in how later requests are handled.
+pub fn Replay.send_rest(edit self) {
+  for position in @sent..@clean.size {
+    @send_through(position)
+    @compare()
+  }
+}
+
+// Fails unless all that has happened so far matches the clean run.
+pub fn Replay.compare(edit self) {
+  expected = @clean[@compared..@sent].flat_map(exchange => exchange.effects)
+  @problems.append(effect_problems(expected, @run.take_effects()))
+  @compared = @sent
+  if not @problems.is_empty() { fail Failed { problems: @problems } }
+}
+
+fn Replay.finish(edit self, edit client: Client<H>, position: Size) {
+  @run.advance(edit client)
+  answer = client.answer else panic("a client is run until it's answered")
+  if reply_problem(client.key, @clean[position].reply, answer) is some(problem) {
+    @problems.push(problem)
+  }
+}

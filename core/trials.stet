@@ -1,0 +1,58 @@
+// The ways in which a request is disturbed: which are tried, and how each is played.
+
+import ./clean { Exchange }
+import ./handler { Handler }
+import ./judge { Problem }
+import ./replay { Failed, Replay }
+import ./run { Endless }
+
+// `after` is the position of the last request that's answered before the duplicate arrives.
+pub type Trial = | resent(after: Size)
+
+pub type Verdict = passed | failed(List<Problem>)
+
+// Lists the trials for one request, with the simplest first.
+pub fn plan<H: Handler>(clean: [Exchange<H>], target: Size) -> List<Trial> {
+  var trials = List<Trial>()
+  for after in target..clean.size { trials.push(:resent(after)) }
+  trials
+}
+
+pub fn Trial.describe<H: Handler>(self, clean: [Exchange<H>], target: Size) -> Text {
+  match self {
+    :resent(after) => "its reply is lost, and it's sent again {when(clean, target, after)}"
+  }
+}
+
+fn when<H: Handler>(clean: [Exchange<H>], target: Size, after: Size) -> Text {
+  if after == target { "at once" } else { "after {clean[after].request.key}" }
+}
+
+pub fn Trial.verdict<H: Handler>(self, edit replay: Replay<H>) -> Verdict {
+  @play(edit replay) catch e {
+    return match e {
+      Failed(failed) => :failed(failed.problems)
+      Endless(endless) => :failed([
+        Problem {
+          harm: :no_answer,
+          detail: "{endless.key} was still running after {endless.max_steps} steps (max_steps)",
+        },
+      ])
+    }
+  }
+
+  :passed
+}
+
+fn Trial.play<H: Handler>(self, edit replay: Replay<H>) {
+  match self {
+    :resent(after) => {
+      replay.send_copy()
+      replay.send_through(after)
+      replay.send_copy()
+    }
+  }
+
+  replay.compare()
+  replay.send_rest()
+}

@@ -1,0 +1,90 @@
+// A handler that does all of its work in one step, with a choice of flaws.
+
+import sendtwice { Call, Handler, Report, Request, Step }
+
+pub type Order = pay(Int) | move_to(Text)
+
+pub type Flaw =
+  | sound
+  | ignores_keys
+  | remembers_only_the_latest
+  | says_already_done
+  | refuses_exact_copies
+  | mails_each_copy
+  | counts_each_copy
+  | spins_on_a_copy
+
+data Receipt { order: Order, reply: Text }
+
+pub type Till {
+  flaw: Flaw,
+  paid: Int = 0,
+  address: Text = "",
+  last_number: Int = 0,
+  receipts: Map<Text, Receipt> = Map(),
+}
+
+pub fn Till.new(flaw: Flaw) -> Till { Till { flaw } }
+
+pub Till is Handler {
+  Body = Order
+  Reply = Text
+  Effect = Text
+  Stage = Int
+
+  first_stage = 0
+
+  fn step(edit self, edit call: Call<Order, Text>, _stage: Int) -> Step<Int, Text> {
+    if @flaw != :ignores_keys and @receipts.get(call.key) is some(receipt) {
+      return @answer_again(edit call, receipt)
+    }
+
+    @apply(edit call)
+    @last_number += 1
+    reply = "receipt {@last_number}"
+    if @flaw == :remembers_only_the_latest { @receipts.clear() }
+    @receipts[call.key] = Receipt { order: call.body, reply }
+    :reply(reply)
+  }
+}
+
+fn Till.apply(edit self, edit call: Call<Order, Text>) {
+  match call.body {
+    :pay(cents) => {
+      @paid += cents
+      call.emit("charge {cents}")
+    }
+    :move_to(address) => @address = address
+  }
+}
+
+fn Till.answer_again(edit self, edit call: Call<Order, Text>, receipt: Receipt) -> Step<Int, Text> {
+  if receipt.order != call.body { return :refuse }
+
+  match @flaw {
+    :says_already_done => return :reply("already done")
+    :refuses_exact_copies => return :refuse
+    :spins_on_a_copy => return :next(1)
+    :mails_each_copy => call.emit("mail")
+    :counts_each_copy => @last_number += 1
+    else => {}
+  }
+
+  :reply(receipt.reply)
+}
+
+// Two payments that look alike, and two changes of address.
+pub const day: List<Request<Order>> = [
+  Request { key: "a", body: :pay(5) },
+  Request { key: "b", body: :move_to("Oak St") },
+  Request { key: "c", body: :pay(5) },
+  Request { key: "d", body: :move_to("Elm St") },
+]
+
+// Lists the first finding for a key: its scenario, and then its problems.
+pub fn first_finding(report: Report, key: Str) -> List<Text> {
+  finding = report.findings.first_where(finding => finding.key == key) else return []
+  var lines: List<Text> = [finding.scenario]
+  for problem in finding.problems { lines.push("{problem.harm.name}: {problem.detail}") }
+  lines
+}
