@@ -8,12 +8,14 @@ import ./core/handler
 import ./core/judge
 import ./core/replay { Replay }
 import ./core/report
+import ./core/states
 import ./core/trials
 
 pub trait Handler = handler.Handler
 pub type Request<Body: Owned> = handler.Request<Body>
 pub type Call<Body: Owned, Effect: Owned> = handler.Call<Body, Effect>
 pub type Step<Stage: Owned, Reply: Owned> = handler.Step<Stage, Reply>
+pub type State = states.State
 pub type ScriptError = clean.ScriptError
 pub type Report = report.Report
 pub type Finding = report.Finding

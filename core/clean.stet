@@ -2,6 +2,7 @@
 
 import ./handler { Handler, Request }
 import ./run { Client, Endless, Run }
+import ./states { State }
 
 // Why a script can't be checked. A Text is the key of the request at fault.
 pub type ScriptError = empty | repeated_key(Text) | refused(Text) | endless(Text)
@@ -23,6 +24,7 @@ pub data Exchange<H: Handler> {
   handler_before: H,
   reply: H.Reply,
   effects: List<H.Effect>,
+  state_after: State,
 }
 
 pub fn run_clean<H: Handler>(
@@ -50,5 +52,11 @@ fn exchange<H: Handler>(edit run: Run<H>, request: Request<H.Body>) -> Exchange<
   var client = Client<H> { key: request.key, body: request.body }
   run.advance(edit client) catch Endless(_) { fail :endless(request.key) }
   some(:reply(reply)) = client.answer else fail :refused(request.key)
-  Exchange { request, handler_before, reply, effects: run.take_effects() }
+  Exchange {
+    request,
+    handler_before,
+    reply,
+    effects: run.take_effects(),
+    state_after: run.handler.state(),
+  }
 }

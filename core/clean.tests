@@ -17,16 +17,19 @@ Countdown is Handler {
     call.emit(call.body - done)
     if done + 1 < call.body { :next(done + 1) } else { :reply(@steps) }
   }
+
+  fn state(self) -> State { Map.of_pairs([("steps", "{@steps}")]) }
 }
 
 fn counting(requests: [(Str, Int)]) -> List<Exchange<Countdown>> {
   run_clean(Countdown {}, requests.map(((key, body)) => Request { key: Text(key), body }), 5)
 }
 
-test "each request's reply and effects are recorded, with the handler as it was before" {
+test "each request's reply, effects and state are recorded, with the handler as it was before" {
   clean = counting([("a", 2), ("b", 3)])
   expect clean.map(exchange => exchange.reply) == [2, 5]
   expect clean.map(exchange => exchange.effects) == [[2, 1], [3, 2, 1]]
+  expect clean.map(exchange => exchange.state_after["steps"]) == ["2", "5"]
   expect clean.map(exchange => exchange.handler_before.steps) == [0, 2]
 }
 

@@ -1,5 +1,7 @@
 // What the user supplies: a handler that works in steps, and the requests to send it.
 
+import ./states { State }
+
 // One request of a script.
 pub data Request<Body: Owned> { key: Text, body: Body }
 
@@ -24,6 +26,9 @@ pub trait Handler: Copy + Owned {
     edit call: Call<Self.Body, Self.Effect>,
     stage: Self.Stage,
   ) -> Step<Self.Stage, Self.Reply> uses nothing
+
+  // The state that users care about, such as balances. Records of keys and locks are left out.
+  state(self) -> State uses nothing
 }
 
 // How a step ends.

@@ -2,12 +2,15 @@
 
 import ./counts { Counts, copies, miscounts }
 import ./run { Answer }
+import ./states { State, changed_names, show_value }
 
 pub type Harm =
   | doubled_effect     // An effect happened more often than in the clean run.
   | unexpected_effect  // One happened that the clean run doesn't have there.
   | missing_effect     // One happened less often.
   | changed_reply
+  | overwrote_newer_work  // A value went back to what an older request left.
+  | wrong_state           // A value differs in some other way.
   | no_answer
 
 pub data Problem { harm: Harm, detail: Text }
@@ -43,4 +46,43 @@ pub fn reply_problem<Reply: Equal + Owned + Shown>(
   }
 
   Problem { harm: :changed_reply, detail }
+}
+
+// The state that a request left in the clean run.
+pub data Snapshot { key: Str, state: read State }
+
+// `history` runs from the disturbed request to the latest that has been answered.
+pub fn state_problems(history: [Snapshot], seen: State) -> List<Problem> {
+  require not history.is_empty()
+  spec clean = history[history.size - 1].state
+
+  claim result.is_empty() == every name: Text { clean.get(name) == seen.get(name) }
+
+  changed_names(history[history.size - 1].state, seen)
+    .map(name => value_problem(history, seen, name))
+}
+
+fn value_problem(history: [Snapshot], seen: State, name: Str) -> Problem {
+  oldest = history[0]
+  found = show_value(seen, name)
+  wanted = show_value(history[history.size - 1].state, name)
+  if seen.get(name) == oldest.state.get(name) and last_writer(history, name) is some(newer) {
+    return Problem {
+      harm: :overwrote_newer_work,
+      detail: "{name} is {found}, as {oldest.key} left it, and not {wanted}, as {newer} left it",
+    }
+  }
+
+  Problem { harm: :wrong_state, detail: "{name} is {found}, and not {wanted}" }
+}
+
+// Returns the key of the last request that changed a value, not counting the first in `history`.
+fn last_writer(history: [Snapshot], name: Str) -> Text? {
+  for at in reverse 1..history.size {
+    if history[at].state.get(name) != history[at - 1].state.get(name) {
+      return Text(history[at].key)
+    }
+  }
+
+  none
 }

@@ -2,7 +2,7 @@
 
 import ./clean { Exchange }
 import ./handler { Handler }
-import ./judge { Problem, effect_problems, reply_problem }
+import ./judge { Problem, Snapshot, effect_problems, reply_problem, state_problems }
 import ./run { Client, Run }
 
 // Ends a trial at the first comparison that shows problems, since later ones would only repeat
@@ -62,6 +62,13 @@ pub fn Replay.compare(edit self) {
   expected = @clean[@compared..@sent].flat_map(exchange => exchange.effects)
   @problems.append(effect_problems(expected, @run.take_effects()))
   @compared = @sent
+
+  var history = List<Snapshot>()
+  for exchange in @clean[@target..@sent] {
+    history.push(Snapshot { key: exchange.request.key, state: exchange.state_after })
+  }
+
+  @problems.append(state_problems(history, @run.handler.state()))
   if not @problems.is_empty() { fail Failed { problems: @problems } }
 }
 

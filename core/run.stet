@@ -31,7 +31,7 @@ pub fn Run.advance(edit self, edit client: Client<H>) {
 pub fn Run.take_effects(edit self) -> List<H.Effect> { replace(edit @effects, []) }
 
 fn Run.step(edit self, edit client: Client<H>) {
-  var call = Call<H.Body, H.Effect>.new(client.key, client.body)
+  var call = Call<H.Body, H.Effect>.new(copy client.key, copy client.body)
   step = @handler.step(edit call, client.stage)
   @effects.extend(call.effects)
   match take step {

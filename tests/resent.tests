@@ -1,5 +1,5 @@
-import sendtwice { Report, check }
-import ./till { Flaw, Till, day, first_finding }
+import sendtwice { Report, Request, check }
+import ./till { Flaw, Order, Till, day, first_finding }
 
 fn check_till(flaw: Flaw) -> Report { check(Till(flaw), day) }
 
@@ -20,6 +20,7 @@ test "a handler that ignores keys doubles its effects" {
     "its reply is lost, and it's sent again at once",
     "changed_reply: a got the reply receipt 2, and not receipt 1",
     "doubled_effect: charge 5 happened 2 times, and not 1",
+    `wrong_state: paid is "10", and not "5"`,
   ]
 }
 
@@ -55,4 +56,17 @@ test "a harm is reported once for each request" {
   report = check_till(:says_already_done)
   expect report.findings.map(finding => finding.key) == ["a", "b", "c", "d"]
   expect report.failed > 4
+}
+
+test "a write that's harmless at once is found to overwrite newer work" {
+  expect first_finding(check_till(:stores_each_copy), "b") == [
+    "its reply is lost, and it's sent again after d",
+    `overwrote_newer_work: address is "Oak St", as b left it, and not "Elm St", as d left it`,
+  ]
+}
+
+test "an overwrite is found even if a later request covers it up" {
+  script = day + [Request { key: "e", body: Order.move_to("Oak St") }]
+  report = check(Till(:stores_each_copy), script)
+  expect first_finding(report, "b")[0] == "its reply is lost, and it's sent again after d"
 }

@@ -1,6 +1,6 @@
 // A handler that does all of its work in one step, with a choice of flaws.
 
-import sendtwice { Call, Handler, Report, Request, Step }
+import sendtwice { Call, Handler, Report, Request, State, Step }
 
 pub type Order = pay(Int) | move_to(Text)
 
@@ -13,6 +13,7 @@ pub type Flaw =
   | mails_each_copy
   | counts_each_copy
   | spins_on_a_copy
+  | stores_each_copy
 
 data Receipt { order: Order, reply: Text }
 
@@ -46,6 +47,8 @@ pub Till is Handler {
     @receipts[call.key] = Receipt { order: call.body, reply }
     :reply(reply)
   }
+
+  fn state(self) -> State { Map.of_pairs([("paid", "{@paid}"), ("address", @address)]) }
 }
 
 fn Till.apply(edit self, edit call: Call<Order, Text>) {
@@ -67,6 +70,7 @@ fn Till.answer_again(edit self, edit call: Call<Order, Text>, receipt: Receipt) 
     :spins_on_a_copy => return :next(1)
     :mails_each_copy => call.emit("mail")
     :counts_each_copy => @last_number += 1
+    :stores_each_copy => if call.body is :move_to(address) { @address = address }
     else => {}
   }
 
