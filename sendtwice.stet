@@ -8,6 +8,7 @@ import ./core/handler
 import ./core/judge
 import ./core/replay { Replay }
 import ./core/report
+import ./core/run { Limits }
 import ./core/states
 import ./core/trials
 
@@ -22,17 +23,25 @@ pub type Finding = report.Finding
 pub type Problem = judge.Problem
 pub type Harm = judge.Harm
 
-// Runs every trial, and reports what went wrong. An attempt that takes more than `max_steps` steps
-// in a row is taken to be stuck.
-pub fn check<H: Handler>(subject: H, script: [Request<H.Body>], max_steps: Int = 1000) -> Report
-    fails ScriptError {
-  exchanges = clean.run_clean(subject, script, max_steps)
+// Runs every trial, and reports what went wrong. `memory` is how long the handler promises to
+// remember a key. An attempt that takes more than `max_steps` steps in a row is taken to be stuck.
+pub fn check<H: Handler>(
+  subject: H,
+  script: [Request<H.Body>],
+  memory: Duration,
+  max_steps: Int = 1000,
+) -> Report fails ScriptError {
+  if memory <= 0s { fail :no_memory }
+
+  limits = Limits { memory, max_steps }
+  exchanges = clean.run_clean(subject, script, limits)
   var outcome = Report {}
   for target, request in script {
     for trial in trials.plan(exchanges, target) {
-      var replay = Replay.new(exchanges, target, max_steps)
+      var replay = Replay.new(exchanges, target, limits)
       match take trial.verdict(edit replay) {
         :passed => outcome.passed += 1
+        :skipped => outcome.skipped += 1
         :failed(problems) => {
           outcome.failed += 1
           if report.is_news(outcome.findings, request.key, problems) {

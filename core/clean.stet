@@ -1,17 +1,26 @@
 // The clean run, in which each request is sent once and nothing goes wrong.
 
 import ./handler { Handler, Request }
-import ./run { Client, Endless, Run }
+import ./period { Period }
+import ./run { Endless, Limits, Run, TooLate }
 import ./states { State }
 
 // Why a script can't be checked. A Text is the key of the request at fault.
-pub type ScriptError = empty | repeated_key(Text) | refused(Text) | endless(Text)
+pub type ScriptError =
+  | no_memory
+  | empty
+  | repeated_key(Text)
+  | negative_pause(Text)
+  | refused(Text)
+  | endless(Text)
 
 ScriptError is Shown {
   fn text(self) -> Text {
     match self {
+      :no_memory => "the memory period has to be longer than 0s"
       :empty => "the script has no requests"
       :repeated_key(key) => "the script uses the key {key} twice, so it isn't a clean run"
+      :negative_pause(key) => "the pause before {key} is negative"
       :refused(key) => "the handler refused {key} in the clean run, where no key is reused"
       :endless(key) => "{key} took more than max_steps steps in the clean run"
     }
@@ -22,6 +31,8 @@ ScriptError is Shown {
 pub data Exchange<H: Handler> {
   request: Request<H.Body>,
   handler_before: H,
+  period: Period,
+  answered_at: Duration,
   reply: H.Reply,
   effects: List<H.Effect>,
   state_after: State,
@@ -30,11 +41,11 @@ pub data Exchange<H: Handler> {
 pub fn run_clean<H: Handler>(
   handler: H,
   script: [Request<H.Body>],
-  max_steps: Int,
+  limits: Limits,
 ) -> List<Exchange<H>> fails ScriptError {
   if script.is_empty() { fail :empty }
 
-  var run = Run { handler, max_steps }, exchanges = List<Exchange<H>>()
+  var run = Run.new(handler, 0s, limits), exchanges = List<Exchange<H>>()
   for request in script {
     if exchanges.any(earlier => earlier.request.key == request.key) {
       fail :repeated_key(request.key)
@@ -48,15 +59,33 @@ pub fn run_clean<H: Handler>(
 
 fn exchange<H: Handler>(edit run: Run<H>, request: Request<H.Body>) -> Exchange<H>
     fails ScriptError {
+  if request.pause < 0s { fail :negative_pause(request.key) }
+
+  run.wait_until(run.now + request.pause)
   handler_before = run.handler
-  var client = Client<H> { key: request.key, body: request.body }
-  run.advance(edit client) catch Endless(_) { fail :endless(request.key) }
+  var client = run.first_client(request)
+  run.advance(edit client) catch e {
+    match e {
+      Endless(_) => fail :endless(request.key)
+      TooLate(_) => panic("a request is only run within the period that it starts")
+    }
+  }
+
   some(:reply(reply)) = client.answer else fail :refused(request.key)
   Exchange {
     request,
     handler_before,
+    period: client.period,
+    answered_at: run.now,
     reply,
     effects: run.take_effects(),
     state_after: run.handler.state(),
   }
+}
+
+// Returns the position of the last request that's answered within the target's memory period.
+pub fn last_in_time<H: Handler>(clean: [Exchange<H>], target: Size) -> Size {
+  period = clean[target].period
+  clean.find_last_where(exchange => not period.is_over(exchange.answered_at))
+    else panic("a request is answered within its own period")
 }

@@ -22,7 +22,8 @@ Countdown is Handler {
 }
 
 fn counting(requests: [(Str, Int)]) -> List<Exchange<Countdown>> {
-  run_clean(Countdown {}, requests.map(((key, body)) => Request { key: Text(key), body }), 5)
+  script = requests.map(((key, body)) => Request { key: Text(key), body })
+  run_clean(Countdown {}, script, Limits { memory: 1h, max_steps: 5 })
 }
 
 test "each request's reply, effects and state are recorded, with the handler as it was before" {
@@ -30,6 +31,7 @@ test "each request's reply, effects and state are recorded, with the handler as 
   expect clean.map(exchange => exchange.reply) == [2, 5]
   expect clean.map(exchange => exchange.effects) == [[2, 1], [3, 2, 1]]
   expect clean.map(exchange => exchange.state_after["steps"]) == ["2", "5"]
+  expect clean.map(exchange => exchange.period.start) == [1s, 2s]
   expect clean.map(exchange => exchange.handler_before.steps) == [0, 2]
 }
 

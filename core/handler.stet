@@ -3,7 +3,12 @@
 import ./states { State }
 
 // One request of a script.
-pub data Request<Body: Owned> { key: Text, body: Body }
+pub data Request<Body: Owned> {
+  key: Text,
+  body: Body,
+  // The time from the previous request's answer, or from the start, until this one is sent.
+  pause: Duration = 1s,
+}
 
 // A handler is a value, which is copied so that each trial starts from the same place. It can't use
 // ports, so a difference from the clean run can only come from the duplicates.
@@ -41,11 +46,13 @@ pub type Step<Stage: Owned, Reply: Owned> =
 pub type Call<Body: Owned, Effect: Owned> {
   pub readonly key: Text,
   pub readonly body: Body,
+  // The time since the script started. Steps themselves take no time.
+  pub readonly now: Duration,
   pub readonly effects: List<Effect>,
 }
 
-pub fn Call.new(take key: Text, take body: Body) -> Call<Body, Effect> {
-  Call { key, body, effects: [] }
+pub fn Call.new(take key: Text, take body: Body, now: Duration) -> Call<Body, Effect> {
+  Call { key, body, now, effects: [] }
 }
 
 // Reports an outside effect.

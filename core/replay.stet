@@ -1,9 +1,9 @@
 // Sends a script again from one request on, and compares what happens with the clean run.
 
-import ./clean { Exchange }
+import ./clean { Exchange, last_in_time }
 import ./handler { Handler }
 import ./judge { Problem, Snapshot, effect_problems, reply_problem, state_problems }
-import ./run { Client, Run }
+import ./run { Client, Limits, Run }
 
 // Ends a trial at the first comparison that shows problems, since later ones would only repeat
 // them.
@@ -21,15 +21,15 @@ pub type Replay<H: Handler> {
 }
 
 // Starts just before the target, which the caller is to send.
-pub fn Replay.new(clean: [Exchange<H>], target: Size, max_steps: Int) -> Replay<H> {
-  run = Run { handler: clean[target].handler_before, max_steps }
+pub fn Replay.new(clean: [Exchange<H>], target: Size, limits: Limits) -> Replay<H> {
+  run = Run.new(clean[target].handler_before, clean[target].period.start, limits)
   Replay { run, clean, target, sent: target + 1, compared: target }
 }
 
 // Returns a client with an exact copy of the target.
 pub fn Replay.client(self) -> Client<H> {
-  request = @clean[@target].request
-  Client { key: request.key, body: request.body }
+  exchange = @clean[@target]
+  Client { key: exchange.request.key, body: exchange.request.body, period: exchange.period }
 }
 
 // Sends the target, which has to get the clean run's reply.
@@ -42,11 +42,17 @@ pub fn Replay.send_copy(edit self) {
 pub fn Replay.send_through(edit self, last: Size) {
   while @sent <= last {
     position = @sent
-    request = @clean[position].request
-    var client = Client<H> { key: request.key, body: request.body }
+    @run.wait_until(@clean[position].period.start)
+    var client = @run.first_client(@clean[position].request)
     @finish(edit client, position)
     @sent += 1
   }
+}
+
+// Sends the later requests that fit in the target's memory period, and waits for its last moment.
+pub fn Replay.go_to_last_moment(edit self) {
+  @send_through(last_in_time(@clean, @target))
+  @run.wait_until(@clean[@target].period.last_moment())
 }
 
 // Sends the rest of the script, since harm may only show in how later requests are handled.

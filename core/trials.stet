@@ -1,26 +1,31 @@
 // The ways in which a request is disturbed: which are tried, and how each is played.
 
-import ./clean { Exchange }
+import ./clean { Exchange, last_in_time }
 import ./handler { Handler }
 import ./judge { Problem }
 import ./replay { Failed, Replay }
-import ./run { Endless }
+import ./run { Endless, TooLate }
 
 // `after` is the position of the last request that's answered before the duplicate arrives.
-pub type Trial = | resent(after: Size)
+pub type Trial = resent(after: Size) | resent_at_last_moment
 
-pub type Verdict = passed | failed(List<Problem>)
+// A trial is skipped if it turns out that it can't be played fairly.
+pub type Verdict = passed | failed(List<Problem>) | skipped
 
 // Lists the trials for one request, with the simplest first.
 pub fn plan<H: Handler>(clean: [Exchange<H>], target: Size) -> List<Trial> {
+  last = last_in_time(clean, target)
   var trials = List<Trial>()
-  for after in target..clean.size { trials.push(:resent(after)) }
+  for after in target..=last { trials.push(:resent(after)) }
+  trials.push(:resent_at_last_moment)
   trials
 }
 
 pub fn Trial.describe<H: Handler>(self, clean: [Exchange<H>], target: Size) -> Text {
   match self {
     :resent(after) => "its reply is lost, and it's sent again {when(clean, target, after)}"
+    :resent_at_last_moment =>
+      "its reply is lost, and it's sent again just before the memory period ends"
   }
 }
 
@@ -32,6 +37,7 @@ pub fn Trial.verdict<H: Handler>(self, edit replay: Replay<H>) -> Verdict {
   @play(edit replay) catch e {
     return match e {
       Failed(failed) => :failed(failed.problems)
+      TooLate(_) => :skipped
       Endless(endless) => :failed([
         Problem {
           harm: :no_answer,
@@ -49,6 +55,11 @@ fn Trial.play<H: Handler>(self, edit replay: Replay<H>) {
     :resent(after) => {
       replay.send_copy()
       replay.send_through(after)
+      replay.send_copy()
+    }
+    :resent_at_last_moment => {
+      replay.send_copy()
+      replay.go_to_last_moment()
       replay.send_copy()
     }
   }

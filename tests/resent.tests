@@ -1,7 +1,7 @@
 import sendtwice { Report, Request, check }
 import ./till { Flaw, Order, Till, day, first_finding }
 
-fn check_till(flaw: Flaw) -> Report { check(Till(flaw), day) }
+fn check_till(flaw: Flaw) -> Report { check(Till(flaw), day, memory: 24h) }
 
 test "a sound handler passes, though two of its requests have the same effect" {
   report = check_till(:sound)
@@ -67,6 +67,6 @@ test "a write that's harmless at once is found to overwrite newer work" {
 
 test "an overwrite is found even if a later request covers it up" {
   script = day + [Request { key: "e", body: Order.move_to("Oak St") }]
-  report = check(Till(:stores_each_copy), script)
+  report = check(Till(:stores_each_copy), script, memory: 24h)
   expect first_finding(report, "b")[0] == "its reply is lost, and it's sent again after d"
 }

@@ -15,17 +15,18 @@ pub type Flaw =
   | spins_on_a_copy
   | stores_each_copy
 
-data Receipt { order: Order, reply: Text }
+data Receipt { order: Order, reply: Text, expires: Duration }
 
 pub type Till {
   flaw: Flaw,
+  memory: Duration,
   paid: Int = 0,
   address: Text = "",
   last_number: Int = 0,
   receipts: Map<Text, Receipt> = Map(),
 }
 
-pub fn Till.new(flaw: Flaw) -> Till { Till { flaw } }
+pub fn Till.new(flaw: Flaw, memory: Duration = 24h) -> Till { Till { flaw, memory } }
 
 pub Till is Handler {
   Body = Order
@@ -36,7 +37,9 @@ pub Till is Handler {
   first_stage = 0
 
   fn step(edit self, edit call: Call<Order, Text>, _stage: Int) -> Step<Int, Text> {
-    if @flaw != :ignores_keys and @receipts.get(call.key) is some(receipt) {
+    if @flaw != :ignores_keys
+        and @receipts.get(call.key) is some(receipt)
+        and call.now < receipt.expires {
       return @answer_again(edit call, receipt)
     }
 
@@ -44,7 +47,7 @@ pub Till is Handler {
     @last_number += 1
     reply = "receipt {@last_number}"
     if @flaw == :remembers_only_the_latest { @receipts.clear() }
-    @receipts[call.key] = Receipt { order: call.body, reply }
+    @receipts[call.key] = Receipt { order: call.body, reply, expires: call.now + @memory }
     :reply(reply)
   }
 

@@ -1,0 +1,17 @@
+// The time for which a handler has promised to remember a key.
+
+// It starts when the key first arrives. Its end isn't part of it, so that a handler may forget the
+// key either at that instant or just after.
+pub data Period { start: Duration, length: Duration } where start >= 0s and length > 0s
+
+pub fn Period.is_over(self, now: Duration) -> Bool {
+  claim result == (now.micros() >= @start.micros() + @length.micros())
+
+  now - @start >= @length
+}
+
+pub fn Period.last_moment(self) -> Duration {
+  claim result >= @start and not @is_over(result)
+
+  @start + (@length - 1us)
+}
