@@ -45,7 +45,8 @@ pub fn check<H: Handler>(
         :failed(problems) => {
           outcome.failed += 1
           if report.is_news(outcome.findings, request.key, problems) {
-            scenario = trial.describe(exchanges, target)
+            var scenario = trial.describe(exchanges, target)
+            if replay.has_sent_extra_copy { scenario.add(", and then one more copy arrives") }
             outcome.findings.push(Finding { key: request.key, scenario, problems })
           }
         }

@@ -12,6 +12,7 @@ pub type ScriptError =
   | repeated_key(Text)
   | negative_pause(Text)
   | refused(Text)
+  | unanswered(Text)
   | endless(Text)
 
 ScriptError is Shown {
@@ -22,6 +23,7 @@ ScriptError is Shown {
       :repeated_key(key) => "the script uses the key {key} twice, so it isn't a clean run"
       :negative_pause(key) => "the pause before {key} is negative"
       :refused(key) => "the handler refused {key} in the clean run, where no key is reused"
+      :unanswered(key) => "{key} wasn't answered within the memory period in the clean run"
       :endless(key) => "{key} took more than max_steps steps in the clean run"
     }
   }
@@ -33,6 +35,7 @@ pub data Exchange<H: Handler> {
   handler_before: H,
   period: Period,
   answered_at: Duration,
+  steps: Int,
   reply: H.Reply,
   effects: List<H.Effect>,
   state_after: State,
@@ -64,19 +67,21 @@ fn exchange<H: Handler>(edit run: Run<H>, request: Request<H.Body>) -> Exchange<
   run.wait_until(run.now + request.pause)
   handler_before = run.handler
   var client = run.first_client(request)
-  run.advance(edit client) catch e {
+  run.persist(edit client) catch e {
     match e {
       Endless(_) => fail :endless(request.key)
       TooLate(_) => panic("a request is only run within the period that it starts")
     }
   }
 
-  some(:reply(reply)) = client.answer else fail :refused(request.key)
+  answer = client.answer else fail :unanswered(request.key)
+  :reply(reply) = answer else fail :refused(request.key)
   Exchange {
     request,
     handler_before,
     period: client.period,
     answered_at: run.now,
+    steps: client.steps,
     reply,
     effects: run.take_effects(),
     state_after: run.handler.state(),

@@ -12,6 +12,7 @@ Countdown is Handler {
   first_stage = 0
 
   fn step(edit self, edit call: Call<Int, Int>, done: Int) -> Step<Int, Int> {
+    if call.body == 0 { return :busy }
     if call.body < 0 { return :refuse }
     @steps += 1
     call.emit(call.body - done)
@@ -39,5 +40,6 @@ test "a script that has no clean run is an error" {
   expect counting([]) fails :empty
   expect counting([("a", 1), ("b", 1), ("a", 1)]) fails :repeated_key("a")
   expect counting([("a", 1), ("b", -1)]) fails :refused("b")
+  expect counting([("a", 1), ("b", 0)]) fails :unanswered("b")
   expect counting([("a", 5), ("b", 6)]) fails :endless("b")
 }

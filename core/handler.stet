@@ -34,6 +34,9 @@ pub trait Handler: Copy + Owned {
 
   // The state that users care about, such as balances. Records of keys and locks are left out.
   state(self) -> State uses nothing
+
+  // Called after a crash, to drop what the process only had in memory, such as its locks.
+  restart(edit self) uses nothing {}
 }
 
 // How a step ends.
@@ -41,6 +44,8 @@ pub type Step<Stage: Owned, Reply: Owned> =
   | next(Stage)   // The attempt goes on from this stage.
   | reply(Reply)  // The answer, which may be an error such as "card declined".
   | refuse        // The key was already used with different contents.
+  | busy          // The attempt ends, and the client is told to send the request again later.
+  | wait          // The attempt is blocked, and tries this step again later.
 
 // What a step is told, and where it reports its outside effects.
 pub type Call<Body: Owned, Effect: Owned> {

@@ -6,7 +6,7 @@ import ./states { State, changed_names, show_value }
 
 pub type Harm =
   | doubled_effect     // An effect happened more often than in the clean run.
-  | unexpected_effect  // One happened that the clean run doesn't have there.
+  | unexpected_effect  // One happened that the clean run doesn't have by then.
   | missing_effect     // One happened less often.
   | changed_reply
   | overwrote_newer_work  // A value went back to what an older request left.

@@ -9,6 +9,9 @@ import ./run { Client, Limits, Run }
 // them.
 pub data Failed { problems: List<Problem> }
 
+// Ends a trial in which a client went unanswered through no fault of the handler's.
+pub data Unfair {}
+
 pub type Replay<H: Handler> {
   pub run: Run<H>,
   clean: [Exchange<H>],
@@ -18,6 +21,7 @@ pub type Replay<H: Handler> {
   sent: Size,
   compared: Size,
   problems: List<Problem> = [],
+  pub readonly has_sent_extra_copy: Bool = false,
 }
 
 // Starts just before the target, which the caller is to send.
@@ -38,6 +42,19 @@ pub fn Replay.send_copy(edit self) {
   @finish(edit client, @target)
 }
 
+// Sends the target, and returns its client once the attempt has taken that many steps.
+pub fn Replay.start_copy(edit self, steps: Int) -> Client<H> {
+  var client = Client { ..@client(), pause_after: steps }
+  @run.persist(edit client)
+  client.pause_after = none
+  client
+}
+
+pub fn Replay.crash_after(edit self, steps: Int) {
+  _ = @start_copy(steps)
+  @run.crash()
+}
+
 // Sends the later requests, up to and including the one at `last`.
 pub fn Replay.send_through(edit self, last: Size) {
   while @sent <= last {
@@ -55,9 +72,22 @@ pub fn Replay.go_to_last_moment(edit self) {
   @run.wait_until(@clean[@target].period.last_moment())
 }
 
+// Sends one more copy of the target, as late in the script as it can, in case the disturbance has
+// damaged the key's record.
+pub fn Replay.send_extra_copy(edit self) {
+  @compare_each_through(last_in_time(@clean, @target))
+  if @clean[@target].period.is_over(@run.now) { return }
+
+  @has_sent_extra_copy = true
+  @send_copy()
+  @compare()
+}
+
 // Sends the rest of the script, since harm may only show in how later requests are handled.
-pub fn Replay.send_rest(edit self) {
-  for position in @sent..@clean.size {
+pub fn Replay.send_rest(edit self) { @compare_each_through(@clean.size - 1) }
+
+fn Replay.compare_each_through(edit self, last: Size) {
+  for position in @sent..=last {
     @send_through(position)
     @compare()
   }
@@ -65,9 +95,7 @@ pub fn Replay.send_rest(edit self) {
 
 // Fails unless all that has happened so far matches the clean run.
 pub fn Replay.compare(edit self) {
-  expected = @clean[@compared..@sent].flat_map(exchange => exchange.effects)
-  @problems.append(effect_problems(expected, @run.take_effects()))
-  @compared = @sent
+  @compare_effects()
 
   var history = List<Snapshot>()
   for exchange in @clean[@target..@sent] {
@@ -78,9 +106,33 @@ pub fn Replay.compare(edit self) {
   if not @problems.is_empty() { fail Failed { problems: @problems } }
 }
 
+fn Replay.compare_effects(edit self) {
+  expected = effects_of(@clean[@compared..@sent])
+  seen = @run.take_effects()
+  if seen != expected {
+    // The earlier effects matched. They're counted in, so that a repeat of one shows as doubled.
+    earlier = effects_of(@clean[..@compared])
+    @problems.append(effect_problems(earlier + expected, earlier + seen))
+  }
+
+  @compared = @sent
+}
+
+fn effects_of<H: Handler>(exchanges: [Exchange<H>]) -> List<H.Effect> {
+  exchanges.flat_map(exchange => exchange.effects)
+}
+
 fn Replay.finish(edit self, edit client: Client<H>, position: Size) {
-  @run.advance(edit client)
-  answer = client.answer else panic("a client is run until it's answered")
+  started = @run.now
+  @run.persist(edit client)
+  answer = client.answer else {
+    // A client that came late may have run out of time during an ordinary wait.
+    if client.period.is_over(started + client.period.length / 2) { fail Unfair {} }
+
+    detail = "{client.key} was still busy or waiting when its memory period ended"
+    fail Failed { problems: @problems + [Problem { harm: :no_answer, detail }] }
+  }
+
   if reply_problem(client.key, @clean[position].reply, answer) is some(problem) {
     @problems.push(problem)
   }

@@ -13,7 +13,7 @@ pub data Finding {
 pub data Report {
   passed: Int = 0,
   failed: Int = 0,
-  // Trials that would have run past the memory period.
+  // Trials that could not be played out within the memory period.
   skipped: Int = 0,
   // For each request and each kind of harm, the first trial that showed it.
   findings: List<Finding> = [],

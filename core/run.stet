@@ -3,6 +3,9 @@
 import ./handler { Call, Handler, Request }
 import ./period { Period }
 
+// How long a blocked client waits. It doubles with each try, so that a long lease takes few tries.
+const first_delay = 1s
+
 pub type Answer<Reply: Owned> = reply(Reply) | refused
 
 // Someone who has sent a request, and the attempt that the handler is making at it.
@@ -12,7 +15,12 @@ pub data Client<H: Handler> {
   period: Period,
   stage: H.Stage = H.first_stage,
   answer: Answer<H.Reply>? = none,
+  steps: Int = 0,
+  // If this is set, the attempt is held still once it has taken that many steps.
+  pause_after: Int? = none,
 }
+
+pub fn Client.is_active(self) -> Bool { @answer is none and @pause_after != @steps }
 
 // An attempt went past the limit on its steps.
 pub data Endless { key: Text, max_steps: Int }
@@ -42,24 +50,45 @@ pub fn Run.first_client(self, request: Request<H.Body>) -> Client<H> {
   Client { key: request.key, body: request.body, period }
 }
 
-// Runs a client's attempt until it's answered.
+// Runs a client's attempt until it's answered, paused or blocked.
 pub fn Run.advance(edit self, edit client: Client<H>) {
   var taken = 0
-  while client.answer is none {
+  while client.is_active() {
     if taken >= @limits.max_steps {
       fail Endless { key: client.key, max_steps: @limits.max_steps }
     }
 
-    @step(edit client)
+    if @step(edit client) is :blocked { return }
     taken += 1
   }
+}
+
+// Tries again whenever the client is blocked, for as long as its key's memory period lasts.
+pub fn Run.persist(edit self, edit client: Client<H>) {
+  var delay = first_delay
+  loop {
+    @advance(edit client)
+    if not client.is_active() or not @back_off(edit delay, client.period) { return }
+  }
+}
+
+pub fn Run.crash(edit self) { @handler.restart() }
+
+// Returns false if there's no time left.
+fn Run.back_off(edit self, edit delay: Duration, period: Period) -> Bool {
+  if @now >= period.last_moment() { return false }
+  @now = min(@now + delay, period.last_moment())
+  delay = delay * 2
+  true
 }
 
 // Returns the effects since the last call.
 pub fn Run.take_effects(edit self) -> List<H.Effect> { replace(edit @effects, []) }
 
-// This is the only place where the handler is run.
-fn Run.step(edit self, edit client: Client<H>) fails TooLate {
+type Progress = moved | blocked
+
+// This is the only place where the handler takes a step.
+fn Run.step(edit self, edit client: Client<H>) -> Progress fails TooLate {
   claim fails
     == (old @now.micros() >= old client.period.start.micros() + old client.period.length.micros())
   claim if fails { identical(self, old self) and identical(client, old client) }
@@ -69,9 +98,17 @@ fn Run.step(edit self, edit client: Client<H>) fails TooLate {
   var call = Call<H.Body, H.Effect>.new(copy client.key, copy client.body, @now)
   step = @handler.step(edit call, client.stage)
   @effects.extend(call.effects)
+  client.steps += 1
   match take step {
     :next(stage) => client.stage = stage
     :reply(reply) => client.answer = :reply(reply)
     :refuse => client.answer = :refused
+    :wait => return :blocked
+    :busy => {
+      client.stage = H.first_stage
+      return :blocked
+    }
   }
+
+  :moved
 }

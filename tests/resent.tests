@@ -70,3 +70,9 @@ test "an overwrite is found even if a later request covers it up" {
   report = check(Till(:stores_each_copy), script, memory: 24h)
   expect first_finding(report, "b")[0] == "its reply is lost, and it's sent again after d"
 }
+
+test "a key that only survives one duplicate is found by a second" {
+  report = check_till(:forgets_after_one_copy)
+  expect first_finding(report, "a")[0].ends_with(", and then one more copy arrives")
+  expect report.has(:doubled_effect)
+}

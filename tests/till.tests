@@ -14,6 +14,7 @@ pub type Flaw =
   | counts_each_copy
   | spins_on_a_copy
   | stores_each_copy
+  | forgets_after_one_copy
 
 data Receipt { order: Order, reply: Text, expires: Duration }
 
@@ -74,6 +75,7 @@ fn Till.answer_again(edit self, edit call: Call<Order, Text>, receipt: Receipt) 
     :mails_each_copy => call.emit("mail")
     :counts_each_copy => @last_number += 1
     :stores_each_copy => if call.body is :move_to(address) { @address = address }
+    :forgets_after_one_copy => _ = @receipts.swap_remove(call.key)
     else => {}
   }
 

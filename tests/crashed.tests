@@ -1,0 +1,67 @@
+import sendtwice { Call, Handler, Request, State, Step, check }
+import ./shop { Bug, Locking, Shop, check_shop }
+import ./till { day, first_finding }
+
+test "each sound way of locking passes" { expect check_shop(each(Locking.all), none).is_safe() }
+
+test "an outside call that's repeated after a crash is found" {
+  expect first_finding(check_shop(each(Locking.all), :charges_without_a_key), "a") == [
+    "the handler crashes after step 2, and it's sent again at once",
+    "doubled_effect: charge 5 happened 2 times, and not 1",
+  ]
+}
+
+test "a retry that takes half-finished work for finished is found" {
+  expect first_finding(check_shop(:mutex, :replies_before_the_work_is_done), "a") == [
+    "the handler crashes after step 1, and it's sent again at once",
+    "missing_effect: charge 5 happened 0 times, and not 1",
+    `wrong_state: paid is "0", and not "5"`,
+  ]
+}
+
+test "a crash between the last step and the reply loses receipts that were only in memory" {
+  expect first_finding(check_shop(:mutex, :keeps_receipts_in_memory), "a") == [
+    "the handler crashes after step 3, and it's sent again at once",
+    `wrong_state: paid is "10", and not "5"`,
+  ]
+}
+
+test "a key that stays busy after a crash is found" {
+  expect first_finding(check_shop(:lease, :never_gives_up_a_lease), "a") == [
+    "the handler crashes after step 1, and it's sent again at once",
+    "no_answer: a was still busy or waiting when its memory period ended",
+  ]
+}
+
+test "a client keeps trying until the last moment of the period, and no longer" {
+  lease = each(24h - 1us, 24h)
+  report = check(Shop { locking: :lease, lease }, day, memory: 24h)
+  expect report.has(:no_answer) == (lease == 24h)
+  expect report.is_safe() == (lease < 24h)
+}
+
+// Makes every attempt wait for 5 seconds, and has nothing else to do.
+data Slow {}
+
+type Timer = unset | rings_at(Duration)
+
+Slow is Handler {
+  Body = Int
+  Reply = Int
+  Effect = Int
+  Stage = Timer
+
+  first_stage = :unset
+
+  fn step(edit self, edit call: Call<Int, Int>, timer: Timer) -> Step<Timer, Int> {
+    :rings_at(time) = timer else return :next(:rings_at(call.now + 5s))
+    if call.now < time { :wait } else { :reply(call.body) }
+  }
+
+  fn state(self) -> State { Map() }
+}
+
+test "a duplicate that comes too late to finish an ordinary wait is skipped" {
+  report = check(Slow {}, [Request { key: "a", body: 1 }], memory: 1h)
+  expect report.is_safe() and report.skipped == 1
+}
