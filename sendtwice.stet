@@ -37,7 +37,7 @@ pub fn check<H: Handler>(
   exchanges = clean.run_clean(subject, script, limits)
   var outcome = Report {}
   for target, request in script {
-    for trial in trials.plan(exchanges, target) {
+    for trial in trials.plan(exchanges, target, limits) {
       var replay = Replay.new(exchanges, target, limits)
       match take trial.verdict(edit replay) {
         :passed => outcome.passed += 1

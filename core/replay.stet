@@ -3,7 +3,7 @@
 import ./clean { Exchange, last_in_time }
 import ./handler { Handler }
 import ./judge { Problem, Snapshot, effect_problems, reply_problem, state_problems }
-import ./run { Client, Limits, Run }
+import ./run { Answer, Client, Limits, Run }
 
 // Ends a trial at the first comparison that shows problems, since later ones would only repeat
 // them.
@@ -21,6 +21,8 @@ pub type Replay<H: Handler> {
   sent: Size,
   compared: Size,
   problems: List<Problem> = [],
+  // Whether an unfinished attempt is being held up while others run.
+  is_holding: Bool = false,
   pub readonly has_sent_extra_copy: Bool = false,
 }
 
@@ -48,6 +50,32 @@ pub fn Replay.start_copy(edit self, steps: Int) -> Client<H> {
   @run.persist(edit client)
   client.pause_after = none
   client
+}
+
+// Sends a duplicate, and returns its client after that many steps, or once it can take no more.
+pub fn Replay.start_duplicate(edit self, steps: Int?) -> Client<H> {
+  var client = Client { ..@client(), pause_after: steps }
+  @run.advance(edit client)
+  client.pause_after = none
+  client
+}
+
+// Lets two copies finish, the first of them first if it can.
+pub fn Replay.finish_both(edit self, edit first: Client<H>, edit second: Client<H>) {
+  started = @run.now
+  @run.persist_both(edit first, edit second)
+  @judge_reply(first, @target, started)
+  @judge_reply(second, @target, started)
+}
+
+// Holds one copy still while another finishes and the requests through `last` are answered, and
+// then lets it go on.
+pub fn Replay.overtake(edit self, edit slow: Client<H>, edit fast: Client<H>, last: Size) {
+  @is_holding = true
+  @finish(edit fast, @target)
+  @send_through(last)
+  @is_holding = false
+  @finish(edit slow, @target)
 }
 
 pub fn Replay.crash_after(edit self, steps: Int) {
@@ -125,15 +153,24 @@ fn effects_of<H: Handler>(exchanges: [Exchange<H>]) -> List<H.Effect> {
 fn Replay.finish(edit self, edit client: Client<H>, position: Size) {
   started = @run.now
   @run.persist(edit client)
-  answer = client.answer else {
-    // A client that came late may have run out of time during an ordinary wait.
-    if client.period.is_over(started + client.period.length / 2) { fail Unfair {} }
+  @judge_reply(client, position, started)
+}
 
-    detail = "{client.key} was still busy or waiting when its memory period ended"
-    fail Failed { problems: @problems + [Problem { harm: :no_answer, detail }] }
-  }
-
+fn Replay.judge_reply(edit self, client: Client<H>, position: Size, started: Duration) {
+  answer = @answer_of(client, started)
   if reply_problem(client.key, @clean[position].reply, answer) is some(problem) {
     @problems.push(problem)
   }
+}
+
+// Ends the trial if a client that has been trying since `started` never got an answer.
+fn Replay.answer_of(self, client: Client<H>, started: Duration) -> Answer<H.Reply> {
+  if client.answer is some(answer) { return answer }
+
+  // It's right to make others wait for an attempt that's held up. And a client that came late may
+  // have run out of time during an ordinary wait.
+  if @is_holding or client.period.is_over(started + client.period.length / 2) { fail Unfair {} }
+
+  detail = "{client.key} was still busy or waiting when its memory period ended"
+  fail Failed { problems: @problems + [Problem { harm: :no_answer, detail }] }
 }

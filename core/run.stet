@@ -72,6 +72,20 @@ pub fn Run.persist(edit self, edit client: Client<H>) {
   }
 }
 
+// Does the same for two clients of one key, which may be blocking each other.
+pub fn Run.persist_both(edit self, edit first: Client<H>, edit second: Client<H>) {
+  var delay = first_delay
+  loop {
+    @advance(edit first)
+    @advance(edit second)
+    if not first.is_active() or not second.is_active() { break }
+    if not @back_off(edit delay, first.period) { return }
+  }
+
+  @persist(edit first)
+  @persist(edit second)
+}
+
 pub fn Run.crash(edit self) { @handler.restart() }
 
 // Returns false if there's no time left.

@@ -4,23 +4,61 @@ import ./clean { Exchange, last_in_time }
 import ./handler { Handler }
 import ./judge { Problem }
 import ./replay { Failed, Replay, Unfair }
-import ./run { Endless, TooLate }
+import ./run { Endless, Limits, TooLate }
 
-// `after` is the position of the last request that's answered before the duplicate arrives, and
-// `steps` is how many the original takes before it's disturbed.
-pub type Trial = resent(after: Size) | resent_at_last_moment | crashed(steps: Int)
+// `steps` is how many the original takes before it's disturbed, and `after` is the position of the
+// last request that's answered before the late copy runs.
+pub type Trial =
+  | resent(after: Size)
+  | resent_at_last_moment
+  | crashed(steps: Int)
+  | raced(steps: Int, duplicate_steps: Int?)
+  | slow_original(steps: Int, after: Size)
+  | slow_duplicate(steps: Int, duplicate_steps: Int, after: Size)
 
 // A trial is skipped if it turns out that it can't be played fairly.
 pub type Verdict = passed | failed(List<Problem>) | skipped
 
 // Lists the trials for one request, with the simplest first.
-pub fn plan<H: Handler>(clean: [Exchange<H>], target: Size) -> List<Trial> {
+pub fn plan<H: Handler>(clean: [Exchange<H>], target: Size, limits: Limits) -> List<Trial> {
   last = last_in_time(clean, target)
   var trials = List<Trial>()
   for after in target..=last { trials.push(:resent(after)) }
   trials.push(:resent_at_last_moment)
   for steps in 1..=clean[target].steps { trials.push(:crashed(steps)) }
+  for steps in 1..clean[target].steps {
+    pauses = duplicate_pauses(clean, target, limits, steps)
+    trials.push(:raced(steps, none))
+    for duplicate_steps in 1..=pauses { trials.push(:raced(steps, duplicate_steps)) }
+    for after in target..=last {
+      trials.push(:slow_original(steps, after))
+      for duplicate_steps in 1..=pauses {
+        trials.push(:slow_duplicate(steps, duplicate_steps, after))
+      }
+    }
+  }
+
   trials
+}
+
+// Counts the places where a duplicate can be paused, if it arrives after that many steps.
+fn duplicate_pauses<H: Handler>(
+  clean: [Exchange<H>],
+  target: Size,
+  limits: Limits,
+  steps: Int,
+) -> Int {
+  var replay = Replay.new(clean, target, limits)
+
+  // If this fails, then so does the trial in which the duplicate isn't paused, which reports it.
+  duplicate = {
+    _ = replay.start_copy(steps)
+    replay.start_duplicate(none)
+  } catch _ {
+    return 0
+  }
+
+  duplicate.steps - 1
 }
 
 pub fn Trial.describe<H: Handler>(self, clean: [Exchange<H>], target: Size) -> Text {
@@ -29,6 +67,10 @@ pub fn Trial.describe<H: Handler>(self, clean: [Exchange<H>], target: Size) -> T
     :resent_at_last_moment =>
       "its reply is lost, and it's sent again just before the memory period ends"
     :crashed(steps) => "the handler crashes after step {steps}, and it's sent again at once"
+    :raced(steps, none) => "a duplicate arrives after step {steps}, and runs first"
+    :raced(steps, some(duplicate_steps)) => "a duplicate arrives after step {steps}, and the original goes on after the duplicate's step {duplicate_steps}"
+    :slow_original(steps, after) => "it stalls after step {steps} until a duplicate is answered, and goes on {when(clean, target, after)}"
+    :slow_duplicate(steps, duplicate_steps, after) => "a duplicate arrives after step {steps}, stalls after its own step {duplicate_steps} until the original is answered, and goes on {when(clean, target, after)}"
   }
 }
 
@@ -68,6 +110,18 @@ fn Trial.play<H: Handler>(self, edit replay: Replay<H>) {
     :crashed(steps) => {
       replay.crash_after(steps)
       replay.send_copy()
+    }
+    :raced(steps, duplicate_steps) => {
+      var original = replay.start_copy(steps), duplicate = replay.start_duplicate(duplicate_steps)
+      replay.finish_both(edit original, edit duplicate)
+    }
+    :slow_original(steps, after) => {
+      var original = replay.start_copy(steps), duplicate = replay.client()
+      replay.overtake(slow: edit original, fast: edit duplicate, last: after)
+    }
+    :slow_duplicate(steps, duplicate_steps, after) => {
+      var original = replay.start_copy(steps), duplicate = replay.start_duplicate(duplicate_steps)
+      replay.overtake(slow: edit duplicate, fast: edit original, last: after)
     }
   }
 

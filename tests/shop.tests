@@ -14,8 +14,13 @@ pub type Bug =
   | replies_before_the_work_is_done
   | keeps_receipts_in_memory
   | never_gives_up_a_lease
+  | trusts_its_lock
+  | checks_and_then_locks
+  | spins_on_a_lock
+  | lets_go_when_busy
+  | stores_again_on_taking_over
 
-pub type Stage = arrive | charge | commit
+pub type Stage = arrive | lock | take_over | charge | commit
 
 data Record { order: Order, expires: Duration, locked_until: Duration, reply: Text? = none }
 
@@ -42,6 +47,8 @@ pub Shop is Handler {
   fn step(edit self, edit call: Call<Order, Text>, stage: Stage) -> Step<Stage, Text> {
     match stage {
       :arrive => @arrive(call)
+      :lock => @lock(call)
+      :take_over => @take_over(call)
       :charge => @charge(edit call)
       :commit => @commit(call)
     }
@@ -61,19 +68,37 @@ fn Shop.arrive(edit self, call: Call<Order, Text>) -> Step<Stage, Text> {
     if record.order != call.body { return :refuse }
     if record.reply is some(reply) { return :reply(reply) }
     if @bug == :replies_before_the_work_is_done { return :reply("done {call.key}") }
-    if @locking == :mutex and @held.has(call.key) { return :wait }
-    if @locking == :lease and call.now < record.locked_until { return :busy }
-    if @bug == :never_gives_up_a_lease { return :busy }
+    if @is_locked(call, record) { return @turn_away(call) }
+    if @bug == :stores_again_on_taking_over { return :next(:take_over) }
   }
 
-  @lock(call)
-  :next(:charge)
+  if @bug == :checks_and_then_locks { :next(:lock) } else { @lock(call) }
 }
 
-fn Shop.lock(edit self, call: Call<Order, Text>) {
+fn Shop.is_locked(self, call: Call<Order, Text>, record: Record) -> Bool {
+  match @locking {
+    :lease => call.now < record.locked_until or @bug == :never_gives_up_a_lease
+    :mutex => @held.has(call.key)
+    :unlocked => false
+  }
+}
+
+fn Shop.turn_away(edit self, call: Call<Order, Text>) -> Step<Stage, Text> {
+  if @bug == :spins_on_a_lock { return :next(:arrive) }
+  if @bug == :lets_go_when_busy { _ = @held.swap_remove(call.key) }
+  if @locking == :mutex { :wait } else { :busy }
+}
+
+fn Shop.take_over(edit self, call: Call<Order, Text>) -> Step<Stage, Text> {
+  if call.body is :move_to(address) { @address = address }
+  @lock(call)
+}
+
+fn Shop.lock(edit self, call: Call<Order, Text>) -> Step<Stage, Text> {
   fresh = Record { order: call.body, expires: call.now + @memory, locked_until: 0s }
   @records.get_or_insert(call.key, fresh).locked_until = call.now + @lease
   @held.add(call.key)
+  :next(:charge)
 }
 
 fn Shop.charge(edit self, edit call: Call<Order, Text>) -> Step<Stage, Text> {
@@ -90,7 +115,8 @@ fn Shop.charge(edit self, edit call: Call<Order, Text>) -> Step<Stage, Text> {
 
 fn Shop.commit(edit self, call: Call<Order, Text>) -> Step<Stage, Text> {
   _ = @held.swap_remove(call.key)
-  if @records[call.key].reply is some(reply) { return :reply(reply) }
+  trusts_its_lock = @bug is some(:trusts_its_lock | :checks_and_then_locks | :lets_go_when_busy)
+  if not trusts_its_lock and @records[call.key].reply is some(reply) { return :reply(reply) }
 
   match call.body {
     :pay(cents) => @paid += cents
