@@ -11,6 +11,8 @@ pub type ScriptError =
   | empty
   | repeated_key(Text)
   | negative_pause(Text)
+  | not_altered(Text)
+  | nothing_to_alter(Text)
   | refused(Text)
   | unanswered(Text)
   | endless(Text)
@@ -22,6 +24,9 @@ ScriptError is Shown {
       :empty => "the script has no requests"
       :repeated_key(key) => "the script uses the key {key} twice, so it isn't a clean run"
       :negative_pause(key) => "the pause before {key} is negative"
+      :not_altered(key) => "one of the altered bodies of {key} is the same as its own"
+      :nothing_to_alter(key) =>
+        "there's no other body to reuse {key} with, so list one in `altered`"
       :refused(key) => "the handler refused {key} in the clean run, where no key is reused"
       :unanswered(key) => "{key} wasn't answered within the memory period in the clean run"
       :endless(key) => "{key} took more than max_steps steps in the clean run"
@@ -32,6 +37,8 @@ ScriptError is Shown {
 // What happened to one request.
 pub data Exchange<H: Handler> {
   request: Request<H.Body>,
+  // The bodies that its key is to be reused with.
+  other_bodies: List<H.Body>,
   handler_before: H,
   period: Period,
   answered_at: Duration,
@@ -54,14 +61,32 @@ pub fn run_clean<H: Handler>(
       fail :repeated_key(request.key)
     }
 
-    exchanges.push(exchange(edit run, request))
+    exchanges.push(exchange(edit run, request, bodies_for_reuse<H>(script, request)))
   }
 
   exchanges
 }
 
-fn exchange<H: Handler>(edit run: Run<H>, request: Request<H.Body>) -> Exchange<H>
+fn bodies_for_reuse<H: Handler>(script: [Request<H.Body>], request: Request<H.Body>) -> List<H.Body>
     fails ScriptError {
+  if request.altered.has(request.body) { fail :not_altered(request.key) }
+
+  var bodies = List<H.Body>()
+  for body in request.altered { bodies.push_unique(body) }
+  for other in script {
+    if other.body != request.body { bodies.push_unique(other.body) }
+  }
+
+  // Otherwise a handler that never compares contents would pass.
+  if bodies.is_empty() { fail :nothing_to_alter(request.key) }
+  bodies
+}
+
+fn exchange<H: Handler>(
+  edit run: Run<H>,
+  request: Request<H.Body>,
+  take other_bodies: List<H.Body>,
+) -> Exchange<H> fails ScriptError {
   if request.pause < 0s { fail :negative_pause(request.key) }
 
   run.wait_until(run.now + request.pause)
@@ -78,6 +103,7 @@ fn exchange<H: Handler>(edit run: Run<H>, request: Request<H.Body>) -> Exchange<
   :reply(reply) = answer else fail :refused(request.key)
   Exchange {
     request,
+    other_bodies,
     handler_before,
     period: client.period,
     answered_at: run.now,

@@ -38,7 +38,8 @@ test "each request's reply, effects and state are recorded, with the handler as 
 
 test "a script that has no clean run is an error" {
   expect counting([]) fails :empty
-  expect counting([("a", 1), ("b", 1), ("a", 1)]) fails :repeated_key("a")
+  expect counting([("a", 1), ("b", 2), ("a", 1)]) fails :repeated_key("a")
+  expect counting([("a", 1), ("b", 1)]) fails :nothing_to_alter("a")
   expect counting([("a", 1), ("b", -1)]) fails :refused("b")
   expect counting([("a", 1), ("b", 0)]) fails :unanswered("b")
   expect counting([("a", 5), ("b", 6)]) fails :endless("b")

@@ -8,6 +8,9 @@ pub data Request<Body: Owned> {
   body: Body,
   // The time from the previous request's answer, or from the start, until this one is sent.
   pause: Duration = 1s,
+  // Contents to reuse this key with, besides the script's other bodies. Near misses are best, since
+  // they catch a handler that only compares some fields.
+  altered: List<Body> = [],
 }
 
 // A handler is a value, which is copied so that each trial starts from the same place. It can't use

@@ -10,8 +10,10 @@ pub type Harm =
   | missing_effect     // One happened less often.
   | changed_reply
   | overwrote_newer_work  // A value went back to what an older request left.
-  | wrong_state           // A value differs in some other way.
-  | no_answer
+  | wrong_state  // A value differs in some other way.
+  | accepted_reuse  // A key was reused with different contents, and wasn't refused.
+  | reuse_had_effect  // Such a request had an outside effect, or changed the state.
+  | no_answer  // A request was blocked for the whole memory period, or never stopped running.
 
 pub data Problem { harm: Harm, detail: Text }
 
@@ -46,6 +48,29 @@ pub fn reply_problem<Reply: Equal + Owned + Shown>(
   }
 
   Problem { harm: :changed_reply, detail }
+}
+
+// Judges a request that reused a key with different contents. It may not have an answer yet.
+pub fn reuse_problems<Reply: Owned + Shown>(
+  key: Str,
+  answer: Answer<Reply>?,
+  had_effect: Bool,
+) -> List<Problem> {
+  claim result.any(problem => problem.harm == :accepted_reuse) == (answer is some(:reply(_)))
+  claim result.any(problem => problem.harm == :reuse_had_effect) == had_effect
+
+  var problems = List<Problem>()
+  if answer is some(:reply(reply)) {
+    detail = "{key} got the reply {reply} for different contents, and wasn't refused"
+    problems.push(Problem { harm: :accepted_reuse, detail })
+  }
+
+  if had_effect {
+    detail = "{key} had an effect when it was sent with different contents"
+    problems.push(Problem { harm: :reuse_had_effect, detail })
+  }
+
+  problems
 }
 
 // The state that a request left in the clean run.

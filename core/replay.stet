@@ -2,7 +2,7 @@
 
 import ./clean { Exchange, last_in_time }
 import ./handler { Handler }
-import ./judge { Problem, Snapshot, effect_problems, reply_problem, state_problems }
+import ./judge { Problem, Snapshot, effect_problems, reply_problem, reuse_problems, state_problems }
 import ./run { Answer, Client, Limits, Run }
 
 // Ends a trial at the first comparison that shows problems, since later ones would only repeat
@@ -45,8 +45,8 @@ pub fn Replay.send_copy(edit self) {
 }
 
 // Sends the target, and returns its client once the attempt has taken that many steps.
-pub fn Replay.start_copy(edit self, steps: Int) -> Client<H> {
-  var client = Client { ..@client(), pause_after: steps }
+pub fn Replay.start_copy(edit self, steps: Int, is_watched: Bool = false) -> Client<H> {
+  var client = Client { ..@client(), pause_after: steps, is_watched }
   @run.persist(edit client)
   client.pause_after = none
   client
@@ -81,6 +81,51 @@ pub fn Replay.overtake(edit self, edit slow: Client<H>, edit fast: Client<H>, la
 pub fn Replay.crash_after(edit self, steps: Int) {
   _ = @start_copy(steps)
   @run.crash()
+}
+
+// Sends the target's key with different contents, once the target has been answered.
+pub fn Replay.send_reuse(edit self, body: Size) {
+  started = @run.now
+  var impostor = @impostor(body)
+  @run.persist(edit impostor)
+  @judge_reuse(impostor, started)
+}
+
+pub type Winner = original | impostor
+
+// Sends the target's key with different contents after the original has taken that many steps, and
+// then lets the original go on, or sends it again if the handler has crashed.
+pub fn Replay.contest(edit self, body: Size, steps: Int, crashes: Bool) -> Winner {
+  var original = @start_copy(steps, is_watched: true), impostor = @impostor(body)
+  was_finished = original.answer is not none
+  if crashes {
+    @run.crash()
+    original = Client { ..original, stage: H.first_stage, answer: none }
+    @run.persist(edit impostor)
+  } else {
+    @run.advance(edit impostor)
+  }
+
+  started = @run.now
+  @run.persist_both(edit original, edit impostor)
+
+  // The original may not have claimed its key yet, and then it's the one that has to be refused.
+  gave_way = not was_finished and original.answer is some(:refused) and not original.had_effect
+  if gave_way and impostor.answer is some(:reply(_)) { return :impostor }
+
+  @judge_reuse(impostor, started)
+  @judge_reply(original, @target, started)
+  :original
+}
+
+// Returns a client with the target's key, and the body at that position in its `other_bodies`.
+fn Replay.impostor(self, body: Size) -> Client<H> {
+  Client { ..@client(), body: @clean[@target].other_bodies[body], is_watched: true }
+}
+
+fn Replay.judge_reuse(edit self, impostor: Client<H>, started: Duration) {
+  @problems.append(reuse_problems(impostor.key, impostor.answer, impostor.had_effect))
+  _ = @answer_of(impostor, started)
 }
 
 // Sends the later requests, up to and including the one at `last`.
@@ -169,7 +214,10 @@ fn Replay.answer_of(self, client: Client<H>, started: Duration) -> Answer<H.Repl
 
   // It's right to make others wait for an attempt that's held up. And a client that came late may
   // have run out of time during an ordinary wait.
-  if @is_holding or client.period.is_over(started + client.period.length / 2) { fail Unfair {} }
+  if @is_holding or client.period.is_over(started + client.period.length / 2) {
+    if @problems.is_empty() { fail Unfair {} }
+    fail Failed { problems: @problems }
+  }
 
   detail = "{client.key} was still busy or waiting when its memory period ended"
   fail Failed { problems: @problems + [Problem { harm: :no_answer, detail }] }

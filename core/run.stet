@@ -2,6 +2,7 @@
 
 import ./handler { Call, Handler, Request }
 import ./period { Period }
+import ./states { State }
 
 // How long a blocked client waits. It doubles with each try, so that a long lease takes few tries.
 const first_delay = 1s
@@ -18,6 +19,10 @@ pub data Client<H: Handler> {
   steps: Int = 0,
   // If this is set, the attempt is held still once it has taken that many steps.
   pause_after: Int? = none,
+  // Whether any of its steps has had an outside effect or changed the state. That's only tracked if
+  // the client is watched, since reading the state at every step is slow.
+  is_watched: Bool = false,
+  had_effect: Bool = false,
 }
 
 pub fn Client.is_active(self) -> Bool { @answer is none and @pause_after != @steps }
@@ -110,7 +115,12 @@ fn Run.step(edit self, edit client: Client<H>) -> Progress fails TooLate {
   if client.period.is_over(@now) { fail TooLate {} }
 
   var call = Call<H.Body, H.Effect>.new(copy client.key, copy client.body, @now)
+  before: State? = if client.is_watched { @handler.state() } else { none }
   step = @handler.step(edit call, client.stage)
+  if before is some(state) and (not call.effects.is_empty() or @handler.state() != state) {
+    client.had_effect = true
+  }
+
   @effects.extend(call.effects)
   client.steps += 1
   match take step {

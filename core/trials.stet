@@ -15,6 +15,9 @@ pub type Trial =
   | raced(steps: Int, duplicate_steps: Int?)
   | slow_original(steps: Int, after: Size)
   | slow_duplicate(steps: Int, duplicate_steps: Int, after: Size)
+  | reused(body: Size, timing: Timing)  // `body` is a position in the exchange's `other_bodies`.
+
+pub type Timing = at_once | at_last_moment | running(steps: Int) | crashed(steps: Int)
 
 // A trial is skipped if it turns out that it can't be played fairly.
 pub type Verdict = passed | failed(List<Problem>) | skipped
@@ -36,6 +39,13 @@ pub fn plan<H: Handler>(clean: [Exchange<H>], target: Size, limits: Limits) -> L
         trials.push(:slow_duplicate(steps, duplicate_steps, after))
       }
     }
+  }
+
+  for body in 0..clean[target].other_bodies.size {
+    trials.push(:reused(body, :at_once))
+    trials.push(:reused(body, :at_last_moment))
+    for steps in 1..clean[target].steps { trials.push(:reused(body, :running(steps))) }
+    for steps in 1..=clean[target].steps { trials.push(:reused(body, :crashed(steps))) }
   }
 
   trials
@@ -71,6 +81,17 @@ pub fn Trial.describe<H: Handler>(self, clean: [Exchange<H>], target: Size) -> T
     :raced(steps, some(duplicate_steps)) => "a duplicate arrives after step {steps}, and the original goes on after the duplicate's step {duplicate_steps}"
     :slow_original(steps, after) => "it stalls after step {steps} until a duplicate is answered, and goes on {when(clean, target, after)}"
     :slow_duplicate(steps, duplicate_steps, after) => "a duplicate arrives after step {steps}, stalls after its own step {duplicate_steps} until the original is answered, and goes on {when(clean, target, after)}"
+    :reused(body, timing) =>
+      "its key is reused with {clean[target].other_bodies[body]} {timing.describe()}"
+  }
+}
+
+fn Timing.describe(self) -> Text {
+  match self {
+    :at_once => "as soon as it's answered"
+    :at_last_moment => "just before the memory period ends"
+    :running(steps) => "after step {steps}"
+    :crashed(steps) => "once the handler has crashed after step {steps}"
   }
 }
 
@@ -122,6 +143,22 @@ fn Trial.play<H: Handler>(self, edit replay: Replay<H>) {
     :slow_duplicate(steps, duplicate_steps, after) => {
       var original = replay.start_copy(steps), duplicate = replay.start_duplicate(duplicate_steps)
       replay.overtake(slow: edit duplicate, fast: edit original, last: after)
+    }
+    :reused(body, :at_once) => {
+      replay.send_copy()
+      replay.send_reuse(body)
+    }
+    :reused(body, :at_last_moment) => {
+      replay.send_copy()
+      replay.go_to_last_moment()
+      replay.send_reuse(body)
+    }
+    // If the impostor wins, the clean run says nothing about what should follow.
+    :reused(body, :running(steps)) => if replay.contest(body, steps, crashes: false) is :impostor {
+      return
+    }
+    :reused(body, :crashed(steps)) => if replay.contest(body, steps, crashes: true) is :impostor {
+      return
     }
   }
 

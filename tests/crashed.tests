@@ -54,6 +54,7 @@ Slow is Handler {
   first_stage = :unset
 
   fn step(edit self, edit call: Call<Int, Int>, timer: Timer) -> Step<Timer, Int> {
+    if call.body != 1 { return :refuse }
     :rings_at(time) = timer else return :next(:rings_at(call.now + 5s))
     if call.now < time { :wait } else { :reply(call.body) }
   }
@@ -62,6 +63,8 @@ Slow is Handler {
 }
 
 test "a duplicate that comes too late to finish an ordinary wait is skipped" {
-  report = check(Slow {}, [Request { key: "a", body: 1 }], memory: 1h)
-  expect report.is_safe() and report.skipped == 1
+  report = check(Slow {}, [Request { key: "a", body: 1, altered: [2] }], memory: 1h)
+
+  // Two trials send a copy at the last moment: a plain resend, and one that follows a reused key.
+  expect report.is_safe() and report.skipped == 2
 }

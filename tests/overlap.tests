@@ -61,6 +61,7 @@ Polite is Handler {
   first_stage = false
 
   fn step(edit self, edit call: Call<Int, Int>, is_signed_in: Bool) -> Step<Bool, Int> {
+    if call.body != 1 { return :refuse }
     if not is_signed_in {
       @signed_in += 1
       return :next(true)
@@ -77,8 +78,12 @@ Polite is Handler {
 }
 
 test "two copies that wait for each other are reported" {
-  expect first_finding(check(Polite {}, [Request { key: "a", body: 1 }], memory: 1h), "a") == [
-    "a duplicate arrives after step 1, and runs first",
-    "no_answer: a was still busy or waiting when its memory period ended",
-  ]
+  expect first_finding(
+    check(Polite {}, [Request { key: "a", body: 1, altered: [2] }], memory: 1h),
+    "a",
+  )
+    == [
+      "a duplicate arrives after step 1, and runs first",
+      "no_answer: a was still busy or waiting when its memory period ended",
+    ]
 }

@@ -19,14 +19,17 @@ pub type Bug =
   | spins_on_a_lock
   | lets_go_when_busy
   | stores_again_on_taking_over
+  | compares_only_finished_orders
 
-pub type Stage = arrive | lock | take_over | charge | commit
+pub type Stage = validate | arrive | lock | take_over | charge | commit
 
 data Record { order: Order, expires: Duration, locked_until: Duration, reply: Text? = none }
 
 pub data Shop {
   locking: Locking,
   bug: Bug? = none,
+  // Whether it takes a step before it looks at the key.
+  validates_first: Bool = false,
   memory: Duration = 24h,
   lease: Duration = 30s,
   paid: Int = 0,
@@ -42,10 +45,11 @@ pub Shop is Handler {
   Effect = Text
   Stage = Stage
 
-  first_stage = :arrive
+  first_stage = :validate
 
   fn step(edit self, edit call: Call<Order, Text>, stage: Stage) -> Step<Stage, Text> {
     match stage {
+      :validate => if @validates_first { :next(:arrive) } else { @arrive(call) }
       :arrive => @arrive(call)
       :lock => @lock(call)
       :take_over => @take_over(call)
@@ -65,7 +69,8 @@ pub Shop is Handler {
 fn Shop.arrive(edit self, call: Call<Order, Text>) -> Step<Stage, Text> {
   @records.retain((_, record) => call.now < record.expires)
   if @records.get(call.key) is some(record) {
-    if record.order != call.body { return :refuse }
+    compares = record.reply is not none or @bug != :compares_only_finished_orders
+    if compares and record.order != call.body { return :refuse }
     if record.reply is some(reply) { return :reply(reply) }
     if @bug == :replies_before_the_work_is_done { return :reply("done {call.key}") }
     if @is_locked(call, record) { return @turn_away(call) }

@@ -15,6 +15,10 @@ pub type Flaw =
   | spins_on_a_copy
   | stores_each_copy
   | forgets_after_one_copy
+  | ignores_contents
+  | compares_only_the_kind
+  | refuses_after_the_work
+  | forgets_on_refusing
 
 data Receipt { order: Order, reply: Text, expires: Duration }
 
@@ -66,7 +70,11 @@ fn Till.apply(edit self, edit call: Call<Order, Text>) {
 }
 
 fn Till.answer_again(edit self, edit call: Call<Order, Text>, receipt: Receipt) -> Step<Int, Text> {
-  if receipt.order != call.body { return :refuse }
+  if @sees_a_difference(receipt.order, call.body) {
+    if @flaw == :refuses_after_the_work { @apply(edit call) }
+    if @flaw == :forgets_on_refusing { _ = @receipts.swap_remove(call.key) }
+    return :refuse
+  }
 
   match @flaw {
     :says_already_done => return :reply("already done")
@@ -80,6 +88,14 @@ fn Till.answer_again(edit self, edit call: Call<Order, Text>, receipt: Receipt) 
   }
 
   :reply(receipt.reply)
+}
+
+fn Till.sees_a_difference(self, first: Order, second: Order) -> Bool {
+  match @flaw {
+    :ignores_contents => false
+    :compares_only_the_kind => (first is :pay(_)) != (second is :pay(_))
+    else => first != second
+  }
 }
 
 // Two payments that look alike, and two changes of address.
