@@ -3,7 +3,7 @@
 import ./clean { Exchange, last_in_time }
 import ./handler { Handler }
 import ./judge { Problem }
-import ./replay { Failed, Replay, Unfair }
+import ./replay { Replay, Stopped }
 import ./run { Endless, Limits, TooLate }
 
 // `steps` is how many the original takes before it's disturbed, and `after` is the position of the
@@ -101,16 +101,16 @@ fn when<H: Handler>(clean: [Exchange<H>], target: Size, after: Size) -> Text {
 
 pub fn Trial.verdict<H: Handler>(self, edit replay: Replay<H>) -> Verdict {
   @play(edit replay) catch e {
-    return match e {
-      Failed(failed) => :failed(failed.problems)
-      TooLate(_) | Unfair(_) => :skipped
-      Endless(endless) => :failed([
-        Problem {
-          harm: :no_answer,
-          detail: "{endless.key} was still running after {endless.max_steps} steps (max_steps)",
-        },
-      ])
+    var problems = replay.problems
+    match e {
+      Stopped(_) | TooLate(_) => {}
+      Endless(endless) => {
+        detail = "{endless.key} was still running after {endless.max_steps} steps (max_steps)"
+        problems.push(Problem { harm: :no_answer, detail })
+      }
     }
+
+    return if problems.is_empty() { :skipped } else { :failed(problems) }
   }
 
   :passed

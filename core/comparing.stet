@@ -1,0 +1,54 @@
+// Where a replay is compared with the clean run.
+
+part of replay
+
+// Fails unless all that has happened so far matches the clean run.
+pub fn Replay.compare(edit self) {
+  @compare_effects()
+
+  var history = List<Snapshot>()
+  for exchange in @clean[@target..@sent] {
+    history.push(Snapshot { key: exchange.request.key, state: exchange.state_after })
+  }
+
+  @problems.append(state_problems(history, @run.handler.state()))
+  if not @problems.is_empty() { fail Stopped {} }
+}
+
+fn Replay.compare_effects(edit self) {
+  expected = effects_of(@clean[@compared..@sent])
+  seen = @run.take_effects()
+  if seen != expected {
+    // The earlier effects matched. They're counted in, so that a repeat of one shows as doubled.
+    earlier = effects_of(@clean[..@compared])
+    @problems.append(effect_problems(earlier + expected, earlier + seen))
+  }
+
+  @compared = @sent
+}
+
+fn effects_of<H: Handler>(exchanges: [Exchange<H>]) -> List<H.Effect> {
+  exchanges.flat_map(exchange => exchange.effects)
+}
+
+fn Replay.judge_reply(edit self, client: Client<H>, position: Size, started: Duration) {
+  answer = @answer_of(client, started)
+  if reply_problem(client.key, @clean[position].reply, answer) is some(problem) {
+    @problems.push(problem)
+  }
+}
+
+// Ends the trial if a client that has been trying since `started` never got an answer.
+fn Replay.answer_of(edit self, client: Client<H>, started: Duration) -> Answer<H.Reply> {
+  if client.answer is some(answer) { return answer }
+
+  // It's right to make others wait for an attempt that's held up. And a client that came late may
+  // have run out of time during an ordinary wait.
+  is_excused = @is_holding or client.period.is_over(started + client.period.length / 2)
+  if not is_excused {
+    detail = "{client.key} was still busy or waiting when its memory period ended"
+    @problems.push(Problem { harm: :no_answer, detail })
+  }
+
+  fail Stopped {}
+}

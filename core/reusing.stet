@@ -1,0 +1,48 @@
+// The moves of a replay that reuse a key with different contents.
+
+part of replay
+
+// Sends the target's key with different contents, once the target has been answered.
+pub fn Replay.send_reuse(edit self, body: Size) {
+  started = @run.now
+  var impostor = @impostor(body)
+  @run.persist(edit impostor)
+  @judge_reuse(impostor, started)
+}
+
+pub type Winner = original | impostor
+
+// Sends the target's key with different contents after the original has taken that many steps, and
+// then lets the original go on, or sends it again if the handler has crashed.
+pub fn Replay.contest(edit self, body: Size, steps: Int, crashes: Bool) -> Winner {
+  var original = @start_copy(steps, is_watched: true), impostor = @impostor(body)
+  was_finished = original.answer is not none
+  if crashes {
+    @run.crash()
+    original = Client { ..original, stage: H.first_stage, answer: none }
+    @run.persist(edit impostor)
+  } else {
+    @run.advance(edit impostor)
+  }
+
+  started = @run.now
+  @run.persist_both(edit original, edit impostor)
+
+  // The original may not have claimed its key yet, and then it's the one that has to be refused.
+  gave_way = not was_finished and original.answer is some(:refused) and not original.had_effect
+  if gave_way and impostor.answer is some(:reply(_)) { return :impostor }
+
+  @judge_reuse(impostor, started)
+  @judge_reply(original, @target, started)
+  :original
+}
+
+// Returns a client with the target's key, and the body at that position in its `other_bodies`.
+fn Replay.impostor(self, body: Size) -> Client<H> {
+  Client { ..@client(), body: @clean[@target].other_bodies[body], is_watched: true }
+}
+
+fn Replay.judge_reuse(edit self, impostor: Client<H>, started: Duration) {
+  @problems.append(reuse_problems(impostor.key, impostor.answer, impostor.had_effect))
+  _ = @answer_of(impostor, started)
+}
