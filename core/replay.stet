@@ -82,15 +82,43 @@ pub fn Replay.crash_after(edit self, steps: Int) {
   @run.crash()
 }
 
+// Whether the state is as the clean run has it after the requests that have been sent.
+pub fn Replay.has_clean_state(self) -> Bool {
+  @run.handler.state() == @clean[@sent - 1].state_after
+}
+
+// After a crash, lets the requests through `last` go before the target's retry. They may then
+// rightly get other replies or have other effects, so all that's asked is that the retry doesn't
+// undo their work.
+pub fn Replay.retry_late(edit self, last: Size) {
+  while @sent <= last {
+    var client = @next_client()
+    @run.persist(edit client)
+    if client.answer is none { fail Stopped {} }
+  }
+
+  if not @has_clean_state() { fail Stopped {} }
+
+  var retry = @client()
+  @run.persist(edit retry)
+  @problems.append(@state_differences().filter(problem => problem.harm == :overwrote_newer_work))
+  if not @problems.is_empty() { fail Stopped {} }
+}
+
 // Sends the later requests, up to and including the one at `last`.
 pub fn Replay.send_through(edit self, last: Size) {
   while @sent <= last {
     position = @sent
-    @run.wait_until(@clean[position].period.start)
-    var client = @run.first_client(@clean[position].request)
+    var client = @next_client()
     @finish(edit client, position)
-    @sent += 1
   }
+}
+
+fn Replay.next_client(edit self) -> Client<H> {
+  exchange = @clean[@sent]
+  @sent += 1
+  @run.wait_until(exchange.period.start)
+  @run.first_client(exchange.request)
 }
 
 // Sends the later requests that fit in the target's memory period, and waits for its last moment.

@@ -12,6 +12,7 @@ pub type Trial =
   | resent(after: Size)
   | resent_at_last_moment
   | crashed(steps: Int)
+  | crashed_and_retried_late(steps: Int, after: Size)
   | raced(steps: Int, duplicate_steps: Int?)
   | slow_original(steps: Int, after: Size)
   | slow_duplicate(steps: Int, duplicate_steps: Int, after: Size)
@@ -29,6 +30,11 @@ pub fn plan<H: Handler>(clean: [Exchange<H>], target: Size, limits: Limits) -> L
   for after in target..=last { trials.push(:resent(after)) }
   trials.push(:resent_at_last_moment)
   for steps in 1..=clean[target].steps { trials.push(:crashed(steps)) }
+  for steps in 1..=clean[target].steps {
+    if not has_written(clean, target, limits, steps) { continue }
+    for after in target + 1..=last { trials.push(:crashed_and_retried_late(steps, after)) }
+  }
+
   for steps in 1..clean[target].steps {
     pauses = duplicate_pauses(clean, target, limits, steps)
     trials.push(:raced(steps, none))
@@ -49,6 +55,16 @@ pub fn plan<H: Handler>(clean: [Exchange<H>], target: Size, limits: Limits) -> L
   }
 
   trials
+}
+
+// Whether a crash after that many steps leaves all of a request's writes in place. If it doesn't, a
+// late retry is right to make them after newer requests.
+fn has_written<H: Handler>(clean: [Exchange<H>], target: Size, limits: Limits, steps: Int) -> Bool {
+  if clean[target].handler_before.state() == clean[target].state_after { return false }
+
+  var replay = Replay.new(clean, target, limits)
+  replay.crash_after(steps) catch _ { panic("the clean run has taken these same steps") }
+  replay.has_clean_state()
 }
 
 // Counts the places where a duplicate can be paused, if it arrives after that many steps.
@@ -77,6 +93,8 @@ pub fn Trial.describe<H: Handler>(self, clean: [Exchange<H>], target: Size) -> T
     :resent_at_last_moment =>
       "its reply is lost, and it's sent again just before the memory period ends"
     :crashed(steps) => "the handler crashes after step {steps}, and it's sent again at once"
+    :crashed_and_retried_late(steps, after) =>
+      "the handler crashes after step {steps}, and it's sent again {when(clean, target, after)}"
     :raced(steps, none) => "a duplicate arrives after step {steps}, and runs first"
     :raced(steps, some(duplicate_steps)) => "a duplicate arrives after step {steps}, and the original goes on after the duplicate's step {duplicate_steps}"
     :slow_original(steps, after) => "it stalls after step {steps} until a duplicate is answered, and goes on {when(clean, target, after)}"
@@ -131,6 +149,11 @@ fn Trial.play<H: Handler>(self, edit replay: Replay<H>) {
     :crashed(steps) => {
       replay.crash_after(steps)
       replay.send_copy()
+    }
+    :crashed_and_retried_late(steps, after) => {
+      replay.crash_after(steps)
+      replay.retry_late(after)
+      return
     }
     :raced(steps, duplicate_steps) => {
       var original = replay.start_copy(steps), duplicate = replay.start_duplicate(duplicate_steps)

@@ -1,6 +1,6 @@
 import sendtwice { Call, Handler, Request, State, Step, check }
 import ./shop { Bug, Locking, Shop, check_shop }
-import ./till { day, first_finding }
+import ./till { Order, day, first_finding }
 
 test "each sound way of locking passes" { expect check_shop(each(Locking.all), none).is_safe() }
 
@@ -31,6 +31,24 @@ test "a key that stays busy after a crash is found" {
     "the handler crashes after step 1, and it's sent again at once",
     "no_answer: a was still busy or waiting when its memory period ended",
   ]
+}
+
+test "a write that a late retry makes again is found" {
+  expect first_finding(check_shop(:mutex, :stores_before_it_commits), "b") == [
+    "the handler crashes after step 2, and it's sent again after d",
+    `overwrote_newer_work: address is "Oak St", as b left it, and not "Elm St", as d left it`,
+  ]
+}
+
+test "a late retry may make a write that the crashed attempt never made" {
+  // The second request changes nothing in the clean run, so its work seems done from the start.
+  script: List<Request<Order>> = [
+    Request { key: "a", body: :move_to("Oak St") },
+    Request { key: "b", body: :move_to("Oak St") },
+    Request { key: "c", body: :move_to("Elm St") },
+  ]
+
+  expect check(Shop { locking: each(Locking.all) }, script, memory: 24h).is_safe()
 }
 
 test "a client keeps trying until the last moment of the period, and no longer" {

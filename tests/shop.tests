@@ -20,6 +20,7 @@ pub type Bug =
   | lets_go_when_busy
   | stores_again_on_taking_over
   | compares_only_finished_orders
+  | stores_before_it_commits
 
 pub type Stage = validate | arrive | lock | take_over | charge | commit
 
@@ -115,6 +116,7 @@ fn Shop.charge(edit self, edit call: Call<Order, Text>) -> Step<Stage, Text> {
     @gateway_keys.add(call.key)
   }
 
+  if @bug == :stores_before_it_commits and call.body is :move_to(address) { @address = address }
   :next(:commit)
 }
 
