@@ -5,17 +5,17 @@ part of replay
 // Fails unless all that has happened so far matches the clean run.
 pub fn Replay.compare(edit self) {
   @compare_effects()
-  @problems.append(@state_differences())
+  @problems.append(state_problems(@history(), @run.handler.state()))
   if not @problems.is_empty() { fail Stopped {} }
 }
 
-fn Replay.state_differences(self) -> List<Problem> {
+fn Replay.history(self) -> List<Snapshot> {
   var history = List<Snapshot>()
   for exchange in @clean[@target..@sent] {
     history.push(Snapshot { key: exchange.request.key, state: exchange.state_after })
   }
 
-  state_problems(history, @run.handler.state())
+  history
 }
 
 fn Replay.compare_effects(edit self) {

@@ -87,6 +87,16 @@ pub fn state_problems(history: [Snapshot], seen: State) -> List<Problem> {
     .map(name => value_problem(history, seen, name))
 }
 
+// Returns just the overwrites, and just among those names.
+pub fn overwrites(history: [Snapshot], seen: State, names: Set<Text>) -> List<Problem> {
+  require not history.is_empty()
+
+  changed_names(history[history.size - 1].state, seen)
+    .intersection(names)
+    .map(name => value_problem(history, seen, name))
+    .filter(problem => problem.harm == :overwrote_newer_work)
+}
+
 fn value_problem(history: [Snapshot], seen: State, name: Str) -> Problem {
   oldest = history[0]
   found = show_value(seen, name)

@@ -4,8 +4,11 @@ part comparing, reusing
 
 import ./clean { Exchange, last_in_time }
 import ./handler { Handler }
-import ./judge { Problem, Snapshot, effect_problems, reply_problem, reuse_problems, state_problems }
+import ./judge {
+  Problem, Snapshot, effect_problems, overwrites, reply_problem, reuse_problems, state_problems,
+}
 import ./run { Answer, Client, Limits, Run }
+import ./states { changed_names }
 
 // Ends a trial early: once it has shown problems, since going on would only repeat them, or once it
 // can't go on through no fault of the handler's.
@@ -101,7 +104,10 @@ pub fn Replay.retry_late(edit self, last: Size) {
 
   var retry = @client()
   @run.persist(edit retry)
-  @problems.append(@state_differences().filter(problem => problem.harm == :overwrote_newer_work))
+
+  // The crashed attempt is only known to have written the values that it changed.
+  written = changed_names(@clean[@target].handler_before.state(), @clean[@target].state_after)
+  @problems.append(overwrites(@history(), @run.handler.state(), written))
   if not @problems.is_empty() { fail Stopped {} }
 }
 

@@ -86,3 +86,37 @@ test "a duplicate that comes too late to finish an ordinary wait is skipped" {
   // Two trials send a copy at the last moment: a plain resend, and one that follows a reused key.
   expect report.is_safe() and report.skipped == 2
 }
+
+// Stores a request's two numbers in two steps, and after a crash resumes at the step that it was
+// on.
+data Resumer { stored: List<Int> = [0, 0], jobs: Map<Text, Job> = Map() }
+data Job { body: List<Int>, done: Int = 0 }
+
+Resumer is Handler {
+  Body = List<Int>
+  Reply = Bool
+  Effect = Int
+  Stage = Int
+
+  first_stage = 0
+
+  fn step(edit self, edit call: Call<List<Int>, Int>, _stage: Int) -> Step<Int, Bool> {
+    edit job = @jobs.get_or_insert(call.key, Job { body: call.body })
+    if job.body != call.body { return :refuse }
+    if job.done == 2 { return :reply(true) }
+    @stored[job.done] = job.body[job.done]
+    job.done += 1
+    :next(0)
+  }
+
+  fn state(self) -> State { Map.of_pairs([("x", "{@stored[0]}"), ("y", "{@stored[1]}")]) }
+}
+
+test "a late retry may also finish with a write that changed nothing in the clean run" {
+  script: List<Request<List<Int>>> = [
+    Request { key: "a", body: [1, 0] },
+    Request { key: "b", body: [1, 2] },
+  ]
+
+  expect check(Resumer {}, script, memory: 1h).findings == []
+}
