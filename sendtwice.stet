@@ -23,13 +23,15 @@ pub type Finding = report.Finding
 pub type Problem = judge.Problem
 pub type Harm = judge.Harm
 
+const default_max_steps = 1000
+
 // Runs every trial, and reports what went wrong. `memory` is how long the handler promises to
 // remember a key. An attempt that takes more than `max_steps` steps in a row is taken to be stuck.
 pub fn check<H: Handler>(
   subject: H,
   script: [Request<H.Body>],
   memory: Duration,
-  max_steps: Int = 1000,
+  max_steps: Int = default_max_steps,
 ) -> Report fails ScriptError {
   if memory <= 0s { fail :no_memory }
 
@@ -45,9 +47,7 @@ pub fn check<H: Handler>(
         :failed(problems) => {
           outcome.failed += 1
           if report.is_news(outcome.findings, request.key, problems) {
-            var scenario = trial.describe(exchanges, target)
-            if replay.has_sent_extra_copy { scenario.add(", and then one more copy arrives") }
-            outcome.findings.push(Finding { key: request.key, scenario, problems })
+            outcome.findings.push(trial.explain(exchanges, target, limits))
           }
         }
       }
@@ -55,4 +55,15 @@ pub fn check<H: Handler>(
   }
 
   outcome
+}
+
+// Does the same, but fails with the report unless the handler is safe, which suits a test.
+pub fn verify<H: Handler>(
+  subject: H,
+  script: [Request<H.Body>],
+  memory: Duration,
+  max_steps: Int = default_max_steps,
+) fails ScriptError | Report {
+  outcome = check(subject, script, memory, max_steps)
+  if not outcome.is_safe() { fail outcome }
 }

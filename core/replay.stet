@@ -7,7 +7,7 @@ import ./handler { Handler }
 import ./judge {
   Problem, Snapshot, effect_problems, overwrites, reply_problem, reuse_problems, state_problems,
 }
-import ./run { Answer, Client, Limits, Run }
+import ./run { Answer, Client, Limits, Role, Run }
 import ./states { changed_names }
 
 // Ends a trial early: once it has shown problems, since going on would only repeat them, or once it
@@ -22,6 +22,8 @@ pub type Replay<H: Handler> {
   // The requests before these positions have been sent, and have had their effects compared.
   sent: Size,
   compared: Size,
+  // How many exact copies of the target have been sent.
+  copies: Int = 0,
   pub readonly problems: List<Problem> = [],
   // Whether an unfinished attempt is being held up while others run.
   is_holding: Bool = false,
@@ -34,10 +36,18 @@ pub fn Replay.new(clean: [Exchange<H>], target: Size, limits: Limits) -> Replay<
   Replay { run, clean, target, sent: target + 1, compared: target }
 }
 
+pub fn Replay.start_tracing(edit self) { @run.trace = [] }
+
+pub fn Replay.trace(self) -> List<Text>? { @run.trace }
+
 // Returns a client with an exact copy of the target.
-pub fn Replay.client(self) -> Client<H> {
-  exchange = @clean[@target]
-  Client { key: exchange.request.key, body: exchange.request.body, period: exchange.period }
+pub fn Replay.client(edit self) -> Client<H> {
+  @copies += 1
+  @client_with(@clean[@target].request.body, :copy_number(@copies))
+}
+
+fn Replay.client_with(self, body: H.Body, role: Role) -> Client<H> {
+  Client { key: @clean[@target].request.key, body, period: @clean[@target].period, role }
 }
 
 // Sends the target, which has to get the clean run's reply.

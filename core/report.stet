@@ -8,12 +8,15 @@ pub data Finding {
   key: Text,
   scenario: Text,
   problems: List<Problem>,
+  // A line for each step, from when that request was first sent.
+  trace: List<Text>,
 }
 
 pub data Report {
   passed: Int = 0,
   failed: Int = 0,
-  // Trials that could not be played out within the memory period.
+  // Trials that couldn't be played out, because the memory period ended or the handler rightly made
+  // others wait for a stalled attempt.
   skipped: Int = 0,
   // For each request and each kind of harm, the first trial that showed it.
   findings: List<Finding> = [],
@@ -31,4 +34,26 @@ pub fn is_news(findings: [Finding], key: Str, problems: [Problem]) -> Bool {
   problems.any(
     problem => not findings.any(finding => finding.key == key and finding.has(problem.harm))
   )
+}
+
+pub Finding is Shown {
+  fn text(self) -> Text {
+    var text = "{@key}: {@scenario}"
+    for problem in @problems {
+      text.add("\n  {problem.harm.name.replace("_", " ")}: {problem.detail}")
+    }
+
+    for line in @trace { text.add("\n    {line}") }
+    text
+  }
+}
+
+pub Report is Shown {
+  fn text(self) -> Text {
+    verdict = if @is_safe() { "Safe" } else { "Not safe" }
+    var text =
+      "{verdict} to send twice. Trials: {@passed} passed, {@failed} failed, {@skipped} skipped."
+    for finding in @findings { text.add("\n\n{finding}") }
+    text
+  }
 }

@@ -19,7 +19,7 @@ pub fn Replay.contest(edit self, body: Size, steps: Int, crashes: Bool) -> Winne
   was_finished = original.answer is not none
   if crashes {
     @run.crash()
-    original = Client { ..original, stage: H.first_stage, answer: none }
+    original = Client { ..@client(), is_watched: true, had_effect: original.had_effect }
     @run.persist(edit impostor)
   } else {
     @run.advance(edit impostor)
@@ -39,7 +39,7 @@ pub fn Replay.contest(edit self, body: Size, steps: Int, crashes: Bool) -> Winne
 
 // Returns a client with the target's key, and the body at that position in its `other_bodies`.
 fn Replay.impostor(self, body: Size) -> Client<H> {
-  Client { ..@client(), body: @clean[@target].other_bodies[body], is_watched: true }
+  Client { ..@client_with(@clean[@target].other_bodies[body], :impostor), is_watched: true }
 }
 
 fn Replay.judge_reuse(edit self, impostor: Client<H>, started: Duration) {

@@ -3,29 +3,42 @@
 import ./handler { Call, Handler, Request }
 import ./period { Period }
 import ./states { State }
+import ./trace { describe_crash, describe_step }
 
 // How long a blocked client waits. It doubles with each try, so that a long lease takes few tries.
 const first_delay = 1s
 
 pub type Answer<Reply: Owned> = reply(Reply) | refused
 
+// Which sending of a key this is. The original is copy 1, and an impostor has different contents.
+pub type Role = copy_number(Int) | impostor
+
 // Someone who has sent a request, and the attempt that the handler is making at it.
 pub data Client<H: Handler> {
   key: Text,
   body: H.Body,
   period: Period,
+  role: Role = :copy_number(1),
   stage: H.Stage = H.first_stage,
   answer: Answer<H.Reply>? = none,
   steps: Int = 0,
   // If this is set, the attempt is held still once it has taken that many steps.
   pause_after: Int? = none,
-  // Whether any of its steps has had an outside effect or changed the state. That's only tracked if
-  // the client is watched, since reading the state at every step is slow.
+  // Whether any of its steps has had an outside effect or changed the state. That can only be
+  // relied on if the client is watched, since reading the state at every step is slow.
   is_watched: Bool = false,
   had_effect: Bool = false,
 }
 
 pub fn Client.is_active(self) -> Bool { @answer is none and @pause_after != @steps }
+
+fn Client.name(self) -> Text {
+  match @role {
+    :copy_number(1) => @key
+    :copy_number(number) => "{@key} (copy {number})"
+    :impostor => "{@key} (altered)"
+  }
+}
 
 // An attempt went past the limit on its steps.
 pub data Endless { key: Text, max_steps: Int }
@@ -40,6 +53,8 @@ pub type Run<H: Handler> {
   pub readonly now: Duration,
   limits: Limits,
   effects: List<H.Effect> = [],
+  // A line for each step, if this starts as a list.
+  pub trace: List<Text>? = none,
 } where now >= 0s
 
 pub fn Run.new(take handler: H, now: Duration, limits: Limits) -> Run<H> {
@@ -91,7 +106,13 @@ pub fn Run.persist_both(edit self, edit first: Client<H>, edit second: Client<H>
   @persist(edit second)
 }
 
-pub fn Run.crash(edit self) { @handler.restart() }
+pub fn Run.crash(edit self) {
+  before = @handler.state()
+  @handler.restart()
+  if edit @trace is some(lines) {
+    lines.push("{@now}: {describe_crash(before, @handler.state())}")
+  }
+}
 
 // Returns false if there's no time left.
 fn Run.back_off(edit self, edit delay: Duration, period: Period) -> Bool {
@@ -115,10 +136,15 @@ fn Run.step(edit self, edit client: Client<H>) -> Progress fails TooLate {
   if client.period.is_over(@now) { fail TooLate {} }
 
   var call = Call<H.Body, H.Effect>.new(copy client.key, copy client.body, @now)
-  before: State? = if client.is_watched { @handler.state() } else { none }
+  before: State? = if client.is_watched or @trace is not none { @handler.state() } else { none }
   step = @handler.step(edit call, client.stage)
-  if before is some(state) and (not call.effects.is_empty() or @handler.state() != state) {
-    client.had_effect = true
+  if before is some(state) {
+    after = @handler.state()
+    if not call.effects.is_empty() or after != state { client.had_effect = true }
+    if edit @trace is some(lines) {
+      actions = describe_step(call.effects, state, after, step)
+      lines.push("{@now}: {client.name()} at {client.stage}: {actions}")
+    }
   }
 
   @effects.extend(call.effects)

@@ -4,6 +4,7 @@ import ./clean { Exchange, last_in_time }
 import ./handler { Handler }
 import ./judge { Problem }
 import ./replay { Replay, Stopped }
+import ./report { Finding }
 import ./run { Endless, Limits, TooLate }
 
 // `steps` is how many the original takes before it's disturbed, and `after` is the position of the
@@ -87,7 +88,24 @@ fn duplicate_pauses<H: Handler>(
   duplicate.steps - 1
 }
 
-pub fn Trial.describe<H: Handler>(self, clean: [Exchange<H>], target: Size) -> Text {
+// Plays a failed trial again, to record its steps. That's too slow to do for every trial.
+pub fn Trial.explain<H: Handler>(
+  self,
+  clean: [Exchange<H>],
+  target: Size,
+  limits: Limits,
+) -> Finding {
+  var replay = Replay.new(clean, target, limits)
+  replay.start_tracing()
+  :failed(problems) = @verdict(edit replay) else panic("a trial goes the same way each time")
+  trace = replay.trace() else panic("the trial was traced")
+
+  var scenario = @describe(clean, target)
+  if replay.has_sent_extra_copy { scenario.add(", and then one more copy arrives") }
+  Finding { key: clean[target].request.key, scenario, problems, trace }
+}
+
+fn Trial.describe<H: Handler>(self, clean: [Exchange<H>], target: Size) -> Text {
   match self {
     :resent(after) => "its reply is lost, and it's sent again {when(clean, target, after)}"
     :resent_at_last_moment =>

@@ -1,0 +1,32 @@
+// Puts what a handler did into words.
+
+import ./handler { Step }
+import ./states { State, changed_names, show_value }
+
+pub fn describe_step<Stage: Owned, Reply: Owned + Shown, Effect: Shown>(
+  effects: [Effect],
+  before: State,
+  after: State,
+  step: Step<Stage, Reply>,
+) -> Text {
+  var actions = effects.map(effect => "emits {effect}") + describe_changes(before, after)
+  match step {
+    :next(_) => if actions.is_empty() { actions.push("goes on") }
+    :reply(reply) => actions.push("replies {reply}")
+    :refuse => actions.push("refuses")
+    :busy => actions.push("says it's busy")
+    :wait => actions.push("waits")
+  }
+
+  actions.join(", ")
+}
+
+pub fn describe_crash(before: State, after: State) -> Text {
+  (["the handler crashes and restarts"] + describe_changes(before, after)).join(", ")
+}
+
+fn describe_changes(before: State, after: State) -> List<Text> {
+  changed_names(before, after).map(name => {
+    if after.has(name) { "sets {name} to {show_value(after, name)}" } else { "removes {name}" }
+  })
+}
