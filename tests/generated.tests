@@ -1,0 +1,141 @@
+// Tries the checker on generated scripts, with handlers whose right verdict is known.
+
+import sendtwice { Call, Handler, Request, State, Step, check }
+import ./shop { Bug, Locking, Shop, Stage }
+import ./till { Order, Till }
+
+// There are few values, so that requests often look alike and times often tie.
+type Small = Int where 0 <= it <= 3
+type Seconds = Int where 1 <= it <= 6
+data Line { is_payment: Bool, value: Small, pause: Small }
+type Lines = List<Line> where 1 <= it.size <= 5
+
+fn script_of(lines: [Line]) -> List<Request<Order>> {
+  List.filled_by(lines.size, at => {
+    line = lines[at]
+    body: Order = if line.is_payment { :pay(line.value) } else { :move_to("house {line.value}") }
+    Request { key: "r{at}", body, pause: line.pause * 1s, altered: [:pay(99)] }
+  })
+}
+
+// A shop that panics if it's given a step for a key after the memory period.
+data Strict { shop: Shop, first_seen: Map<Text, Duration> = Map() }
+
+Strict is Handler {
+  Body = Order
+  Reply = Text
+  Effect = Text
+  Stage = Stage
+
+  first_stage = :validate
+
+  fn step(edit self, edit call: Call<Order, Text>, stage: Stage) -> Step<Stage, Text> {
+    age = call.now - @first_seen.get_or_insert(call.key, call.now)
+    if age < 0s or age >= @shop.memory { panic("a key was used outside its memory period") }
+    @shop.step(edit call, stage)
+  }
+
+  fn state(self) -> State { @shop.state() }
+
+  fn restart(edit self) { @shop.restart() }
+}
+
+test "a sound handler passes on any script" (
+  lines: Lines,
+  locking: Locking,
+  validates_first: Bool,
+  seconds: Seconds,
+  lease: Small,
+) {
+  memory = seconds * 1s
+  shop = Shop { locking, validates_first, memory, lease: min(lease * 1s, memory - 1us) }
+  expect check(Strict { shop }, script_of(lines), memory).findings == []
+}
+
+test "no handler is given a step after the period, however it behaves" (
+  lines: Lines,
+  locking: Locking,
+  bug: Bug,
+  seconds: Seconds,
+  lease: Seconds,
+) {
+  memory = seconds * 1s
+  shop = Shop { locking, bug, memory, lease: lease * 1s }
+  expect check(Strict { shop }, script_of(lines), memory) succeeds
+}
+
+test "every payment that can be doubled is reported, and nothing else is" (
+  lines: Lines,
+  locking: Locking,
+) {
+  report = check(Shop { locking, bug: :charges_without_a_key }, script_of(lines), memory: 1h)
+  for at, line in lines {
+    findings = report.findings.filter(finding => finding.key == "r{at}")
+    expect findings.size == if line.is_payment { 1 } else { 0 }
+    expect findings.all(finding => finding.has(:doubled_effect))
+  }
+}
+
+test "an overwrite is reported exactly when a different address follows in time" (
+  lines: Lines,
+  seconds: Seconds,
+) {
+  report = check(Till(:stores_each_copy), script_of(lines), memory: seconds * 1s)
+  for at, line in lines {
+    var age = 0, can_overwrite = false
+    for later in lines[at + 1..] {
+      age += later.pause
+      is_other_address = not later.is_payment and later.value != line.value
+      if not line.is_payment and is_other_address and age < seconds { can_overwrite = true }
+    }
+
+    findings = report.findings.filter(finding => finding.key == "r{at}")
+    expect findings.size == if can_overwrite { 1 } else { 0 }
+    expect findings.all(finding => finding.has(:overwrote_newer_work))
+  }
+}
+
+// Takes four steps for each attempt, and only misbehaves if its steps come in one exact order.
+data Tripwire { order: List<Text>, seen: List<Text> = [] }
+
+Tripwire is Handler {
+  Body = Text
+  Reply = Bool
+  Effect = Text
+  Stage = Int
+
+  first_stage = 1
+
+  fn step(edit self, edit call: Call<Text, Text>, stage: Int) -> Step<Int, Bool> {
+    if call.body != call.key { return :refuse }
+    @seen.push("{call.key}{stage}")
+    if @seen == @order { call.emit("tripped") }
+    if stage < 4 { :next(stage + 1) } else { :reply(true) }
+  }
+
+  fn state(self) -> State { Map() }
+}
+
+fn steps(key: Str, from: Int, to: Int) -> List<Text> {
+  List.filled_by(to - from, at => "{key}{from + at + 1}")
+}
+
+fn is_tried(order: List<Text>) -> Bool {
+  script: List<Request<Text>> = [Request { key: "a", body: "a" }, Request { key: "b", body: "b" }]
+  check(Tripwire { order }, script, memory: 1h).has(:unexpected_effect)
+}
+
+test "two copies are switched at every pair of steps, with and without a request between" {
+  original = each(1..4)
+  duplicate = each(1..4)
+  between = steps("b", 0, each(0, 4))
+  start = steps("a", 0, original)
+  expect is_tried(start + steps("a", 0, 4) + between + steps("a", original, 4))
+  expect is_tried(
+    start + steps("a", 0, duplicate) + steps("a", original, 4) + between + steps("a", duplicate, 4)
+  )
+}
+
+test "the tripwire isn't set off by an order that's never tried" {
+  expect not is_tried(steps("b", 0, 4) + steps("a", 0, 4))
+}
