@@ -4,6 +4,16 @@ part of replay
 
 // Fails unless all that has happened so far matches the clean run.
 pub fn Replay.compare(edit self) {
+  claim if succeeds {
+    (old self).has_clean_effects() and (old @problems).is_empty()
+  }
+
+  claim if succeeds {
+    every name: Text {
+      @run.handler.state().get(name) == @clean[@sent - 1].state_after.get(name)
+    }
+  }
+
   @compare_effects()
   @problems.append(state_problems(@history(), @run.handler.state()))
   if not @problems.is_empty() { fail Stopped {} }
@@ -18,13 +28,20 @@ fn Replay.history(self) -> List<Snapshot> {
   history
 }
 
+// Whether each effect since the last comparison happened exactly as often as in the clean run.
+spec fn Replay.has_clean_effects(self) -> Bool {
+  every effect: H.Effect {
+    copies(@run.effects, effect) == copies(effects_of(@clean[@compared..@sent]), effect)
+  }
+}
+
 fn Replay.compare_effects(edit self) {
+  claim @problems.is_empty() == ((old @problems).is_empty() and (old self).has_clean_effects())
+
   expected = effects_of(@clean[@compared..@sent])
   seen = @run.take_effects()
   if seen != expected {
-    // The earlier effects matched. They're counted in, so that a repeat of one shows as doubled.
-    earlier = effects_of(@clean[..@compared])
-    @problems.append(effect_problems(earlier + expected, earlier + seen))
+    @problems.append(effect_problems(effects_of(@clean[..@compared]), expected, seen))
   }
 
   @compared = @sent

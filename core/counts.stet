@@ -8,32 +8,64 @@ pub fn miscounts<T: Key + Copy + Owned>(expected: [T], actual: [T]) -> Map<T, Co
     result.has(item) == (copies(expected, item) != copies(actual, item))
   }
 
-  claim every item, counts in result {
-    counts.expected == copies(expected, item) and counts.actual == copies(actual, item)
+  claim every item: T {
+    if result.get(item) is some(counts) {
+      counts.expected == copies(expected, item) and counts.actual == copies(actual, item)
+    }
   }
 
-  var tally = Map<T, Counts>()
-  for at, item in expected {
-    invariant is_tally(tally, expected[..at], actual[..0])
+  unequal(tally(expected, actual))
+}
 
-    tally.get_or_insert(item, Counts {}).expected += 1
+fn unequal<T: Key + Copy + Owned>(counted: Map<T, Counts>) -> Map<T, Counts> {
+  claim every item: T {
+    result.get(item) == if differs(counted, item) { counted.get(item) } else { none }
+  }
+
+  var kept = Map<T, Counts>()
+  for item, counts in counted {
+    invariant every other: T {
+      kept.get(other)
+        == if differs(counted, other) and not _rest.has(other) { counted.get(other) } else { none }
+    }
+
+    if counts.expected != counts.actual { kept[item] = counts }
+  }
+
+  kept
+}
+
+fn tally<T: Key + Copy + Owned>(expected: [T], actual: [T]) -> Map<T, Counts> {
+  claim is_tally(result, expected, actual)
+
+  var counted = Map<T, Counts>()
+  for at, item in expected {
+    invariant is_tally(counted, expected[..at], actual[..0])
+
+    counted.get_or_insert(item, Counts {}).expected += 1
   }
 
   for at, item in actual {
-    invariant is_tally(tally, expected, actual[..at])
+    invariant is_tally(counted, expected, actual[..at])
 
-    tally.get_or_insert(item, Counts {}).actual += 1
+    counted.get_or_insert(item, Counts {}).actual += 1
   }
 
-  tally.retain((_, counts) => counts.expected != counts.actual)
-  tally
+  counted
 }
 
-pub spec fn copies<T: Key>(items: [T], item: T) -> Int { items.count(other => other == item) }
+pub spec fn copies<T: Key>(items: [T], item: T) -> Int {
+  if items.size == 0 { return 0 }
+  copies(items[..items.size - 1], item) + if items[items.size - 1] == item { 1 } else { 0 }
+}
 
-spec fn is_tally<T: Key>(tally: Map<T, Counts>, expected: [T], actual: [T]) -> Bool {
+spec fn is_tally<T: Key>(counted: Map<T, Counts>, expected: [T], actual: [T]) -> Bool {
   every item: T {
-    (tally.get(item)?.expected else 0) == copies(expected, item)
-      and (tally.get(item)?.actual else 0) == copies(actual, item)
+    (counted.get(item)?.expected else 0) == copies(expected, item)
+      and (counted.get(item)?.actual else 0) == copies(actual, item)
   }
+}
+
+spec fn differs<T: Key>(counted: Map<T, Counts>, item: T) -> Bool {
+  counted.get(item) is some(counts) and counts.expected != counts.actual
 }

@@ -1,6 +1,6 @@
 // Decides what's wrong with what a trial saw.
 
-import ./counts { Counts, copies, miscounts }
+import ./counts { copies, miscounts }
 import ./run { Answer }
 import ./states { State, changed_names, show_value }
 
@@ -17,21 +17,34 @@ pub type Harm =
 
 pub data Problem { harm: Harm, detail: Text }
 
+// Compares one stretch of a trial with the same stretch of the clean run. The effects that both had
+// earlier are counted in each problem, so that a repeat of one of them shows as doubled.
 pub fn effect_problems<Effect: Key + Copy + Owned + Shown>(
+  earlier: [Effect],
   clean: [Effect],
   seen: [Effect],
 ) -> List<Problem> {
   claim result.is_empty() == every effect: Effect { copies(clean, effect) == copies(seen, effect) }
 
-  miscounts(clean, seen).map((effect, counts) => Problem {
-    harm: harm_of(counts),
-    detail: "{effect} happened {counts.actual.with_noun("time", "times")}, and not {counts.expected}",
+  miscounts(clean, seen).map((effect, counts) => {
+    shared_copies = earlier.count(other => other == effect)
+    effect_problem("{effect}", shared_copies + counts.expected, shared_copies + counts.actual)
   })
 }
 
-fn harm_of(counts: Counts) -> Harm {
-  if counts.actual < counts.expected { return :missing_effect }
-  if counts.expected == 0 { :unexpected_effect } else { :doubled_effect }
+fn effect_problem(effect: Str, expected: Int, actual: Int) -> Problem {
+  harm: Harm = if actual < expected {
+    :missing_effect
+  } else if expected == 0 {
+    :unexpected_effect
+  } else {
+    :doubled_effect
+  }
+
+  Problem {
+    harm,
+    detail: "{effect} happened {actual.with_noun("time", "times")}, and not {expected}",
+  }
 }
 
 pub fn reply_problem<Reply: Equal + Owned + Shown>(

@@ -1,9 +1,14 @@
 test "each miscounted effect is named, with what went wrong" {
-  expect effect_problems<Text>(["charge", "mail"], ["refund", "charge", "charge"]) == [
+  expect effect_problems<Text>([], ["charge", "mail"], ["refund", "charge", "charge"]) == [
     Problem { harm: :doubled_effect, detail: "charge happened 2 times, and not 1" },
     Problem { harm: :missing_effect, detail: "mail happened 0 times, and not 1" },
     Problem { harm: :unexpected_effect, detail: "refund happened 1 time, and not 0" },
   ]
+}
+
+test "a repeat of an earlier effect is doubled" {
+  expect effect_problems<Text>(["charge", "mail"], [], ["charge"])
+    == [Problem { harm: :doubled_effect, detail: "charge happened 2 times, and not 1" }]
 }
 
 test "only the clean run's reply will do" {

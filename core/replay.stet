@@ -3,6 +3,7 @@
 part comparing, reusing
 
 import ./clean { Exchange, last_in_time }
+import ./counts { copies }
 import ./handler { Handler }
 import ./judge {
   Problem, Snapshot, effect_problems, overwrites, reply_problem, reuse_problems, state_problems,

@@ -52,7 +52,8 @@ pub type Run<H: Handler> {
   pub readonly handler: H,
   pub readonly now: Duration,
   limits: Limits,
-  effects: List<H.Effect> = [],
+  // Those that haven't been taken yet.
+  pub readonly effects: List<H.Effect> = [],
   // A line for each step, if this starts as a list.
   pub trace: List<Text>? = none,
 } where now >= 0s
@@ -132,6 +133,14 @@ fn Run.step(edit self, edit client: Client<H>) -> Progress fails TooLate {
   claim fails
     == (old @now.micros() >= old client.period.start.micros() + old client.period.length.micros())
   claim if fails { identical(self, old self) and identical(client, old client) }
+
+  // No effect or change of state by a watched client goes unnoticed, or is forgotten later.
+  claim if succeeds and old client.is_watched {
+    client.had_effect
+      == (old client.had_effect
+        or @effects.size > old @effects.size
+        or @handler.state() != (old @handler).state())
+  }
 
   if client.period.is_over(@now) { fail TooLate {} }
 
