@@ -58,8 +58,8 @@ test "a client keeps trying until the last moment of the period, and no longer" 
   expect report.is_safe() == (lease < 24h)
 }
 
-// Makes every attempt wait for 5 seconds, and has nothing else to do.
-data Slow {}
+// Makes every attempt wait for 5 seconds, and panics if it's given a step after the period.
+data Slow { memory: Duration = 1h, first_seen: Map<Text, Duration> = Map() }
 
 type Timer = unset | rings_at(Duration)
 
@@ -72,6 +72,8 @@ Slow is Handler {
   first_stage = :unset
 
   fn step(edit self, edit call: Call<Int, Int>, timer: Timer) -> Step<Timer, Int> {
+    age = call.now - @first_seen.get_or_insert(call.key, call.now)
+    if age >= @memory { panic("a key was used after its memory period") }
     if call.body != 1 { return :refuse }
     :rings_at(time) = timer else return :next(:rings_at(call.now + 5s))
     if call.now < time { :wait } else { :reply(call.body) }
@@ -87,9 +89,19 @@ test "a duplicate that comes too late to finish an ordinary wait is skipped" {
   expect report.is_safe() and report.skipped == 2
 }
 
+test "a copy that delays have pushed past the period is never run, and isn't a failure" {
+  // In the clean run, b is answered 15s after a arrives. In some trials it's later.
+  memory = each(15..25) * 1s
+  script = ["a", "b"].map(key => Request { key: Text(key), body: 1, altered: [2] })
+  expect check(Slow { memory }, script, memory).is_safe()
+}
+
+// What a request does if another has been left unfinished.
+type Policy = goes_ahead | waits | declines
+
 // Stores a request's two numbers in two steps, and after a crash resumes at the step that it was
 // on.
-data Resumer { stored: List<Int> = [0, 0], jobs: Map<Text, Job> = Map() }
+data Resumer { policy: Policy, stored: List<Int> = [0, 0], jobs: Map<Text, Job> = Map() }
 data Job { body: List<Int>, done: Int = 0 }
 
 Resumer is Handler {
@@ -101,6 +113,11 @@ Resumer is Handler {
   first_stage = 0
 
   fn step(edit self, edit call: Call<List<Int>, Int>, _stage: Int) -> Step<Int, Bool> {
+    if @jobs.any((key, other) => key != call.key and other.done < 2) {
+      if @policy == :waits { return :wait }
+      if @policy == :declines { return :reply(false) }
+    }
+
     edit job = @jobs.get_or_insert(call.key, Job { body: call.body })
     if job.body != call.body { return :refuse }
     if job.done == 2 { return :reply(true) }
@@ -118,5 +135,15 @@ test "a late retry may also finish with a write that changed nothing in the clea
     Request { key: "b", body: [1, 2] },
   ]
 
-  expect check(Resumer {}, script, memory: 1h).findings == []
+  expect check(Resumer { policy: :goes_ahead }, script, memory: 1h).findings == []
+}
+
+test "newer requests may wait for a crashed one's retry, or be declined until then" {
+  script: List<Request<List<Int>>> = [
+    Request { key: "a", body: [1, 0] },
+    Request { key: "b", body: [2, 2] },
+  ]
+
+  report = check(Resumer { policy: each(Policy.waits, :declines) }, script, memory: 1h)
+  expect report.is_safe() and report.skipped == 1
 }
