@@ -53,7 +53,12 @@ fn effects_of<H: Handler>(exchanges: [Exchange<H>]) -> List<H.Effect> {
 
 fn Replay.judge_reply(edit self, client: Client<H>, position: Size, started: Duration) {
   answer = @answer_of(client, started)
-  if reply_problem(client.key, @clean[position].reply, answer) is some(problem) {
+  @judge_answer(answer, position)
+}
+
+fn Replay.judge_answer(edit self, answer: Answer<H.Reply>, position: Size) {
+  exchange = @clean[position]
+  if reply_problem(exchange.request.key, exchange.reply, answer) is some(problem) {
     @problems.push(problem)
   }
 }

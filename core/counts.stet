@@ -2,6 +2,8 @@
 
 pub data Counts { expected: Int = 0, actual: Int = 0 }
 
+pub fn Counts.is_doubled(self) -> Bool { 0 < @expected < @actual }
+
 // Returns each item that the two lists don't have equally often.
 pub fn miscounts<T: Key + Copy + Owned>(expected: [T], actual: [T]) -> Map<T, Counts> {
   claim every item: T {
@@ -15,6 +17,19 @@ pub fn miscounts<T: Key + Copy + Owned>(expected: [T], actual: [T]) -> Map<T, Co
   }
 
   unequal(tally(expected, actual))
+}
+
+// Returns each item that `actual` has more often than both of the other lists, or less often than
+// both. The nearer of their counts is the one that's expected.
+pub fn outliers<T: Key + Copy + Owned>(first: [T], second: [T], actual: [T]) -> Map<T, Counts> {
+  var counted = tally(first, actual)
+  from_second = tally(second, actual)
+  for item, edit counts in counted {
+    other = from_second.get(item)?.expected else 0
+    counts.expected = counts.actual.clamp(min(counts.expected, other), max(counts.expected, other))
+  }
+
+  unequal(counted)
 }
 
 fn unequal<T: Key + Copy + Owned>(counted: Map<T, Counts>) -> Map<T, Counts> {

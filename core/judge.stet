@@ -32,7 +32,7 @@ pub fn effect_problems<Effect: Key + Copy + Owned + Shown>(
   })
 }
 
-fn effect_problem(effect: Str, expected: Int, actual: Int) -> Problem {
+pub fn effect_problem(effect: Str, expected: Int, actual: Int) -> Problem {
   harm: Harm = if actual < expected {
     :missing_effect
   } else if expected == 0 {

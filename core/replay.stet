@@ -1,14 +1,15 @@
 // Sends a script again from one request on, and compares what happens with the clean run.
 
-part comparing, reusing
+part comparing, retrying, reusing
 
 import ./clean { Exchange, last_in_time }
-import ./counts { copies }
+import ./counts { copies, miscounts }
 import ./handler { Handler }
 import ./judge {
   Problem, Snapshot, effect_problems, overwrites, reply_problem, reuse_problems, state_problems,
 }
-import ./run { Answer, Client, Limits, Role, Run }
+import ./late { Outcome, late_problems }
+import ./run { Answer, Client, Endless, Limits, Role, Run }
 import ./states { changed_names }
 
 // Ends a trial early: once it has shown problems, since going on would only repeat them, or once it
@@ -97,30 +98,7 @@ pub fn Replay.crash_after(edit self, steps: Int) {
 }
 
 // Whether the state is as the clean run has it after the requests that have been sent.
-pub fn Replay.has_clean_state(self) -> Bool {
-  @run.handler.state() == @clean[@sent - 1].state_after
-}
-
-// After a crash, lets the requests through `last` go before the target's retry. They may then
-// rightly get other replies or have other effects, so all that's asked is that the retry doesn't
-// undo their work.
-pub fn Replay.retry_late(edit self, last: Size) {
-  while @sent <= last {
-    var client = @next_client()
-    @run.persist(edit client)
-    if client.answer is none { fail Stopped {} }
-  }
-
-  if not @has_clean_state() { fail Stopped {} }
-
-  var retry = @client()
-  @run.persist(edit retry)
-
-  // The crashed attempt is only known to have written the values that it changed.
-  written = changed_names(@clean[@target].handler_before.state(), @clean[@target].state_after)
-  @problems.append(overwrites(@history(), @run.handler.state(), written))
-  if not @problems.is_empty() { fail Stopped {} }
-}
+fn Replay.has_clean_state(self) -> Bool { @run.handler.state() == @clean[@sent - 1].state_after }
 
 // Sends the later requests, up to and including the one at `last`.
 pub fn Replay.send_through(edit self, last: Size) {

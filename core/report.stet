@@ -16,7 +16,8 @@ pub data Report {
   passed: Int = 0,
   failed: Int = 0,
   // Trials that couldn't be played out, because the memory period ended or the handler rightly made
-  // others wait for a stalled attempt.
+  // others wait for a stalled attempt, and those in which a late retry may rightly have changed
+  // things.
   skipped: Int = 0,
   // For each request and each kind of harm, the first trial that showed it.
   findings: List<Finding> = [],

@@ -51,7 +51,7 @@ pub data Limits { memory: Duration, max_steps: Int } where memory > 0s
 pub type Run<H: Handler> {
   pub readonly handler: H,
   pub readonly now: Duration,
-  limits: Limits,
+  pub readonly limits: Limits,
   // Those that haven't been taken yet.
   pub readonly effects: List<H.Effect> = [],
   // A line for each step, if this starts as a list.
@@ -86,10 +86,15 @@ pub fn Run.advance(edit self, edit client: Client<H>) {
 
 // Tries again whenever the client is blocked, for as long as its key's memory period lasts.
 pub fn Run.persist(edit self, edit client: Client<H>) {
+  @persist_through(edit client, client.period)
+}
+
+// Does the same, but only for as long as that period lasts.
+pub fn Run.persist_through(edit self, edit client: Client<H>, period: Period) {
   var delay = first_delay
   loop {
     @advance(edit client)
-    if not client.is_active() or not @back_off(edit delay, client.period) { return }
+    if not client.is_active() or not @back_off(edit delay, period) { return }
   }
 }
 

@@ -14,6 +14,7 @@ pub type Trial =
   | resent_at_last_moment
   | crashed(steps: Int)
   | crashed_and_retried_late(steps: Int, after: Size)
+  | crashed_and_retried_at_last_moment(steps: Int)
   | raced(steps: Int, duplicate_steps: Int?)
   | slow_original(steps: Int, after: Size)
   | slow_duplicate(steps: Int, duplicate_steps: Int, after: Size)
@@ -21,7 +22,7 @@ pub type Trial =
 
 pub type Timing = at_once | at_last_moment | running(steps: Int) | crashed(steps: Int)
 
-// A trial is skipped if it turns out that it can't be played fairly.
+// A trial is skipped if it turns out that it can't be played or judged fairly.
 pub type Verdict = passed | failed(List<Problem>) | skipped
 
 // Lists the trials for one request, with the simplest first.
@@ -32,8 +33,8 @@ pub fn plan<H: Handler>(clean: [Exchange<H>], target: Size, limits: Limits) -> L
   trials.push(:resent_at_last_moment)
   for steps in 1..=clean[target].steps { trials.push(:crashed(steps)) }
   for steps in 1..=clean[target].steps {
-    if not has_written(clean, target, limits, steps) { continue }
     for after in target + 1..=last { trials.push(:crashed_and_retried_late(steps, after)) }
+    trials.push(:crashed_and_retried_at_last_moment(steps))
   }
 
   for steps in 1..clean[target].steps {
@@ -56,16 +57,6 @@ pub fn plan<H: Handler>(clean: [Exchange<H>], target: Size, limits: Limits) -> L
   }
 
   trials
-}
-
-// Whether a crash after that many steps leaves all of a request's writes in place. If it doesn't, a
-// late retry is right to make them after newer requests.
-fn has_written<H: Handler>(clean: [Exchange<H>], target: Size, limits: Limits, steps: Int) -> Bool {
-  if clean[target].handler_before.state() == clean[target].state_after { return false }
-
-  var replay = Replay.new(clean, target, limits)
-  replay.crash_after(steps) catch _ { panic("the clean run has taken these same steps") }
-  replay.has_clean_state()
 }
 
 // Counts the places where a duplicate can be paused, if it arrives after that many steps.
@@ -113,6 +104,7 @@ fn Trial.describe<H: Handler>(self, clean: [Exchange<H>], target: Size) -> Text 
     :crashed(steps) => "the handler crashes after step {steps}, and it's sent again at once"
     :crashed_and_retried_late(steps, after) =>
       "the handler crashes after step {steps}, and it's sent again {when(clean, target, after)}"
+    :crashed_and_retried_at_last_moment(steps) => "the handler crashes after step {steps}, and it's sent again just before the memory period ends"
     :raced(steps, none) => "a duplicate arrives after step {steps}, and runs first"
     :raced(steps, some(duplicate_steps)) => "a duplicate arrives after step {steps}, and the original goes on after the duplicate's step {duplicate_steps}"
     :slow_original(steps, after) => "it stalls after step {steps} until a duplicate is answered, and goes on {when(clean, target, after)}"
@@ -169,8 +161,11 @@ fn Trial.play<H: Handler>(self, edit replay: Replay<H>) {
       replay.send_copy()
     }
     :crashed_and_retried_late(steps, after) => {
-      replay.crash_after(steps)
-      replay.retry_late(after)
+      replay.retry_late(steps, after)
+      return
+    }
+    :crashed_and_retried_at_last_moment(steps) => {
+      replay.retry_at_last_moment(steps)
       return
     }
     :raced(steps, duplicate_steps) => {

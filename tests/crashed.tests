@@ -85,8 +85,9 @@ Slow is Handler {
 test "a duplicate that comes too late to finish an ordinary wait is skipped" {
   report = check(Slow {}, [Request { key: "a", body: 1, altered: [2] }], memory: 1h)
 
-  // Two trials send a copy at the last moment: a plain resend, and one that follows a reused key.
-  expect report.is_safe() and report.skipped == 2
+  // These send a copy at the last moment: a plain resend, one that follows a reused key, and a
+  // retry after a crash at each of the five steps.
+  expect report.is_safe() and report.skipped == 7
 }
 
 test "a copy that delays have pushed past the period is never run, and isn't a failure" {
@@ -145,5 +146,7 @@ test "newer requests may wait for a crashed one's retry, or be declined until th
   ]
 
   report = check(Resumer { policy: each(Policy.waits, :declines) }, script, memory: 1h)
-  expect report.is_safe() and report.skipped == 1
+
+  // After a's step 1, it's retried once b has been sent, and at the last moment.
+  expect report.is_safe() and report.skipped == 2
 }

@@ -8,7 +8,7 @@ test "a report shows each step that led to a problem" {
   report =
     check(Shop { locking: :lease, bug: :charges_without_a_key, lease: 2s }, one_payment, memory: 1h)
   expect "{report}" == """
-    Not safe to send twice. Trials: 12 passed, 4 failed, 0 skipped.
+    Not safe to send twice. Trials: 14 passed, 5 failed, 0 skipped.
 
     a: the handler crashes after step 2, and it's sent again at once
       doubled effect: charge 5 happened 2 times, and not 1
@@ -31,9 +31,9 @@ test "a trace tells the altered request from the original" {
 }
 
 test "a safe handler's report is one line" {
-  // It's resent twice, crashes once, and has its key reused at three times.
+  // It's resent twice, crashes twice, and has its key reused at three times.
   expect "{check(Till(:sound), one_payment, memory: 1h)}"
-    == "Safe to send twice. Trials: 6 passed, 0 failed, 0 skipped."
+    == "Safe to send twice. Trials: 7 passed, 0 failed, 0 skipped."
 }
 
 test "verify fails with the report or the script's error" {

@@ -1,0 +1,104 @@
+// The moves of a replay that retry a crashed request late.
+
+part of replay
+
+// Crashes the handler after that many steps, and lets the requests through `last` go before the
+// target's retry, which is sent at `not_before` or once they're answered. The trial only passes if
+// it matches the clean run, and is skipped if it differs in ways that finishing late may explain.
+pub fn Replay.retry_late(edit self, steps: Int, last: Size, not_before: Duration = 0s) {
+  @crash_after(steps)
+
+  // If the crashed attempt's writes weren't all in place, the retry is right to make them late.
+  had_written = @has_clean_state()
+  ahead = @send_ahead(last)
+  can_overwrite = had_written and ahead.is_answered() and @has_clean_state()
+
+  @run.wait_until(not_before)
+  retried_at = @run.now
+  seen = @send_behind(ahead, @client())
+
+  // A request that had finished before the crash isn't late, and lateness is no reason to refuse.
+  if steps == @clean[@target].steps and seen.is_answered() {
+    for at, answer in seen.answers {
+      @judge_answer(answer else panic("each request was answered"), @target + at)
+    }
+
+    @compare()
+  } else if seen.answers[0] is some(:refused) {
+    @judge_answer(:refused, @target)
+  }
+
+  clean = @clean_outcome()
+  has_clean_effects = miscounts(clean.effects, seen.effects).is_empty()
+  if not has_clean_effects or seen.own != clean.own {
+    reordered = @reordered_outcome(retried_at) else clean
+    @problems.append(late_problems(effects_of(@clean[..@target]), clean, reordered, seen))
+  }
+
+  if can_overwrite {
+    // The crashed attempt is only known to have written the values that it changed.
+    written = changed_names(@clean[@target].handler_before.state(), @clean[@target].state_after)
+    @problems.append(overwrites(@history(), @run.handler.state(), written))
+  }
+
+  is_clean = has_clean_effects and seen.answers == clean.answers and @has_clean_state()
+  if not is_clean or not @problems.is_empty() { fail Stopped {} }
+}
+
+// Does the same after all of the later requests that fit in the target's memory period.
+pub fn Replay.retry_at_last_moment(edit self, steps: Int) {
+  @retry_late(steps, last_in_time(@clean, @target), @clean[@target].period.last_moment())
+}
+
+// Sends the later requests through `last`, while the target is unanswered. One that's blocked is
+// given up on at the target's last moment, so that there's still time for the retry.
+fn Replay.send_ahead(edit self, last: Size) -> Outcome<H.Reply, H.Effect> {
+  own = @run.effects
+  var answers = List<Answer<H.Reply>?>()
+  while @sent <= last {
+    var client = @next_client()
+    @run.persist_through(edit client, @clean[@target].period)
+    answers.push(client.answer)
+    if client.answer is none { break }
+  }
+
+  Outcome { answers, effects: @run.effects, own }
+}
+
+// Sends the target after those, and returns what came of them all.
+fn Replay.send_behind(
+  edit self,
+  ahead: Outcome<H.Reply, H.Effect>,
+  take client: Client<H>,
+) -> Outcome<H.Reply, H.Effect> {
+  @run.persist(edit client)
+  Outcome {
+    answers: [client.answer] + ahead.answers,
+    effects: @run.effects,
+    own: ahead.own + @run.effects[ahead.effects.size..],
+  }
+}
+
+fn Replay.clean_outcome(self) -> Outcome<H.Reply, H.Effect> {
+  exchanges = @clean[@target..@sent]
+  Outcome {
+    answers: exchanges.map(exchange => some(Answer<H.Reply>.reply(exchange.reply))),
+    effects: effects_of(exchanges),
+    own: exchanges[0].effects,
+  }
+}
+
+// Runs the same requests with no crash, and the target first sent at that time, after the others.
+// Returns none if the handler can't answer them in that order.
+fn Replay.reordered_outcome(self, sent_at: Duration) -> Outcome<H.Reply, H.Effect>? {
+  var replay = Replay.new(@clean, @target, @run.limits)
+  outcome = {
+    ahead = replay.send_ahead(@sent - 1)
+    replay.run.wait_until(sent_at)
+    replay.send_behind(ahead, replay.run.first_client(@clean[@target].request))
+  } catch Endless(_) {
+    return none
+  }
+
+  if outcome.is_answered() { outcome } else { none }
+}
