@@ -40,6 +40,13 @@ test "a gateway key that a later request takes over is found" {
     == doubled_after_b + ["missing_effect: charge 3200 happened 0 times, and not 1"]
 }
 
+test "a repeat is found even if a lost charge of the same amount evens out the total" {
+  script = ["a", "b"].map(key => Request { key: Text(key), body: 450, altered: [451] })
+  report = check(Checkout { gateway_key: :next_number }, script, memory: 24h)
+  expect first_finding(report, "a")[1..]
+    == ["doubled_effect: charge 450 happened 2 times, and not 1, for this request"]
+}
+
 test "a gateway may forget a key when the memory period ends" {
   expect check(Checkout { gateway_memory: 1h }, two_orders, memory: 1h).is_safe()
 }
@@ -60,4 +67,10 @@ test "the newer payment may get the money first, and that trial is skipped" {
 
   // After a's step 1, it's retried once b is answered, and at the last moment.
   expect report.is_safe() and report.skipped == 2
+}
+
+test "two newer payments of one amount may get the money, where only one did before" {
+  amounts = [70, 60, 60]
+  script = List.filled_by(3, at => Request { key: "r{at}", body: amounts[at] })
+  expect check(Wallet { balance: 130 }, script, memory: 24h).is_safe()
 }
