@@ -22,14 +22,58 @@ pub fn miscounts<T: Key + Copy + Owned>(expected: [T], actual: [T]) -> Map<T, Co
 // Returns each item that `actual` has more often than both of the other lists, or less often than
 // both. The nearer of their counts is the one that's expected.
 pub fn outliers<T: Key + Copy + Owned>(first: [T], second: [T], actual: [T]) -> Map<T, Counts> {
-  var counted = tally(first, actual)
-  from_second = tally(second, actual)
-  for item, edit counts in counted {
-    other = from_second.get(item)?.expected else 0
-    counts.expected = counts.actual.clamp(min(counts.expected, other), max(counts.expected, other))
+  claim every item: T {
+    result.has(item)
+      == (copies(actual, item) > max(copies(first, item), copies(second, item))
+        or copies(actual, item) < min(copies(first, item), copies(second, item)))
   }
 
-  unequal(counted)
+  claim every item: T {
+    if result.get(item) is some(counts) {
+      counts.actual == copies(actual, item)
+        and counts.expected
+          == if counts.actual > counts.expected {
+            max(copies(first, item), copies(second, item))
+          } else {
+            min(copies(first, item), copies(second, item))
+          }
+    }
+  }
+
+  on_one_side(miscounts(first, actual), miscounts(second, actual))
+}
+
+fn on_one_side<T: Key + Copy + Owned>(
+  first: Map<T, Counts>,
+  second: Map<T, Counts>,
+) -> Map<T, Counts> {
+  claim every item: T {
+    result.get(item) == nearer(first.get(item), second.get(item))
+  }
+
+  var kept = Map<T, Counts>()
+  for item, counts in first {
+    invariant every other: T {
+      kept.get(other)
+        == if _rest.has(other) { none } else { nearer(first.get(other), second.get(other)) }
+    }
+
+    proof equal_keys_agree(first, item)
+    proof equal_keys_agree(second, item)
+    prove identical(first.get(item), some(counts))
+    if nearer(counts, second.get(item)) is some(nearest) { kept[item] = nearest }
+  }
+
+  kept
+}
+
+// Returns the smaller of two miscounts of one item, unless they go opposite ways.
+fn nearer(first: Counts?, second: Counts?) -> Counts? {
+  one = try first
+  other = try second
+  is_over = one.actual > one.expected
+  if is_over != (other.actual > other.expected) { return none }
+  if is_over == (one.expected > other.expected) { one } else { other }
 }
 
 fn unequal<T: Key + Copy + Owned>(counted: Map<T, Counts>) -> Map<T, Counts> {
@@ -83,4 +127,10 @@ spec fn is_tally<T: Key>(counted: Map<T, Counts>, expected: [T], actual: [T]) ->
 
 spec fn differs<T: Key>(counted: Map<T, Counts>, item: T) -> Bool {
   counted.get(item) is some(counts) and counts.expected != counts.actual
+}
+
+pub proof fn equal_keys_agree<T: Key + Owned>(counted: Map<T, Counts>, item: T) {
+  claim every other: T {
+    if other == item { identical(counted.get(other), counted.get(item)) }
+  }
 }

@@ -1,6 +1,6 @@
 // Decides what's wrong with what a trial saw.
 
-import ./counts { copies, miscounts }
+import ./counts { Counts, copies, miscounts }
 import ./run { Answer }
 import ./states { State, changed_names, show_value }
 
@@ -26,13 +26,17 @@ pub fn effect_problems<Effect: Key + Copy + Owned + Shown>(
 ) -> List<Problem> {
   claim result.is_empty() == every effect: Effect { copies(clean, effect) == copies(seen, effect) }
 
-  miscounts(clean, seen).map((effect, counts) => {
-    shared_copies = earlier.count(other => other == effect)
-    effect_problem("{effect}", shared_copies + counts.expected, shared_copies + counts.actual)
-  })
+  miscounts(clean, seen).map((effect, counts) => effect_problem(earlier, effect, counts))
 }
 
-pub fn effect_problem(effect: Str, expected: Int, actual: Int) -> Problem {
+pub fn effect_problem<Effect: Key + Owned + Shown>(
+  earlier: [Effect],
+  effect: Effect,
+  counts: Counts,
+) -> Problem {
+  shared_copies = earlier.count(other => other == effect)
+  expected = shared_copies + counts.expected
+  actual = shared_copies + counts.actual
   harm: Harm = if actual < expected {
     :missing_effect
   } else if expected == 0 {

@@ -1,6 +1,6 @@
 // Decides which effects to blame when a request finishes late, which may rightly change some.
 
-import ./counts { Counts, copies, outliers }
+import ./counts { Counts, copies, equal_keys_agree, outliers }
 import ./judge { Problem, effect_problem }
 import ./run { Answer }
 
@@ -15,6 +15,16 @@ pub data Outcome<Reply: Owned, Effect: Owned> {
 
 pub fn Outcome.is_answered(self) -> Bool { @answers.all(answer => answer is not none) }
 
+spec fn Outcome.has_effects_of<Reply: Owned, Effect: Key + Owned>(
+  self,
+  other: Outcome<Reply, Effect>,
+) -> Bool {
+  every effect: Effect {
+    copies(@effects, effect) == copies(other.effects, effect)
+      and copies(@own, effect) == copies(other.own, effect)
+  }
+}
+
 // Compares a late retry with two runs that have no crash: the clean one, and one in which the
 // request is first sent when its retry is. `earlier` has the effects of the requests before it.
 pub fn late_problems<Reply: Equal + Owned, Effect: Key + Copy + Owned + Shown>(
@@ -23,6 +33,17 @@ pub fn late_problems<Reply: Equal + Owned, Effect: Key + Copy + Owned + Shown>(
   reordered: Outcome<Reply, Effect>,
   seen: Outcome<Reply, Effect>,
 ) -> List<Problem> {
+  // No repeat by the retried request is excused, whatever else has changed.
+  claim every effect: Effect {
+    if 0 < copies(clean.own, effect) < copies(seen.own, effect)
+        and copies(reordered.own, effect) < copies(seen.own, effect) {
+      not result.is_empty()
+    }
+  }
+
+  // Doing just what one of the two runs does is never blamed.
+  claim if seen.has_effects_of(clean) or seen.has_effects_of(reordered) { result.is_empty() }
+
   totals = outliers(clean.effects, reordered.effects, seen.effects)
   own = outliers(clean.own, reordered.own, seen.own)
 
@@ -30,26 +51,40 @@ pub fn late_problems<Reply: Equal + Owned, Effect: Key + Copy + Owned + Shown>(
   has_known_replies = seen.answers == clean.answers or seen.answers == reordered.answers
   has_new_effect = totals.any((_, counts) => counts.expected == 0)
 
-  in_all = totals.filter_map((effect, counts) => {
+  var problems = List<Problem>()
+  for effect, counts in totals {
+    invariant every other: Effect {
+      if is_doubled(totals, other) and is_doubled(own, other) and not _rest.has(other) {
+        not problems.is_empty()
+      }
+    }
+
+    proof equal_keys_agree(own, effect)
+    prove totals.get(effect) == counts
     is_blamed = if counts.is_doubled() {
       has_known_replies or is_doubled(own, effect)
     } else {
       has_known_replies and not has_new_effect
     }
 
-    if not is_blamed { return none }
-    shared_copies = earlier.count(other => other == effect)
-    effect_problem("{effect}", shared_copies + counts.expected, shared_copies + counts.actual)
-  })
+    if is_blamed { problems.push(effect_problem(earlier, effect, counts)) }
+  }
 
   // The totals hide a repeat if another request has lost the same effect.
-  hidden = own.filter_map((effect, counts) => {
-    if not counts.is_doubled() or is_doubled(totals, effect) { return none }
-    problem = effect_problem("{effect}", counts.expected, counts.actual)
-    Problem { ..problem, detail: "{problem.detail}, for this request" }
-  })
+  for effect, counts in own {
+    invariant every other: Effect {
+      if is_doubled(own, other) and (is_doubled(totals, other) or not _rest.has(other)) {
+        not problems.is_empty()
+      }
+    }
 
-  in_all + hidden
+    if counts.is_doubled() and not is_doubled(totals, effect) {
+      problem = effect_problem([], effect, counts)
+      problems.push(Problem { ..problem, detail: "{problem.detail}, for this request" })
+    }
+  }
+
+  problems
 }
 
 fn is_doubled<Effect: Key + Owned>(counted: Map<Effect, Counts>, effect: Effect) -> Bool {

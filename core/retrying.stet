@@ -31,7 +31,7 @@ pub fn Replay.retry_late(edit self, steps: Int, last: Size, not_before: Duration
   clean = @clean_outcome()
   has_clean_effects = miscounts(clean.effects, seen.effects).is_empty()
   if not has_clean_effects or seen.own != clean.own {
-    reordered = @reordered_outcome(retried_at) else clean
+    reordered = @reordered_outcome(retried_at) else copy clean
     @problems.append(late_problems(effects_of(@clean[..@target]), clean, reordered, seen))
   }
 
