@@ -25,6 +25,18 @@ spec fn Outcome.has_effects_of<Reply: Owned, Effect: Key + Owned>(
   }
 }
 
+spec fn Outcome.is_like<Reply: Equal + Owned, Effect: Key + Owned>(
+  self,
+  first: Outcome<Reply, Effect>,
+  second: Outcome<Reply, Effect>,
+) -> Bool {
+  (@answers == first.answers or @answers == second.answers) and every effect: Effect {
+    if copies(@effects, effect) > 0 {
+      copies(first.effects, effect) > 0 or copies(second.effects, effect) > 0
+    }
+  }
+}
+
 // Compares a late retry with two runs that have no crash: the clean one, and one in which the
 // request is first sent when its retry is. `earlier` has the effects of the requests before it.
 pub fn late_problems<Reply: Equal + Owned, Effect: Key + Copy + Owned + Shown>(
@@ -41,6 +53,18 @@ pub fn late_problems<Reply: Equal + Owned, Effect: Key + Copy + Owned + Shown>(
     }
   }
 
+  // Nor is anyone's doubled or lost effect, if the replies and effects are ones that the runs have.
+  claim if seen.is_like(clean, reordered) {
+    every effect: Effect {
+      if copies(seen.effects, effect)
+            > max(copies(clean.effects, effect), copies(reordered.effects, effect))
+          or copies(seen.effects, effect)
+            < min(copies(clean.effects, effect), copies(reordered.effects, effect)) {
+        not result.is_empty()
+      }
+    }
+  }
+
   // Doing just what one of the two runs does is never blamed.
   claim if seen.has_effects_of(clean) or seen.has_effects_of(reordered) { result.is_empty() }
 
@@ -51,10 +75,18 @@ pub fn late_problems<Reply: Equal + Owned, Effect: Key + Copy + Owned + Shown>(
   has_known_replies = seen.answers == clean.answers or seen.answers == reordered.answers
   has_new_effect = totals.any((_, counts) => counts.expected == 0)
 
+  prove if seen.is_like(clean, reordered) { has_known_replies and not has_new_effect }
+
   var problems = List<Problem>()
   for effect, counts in totals {
     invariant every other: Effect {
       if is_doubled(totals, other) and is_doubled(own, other) and not _rest.has(other) {
+        not problems.is_empty()
+      }
+    }
+
+    invariant every other: Effect {
+      if has_known_replies and not has_new_effect and totals.has(other) and not _rest.has(other) {
         not problems.is_empty()
       }
     }
@@ -71,7 +103,9 @@ pub fn late_problems<Reply: Equal + Owned, Effect: Key + Copy + Owned + Shown>(
   }
 
   // The totals hide a repeat if another request has lost the same effect.
+  spec had_problems = not problems.is_empty()
   for effect, counts in own {
+    invariant if had_problems { not problems.is_empty() }
     invariant every other: Effect {
       if is_doubled(own, other) and (is_doubled(totals, other) or not _rest.has(other)) {
         not problems.is_empty()
