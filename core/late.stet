@@ -25,6 +25,7 @@ spec fn Outcome.has_effects_of<Reply: Owned, Effect: Key + Owned>(
   }
 }
 
+// Whether its replies are those of one of the two, and each of its effects is in one of them.
 spec fn Outcome.is_like<Reply: Equal + Owned, Effect: Key + Owned>(
   self,
   first: Outcome<Reply, Effect>,
