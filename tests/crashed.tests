@@ -136,7 +136,11 @@ test "a late retry may also finish with a write that changed nothing in the clea
     Request { key: "b", body: [1, 2] },
   ]
 
-  expect check(Resumer { policy: :goes_ahead }, script, memory: 1h).findings == []
+  report = check(Resumer { policy: :goes_ahead }, script, memory: 1h)
+  expect report.findings == []
+
+  // Only the state differs, in the two late retries after a's step 1, and that isn't a pass.
+  expect report.skipped == 2
 }
 
 test "newer requests may wait for a crashed one's retry, or be declined until then" {

@@ -55,6 +55,14 @@ test "receipt numbers may swap, in mails too" {
   expect check(Checkout { mails: true }, two_orders, memory: 24h).is_safe()
 }
 
+test "a trial in which only the replies swap is skipped, and not passed" {
+  steady = check(Checkout { numbers_first: true }, two_orders, memory: 24h)
+  swapped = check(Checkout {}, two_orders, memory: 24h)
+
+  // After a's step 1 or 2, it's retried once b is answered, and at the last moment.
+  expect swapped.passed == steady.passed - 4 and swapped.skipped == steady.skipped + 4
+}
+
 test "a doubled charge is found among swapped mails, which aren't blamed" {
   report = check(Checkout { gateway_memory: 1h, mails: true }, two_orders, memory: 24h)
   expect first_finding(report, "a") == doubled_after_b
