@@ -47,6 +47,20 @@ fn Replay.compare_effects(edit self) {
   @compared = @sent
 }
 
+// Judges a trial that ran out of time, unless it has problems already. Its work may be half done,
+// but an effect that has happened too often can't be taken back.
+pub fn Replay.judge_unfinished(edit self) {
+  if not @problems.is_empty() { return }
+
+  expected = effects_of(@clean[@compared..@sent])
+  @problems.append(excess_problems(effects_of(@clean[..@compared]), expected, @run.effects))
+}
+
+pub fn Replay.judge_endless(edit self, endless: Endless) {
+  detail = "{endless.key} was still running after {endless.max_steps} steps (max_steps)"
+  @problems.push(Problem { harm: :no_answer, detail })
+}
+
 fn effects_of<H: Handler>(exchanges: [Exchange<H>]) -> List<H.Effect> {
   exchanges.flat_map(exchange => exchange.effects)
 }
@@ -69,11 +83,9 @@ fn Replay.answer_of(edit self, client: Client<H>, started: Duration) -> Answer<H
 
   // It's right to make others wait for an attempt that's held up. And a client that came late may
   // have run out of time during an ordinary wait.
-  is_excused = @is_holding or client.period.is_over(started + client.period.length / 2)
-  if not is_excused {
-    detail = "{client.key} was still busy or waiting when its memory period ended"
-    @problems.push(Problem { harm: :no_answer, detail })
-  }
+  if @is_holding or client.period.is_over(started + client.period.length / 2) { fail TooLate {} }
 
+  detail = "{client.key} was still busy or waiting when its memory period ended"
+  @problems.push(Problem { harm: :no_answer, detail })
   fail Stopped {}
 }

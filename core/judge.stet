@@ -29,6 +29,19 @@ pub fn effect_problems<Effect: Key + Copy + Owned + Shown>(
   miscounts(clean, seen).map((effect, counts) => effect_problem(earlier, effect, counts))
 }
 
+// Does the same for a stretch that was cut short, in which an effect may still have been to come.
+pub fn excess_problems<Effect: Key + Copy + Owned + Shown>(
+  earlier: [Effect],
+  clean: [Effect],
+  seen: [Effect],
+) -> List<Problem> {
+  claim result.is_empty() == every effect: Effect { copies(seen, effect) <= copies(clean, effect) }
+
+  miscounts(clean, seen).filter_map((effect, counts) => {
+    if counts.actual > counts.expected { effect_problem(earlier, effect, counts) } else { none }
+  })
+}
+
 pub fn effect_problem<Effect: Key + Owned + Shown>(
   earlier: [Effect],
   effect: Effect,

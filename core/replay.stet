@@ -6,14 +6,15 @@ import ./clean { Exchange, last_in_time }
 import ./counts { copies, miscounts }
 import ./handler { Handler }
 import ./judge {
-  Problem, Snapshot, effect_problems, overwrites, reply_problem, reuse_problems, state_problems,
+  Problem, Snapshot, effect_problems, excess_problems, overwrites, reply_problem, reuse_problems,
+  state_problems,
 }
 import ./late { Outcome, late_problems }
-import ./run { Answer, Client, Endless, Limits, Role, Run }
+import ./run { Answer, Client, Endless, Limits, Role, Run, TooLate }
 import ./states { changed_names }
 
-// Ends a trial early: once it has shown problems, since going on would only repeat them, or once it
-// can't go on through no fault of the handler's.
+// Ends a trial early: once it has shown problems, since going on would only repeat them, or once a
+// late retry has made it differ from the clean run.
 pub data Stopped {}
 
 pub type Replay<H: Handler> {

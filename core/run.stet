@@ -43,7 +43,7 @@ fn Client.name(self) -> Text {
 // An attempt went past the limit on its steps.
 pub data Endless { key: Text, max_steps: Int }
 
-// A step was due after its key's memory period, so the trial would be unfair to the handler.
+// A trial could only go on after a key's memory period, which would be unfair to the handler.
 pub data TooLate {}
 
 pub data Limits { memory: Duration, max_steps: Int } where memory > 0s

@@ -129,16 +129,13 @@ fn when<H: Handler>(clean: [Exchange<H>], target: Size, after: Size) -> Text {
 
 pub fn Trial.verdict<H: Handler>(self, edit replay: Replay<H>) -> Verdict {
   @play(edit replay) catch e {
-    var problems = replay.problems
     match e {
-      Stopped(_) | TooLate(_) => {}
-      Endless(endless) => {
-        detail = "{endless.key} was still running after {endless.max_steps} steps (max_steps)"
-        problems.push(Problem { harm: :no_answer, detail })
-      }
+      Stopped(_) => {}
+      TooLate(_) => replay.judge_unfinished()
+      Endless(endless) => replay.judge_endless(endless)
     }
 
-    return if problems.is_empty() { :skipped } else { :failed(problems) }
+    return if replay.problems.is_empty() { :skipped } else { :failed(replay.problems) }
   }
 
   :passed

@@ -1,0 +1,65 @@
+// Trials that can't be played out, and what's still reported of them.
+
+import sendtwice { Call, Handler, Request, State, Step, check }
+import ./till { first_finding }
+
+const one_order: List<Request<Int>> = [Request { key: "a", body: 1, altered: [2] }]
+
+// What a duplicate does once it has waited 30s for the lock, before it waits again.
+type Impatience = only_waits | charges_again | complains
+
+type Stage = lock | queue | commit
+
+// Charges as it takes a lock, which a crash releases. So it only misbehaves while an attempt
+// stalls.
+data Impatient { impatience: Impatience, locked_at: Duration? = none, has_charged: Bool = false }
+
+Impatient is Handler {
+  Body = Int
+  Reply = Bool
+  Effect = Text
+  Stage = Stage
+
+  first_stage = :lock
+
+  fn step(edit self, edit call: Call<Int, Text>, stage: Stage) -> Step<Stage, Bool> {
+    if call.body != 1 { return :refuse }
+    if stage == :commit {
+      @locked_at = none
+      return :reply(true)
+    }
+
+    if @locked_at is some(since) {
+      if stage == :queue or call.now - since < 30s { return :wait }
+      if @impatience == :charges_again { call.emit("charge") }
+      if @impatience == :complains { call.emit("complaint") }
+      return :next(:queue)
+    }
+
+    @locked_at = call.now
+    if not @has_charged { call.emit("charge") }
+    @has_charged = true
+    :next(:commit)
+  }
+
+  fn state(self) -> State { Map() }
+
+  fn restart(edit self) { @locked_at = none }
+}
+
+test "a second charge is reported, though the duplicate that made it is never answered" {
+  expect first_finding(check(Impatient { impatience: :charges_again }, one_order, 1h), "a") == [
+    "it stalls after step 1 until a duplicate is answered, and goes on at once",
+    "doubled_effect: charge happened 2 times, and not 1",
+  ]
+}
+
+test "so is an effect that the clean run doesn't have" {
+  expect first_finding(check(Impatient { impatience: :complains }, one_order, 1h), "a")[1..]
+    == ["unexpected_effect: complaint happened 1 time, and not 0"]
+}
+
+test "a duplicate that only waits for a stalled attempt is skipped" {
+  report = check(Impatient { impatience: :only_waits }, one_order, memory: 1h)
+  expect report.is_safe() and report.skipped == 1
+}
