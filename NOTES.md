@@ -44,4 +44,4 @@
   isn't a refusal, and a change of state that's undone before the refusal is still an effect.
 - These scripts are errors: an empty one, one that repeats a key or has a negative pause, one whose
   altered body equals the request's own, and one with a request that's refused or never answered in
-  the clean run. So is a memory period of 0s or less.
+  the clean run. So is a memory period of 0s or less, and a script whose trials are all skipped.

@@ -54,6 +54,7 @@ pub fn check<H: Handler>(
     }
   }
 
+  if outcome.passed == 0 and outcome.failed == 0 { fail :nothing_checked }
   outcome
 }
 

@@ -16,6 +16,7 @@ pub type ScriptError =
   | refused(Text)
   | unanswered(Text)
   | endless(Text)
+  | nothing_checked
 
 ScriptError is Shown {
   fn text(self) -> Text {
@@ -30,6 +31,7 @@ ScriptError is Shown {
       :refused(key) => "the handler refused {key} in the clean run, where no key is reused"
       :unanswered(key) => "{key} wasn't answered within the memory period in the clean run"
       :endless(key) => "{key} took more than max_steps steps in the clean run"
+      :nothing_checked => "every trial was skipped, since the memory period left it too little time"
     }
   }
 }

@@ -63,3 +63,30 @@ test "a duplicate that only waits for a stalled attempt is skipped" {
   report = check(Impatient { impatience: :only_waits }, one_order, memory: 1h)
   expect report.is_safe() and report.skipped == 1
 }
+
+// Makes each attempt wait for the next batch, which runs every 10 seconds.
+data Batch {}
+
+type Ticket = unissued | due_at(Duration)
+
+Batch is Handler {
+  Body = Int
+  Reply = Bool
+  Effect = Text
+  Stage = Ticket
+
+  first_stage = :unissued
+
+  fn step(edit self, edit call: Call<Int, Text>, ticket: Ticket) -> Step<Ticket, Bool> {
+    if call.body != 1 { return :refuse }
+    :due_at(time) = ticket else return :next(:due_at(call.now - call.now % 10s + 10s))
+    if call.now < time { :wait } else { :reply(true) }
+  }
+
+  fn state(self) -> State { Map() }
+}
+
+test "a script whose trials all run out of time is an error, and not a pass" {
+  expect check(Batch {}, one_order, memory: 12s) fails :nothing_checked
+  expect check(Batch {}, one_order, memory: 1h).is_safe()
+}
