@@ -30,8 +30,9 @@
 - A client that's never answered is only a problem if it had more than half of the period to try in,
   and no stalled attempt was in its way. Otherwise the trial is skipped, as it always is with a late
   retry after a crash.
-- A trial that runs out of time still fails if an effect has already happened more often than in the
-  clean run. Its state and its missing effects aren't judged, since its work may be half done.
+- A trial that runs out of time still fails if a reply was wrong, or an effect has already happened
+  more often than in the clean run. Its state and its missing effects aren't judged, since its work
+  may be half done.
 - Most trials end with one more exact copy, in case the key's record was damaged. A plain resend, a
   late retry after a crash and a race that the altered contents won don't.
 - A late retry's trial ends with the retry, so the rest of the script isn't sent. If a later request

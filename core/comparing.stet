@@ -47,11 +47,9 @@ fn Replay.compare_effects(edit self) {
   @compared = @sent
 }
 
-// Judges a trial that ran out of time, unless it has problems already. Its work may be half done,
-// but an effect that has happened too often can't be taken back.
+// Judges a trial that ran out of time. Its work may be half done, but an effect that has happened
+// too often can't be taken back.
 pub fn Replay.judge_unfinished(edit self) {
-  if not @problems.is_empty() { return }
-
   expected = effects_of(@clean[@compared..@sent])
   @problems.append(excess_problems(effects_of(@clean[..@compared]), expected, @run.effects))
 }
@@ -65,21 +63,19 @@ fn effects_of<H: Handler>(exchanges: [Exchange<H>]) -> List<H.Effect> {
   exchanges.flat_map(exchange => exchange.effects)
 }
 
-fn Replay.judge_reply(edit self, client: Client<H>, position: Size, started: Duration) {
-  answer = @answer_of(client, started)
-  @judge_answer(answer, position)
-}
-
-fn Replay.judge_answer(edit self, answer: Answer<H.Reply>, position: Size) {
+// Judges an answer to the request at that position, if there is one yet.
+fn Replay.judge_answer(edit self, answer: Answer<H.Reply>?, position: Size) {
+  given = answer else return
   exchange = @clean[position]
-  if reply_problem(exchange.request.key, exchange.reply, answer) is some(problem) {
+  if reply_problem(exchange.request.key, exchange.reply, given) is some(problem) {
     @problems.push(problem)
   }
 }
 
-// Ends the trial if a client that has been trying since `started` never got an answer.
-fn Replay.answer_of(edit self, client: Client<H>, started: Duration) -> Answer<H.Reply> {
-  if client.answer is some(answer) { return answer }
+// Ends the trial if a client that has been trying since `started` never got an answer. So each
+// answer that was given has to be judged first.
+fn Replay.stop_if_unanswered(edit self, client: Client<H>, started: Duration) {
+  if client.answer is not none { return }
 
   // It's right to make others wait for an attempt that's held up. And a client that came late may
   // have run out of time during an ordinary wait.

@@ -79,8 +79,10 @@ pub fn Replay.start_duplicate(edit self, steps: Int?) -> Client<H> {
 pub fn Replay.finish_both(edit self, edit first: Client<H>, edit second: Client<H>) {
   started = @run.now
   @run.persist_both(edit first, edit second)
-  @judge_reply(first, @target, started)
-  @judge_reply(second, @target, started)
+  @judge_answer(first.answer, @target)
+  @judge_answer(second.answer, @target)
+  @stop_if_unanswered(first, started)
+  @stop_if_unanswered(second, started)
 }
 
 // Holds one copy still while another finishes and the requests through `last` are answered, and
@@ -147,5 +149,6 @@ fn Replay.compare_each_through(edit self, last: Size) {
 fn Replay.finish(edit self, edit client: Client<H>, position: Size) {
   started = @run.now
   @run.persist(edit client)
-  @judge_reply(client, position, started)
+  @judge_answer(client.answer, position)
+  @stop_if_unanswered(client, started)
 }

@@ -18,14 +18,10 @@ pub fn Replay.retry_late(edit self, steps: Int, last: Size, not_before: Duration
   seen = @send_behind(ahead, @client())
 
   // A request that had finished before the crash isn't late, and lateness is no reason to refuse.
-  if steps == @clean[@target].steps and seen.is_answered() {
-    for at, answer in seen.answers {
-      @judge_answer(answer else panic("each request was answered"), @target + at)
-    }
-
-    @compare()
+  if steps == @clean[@target].steps {
+    @judge_exactly(seen)
   } else if seen.answers[0] is some(:refused) {
-    @judge_answer(:refused, @target)
+    @judge_answer(seen.answers[0], @target)
   }
 
   clean = @clean_outcome()
@@ -48,6 +44,13 @@ pub fn Replay.retry_late(edit self, steps: Int, last: Size, not_before: Duration
 // Does the same after all of the later requests that fit in the target's memory period.
 pub fn Replay.retry_at_last_moment(edit self, steps: Int) {
   @retry_late(steps, last_in_time(@clean, @target), @clean[@target].period.last_moment())
+}
+
+// Fails if anything differs from the clean run, other than by being unfinished.
+fn Replay.judge_exactly(edit self, seen: Outcome<H.Reply, H.Effect>) {
+  for at, answer in seen.answers { @judge_answer(answer, @target + at) }
+  if seen.is_answered() { @compare() } else { @judge_unfinished() }
+  if not @problems.is_empty() { fail Stopped {} }
 }
 
 // Sends the later requests through `last`, while the target is unanswered. One that's blocked is

@@ -7,7 +7,8 @@ pub fn Replay.send_reuse(edit self, body: Size) {
   started = @run.now
   var impostor = @impostor(body)
   @run.persist(edit impostor)
-  @judge_reuse(impostor, started)
+  @judge_reuse(impostor)
+  @stop_if_unanswered(impostor, started)
 }
 
 pub type Winner = original | impostor
@@ -32,8 +33,10 @@ pub fn Replay.contest(edit self, body: Size, steps: Int, crashes: Bool) -> Winne
   gave_way = not was_finished and original.answer is some(:refused) and not original.had_effect
   if gave_way and impostor.answer is some(:reply(_)) { return :impostor }
 
-  @judge_reuse(impostor, started)
-  @judge_reply(original, @target, started)
+  @judge_reuse(impostor)
+  @judge_answer(original.answer, @target)
+  @stop_if_unanswered(impostor, started)
+  @stop_if_unanswered(original, started)
   :original
 }
 
@@ -42,7 +45,6 @@ fn Replay.impostor(self, body: Size) -> Client<H> {
   Client { ..@client_with(@clean[@target].other_bodies[body], :impostor), is_watched: true }
 }
 
-fn Replay.judge_reuse(edit self, impostor: Client<H>, started: Duration) {
+fn Replay.judge_reuse(edit self, impostor: Client<H>) {
   @problems.append(reuse_problems(impostor.key, impostor.answer, impostor.had_effect))
-  _ = @answer_of(impostor, started)
 }
