@@ -15,13 +15,43 @@ pub data Outcome<Reply: Owned, Effect: Owned> {
 
 pub fn Outcome.is_answered(self) -> Bool { @answers.all(answer => answer is not none) }
 
-spec fn Outcome.has_effects_of<Reply: Owned, Effect: Key + Owned>(
+// Whether each effect happened as often as in one of the two, or some number of times in between,
+// and the one request had none more often than it did in both.
+spec fn Outcome.is_between<Reply: Owned, Effect: Key + Owned>(
   self,
-  other: Outcome<Reply, Effect>,
+  first: Outcome<Reply, Effect>,
+  second: Outcome<Reply, Effect>,
 ) -> Bool {
   every effect: Effect {
-    copies(@effects, effect) == copies(other.effects, effect)
-      and copies(@own, effect) == copies(other.own, effect)
+    (one, other) = (copies(first.effects, effect), copies(second.effects, effect))
+    min(one, other) <= copies(@effects, effect) <= max(one, other)
+      and copies(@own, effect) <= max(copies(first.own, effect), copies(second.own, effect))
+  }
+}
+
+// Whether `seen` has an effect more often than both of the others, and one of them has it.
+pub spec fn is_repeated<Effect: Key>(
+  effect: Effect,
+  first: [Effect],
+  second: [Effect],
+  seen: [Effect],
+) -> Bool {
+  0 < max(copies(first, effect), copies(second, effect)) < copies(seen, effect)
+}
+
+// The rule for late retries, as README.md gives it, with its limits.
+pub spec fn Outcome.is_blameless<Reply: Equal + Owned, Effect: Key + Owned>(
+  self,
+  first: Outcome<Reply, Effect>,
+  second: Outcome<Reply, Effect>,
+) -> Bool {
+  has_known_replies = @answers == first.answers or @answers == second.answers
+  every effect: Effect {
+    is_lost =
+      copies(@effects, effect) < min(copies(first.effects, effect), copies(second.effects, effect))
+    not is_repeated(effect, first.own, second.own, @own)
+      and not (has_known_replies and is_repeated(effect, first.effects, second.effects, @effects))
+      and not (@is_like(first, second) and is_lost)
   }
 }
 
@@ -46,6 +76,8 @@ pub fn late_problems<Reply: Equal + Owned, Effect: Key + Copy + Owned + Shown>(
   reordered: Outcome<Reply, Effect>,
   seen: Outcome<Reply, Effect>,
 ) -> List<Problem> {
+  claim result.is_empty() == seen.is_blameless(clean, reordered)
+
   // No repeat by the retried request is excused, whatever else has changed.
   claim every effect: Effect {
     if 0 < copies(clean.own, effect) < copies(seen.own, effect)
@@ -66,8 +98,8 @@ pub fn late_problems<Reply: Equal + Owned, Effect: Key + Copy + Owned + Shown>(
     }
   }
 
-  // Doing just what one of the two runs does is never blamed.
-  claim if seen.has_effects_of(clean) or seen.has_effects_of(reordered) { result.is_empty() }
+  // Doing what one of the two runs does, or anything in between, is never blamed.
+  claim if seen.is_between(clean, reordered) { result.is_empty() }
 
   totals = outliers(clean.effects, reordered.effects, seen.effects)
   own = outliers(clean.own, reordered.own, seen.own)
@@ -77,11 +109,28 @@ pub fn late_problems<Reply: Equal + Owned, Effect: Key + Copy + Owned + Shown>(
   has_new_effect = totals.any((_, counts) => counts.expected == 0)
 
   prove if seen.is_like(clean, reordered) { has_known_replies and not has_new_effect }
+  prove if has_known_replies and not has_new_effect { seen.is_like(clean, reordered) }
+
+  prove every effect: Effect {
+    is_doubled(own, effect) == is_repeated(effect, clean.own, reordered.own, seen.own)
+  }
+
+  prove every effect: Effect {
+    is_doubled(totals, effect)
+      == is_repeated(effect, clean.effects, reordered.effects, seen.effects)
+  }
 
   var problems = List<Problem>()
   for effect, counts in totals {
+    invariant if seen.is_blameless(clean, reordered) { problems.is_empty() }
     invariant every other: Effect {
       if is_doubled(totals, other) and is_doubled(own, other) and not _rest.has(other) {
+        not problems.is_empty()
+      }
+    }
+
+    invariant every other: Effect {
+      if has_known_replies and is_doubled(totals, other) and not _rest.has(other) {
         not problems.is_empty()
       }
     }
@@ -106,6 +155,7 @@ pub fn late_problems<Reply: Equal + Owned, Effect: Key + Copy + Owned + Shown>(
   // The totals hide a repeat if another request has lost the same effect.
   spec had_problems = not problems.is_empty()
   for effect, counts in own {
+    invariant if seen.is_blameless(clean, reordered) { problems.is_empty() }
     invariant if had_problems { not problems.is_empty() }
     invariant every other: Effect {
       if is_doubled(own, other) and (is_doubled(totals, other) or not _rest.has(other)) {
