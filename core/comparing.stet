@@ -2,17 +2,36 @@
 
 part of replay
 
+// How often the clean run had an effect during those exchanges.
+spec fn clean_copies<H: Handler>(exchanges: [Exchange<H>], effect: H.Effect) -> Int {
+  exchanges.sum(exchange => copies(exchange.effects, effect))
+}
+
+// Whether each effect of the whole trial happened exactly as often as in the clean run.
+pub spec fn Replay.has_clean_effects(self) -> Bool {
+  every effect: H.Effect {
+    copies(@run.emitted, effect) == clean_copies(@clean[@target..@sent], effect)
+  }
+}
+
+pub spec fn Replay.has_no_extra_effect(self) -> Bool {
+  every effect: H.Effect {
+    copies(@run.emitted, effect) <= clean_copies(@clean[@target..@sent], effect)
+  }
+}
+
+// Whether the effects and the state are as the clean run has them after the same requests.
+pub spec fn Replay.matches_clean_run(self) -> Bool {
+  @has_clean_effects() and every name: Text {
+    @run.handler.state().get(name) == @clean[@sent - 1].state_after.get(name)
+  }
+}
+
 // Fails unless all that has happened so far matches the clean run.
 pub fn Replay.compare(edit self) {
-  claim if succeeds {
-    (old self).has_clean_effects() and (old @problems).is_empty()
-  }
-
-  claim if succeeds {
-    every name: Text {
-      @run.handler.state().get(name) == @clean[@sent - 1].state_after.get(name)
-    }
-  }
+  claim succeeds == ((old @problems).is_empty() and (old self).matches_clean_run())
+  claim succeeds == @problems.is_empty()
+  claim if succeeds { @matches_clean_run() }
 
   @compare_effects()
   @problems.append(state_problems(@history(), @run.handler.state()))
@@ -28,16 +47,10 @@ fn Replay.history(self) -> List<Snapshot> {
   history
 }
 
-// Whether each effect since the last comparison happened exactly as often as in the clean run.
-spec fn Replay.has_clean_effects(self) -> Bool {
-  every effect: H.Effect {
-    copies(@run.effects, effect) == copies(effects_of(@clean[@compared..@sent]), effect)
-  }
-}
-
 fn Replay.compare_effects(edit self) {
   claim @problems.is_empty() == ((old @problems).is_empty() and (old self).has_clean_effects())
 
+  proof copies_add_up(@run.taken, @run.effects)
   expected = effects_of(@clean[@compared..@sent])
   seen = @run.take_effects()
   if seen != expected {
@@ -50,6 +63,9 @@ fn Replay.compare_effects(edit self) {
 // Judges a trial that ran out of time. Its work may be half done, but an effect that has happened
 // too often can't be taken back.
 pub fn Replay.judge_unfinished(edit self) {
+  claim @problems.is_empty() == ((old @problems).is_empty() and @has_no_extra_effect())
+
+  proof copies_add_up(@run.taken, @run.effects)
   expected = effects_of(@clean[@compared..@sent])
   @problems.append(excess_problems(effects_of(@clean[..@compared]), expected, @run.effects))
 }
@@ -60,6 +76,8 @@ pub fn Replay.judge_endless(edit self, endless: Endless) {
 }
 
 fn effects_of<H: Handler>(exchanges: [Exchange<H>]) -> List<H.Effect> {
+  claim every effect: H.Effect { copies(result, effect) == clean_copies(exchanges, effect) }
+
   exchanges.flat_map(exchange => exchange.effects)
 }
 

@@ -134,3 +134,9 @@ pub proof fn equal_keys_agree<T: Key + Owned>(counted: Map<T, Counts>, item: T) 
     if other == item { identical(counted.get(other), counted.get(item)) }
   }
 }
+
+pub proof fn copies_add_up<T: Key>(first: [T], second: [T]) {
+  claim every item: T {
+    copies(first + second, item) == copies(first, item) + copies(second, item)
+  }
+}

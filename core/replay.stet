@@ -3,7 +3,7 @@
 part comparing, retrying, reusing
 
 import ./clean { Exchange, last_in_time }
-import ./counts { copies, miscounts }
+import ./counts { copies, copies_add_up, miscounts }
 import ./handler { Handler }
 import ./judge {
   Problem, Snapshot, effect_problems, excess_problems, overwrites, reply_problem, reuse_problems,
@@ -32,6 +32,17 @@ pub type Replay<H: Handler> {
   is_holding: Bool = false,
   pub readonly has_sent_extra_copy: Bool = false,
 }
+  claim @target <= @compared <= @sent <= @clean.size and @target < @sent
+
+  // Effects are only taken from the run to be compared.
+  claim if @problems.is_empty() {
+    every effect: H.Effect {
+      copies(@run.taken, effect) == clean_copies(@clean[@target..@compared], effect)
+    }
+  }
+
+  // A problem is never forgotten.
+  claim every method { (old @problems).is_prefix_of(@problems) }
 
 // Starts just before the target, which the caller is to send.
 pub fn Replay.new(clean: [Exchange<H>], target: Size, limits: Limits) -> Replay<H> {

@@ -56,7 +56,11 @@ pub type Run<H: Handler> {
   pub readonly effects: List<H.Effect> = [],
   // A line for each step, if this starts as a list.
   pub trace: List<Text>? = none,
+  // For proofs: every effect that the handler has reported, and those that have been taken.
+  pub readonly emitted: ProofOnly<List<H.Effect>> = proof_only([]),
+  pub readonly taken: ProofOnly<List<H.Effect>> = proof_only([]),
 } where now >= 0s
+  claim identical(@emitted, @taken + @effects)
 
 pub fn Run.new(take handler: H, now: Duration, limits: Limits) -> Run<H> {
   Run { handler, now, limits }
@@ -129,7 +133,10 @@ fn Run.back_off(edit self, edit delay: Duration, period: Period) -> Bool {
 }
 
 // Returns the effects since the last call.
-pub fn Run.take_effects(edit self) -> List<H.Effect> { replace(edit @effects, []) }
+pub fn Run.take_effects(edit self) -> List<H.Effect> {
+  @taken = proof_only(@emitted)
+  replace(edit @effects, [])
+}
 
 type Progress = moved | blocked
 
@@ -152,6 +159,7 @@ fn Run.step(edit self, edit client: Client<H>) -> Progress fails TooLate {
   var call = Call<H.Body, H.Effect>.new(copy client.key, copy client.body, @now)
   before: State? = if client.is_watched or @trace is not none { @handler.state() } else { none }
   step = @handler.step(edit call, client.stage)
+  @emitted = proof_only(@emitted + call.effects)
   if before is some(state) {
     after = @handler.state()
     if not call.effects.is_empty() or after != state { client.had_effect = true }
