@@ -6,7 +6,6 @@ pub module
 import ./core/clean
 import ./core/handler
 import ./core/judge
-import ./core/replay { Replay }
 import ./core/report
 import ./core/run { Limits }
 import ./core/states
@@ -40,8 +39,7 @@ pub fn check<H: Handler>(
   var outcome = Report {}
   for target, request in script {
     for trial in trials.plan(exchanges, target, limits) {
-      var replay = Replay.new(exchanges, target, limits)
-      match take trial.verdict(edit replay) {
+      match trial.play_out(exchanges, target, limits).verdict {
         :passed => outcome.passed += 1
         :skipped => outcome.skipped += 1
         :failed(problems) => {

@@ -43,6 +43,17 @@ pub type Replay<H: Handler> {
 
   // A problem is never forgotten.
   claim every method { (old @problems).is_prefix_of(@problems) }
+  claim every method { @is_same_trial(old self) }
+
+pub spec fn Replay.is_of(self, clean: [Exchange<H>], target: Size, limits: Limits) -> Bool {
+  identical(@clean, clean) and @target == target and @run.limits == limits
+}
+
+pub spec fn Replay.is_same_trial(self, other: Replay<H>) -> Bool {
+  @is_of(other.clean, other.target, other.run.limits)
+}
+
+pub spec fn Replay.is_new(self) -> Bool { @problems.is_empty() and @run.emitted.is_empty() }
 
 // Starts just before the target, which the caller is to send.
 pub fn Replay.new(clean: [Exchange<H>], target: Size, limits: Limits) -> Replay<H> {
@@ -72,6 +83,8 @@ pub fn Replay.send_copy(edit self) {
 
 // Sends the target, and returns its client once the attempt has taken that many steps.
 pub fn Replay.start_copy(edit self, steps: Int, is_watched: Bool = false) -> Client<H> {
+  claim identical(@run.taken, old @run.taken)
+
   var client = Client { ..@client(), pause_after: steps, is_watched }
   @run.persist(edit client)
   client.pause_after = none
@@ -116,6 +129,9 @@ fn Replay.has_clean_state(self) -> Bool { @run.handler.state() == @clean[@sent -
 
 // Sends the later requests, up to and including the one at `last`.
 pub fn Replay.send_through(edit self, last: Size) {
+  claim if succeeds { @sent > last }
+  claim if fails Stopped(_) { not @problems.is_empty() }
+
   while @sent <= last {
     position = @sent
     var client = @next_client()
@@ -139,6 +155,9 @@ pub fn Replay.go_to_last_moment(edit self) {
 // Sends one more copy of the target, as late in the script as it can, in case the disturbance has
 // damaged the key's record.
 pub fn Replay.send_extra_copy(edit self) {
+  claim if succeeds and (old self).is_settled() { @is_settled() }
+  claim if fails Stopped(_) { not @problems.is_empty() }
+
   @compare_each_through(last_in_time(@clean, @target))
   if @clean[@target].period.is_over(@run.now) { return }
 
@@ -147,10 +166,19 @@ pub fn Replay.send_extra_copy(edit self) {
   @compare()
 }
 
+pub spec fn Replay.has_sent_all(self) -> Bool { @sent == @clean.size }
+
+// Whether no problem has been found, and nothing has happened that's yet to be compared.
+pub spec fn Replay.is_settled(self) -> Bool { @problems.is_empty() and @matches_clean_run() }
+
 // Sends the rest of the script, since harm may only show in how later requests are handled.
 pub fn Replay.send_rest(edit self) { @compare_each_through(@clean.size - 1) }
 
 fn Replay.compare_each_through(edit self, last: Size) {
+  claim if succeeds and (old self).is_settled() { @is_settled() }
+  claim if succeeds { @sent > last }
+  claim if fails Stopped(_) { not @problems.is_empty() }
+
   for position in @sent..=last {
     @send_through(position)
     @compare()

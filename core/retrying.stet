@@ -6,6 +6,8 @@ part of replay
 // target's retry, which is sent at `not_before` or once they're answered. The trial only passes if
 // it matches the clean run, and is skipped if it differs in ways that finishing late may explain.
 pub fn Replay.retry_late(edit self, steps: Int, last: Size, not_before: Duration = 0s) {
+  claim if succeeds and (old self).is_new() { @is_settled() }
+
   @crash_after(steps)
 
   // If the crashed attempt's writes weren't all in place, the retry is right to make them late.
@@ -24,21 +26,14 @@ pub fn Replay.retry_late(edit self, steps: Int, last: Size, not_before: Duration
     @judge_answer(seen.answers[0], @target)
   }
 
-  clean = @clean_outcome()
-  has_clean_effects = miscounts(clean.effects, seen.effects).is_empty()
-  if not has_clean_effects or seen.own != clean.own {
-    reordered = @reordered_outcome(retried_at) else copy clean
-    @problems.append(late_problems(effects_of(@clean[..@target]), clean, reordered, seen))
-  }
-
+  is_like_clean_run = @judge_late(seen, retried_at)
   if can_overwrite {
     // The crashed attempt is only known to have written the values that it changed.
     written = changed_names(@clean[@target].handler_before.state(), @clean[@target].state_after)
     @problems.append(overwrites(@history(), @run.handler.state(), written))
   }
 
-  is_clean = has_clean_effects and seen.answers == clean.answers and @has_clean_state()
-  if not is_clean or not @problems.is_empty() { fail Stopped {} }
+  if not is_like_clean_run or not @has_clean_state() or not @problems.is_empty() { fail Stopped {} }
 }
 
 // Does the same after all of the later requests that fit in the target's memory period.
@@ -48,14 +43,32 @@ pub fn Replay.retry_at_last_moment(edit self, steps: Int) {
 
 // Fails if anything differs from the clean run, other than by being unfinished.
 fn Replay.judge_exactly(edit self, seen: Outcome<H.Reply, H.Effect>) {
+  claim identical(@run.emitted, old @run.emitted)
+
   for at, answer in seen.answers { @judge_answer(answer, @target + at) }
   if seen.is_answered() { @compare() } else { @judge_unfinished() }
   if not @problems.is_empty() { fail Stopped {} }
 }
 
+// Judges a late retry's effects, and returns whether those and the replies are the clean run's.
+fn Replay.judge_late(edit self, seen: Outcome<H.Reply, H.Effect>, retried_at: Duration) -> Bool {
+  claim if succeeds and result and identical(seen.effects, @run.emitted) { @has_clean_effects() }
+
+  clean = @clean_outcome()
+  has_clean_effects = miscounts(clean.effects, seen.effects).is_empty()
+  if not has_clean_effects or seen.own != clean.own {
+    reordered = @reordered_outcome(retried_at) else copy clean
+    @problems.append(late_problems(effects_of(@clean[..@target]), clean, reordered, seen))
+  }
+
+  has_clean_effects and seen.answers == clean.answers
+}
+
 // Sends the later requests through `last`, while the target is unanswered. One that's blocked is
 // given up on at the target's last moment, so that there's still time for the retry.
 fn Replay.send_ahead(edit self, last: Size) -> Outcome<H.Reply, H.Effect> {
+  claim identical(@run.taken, old @run.taken)
+
   own = @run.effects
   var answers = List<Answer<H.Reply>?>()
   while @sent <= last {
@@ -74,6 +87,8 @@ fn Replay.send_behind(
   ahead: Outcome<H.Reply, H.Effect>,
   take client: Client<H>,
 ) -> Outcome<H.Reply, H.Effect> {
+  claim if succeeds and (old @run.taken).is_empty() { identical(result.effects, @run.emitted) }
+
   @run.persist(edit client)
   Outcome {
     answers: [client.answer] + ahead.answers,

@@ -86,9 +86,8 @@ pub fn Trial.explain<H: Handler>(
   target: Size,
   limits: Limits,
 ) -> Finding {
-  var replay = Replay.new(clean, target, limits)
-  replay.start_tracing()
-  :failed(problems) = @verdict(edit replay) else panic("a trial goes the same way each time")
+  Played { verdict, replay } = @play_out(clean, target, limits, is_traced: true)
+  :failed(problems) = verdict else panic("a trial goes the same way each time")
   trace = replay.trace() else panic("the trial was traced")
 
   var scenario = @describe(clean, target)
@@ -127,7 +126,39 @@ fn when<H: Handler>(clean: [Exchange<H>], target: Size, after: Size) -> Text {
   if after == target { "at once" } else { "after {clean[after].request.key}" }
 }
 
-pub fn Trial.verdict<H: Handler>(self, edit replay: Replay<H>) -> Verdict {
+pub spec fn Trial.is_late_retry(self) -> Bool {
+  self is :crashed_and_retried_late(_, _) | :crashed_and_retried_at_last_moment(_)
+}
+
+// Whether altered contents race the original, and so may rightly win.
+pub spec fn Trial.is_contest(self) -> Bool { self is :reused(_, :running(_) | :crashed(_)) }
+
+// A trial that has been played, and the replay as it was left.
+pub data Played<H: Handler> { verdict: Verdict, replay: Replay<H> }
+
+pub fn Trial.play_out<H: Handler>(
+  self,
+  clean: [Exchange<H>],
+  target: Size,
+  limits: Limits,
+  is_traced: Bool = false,
+) -> Played<H> {
+  claim result.replay.is_of(clean, target, limits)
+
+  // A trial fails exactly when it has a problem, and all of its problems are reported.
+  claim (result.verdict is :failed(_)) == not result.replay.problems.is_empty()
+  claim if result.verdict is :failed(problems) { problems == result.replay.problems }
+
+  // It only passes if it ends as the clean run does.
+  claim if result.verdict is :passed { @has_ended_cleanly(result.replay) }
+
+  // Nor does a skip hide an effect too many, unless it's a late retry's.
+  claim if result.verdict is :skipped and not @is_late_retry() {
+    result.replay.has_no_extra_effect()
+  }
+
+  var replay = Replay.new(clean, target, limits)
+  if is_traced { replay.start_tracing() }
   @play(edit replay) catch e {
     match e {
       Stopped(_) => {}
@@ -135,13 +166,25 @@ pub fn Trial.verdict<H: Handler>(self, edit replay: Replay<H>) -> Verdict {
       Endless(endless) => replay.judge_endless(endless)
     }
 
-    return if replay.problems.is_empty() { :skipped } else { :failed(replay.problems) }
+    verdict: Verdict = if replay.problems.is_empty() { :skipped } else { :failed(replay.problems) }
+    return Played { verdict, replay }
   }
 
-  :passed
+  Played { verdict: :passed, replay }
+}
+
+spec fn Trial.has_ended_cleanly<H: Handler>(self, replay: Replay<H>) -> Bool {
+  @is_contest() or (replay.matches_clean_run() and (@is_late_retry() or replay.has_sent_all()))
 }
 
 fn Trial.play<H: Handler>(self, edit replay: Replay<H>) {
+  claim replay.is_same_trial(old replay)
+  claim if succeeds and (old replay).is_new() {
+    replay.problems.is_empty() and @has_ended_cleanly(replay)
+  }
+
+  claim if fails Stopped(_) { @is_late_retry() or not replay.problems.is_empty() }
+
   match self {
     :resent(after) => {
       replay.send_copy()
