@@ -32,24 +32,32 @@ pub fn check<H: Handler>(
   memory: Duration,
   max_steps: Int = default_max_steps,
 ) -> Report fails ScriptError {
+  // The handler is called safe exactly when no trial failed, and then at least one has passed.
+  claim if succeeds {
+    bounds = Limits { memory, max_steps }
+    run = clean.run_clean(subject, script, bounds)
+    result.is_safe()
+        == not (any target in 0..script.size { trials.has_failure(run, target, bounds) })
+      and (not result.is_safe()
+        or any target in 0..script.size { trials.has_pass(run, target, bounds) })
+  }
+
+  // It has findings exactly when it isn't safe.
+  claim if succeeds { result.findings.is_empty() == result.is_safe() }
+
   if memory <= 0s { fail :no_memory }
 
   limits = Limits { memory, max_steps }
   exchanges = clean.run_clean(subject, script, limits)
   var outcome = Report {}
-  for target, request in script {
-    for trial in trials.plan(exchanges, target, limits) {
-      match trial.play_out(exchanges, target, limits).verdict {
-        :passed => outcome.passed += 1
-        :skipped => outcome.skipped += 1
-        :failed(problems) => {
-          outcome.failed += 1
-          if report.is_news(outcome.findings, request.key, problems) {
-            outcome.findings.push(trial.explain(exchanges, target, limits))
-          }
-        }
-      }
-    }
+  for target in 0..script.size {
+    invariant outcome.failed >= 0 and outcome.findings.is_empty() == outcome.is_safe()
+    invariant outcome.is_safe()
+      == not (any earlier in 0..target { trials.has_failure(exchanges, earlier, limits) })
+    invariant outcome.passed == 0
+      or any earlier in 0..target { trials.has_pass(exchanges, earlier, limits) }
+
+    trials.play_all(edit outcome, exchanges, target, limits)
   }
 
   if outcome.passed == 0 and outcome.failed == 0 { fail :nothing_checked }
@@ -63,6 +71,9 @@ pub fn verify<H: Handler>(
   memory: Duration,
   max_steps: Int = default_max_steps,
 ) fails ScriptError | Report {
+  claim succeeds
+    == (check(subject, script, memory, max_steps) returns outcome and outcome.is_safe())
+
   outcome = check(subject, script, memory, max_steps)
   if not outcome.is_safe() { fail outcome }
 }

@@ -4,7 +4,7 @@ import ./clean { Exchange, last_in_time }
 import ./handler { Handler }
 import ./judge { Problem }
 import ./replay { Replay, Stopped }
-import ./report { Finding }
+import ./report { Finding, Report, is_news }
 import ./run { Endless, Limits, TooLate }
 
 // `steps` is how many the original takes before it's disturbed, and `after` is the position of the
@@ -79,13 +79,56 @@ fn duplicate_pauses<H: Handler>(
   duplicate.steps - 1
 }
 
-// Plays a failed trial again, to record its steps. That's too slow to do for every trial.
-pub fn Trial.explain<H: Handler>(
-  self,
+pub spec fn has_failure<H: Handler>(clean: [Exchange<H>], target: Size, limits: Limits) -> Bool {
+  any trial in plan(clean, target, limits) {
+    trial.play_out(clean, target, limits).verdict is :failed(_)
+  }
+}
+
+pub spec fn has_pass<H: Handler>(clean: [Exchange<H>], target: Size, limits: Limits) -> Bool {
+  any trial in plan(clean, target, limits) {
+    trial.play_out(clean, target, limits).verdict is :passed
+  }
+}
+
+// Plays each of one request's trials, and adds it to the report.
+pub fn play_all<H: Handler>(
+  edit outcome: Report,
   clean: [Exchange<H>],
   target: Size,
   limits: Limits,
-) -> Finding {
+) {
+  claim outcome.failed >= old outcome.failed
+  claim (outcome.failed > old outcome.failed) == has_failure(clean, target, limits)
+  claim (outcome.passed != old outcome.passed) == has_pass(clean, target, limits)
+  claim outcome.findings.is_empty()
+    == ((old outcome.findings).is_empty() and outcome.failed == old outcome.failed)
+
+  trials = plan(clean, target, limits)
+  for at, trial in trials {
+    invariant outcome.failed >= old outcome.failed and outcome.passed >= old outcome.passed
+    invariant (outcome.failed > old outcome.failed)
+      == any done in trials[..at] { done.play_out(clean, target, limits).verdict is :failed(_) }
+    invariant (outcome.passed > old outcome.passed)
+      == any done in trials[..at] { done.play_out(clean, target, limits).verdict is :passed }
+    invariant outcome.findings.is_empty()
+      == ((old outcome.findings).is_empty() and outcome.failed == old outcome.failed)
+
+    match trial.play_out(clean, target, limits).verdict {
+      :passed => outcome.passed += 1
+      :skipped => outcome.skipped += 1
+      :failed(problems) => {
+        outcome.failed += 1
+        if is_news(outcome.findings, clean[target].request.key, problems) {
+          outcome.findings.push(trial.explain(clean, target, limits))
+        }
+      }
+    }
+  }
+}
+
+// Plays a failed trial again, to record its steps. That's too slow to do for every trial.
+fn Trial.explain<H: Handler>(self, clean: [Exchange<H>], target: Size, limits: Limits) -> Finding {
   Played { verdict, replay } = @play_out(clean, target, limits, is_traced: true)
   :failed(problems) = verdict else panic("a trial goes the same way each time")
   trace = replay.trace() else panic("the trial was traced")
