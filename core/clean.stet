@@ -2,7 +2,7 @@
 
 import ./handler { Handler, Request }
 import ./period { Period }
-import ./run { Endless, Limits, Run, TooLate }
+import ./run { Answer, Endless, Limits, Run, TooLate }
 import ./states { State }
 
 // Why a script can't be checked. A Text is the key of the request at fault.
@@ -48,6 +48,15 @@ pub data Exchange<H: Handler> {
   reply: H.Reply,
   effects: List<H.Effect>,
   state_after: State,
+}
+
+pub spec fn Exchange.is_for(self, key: Str, body: H.Body) -> Bool {
+  key == @request.key and identical(body, @request.body)
+}
+
+// Whether this is the clean run's reply, or no answer at all.
+pub spec fn Exchange.allows(self, answer: Answer<H.Reply>?) -> Bool {
+  answer is none or (answer is some(:reply(reply)) and reply == @reply)
 }
 
 pub fn run_clean<H: Handler>(

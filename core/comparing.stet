@@ -27,10 +27,36 @@ pub spec fn Replay.matches_clean_run(self) -> Bool {
   }
 }
 
+// Whether a step was for the target's key, with one of the bodies that it's to be reused with.
+spec fn Replay.is_altered(self, key: Str, body: H.Body) -> Bool {
+  key == @clean[@target].request.key
+    and any other in @clean[@target].other_bodies { identical(body, other) }
+}
+
+// Whether each step was either for one of the script's requests, and gave no answer but the clean
+// run's, or else for altered contents, and had no effect and gave no reply.
+pub spec fn Replay.has_right_steps(self) -> Bool {
+  every step in @run.past {
+    (any exchange in @clean {
+      exchange.is_for(step.key, step.body) and exchange.allows(step.answer)
+    }) or (@is_altered(step.key, step.body) and step.is_harmless())
+  }
+}
+
+// Whether any step that wasn't right has led to a problem.
+pub spec fn Replay.has_missed_nothing(self) -> Bool {
+  @has_right_steps() or not @problems.is_empty()
+}
+
+spec fn Replay.has_judged_since(self, earlier: Replay<H>) -> Bool {
+  @has_missed_nothing() or not earlier.has_missed_nothing()
+}
+
 // Fails unless all that has happened so far matches the clean run.
 pub fn Replay.compare(edit self) {
   claim succeeds == ((old @problems).is_empty() and (old self).matches_clean_run())
   claim succeeds == @problems.is_empty()
+  claim @has_judged_since(old self)
   claim if succeeds { @matches_clean_run() }
 
   @compare_effects()
@@ -81,12 +107,16 @@ fn effects_of<H: Handler>(exchanges: [Exchange<H>]) -> List<H.Effect> {
   exchanges.flat_map(exchange => exchange.effects)
 }
 
-// Judges an answer to the request at that position, if there is one yet.
+// Judges an answer to the request at that position, if there is one yet. Each move does that before
+// it returns, so an answer may be judged twice.
 fn Replay.judge_answer(edit self, answer: Answer<H.Reply>?, position: Size) {
+  claim @problems.is_empty()
+    == ((old @problems).is_empty() and (answer is none or @clean[position].allows(answer)))
+
   given = answer else return
   exchange = @clean[position]
   if reply_problem(exchange.request.key, exchange.reply, given) is some(problem) {
-    @problems.push(problem)
+    @problems.push_unique(problem)
   }
 }
 

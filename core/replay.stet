@@ -53,7 +53,14 @@ pub spec fn Replay.is_same_trial(self, other: Replay<H>) -> Bool {
   @is_of(other.clean, other.target, other.run.limits)
 }
 
-pub spec fn Replay.is_new(self) -> Bool { @problems.is_empty() and @run.emitted.is_empty() }
+pub spec fn Replay.is_new(self) -> Bool {
+  @problems.is_empty() and @run.emitted.is_empty() and @run.past.is_empty() and @sent == @target + 1
+}
+
+// Whether a client is sending the request at that position, as the script has it.
+pub spec fn Replay.is_sending(self, client: Client<H>, position: Int) -> Bool {
+  0 <= position < @clean.size and @clean[position].is_for(client.key, client.body)
+}
 
 // Starts just before the target, which the caller is to send.
 pub fn Replay.new(clean: [Exchange<H>], target: Size, limits: Limits) -> Replay<H> {
@@ -77,30 +84,52 @@ fn Replay.client_with(self, body: H.Body, role: Role) -> Client<H> {
 
 // Sends the target, which has to get the clean run's reply.
 pub fn Replay.send_copy(edit self) {
+  claim @has_judged_since(old self) or fails Endless(_)
+
   var client = @client()
   @finish(edit client, @target)
 }
 
 // Sends the target, and returns its client once the attempt has taken that many steps.
 pub fn Replay.start_copy(edit self, steps: Int, is_watched: Bool = false) -> Client<H> {
+  claim @has_judged_since(old self) or fails Endless(_)
   claim identical(@run.taken, old @run.taken)
+  claim if succeeds {
+    @is_sending(result, @target) and result.is_watched == is_watched
+  }
+
+  claim if succeeds { result.period == @clean[@target].period }
+  claim if succeeds { @run.has_served(old @run, result, result) }
 
   var client = Client { ..@client(), pause_after: steps, is_watched }
   @run.persist(edit client)
+  @judge_answer(client.answer, @target)
   client.pause_after = none
   client
 }
 
 // Sends a duplicate, and returns its client after that many steps, or once it can take no more.
 pub fn Replay.start_duplicate(edit self, steps: Int?) -> Client<H> {
+  claim @has_judged_since(old self) or fails Endless(_)
+  claim if succeeds {
+    @is_sending(result, @target) and result.period == @clean[@target].period
+  }
+
   var client = Client { ..@client(), pause_after: steps }
   @run.advance(edit client)
+  @judge_answer(client.answer, @target)
   client.pause_after = none
   client
 }
 
 // Lets two copies finish, the first of them first if it can.
 pub fn Replay.finish_both(edit self, edit first: Client<H>, edit second: Client<H>) {
+  claim if @is_sending(old first, @target)
+      and @is_sending(old second, @target)
+      and old first.period == old second.period {
+    @has_judged_since(old self) or fails Endless(_)
+  }
+
   started = @run.now
   @run.persist_both(edit first, edit second)
   @judge_answer(first.answer, @target)
@@ -112,6 +141,10 @@ pub fn Replay.finish_both(edit self, edit first: Client<H>, edit second: Client<
 // Holds one copy still while another finishes and the requests through `last` are answered, and
 // then lets it go on.
 pub fn Replay.overtake(edit self, edit slow: Client<H>, edit fast: Client<H>, last: Size) {
+  claim if @is_sending(old slow, @target) and @is_sending(old fast, @target) {
+    @has_judged_since(old self) or fails Endless(_)
+  }
+
   @is_holding = true
   @finish(edit fast, @target)
   @send_through(last)
@@ -129,10 +162,13 @@ fn Replay.has_clean_state(self) -> Bool { @run.handler.state() == @clean[@sent -
 
 // Sends the later requests, up to and including the one at `last`.
 pub fn Replay.send_through(edit self, last: Size) {
+  claim @has_judged_since(old self) or fails Endless(_)
   claim if succeeds { @sent > last }
   claim if fails Stopped(_) { not @problems.is_empty() }
 
   while @sent <= last {
+    invariant @has_judged_since(old self)
+
     position = @sent
     var client = @next_client()
     @finish(edit client, position)
@@ -155,6 +191,7 @@ pub fn Replay.go_to_last_moment(edit self) {
 // Sends one more copy of the target, as late in the script as it can, in case the disturbance has
 // damaged the key's record.
 pub fn Replay.send_extra_copy(edit self) {
+  claim @has_judged_since(old self) or fails Endless(_)
   claim if succeeds and (old self).is_settled() { @is_settled() }
   claim if fails Stopped(_) { not @problems.is_empty() }
 
@@ -172,9 +209,15 @@ pub spec fn Replay.has_sent_all(self) -> Bool { @sent == @clean.size }
 pub spec fn Replay.is_settled(self) -> Bool { @problems.is_empty() and @matches_clean_run() }
 
 // Sends the rest of the script, since harm may only show in how later requests are handled.
-pub fn Replay.send_rest(edit self) { @compare_each_through(@clean.size - 1) }
+pub fn Replay.send_rest(edit self) {
+  claim @has_judged_since(old self) or fails Endless(_)
+  claim if succeeds and (old self).is_settled() { @is_settled() and @has_sent_all() }
+
+  @compare_each_through(@clean.size - 1)
+}
 
 fn Replay.compare_each_through(edit self, last: Size) {
+  claim @has_judged_since(old self) or fails Endless(_)
   claim if succeeds and (old self).is_settled() { @is_settled() }
   claim if succeeds { @sent > last }
   claim if fails Stopped(_) { not @problems.is_empty() }
@@ -186,6 +229,8 @@ fn Replay.compare_each_through(edit self, last: Size) {
 }
 
 fn Replay.finish(edit self, edit client: Client<H>, position: Size) {
+  claim if @is_sending(old client, position) { @has_judged_since(old self) or fails Endless(_) }
+
   started = @run.now
   @run.persist(edit client)
   @judge_answer(client.answer, position)

@@ -6,7 +6,7 @@ part of replay
 // target's retry, which is sent at `not_before` or once they're answered. The trial only passes if
 // it matches the clean run, and is skipped if it differs in ways that finishing late may explain.
 pub fn Replay.retry_late(edit self, steps: Int, last: Size, not_before: Duration = 0s) {
-  claim if succeeds and (old self).is_new() { @is_settled() }
+  claim if succeeds and (old self).is_new() { @is_settled() and @has_right_steps() }
 
   @crash_after(steps)
 
@@ -41,6 +41,13 @@ pub fn Replay.retry_at_last_moment(edit self, steps: Int) {
   @retry_late(steps, last_in_time(@clean, @target), @clean[@target].period.last_moment())
 }
 
+// Whether each answer that was given is the clean run's, for the requests from `first` on.
+spec fn Replay.are_right(self, answers: [Answer<H.Reply>?], first: Int) -> Bool {
+  0 <= first
+    and first + answers.size <= @clean.size
+    and every at, answer in answers { @clean[first + at].allows(answer) }
+}
+
 // Fails if anything differs from the clean run, other than by being unfinished.
 fn Replay.judge_exactly(edit self, seen: Outcome<H.Reply, H.Effect>) {
   claim identical(@run.emitted, old @run.emitted)
@@ -52,6 +59,10 @@ fn Replay.judge_exactly(edit self, seen: Outcome<H.Reply, H.Effect>) {
 
 // Judges a late retry's effects, and returns whether those and the replies are the clean run's.
 fn Replay.judge_late(edit self, seen: Outcome<H.Reply, H.Effect>, retried_at: Duration) -> Bool {
+  claim if succeeds and result {
+    seen.answers.size == @sent - @target and @are_right(seen.answers, @target)
+  }
+
   claim if succeeds and result and identical(seen.effects, @run.emitted) { @has_clean_effects() }
 
   clean = @clean_outcome()
@@ -68,10 +79,18 @@ fn Replay.judge_late(edit self, seen: Outcome<H.Reply, H.Effect>, retried_at: Du
 // given up on at the target's last moment, so that there's still time for the retry.
 fn Replay.send_ahead(edit self, last: Size) -> Outcome<H.Reply, H.Effect> {
   claim identical(@run.taken, old @run.taken)
+  claim if succeeds and (old self).has_right_steps() and @are_right(result.answers, old @sent) {
+    @has_right_steps()
+  }
 
   own = @run.effects
   var answers = List<Answer<H.Reply>?>()
   while @sent <= last {
+    invariant answers.size == @sent - old @sent
+    invariant if (old self).has_right_steps() and @are_right(answers, old @sent) {
+      @has_right_steps()
+    }
+
     var client = @next_client()
     @run.persist_through(edit client, @clean[@target].period)
     answers.push(client.answer)
@@ -88,6 +107,11 @@ fn Replay.send_behind(
   take client: Client<H>,
 ) -> Outcome<H.Reply, H.Effect> {
   claim if succeeds and (old @run.taken).is_empty() { identical(result.effects, @run.emitted) }
+  claim if succeeds and @are_right(result.answers, @target) {
+    @are_right(ahead.answers, @target + 1)
+      and (not ((old self).has_right_steps() and @is_sending(old client, @target))
+        or @has_right_steps())
+  }
 
   @run.persist(edit client)
   Outcome {

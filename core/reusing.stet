@@ -4,6 +4,8 @@ part of replay
 
 // Sends the target's key with different contents, once the target has been answered.
 pub fn Replay.send_reuse(edit self, body: Size) {
+  claim @has_judged_since(old self) or fails Endless(_)
+
   started = @run.now
   var impostor = @impostor(body)
   @run.persist(edit impostor)
@@ -13,9 +15,18 @@ pub fn Replay.send_reuse(edit self, body: Size) {
 
 pub type Winner = original | impostor
 
+// Whether altered contents took the key, before the original had any effect or got a reply.
+pub spec fn Replay.has_given_way(self) -> Bool {
+  every step in @run.past { @is_altered(step.key, step.body) or step.is_harmless() }
+}
+
 // Sends the target's key with different contents after the original has taken that many steps, and
 // then lets the original go on, or sends it again if the handler has crashed.
 pub fn Replay.contest(edit self, body: Size, steps: Int, crashes: Bool) -> Winner {
+  claim if (old self).is_new() and not fails Endless(_) {
+    if succeeds and result == :impostor { @has_given_way() } else { @has_missed_nothing() }
+  }
+
   var original = @start_copy(steps, is_watched: true), impostor = @impostor(body)
   was_finished = original.answer is not none
   if crashes {
@@ -42,6 +53,8 @@ pub fn Replay.contest(edit self, body: Size, steps: Int, crashes: Bool) -> Winne
 
 // Returns a client with the target's key, and the body at that position in its `other_bodies`.
 fn Replay.impostor(self, body: Size) -> Client<H> {
+  claim result.is_watched and @is_altered(result.key, result.body)
+
   Client { ..@client_with(@clean[@target].other_bodies[body], :impostor), is_watched: true }
 }
 

@@ -40,6 +40,37 @@ fn Client.name(self) -> Text {
   }
 }
 
+// Whether this is the same client later on, with nothing forgotten.
+pub spec fn Client.continues(self, earlier: Client<H>) -> Bool {
+  @key == earlier.key
+    and identical(@body, earlier.body)
+    and @period == earlier.period
+    and @is_watched == earlier.is_watched
+    and (@had_effect or not earlier.had_effect)
+    and (earlier.answer is none or identical(@answer, earlier.answer))
+}
+
+// What the handler was given in one step, and what it did. Only proofs keep these.
+pub spec data PastStep<H: Handler> {
+  key: Text,
+  body: H.Body,
+  // Whether it had an outside effect or changed the state, whether or not that was watched for.
+  had_effect: Bool,
+  answer: Answer<H.Reply>?,
+}
+
+pub spec fn PastStep.is_harmless(self) -> Bool {
+  not @had_effect and @answer is not some(:reply(_))
+}
+
+// Whether a step was this client's, and the client shows what came of it.
+pub spec fn Client.shows(self, step: PastStep<H>) -> Bool {
+  step.key == @key
+    and identical(step.body, @body)
+    and (step.answer is none or identical(step.answer, @answer))
+    and (@had_effect or not (@is_watched and step.had_effect))
+}
+
 // An attempt went past the limit on its steps.
 pub data Endless { key: Text, max_steps: Int }
 
@@ -56,11 +87,32 @@ pub type Run<H: Handler> {
   pub readonly effects: List<H.Effect> = [],
   // A line for each step, if this starts as a list.
   pub trace: List<Text>? = none,
-  // For proofs: every effect that the handler has reported, and those that have been taken.
+  // For proofs: every step, every effect that the handler has reported, and those that were taken.
+  pub readonly past: ProofOnly<List<PastStep<H>>> = proof_only([]),
   pub readonly emitted: ProofOnly<List<H.Effect>> = proof_only([]),
   pub readonly taken: ProofOnly<List<H.Effect>> = proof_only([]),
 } where now >= 0s
   claim identical(@emitted, @taken + @effects)
+  claim if @taken.is_empty() { identical(@emitted, @effects) }
+
+// Whether the steps since `earlier` were all those clients'.
+pub spec fn Run.has_served(self, earlier: Run<H>, first: Client<H>, second: Client<H>) -> Bool {
+  earlier.past.size <= @past.size
+    and (every at in 0..earlier.past.size { identical(@past[at], earlier.past[at]) })
+    and every at in earlier.past.size..@past.size {
+      first.shows(@past[at]) or second.shows(@past[at])
+    }
+}
+
+// Whether no step has been taken since `earlier` if the period was over by then, and if it wasn't,
+// whether it still isn't.
+pub spec fn Run.has_kept_time(self, earlier: Run<H>, period: Period, is_too_late: Bool) -> Bool {
+  if period.is_over(earlier.now) {
+    @past.size == earlier.past.size and @now == earlier.now
+  } else {
+    not period.is_over(@now) and not is_too_late
+  }
+}
 
 pub fn Run.new(take handler: H, now: Duration, limits: Limits) -> Run<H> {
   Run { handler, now, limits }
@@ -77,8 +129,18 @@ pub fn Run.first_client(self, request: Request<H.Body>) -> Client<H> {
 
 // Runs a client's attempt until it's answered, paused or blocked.
 pub fn Run.advance(edit self, edit client: Client<H>) {
+  claim client.continues(old client) and @has_served(old self, client, client)
+  claim if client.period.is_over(@now) {
+    @past.size == old @past.size
+  } else {
+    never fails TooLate(_)
+  }
+
   var taken = 0
   while client.is_active() {
+    invariant client.continues(old client) and @has_served(old self, client, client)
+    invariant if client.period.is_over(@now) { @past.size == old @past.size }
+
     if taken >= @limits.max_steps {
       fail Endless { key: client.key, max_steps: @limits.max_steps }
     }
@@ -95,8 +157,14 @@ pub fn Run.persist(edit self, edit client: Client<H>) {
 
 // Does the same, but only for as long as that period lasts.
 pub fn Run.persist_through(edit self, edit client: Client<H>, period: Period) {
+  claim client.continues(old client) and @has_served(old self, client, client)
+  claim if period == client.period { @has_kept_time(old self, period, fails TooLate(_)) }
+
   var delay = first_delay
   loop {
+    invariant client.continues(old client) and @has_served(old self, client, client)
+    invariant if period == client.period { @has_kept_time(old self, period, false) }
+
     @advance(edit client)
     if not client.is_active() or not @back_off(edit delay, period) { return }
   }
@@ -104,8 +172,18 @@ pub fn Run.persist_through(edit self, edit client: Client<H>, period: Period) {
 
 // Does the same for two clients of one key, which may be blocking each other.
 pub fn Run.persist_both(edit self, edit first: Client<H>, edit second: Client<H>) {
+  claim first.continues(old first) and second.continues(old second)
+  claim @has_served(old self, first, second)
+  claim if first.period == second.period {
+    @has_kept_time(old self, first.period, fails TooLate(_))
+  }
+
   var delay = first_delay
   loop {
+    invariant first.continues(old first) and second.continues(old second)
+    invariant @has_served(old self, first, second)
+    invariant if first.period == second.period { @has_kept_time(old self, first.period, false) }
+
     @advance(edit first)
     @advance(edit second)
     if not first.is_active() or not second.is_active() { break }
@@ -154,12 +232,32 @@ fn Run.step(edit self, edit client: Client<H>) -> Progress fails TooLate {
         or @handler.state() != (old @handler).state())
   }
 
+  claim if old client.answer is none {
+    client.continues(old client) and @has_served(old self, client, client)
+  }
+
   if client.period.is_over(@now) { fail TooLate {} }
 
+  spec state_before = @handler.state()
   var call = Call<H.Body, H.Effect>.new(copy client.key, copy client.body, @now)
   before: State? = if client.is_watched or @trace is not none { @handler.state() } else { none }
   step = @handler.step(edit call, client.stage)
   @emitted = proof_only(@emitted + call.effects)
+  @past = proof_only(
+    @past + [
+      PastStep {
+        key: client.key,
+        body: client.body,
+        had_effect: not call.effects.is_empty() or @handler.state() != state_before,
+        answer: match step {
+          :reply(reply) => :reply(reply)
+          :refuse => :refused
+          :next(_) | :wait | :busy => none
+        },
+      },
+    ]
+  )
+
   if before is some(state) {
     after = @handler.state()
     if not call.effects.is_empty() or after != state { client.had_effect = true }

@@ -192,38 +192,52 @@ pub fn Trial.play_out<H: Handler>(
   claim (result.verdict is :failed(_)) == not result.replay.problems.is_empty()
   claim if result.verdict is :failed(problems) { problems == result.replay.problems }
 
-  // It only passes if it ends as the clean run does.
+  // It only passes if it goes as the clean run does, or altered contents rightly win a race.
   claim if result.verdict is :passed { @has_ended_cleanly(result.replay) }
 
-  // Nor does a skip hide an effect too many, unless it's a late retry's.
+  // Nor does a skip hide an effect too many or a wrong step, unless it's a late retry's.
   claim if result.verdict is :skipped and not @is_late_retry() {
-    result.replay.has_no_extra_effect()
+    result.replay.has_no_extra_effect() and result.replay.has_right_steps()
   }
 
   var replay = Replay.new(clean, target, limits)
   if is_traced { replay.start_tracing() }
+  var has_ended = true
   @play(edit replay) catch e {
+    has_ended = false
     match e {
       Stopped(_) => {}
       TooLate(_) => replay.judge_unfinished()
       Endless(endless) => replay.judge_endless(endless)
     }
-
-    verdict: Verdict = if replay.problems.is_empty() { :skipped } else { :failed(replay.problems) }
-    return Played { verdict, replay }
   }
 
-  Played { verdict: :passed, replay }
+  verdict: Verdict = if not replay.problems.is_empty() {
+    :failed(replay.problems)
+  } else if has_ended {
+    :passed
+  } else {
+    :skipped
+  }
+
+  Played { verdict, replay }
 }
 
 spec fn Trial.has_ended_cleanly<H: Handler>(self, replay: Replay<H>) -> Bool {
-  @is_contest() or (replay.matches_clean_run() and (@is_late_retry() or replay.has_sent_all()))
+  (replay.matches_clean_run()
+      and replay.has_right_steps()
+      and (@is_late_retry() or replay.has_sent_all()))
+    or (@is_contest() and replay.has_given_way())
 }
 
 fn Trial.play<H: Handler>(self, edit replay: Replay<H>) {
   claim replay.is_same_trial(old replay)
-  claim if succeeds and (old replay).is_new() {
-    replay.problems.is_empty() and @has_ended_cleanly(replay)
+  claim if (old replay).is_new() and replay.problems.is_empty() {
+    if succeeds {
+      @has_ended_cleanly(replay)
+    } else if fails TooLate(_) {
+      @is_late_retry() or replay.has_right_steps()
+    }
   }
 
   claim if fails Stopped(_) { @is_late_retry() or not replay.problems.is_empty() }
@@ -281,6 +295,7 @@ fn Trial.play<H: Handler>(self, edit replay: Replay<H>) {
     }
   }
 
+  prove if (old replay).is_new() { replay.has_missed_nothing() }
   replay.compare()
 
   // A plain resend goes without, so that harm from one late copy is shown by the trial that sends
