@@ -42,6 +42,12 @@ pub fn check<H: Handler>(
         or any target in 0..script.size { trials.has_pass(run, target, bounds) })
   }
 
+  // The claims on each trial's periods rely on this.
+  claim if succeeds {
+    bounds = Limits { memory, max_steps }
+    clean.is_valid(clean.run_clean(subject, script, bounds), bounds)
+  }
+
   // It has findings exactly when it isn't safe.
   claim if succeeds { result.findings.is_empty() == result.is_safe() }
 

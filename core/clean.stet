@@ -59,15 +59,27 @@ pub spec fn Exchange.allows(self, answer: Answer<H.Reply>?) -> Bool {
   answer is none or (answer is some(:reply(reply)) and reply == @reply)
 }
 
+// Whether each request has a key of its own, and a period of the declared length.
+pub spec fn is_valid<H: Handler>(clean: [Exchange<H>], limits: Limits) -> Bool {
+  every at, exchange in clean {
+    exchange.period.length == limits.memory
+      and every earlier in 0..at { clean[earlier].request.key != exchange.request.key }
+  }
+}
+
 pub fn run_clean<H: Handler>(
   handler: H,
   script: [Request<H.Body>],
   limits: Limits,
 ) -> List<Exchange<H>> fails ScriptError {
+  claim if succeeds { is_valid(result, limits) }
+
   if script.is_empty() { fail :empty }
 
   var run = Run.new(handler, 0s, limits), exchanges = List<Exchange<H>>()
   for request in script {
+    invariant is_valid(exchanges, limits) and run.limits == limits
+
     if exchanges.any(earlier => earlier.request.key == request.key) {
       fail :repeated_key(request.key)
     }
@@ -98,6 +110,14 @@ fn exchange<H: Handler>(
   request: Request<H.Body>,
   take other_bodies: List<H.Body>,
 ) -> Exchange<H> fails ScriptError {
+  claim run.limits == old run.limits
+  claim if succeeds { identical(result.request, request) }
+
+  // The period has the declared length, and starts when the request is first sent.
+  claim if succeeds {
+    result.period == Period { start: old run.now + request.pause, length: run.limits.memory }
+  }
+
   if request.pause < 0s { fail :negative_pause(request.key) }
 
   run.wait_until(run.now + request.pause)

@@ -1,8 +1,8 @@
 // Sends a script again from one request on, and compares what happens with the clean run.
 
-part comparing, retrying, reusing
+part comparing, retrying, reusing, timing
 
-import ./clean { Exchange, last_in_time }
+import ./clean { Exchange, is_valid, last_in_time }
 import ./counts { copies, copies_add_up, miscounts }
 import ./handler { Handler }
 import ./judge {
@@ -10,6 +10,7 @@ import ./judge {
   state_problems,
 }
 import ./late { Outcome, late_problems }
+import ./period { Period }
 import ./run { Answer, Client, Endless, Limits, Role, Run, TooLate }
 import ./states { changed_names }
 
@@ -45,6 +46,12 @@ pub type Replay<H: Handler> {
   claim every method { (old @problems).is_prefix_of(@problems) }
   claim every method { @is_same_trial(old self) }
 
+  // Each client is given its key's period. The moves that are handed a client claim that
+  // themselves.
+  claim every method except [finish, finish_both, overtake, send_behind] {
+    if (old self).is_on_course() { @is_on_course() }
+  }
+
 pub spec fn Replay.is_of(self, clean: [Exchange<H>], target: Size, limits: Limits) -> Bool {
   identical(@clean, clean) and @target == target and @run.limits == limits
 }
@@ -55,6 +62,11 @@ pub spec fn Replay.is_same_trial(self, other: Replay<H>) -> Bool {
 
 pub spec fn Replay.is_new(self) -> Bool {
   @problems.is_empty() and @run.emitted.is_empty() and @run.past.is_empty() and @sent == @target + 1
+}
+
+// Whether a client is an exact copy of the target, with the same period.
+pub spec fn Replay.is_copy(self, client: Client<H>) -> Bool {
+  @is_sending(client, @target) and client.period == @clean[@target].period
 }
 
 // Whether a client is sending the request at that position, as the script has it.
@@ -111,9 +123,7 @@ pub fn Replay.start_copy(edit self, steps: Int, is_watched: Bool = false) -> Cli
 // Sends a duplicate, and returns its client after that many steps, or once it can take no more.
 pub fn Replay.start_duplicate(edit self, steps: Int?) -> Client<H> {
   claim @has_judged_since(old self) or fails Endless(_)
-  claim if succeeds {
-    @is_sending(result, @target) and result.period == @clean[@target].period
-  }
+  claim if succeeds { @is_copy(result) }
 
   var client = Client { ..@client(), pause_after: steps }
   @run.advance(edit client)
@@ -124,9 +134,11 @@ pub fn Replay.start_duplicate(edit self, steps: Int?) -> Client<H> {
 
 // Lets two copies finish, the first of them first if it can.
 pub fn Replay.finish_both(edit self, edit first: Client<H>, edit second: Client<H>) {
-  claim if @is_sending(old first, @target)
-      and @is_sending(old second, @target)
-      and old first.period == old second.period {
+  claim if (old self).is_on_course() and @is_copy(old first) and @is_copy(old second) {
+    @is_on_course()
+  }
+
+  claim if @is_copy(old first) and @is_copy(old second) {
     @has_judged_since(old self) or fails Endless(_)
   }
 
@@ -141,7 +153,11 @@ pub fn Replay.finish_both(edit self, edit first: Client<H>, edit second: Client<
 // Holds one copy still while another finishes and the requests through `last` are answered, and
 // then lets it go on.
 pub fn Replay.overtake(edit self, edit slow: Client<H>, edit fast: Client<H>, last: Size) {
-  claim if @is_sending(old slow, @target) and @is_sending(old fast, @target) {
+  claim if (old self).is_on_course() and @is_copy(old slow) and @is_copy(old fast) {
+    @is_on_course()
+  }
+
+  claim if @is_copy(old slow) and @is_copy(old fast) {
     @has_judged_since(old self) or fails Endless(_)
   }
 
@@ -168,6 +184,7 @@ pub fn Replay.send_through(edit self, last: Size) {
 
   while @sent <= last {
     invariant @has_judged_since(old self)
+    invariant if (old self).is_on_course() { @is_on_course() }
 
     position = @sent
     var client = @next_client()
@@ -176,6 +193,9 @@ pub fn Replay.send_through(edit self, last: Size) {
 }
 
 fn Replay.next_client(edit self) -> Client<H> {
+  claim result.period.start == @run.now
+  claim if (old self).is_on_course() { @has_right_period(result) }
+
   exchange = @clean[@sent]
   @sent += 1
   @run.wait_until(exchange.period.start)
@@ -229,6 +249,7 @@ fn Replay.compare_each_through(edit self, last: Size) {
 }
 
 fn Replay.finish(edit self, edit client: Client<H>, position: Size) {
+  claim if (old self).is_on_course() and (old self).has_right_period(old client) { @is_on_course() }
   claim if @is_sending(old client, position) { @has_judged_since(old self) or fails Endless(_) }
 
   started = @run.now

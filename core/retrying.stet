@@ -86,6 +86,7 @@ fn Replay.send_ahead(edit self, last: Size) -> Outcome<H.Reply, H.Effect> {
   own = @run.effects
   var answers = List<Answer<H.Reply>?>()
   while @sent <= last {
+    invariant if (old self).is_on_course() { @is_on_course() }
     invariant answers.size == @sent - old @sent
     invariant if (old self).has_right_steps() and @are_right(answers, old @sent) {
       @has_right_steps()
@@ -106,6 +107,7 @@ fn Replay.send_behind(
   ahead: Outcome<H.Reply, H.Effect>,
   take client: Client<H>,
 ) -> Outcome<H.Reply, H.Effect> {
+  claim if (old self).is_on_course() and @is_copy(old client) { @is_on_course() }
   claim if succeeds and (old @run.taken).is_empty() { identical(result.effects, @run.emitted) }
   claim if succeeds and @are_right(result.answers, @target) {
     @are_right(ahead.answers, @target + 1)

@@ -54,6 +54,8 @@ pub spec fn Client.continues(self, earlier: Client<H>) -> Bool {
 pub spec data PastStep<H: Handler> {
   key: Text,
   body: H.Body,
+  period: Period,
+  at: Duration,
   // Whether it had an outside effect or changed the state, whether or not that was watched for.
   had_effect: Bool,
   answer: Answer<H.Reply>?,
@@ -67,6 +69,7 @@ pub spec fn PastStep.is_harmless(self) -> Bool {
 pub spec fn Client.shows(self, step: PastStep<H>) -> Bool {
   step.key == @key
     and identical(step.body, @body)
+    and step.period == @period
     and (step.answer is none or identical(step.answer, @answer))
     and (@had_effect or not (@is_watched and step.had_effect))
 }
@@ -94,13 +97,15 @@ pub type Run<H: Handler> {
 } where now >= 0s
   claim identical(@emitted, @taken + @effects)
   claim if @taken.is_empty() { identical(@emitted, @effects) }
+  claim every step in @past { not step.period.is_over(step.at) }
 
 // Whether the steps since `earlier` were all those clients'.
 pub spec fn Run.has_served(self, earlier: Run<H>, first: Client<H>, second: Client<H>) -> Bool {
-  earlier.past.size <= @past.size
+  earlier.now <= @now
+    and earlier.past.size <= @past.size
     and (every at in 0..earlier.past.size { identical(@past[at], earlier.past[at]) })
     and every at in earlier.past.size..@past.size {
-      first.shows(@past[at]) or second.shows(@past[at])
+      earlier.now <= @past[at].at and (first.shows(@past[at]) or second.shows(@past[at]))
     }
 }
 
@@ -162,6 +167,7 @@ pub fn Run.persist_through(edit self, edit client: Client<H>, period: Period) {
 
   var delay = first_delay
   loop {
+    invariant delay > 0s
     invariant client.continues(old client) and @has_served(old self, client, client)
     invariant if period == client.period { @has_kept_time(old self, period, false) }
 
@@ -180,6 +186,7 @@ pub fn Run.persist_both(edit self, edit first: Client<H>, edit second: Client<H>
 
   var delay = first_delay
   loop {
+    invariant delay > 0s
     invariant first.continues(old first) and second.continues(old second)
     invariant @has_served(old self, first, second)
     invariant if first.period == second.period { @has_kept_time(old self, first.period, false) }
@@ -238,16 +245,19 @@ fn Run.step(edit self, edit client: Client<H>) -> Progress fails TooLate {
 
   if client.period.is_over(@now) { fail TooLate {} }
 
-  spec state_before = @handler.state()
   var call = Call<H.Body, H.Effect>.new(copy client.key, copy client.body, @now)
   before: State? = if client.is_watched or @trace is not none { @handler.state() } else { none }
+  spec given = call
+  spec state_before = @handler.state()
   step = @handler.step(edit call, client.stage)
   @emitted = proof_only(@emitted + call.effects)
   @past = proof_only(
     @past + [
       PastStep {
-        key: client.key,
-        body: client.body,
+        key: given.key,
+        body: given.body,
+        period: client.period,
+        at: given.now,
         had_effect: not call.effects.is_empty() or @handler.state() != state_before,
         answer: match step {
           :reply(reply) => :reply(reply)

@@ -1,6 +1,6 @@
 // The ways in which a request is disturbed: which are tried, and how each is played.
 
-import ./clean { Exchange, last_in_time }
+import ./clean { Exchange, is_valid, last_in_time }
 import ./handler { Handler }
 import ./judge { Problem }
 import ./replay { Replay, Stopped }
@@ -188,6 +188,11 @@ pub fn Trial.play_out<H: Handler>(
 ) -> Played<H> {
   claim result.replay.is_of(clean, target, limits)
 
+  // Each client is given its key's period, so no step comes that long after another for its key.
+  claim if is_valid(clean, limits) {
+    result.replay.is_timely() and result.replay.has_steps_within(limits.memory)
+  }
+
   // A trial fails exactly when it has a problem, and all of its problems are reported.
   claim (result.verdict is :failed(_)) == not result.replay.problems.is_empty()
   claim if result.verdict is :failed(problems) { problems == result.replay.problems }
@@ -232,6 +237,7 @@ spec fn Trial.has_ended_cleanly<H: Handler>(self, replay: Replay<H>) -> Bool {
 
 fn Trial.play<H: Handler>(self, edit replay: Replay<H>) {
   claim replay.is_same_trial(old replay)
+  claim if (old replay).is_on_course() { replay.is_on_course() }
   claim if (old replay).is_new() and replay.problems.is_empty() {
     if succeeds {
       @has_ended_cleanly(replay)
