@@ -32,6 +32,8 @@ pub type Replay<H: Handler> {
   // Whether an unfinished attempt is being held up while others run.
   is_holding: Bool = false,
   pub readonly has_sent_extra_copy: Bool = false,
+  // For proofs: what a late retry's effects were judged on.
+  late_runs: ProofOnly<LateRuns<H>?> = proof_only(none),
 }
   claim @target <= @compared <= @sent <= @clean.size and @target < @sent
 
@@ -106,6 +108,7 @@ pub fn Replay.send_copy(edit self) {
 pub fn Replay.start_copy(edit self, steps: Int, is_watched: Bool = false) -> Client<H> {
   claim @has_judged_since(old self) or fails Endless(_)
   claim identical(@run.taken, old @run.taken)
+  claim @run.has_added_for(old @run, @clean[@target].request.key)
   claim if succeeds {
     @is_sending(result, @target) and result.is_watched == is_watched
   }

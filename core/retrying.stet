@@ -2,11 +2,49 @@
 
 part of replay
 
+spec data LateRuns<H: Handler> {
+  clean: Outcome<H.Reply, H.Effect>,
+  reordered: Outcome<H.Reply, H.Effect>,
+  seen: Outcome<H.Reply, H.Effect>,
+}
+
+// Whether the effects are the clean run's, both in all and for the target, or else have been put to
+// the rule for late retries, which didn't blame them.
+pub spec fn Replay.is_excused(self) -> Bool {
+  if @late_runs is some(runs) and @is_clean_outcome(runs.clean) and @has_outcome(runs.seen) {
+    runs.seen.is_blameless(runs.clean, runs.reordered)
+  } else {
+    @has_clean_effects() and @has_own_effects(@clean[@target].effects)
+  }
+}
+
+// Whether these are the effects that the handler has reported, in all and for the target.
+spec fn Replay.has_outcome(self, outcome: Outcome<H.Reply, H.Effect>) -> Bool {
+  identical(outcome.effects, @run.emitted) and @has_own_effects(outcome.own)
+}
+
+spec fn Replay.has_own_effects(self, own: [H.Effect]) -> Bool {
+  every effect: H.Effect {
+    copies(own, effect) == @run.copies_for(@clean[@target].request.key, effect)
+  }
+}
+
+spec fn Replay.is_clean_outcome(self, outcome: Outcome<H.Reply, H.Effect>) -> Bool {
+  identical(outcome.own, @clean[@target].effects) and every effect: H.Effect {
+    copies(outcome.effects, effect) == clean_copies(@clean[@target..@sent], effect)
+  }
+}
+
 // Crashes the handler after that many steps, and lets the requests through `last` go before the
 // target's retry, which is sent at `not_before` or once they're answered. The trial only passes if
 // it matches the clean run, and is skipped if it differs in ways that finishing late may explain.
 pub fn Replay.retry_late(edit self, steps: Int, last: Size, not_before: Duration = 0s) {
   claim if succeeds and (old self).is_new() { @is_settled() and @has_right_steps() }
+
+  // Whether it then passes or is skipped, its effects have been judged.
+  claim if (old self).is_new() and is_valid(@clean, @run.limits) and @problems.is_empty() {
+    if succeeds or fails Stopped(_) { @is_excused() }
+  }
 
   @crash_after(steps)
 
@@ -50,7 +88,7 @@ spec fn Replay.are_right(self, answers: [Answer<H.Reply>?], first: Int) -> Bool 
 
 // Fails if anything differs from the clean run, other than by being unfinished.
 fn Replay.judge_exactly(edit self, seen: Outcome<H.Reply, H.Effect>) {
-  claim identical(@run.emitted, old @run.emitted)
+  claim identical(@run.emitted, old @run.emitted) and identical(@run.past, old @run.past)
 
   for at, answer in seen.answers { @judge_answer(answer, @target + at) }
   if seen.is_answered() { @compare() } else { @judge_unfinished() }
@@ -65,10 +103,13 @@ fn Replay.judge_late(edit self, seen: Outcome<H.Reply, H.Effect>, retried_at: Du
 
   claim if succeeds and result and identical(seen.effects, @run.emitted) { @has_clean_effects() }
 
+  claim if (old self).has_outcome(seen) and @problems.is_empty() and succeeds { @is_excused() }
+
   clean = @clean_outcome()
   has_clean_effects = miscounts(clean.effects, seen.effects).is_empty()
   if not has_clean_effects or seen.own != clean.own {
     reordered = @reordered_outcome(retried_at) else copy clean
+    @late_runs = proof_only(LateRuns { clean, reordered, seen })
     @problems.append(late_problems(effects_of(@clean[..@target]), clean, reordered, seen))
   }
 
@@ -79,6 +120,13 @@ fn Replay.judge_late(edit self, seen: Outcome<H.Reply, H.Effect>, retried_at: Du
 // given up on at the target's last moment, so that there's still time for the retry.
 fn Replay.send_ahead(edit self, last: Size) -> Outcome<H.Reply, H.Effect> {
   claim identical(@run.taken, old @run.taken)
+  claim if succeeds { identical(result.effects, @run.effects) }
+  claim if succeeds
+      and is_valid(@clean, @run.limits)
+      and (old self).has_own_effects(old @run.effects) {
+    @has_own_effects(result.own)
+  }
+
   claim if succeeds and (old self).has_right_steps() and @are_right(result.answers, old @sent) {
     @has_right_steps()
   }
@@ -87,6 +135,10 @@ fn Replay.send_ahead(edit self, last: Size) -> Outcome<H.Reply, H.Effect> {
   var answers = List<Answer<H.Reply>?>()
   while @sent <= last {
     invariant if (old self).is_on_course() { @is_on_course() }
+    invariant if is_valid(@clean, @run.limits) and (old self).has_own_effects(own) {
+      @has_own_effects(own)
+    }
+
     invariant answers.size == @sent - old @sent
     invariant if (old self).has_right_steps() and @are_right(answers, old @sent) {
       @has_right_steps()
@@ -109,6 +161,10 @@ fn Replay.send_behind(
 ) -> Outcome<H.Reply, H.Effect> {
   claim if (old self).is_on_course() and @is_copy(old client) { @is_on_course() }
   claim if succeeds and (old @run.taken).is_empty() { identical(result.effects, @run.emitted) }
+  claim if succeeds and @is_copy(old client) and identical(ahead.effects, old @run.effects) {
+    if (old self).has_own_effects(ahead.own) { @has_own_effects(result.own) }
+  }
+
   claim if succeeds and @are_right(result.answers, @target) {
     @are_right(ahead.answers, @target + 1)
       and (not ((old self).has_right_steps() and @is_sending(old client, @target))
@@ -116,6 +172,11 @@ fn Replay.send_behind(
   }
 
   @run.persist(edit client)
+  proof if ahead.effects.size <= @run.effects.size {
+    copies_add_up(@run.effects[..ahead.effects.size], @run.effects[ahead.effects.size..])
+    copies_add_up(ahead.own, @run.effects[ahead.effects.size..])
+  }
+
   Outcome {
     answers: [client.answer] + ahead.answers,
     effects: @run.effects,
@@ -124,6 +185,9 @@ fn Replay.send_behind(
 }
 
 fn Replay.clean_outcome(self) -> Outcome<H.Reply, H.Effect> {
+  claim @is_clean_outcome(result)
+  claim result.answers.size == @sent - @target and @are_right(result.answers, @target)
+
   exchanges = @clean[@target..@sent]
   Outcome {
     answers: exchanges.map(exchange => some(Answer<H.Reply>.reply(exchange.reply))),

@@ -1,5 +1,6 @@
 // Runs a handler a step at a time, on behalf of clients.
 
+import ./counts { copies, copies_add_up }
 import ./handler { Call, Handler, Request }
 import ./period { Period }
 import ./states { State }
@@ -56,13 +57,16 @@ pub spec data PastStep<H: Handler> {
   body: H.Body,
   period: Period,
   at: Duration,
-  // Whether it had an outside effect or changed the state, whether or not that was watched for.
-  had_effect: Bool,
+  effects: List<H.Effect>,
+  // This is known whether or not the client was watched.
+  changed_state: Bool,
   answer: Answer<H.Reply>?,
 }
 
+spec fn PastStep.had_effect(self) -> Bool { not @effects.is_empty() or @changed_state }
+
 pub spec fn PastStep.is_harmless(self) -> Bool {
-  not @had_effect and @answer is not some(:reply(_))
+  not @had_effect() and @answer is not some(:reply(_))
 }
 
 // Whether a step was this client's, and the client shows what came of it.
@@ -71,7 +75,7 @@ pub spec fn Client.shows(self, step: PastStep<H>) -> Bool {
     and identical(step.body, @body)
     and step.period == @period
     and (step.answer is none or identical(step.answer, @answer))
-    and (@had_effect or not (@is_watched and step.had_effect))
+    and (@had_effect or not (@is_watched and step.had_effect()))
 }
 
 // An attempt went past the limit on its steps.
@@ -119,6 +123,22 @@ pub spec fn Run.has_kept_time(self, earlier: Run<H>, period: Period, is_too_late
   }
 }
 
+// How often the steps for that key have had an effect.
+pub spec fn Run.copies_for(self, key: Str, effect: H.Effect) -> Int {
+  @past.sum(step => if step.key == key { copies(step.effects, effect) } else { 0 })
+}
+
+// Whether effects have only been added since `earlier`, and all by the steps for that key.
+pub spec fn Run.has_added_for(self, earlier: Run<H>, key: Str) -> Bool {
+  earlier.effects.is_prefix_of(@effects) and every effect: H.Effect {
+    added = copies(@effects, effect) - copies(earlier.effects, effect)
+    every other: Text {
+      @copies_for(other, effect)
+        == earlier.copies_for(other, effect) + if other == key { added } else { 0 }
+    }
+  }
+}
+
 pub fn Run.new(take handler: H, now: Duration, limits: Limits) -> Run<H> {
   Run { handler, now, limits }
 }
@@ -135,6 +155,7 @@ pub fn Run.first_client(self, request: Request<H.Body>) -> Client<H> {
 // Runs a client's attempt until it's answered, paused or blocked.
 pub fn Run.advance(edit self, edit client: Client<H>) {
   claim client.continues(old client) and @has_served(old self, client, client)
+  claim @has_added_for(old self, client.key)
   claim if client.period.is_over(@now) {
     @past.size == old @past.size
   } else {
@@ -144,6 +165,7 @@ pub fn Run.advance(edit self, edit client: Client<H>) {
   var taken = 0
   while client.is_active() {
     invariant client.continues(old client) and @has_served(old self, client, client)
+    invariant @has_added_for(old self, client.key)
     invariant if client.period.is_over(@now) { @past.size == old @past.size }
 
     if taken >= @limits.max_steps {
@@ -163,12 +185,14 @@ pub fn Run.persist(edit self, edit client: Client<H>) {
 // Does the same, but only for as long as that period lasts.
 pub fn Run.persist_through(edit self, edit client: Client<H>, period: Period) {
   claim client.continues(old client) and @has_served(old self, client, client)
+  claim @has_added_for(old self, client.key)
   claim if period == client.period { @has_kept_time(old self, period, fails TooLate(_)) }
 
   var delay = first_delay
   loop {
     invariant delay > 0s
     invariant client.continues(old client) and @has_served(old self, client, client)
+    invariant @has_added_for(old self, client.key)
     invariant if period == client.period { @has_kept_time(old self, period, false) }
 
     @advance(edit client)
@@ -239,6 +263,7 @@ fn Run.step(edit self, edit client: Client<H>) -> Progress fails TooLate {
         or @handler.state() != (old @handler).state())
   }
 
+  claim @has_added_for(old self, client.key)
   claim if old client.answer is none {
     client.continues(old client) and @has_served(old self, client, client)
   }
@@ -258,7 +283,8 @@ fn Run.step(edit self, edit client: Client<H>) -> Progress fails TooLate {
         body: given.body,
         period: client.period,
         at: given.now,
-        had_effect: not call.effects.is_empty() or @handler.state() != state_before,
+        effects: call.effects,
+        changed_state: @handler.state() != state_before,
         answer: match step {
           :reply(reply) => :reply(reply)
           :refuse => :refused
@@ -277,6 +303,7 @@ fn Run.step(edit self, edit client: Client<H>) -> Progress fails TooLate {
     }
   }
 
+  proof copies_add_up(@effects, call.effects)
   @effects.extend(call.effects)
   client.steps += 1
   match take step {

@@ -205,6 +205,11 @@ pub fn Trial.play_out<H: Handler>(
     result.replay.has_no_extra_effect() and result.replay.has_right_steps()
   }
 
+  // A late retry that doesn't fail has no effect too many, or the rule for late retries excused it.
+  claim if @is_late_retry() and is_valid(clean, limits) and result.verdict is not :failed(_) {
+    result.replay.is_excused() or result.replay.has_no_extra_effect()
+  }
+
   var replay = Replay.new(clean, target, limits)
   if is_traced { replay.start_tracing() }
   var has_ended = true
@@ -244,6 +249,10 @@ fn Trial.play<H: Handler>(self, edit replay: Replay<H>) {
     } else if fails TooLate(_) {
       @is_late_retry() or replay.has_right_steps()
     }
+  }
+
+  claim if (old replay).is_new() and (old replay).is_on_course() and replay.problems.is_empty() {
+    if @is_late_retry() and (succeeds or fails Stopped(_)) { replay.is_excused() }
   }
 
   claim if fails Stopped(_) { @is_late_retry() or not replay.problems.is_empty() }
