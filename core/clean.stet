@@ -74,11 +74,23 @@ pub fn run_clean<H: Handler>(
 ) -> List<Exchange<H>> fails ScriptError {
   claim if succeeds { is_valid(result, limits) }
 
+  // No request is left out, and each has a key of its own and something to reuse it with.
+  claim if succeeds {
+    0 < script.size == result.size and every at, exchange in result {
+      identical(exchange.request, script[at])
+        and are_alterations<H>(exchange.other_bodies, script, script[at])
+    }
+  }
+
   if script.is_empty() { fail :empty }
 
   var run = Run.new(handler, 0s, limits), exchanges = List<Exchange<H>>()
-  for request in script {
+  for done, request in script {
     invariant is_valid(exchanges, limits) and run.limits == limits
+    invariant exchanges.size == done and every at, exchange in exchanges {
+      identical(exchange.request, script[at])
+        and are_alterations<H>(exchange.other_bodies, script, script[at])
+    }
 
     if exchanges.any(earlier => earlier.request.key == request.key) {
       fail :repeated_key(request.key)
@@ -90,8 +102,28 @@ pub fn run_clean<H: Handler>(
   exchanges
 }
 
+// Whether there are some bodies, which differ from the request's own, and include all that it lists
+// and the script's others.
+spec fn are_alterations<H: Handler>(
+  bodies: [H.Body],
+  script: [Request<H.Body>],
+  request: Request<H.Body>,
+) -> Bool {
+  bodies.size > 0
+    and (every body in bodies { body != request.body })
+    and (every body in request.altered { holds<H>(bodies, body) })
+    and every other in script { other.body == request.body or holds<H>(bodies, other.body) }
+}
+
+// A body that holds a NaN isn't equal to itself.
+spec fn holds<H: Handler>(bodies: [H.Body], body: H.Body) -> Bool {
+  any held in bodies { held == body or identical(held, body) }
+}
+
 fn bodies_for_reuse<H: Handler>(script: [Request<H.Body>], request: Request<H.Body>) -> List<H.Body>
     fails ScriptError {
+  claim if succeeds { are_alterations<H>(result, script, request) }
+
   if request.altered.has(request.body) { fail :not_altered(request.key) }
 
   var bodies = List<H.Body>()
@@ -111,7 +143,9 @@ fn exchange<H: Handler>(
   take other_bodies: List<H.Body>,
 ) -> Exchange<H> fails ScriptError {
   claim run.limits == old run.limits
-  claim if succeeds { identical(result.request, request) }
+  claim if succeeds {
+    identical(result.request, request) and identical(result.other_bodies, old other_bodies)
+  }
 
   // The period has the declared length, and starts when the request is first sent.
   claim if succeeds {
@@ -147,6 +181,11 @@ fn exchange<H: Handler>(
 
 // Returns the position of the last request that's answered within the target's memory period.
 pub fn last_in_time<H: Handler>(clean: [Exchange<H>], target: Size) -> Size {
+  claim result < clean.size and not clean[target].period.is_over(clean[result].answered_at)
+  claim every later in result + 1..clean.size {
+    clean[target].period.is_over(clean[later].answered_at)
+  }
+
   period = clean[target].period
   clean.find_last_where(exchange => not period.is_over(exchange.answered_at))
     else panic("a request is answered within its own period")

@@ -27,16 +27,83 @@ pub type Verdict = passed | failed(List<Problem>) | skipped
 
 // Lists the trials for one request, with the simplest first.
 pub fn plan<H: Handler>(clean: [Exchange<H>], target: Size, limits: Limits) -> List<Trial> {
+  // It's resent after each request that's answered in time, and at the last moment. So is a crash
+  // after any step retried.
+  claim has_resends(result, target, last_in_time(clean, target))
+  claim has_crashes(result, target, last_in_time(clean, target), clean[target].steps)
+
+  // Its key is reused with each other body.
+  claim has_reuses(result, clean[target].other_bodies.size)
+
   last = last_in_time(clean, target)
+  resends(target, last)
+    + crashes(target, last, clean[target].steps)
+    + overlaps(clean, target, last, limits)
+    + reuses(clean[target].other_bodies.size, clean[target].steps)
+}
+
+spec fn has_resends(trials: [Trial], target: Size, last: Size) -> Bool {
+  trials.has(:resent_at_last_moment)
+    and every after in target..=last { trials.has(:resent(Size(after))) }
+}
+
+spec fn has_crashes(trials: [Trial], target: Size, last: Size, all_steps: Int) -> Bool {
+  every steps in 1..=all_steps {
+    trials.has(:crashed(steps))
+      and trials.has(:crashed_and_retried_at_last_moment(steps))
+      and every after in target + 1..=last {
+        trials.has(:crashed_and_retried_late(steps, Size(after)))
+      }
+  }
+}
+
+spec fn has_reuses(trials: [Trial], bodies: Size) -> Bool {
+  every body in 0..bodies {
+    trials.has(:reused(Size(body), :at_once)) and trials.has(:reused(Size(body), :at_last_moment))
+  }
+}
+
+fn resends(target: Size, last: Size) -> List<Trial> {
+  claim has_resends(result, target, last)
+
   var trials = List<Trial>()
   for after in target..=last { trials.push(:resent(after)) }
   trials.push(:resent_at_last_moment)
-  for steps in 1..=clean[target].steps { trials.push(:crashed(steps)) }
-  for steps in 1..=clean[target].steps {
-    for after in target + 1..=last { trials.push(:crashed_and_retried_late(steps, after)) }
+  trials
+}
+
+fn crashes(target: Size, last: Size, all_steps: Int) -> List<Trial> {
+  claim has_crashes(result, target, last, all_steps)
+
+  var trials = List<Trial>()
+  for steps in 1..=all_steps { trials.push(:crashed(steps)) }
+  for steps in 1..=all_steps {
+    invariant every any_steps in 1..=all_steps { trials.has(:crashed(any_steps)) }
+    invariant has_crashes(trials, target, last, steps - 1)
+
+    spec earlier = trials
+    for after in target + 1..=last {
+      invariant earlier.is_prefix_of(trials)
+      invariant every done in target + 1..after {
+        trials.has(:crashed_and_retried_late(steps, Size(done)))
+      }
+
+      trials.push(:crashed_and_retried_late(steps, after))
+    }
+
     trials.push(:crashed_and_retried_at_last_moment(steps))
   }
 
+  trials
+}
+
+fn overlaps<H: Handler>(
+  clean: [Exchange<H>],
+  target: Size,
+  last: Size,
+  limits: Limits,
+) -> List<Trial> {
+  var trials = List<Trial>()
   for steps in 1..clean[target].steps {
     pauses = duplicate_pauses(clean, target, limits, steps)
     trials.push(:raced(steps, none))
@@ -49,11 +116,18 @@ pub fn plan<H: Handler>(clean: [Exchange<H>], target: Size, limits: Limits) -> L
     }
   }
 
-  for body in 0..clean[target].other_bodies.size {
+  trials
+}
+
+fn reuses(bodies: Size, all_steps: Int) -> List<Trial> {
+  claim has_reuses(result, bodies)
+
+  var trials = List<Trial>()
+  for body in 0..bodies {
     trials.push(:reused(body, :at_once))
     trials.push(:reused(body, :at_last_moment))
-    for steps in 1..clean[target].steps { trials.push(:reused(body, :running(steps))) }
-    for steps in 1..=clean[target].steps { trials.push(:reused(body, :crashed(steps))) }
+    for steps in 1..all_steps { trials.push(:reused(body, :running(steps))) }
+    for steps in 1..=all_steps { trials.push(:reused(body, :crashed(steps))) }
   }
 
   trials
