@@ -147,6 +147,24 @@ fn exchange<H: Handler>(
     identical(result.request, request) and identical(result.other_bodies, old other_bodies)
   }
 
+  // What's recorded is what the handler did.
+  claim if succeeds {
+    identical(result.handler_before, old run.handler) and result.state_after == run.handler.state()
+  }
+
+  claim if succeeds and (old run.effects).is_empty() {
+    identical(run.emitted, old run.emitted + result.effects) and run.effects.is_empty()
+  }
+
+  claim if succeeds {
+    every at in old run.past.size..run.past.size {
+      result.is_for(run.past[at].key, run.past[at].body)
+        and run.past[at].period == result.period
+        and (run.past[at].answer is none
+          or (run.past[at].answer is some(:reply(reply)) and identical(reply, result.reply)))
+    }
+  }
+
   // The period has the declared length, and starts when the request is first sent.
   claim if succeeds {
     result.period == Period { start: old run.now + request.pause, length: run.limits.memory }
