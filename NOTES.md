@@ -29,7 +29,9 @@
   before the period ends. Later requests keep their times, unless that has made them late.
 - A client that's never answered is only a problem if it had more than half of the period to try in,
   and no stalled attempt was in its way. Otherwise the trial is skipped, as it always is with a late
-  retry after a crash.
+  retry after a crash. Altered contents may wait for the retry of an attempt that crashed halfway.
+- Altered contents only win a race once they're answered and the original is refused. If time runs
+  out first, any effect that they had is blamed.
 - A trial that runs out of time still fails if a reply was wrong, or an effect has already happened
   more often than in the clean run. Its state and its missing effects aren't judged, since its work
   may be half done.

@@ -29,6 +29,7 @@ pub fn Replay.contest(edit self, body: Size, steps: Int, crashes: Bool) -> Winne
 
   var original = @start_copy(steps, is_watched: true), impostor = @impostor(body)
   was_finished = original.answer is not none
+  arrived = @run.now
   if crashes {
     @run.crash()
     original = Client { ..@client(), is_watched: true, had_effect: original.had_effect }
@@ -46,7 +47,9 @@ pub fn Replay.contest(edit self, body: Size, steps: Int, crashes: Bool) -> Winne
 
   @judge_reuse(impostor)
   @judge_answer(original.answer, @target)
-  @stop_if_unanswered(impostor, started)
+
+  // The impostor may have had to wait for an unfinished original, so that time isn't counted.
+  @stop_if_unanswered(impostor, if was_finished { arrived } else { started })
   @stop_if_unanswered(original, started)
   :original
 }
