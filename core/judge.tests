@@ -46,3 +46,13 @@ test "any other difference is a wrong state" {
   expect judge_x(["1", "2"], "3") == [`wrong_state: x is "3", and not "2"`]
   expect judge_x(["1", "2", "1"], "1").is_empty()
 }
+
+test "a late retry is only blamed for a value that went back, and that it had written" {
+  first = with_x("1")
+  second = with_x("2")
+  history = [Snapshot { key: "r0", state: first }, Snapshot { key: "r1", state: second }]
+  written = Set<Text>.of(["x"])
+  expect overwrites(history, first, written).map(problem => problem.harm) == [:overwrote_newer_work]
+  expect overwrites(history, with_x("3"), written) == []
+  expect overwrites(history, first, Set()) == []
+}

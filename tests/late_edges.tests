@@ -2,6 +2,7 @@
 
 import sendtwice { Call, Handler, Report, Request, State, Step, check }
 import ./till { first_finding }
+import ./trap { Fault, Trap, check_trap }
 
 // None of these shows unless another request or an hour comes between a crash and its retry.
 type Quirk =
@@ -189,4 +190,51 @@ test "a handler isn't blamed for being unable to take the requests in the other 
   script = [1, 2].map(body => Request { key: "r{body}", body })
   report = check(Sequence { spins: each(false, true) }, script, memory: 1h)
   expect report.findings == [] and report.skipped == 2
+}
+
+test "a late repeat is counted with the charges of earlier requests" {
+  report = check_trap(Trap { order: "a1 a2 b1 crash b1!", fault: :charges_again })
+  expect first_finding(report, "b")[1..] == ["doubled_effect: charge happened 3 times, and not 2"]
+}
+
+test "the reordered run has just the requests that went before the retry" {
+  // It's b that charges again, so only the total shows it.
+  trap = Trap { order: "a1 crash b1", fault: :charges_again }
+  expect first_finding(check_trap(trap, ["a", "b", "c"]), "a") == [
+    "the handler crashes after step 1, and it's sent again after b",
+    "doubled_effect: charge happened 3 times, and not 2",
+  ]
+}
+
+test "if there's no reordered run, the effects are compared with the clean run's" {
+  fault = each(Fault.charges_again, :forgets_to_charge)
+  report = check_trap(Trap { order: "a1 crash b1 b2 a1", fault, needs_order: true })
+  expect report.has(if fault == :charges_again { :doubled_effect } else { :missing_effect })
+}
+
+// Ships an order in its second step, but only until a cutoff. It's sound.
+data Courier { handled: Set<Text> = Set() }
+
+Courier is Handler {
+  Body = Int
+  Reply = Bool
+  Effect = Text
+  Stage = Bool
+
+  first_stage = false
+
+  fn step(edit self, edit call: Call<Int, Text>, is_packed: Bool) -> Step<Bool, Bool> {
+    if call.body != 1 { return :refuse }
+    if not is_packed { return :next(true) }
+    if not @handled.has(call.key) and call.now < 30m { call.emit("ship today") }
+    @handled.add(call.key)
+    :reply(true)
+  }
+
+  fn state(self) -> State { Map() }
+}
+
+test "an effect isn't lost if a request that came that late wouldn't have it either" {
+  report = check(Courier {}, [Request { key: "a", body: 1, altered: [2] }], memory: 1h)
+  expect report.is_safe() and report.skipped == 1
 }
