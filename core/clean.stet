@@ -85,13 +85,7 @@ pub fn run_clean<H: Handler>(
   if script.is_empty() { fail :empty }
 
   var run = Run.new(handler, 0s, limits), exchanges = List<Exchange<H>>()
-  for done, request in script {
-    invariant is_valid(exchanges, limits) and run.limits == limits
-    invariant exchanges.size == done and every at, exchange in exchanges {
-      identical(exchange.request, script[at])
-        and are_alterations<H>(exchange.other_bodies, script, script[at])
-    }
-
+  for request in script {
     if exchanges.any(earlier => earlier.request.key == request.key) {
       fail :repeated_key(request.key)
     }

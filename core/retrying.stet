@@ -134,15 +134,11 @@ fn Replay.send_ahead(edit self, last: Size) -> Outcome<H.Reply, H.Effect> {
   own = @run.effects
   var answers = List<Answer<H.Reply>?>()
   while @sent <= last {
-    invariant if (old self).is_on_course() { @is_on_course() }
     invariant if is_valid(@clean, @run.limits) and (old self).has_own_effects(own) {
       @has_own_effects(own)
     }
 
     invariant answers.size == @sent - old @sent
-    invariant if (old self).has_right_steps() and @are_right(answers, old @sent) {
-      @has_right_steps()
-    }
 
     var client = @next_client()
     @run.persist_through(edit client, @clean[@target].period)

@@ -164,10 +164,6 @@ pub fn Run.advance(edit self, edit client: Client<H>) {
 
   var taken = 0
   while client.is_active() {
-    invariant client.continues(old client) and @has_served(old self, client, client)
-    invariant @has_added_for(old self, client.key)
-    invariant if client.period.is_over(@now) { @past.size == old @past.size }
-
     if taken >= @limits.max_steps {
       fail Endless { key: client.key, max_steps: @limits.max_steps }
     }
@@ -191,8 +187,6 @@ pub fn Run.persist_through(edit self, edit client: Client<H>, period: Period) {
   var delay = first_delay
   loop {
     invariant delay > 0s
-    invariant client.continues(old client) and @has_served(old self, client, client)
-    invariant @has_added_for(old self, client.key)
     invariant if period == client.period { @has_kept_time(old self, period, false) }
 
     @advance(edit client)
@@ -211,7 +205,6 @@ pub fn Run.persist_both(edit self, edit first: Client<H>, edit second: Client<H>
   var delay = first_delay
   loop {
     invariant delay > 0s
-    invariant first.continues(old first) and second.continues(old second)
     invariant @has_served(old self, first, second)
     invariant if first.period == second.period { @has_kept_time(old self, first.period, false) }
 

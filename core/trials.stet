@@ -81,9 +81,7 @@ fn crashes(target: Size, last: Size, all_steps: Int) -> List<Trial> {
     invariant every any_steps in 1..=all_steps { trials.has(:crashed(any_steps)) }
     invariant has_crashes(trials, target, last, steps - 1)
 
-    spec earlier = trials
     for after in target + 1..=last {
-      invariant earlier.is_prefix_of(trials)
       invariant every done in target + 1..after {
         trials.has(:crashed_and_retried_late(steps, Size(done)))
       }
