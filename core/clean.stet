@@ -1,5 +1,6 @@
 // The clean run, in which each request is sent once and nothing goes wrong.
 
+import ./counts { copies }
 import ./handler { Handler, Request }
 import ./period { Period }
 import ./run { Answer, Endless, Limits, Run, TooLate }
@@ -147,15 +148,18 @@ fn exchange<H: Handler>(
   }
 
   claim if succeeds and (old run.effects).is_empty() {
-    identical(run.emitted, old run.emitted + result.effects) and run.effects.is_empty()
+    run.effects.is_empty() and every effect: H.Effect {
+      copies(result.effects, effect)
+        == copies(run.record.emitted, effect) - copies(old run.record.emitted, effect)
+    }
   }
 
   claim if succeeds {
-    every at in old run.past.size..run.past.size {
-      result.is_for(run.past[at].key, run.past[at].body)
-        and run.past[at].period == result.period
-        and (run.past[at].answer is none
-          or (run.past[at].answer is some(:reply(reply)) and identical(reply, result.reply)))
+    every at in old run.record.past.size..run.record.past.size {
+      result.is_for(run.record.past[at].key, run.record.past[at].body)
+        and run.record.past[at].period == result.period
+        and (run.record.past[at].answer is none
+          or (run.record.past[at].answer is some(:reply(reply)) and identical(reply, result.reply)))
     }
   }
 

@@ -10,13 +10,13 @@ spec fn clean_copies<H: Handler>(exchanges: [Exchange<H>], effect: H.Effect) -> 
 // Whether each effect of the whole trial happened exactly as often as in the clean run.
 pub spec fn Replay.has_clean_effects(self) -> Bool {
   every effect: H.Effect {
-    copies(@run.emitted, effect) == clean_copies(@clean[@target..@sent], effect)
+    copies(@run.record.emitted, effect) == clean_copies(@clean[@target..@sent], effect)
   }
 }
 
 pub spec fn Replay.has_no_extra_effect(self) -> Bool {
   every effect: H.Effect {
-    copies(@run.emitted, effect) <= clean_copies(@clean[@target..@sent], effect)
+    copies(@run.record.emitted, effect) <= clean_copies(@clean[@target..@sent], effect)
   }
 }
 
@@ -36,7 +36,7 @@ spec fn Replay.is_altered(self, key: Str, body: H.Body) -> Bool {
 // Whether each step was either for one of the script's requests, and gave no answer but the clean
 // run's, or else for altered contents, and had no effect and gave no reply.
 pub spec fn Replay.has_right_steps(self) -> Bool {
-  every step in @run.past {
+  every step in @run.record.past {
     (any exchange in @clean {
       exchange.is_for(step.key, step.body) and exchange.allows(step.answer)
     }) or (@is_altered(step.key, step.body) and step.is_harmless())
@@ -76,7 +76,6 @@ fn Replay.history(self) -> List<Snapshot> {
 fn Replay.compare_effects(edit self) {
   claim @problems.is_empty() == ((old @problems).is_empty() and (old self).has_clean_effects())
 
-  proof copies_add_up(@run.taken, @run.effects)
   expected = effects_of(@clean[@compared..@sent])
   seen = @run.take_effects()
   if seen != expected {
@@ -91,7 +90,6 @@ fn Replay.compare_effects(edit self) {
 pub fn Replay.judge_unfinished(edit self) {
   claim @problems.is_empty() == ((old @problems).is_empty() and @has_no_extra_effect())
 
-  proof copies_add_up(@run.taken, @run.effects)
   expected = effects_of(@clean[@compared..@sent])
   @problems.append(excess_problems(effects_of(@clean[..@compared]), expected, @run.effects))
 }

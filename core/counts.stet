@@ -113,7 +113,7 @@ fn tally<T: Key + Copy + Owned>(expected: [T], actual: [T]) -> Map<T, Counts> {
   counted
 }
 
-pub spec fn copies<T: Key>(items: [T], item: T) -> Int {
+pub spec fn copies<T: Equal + Exact>(items: [T], item: T) -> Int {
   if items.size == 0 { return 0 }
   copies(items[..items.size - 1], item) + if items[items.size - 1] == item { 1 } else { 0 }
 }
@@ -135,8 +135,6 @@ pub proof fn equal_keys_agree<T: Key + Owned>(counted: Map<T, Counts>, item: T) 
   }
 }
 
-pub proof fn copies_add_up<T: Key>(first: [T], second: [T]) {
-  claim every item: T {
-    copies(first + second, item) == copies(first, item) + copies(second, item)
-  }
+pub proof fn copies_add_up<T: Equal + Exact>(first: [T], second: [T], item: T) {
+  claim copies(first + second, item) == copies(first, item) + copies(second, item)
 }

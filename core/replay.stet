@@ -40,7 +40,7 @@ pub type Replay<H: Handler> {
   // Effects are only taken from the run to be compared.
   claim if @problems.is_empty() {
     every effect: H.Effect {
-      copies(@run.taken, effect) == clean_copies(@clean[@target..@compared], effect)
+      copies(@run.record.taken, effect) == clean_copies(@clean[@target..@compared], effect)
     }
   }
 
@@ -63,7 +63,11 @@ pub spec fn Replay.is_same_trial(self, other: Replay<H>) -> Bool {
 }
 
 pub spec fn Replay.is_new(self) -> Bool {
-  @problems.is_empty() and @run.emitted.is_empty() and @run.past.is_empty() and @sent == @target + 1
+  @problems.is_empty()
+    and @run.effects.is_empty()
+    and @run.record.taken.is_empty()
+    and @run.record.past.is_empty()
+    and @sent == @target + 1
 }
 
 // Whether a client is an exact copy of the target, with the same period.
@@ -107,13 +111,9 @@ pub fn Replay.send_copy(edit self) {
 // Sends the target, and returns its client once the attempt has taken that many steps.
 pub fn Replay.start_copy(edit self, steps: Int, is_watched: Bool = false) -> Client<H> {
   claim @has_judged_since(old self) or fails Endless(_)
-  claim identical(@run.taken, old @run.taken)
+  claim identical(@run.record.taken, old @run.record.taken)
   claim @run.has_added_for(old @run, @clean[@target].request.key)
-  claim if succeeds {
-    @is_sending(result, @target) and result.is_watched == is_watched
-  }
-
-  claim if succeeds { result.period == @clean[@target].period }
+  claim if succeeds { @is_copy(result) and result.is_watched == is_watched }
   claim if succeeds { @run.has_served(old @run, result, result) }
 
   var client = Client { ..@client(), pause_after: steps, is_watched }

@@ -20,7 +20,7 @@ pub spec fn Replay.is_excused(self) -> Bool {
 
 // Whether these are the effects that the handler has reported, in all and for the target.
 spec fn Replay.has_outcome(self, outcome: Outcome<H.Reply, H.Effect>) -> Bool {
-  identical(outcome.effects, @run.emitted) and @has_own_effects(outcome.own)
+  identical(outcome.effects, @run.record.emitted) and @has_own_effects(outcome.own)
 }
 
 spec fn Replay.has_own_effects(self, own: [H.Effect]) -> Bool {
@@ -56,6 +56,8 @@ pub fn Replay.retry_late(edit self, steps: Int, last: Size, not_before: Duration
   @run.wait_until(not_before)
   retried_at = @run.now
   seen = @send_behind(ahead, @client())
+  prove if (old self).is_new() { identical(seen.effects, @run.record.emitted) }
+  prove if (old self).is_new() and is_valid(@clean, @run.limits) { @has_outcome(seen) }
 
   // A request that had finished before the crash isn't late, and lateness is no reason to refuse.
   if steps == @clean[@target].steps {
@@ -65,12 +67,7 @@ pub fn Replay.retry_late(edit self, steps: Int, last: Size, not_before: Duration
   }
 
   is_like_clean_run = @judge_late(seen, retried_at)
-  if can_overwrite {
-    // The crashed attempt is only known to have written the values that it changed.
-    written = changed_names(@clean[@target].handler_before.state(), @clean[@target].state_after)
-    @problems.append(overwrites(@history(), @run.handler.state(), written))
-  }
-
+  if can_overwrite { @judge_overwrites() }
   if not is_like_clean_run or not @has_clean_state() or not @problems.is_empty() { fail Stopped {} }
 }
 
@@ -88,7 +85,9 @@ spec fn Replay.are_right(self, answers: [Answer<H.Reply>?], first: Int) -> Bool 
 
 // Fails if anything differs from the clean run, other than by being unfinished.
 fn Replay.judge_exactly(edit self, seen: Outcome<H.Reply, H.Effect>) {
-  claim identical(@run.emitted, old @run.emitted) and identical(@run.past, old @run.past)
+  claim succeeds == @problems.is_empty()
+  claim identical(@run.record.emitted, old @run.record.emitted)
+    and identical(@run.record.past, old @run.record.past)
 
   for at, answer in seen.answers { @judge_answer(answer, @target + at) }
   if seen.is_answered() { @compare() } else { @judge_unfinished() }
@@ -101,7 +100,9 @@ fn Replay.judge_late(edit self, seen: Outcome<H.Reply, H.Effect>, retried_at: Du
     seen.answers.size == @sent - @target and @are_right(seen.answers, @target)
   }
 
-  claim if succeeds and result and identical(seen.effects, @run.emitted) { @has_clean_effects() }
+  claim if succeeds and result and identical(seen.effects, @run.record.emitted) {
+    @has_clean_effects()
+  }
 
   claim if (old self).has_outcome(seen) and @problems.is_empty() and succeeds { @is_excused() }
 
@@ -116,10 +117,16 @@ fn Replay.judge_late(edit self, seen: Outcome<H.Reply, H.Effect>, retried_at: Du
   has_clean_effects and seen.answers == clean.answers
 }
 
+fn Replay.judge_overwrites(edit self) {
+  // The crashed attempt is only known to have written the values that it changed.
+  written = changed_names(@clean[@target].handler_before.state(), @clean[@target].state_after)
+  @problems.append(overwrites(@history(), @run.handler.state(), written))
+}
+
 // Sends the later requests through `last`, while the target is unanswered. One that's blocked is
 // given up on at the target's last moment, so that there's still time for the retry.
 fn Replay.send_ahead(edit self, last: Size) -> Outcome<H.Reply, H.Effect> {
-  claim identical(@run.taken, old @run.taken)
+  claim identical(@run.record.taken, old @run.record.taken)
   claim if succeeds { identical(result.effects, @run.effects) }
   claim if succeeds
       and is_valid(@clean, @run.limits)
@@ -156,7 +163,10 @@ fn Replay.send_behind(
   take client: Client<H>,
 ) -> Outcome<H.Reply, H.Effect> {
   claim if (old self).is_on_course() and @is_copy(old client) { @is_on_course() }
-  claim if succeeds and (old @run.taken).is_empty() { identical(result.effects, @run.emitted) }
+  claim if succeeds and (old @run.record.taken).is_empty() {
+    identical(result.effects, @run.record.emitted)
+  }
+
   claim if succeeds and @is_copy(old client) and identical(ahead.effects, old @run.effects) {
     if (old self).has_own_effects(ahead.own) { @has_own_effects(result.own) }
   }
@@ -168,15 +178,19 @@ fn Replay.send_behind(
   }
 
   @run.persist(edit client)
-  proof if ahead.effects.size <= @run.effects.size {
-    copies_add_up(@run.effects[..ahead.effects.size], @run.effects[ahead.effects.size..])
-    copies_add_up(ahead.own, @run.effects[ahead.effects.size..])
+  retry_effects = @run.effects[ahead.effects.size..]
+  prove every effect: H.Effect {
+    copies(ahead.own + retry_effects, effect) - copies(ahead.own, effect)
+      == copies(@run.effects, effect) - copies(@run.effects[..ahead.effects.size], effect)
+  } by {
+    copies_add_up(@run.effects[..ahead.effects.size], retry_effects, effect)
+    copies_add_up(ahead.own, retry_effects, effect)
   }
 
   Outcome {
     answers: [client.answer] + ahead.answers,
     effects: @run.effects,
-    own: ahead.own + @run.effects[ahead.effects.size..],
+    own: ahead.own + retry_effects,
   }
 }
 

@@ -17,7 +17,7 @@ pub type Winner = original | impostor
 
 // Whether altered contents took the key, before the original had any effect or got a reply.
 pub spec fn Replay.has_given_way(self) -> Bool {
-  every step in @run.past { @is_altered(step.key, step.body) or step.is_harmless() }
+  every step in @run.record.past { @is_altered(step.key, step.body) or step.is_harmless() }
 }
 
 // Sends the target's key with different contents after the original has taken that many steps, and

@@ -86,6 +86,14 @@ pub data TooLate {}
 
 pub data Limits { memory: Duration, max_steps: Int } where memory > 0s
 
+// What proofs know of a run: every step, every effect that the handler has reported, and those of
+// the effects that have been taken.
+pub spec data Record<H: Handler> {
+  past: List<PastStep<H>> = [],
+  emitted: List<H.Effect> = [],
+  taken: List<H.Effect> = [],
+}
+
 pub type Run<H: Handler> {
   pub readonly handler: H,
   pub readonly now: Duration,
@@ -94,22 +102,26 @@ pub type Run<H: Handler> {
   pub readonly effects: List<H.Effect> = [],
   // A line for each step, if this starts as a list.
   pub trace: List<Text>? = none,
-  // For proofs: every step, every effect that the handler has reported, and those that were taken.
-  pub readonly past: ProofOnly<List<PastStep<H>>> = proof_only([]),
-  pub readonly emitted: ProofOnly<List<H.Effect>> = proof_only([]),
-  pub readonly taken: ProofOnly<List<H.Effect>> = proof_only([]),
+  pub readonly record: ProofOnly<Record<H>> = proof_only(Record {}),
 } where now >= 0s
-  claim identical(@emitted, @taken + @effects)
-  claim if @taken.is_empty() { identical(@emitted, @effects) }
-  claim every step in @past { not step.period.is_over(step.at) }
+  claim every effect: H.Effect {
+    copies(@record.emitted, effect) == copies(@record.taken, effect) + copies(@effects, effect)
+  }
+
+  claim if @record.taken.is_empty() { identical(@record.emitted, @effects) }
+  claim every step in @record.past { not step.period.is_over(step.at) }
+  claim every method except [take_effects] { identical(@record.taken, old @record.taken) }
 
 // Whether the steps since `earlier` were all those clients'.
 pub spec fn Run.has_served(self, earlier: Run<H>, first: Client<H>, second: Client<H>) -> Bool {
   earlier.now <= @now
-    and earlier.past.size <= @past.size
-    and (every at in 0..earlier.past.size { identical(@past[at], earlier.past[at]) })
-    and every at in earlier.past.size..@past.size {
-      earlier.now <= @past[at].at and (first.shows(@past[at]) or second.shows(@past[at]))
+    and earlier.record.past.size <= @record.past.size
+    and (every at in 0..earlier.record.past.size {
+      identical(@record.past[at], earlier.record.past[at])
+    })
+    and every at in earlier.record.past.size..@record.past.size {
+      earlier.now <= @record.past[at].at
+        and (first.shows(@record.past[at]) or second.shows(@record.past[at]))
     }
 }
 
@@ -117,7 +129,7 @@ pub spec fn Run.has_served(self, earlier: Run<H>, first: Client<H>, second: Clie
 // whether it still isn't.
 pub spec fn Run.has_kept_time(self, earlier: Run<H>, period: Period, is_too_late: Bool) -> Bool {
   if period.is_over(earlier.now) {
-    @past.size == earlier.past.size and @now == earlier.now
+    @record.past.size == earlier.record.past.size and @now == earlier.now
   } else {
     not period.is_over(@now) and not is_too_late
   }
@@ -125,7 +137,7 @@ pub spec fn Run.has_kept_time(self, earlier: Run<H>, period: Period, is_too_late
 
 // How often the steps for that key have had an effect.
 pub spec fn Run.copies_for(self, key: Str, effect: H.Effect) -> Int {
-  @past.sum(step => if step.key == key { copies(step.effects, effect) } else { 0 })
+  @record.past.sum(step => if step.key == key { copies(step.effects, effect) } else { 0 })
 }
 
 // Whether effects have only been added since `earlier`, and all by the steps for that key.
@@ -157,7 +169,7 @@ pub fn Run.advance(edit self, edit client: Client<H>) {
   claim client.continues(old client) and @has_served(old self, client, client)
   claim @has_added_for(old self, client.key)
   claim if client.period.is_over(@now) {
-    @past.size == old @past.size
+    @record.past.size == old @record.past.size
   } else {
     never fails TooLate(_)
   }
@@ -236,7 +248,7 @@ fn Run.back_off(edit self, edit delay: Duration, period: Period) -> Bool {
 
 // Returns the effects since the last call.
 pub fn Run.take_effects(edit self) -> List<H.Effect> {
-  @taken = proof_only(@emitted)
+  @record = proof_only(Record { ..@record, taken: @record.emitted })
   replace(edit @effects, [])
 }
 
@@ -268,23 +280,29 @@ fn Run.step(edit self, edit client: Client<H>) -> Progress fails TooLate {
   spec given = call
   spec state_before = @handler.state()
   step = @handler.step(edit call, client.stage)
-  @emitted = proof_only(@emitted + call.effects)
-  @past = proof_only(
-    @past + [
-      PastStep {
-        key: given.key,
-        body: given.body,
-        period: client.period,
-        at: given.now,
-        effects: call.effects,
-        changed_state: @handler.state() != state_before,
-        answer: match step {
-          :reply(reply) => :reply(reply)
-          :refuse => :refused
-          :next(_) | :wait | :busy => none
-        },
-      },
-    ]
+  prove every effect: H.Effect {
+    copies(@record.emitted + call.effects, effect)
+      == copies(@record.emitted, effect) + copies(call.effects, effect)
+  } by {
+    copies_add_up(@record.emitted, call.effects, effect)
+  }
+
+  spec past_step = PastStep<H> {
+    key: given.key,
+    body: given.body,
+    period: client.period,
+    at: given.now,
+    effects: call.effects,
+    changed_state: @handler.state() != state_before,
+    answer: match step {
+      :reply(reply) => :reply(reply)
+      :refuse => :refused
+      :next(_) | :wait | :busy => none
+    },
+  }
+
+  @record = proof_only(
+    Record { ..@record, past: @record.past + [past_step], emitted: @record.emitted + call.effects }
   )
 
   if before is some(state) {
@@ -296,7 +314,13 @@ fn Run.step(edit self, edit client: Client<H>) -> Progress fails TooLate {
     }
   }
 
-  proof copies_add_up(@effects, call.effects)
+  prove every effect: H.Effect {
+    copies(@effects + call.effects, effect)
+      == copies(@effects, effect) + copies(call.effects, effect)
+  } by {
+    copies_add_up(@effects, call.effects, effect)
+  }
+
   @effects.extend(call.effects)
   client.steps += 1
   match take step {

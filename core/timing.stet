@@ -5,7 +5,7 @@ part of replay
 // Whether each key's steps have one period, which has the declared length and holds them all. The
 // target's is the one that it had in the clean run.
 pub spec fn Replay.is_timely(self) -> Bool {
-  @clean[@target].period.start <= @run.now and every step in @run.past {
+  @clean[@target].period.start <= @run.now and every step in @run.record.past {
     step.period.start <= step.at and @is_period_of(step.key, step.period)
   }
 }
@@ -13,7 +13,7 @@ pub spec fn Replay.is_timely(self) -> Bool {
 // Whether that key has been sent, and this is its period.
 spec fn Replay.is_period_of(self, key: Str, period: Period) -> Bool {
   period.length == @run.limits.memory
-    and (every step in @run.past { step.key != key or step.period == period })
+    and (every step in @run.record.past { step.key != key or step.period == period })
     and if key == @clean[@target].request.key {
       period == @clean[@target].period
     } else {
@@ -29,8 +29,8 @@ pub spec fn Replay.is_on_course(self) -> Bool { is_valid(@clean, @run.limits) an
 
 // Whether any two steps for one key were less than that long apart.
 pub spec fn Replay.has_steps_within(self, memory: Duration) -> Bool {
-  every first in @run.past {
-    every second in @run.past {
+  every first in @run.record.past {
+    every second in @run.record.past {
       first.key != second.key or second.at.micros() - first.at.micros() < memory.micros()
     }
   }

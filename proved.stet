@@ -1,0 +1,26 @@
+// Has the package's claims proved for a handler whose types are all Text. A proof's texts have no
+// limit on their size, and a proof for a sample type doesn't show that they fit where code's do.
+
+import ./sendtwice { Call, Handler, Report, Request, State, Step }
+
+pub data Echo {}
+
+pub Echo is Handler {
+  Body = Text
+  Reply = Text
+  Effect = Text
+  Stage = Text
+
+  first_stage = ""
+
+  fn step(edit self, edit call: Call<Text, Text>, _stage: Text) -> Step<Text, Text> {
+    call.emit(call.body)
+    :reply(call.body)
+  }
+
+  fn state(self) -> State { Map() }
+}
+
+pub fn check_echo(script: [Request<Text>], memory: Duration) -> Report {
+  sendtwice.check(Echo {}, script, memory)
+}
