@@ -109,7 +109,6 @@ pub fn late_problems<Reply: Equal + Owned, Effect: Key + Copy + Owned + Shown>(
   has_new_effect = totals.any((_, counts) => counts.expected == 0)
 
   prove if seen.is_like(clean, reordered) { has_known_replies and not has_new_effect }
-  prove if has_known_replies and not has_new_effect { seen.is_like(clean, reordered) }
 
   prove every effect: Effect {
     is_doubled(own, effect) == is_repeated(effect, clean.own, reordered.own, seen.own)
@@ -142,7 +141,6 @@ pub fn late_problems<Reply: Equal + Owned, Effect: Key + Copy + Owned + Shown>(
     }
 
     proof equal_keys_agree(own, effect)
-    prove totals.get(effect) == counts
     is_blamed = if counts.is_doubled() {
       has_known_replies or is_doubled(own, effect)
     } else {

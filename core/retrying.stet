@@ -182,9 +182,6 @@ fn Replay.send_behind(
   prove every effect: H.Effect {
     copies(ahead.own + retry_effects, effect) - copies(ahead.own, effect)
       == copies(@run.effects, effect) - copies(@run.effects[..ahead.effects.size], effect)
-  } by {
-    copies_add_up(@run.effects[..ahead.effects.size], retry_effects, effect)
-    copies_add_up(ahead.own, retry_effects, effect)
   }
 
   Outcome {

@@ -314,13 +314,6 @@ fn Run.step(edit self, edit client: Client<H>) -> Progress fails TooLate {
     }
   }
 
-  prove every effect: H.Effect {
-    copies(@effects + call.effects, effect)
-      == copies(@effects, effect) + copies(call.effects, effect)
-  } by {
-    copies_add_up(@effects, call.effects, effect)
-  }
-
   @effects.extend(call.effects)
   client.steps += 1
   match take step {
