@@ -4,6 +4,11 @@
 - Should an effect be blamed if it's lost or doubled only because two requests overlap, and the
   replies don't show it? A charge that's lost that way can't be told from a "queue is empty" notice
   that's rightly left out. Both are reported, since a skip would call the lost charge safe.
+- Should altered contents be blamed if they're never refused, after a crash left the original half
+  done? They may rightly be waiting for its retry, which they put off until the last moment. That
+  trial is skipped, unless they had an effect.
+- Should it be an error if all of one request's trials are skipped? It's only one if all of the
+  script's are, so a safe report can include a request that wasn't checked.
 
 ## Rules that must always hold
 1. If my handler does something once more, or once less, than in the clean run, I'm told. The order
@@ -29,7 +34,7 @@
   before the period ends. Later requests keep their times, unless that has made them late.
 - A client that's never answered is only a problem if it had more than half of the period to try in,
   and no stalled attempt was in its way. Otherwise the trial is skipped, as it always is with a late
-  retry after a crash. Altered contents may wait for the retry of an attempt that crashed halfway.
+  retry after a crash. An attempt that crashed halfway counts as in the way of altered contents.
 - Altered contents only win a race once they're answered and the original is refused. If time runs
   out first, any effect that they had is blamed.
 - A trial that runs out of time still fails if a reply was wrong, or an effect has already happened
