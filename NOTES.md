@@ -31,7 +31,9 @@
   request. It stops at the first comparison that differs, so an effect can't be left for a later
   request to make.
 - A client that's blocked or told "busy" tries again after 1s, 2s, 4s and so on, and a last time 1us
-  before the period ends. Later requests keep their times, unless that has made them late.
+  before the period ends. It starts again at 1s whenever its attempt gets further than before, for
+  up to `max_steps` stages. No delay over 1s takes more than half of the time that's left.
+- Later requests keep their times, unless a wait has made them late.
 - A client that's never answered is only a problem if it had more than half of the period to try in,
   and no stalled attempt was in its way. Otherwise the trial is skipped, as it always is with a late
   retry after a crash. An attempt that crashed halfway counts as in the way of altered contents.

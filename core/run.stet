@@ -2,12 +2,10 @@
 
 import ./counts { copies, copies_add_up }
 import ./handler { Call, Handler, Request }
+import ./pacing { Pacing }
 import ./period { Period }
 import ./states { State }
 import ./trace { describe_crash, describe_step }
-
-// How long a blocked client waits. It doubles with each try, so that a long lease takes few tries.
-const first_delay = 1s
 
 pub type Answer<Reply: Owned> = reply(Reply) | refused
 
@@ -23,6 +21,9 @@ pub data Client<H: Handler> {
   stage: H.Stage = H.first_stage,
   answer: Answer<H.Reply>? = none,
   steps: Int = 0,
+  // How many times this attempt has gone on to a next stage, and the most that any of them has.
+  depth: Int = 0,
+  furthest: Int = 0,
   // If this is set, the attempt is held still once it has taken that many steps.
   pause_after: Int? = none,
   // Whether any of its steps has had an outside effect or changed the state. That can only be
@@ -196,13 +197,12 @@ pub fn Run.persist_through(edit self, edit client: Client<H>, period: Period) {
   claim @has_added_for(old self, client.key)
   claim if period == client.period { @has_kept_time(old self, period, fails TooLate(_)) }
 
-  var delay = first_delay
+  var pacing = Pacing.new()
   loop {
-    invariant delay > 0s
     invariant if period == client.period { @has_kept_time(old self, period, false) }
 
     @advance(edit client)
-    if not client.is_active() or not @back_off(edit delay, period) { return }
+    if not client.is_active() or not @back_off(edit pacing, period, client.furthest) { return }
   }
 }
 
@@ -214,16 +214,15 @@ pub fn Run.persist_both(edit self, edit first: Client<H>, edit second: Client<H>
     @has_kept_time(old self, first.period, fails TooLate(_))
   }
 
-  var delay = first_delay
+  var pacing = Pacing.new()
   loop {
-    invariant delay > 0s
     invariant @has_served(old self, first, second)
     invariant if first.period == second.period { @has_kept_time(old self, first.period, false) }
 
     @advance(edit first)
     @advance(edit second)
     if not first.is_active() or not second.is_active() { break }
-    if not @back_off(edit delay, first.period) { return }
+    if not @back_off(edit pacing, first.period, first.furthest + second.furthest) { return }
   }
 
   @persist(edit first)
@@ -239,10 +238,9 @@ pub fn Run.crash(edit self) {
 }
 
 // Returns false if there's no time left.
-fn Run.back_off(edit self, edit delay: Duration, period: Period) -> Bool {
-  if @now >= period.last_moment() { return false }
-  @now = min(@now + delay, period.last_moment())
-  delay = delay * 2
+fn Run.back_off(edit self, edit pacing: Pacing, period: Period, progress: Int) -> Bool {
+  // An attempt that polls in a loop keeps getting further, and would try every second for ever.
+  @now = pacing.next_try(@now, period, min(progress, @limits.max_steps)) else return false
   true
 }
 
@@ -317,12 +315,17 @@ fn Run.step(edit self, edit client: Client<H>) -> Progress fails TooLate {
   @effects.extend(call.effects)
   client.steps += 1
   match take step {
-    :next(stage) => client.stage = stage
+    :next(stage) => {
+      client.stage = stage
+      client.depth += 1
+      client.furthest = max(client.furthest, client.depth)
+    }
     :reply(reply) => client.answer = :reply(reply)
     :refuse => client.answer = :refused
     :wait => return :blocked
     :busy => {
       client.stage = H.first_stage
+      client.depth = 0
       return :blocked
     }
   }

@@ -1,5 +1,6 @@
 // Handlers that wait for outside services.
 
+import sendtwice { Call, Handler, Request, State, Step, check }
 import ./clerk { Clerk, check_clerk }
 
 test "twenty waits of a second fit in a day" {
@@ -24,4 +25,34 @@ test "a sound handler passes if its lease and its waits fit well within the peri
 ) {
   clerk = Clerk { lease: lease * 1m, waits: waits.map(seconds => seconds * 1s) }
   expect check_clerk(clerk, memory: 1h).findings == []
+}
+
+// After a crash, it polls for ever: it sleeps for a second, and then looks again.
+data Poller { has_crashed: Bool = false }
+
+type Nap = awake | until(Duration)
+
+Poller is Handler {
+  Body = Int
+  Reply = Int
+  Effect = Int
+  Stage = Nap
+
+  first_stage = :awake
+
+  fn step(edit self, edit call: Call<Int, Int>, nap: Nap) -> Step<Nap, Int> {
+    if call.body != 1 { return :refuse }
+    if not @has_crashed { return :reply(1) }
+    :until(time) = nap else return :next(:until(call.now + 1s))
+    if call.now < time { :wait } else { :next(:awake) }
+  }
+
+  fn state(self) -> State { Map() }
+
+  fn restart(edit self) { @has_crashed = true }
+}
+
+test "an attempt that polls for ever is reported, without a try for each second of a year" {
+  report = check(Poller {}, [Request { key: "a", body: 1, altered: [2] }], memory: 365 * 24h)
+  expect report.has(:no_answer) and report.findings[0].trace.size < 2000
 }
