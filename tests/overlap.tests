@@ -42,6 +42,11 @@ test "a slow duplicate that overwrites newer work is found" {
   ]
 }
 
+test "so does one that had to wait for a lease before it took over" {
+  expect first_finding(check_shop(:lease, :stores_again_on_taking_over), "b")
+    == first_finding(check_shop(:unlocked, :stores_again_on_taking_over), "b")
+}
+
 test "a duplicate that spins on a lock is reported" {
   expect first_finding(check_shop(:mutex, :spins_on_a_lock), "a") == [
     "a duplicate arrives after step 1, and runs first",
