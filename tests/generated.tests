@@ -95,8 +95,11 @@ test "an overwrite is reported exactly when a different address follows in time"
   }
 }
 
+// What a duplicate is told in the first 30s.
+type Lease = no_lease | says_busy | blocks
+
 // Takes four steps for each attempt, and only misbehaves if its steps come in one exact order.
-data Tripwire { order: List<Text>, seen: List<Text> = [] }
+data Tripwire { order: List<Text>, lease: Lease, seen: List<Text> = [] }
 
 Tripwire is Handler {
   Body = Text
@@ -108,6 +111,11 @@ Tripwire is Handler {
 
   fn step(edit self, edit call: Call<Text, Text>, stage: Int) -> Step<Int, Bool> {
     if call.body != call.key { return :refuse }
+    if stage == 1 and @seen.has("{call.key}1") and call.now < 30s {
+      if @lease == :says_busy { return :busy }
+      if @lease == :blocks { return :wait }
+    }
+
     @seen.push("{call.key}{stage}")
     if @seen == @order { call.emit("tripped") }
     if stage < 4 { :next(stage + 1) } else { :reply(true) }
@@ -120,19 +128,21 @@ fn steps(key: Str, from: Int, to: Int) -> List<Text> {
   List.filled_by(to - from, at => "{key}{from + at + 1}")
 }
 
-fn is_tried(order: List<Text>) -> Bool {
+fn is_tried(order: List<Text>, lease: Lease = :no_lease) -> Bool {
   script: List<Request<Text>> = [Request { key: "a", body: "a" }, Request { key: "b", body: "b" }]
-  check(Tripwire { order }, script, memory: 1h).has(:unexpected_effect)
+  check(Tripwire { order, lease }, script, memory: 1h).has(:unexpected_effect)
 }
 
 test "two copies are switched at every pair of steps, with and without a request between" {
   original = each(1..4)
   duplicate = each(1..4)
   between = steps("b", 0, each(0, 4))
+  lease = each(Lease.all)
   start = steps("a", 0, original)
-  expect is_tried(start + steps("a", 0, 4) + between + steps("a", original, 4))
+  expect is_tried(start + steps("a", 0, 4) + between + steps("a", original, 4), lease)
   expect is_tried(
-    start + steps("a", 0, duplicate) + steps("a", original, 4) + between + steps("a", duplicate, 4)
+    start + steps("a", 0, duplicate) + steps("a", original, 4) + between + steps("a", duplicate, 4),
+    lease,
   )
 }
 
