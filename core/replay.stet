@@ -116,22 +116,29 @@ pub fn Replay.start_copy(edit self, steps: Int, is_watched: Bool = false) -> Cli
   claim if succeeds { @is_copy(result) and result.is_watched == is_watched }
   claim if succeeds { @run.has_served(old @run, result, result) }
 
-  var client = Client { ..@client(), pause_after: steps, is_watched }
+  var client = Client { ..@client(), pause: :after_steps(steps), is_watched }
   @run.persist(edit client)
   @judge_answer(client.answer, @target)
-  client.pause_after = none
+  client.pause = none
   client
 }
 
-// Sends a duplicate, and returns its client after that many steps, or once it can take no more.
-pub fn Replay.start_duplicate(edit self, steps: Int?) -> Client<H> {
+// Sends a duplicate, and returns its client once it's at that depth, however long it has to wait.
+// With no depth, it runs until it's answered or first blocked.
+pub fn Replay.start_duplicate(edit self, depth: Int?) -> Client<H> {
   claim @has_judged_since(old self) or fails Endless(_)
   claim if succeeds { @is_copy(result) }
 
-  var client = Client { ..@client(), pause_after: steps }
-  @run.advance(edit client)
+  var client = @client()
+  if depth is some(stages) {
+    client.pause = :at_depth(stages)
+    @run.persist(edit client)
+  } else {
+    @run.advance(edit client)
+  }
+
   @judge_answer(client.answer, @target)
-  client.pause_after = none
+  client.pause = none
   client
 }
 

@@ -12,6 +12,10 @@ pub type Answer<Reply: Owned> = reply(Reply) | refused
 // Which sending of a key this is. The original is copy 1, and an impostor has different contents.
 pub type Role = copy_number(Int) | impostor
 
+// Where an attempt is held still: once its client has taken that many steps, counting those that
+// were blocked, or once it has gone on to a next stage that many times.
+pub type Pause = after_steps(Int) | at_depth(Int)
+
 // Someone who has sent a request, and the attempt that the handler is making at it.
 pub data Client<H: Handler> {
   key: Text,
@@ -24,15 +28,16 @@ pub data Client<H: Handler> {
   // How many times this attempt has gone on to a next stage, and the most that any of them has.
   depth: Int = 0,
   furthest: Int = 0,
-  // If this is set, the attempt is held still once it has taken that many steps.
-  pause_after: Int? = none,
+  pause: Pause? = none,
   // Whether any of its steps has had an outside effect or changed the state. That can only be
   // relied on if the client is watched, since reading the state at every step is slow.
   is_watched: Bool = false,
   had_effect: Bool = false,
 }
 
-pub fn Client.is_active(self) -> Bool { @answer is none and @pause_after != @steps }
+pub fn Client.is_active(self) -> Bool {
+  @answer is none and @pause != :after_steps(@steps) and @pause != :at_depth(@depth)
+}
 
 fn Client.name(self) -> Text {
   match @role {

@@ -8,7 +8,8 @@ import ./report { Finding, Report, is_news }
 import ./run { Endless, Limits, TooLate }
 
 // `steps` is how many the original takes before it's disturbed, and `after` is the position of the
-// last request that's answered before the late copy runs.
+// last request that's answered before the late copy runs. `duplicate_steps` leaves out the steps
+// at which the duplicate was blocked, and any attempts that it gave up.
 pub type Trial =
   | resent(after: Size)
   | resent_at_last_moment
@@ -103,14 +104,11 @@ fn overlaps<H: Handler>(
 ) -> List<Trial> {
   var trials = List<Trial>()
   for steps in 1..clean[target].steps {
-    pauses = duplicate_pauses(clean, target, limits, steps)
     trials.push(:raced(steps, none))
-    for duplicate_steps in 1..=pauses { trials.push(:raced(steps, duplicate_steps)) }
-    for after in target..=last {
-      trials.push(:slow_original(steps, after))
-      for duplicate_steps in 1..=pauses {
-        trials.push(:slow_duplicate(steps, duplicate_steps, after))
-      }
+    for after in target..=last { trials.push(:slow_original(steps, after)) }
+    for duplicate_steps in 1..=duplicate_pauses(clean, target, limits, steps) {
+      trials.push(:raced(steps, duplicate_steps))
+      for after in target..=last { trials.push(:slow_duplicate(steps, duplicate_steps, after)) }
     }
   }
 
@@ -131,7 +129,8 @@ fn reuses(bodies: Size, all_steps: Int) -> List<Trial> {
   trials
 }
 
-// Counts the places where a duplicate can be paused, if it arrives after that many steps.
+// Counts the places where a duplicate can be paused, if it arrives after that many steps. Those
+// include any that it only reaches by waiting, as it does for a lease.
 fn duplicate_pauses<H: Handler>(
   clean: [Exchange<H>],
   target: Size,
@@ -140,15 +139,15 @@ fn duplicate_pauses<H: Handler>(
 ) -> Int {
   var replay = Replay.new(clean, target, limits)
 
-  // If this fails, then so does the trial in which the duplicate isn't paused, which reports it.
+  // If this fails, then so does the trial in which the original stalls, which reports it.
   duplicate = {
     _ = replay.start_copy(steps)
-    replay.start_duplicate(none)
+    replay.start_duplicate(Int.max_value())
   } catch _ {
     return 0
   }
 
-  duplicate.steps - 1
+  duplicate.furthest
 }
 
 pub spec fn has_failure<H: Handler>(clean: [Exchange<H>], target: Size, limits: Limits) -> Bool {
