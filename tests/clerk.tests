@@ -11,9 +11,13 @@ pub data Clerk {
   lease: Duration = 30s,
   // How long each service takes to respond.
   waits: List<Duration> = [],
+  // How long a key is held from when it arrives: by the clerk, by its gateway, and with its body.
+  keeps_keys: Duration = 24h,
+  gateway_keeps_keys: Duration = 24h,
+  keeps_bodies: Duration = 24h,
   paid: Int = 0,
   records: Map<Text, Record> = Map(),
-  charged: Map<Text, Duration> = Map(),
+  charged: Set<Text> = Set(),
 }
 
 pub Clerk is Handler {
@@ -38,7 +42,14 @@ pub Clerk is Handler {
 
 fn Clerk.claim_key(edit self, call: Call<Int, Text>) -> Step<Stage, Text> {
   edit record = @records.get_or_insert(call.key, Record { cents: call.body, arrived: call.now })
-  if record.cents != call.body { return :refuse }
+  age = call.now - record.arrived
+  if age >= @gateway_keeps_keys { _ = @charged.swap_remove(call.key) }
+  if age >= @keeps_keys { record.is_paid = false }
+  if record.cents != call.body {
+    if age < @keeps_bodies or not record.is_paid { return :refuse }
+    record.is_paid = false
+  }
+
   if record.is_paid { return :reply("paid") }
   if call.now < record.leased_until { return :busy }
   record.leased_until = call.now + @lease
@@ -52,11 +63,8 @@ fn Clerk.ask(self, call: Call<Int, Text>, service: Int) -> Step<Stage, Text> {
 }
 
 fn Clerk.charge(edit self, edit call: Call<Int, Text>) -> Step<Stage, Text> {
-  if not @charged.has(call.key) {
-    call.emit("charge {call.body}")
-    @charged[call.key] = call.now
-  }
-
+  if not @charged.has(call.key) { call.emit("charge {call.body}") }
+  @charged.add(call.key)
   :next(:commit)
 }
 

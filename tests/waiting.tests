@@ -15,6 +15,18 @@ test "a retry has time for a wait after a lease of most of the period" {
   expect check_clerk(Clerk { lease: 40m, waits: [1s] }, memory: 1h).findings == []
 }
 
+test "a key that's forgotten early is found, though its copy has to wait before it does harm" {
+  expect check_clerk(Clerk { waits: [1s], keeps_keys: 1h }).has(:wrong_state)
+}
+
+test "so is a gateway that forgets early" {
+  expect check_clerk(Clerk { waits: [1s], gateway_keeps_keys: 1h }).has(:doubled_effect)
+}
+
+test "so are contents that are forgotten early" {
+  expect check_clerk(Clerk { waits: [1s], keeps_bodies: 1h }).has(:accepted_reuse)
+}
+
 type Minutes = Int where 0 <= it <= 55
 type Seconds = Int where 1 <= it <= 9
 type Waits = List<Seconds> where it.size <= 5
