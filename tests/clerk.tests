@@ -15,6 +15,8 @@ pub data Clerk {
   keeps_keys: Duration = 24h,
   gateway_keeps_keys: Duration = 24h,
   keeps_bodies: Duration = 24h,
+  // Whether a new key waits until the others are paid.
+  takes_turns: Bool = false,
   paid: Int = 0,
   records: Map<Text, Record> = Map(),
   charged: Set<Text> = Set(),
@@ -41,6 +43,9 @@ pub Clerk is Handler {
 }
 
 fn Clerk.claim_key(edit self, call: Call<Int, Text>) -> Step<Stage, Text> {
+  is_behind = not @records.has(call.key) and @records.any((_, other) => not other.is_paid)
+  if @takes_turns and is_behind { return :wait }
+
   edit record = @records.get_or_insert(call.key, Record { cents: call.body, arrived: call.now })
   age = call.now - record.arrived
   if age >= @gateway_keeps_keys { _ = @charged.swap_remove(call.key) }
@@ -75,6 +80,9 @@ fn Clerk.commit(edit self, call: Call<Int, Text>) -> Step<Stage, Text> {
   :reply("paid")
 }
 
-pub fn check_clerk(clerk: Clerk, memory: Duration = 24h) -> Report {
-  check(clerk, [Request { key: "a", body: 5, altered: [6] }], memory)
+// Checks the request a, and then b if there's a pause for it.
+pub fn check_clerk(clerk: Clerk, memory: Duration = 24h, pause: Duration? = none) -> Report {
+  var script: List<Request<Int>> = [Request { key: "a", body: 5, altered: [6] }]
+  if pause is some(time) { script.push(Request { key: "b", body: 6, pause: time }) }
+  check(clerk, script, memory)
 }

@@ -39,6 +39,27 @@ test "a sound handler passes if its lease and its waits fit well within the peri
   expect check_clerk(clerk, memory: 1h).findings == []
 }
 
+type Forgotten = key | gateway_key | body
+type FewWaits = List<Seconds> where it.size <= 2
+
+test "whatever is forgotten early is found, wherever the next request comes" (
+  forgotten: Forgotten,
+  after: Minutes,
+  waits: FewWaits,
+  pause: Minutes?,
+  takes_turns: Bool,
+) {
+  var clerk = Clerk { waits: waits.map(seconds => seconds * 1s), takes_turns }
+  match forgotten {
+    :key => clerk.keeps_keys = after * 1m
+    :gateway_key => clerk.gateway_keeps_keys = after * 1m
+    :body => clerk.keeps_bodies = after * 1m
+  }
+
+  report = check_clerk(clerk, memory: 1h, pause: pause.map(minutes => minutes * 1m))
+  expect report.findings.any(finding => finding.key == "a")
+}
+
 // After a crash, it polls for ever: it sleeps for a second, and then looks again.
 data Poller { has_crashed: Bool = false }
 
