@@ -195,14 +195,16 @@ fn exchange<H: Handler>(
   }
 }
 
-// Returns the position of the last request that's answered within the target's memory period.
-pub fn last_in_time<H: Handler>(clean: [Exchange<H>], target: Size) -> Size {
-  claim result < clean.size and not clean[target].period.is_over(clean[result].answered_at)
+// Returns the position of the last request that's answered within the target's memory period, with
+// that much time to spare.
+pub fn last_in_time<H: Handler>(clean: [Exchange<H>], target: Size, spare: Duration = 0s) -> Size {
+  claim result < clean.size
+  claim not clean[target].period.shortened(spare).is_over(clean[result].answered_at)
   claim every later in result + 1..clean.size {
-    clean[target].period.is_over(clean[later].answered_at)
+    clean[target].period.shortened(spare).is_over(clean[later].answered_at)
   }
 
-  period = clean[target].period
+  period = clean[target].period.shortened(spare)
   clean.find_last_where(exchange => not period.is_over(exchange.answered_at))
-    else panic("a request is answered within its own period")
+    else panic("the target itself is answered with that much time to spare")
 }

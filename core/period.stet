@@ -15,3 +15,8 @@ pub fn Period.last_moment(self) -> Duration {
 
   @start + (@length - 1us)
 }
+
+// Returns the part of it that leaves that much time to spare.
+pub fn Period.shortened(self, spare: Duration) -> Period {
+  Period { start: @start, length: @length - spare }
+}

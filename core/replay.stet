@@ -32,6 +32,7 @@ pub type Replay<H: Handler> {
   // Whether an unfinished attempt is being held up while others run.
   is_holding: Bool = false,
   pub readonly has_sent_extra_copy: Bool = false,
+  pub readonly has_unanswered_retry: Bool = false,
   // For proofs: what a late retry's effects were judged on.
   late_runs: ProofOnly<LateRuns<H>?> = proof_only(none),
 }
@@ -212,10 +213,11 @@ fn Replay.next_client(edit self) -> Client<H> {
   @run.first_client(exchange.request)
 }
 
-// Sends the later requests that fit in the target's memory period, and waits for its last moment.
-pub fn Replay.go_to_last_moment(edit self) {
-  @send_through(last_in_time(@clean, @target))
-  @run.wait_until(@clean[@target].period.last_moment())
+// Waits for the last moment of the target's memory period that leaves that much time to spare, and
+// sends the later requests that fit before it.
+pub fn Replay.go_to_last_moment(edit self, spare: Duration) {
+  @send_through(last_in_time(@clean, @target, spare))
+  @run.wait_until(@clean[@target].period.shortened(spare).last_moment())
 }
 
 // Sends one more copy of the target, as late in the script as it can, in case the disturbance has

@@ -36,9 +36,10 @@ spec fn Replay.is_clean_outcome(self, outcome: Outcome<H.Reply, H.Effect>) -> Bo
 }
 
 // Crashes the handler after that many steps, and lets the requests through `last` go before the
-// target's retry, which is sent at `not_before` or once they're answered. The trial only passes if
-// it matches the clean run, and is skipped if it differs in ways that finishing late may explain.
-pub fn Replay.retry_late(edit self, steps: Int, last: Size, not_before: Duration = 0s) {
+// target's retry. That's sent once they're answered, or if `spare` is given, that long before the
+// period's last moment. The trial only passes if it matches the clean run, and is skipped if it
+// differs in ways that finishing late may explain.
+pub fn Replay.retry_late(edit self, steps: Int, last: Size, spare: Duration? = none) {
   claim if succeeds and (old self).is_new() { @is_settled() and @has_right_steps() }
 
   // Whether it then passes or is skipped, its effects have been judged.
@@ -50,12 +51,14 @@ pub fn Replay.retry_late(edit self, steps: Int, last: Size, not_before: Duration
 
   // If the crashed attempt's writes weren't all in place, the retry is right to make them late.
   had_written = @has_clean_state()
-  ahead = @send_ahead(last)
+  period = @clean[@target].period.shortened(spare else 0s)
+  ahead = @send_ahead(last, period)
   can_overwrite = had_written and ahead.is_answered() and @has_clean_state()
 
-  @run.wait_until(not_before)
+  if spare is not none { @run.wait_until(period.last_moment()) }
   retried_at = @run.now
   seen = @send_behind(ahead, @client())
+  @has_unanswered_retry = seen.answers[0] is none
   prove if (old self).is_new() { identical(seen.effects, @run.record.emitted) }
   prove if (old self).is_new() and is_valid(@clean, @run.limits) { @has_outcome(seen) }
 
@@ -72,8 +75,8 @@ pub fn Replay.retry_late(edit self, steps: Int, last: Size, not_before: Duration
 }
 
 // Does the same after all of the later requests that fit in the target's memory period.
-pub fn Replay.retry_at_last_moment(edit self, steps: Int) {
-  @retry_late(steps, last_in_time(@clean, @target), @clean[@target].period.last_moment())
+pub fn Replay.retry_at_last_moment(edit self, steps: Int, spare: Duration) {
+  @retry_late(steps, last_in_time(@clean, @target, spare), spare)
 }
 
 // Whether each answer that was given is the clean run's, for the requests from `first` on.
@@ -124,8 +127,8 @@ fn Replay.judge_overwrites(edit self) {
 }
 
 // Sends the later requests through `last`, while the target is unanswered. One that's blocked is
-// given up on at the target's last moment, so that there's still time for the retry.
-fn Replay.send_ahead(edit self, last: Size) -> Outcome<H.Reply, H.Effect> {
+// given up on at that period's last moment, so that there's still time for the retry.
+fn Replay.send_ahead(edit self, last: Size, period: Period) -> Outcome<H.Reply, H.Effect> {
   claim identical(@run.record.taken, old @run.record.taken)
   claim if succeeds { identical(result.effects, @run.effects) }
   claim if succeeds
@@ -148,7 +151,7 @@ fn Replay.send_ahead(edit self, last: Size) -> Outcome<H.Reply, H.Effect> {
     invariant answers.size == @sent - old @sent
 
     var client = @next_client()
-    @run.persist_through(edit client, @clean[@target].period)
+    @run.persist_through(edit client, period)
     answers.push(client.answer)
     if client.answer is none { break }
   }
@@ -208,7 +211,7 @@ fn Replay.clean_outcome(self) -> Outcome<H.Reply, H.Effect> {
 fn Replay.reordered_outcome(self, sent_at: Duration) -> Outcome<H.Reply, H.Effect>? {
   var replay = Replay.new(@clean, @target, @run.limits)
   outcome = {
-    ahead = replay.send_ahead(@sent - 1)
+    ahead = replay.send_ahead(@sent - 1, @clean[@target].period)
     replay.run.wait_until(sent_at)
     replay.send_behind(ahead, replay.run.first_client(@clean[@target].request))
   } catch Endless(_) {

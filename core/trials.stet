@@ -9,19 +9,24 @@ import ./run { Endless, Limits, TooLate }
 
 // `steps` is how many the original takes before it's disturbed, and `after` is the position of the
 // last request that's answered before the late copy runs. `duplicate_steps` leaves out the steps
-// at which the duplicate was blocked, and any attempts that it gave up.
+// at which the duplicate was blocked, and any attempts that it gave up. `spare` is how long
+// before the period's last moment the late copy is sent.
 pub type Trial =
   | resent(after: Size)
-  | resent_at_last_moment
+  | resent_at_last_moment(spare: Duration)
   | crashed(steps: Int)
   | crashed_and_retried_late(steps: Int, after: Size)
-  | crashed_and_retried_at_last_moment(steps: Int)
+  | crashed_and_retried_at_last_moment(steps: Int, spare: Duration)
   | raced(steps: Int, duplicate_steps: Int?)
   | slow_original(steps: Int, after: Size)
   | slow_duplicate(steps: Int, duplicate_steps: Int, after: Size)
   | reused(body: Size, timing: Timing)  // `body` is a position in the exchange's `other_bodies`.
 
-pub type Timing = at_once | at_last_moment | running(steps: Int) | crashed(steps: Int)
+pub type Timing =
+  | at_once
+  | at_last_moment(spare: Duration)
+  | running(steps: Int)
+  | crashed(steps: Int)
 
 // A trial is skipped if it turns out that it can't be played or judged fairly.
 pub type Verdict = passed | failed(List<Problem>) | skipped
@@ -37,21 +42,23 @@ pub fn plan<H: Handler>(clean: [Exchange<H>], target: Size, limits: Limits) -> L
   claim has_reuses(result, clean[target].other_bodies.size)
 
   last = last_in_time(clean, target)
-  resends(target, last)
+  trials = resends(target, last)
     + crashes(target, last, clean[target].steps)
     + overlaps(clean, target, last, limits)
     + reuses(clean[target].other_bodies.size, clean[target].steps)
+
+  trials + trials.filter_map(trial => trial.with_enough_time(clean, target, limits))
 }
 
 spec fn has_resends(trials: [Trial], target: Size, last: Size) -> Bool {
-  trials.has(:resent_at_last_moment)
+  trials.has(:resent_at_last_moment(0s))
     and every after in target..=last { trials.has(:resent(Size(after))) }
 }
 
 spec fn has_crashes(trials: [Trial], target: Size, last: Size, all_steps: Int) -> Bool {
   every steps in 1..=all_steps {
     trials.has(:crashed(steps))
-      and trials.has(:crashed_and_retried_at_last_moment(steps))
+      and trials.has(:crashed_and_retried_at_last_moment(steps, 0s))
       and every after in target + 1..=last {
         trials.has(:crashed_and_retried_late(steps, Size(after)))
       }
@@ -60,7 +67,8 @@ spec fn has_crashes(trials: [Trial], target: Size, last: Size, all_steps: Int) -
 
 spec fn has_reuses(trials: [Trial], bodies: Size) -> Bool {
   every body in 0..bodies {
-    trials.has(:reused(Size(body), :at_once)) and trials.has(:reused(Size(body), :at_last_moment))
+    trials.has(:reused(Size(body), :at_once))
+      and trials.has(:reused(Size(body), :at_last_moment(0s)))
   }
 }
 
@@ -69,7 +77,7 @@ fn resends(target: Size, last: Size) -> List<Trial> {
 
   var trials = List<Trial>()
   for after in target..=last { trials.push(:resent(after)) }
-  trials.push(:resent_at_last_moment)
+  trials.push(:resent_at_last_moment(0s))
   trials
 }
 
@@ -90,7 +98,7 @@ fn crashes(target: Size, last: Size, all_steps: Int) -> List<Trial> {
       trials.push(:crashed_and_retried_late(steps, after))
     }
 
-    trials.push(:crashed_and_retried_at_last_moment(steps))
+    trials.push(:crashed_and_retried_at_last_moment(steps, 0s))
   }
 
   trials
@@ -121,7 +129,7 @@ fn reuses(bodies: Size, all_steps: Int) -> List<Trial> {
   var trials = List<Trial>()
   for body in 0..bodies {
     trials.push(:reused(body, :at_once))
-    trials.push(:reused(body, :at_last_moment))
+    trials.push(:reused(body, :at_last_moment(0s)))
     for steps in 1..all_steps { trials.push(:reused(body, :running(steps))) }
     for steps in 1..=all_steps { trials.push(:reused(body, :crashed(steps))) }
   }
@@ -148,6 +156,39 @@ fn duplicate_pauses<H: Handler>(
   }
 
   duplicate.furthest
+}
+
+// A copy that's sent at the last moment has no time for a wait. If this trial is skipped for that,
+// returns one that sends it 1s, 2s, 4s or so on earlier, whichever is the first to be played out.
+fn Trial.with_enough_time<H: Handler>(
+  self,
+  clean: [Exchange<H>],
+  target: Size,
+  limits: Limits,
+) -> Trial? {
+  var spare = 0s
+  while spare <= clean[target].period.last_moment() - clean[target].answered_at {
+    trial = try @with_spare(spare)
+    played = trial.play_out(clean, target, limits)
+    if played.verdict is not :skipped or not played.has_run_out {
+      return if spare > 0s { trial } else { none }
+    }
+
+    spare = max(spare * 2, 1s)
+  }
+
+  none
+}
+
+// Returns none unless this trial sends a copy at the last moment.
+fn Trial.with_spare(self, spare: Duration) -> Trial? {
+  match self {
+    :resent_at_last_moment(_) => :resent_at_last_moment(spare)
+    :crashed_and_retried_at_last_moment(steps, _) =>
+      :crashed_and_retried_at_last_moment(steps, spare)
+    :reused(body, :at_last_moment(_)) => :reused(body, :at_last_moment(spare))
+    else => none
+  }
 }
 
 pub spec fn has_failure<H: Handler>(clean: [Exchange<H>], target: Size, limits: Limits) -> Bool {
@@ -200,7 +241,7 @@ pub fn play_all<H: Handler>(
 
 // Plays a failed trial again, to record its steps. That's too slow to do for every trial.
 fn Trial.explain<H: Handler>(self, clean: [Exchange<H>], target: Size, limits: Limits) -> Finding {
-  Played { verdict, replay } = @play_out(clean, target, limits, is_traced: true)
+  Played { verdict, replay, .. } = @play_out(clean, target, limits, is_traced: true)
   :failed(problems) = verdict else panic("a trial goes the same way each time")
   trace = replay.trace() else panic("the trial was traced")
 
@@ -212,12 +253,13 @@ fn Trial.explain<H: Handler>(self, clean: [Exchange<H>], target: Size, limits: L
 fn Trial.describe<H: Handler>(self, clean: [Exchange<H>], target: Size) -> Text {
   match self {
     :resent(after) => "its reply is lost, and it's sent again {when(clean, target, after)}"
-    :resent_at_last_moment =>
-      "its reply is lost, and it's sent again just before the memory period ends"
+    :resent_at_last_moment(spare) =>
+      "its reply is lost, and it's sent again {before_the_end(spare)}"
     :crashed(steps) => "the handler crashes after step {steps}, and it's sent again at once"
     :crashed_and_retried_late(steps, after) =>
       "the handler crashes after step {steps}, and it's sent again {when(clean, target, after)}"
-    :crashed_and_retried_at_last_moment(steps) => "the handler crashes after step {steps}, and it's sent again just before the memory period ends"
+    :crashed_and_retried_at_last_moment(steps, spare) =>
+      "the handler crashes after step {steps}, and it's sent again {before_the_end(spare)}"
     :raced(steps, none) => "a duplicate arrives after step {steps}, and runs first"
     :raced(steps, some(duplicate_steps)) => "a duplicate arrives after step {steps}, and the original goes on after the duplicate's step {duplicate_steps}"
     :slow_original(steps, after) => "it stalls after step {steps} until a duplicate is answered, and goes on {when(clean, target, after)}"
@@ -230,10 +272,14 @@ fn Trial.describe<H: Handler>(self, clean: [Exchange<H>], target: Size) -> Text 
 fn Timing.describe(self) -> Text {
   match self {
     :at_once => "as soon as it's answered"
-    :at_last_moment => "just before the memory period ends"
+    :at_last_moment(spare) => before_the_end(spare)
     :running(steps) => "after step {steps}"
     :crashed(steps) => "once the handler has crashed after step {steps}"
   }
+}
+
+fn before_the_end(spare: Duration) -> Text {
+  "{if spare == 0s { "just" } else { "{spare}" }} before the memory period ends"
 }
 
 fn when<H: Handler>(clean: [Exchange<H>], target: Size, after: Size) -> Text {
@@ -241,14 +287,14 @@ fn when<H: Handler>(clean: [Exchange<H>], target: Size, after: Size) -> Text {
 }
 
 pub spec fn Trial.is_late_retry(self) -> Bool {
-  self is :crashed_and_retried_late(_, _) | :crashed_and_retried_at_last_moment(_)
+  self is :crashed_and_retried_late(_, _) | :crashed_and_retried_at_last_moment(_, _)
 }
 
 // Whether altered contents race the original, and so may rightly win.
 pub spec fn Trial.is_contest(self) -> Bool { self is :reused(_, :running(_) | :crashed(_)) }
 
-// A trial that has been played, and the replay as it was left.
-pub data Played<H: Handler> { verdict: Verdict, replay: Replay<H> }
+// A trial that has been played, whether it ran out of time, and the replay as it was left.
+pub data Played<H: Handler> { verdict: Verdict, has_run_out: Bool, replay: Replay<H> }
 
 pub fn Trial.play_out<H: Handler>(
   self,
@@ -283,12 +329,15 @@ pub fn Trial.play_out<H: Handler>(
 
   var replay = Replay.new(clean, target, limits)
   if is_traced { replay.start_tracing() }
-  var has_ended = true
+  var has_ended = true, has_run_out = false
   @play(edit replay) catch e {
     has_ended = false
     match e {
-      Stopped(_) => {}
-      TooLate(_) => replay.judge_unfinished()
+      Stopped(_) => has_run_out = replay.has_unanswered_retry
+      TooLate(_) => {
+        has_run_out = true
+        replay.judge_unfinished()
+      }
       Endless(endless) => replay.judge_endless(endless)
     }
   }
@@ -301,7 +350,7 @@ pub fn Trial.play_out<H: Handler>(
     :skipped
   }
 
-  Played { verdict, replay }
+  Played { verdict, has_run_out, replay }
 }
 
 spec fn Trial.has_ended_cleanly<H: Handler>(self, replay: Replay<H>) -> Bool {
@@ -334,9 +383,9 @@ fn Trial.play<H: Handler>(self, edit replay: Replay<H>) {
       replay.send_through(after)
       replay.send_copy()
     }
-    :resent_at_last_moment => {
+    :resent_at_last_moment(spare) => {
       replay.send_copy()
-      replay.go_to_last_moment()
+      replay.go_to_last_moment(spare)
       replay.send_copy()
     }
     :crashed(steps) => {
@@ -347,8 +396,8 @@ fn Trial.play<H: Handler>(self, edit replay: Replay<H>) {
       replay.retry_late(steps, after)
       return
     }
-    :crashed_and_retried_at_last_moment(steps) => {
-      replay.retry_at_last_moment(steps)
+    :crashed_and_retried_at_last_moment(steps, spare) => {
+      replay.retry_at_last_moment(steps, spare)
       return
     }
     :raced(steps, duplicate_steps) => {
@@ -367,9 +416,9 @@ fn Trial.play<H: Handler>(self, edit replay: Replay<H>) {
       replay.send_copy()
       replay.send_reuse(body)
     }
-    :reused(body, :at_last_moment) => {
+    :reused(body, :at_last_moment(spare)) => {
       replay.send_copy()
-      replay.go_to_last_moment()
+      replay.go_to_last_moment(spare)
       replay.send_reuse(body)
     }
     // If the impostor wins, the clean run says nothing about what should follow.

@@ -27,6 +27,12 @@ test "so are contents that are forgotten early" {
   expect check_clerk(Clerk { waits: [1s], keeps_bodies: 1h }).has(:accepted_reuse)
 }
 
+test "a copy is sent as late as it can be and still finish" {
+  report = check_clerk(Clerk { waits: [3s], keeps_keys: 24h - 5s })
+  expect report.findings[0].scenario
+    == "its reply is lost, and it's sent again 4s before the memory period ends"
+}
+
 type Minutes = Int where 0 <= it <= 55
 type Seconds = Int where 1 <= it <= 9
 type Waits = List<Seconds> where it.size <= 5
