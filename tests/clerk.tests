@@ -15,6 +15,8 @@ pub data Clerk {
   keeps_keys: Duration = 24h,
   gateway_keeps_keys: Duration = 24h,
   keeps_bodies: Duration = 24h,
+  // How long an unpaid record is defended against other contents.
+  keeps_unpaid_bodies: Duration = 24h,
   // Whether a new key waits until the others are paid.
   takes_turns: Bool = false,
   paid: Int = 0,
@@ -51,7 +53,7 @@ fn Clerk.claim_key(edit self, call: Call<Int, Text>) -> Step<Stage, Text> {
   if age >= @gateway_keeps_keys { _ = @charged.swap_remove(call.key) }
   if age >= @keeps_keys { record.is_paid = false }
   if record.cents != call.body {
-    if age < @keeps_bodies or not record.is_paid { return :refuse }
+    if age < if record.is_paid { @keeps_bodies } else { @keeps_unpaid_bodies } { return :refuse }
     record.is_paid = false
   }
 

@@ -1,4 +1,5 @@
 import sendtwice { Call, Handler, Request, State, Step, check }
+import ./clerk { Clerk, check_clerk }
 import ./shop { Locking, Shop, check_shop }
 import ./till { Order, Till, day, first_finding }
 
@@ -56,6 +57,10 @@ test "nor one whose attempt has crashed, however long they wait" {
       `its key is reused with move_to("Oak St") once the handler has crashed after step 1`,
       "accepted_reuse: a got the reply done a for different contents, and wasn't refused",
     ]
+}
+
+test "nor one whose lease has run out since the crash" {
+  expect check_clerk(Clerk { lease: 30s, keeps_unpaid_bodies: 30s }).has(:accepted_reuse)
 }
 
 test "if the original hasn't claimed its key yet, it may be the one that's refused" {
