@@ -93,3 +93,17 @@ test "a change that's undone before the refusal is still an effect" {
   expect first_finding(report, "a")[1..]
     == ["reuse_had_effect: a had an effect when it was sent with different contents"]
 }
+
+type Minutes = Int where 0 <= it <= 55
+type Seconds = Int where 0 <= it <= 3
+
+test "contents have to be refused for the whole period, whether or not the original finished" (
+  is_paid: Bool,
+  after: Minutes,
+  lease: Minutes,
+  wait: Seconds,
+) {
+  var clerk = Clerk { lease: lease * 1m, waits: [wait * 1s] }
+  if is_paid { clerk.keeps_bodies = after * 1m } else { clerk.keeps_unpaid_bodies = after * 1m }
+  expect check_clerk(clerk, memory: 1h).has(:accepted_reuse)
+}
