@@ -43,7 +43,7 @@
   more often than in the clean run. Its state and its missing effects aren't judged, since its work
   may be half done.
 - Most trials end with one more exact copy, in case the key's record was damaged. A plain resend, a
-  late retry after a crash and a race that the altered contents won don't.
+  late retry or late altered contents after a crash, and a race that the altered contents won don't.
 - A late retry's trial ends with the retry, so the rest of the script isn't sent. If a later request
   is still blocked at the crashed one's last moment, the retry is sent then.
 - If the handler can't answer the requests in the reordered run, a late retry's effects are compared

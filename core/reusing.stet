@@ -2,7 +2,7 @@
 
 part of replay
 
-// Sends the target's key with different contents, once the target has been answered.
+// Sends the target's key with different contents, when it's too late for them to win a race.
 pub fn Replay.send_reuse(edit self, body: Size) {
   claim @has_judged_since(old self) or fails Endless(_)
 
@@ -11,6 +11,19 @@ pub fn Replay.send_reuse(edit self, body: Size) {
   @run.persist(edit impostor)
   @judge_reuse(impostor)
   @stop_if_unanswered(impostor, started)
+}
+
+// Crashes the handler after that many steps, and sends different contents that long before the
+// period's last moment. They're all that's sent, since the original isn't retried.
+pub fn Replay.reuse_abandoned(edit self, body: Size, steps: Int, spare: Duration) {
+  claim @has_judged_since(old self) or fails Endless(_)
+
+  @crash_after(steps)
+  @run.wait_until(@clean[@target].period.shortened(spare).last_moment())
+
+  // They may rightly wait for the retry.
+  @is_holding = true
+  @send_reuse(body)
 }
 
 pub type Winner = original | impostor

@@ -27,6 +27,7 @@ pub type Timing =
   | at_last_moment(spare: Duration)
   | running(steps: Int)
   | crashed(steps: Int)
+  | abandoned(steps: Int, spare: Duration)
 
 // A trial is skipped if it turns out that it can't be played or judged fairly.
 pub type Verdict = passed | failed(List<Problem>) | skipped
@@ -46,6 +47,7 @@ pub fn plan<H: Handler>(clean: [Exchange<H>], target: Size, limits: Limits) -> L
     + crashes(target, last, clean[target].steps)
     + overlaps(clean, target, last, limits)
     + reuses(clean[target].other_bodies.size, clean[target].steps)
+    + abandonments(clean, target, limits)
 
   trials + trials.filter_map(trial => trial.with_enough_time(clean, target, limits))
 }
@@ -137,6 +139,24 @@ fn reuses(bodies: Size, all_steps: Int) -> List<Trial> {
   trials
 }
 
+// These start at the original's first effect. Until then, altered contents may take its place.
+fn abandonments<H: Handler>(clean: [Exchange<H>], target: Size, limits: Limits) -> List<Trial> {
+  var trials = List<Trial>()
+  for steps in 1..clean[target].steps {
+    var replay = Replay.new(clean, target, limits)
+    original = replay.start_copy(steps, is_watched: true) catch _ {
+      panic("the original goes as it did in the clean run")
+    }
+
+    if not original.had_effect { continue }
+    for body in 0..clean[target].other_bodies.size {
+      trials.push(:reused(body, :abandoned(steps, 0s)))
+    }
+  }
+
+  trials
+}
+
 // Counts the places where a duplicate can be paused, if it arrives after that many steps. Those
 // include any that it only reaches by waiting, as it does for a lease.
 fn duplicate_pauses<H: Handler>(
@@ -187,6 +207,7 @@ fn Trial.with_spare(self, spare: Duration) -> Trial? {
     :crashed_and_retried_at_last_moment(steps, _) =>
       :crashed_and_retried_at_last_moment(steps, spare)
     :reused(body, :at_last_moment(_)) => :reused(body, :at_last_moment(spare))
+    :reused(body, :abandoned(steps, _)) => :reused(body, :abandoned(steps, spare))
     else => none
   }
 }
@@ -275,6 +296,8 @@ fn Timing.describe(self) -> Text {
     :at_last_moment(spare) => before_the_end(spare)
     :running(steps) => "after step {steps}"
     :crashed(steps) => "once the handler has crashed after step {steps}"
+    :abandoned(steps, spare) =>
+      "{before_the_end(spare)}, once the handler has crashed after step {steps}"
   }
 }
 
@@ -292,6 +315,9 @@ pub spec fn Trial.is_late_retry(self) -> Bool {
 
 // Whether altered contents race the original, and so may rightly win.
 pub spec fn Trial.is_contest(self) -> Bool { self is :reused(_, :running(_) | :crashed(_)) }
+
+// Whether the original is left half done, so that only the altered contents are judged.
+pub spec fn Trial.is_abandonment(self) -> Bool { self is :reused(_, :abandoned(_, _)) }
 
 // A trial that has been played, whether it ran out of time, and the replay as it was left.
 pub data Played<H: Handler> { verdict: Verdict, has_run_out: Bool, replay: Replay<H> }
@@ -314,7 +340,8 @@ pub fn Trial.play_out<H: Handler>(
   claim (result.verdict is :failed(_)) == not result.replay.problems.is_empty()
   claim if result.verdict is :failed(problems) { problems == result.replay.problems }
 
-  // It only passes if it goes as the clean run does, or altered contents rightly win a race.
+  // It only passes if it goes as the clean run does, or altered contents rightly win a race, or
+  // they do nothing to an abandoned key.
   claim if result.verdict is :passed { @has_ended_cleanly(result.replay) }
 
   // Nor does a skip hide an effect too many or a wrong step, unless it's a late retry's.
@@ -358,6 +385,7 @@ spec fn Trial.has_ended_cleanly<H: Handler>(self, replay: Replay<H>) -> Bool {
       and replay.has_right_steps()
       and (@is_late_retry() or replay.has_sent_all()))
     or (@is_contest() and replay.has_given_way())
+    or (@is_abandonment() and replay.has_right_steps())
 }
 
 fn Trial.play<H: Handler>(self, edit replay: Replay<H>) {
@@ -420,6 +448,10 @@ fn Trial.play<H: Handler>(self, edit replay: Replay<H>) {
       replay.send_copy()
       replay.go_to_last_moment(spare)
       replay.send_reuse(body)
+    }
+    :reused(body, :abandoned(steps, spare)) => {
+      replay.reuse_abandoned(body, steps, spare)
+      return
     }
     // If the impostor wins, the clean run says nothing about what should follow.
     :reused(body, :running(steps)) => if replay.contest(body, steps, crashes: false) is :impostor {

@@ -17,6 +17,8 @@ pub data Clerk {
   keeps_bodies: Duration = 24h,
   // How long an unpaid record is defended against other contents.
   keeps_unpaid_bodies: Duration = 24h,
+  // Whether other contents are told that the key is busy until it's paid.
+  refuses_late: Bool = false,
   // Whether a new key waits until the others are paid.
   takes_turns: Bool = false,
   paid: Int = 0,
@@ -53,6 +55,7 @@ fn Clerk.claim_key(edit self, call: Call<Int, Text>) -> Step<Stage, Text> {
   if age >= @gateway_keeps_keys { _ = @charged.swap_remove(call.key) }
   if age >= @keeps_keys { record.is_paid = false }
   if record.cents != call.body {
+    if @refuses_late and not record.is_paid { return :busy }
     if age < if record.is_paid { @keeps_bodies } else { @keeps_unpaid_bodies } { return :refuse }
     record.is_paid = false
   }

@@ -60,7 +60,10 @@ test "a trial in which only the replies swap is skipped, and not passed" {
   swapped = check(Checkout {}, two_orders, memory: 24h)
 
   // After a's step 1 or 2, it's retried once b is answered, and at the last moment.
-  expect swapped.passed == steady.passed - 4 and swapped.skipped == steady.skipped + 4
+  expect swapped.skipped == steady.skipped + 4
+
+  // The steady one's step 1 has an effect, so each request has one more reuse after a crash.
+  expect swapped.passed == steady.passed - 4 - 2
 }
 
 test "a doubled charge is found among swapped mails, which aren't blamed" {

@@ -63,6 +63,13 @@ test "nor one whose lease has run out since the crash" {
   expect check_clerk(Clerk { lease: 30s, keeps_unpaid_bodies: 30s }).has(:accepted_reuse)
 }
 
+test "they may be kept waiting for the crashed attempt's retry" {
+  report = check_clerk(Clerk { refuses_late: true })
+
+  // They're sent at the last moment after a crash at step 2, and never answered.
+  expect report.is_safe() and report.skipped == 1
+}
+
 test "if the original hasn't claimed its key yet, it may be the one that's refused" {
   expect check(Shop { locking: each(Locking.all), validates_first: true }, day, memory: 24h)
     .is_safe()
