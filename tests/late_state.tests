@@ -1,0 +1,69 @@
+// Late retries that give the right replies and effects, and leave the wrong state.
+
+import sendtwice { Call, Handler, Request, State, Step, check }
+import ./till { first_finding }
+
+// How a ledger keeps a retry from taking the money again.
+type Guard =
+  | marks_the_entry  // This is sound.
+  | remembers_the_latest_key
+  | saves_the_new_balance
+
+data Entry { cents: Int, new_balance: Int, is_debited: Bool = false, is_done: Bool = false }
+
+// Makes an entry, takes the money, and counts the entry as done.
+data Ledger {
+  guard: Guard,
+  balance: Int = 100,
+  latest: Text = "",
+  entries: Map<Text, Entry> = Map(),
+}
+
+Ledger is Handler {
+  Body = Int
+  Reply = Bool
+  Effect = Text
+  Stage = Int
+
+  first_stage = 1
+
+  fn step(edit self, edit call: Call<Int, Text>, stage: Int) -> Step<Int, Bool> {
+    fresh = Entry { cents: call.body, new_balance: @balance - call.body }
+    edit entry = @entries.get_or_insert(call.key, fresh)
+    if entry.cents != call.body { return :refuse }
+    if stage == 3 { entry.is_done = true }
+    if entry.is_done { return :reply(true) }
+    if stage == 1 { return :next(2) }
+
+    match @guard {
+      :marks_the_entry => if not entry.is_debited { @balance -= call.body }
+      :remembers_the_latest_key => if @latest != call.key { @balance -= call.body }
+      :saves_the_new_balance => @balance = entry.new_balance
+    }
+
+    entry.is_debited = true
+    @latest = call.key
+    :next(3)
+  }
+
+  fn state(self) -> State {
+    done = @entries.count((_, entry) => entry.is_done)
+    Map.of_pairs([("balance", "{@balance}"), ("done", "{done}")])
+  }
+}
+
+const payments: List<Request<Int>> = [Request { key: "a", body: 30 }, Request { key: "b", body: 5 }]
+
+test "a late retry that takes the money again is found" {
+  expect first_finding(check(Ledger { guard: :remembers_the_latest_key }, payments, 1h), "a") == [
+    "the handler crashes after step 2, and it's sent again after b",
+    `wrong_state: balance is "35", and not "65"`,
+  ]
+}
+
+test "so is one that wipes out a newer payment" {
+  expect first_finding(check(Ledger { guard: :saves_the_new_balance }, payments, 1h), "a") == [
+    "the handler crashes after step 1, and it's sent again after b",
+    `overwrote_newer_work: balance is "70", as a left it, and not "65", as b left it`,
+  ]
+}
