@@ -67,3 +67,50 @@ test "so is one that wipes out a newer payment" {
     `overwrote_newer_work: balance is "70", as a left it, and not "65", as b left it`,
   ]
 }
+
+// There are few values, so that amounts often match and times often tie.
+type Small = Int where 0 <= it <= 3
+type Hours = Int where 1 <= it <= 5
+data Line { cents: Small, pause: Small }
+type Lines = List<Line> where 1 <= it.size <= 4
+
+fn attempt(edit ledger: Ledger, request: Request<Int>, steps: Int = 3) {
+  var call = Call<Int, Text>.new(request.key, request.body, 0s)
+  for stage in 1..=steps {
+    if ledger.step(edit call, stage) is not :next(_) { break }
+  }
+}
+
+// Whether a crash in the target, and a retry after the last of these, can leave the books wrong.
+fn can_unbalance(guard: Guard, script: [Request<Int>], target: Size) -> Bool {
+  [1, 2, 3].any(steps => {
+    var ledger = Ledger { guard }
+    for at, request in script {
+      attempt(edit ledger, request, if at == target { steps } else { 3 })
+    }
+
+    attempt(edit ledger, script[target])
+    ledger.balance != 100 - script.sum(request => request.body)
+  })
+}
+
+test "a request is reported exactly when some retry within the period unbalances the books" (
+  lines: Lines,
+  guard: Guard,
+  hours: Hours,
+) {
+  script = List.filled_by(lines.size, at => {
+    Request { key: "r{at}", body: Int(lines[at].cents), pause: lines[at].pause * 1h, altered: [99] }
+  })
+
+  report = check(Ledger { guard }, script, memory: hours * 1h)
+  for target, request in script {
+    var can_harm = false
+    for last in target..script.size {
+      is_in_time = lines[target + 1..last + 1].sum(line => Int(line.pause)) < hours
+      if is_in_time and can_unbalance(guard, script[..last + 1], target) { can_harm = true }
+    }
+
+    expect report.findings.any(finding => finding.key == request.key) == can_harm
+  }
+}
