@@ -47,9 +47,9 @@
 - A late retry's trial ends with the retry, so the rest of the script isn't sent. If a later request
   is still blocked at the crashed one's last moment, the retry is sent then.
 - If the handler can't answer the requests in the reordered run, a late retry's effects are compared
-  with the clean run alone.
-- A late retry is only blamed for an overwrite if the crashed attempt had made all of its writes, and
-  only for a value that it had changed.
+  with the clean run alone, and its state is only judged for overwrites.
+- If the two runs disagree on a value, a late retry is only blamed for overwriting it if the crashed
+  attempt had changed it, and had made all of its writes.
 - Refusing an exact duplicate is a changed reply. Answering altered contents with the saved reply
   isn't a refusal, and a change of state that's undone before the refusal is still an effect.
 - These scripts are errors: an empty one, one that repeats a key or has a negative pause, one whose

@@ -127,7 +127,7 @@ pub fn overwrites(history: [Snapshot], seen: State, names: Set<Text>) -> List<Pr
     .filter(problem => problem.harm == :overwrote_newer_work)
 }
 
-fn value_problem(history: [Snapshot], seen: State, name: Str) -> Problem {
+pub fn value_problem(history: [Snapshot], seen: State, name: Str) -> Problem {
   oldest = history[0]
   found = show_value(seen, name)
   wanted = show_value(history[history.size - 1].state, name)

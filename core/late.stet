@@ -1,8 +1,10 @@
-// Decides which effects to blame when a request finishes late, which may rightly change some.
+// Decides which effects and values to blame when a request finishes late, which may rightly change
+// some.
 
 import ./counts { Counts, copies, equal_keys_agree, outliers }
 import ./judge { Problem, effect_problem }
 import ./run { Answer }
+import ./states { State, changed_names }
 
 // What came of one request, and of the later ones that were sent before its retry.
 pub data Outcome<Reply: Owned, Effect: Owned> {
@@ -11,6 +13,7 @@ pub data Outcome<Reply: Owned, Effect: Owned> {
   effects: List<Effect>,
   // Those of the effects that the one request's attempts had.
   own: List<Effect>,
+  state: State,
 }
 
 pub fn Outcome.is_answered(self) -> Bool { @answers.all(answer => answer is not none) }
@@ -168,6 +171,28 @@ pub fn late_problems<Reply: Equal + Owned, Effect: Key + Copy + Owned + Shown>(
   }
 
   problems
+}
+
+// Returns the names of the values that a late retry is blamed for: those that don't depend on which
+// of the two orders is taken, and that it left otherwise.
+pub fn damaged_names<Reply: Equal + Owned, Effect: Key + Copy + Owned>(
+  clean: Outcome<Reply, Effect>,
+  reordered: Outcome<Reply, Effect>,
+  seen: Outcome<Reply, Effect>,
+) -> Set<Text> {
+  claim every name: Text {
+    result.has(name)
+      == (seen.is_like(clean, reordered)
+        and clean.state.get(name) == reordered.state.get(name)
+        and seen.state.get(name) != clean.state.get(name))
+  }
+
+  // Other replies, or a new effect, may rightly come with another state.
+  has_known_replies = seen.answers == clean.answers or seen.answers == reordered.answers
+  totals = outliers(clean.effects, reordered.effects, seen.effects)
+  if not has_known_replies or totals.any((_, counts) => counts.expected == 0) { return Set() }
+
+  changed_names(clean.state, seen.state).difference(changed_names(clean.state, reordered.state))
 }
 
 fn is_doubled<Effect: Key + Owned>(counted: Map<Effect, Counts>, effect: Effect) -> Bool {

@@ -7,9 +7,9 @@ import ./counts { copies, copies_add_up, miscounts }
 import ./handler { Handler }
 import ./judge {
   Problem, Snapshot, effect_problems, excess_problems, overwrites, reply_problem, reuse_problems,
-  state_problems,
+  state_problems, value_problem,
 }
-import ./late { Outcome, late_problems }
+import ./late { Outcome, damaged_names, late_problems }
 import ./period { Period }
 import ./run { Answer, Client, Endless, Limits, Role, Run, TooLate }
 import ./states { changed_names }

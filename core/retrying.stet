@@ -97,7 +97,8 @@ fn Replay.judge_exactly(edit self, seen: Outcome<H.Reply, H.Effect>) {
   if not @problems.is_empty() { fail Stopped {} }
 }
 
-// Judges a late retry's effects, and returns whether those and the replies are the clean run's.
+// Judges a late retry's effects and state, and returns whether its effects and replies are the
+// clean run's.
 fn Replay.judge_late(edit self, seen: Outcome<H.Reply, H.Effect>, retried_at: Duration) -> Bool {
   claim if succeeds and result {
     seen.answers.size == @sent - @target and @are_right(seen.answers, @target)
@@ -111,19 +112,27 @@ fn Replay.judge_late(edit self, seen: Outcome<H.Reply, H.Effect>, retried_at: Du
 
   clean = @clean_outcome()
   has_clean_effects = miscounts(clean.effects, seen.effects).is_empty()
-  if not has_clean_effects or seen.own != clean.own {
-    reordered = @reordered_outcome(retried_at) else copy clean
+  if not has_clean_effects or seen.own != clean.own or seen.state != clean.state {
+    other_order = @reordered_outcome(retried_at)
+    reordered = other_order else copy clean
     @late_runs = proof_only(LateRuns { clean, reordered, seen })
     @problems.append(late_problems(effects_of(@clean[..@target]), clean, reordered, seen))
+    if other_order is not none { @blame_values(damaged_names(clean, reordered, seen)) }
   }
 
   has_clean_effects and seen.answers == clean.answers
 }
 
+fn Replay.blame_values(edit self, names: Set<Text>) {
+  state = @run.handler.state()
+  @problems.append(names.map(name => value_problem(@history(), state, name)))
+}
+
 fn Replay.judge_overwrites(edit self) {
   // The crashed attempt is only known to have written the values that it changed.
   written = changed_names(@clean[@target].handler_before.state(), @clean[@target].state_after)
-  @problems.append(overwrites(@history(), @run.handler.state(), written))
+  found = overwrites(@history(), @run.handler.state(), written)
+  for problem in found { @problems.push_unique(problem) }
 }
 
 // Sends the later requests through `last`, while the target is unanswered. One that's blocked is
@@ -156,7 +165,7 @@ fn Replay.send_ahead(edit self, last: Size, period: Period) -> Outcome<H.Reply, 
     if client.answer is none { break }
   }
 
-  Outcome { answers, effects: @run.effects, own }
+  Outcome { answers, effects: @run.effects, own, state: @run.handler.state() }
 }
 
 // Sends the target after those, and returns what came of them all.
@@ -191,6 +200,7 @@ fn Replay.send_behind(
     answers: [client.answer] + ahead.answers,
     effects: @run.effects,
     own: ahead.own + retry_effects,
+    state: @run.handler.state(),
   }
 }
 
@@ -203,6 +213,7 @@ fn Replay.clean_outcome(self) -> Outcome<H.Reply, H.Effect> {
     answers: exchanges.map(exchange => some(Answer<H.Reply>.reply(exchange.reply))),
     effects: effects_of(exchanges),
     own: exchanges[0].effects,
+    state: @clean[@sent - 1].state_after,
   }
 }
 

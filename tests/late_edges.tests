@@ -212,6 +212,12 @@ test "if there's no reordered run, the effects are compared with the clean run's
   expect report.has(if fault == :charges_again { :doubled_effect } else { :missing_effect })
 }
 
+test "a wrong value is only blamed if there's a reordered run to agree with the clean one" {
+  needs_order = each(false, true)
+  report = check_trap(Trap { order: "a1 crash b1 b2 a1", fault: :changes_state, needs_order })
+  expect report.has(:wrong_state) == not needs_order
+}
+
 // Ships an order in its second step, but only until a cutoff. It's sound.
 data Courier { handled: Set<Text> = Set() }
 
