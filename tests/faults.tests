@@ -19,7 +19,7 @@ const copies: List<Case> = [
     scenario: "crashes after step 1, and it's sent again at once",
   },
   Case { order: "a1 crash a1 a2 b1 b2 a1", scenario: "at once, and then one more copy arrives" },
-  Case { order: "a1 a2 crash b1 b2 a1", scenario: "it's sent again after b", can_wait: true },
+  Case { order: "a1 a2 crash b1 b2 a1", scenario: "it's sent again after b" },
   Case { order: "a1 a2 crash b1 b2 a1!", scenario: last_moment, can_wait: true },
   Case { order: "a1 a1 a2", scenario: "a duplicate arrives after step 1, and runs first" },
   Case { order: "a1 a1 a2 a2", scenario: "a duplicate arrives after step 1, and runs first" },
@@ -81,7 +81,8 @@ test "a client that's never answered is reported, unless it may rightly be waiti
 
 test "a client is excused if it had half of the period or less" {
   pause = each(30m - 1us, 30m)
-  report = check_trap(Trap { order: "a1 a2 b1 b2 a1", fault: :hangs }, pause: pause)
+  order = each("a1 a2 b1 b2 a1", "a1 a2 crash b1 b2 a1")
+  report = check_trap(Trap { order, fault: :hangs }, pause: pause)
   expect report.has(:no_answer) == (pause < 30m)
 }
 
