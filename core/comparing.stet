@@ -125,9 +125,8 @@ fn Replay.stop_if_unanswered(edit self, client: Client<H>, started: Duration) {
 
   // It's right to make others wait for an attempt that's held up. And a client that came late may
   // have run out of time during an ordinary wait.
-  if @is_holding or client.period.is_over(started + client.period.length / 2) { fail TooLate {} }
+  if @is_holding or not client.period.is_early(started) { fail TooLate {} }
 
-  detail = "{client.key} was still busy or waiting when its memory period ended"
-  @problems.push(Problem { harm: :no_answer, detail })
+  @problems.push(silence_problem(client.key))
   fail Stopped {}
 }

@@ -80,6 +80,13 @@ pub fn reply_problem<Reply: Equal + Owned + Shown>(
   Problem { harm: :changed_reply, detail }
 }
 
+pub fn silence_problem(key: Str) -> Problem {
+  Problem {
+    harm: :no_answer,
+    detail: "{key} was still busy or waiting when its memory period ended",
+  }
+}
+
 // Judges a request that reused a key with different contents. It may not have an answer yet.
 pub fn reuse_problems<Reply: Owned + Shown>(
   key: Str,

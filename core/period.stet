@@ -16,6 +16,9 @@ pub fn Period.last_moment(self) -> Duration {
   @start + (@length - 1us)
 }
 
+// Whether more than half of it is still to come.
+pub fn Period.is_early(self, now: Duration) -> Bool { not @is_over(now + @length / 2) }
+
 // Returns the part of it that leaves that much time to spare.
 pub fn Period.shortened(self, spare: Duration) -> Period {
   Period { start: @start, length: @length - spare }

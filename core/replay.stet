@@ -7,7 +7,7 @@ import ./counts { copies, copies_add_up, miscounts }
 import ./handler { Handler }
 import ./judge {
   Problem, Snapshot, effect_problems, excess_problems, overwrites, reply_problem, reuse_problems,
-  state_problems, value_problem,
+  silence_problem, state_problems, value_problem,
 }
 import ./late { Outcome, damaged_names, late_problems }
 import ./period { Period }

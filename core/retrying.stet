@@ -64,6 +64,11 @@ pub fn Replay.retry_late(edit self, steps: Int, last: Size, spare: Duration? = n
 
   // A request that had finished before the crash isn't late, and lateness is no reason to refuse.
   if steps == @clean[@target].steps {
+    had_its_chance = ahead.is_answered() and @clean[@target].period.is_early(retried_at)
+    if @has_unanswered_retry and had_its_chance {
+      @problems.push(silence_problem(@clean[@target].request.key))
+    }
+
     @judge_exactly(seen)
   } else if seen.answers[0] is some(:refused) {
     @judge_answer(seen.answers[0], @target)
