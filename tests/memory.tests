@@ -33,6 +33,11 @@ test "a memory period that's as good as forever can be checked" {
   expect check(Till(:sound, memory: 24h), day, memory: forever).has(:doubled_effect)
 }
 
+test "and a handler that keeps its keys for that long passes" {
+  forever = Duration.from_seconds(Int.max_value())
+  expect check(Till(:sound, memory: forever), day, memory: forever).findings == []
+}
+
 test "times that make no sense are errors" {
   expect check(Till(:sound), day, memory: each(0s, -1s)) fails :no_memory
 
