@@ -13,6 +13,9 @@ pub fn Period.is_over(self, now: Duration) -> Bool {
 pub fn Period.last_moment(self) -> Duration {
   claim result >= @start and not @is_over(result)
 
+  // It's also before the end as a handler would work that out, with a sum that may be clamped.
+  claim result == @start or result < @start + @length
+
   @start + (@length - 1us)
 }
 

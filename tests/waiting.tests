@@ -33,6 +33,20 @@ test "a copy is sent as late as it can be and still finish" {
     == "its reply is lost, and it's sent again 4s before the memory period ends"
 }
 
+test "a period that's as good as forever excuses a copy at its last moment too" {
+  forever = Duration.from_seconds(Int.max_value())
+  clerk = Clerk {
+    waits: [1s],
+    refuses_late: each(false, true),
+    keeps_keys: forever,
+    gateway_keeps_keys: forever,
+    keeps_bodies: forever,
+    keeps_unpaid_bodies: forever,
+  }
+
+  expect check_clerk(clerk, memory: forever, pause: 1h).findings == []
+}
+
 type Minutes = Int where 0 <= it <= 55
 type Seconds = Int where 1 <= it <= 9
 type Waits = List<Seconds> where it.size <= 5
