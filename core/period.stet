@@ -16,11 +16,11 @@ pub fn Period.last_moment(self) -> Duration {
   // It's also before the end as a handler would work that out, with a sum that may be clamped.
   claim result == @start or result < @start + @length
 
-  @start + (@length - 1us)
+  max(@start, @start + @length - 1us)
 }
 
 // Whether more than half of it is still to come.
-pub fn Period.is_early(self, now: Duration) -> Bool { not @is_over(now + @length / 2) }
+pub fn Period.is_early(self, now: Duration) -> Bool { now + @length / 2 <= @last_moment() }
 
 // Returns the part of it that leaves that much time to spare.
 pub fn Period.shortened(self, spare: Duration) -> Period {
