@@ -7,6 +7,10 @@ test "twenty waits of a second fit in a day" {
   expect check_clerk(Clerk { waits: List.filled(20, 1s) }).findings == []
 }
 
+test "they also fit in two minutes, with two copies waiting side by side" {
+  expect check_clerk(Clerk { lease: 0s, waits: List.filled(20, 1s) }, memory: 2m).findings == []
+}
+
 test "short waits stay short after a long one for a lease" {
   expect check_clerk(Clerk { lease: 10m, waits: [1s, 1s, 1s] }, memory: 1h).findings == []
 }
