@@ -1,14 +1,30 @@
 # Notes
 
 ## Open questions
-- Should an effect be blamed if it's lost or doubled only because two requests overlap, and the
-  replies don't show it? A charge that's lost that way can't be told from a "queue is empty" notice
-  that's rightly left out. Both are reported, since a skip would call the lost charge safe.
+These can call a harmful handler safe:
+- Should a late retry be blamed if it has both runs' effects, or a new one? A charge at the old price
+  and another at the new one can't be told from two notices that are both due. That trial is skipped.
+- Should a late retry be blamed for repeating a write, if the crashed attempt hadn't made all of its
+  writes? It may put back an old address, but starting over can also be the only way to leave its
+  values consistent. That trial is skipped, unless both runs agree on the value.
+- Should the late retry of a half-done request be blamed if it's never answered? It may be stuck, or
+  rightly waiting for something that a newer request took. That trial is skipped.
 - Should altered contents be blamed if they're never refused, after a crash left the original half
   done? They may rightly be waiting for its retry, which they put off until the last moment. That
   trial is skipped, unless they had an effect.
 - Should it be an error if all of one request's trials are skipped? It's only one if all of the
-  script's are, so a safe report can include a request that wasn't checked.
+  script's are, so a safe report can include a request that wasn't checked. It happens when a request
+  takes about half of the period or more.
+
+These can blame a sound handler, against rule 5:
+- Should an effect or a value be blamed if it differs only because two requests overlap, and the
+  replies don't show it? A charge that's lost that way can't be told from a "queue is empty" notice
+  that's rightly left out. Both are reported, since a skip would call the lost charge safe.
+- Should a late retry be blamed for an overwrite if its own reply has changed? An order that expires
+  and gives back one item, after a newer order took one, leaves the stock just as an overwrite would.
+  It's reported, since a skip would hide real overwrites. Different amounts in the script avoid it.
+- Should a copy count as late if it was sent at once, and then held up by a lease or by altered
+  contents? It's compared exactly, so one that rightly misses a cutoff for "ship today" is reported.
 
 ## Rules that must always hold
 1. If my handler does something once more, or once less, than in the clean run, I'm told. The order
@@ -35,8 +51,9 @@
   up to `max_steps` stages. No delay over 1s takes more than half of the time that's left.
 - Later requests keep their times, unless a wait has made them late.
 - A client that's never answered is only a problem if it had more than half of the period to try in,
-  and no stalled attempt was in its way. Otherwise the trial is skipped, as it always is with the late
-  retry of a half-done request. An attempt that crashed halfway counts as in the way of altered contents.
+  and no stalled attempt was in its way. Otherwise the trial is skipped, as it always is with the
+  late retry of a half-done request. An attempt that crashed halfway counts as in the way of altered
+  contents, and a later request that's still blocked as in the way of a retry.
 - Altered contents only win a race once they're answered and the original is refused. If time runs
   out first, any effect that they had is blamed.
 - A trial that runs out of time still fails if a reply was wrong, or an effect has already happened
