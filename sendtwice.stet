@@ -32,14 +32,14 @@ pub fn check<H: Handler>(
   memory: Duration,
   max_steps: Int = default_max_steps,
 ) -> Report fails ScriptError {
-  // The handler is called safe exactly when no trial failed, and then at least one has passed.
+  // The handler is called safe exactly when no trial failed, and then each request has passed one.
   claim if succeeds {
     bounds = Limits { memory, max_steps }
     run = clean.run_clean(subject, script, bounds)
     result.is_safe()
         == not (any target in 0..script.size { trials.has_failure(run, target, bounds) })
       and (not result.is_safe()
-        or any target in 0..script.size { trials.has_pass(run, target, bounds) })
+        or every target in 0..script.size { trials.has_pass(run, target, bounds) })
   }
 
   // The claims on each trial's periods rely on this.
