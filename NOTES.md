@@ -12,9 +12,6 @@ These can call a harmful handler safe:
 - Should altered contents be blamed if they're never refused, after a crash left the original half
   done? They may rightly be waiting for its retry, which they put off until the last moment. That
   trial is skipped, unless they had an effect.
-- Should it be an error if all of one request's trials are skipped? It's only one if all of the
-  script's are, so a safe report can include a request that wasn't checked. It happens when a request
-  takes about half of the period or more.
 
 These can blame a sound handler, against rule 5:
 - Should an effect or a value be blamed if it differs only because two requests overlap, and the
@@ -36,7 +33,8 @@ These can blame a sound handler, against rule 5:
    same exception as in 1.
 5. A handler that is safe to send twice passes, whether it makes a duplicate wait, turns it away as
    busy or lets it take over, and even when a late retry changes the order in which requests finish.
-6. A pass means that something was checked. A script that can't be checked is an error.
+6. "Safe" means that each request in my script passed at least one trial. A script that can't be
+   checked is an error.
 7. If a retry within the memory period repeats an effect, I'm told, however late it comes after a
    crash.
 
@@ -71,4 +69,4 @@ These can blame a sound handler, against rule 5:
   isn't a refusal, and a change of state that's undone before the refusal is still an effect.
 - These scripts are errors: an empty one, one that repeats a key or has a negative pause, one whose
   altered body equals the request's own, and one with a request that's refused or never answered in
-  the clean run. So is a memory period of 0s or less, and a script whose trials are all skipped.
+  the clean run. So is a memory period of 0s or less.

@@ -3,7 +3,7 @@
 
 pub module
 
-import ./core/clean
+import ./core/clean { Exchange }
 import ./core/handler
 import ./core/judge
 import ./core/report
@@ -42,6 +42,16 @@ pub fn check<H: Handler>(
         or every target in 0..script.size { trials.has_pass(run, target, bounds) })
   }
 
+  // A request is only called unchecked if no trial failed, and it's the first without a pass.
+  claim if fails ScriptError.nothing_checked(key) {
+    bounds = Limits { memory, max_steps }
+    run = clean.run_clean(subject, script, bounds)
+    not (any target in 0..script.size { trials.has_failure(run, target, bounds) })
+      and any target in 0..script.size {
+        script[target].key == key and is_first_unchecked(run, target, bounds)
+      }
+  }
+
   // The claims on each trial's periods rely on this.
   claim if succeeds {
     bounds = Limits { memory, max_steps }
@@ -55,19 +65,29 @@ pub fn check<H: Handler>(
 
   limits = Limits { memory, max_steps }
   exchanges = clean.run_clean(subject, script, limits)
-  var outcome = Report {}
+  var outcome = Report {}, unchecked: Size? = none
   for target in 0..script.size {
     invariant outcome.failed >= 0 and outcome.findings.is_empty() == outcome.is_safe()
     invariant outcome.is_safe()
       == not (any earlier in 0..target { trials.has_failure(exchanges, earlier, limits) })
-    invariant outcome.passed == 0
-      or any earlier in 0..target { trials.has_pass(exchanges, earlier, limits) }
+    invariant if unchecked is some(first) {
+      first < target and is_first_unchecked(exchanges, first, limits)
+    } else {
+      every earlier in 0..target { trials.has_pass(exchanges, earlier, limits) }
+    }
 
+    passed_before = outcome.passed
     trials.play_all(edit outcome, exchanges, target, limits)
+    if unchecked is none and outcome.passed == passed_before { unchecked = target }
   }
 
-  if outcome.passed == 0 and outcome.failed == 0 { fail :nothing_checked }
+  if outcome.is_safe() and unchecked is some(first) { fail :nothing_checked(script[first].key) }
   outcome
+}
+
+spec fn is_first_unchecked<H: Handler>(run: [Exchange<H>], target: Size, limits: Limits) -> Bool {
+  not trials.has_pass(run, target, limits)
+    and every earlier in 0..target { trials.has_pass(run, earlier, limits) }
 }
 
 // Does the same, but fails with the report unless the handler is safe, which suits a test.

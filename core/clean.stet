@@ -17,7 +17,7 @@ pub type ScriptError =
   | refused(Text)
   | unanswered(Text)
   | endless(Text)
-  | nothing_checked
+  | nothing_checked(Text)
 
 ScriptError is Shown {
   fn text(self) -> Text {
@@ -32,7 +32,8 @@ ScriptError is Shown {
       :refused(key) => "the handler refused {key} in the clean run, where no key is reused"
       :unanswered(key) => "{key} wasn't answered within the memory period in the clean run"
       :endless(key) => "{key} took more than max_steps steps in the clean run"
-      :nothing_checked => "every trial was skipped, since the memory period left it too little time"
+      :nothing_checked(key) =>
+        "every trial of {key} was skipped, since the memory period left it too little time"
     }
   }
 }

@@ -87,7 +87,7 @@ Batch is Handler {
 }
 
 test "a script whose trials all run out of time is an error, and not a pass" {
-  expect check(Batch {}, one_order, memory: 12s) fails :nothing_checked
+  expect check(Batch {}, one_order, memory: 12s) fails :nothing_checked("a")
   expect check(Batch {}, one_order, memory: 1h).is_safe()
 }
 

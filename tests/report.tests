@@ -46,5 +46,6 @@ test "each error in a script says what to mend" {
   expect "{ScriptError.nothing_to_alter("a")}"
     == "there's no other body to reuse a with, so list one in `altered`"
   expect "{ScriptError.endless("a")}".contains("max_steps")
-  expect "{ScriptError.nothing_checked}".contains("memory period")
+  expect "{ScriptError.nothing_checked("b")}"
+    == "every trial of b was skipped, since the memory period left it too little time"
 }

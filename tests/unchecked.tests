@@ -8,8 +8,15 @@ const slow_grocer = Grocer { large_order_takes: 40m }
 const small_and_large: List<Ask> = [:order(1), :order(10)]
 
 test "a small order's passes don't make a large one safe" {
-  expect check(slow_grocer, asking(small_and_large), memory: 1h) fails ScriptError(_)
-  expect verify(slow_grocer, asking(small_and_large), memory: 1h) fails ScriptError(_)
+  script = asking(small_and_large)
+  expect check(slow_grocer, script, memory: 1h) fails :nothing_checked("b")
+  expect verify(slow_grocer, script, memory: 1h) fails ScriptError.nothing_checked("b")
+}
+
+test "the first unchecked request is named, though a later one passes" {
+  var script = asking([:order(10), :order(10), :order(1)])
+  script[2].pause = 1h
+  expect check(slow_grocer, script, memory: 1h) fails :nothing_checked("a")
 }
 
 test "a longer period leaves time to check the large one" {
