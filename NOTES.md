@@ -1,42 +1,29 @@
 # Notes
 
-## Open questions
-These can call a harmful handler safe:
-- Should a late retry be blamed if it has both runs' effects, or a new one? A charge at the old price
-  and another at the new one can't be told from two notices that are both due. That trial is skipped.
-- Should a late retry be blamed for repeating a write, if the crashed attempt hadn't made all of its
-  writes? It may put back an old address, but starting over can also be the only way to leave its
-  values consistent. That trial is skipped, unless both runs agree on the value.
-- Should the late retry of a half-done request be blamed if it's never answered? It may be stuck, or
-  rightly waiting for something that a newer request took. That trial is skipped.
-- Should altered contents be blamed if they're never refused, after a crash left the original half
-  done? They may rightly be waiting for its retry, which they put off until the last moment. That
-  trial is skipped, unless they had an effect.
-
-These can blame a sound handler, against rule 5:
-- Should an effect or a value be blamed if it differs only because two requests overlap, and the
-  replies don't show it? A charge that's lost that way can't be told from a "queue is empty" notice
-  that's rightly left out. Both are reported, since a skip would call the lost charge safe.
-- Should a late retry be blamed for an overwrite if its own reply has changed? An order that expires
-  and gives back one item, after a newer order took one, leaves the stock just as an overwrite would.
-  It's reported, since a skip would hide real overwrites. Different amounts in the script avoid it.
-- Should a copy count as late if it was sent at once, and then held up by a lease or by altered
-  contents? It's compared exactly, so one that rightly misses a cutoff for "ship today" is reported.
-
 ## Rules that must always hold
 1. If my handler does something once more, or once less, than in the clean run, I'm told. The order
    of the effects doesn't matter. The one exception is what a late retry may rightly have changed,
-   and that trial is skipped.
+   and that trial is skipped. A second charge at a new price or with a new id is skipped that way,
+   and shown as a doubt.
 2. I'm never blamed for a duplicate or a retry that arrives after the memory period that I declared.
-3. If a reused key with different contents isn't refused, or has any effect, I'm told.
+3. If a reused key with different contents isn't refused, or has any effect, I'm told. But they may
+   wait behind a crash that left the original half done, and that trial is skipped.
 4. If a duplicate gets a different reply, or an old request undoes newer work, I'm told, with the
-   same exception as in 1.
+   same exception as in 1. So a retry that starts over may put back an old value, as in the
+   reordered run.
 5. A handler that is safe to send twice passes, whether it makes a duplicate wait, turns it away as
    busy or lets it take over, and even when a late retry changes the order in which requests finish.
+   Three things are blamed even so, since I'd rather have a false alarm than miss harm:
+   - an effect or a value that differs because requests overlap, if the replies don't show it
+   - an item that a late retry gives back, if that looks like an overwrite
+   - a copy that misses a cutoff because a lease or altered contents held it up
 6. "Safe" means that each request in my script passed at least one trial. A script that can't be
    checked is an error.
 7. If a retry within the memory period repeats an effect, I'm told, however late it comes after a
-   crash.
+   crash. If the repeat differs, as in 1, I'm told by a doubt.
+8. If a late retry and the requests sent ahead of it are answered, and end as neither the clean run
+   nor the reordered run does, I'm told, by a finding or a doubt.
+9. A doubt never changes the verdict, the counts of trials or the findings.
 
 ## Other rules
 - The memory period starts when the key first arrives, and duplicates don't extend it. Its very end
@@ -65,6 +52,10 @@ These can blame a sound handler, against rule 5:
   with the clean run alone, and its state is only judged for overwrites.
 - If the two runs disagree on a value, a late retry is only blamed for overwriting it if the crashed
   attempt had changed it, and had made all of its writes.
+- If there's no reordered run, an answered late retry that differs from the clean run and isn't
+  blamed is a doubt.
+- Only a trial that's counted can be a doubt. A last-moment copy's earlier sendings aren't counted
+  unless one is played out, so those that go unanswered raise none.
 - Refusing an exact duplicate is a changed reply. Answering altered contents with the saved reply
   isn't a refusal, and a change of state that's undone before the refusal is still an effect.
 - These scripts are errors: an empty one, one that repeats a key or has a negative pause, one whose
