@@ -19,6 +19,8 @@ pub type State = states.State
 pub type ScriptError = clean.ScriptError
 pub type Report = report.Report
 pub type Finding = report.Finding
+pub type Doubt = report.Doubt
+pub type DoubtKind = report.DoubtKind
 pub type Problem = judge.Problem
 pub type Harm = judge.Harm
 

@@ -1,7 +1,7 @@
 // Decides which effects and values to blame when a request finishes late, which may rightly change
 // some.
 
-import ./counts { Counts, copies, equal_keys_agree, outliers }
+import ./counts { Counts, copies, equal_keys_agree, miscounts, outliers }
 import ./judge { Problem, effect_problem }
 import ./run { Answer }
 import ./states { State, changed_names }
@@ -17,6 +17,16 @@ pub data Outcome<Reply: Owned, Effect: Owned> {
 }
 
 pub fn Outcome.is_answered(self) -> Bool { @answers.all(answer => answer is not none) }
+
+// Whether the replies, the counted effects and the state are all the other's.
+pub fn Outcome.ends_as<Reply: Equal + Owned, Effect: Key + Copy + Owned>(
+  self,
+  other: Outcome<Reply, Effect>,
+) -> Bool {
+  @answers == other.answers
+    and @state == other.state
+    and miscounts(other.effects, @effects).is_empty()
+}
 
 // Whether each effect happened as often as in one of the two, or some number of times in between,
 // and the one request had none more often than it did in both.

@@ -11,12 +11,16 @@ import ./judge {
 }
 import ./late { Outcome, damaged_names, late_problems }
 import ./period { Period }
+import ./report { DoubtKind }
 import ./run { Answer, Client, Endless, Limits, Role, Run, TooLate }
 import ./states { changed_names }
 
 // Ends a trial early: once it has shown problems, since going on would only repeat them, or once a
 // late retry has made it differ from the clean run.
 pub data Stopped {}
+
+// Why a trial is a doubt if it's skipped: what differed from the clean run, or who wasn't answered.
+pub data Misgiving { kind: DoubtKind, problems: List<Problem> }
 
 pub type Replay<H: Handler> {
   run: Run<H>,
@@ -29,6 +33,7 @@ pub type Replay<H: Handler> {
   // How many exact copies of the target have been sent.
   copies: Int = 0,
   pub readonly problems: List<Problem> = [],
+  pub readonly misgiving: Misgiving? = none,
   // Whether an unfinished attempt is being held up while others run.
   is_holding: Bool = false,
   pub readonly has_sent_extra_copy: Bool = false,

@@ -12,6 +12,19 @@ pub data Finding {
   trace: List<Text>,
 }
 
+pub type DoubtKind =
+  | unlike_both_runs  // A late retry ended as neither the clean run nor the reordered run does.
+
+// A trial that was skipped, but whose outcome only the handler's author can judge.
+pub data Doubt {
+  kind: DoubtKind,
+  // The rest are as in a finding, though the problems may be harmless.
+  key: Text,
+  scenario: Text,
+  problems: List<Problem>,
+  trace: List<Text>,
+}
+
 pub data Report {
   passed: Int = 0,
   failed: Int = 0,
@@ -21,6 +34,8 @@ pub data Report {
   skipped: Int = 0,
   // For each request and each kind of harm, the first trial that showed it.
   findings: List<Finding> = [],
+  // For each request and each kind of doubt, the first trial that raised it.
+  doubts: List<Doubt> = [],
 }
 
 pub fn Report.is_safe(self) -> Bool { @failed == 0 }
@@ -37,16 +52,28 @@ pub fn is_news(findings: [Finding], key: Str, problems: [Problem]) -> Bool {
   )
 }
 
-pub Finding is Shown {
-  fn text(self) -> Text {
-    var text = "{@key}: {@scenario}"
-    for problem in @problems {
-      text.add("\n  {problem.harm.name.replace("_", " ")}: {problem.detail}")
-    }
+pub fn has_doubt(doubts: [Doubt], key: Str, kind: DoubtKind) -> Bool {
+  doubts.any(doubt => doubt.key == key and doubt.kind == kind)
+}
 
-    for line in @trace { text.add("\n    {line}") }
-    text
+pub Finding is Shown {
+  fn text(self) -> Text { show_trial("{@key}: {@scenario}", @problems, @trace) }
+}
+
+pub Doubt is Shown {
+  fn text(self) -> Text {
+    show_trial("Doubt about {@key}: {@scenario}", @problems, @trace)
   }
+}
+
+fn show_trial(heading: Str, problems: [Problem], trace: [Text]) -> Text {
+  var text = Text(heading)
+  for problem in problems {
+    text.add("\n  {problem.harm.name.replace("_", " ")}: {problem.detail}")
+  }
+
+  for line in trace { text.add("\n    {line}") }
+  text
 }
 
 pub Report is Shown {
@@ -54,7 +81,9 @@ pub Report is Shown {
     verdict = if @is_safe() { "Safe" } else { "Not safe" }
     var text =
       "{verdict} to send twice. Trials: {@passed} passed, {@failed} failed, {@skipped} skipped."
+    if not @doubts.is_empty() { text.add(" {@doubts.size.with_noun("doubt", "doubts")}.") }
     for finding in @findings { text.add("\n\n{finding}") }
+    for doubt in @doubts { text.add("\n\n{doubt}") }
     text
   }
 }

@@ -117,15 +117,42 @@ fn Replay.judge_late(edit self, seen: Outcome<H.Reply, H.Effect>, retried_at: Du
 
   clean = @clean_outcome()
   has_clean_effects = miscounts(clean.effects, seen.effects).is_empty()
-  if not has_clean_effects or seen.own != clean.own or seen.state != clean.state {
+  is_unlike_clean_run = seen.is_answered() and not seen.ends_as(clean)
+  if is_unlike_clean_run
+      or not has_clean_effects
+      or seen.own != clean.own
+      or seen.state != clean.state {
     other_order = @reordered_outcome(retried_at)
     reordered = other_order else copy clean
     @late_runs = proof_only(LateRuns { clean, reordered, seen })
     @problems.append(late_problems(effects_of(@clean[..@target]), clean, reordered, seen))
     if other_order is not none { @blame_values(damaged_names(clean, reordered, seen)) }
+    if is_unlike_clean_run and not seen.ends_as(reordered) {
+      @misgiving = Misgiving { kind: :unlike_both_runs, problems: @differences(clean, seen) }
+    }
   }
 
   has_clean_effects and seen.answers == clean.answers
+}
+
+// Lists all that a late retry's trial has otherwise than the clean run.
+fn Replay.differences(
+  self,
+  clean: Outcome<H.Reply, H.Effect>,
+  seen: Outcome<H.Reply, H.Effect>,
+) -> List<Problem> {
+  var replies = List<Problem>()
+  for at, answer in seen.answers {
+    exchange = @clean[@target + at]
+    given = answer else continue
+    if reply_problem(exchange.request.key, exchange.reply, given) is some(problem) {
+      replies.push(problem)
+    }
+  }
+
+  replies
+    + effect_problems(effects_of(@clean[..@target]), clean.effects, seen.effects)
+    + state_problems(@history(), seen.state)
 }
 
 fn Replay.blame_values(edit self, names: Set<Text>) {

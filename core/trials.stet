@@ -3,8 +3,8 @@
 import ./clean { Exchange, is_valid, last_in_time }
 import ./handler { Handler }
 import ./judge { Problem }
-import ./replay { Replay, Stopped }
-import ./report { Finding, Report, is_news }
+import ./replay { Misgiving, Replay, Stopped }
+import ./report { Doubt, Finding, Report, has_doubt, is_news }
 import ./run { Endless, Limits, TooLate }
 
 // `steps` is how many the original takes before it's disturbed, and `after` is the position of the
@@ -29,8 +29,9 @@ pub type Timing =
   | crashed(steps: Int)
   | abandoned(steps: Int, spare: Duration)
 
-// A trial is skipped if it turns out that it can't be played or judged fairly.
-pub type Verdict = passed | failed(List<Problem>) | skipped
+// A trial is skipped if it turns out that it can't be played or judged fairly. One with a
+// misgiving is also a doubt.
+pub type Verdict = passed | failed(List<Problem>) | skipped(Misgiving?)
 
 // Lists the trials for one request, with the simplest first.
 pub fn plan<H: Handler>(clean: [Exchange<H>], target: Size, limits: Limits) -> List<Trial> {
@@ -190,7 +191,7 @@ fn Trial.with_enough_time<H: Handler>(
   while spare <= clean[target].period.last_moment() - clean[target].answered_at {
     trial = try @with_spare(spare)
     played = trial.play_out(clean, target, limits)
-    if played.verdict is not :skipped or not played.has_run_out {
+    if played.verdict is not :skipped(_) or not played.has_run_out {
       return if spare > 0s { trial } else { none }
     }
 
@@ -237,6 +238,7 @@ pub fn play_all<H: Handler>(
   claim outcome.findings.is_empty()
     == ((old outcome.findings).is_empty() and outcome.failed == old outcome.failed)
 
+  key = clean[target].request.key
   trials = plan(clean, target, limits)
   for at, trial in trials {
     invariant outcome.failed >= old outcome.failed and outcome.passed >= old outcome.passed
@@ -249,26 +251,39 @@ pub fn play_all<H: Handler>(
 
     match trial.play_out(clean, target, limits).verdict {
       :passed => outcome.passed += 1
-      :skipped => outcome.skipped += 1
+      :skipped(misgiving) => {
+        outcome.skipped += 1
+        if misgiving is some(Misgiving { kind, problems })
+            and not has_doubt(outcome.doubts, key, kind) {
+          (scenario, trace) = trial.explain(clean, target, limits)
+          outcome.doubts.push(Doubt { kind, key, scenario, problems, trace })
+        }
+      }
       :failed(problems) => {
         outcome.failed += 1
-        if is_news(outcome.findings, clean[target].request.key, problems) {
-          outcome.findings.push(trial.explain(clean, target, limits))
+        if is_news(outcome.findings, key, problems) {
+          (scenario, trace) = trial.explain(clean, target, limits)
+          outcome.findings.push(Finding { key, scenario, problems, trace })
         }
       }
     }
   }
 }
 
-// Plays a failed trial again, to record its steps. That's too slow to do for every trial.
-fn Trial.explain<H: Handler>(self, clean: [Exchange<H>], target: Size, limits: Limits) -> Finding {
-  Played { verdict, replay, .. } = @play_out(clean, target, limits, is_traced: true)
-  :failed(problems) = verdict else panic("a trial goes the same way each time")
+// Plays a trial again, and returns its scenario and its steps. Recording those is too slow to do
+// for every trial.
+fn Trial.explain<H: Handler>(
+  self,
+  clean: [Exchange<H>],
+  target: Size,
+  limits: Limits,
+) -> (Text, List<Text>) {
+  replay = @play_out(clean, target, limits, is_traced: true).replay
   trace = replay.trace() else panic("the trial was traced")
 
   var scenario = @describe(clean, target)
   if replay.has_sent_extra_copy { scenario.add(", and then one more copy arrives") }
-  Finding { key: clean[target].request.key, scenario, problems, trace }
+  (scenario, trace)
 }
 
 fn Trial.describe<H: Handler>(self, clean: [Exchange<H>], target: Size) -> Text {
@@ -345,7 +360,7 @@ pub fn Trial.play_out<H: Handler>(
   claim if result.verdict is :passed { @has_ended_cleanly(result.replay) }
 
   // Nor does a skip hide an effect too many or a wrong step, unless it's a late retry's.
-  claim if result.verdict is :skipped and not @is_late_retry() {
+  claim if result.verdict is :skipped(_) and not @is_late_retry() {
     result.replay.has_no_extra_effect() and result.replay.has_right_steps()
   }
 
@@ -374,7 +389,7 @@ pub fn Trial.play_out<H: Handler>(
   } else if has_ended {
     :passed
   } else {
-    :skipped
+    :skipped(replay.misgiving)
   }
 
   Played { verdict, has_run_out, replay }

@@ -5,7 +5,11 @@ import sendtwice { Call, Handler, Request, State, Step }
 
 pub type Ask = order(count: Int) | set_price(Int)
 
-pub type Gateway = holds_keys | charges_every_time
+pub type Gateway =
+  | holds_keys
+  | holds_keys_with_amounts
+  | holds_keys_for_an_hour  // It also gives each charge an id.
+  | charges_every_time
 
 type Stage = admit | charge | save | pack(until: Duration)
 
@@ -19,6 +23,7 @@ pub data Grocer {
   records: Map<Text, Record> = Map(),
   locks: Set<Text> = Set(),
   charged_at: Map<Text, Duration> = Map(),
+  charges: Int = 0,
 }
 
 pub Grocer is Handler {
@@ -70,9 +75,15 @@ fn Grocer.admit(edit self, call: Call<Ask, Text>) -> Step<Stage, Text> {
 
 fn Grocer.charge(edit self, edit call: Call<Ask, Text>) {
   :order(count) = call.body else panic("only an order is charged")
-  if @gateway != :charges_every_time and @charged_at.has(call.key) { return }
-  @charged_at[call.key] = call.now
-  call.emit("charge {count * @price}")
+  amount = count * @price
+  key: Text = if @gateway == :holds_keys_with_amounts { "{call.key} {amount}" } else { call.key }
+  if @gateway == :holds_keys_for_an_hour { @charged_at.retain((_, at) => call.now - at < 1h) }
+  if @gateway != :charges_every_time and @charged_at.has(key) { return }
+
+  @charged_at[key] = call.now
+  @charges += 1
+  id: Text = if @gateway == :holds_keys_for_an_hour { " id {@charges}" } else { "" }
+  call.emit("charge {amount}{id}")
 }
 
 fn Grocer.save(edit self, call: Call<Ask, Text>) -> Step<Stage, Text> {

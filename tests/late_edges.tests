@@ -197,6 +197,9 @@ test "a handler isn't blamed for being unable to take the requests in the other 
   script = [1, 2].map(body => Request { key: "r{body}", body })
   report = check(Sequence { spins: each(false, true) }, script, memory: 1h)
   expect report.findings == [] and report.skipped == 2
+
+  // With no reordered run, there's nothing to explain the difference.
+  expect report.doubts.map(doubt => (doubt.key, doubt.kind)) == [("r1", :unlike_both_runs)]
 }
 
 test "a late repeat is counted with the charges of earlier requests" {

@@ -1,0 +1,67 @@
+// Which skipped trials are shown as doubts, and how.
+
+import sendtwice { Report, Request, check, verify }
+import ./grocer { Ask, Grocer, asking }
+
+const price_change: List<Ask> = [:order(1), :set_price(500)]
+const lone_order: List<Request<Ask>> = [Request { key: "a", body: :order(1), altered: [:order(2)] }]
+
+// Lists each doubt's key and scenario, and then its problems.
+pub fn doubts_of(report: Report) -> List<Text> {
+  var lines = List<Text>()
+  for doubt in report.doubts {
+    lines.push("{doubt.key}: {doubt.scenario}")
+    for problem in doubt.problems { lines.push("{problem.harm.name}: {problem.detail}") }
+  }
+
+  lines
+}
+
+test "a charge at the old price and another at the new one is a doubt, and is still safe" {
+  grocer = Grocer { gateway: :holds_keys_with_amounts }
+  expect verify(grocer, asking(price_change), memory: 24h) succeeds
+  expect "{check(grocer, asking(price_change), memory: 24h)}" == """
+    Safe to send twice. Trials: 25 passed, 0 failed, 8 skipped. 1 doubt.
+
+    Doubt about a: the handler crashes after step 2, and it's sent again after b
+      unexpected effect: charge 500 happened 1 time, and not 0
+        1s: a at admit: goes on
+        1s: a at charge: emits charge 450
+        1s: the handler crashes and restarts
+        2s: b at admit: sets price to "500", replies ok
+        2s: a (copy 2) at admit: goes on
+        2s: a (copy 2) at charge: emits charge 500
+        2s: a (copy 2) at save: replies ok
+    """
+}
+
+test "a charge at just the new price is as in the reordered run, and isn't a doubt" {
+  expect "{check(Grocer {}, asking(price_change), memory: 24h)}"
+    == "Safe to send twice. Trials: 27 passed, 0 failed, 6 skipped."
+}
+
+test "a second charge with a new id is a doubt" {
+  report = check(Grocer { gateway: :holds_keys_for_an_hour }, lone_order, memory: 24h)
+  expect report.is_safe()
+  expect doubts_of(report) == [
+    "a: the handler crashes after step 2, and it's sent again just before the memory period ends",
+    "unexpected_effect: charge 450 id 2 happened 1 time, and not 0",
+  ]
+}
+
+test "each request has its own doubt" {
+  script = asking([:order(1), :order(2), :set_price(500)])
+  report = check(Grocer { gateway: :holds_keys_with_amounts }, script, memory: 24h)
+  expect report.doubts.map(doubt => doubt.key) == ["a", "b"]
+}
+
+test "doubts are printed after the findings, and a failed trial isn't one" {
+  script = asking([:order(1), :set_price(500), :order(1)])
+  report = check(Grocer { gateway: :charges_every_time }, script, memory: 24h)
+  expect report.findings.map(finding => finding.key) == ["a", "c"]
+  expect report.doubts.map(doubt => doubt.key) == ["a"]
+
+  parts = "{report}".split_text("\n\n").list()
+  expect parts[0].starts_with("Not safe") and parts[0].ends_with(" skipped. 1 doubt.")
+  expect parts[1..].map(part => part.cut(':').0) == ["a", "c", "Doubt about a"]
+}
