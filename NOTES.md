@@ -37,8 +37,9 @@
 - Later requests keep their times, unless a wait has made them late.
 - A client that's never answered is only a problem if it had more than half of the period to try in,
   and no stalled attempt was in its way. Otherwise the trial is skipped, as it always is with the
-  late retry of a half-done request. An attempt that crashed halfway counts as in the way of altered
-  contents, and a later request that's still blocked as in the way of a retry.
+  late retry of a half-done request, though that may be a doubt. A later request that's still blocked
+  counts as in the way of a retry, and an attempt that crashed halfway as in the way of altered
+  contents.
 - Altered contents only win a race once they're answered and the original is refused. If time runs
   out first, any effect that they had is blamed.
 - A trial that runs out of time still fails if a reply was wrong, or an effect has already happened

@@ -22,6 +22,10 @@ pub data Stopped {}
 // Why a trial is a doubt if it's skipped: what differed from the clean run, or who wasn't answered.
 pub data Misgiving { kind: DoubtKind, problems: List<Problem> }
 
+fn Misgiving.of_silence(kind: DoubtKind, take detail: Text) -> Misgiving {
+  Misgiving { kind, problems: [Problem { harm: :no_answer, detail }] }
+}
+
 pub type Replay<H: Handler> {
   run: Run<H>,
   clean: [Exchange<H>],

@@ -62,16 +62,17 @@ pub fn Replay.retry_late(edit self, steps: Int, last: Size, spare: Duration? = n
   prove if (old self).is_new() { identical(seen.effects, @run.record.emitted) }
   prove if (old self).is_new() and is_valid(@clean, @run.limits) { @has_outcome(seen) }
 
+  key = @clean[@target].request.key
+  waited_in_vain = @has_unanswered_retry and @clean[@target].period.is_early(retried_at)
+
   // A request that had finished before the crash isn't late, and lateness is no reason to refuse.
   if steps == @clean[@target].steps {
-    had_its_chance = ahead.is_answered() and @clean[@target].period.is_early(retried_at)
-    if @has_unanswered_retry and had_its_chance {
-      @problems.push(silence_problem(@clean[@target].request.key))
-    }
-
+    if waited_in_vain and ahead.is_answered() { @problems.push(silence_problem(key)) }
     @judge_exactly(seen)
   } else if seen.answers[0] is some(:refused) {
     @judge_answer(seen.answers[0], @target)
+  } else if waited_in_vain {
+    @misgiving = Misgiving.of_silence(:unanswered_retry, "the retry of {key} was never answered")
   }
 
   is_like_clean_run = @judge_late(seen, retried_at)

@@ -2,6 +2,7 @@
 
 import sendtwice { Report, Request, check, verify }
 import ./grocer { Ask, Grocer, asking }
+import ./trap { Trap, check_trap }
 
 const price_change: List<Ask> = [:order(1), :set_price(500)]
 const lone_order: List<Request<Ask>> = [Request { key: "a", body: :order(1), altered: [:order(2)] }]
@@ -64,4 +65,22 @@ test "doubts are printed after the findings, and a failed trial isn't one" {
   parts = "{report}".split_text("\n\n").list()
   expect parts[0].starts_with("Not safe") and parts[0].ends_with(" skipped. 1 doubt.")
   expect parts[1..].map(part => part.cut(':').0) == ["a", "c", "Doubt about a"]
+}
+
+test "a late retry that's never answered is a doubt" {
+  script = asking([:order(1), :order(2)])
+  report = check(Grocer { yields_to_newer_keys: true }, script, memory: 24h)
+  expect report.is_safe() and report.doubts[0].kind == :unanswered_retry
+  expect report.doubts[0].trace.last() == "86400.999999s: a (copy 2) at save: waits"
+  expect doubts_of(report) == [
+    "a: the handler crashes after step 1, and it's sent again after b",
+    "no_answer: the retry of a was never answered",
+  ]
+}
+
+test "but not if it had half of the period or less" {
+  pause = each(30m - 1us, 30m)
+  report = check_trap(Trap { order: "a1 crash b1 b2 a1", fault: :hangs }, pause: pause)
+  expect report.is_safe() and report.skipped == 1
+  expect report.doubts.size == if pause < 30m { 1 } else { 0 }
 }

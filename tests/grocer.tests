@@ -19,6 +19,8 @@ pub data Grocer {
   gateway: Gateway = :holds_keys,
   // How long each attempt at an order for 10 takes, if it goes without a lock or a saved reply.
   large_order_takes: Duration? = none,
+  // Whether an order waits to be saved for as long as a newer key has been recorded.
+  yields_to_newer_keys: Bool = false,
   price: Int = 450,
   records: Map<Text, Record> = Map(),
   locks: Set<Text> = Set(),
@@ -41,7 +43,11 @@ pub Grocer is Handler {
         @charge(edit call)
         :next(:save)
       }
-      :save => @save(call)
+      :save => if @yields_to_newer_keys and @records.keys().last() != call.key {
+        :wait
+      } else {
+        @save(call)
+      }
       :pack(until) => {
         if call.now < until { return :wait }
         if not @charged_at.has(call.key) { @charge(edit call) }
