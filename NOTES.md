@@ -7,7 +7,8 @@
    and shown as a doubt.
 2. I'm never blamed for a duplicate or a retry that arrives after the memory period that I declared.
 3. If a reused key with different contents isn't refused, or has any effect, I'm told. But they may
-   wait behind a crash that left the original half done, and that trial is skipped.
+   wait behind a crash that left the original half done, and that trial is skipped. It's a doubt if
+   they had more than half of the period, and were never answered.
 4. If a duplicate gets a different reply, or an old request undoes newer work, I'm told, with the
    same exception as in 1. So a retry that starts over may put back an old value, as in the
    reordered run.

@@ -15,6 +15,7 @@ pub data Finding {
 pub type DoubtKind =
   | unlike_both_runs  // A late retry ended as neither the clean run nor the reordered run does.
   | unanswered_retry  // One had more than half of the period, and was never answered.
+  | unanswered_reuse  // So did altered contents that were sent after a crash.
 
 // A trial that was skipped, but whose outcome only the handler's author can judge.
 pub data Doubt {

@@ -9,7 +9,7 @@ pub fn Replay.send_reuse(edit self, body: Size) {
   started = @run.now
   var impostor = @impostor(body)
   @run.persist(edit impostor)
-  @judge_reuse(impostor)
+  @judge_reuse(impostor, started)
   @stop_if_unanswered(impostor, started)
 }
 
@@ -58,7 +58,7 @@ pub fn Replay.contest(edit self, body: Size, steps: Int, crashes: Bool) -> Winne
   gave_way = not was_finished and original.answer is some(:refused) and not original.had_effect
   if gave_way and impostor.answer is some(:reply(_)) { return :impostor }
 
-  @judge_reuse(impostor)
+  @judge_reuse(impostor, arrived)
   @judge_answer(original.answer, @target)
 
   // The impostor may have had to wait for an unfinished original, so that time isn't counted.
@@ -74,6 +74,12 @@ fn Replay.impostor(self, body: Size) -> Client<H> {
   Client { ..@client_with(@clean[@target].other_bodies[body], :impostor), is_watched: true }
 }
 
-fn Replay.judge_reuse(edit self, impostor: Client<H>) {
+fn Replay.judge_reuse(edit self, impostor: Client<H>, arrived: Duration) {
   @problems.append(reuse_problems(impostor.key, impostor.answer, impostor.had_effect))
+
+  // This only becomes a doubt after a crash, since otherwise the silence fails the trial.
+  if impostor.answer is none and impostor.period.is_early(arrived) {
+    detail = "the altered contents of {impostor.key} were never answered"
+    @misgiving = Misgiving.of_silence(:unanswered_reuse, detail)
+  }
 }

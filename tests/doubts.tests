@@ -1,6 +1,6 @@
 // Which skipped trials are shown as doubts, and how.
 
-import sendtwice { Report, Request, check, verify }
+import sendtwice { Call, Handler, Report, Request, State, Step, check, verify }
 import ./grocer { Ask, Grocer, asking }
 import ./trap { Trap, check_trap }
 
@@ -83,4 +83,62 @@ test "but not if it had half of the period or less" {
   report = check_trap(Trap { order: "a1 crash b1 b2 a1", fault: :hangs }, pause: pause)
   expect report.is_safe() and report.skipped == 1
   expect report.doubts.size == if pause < 30m { 1 } else { 0 }
+}
+
+test "altered contents that are never answered after a crash are a doubt" {
+  report = check(Grocer { stalling: :for_ever_after_a_crash }, lone_order, memory: 24h)
+  expect report.is_safe() and report.doubts[0].kind == :unanswered_reuse
+  expect report.doubts[0].trace.last() == "86400.999999s: a (altered) at admit: says it's busy"
+  expect doubts_of(report) == [
+    "a: its key is reused with order(2) once the handler has crashed after step 1",
+    "no_answer: the altered contents of a were never answered",
+  ]
+}
+
+test "but not if they only wait for the original to finish" {
+  report = check(Grocer { stalling: :until_saved }, lone_order, memory: 24h)
+
+  // The lock rules out two stalls, and after a crash they go unanswered at the last moment.
+  expect report.is_safe() and report.skipped == 3 and report.doubts == []
+}
+
+// Opens at 1s, and then takes two steps. After a crash between those, it never answers another
+// body.
+data Kiosk { is_serving: Bool = false, is_jammed: Bool = false }
+
+Kiosk is Handler {
+  Body = Int
+  Reply = Bool
+  Effect = Text
+  Stage = Bool
+
+  first_stage = false
+
+  fn step(edit self, edit call: Call<Int, Text>, has_begun: Bool) -> Step<Bool, Bool> {
+    if call.body != 1 {
+      return if @is_jammed { :wait } else { :refuse }
+    }
+
+    if call.now < 1s { return :wait }
+    @is_serving = not has_begun
+    if has_begun { :reply(true) } else { :next(true) }
+  }
+
+  fn state(self) -> State { Map() }
+
+  fn restart(edit self) { @is_jammed = @is_serving }
+}
+
+test "nor if they had half of the period or less" {
+  memory = each(2s, 2s + 1us)
+  report = check(Kiosk {}, [Request { key: "a", body: 1, pause: 0s, altered: [2] }], memory)
+  expect report.is_safe() and report.skipped == 1
+  expect report.doubts.size == if memory > 2s { 1 } else { 0 }
+}
+
+test "a request has one doubt of each kind, and the first line counts them" {
+  grocer = Grocer { gateway: :holds_keys_for_an_hour, stalling: :for_ever_after_a_crash }
+  report = check(grocer, lone_order, memory: 24h)
+  expect report.doubts.map(doubt => doubt.kind) == [:unlike_both_runs, :unanswered_reuse]
+  expect "{report}".lines()[0].ends_with(" skipped. 2 doubts.")
 }

@@ -4,8 +4,9 @@ import sendtwice { Harm }
 import ./till { first_finding }
 import ./trap { Fault, Trap, check_trap }
 
-// `can_wait` says that the last step's client is excused if it's never answered.
-data Case { order: Str, scenario: Str, can_wait: Bool = false }
+// `can_wait` says that the last step's client is excused if it's never answered, and
+// `is_doubtful` that it's then shown as a doubt.
+data Case { order: Str, scenario: Str, can_wait: Bool = false, is_doubtful: Bool = false }
 
 const last_moment = "just before the memory period ends"
 
@@ -37,6 +38,7 @@ const reuses: List<Case> = [
     order: "a1 crash ax",
     scenario: "once the handler has crashed after step 1",
     can_wait: true,
+    is_doubtful: true,
   },
   Case { order: "a1 a2 crash ax", scenario: "with b once the handler has crashed after step 2" },
 ]
@@ -74,6 +76,7 @@ test "a client that's never answered is reported, unless it may rightly be waiti
   if case.can_wait {
     report = check_trap(Trap { order: case.order, fault: :hangs })
     expect report.is_safe() and report.skipped == 1
+    expect report.doubts.size == if case.is_doubtful { 1 } else { 0 }
   } else {
     expect is_found(case, :hangs, :no_answer)
   }

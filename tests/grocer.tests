@@ -11,9 +11,12 @@ pub type Gateway =
   | holds_keys_for_an_hour  // It also gives each charge an id.
   | charges_every_time
 
+// When different contents are told that the key is busy, in place of being refused.
+pub type Stalling = until_saved | for_ever_after_a_crash
+
 type Stage = admit | charge | save | pack(until: Duration)
 
-data Record { ask: Ask, is_saved: Bool = false }
+data Record { ask: Ask, is_saved: Bool = false, was_cut_short: Bool = false }
 
 pub data Grocer {
   gateway: Gateway = :holds_keys,
@@ -21,6 +24,7 @@ pub data Grocer {
   large_order_takes: Duration? = none,
   // Whether an order waits to be saved for as long as a newer key has been recorded.
   yields_to_newer_keys: Bool = false,
+  stalling: Stalling? = none,
   price: Int = 450,
   records: Map<Text, Record> = Map(),
   locks: Set<Text> = Set(),
@@ -58,12 +62,22 @@ pub Grocer is Handler {
 
   fn state(self) -> State { Map.of_pairs([("price", "{@price}")]) }
 
-  fn restart(edit self) { @locks.clear() }
+  fn restart(edit self) {
+    @locks.clear()
+    for _, edit record in @records {
+      if not record.is_saved { record.was_cut_short = true }
+    }
+  }
 }
 
 fn Grocer.admit(edit self, call: Call<Ask, Text>) -> Step<Stage, Text> {
   record = @records.get_or_insert(call.key, Record { ask: call.body })
-  if record.ask != call.body { return :refuse }
+  if record.ask != call.body {
+    stalls = (@stalling == :until_saved and not record.is_saved)
+      or (@stalling == :for_ever_after_a_crash and record.was_cut_short)
+    return if stalls { :busy } else { :refuse }
+  }
+
   if record.is_saved { return :reply("ok") }
   if call.body is :set_price(price) {
     @price = price
