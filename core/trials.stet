@@ -40,8 +40,8 @@ pub fn plan<H: Handler>(clean: [Exchange<H>], target: Size, limits: Limits) -> L
   claim has_resends(result, target, last_in_time(clean, target))
   claim has_crashes(result, target, last_in_time(clean, target), clean[target].steps)
 
-  // Its key is reused with each other body.
-  claim has_reuses(result, clean[target].other_bodies.size)
+  // Its key is reused with each other body: once it's answered, and after each of its steps.
+  claim has_reuses(result, clean[target].other_bodies.size, clean[target].steps)
 
   last = last_in_time(clean, target)
   trials = resends(target, last)
@@ -68,10 +68,12 @@ spec fn has_crashes(trials: [Trial], target: Size, last: Size, all_steps: Int) -
   }
 }
 
-spec fn has_reuses(trials: [Trial], bodies: Size) -> Bool {
+spec fn has_reuses(trials: [Trial], bodies: Size, all_steps: Int) -> Bool {
   every body in 0..bodies {
     trials.has(:reused(Size(body), :at_once))
       and trials.has(:reused(Size(body), :at_last_moment(0s)))
+      and (every steps in 1..all_steps { trials.has(:reused(Size(body), :running(steps))) })
+      and every steps in 1..=all_steps { trials.has(:reused(Size(body), :crashed(steps))) }
   }
 }
 
@@ -127,10 +129,12 @@ fn overlaps<H: Handler>(
 }
 
 fn reuses(bodies: Size, all_steps: Int) -> List<Trial> {
-  claim has_reuses(result, bodies)
+  claim has_reuses(result, bodies, all_steps)
 
   var trials = List<Trial>()
   for body in 0..bodies {
+    invariant has_reuses(trials, body, all_steps)
+
     trials.push(:reused(body, :at_once))
     trials.push(:reused(body, :at_last_moment(0s)))
     for steps in 1..all_steps { trials.push(:reused(body, :running(steps))) }
@@ -142,20 +146,43 @@ fn reuses(bodies: Size, all_steps: Int) -> List<Trial> {
 
 // These start at the original's first effect. Until then, altered contents may take its place.
 fn abandonments<H: Handler>(clean: [Exchange<H>], target: Size, limits: Limits) -> List<Trial> {
+  // A crash that's tried with the first of the other bodies is tried with them all.
+  claim has_whole_abandonments(result, clean[target].other_bodies.size, clean[target].steps)
+
+  bodies = clean[target].other_bodies.size
   var trials = List<Trial>()
   for steps in 1..clean[target].steps {
+    invariant has_whole_abandonments(trials, bodies, steps)
+    invariant every later in steps..clean[target].steps {
+      not trials.has(:reused(0, :abandoned(later, 0s)))
+    }
+
     var replay = Replay.new(clean, target, limits)
     original = replay.start_copy(steps, is_watched: true) catch _ {
       panic("the original goes as it did in the clean run")
     }
 
     if not original.had_effect { continue }
-    for body in 0..clean[target].other_bodies.size {
+    for body in 0..bodies {
+      invariant every done in 0..body { trials.has(:reused(Size(done), :abandoned(steps, 0s))) }
+      invariant has_whole_abandonments(trials, bodies, steps)
+      invariant every later in steps + 1..clean[target].steps {
+        not trials.has(:reused(0, :abandoned(later, 0s)))
+      }
+
       trials.push(:reused(body, :abandoned(steps, 0s)))
     }
   }
 
   trials
+}
+
+spec fn has_whole_abandonments(trials: [Trial], bodies: Size, all_steps: Int) -> Bool {
+  every steps in 1..all_steps {
+    if trials.has(:reused(0, :abandoned(steps, 0s))) {
+      every body in 0..bodies { trials.has(:reused(Size(body), :abandoned(steps, 0s))) }
+    }
+  }
 }
 
 // Counts the places where a duplicate can be paused, if it arrives after that many steps. Those
