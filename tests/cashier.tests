@@ -7,9 +7,10 @@ import ./till { first_finding }
 type Habit =
   | plain
   | lets_larger_amounts_take_over  // They can once a record is an hour old, if it has no reply.
-  | removes_the_record             // It does that after the charge, and a crash puts it back.
+  | removes_the_record  // It does that after the charge, and a crash puts it back.
+  | works_under_a_lock  // It locks the key for the charge, and then takes thirty steps of a second.
 
-type Stage = admit | charge | remove | save
+type Stage = admit | charge | remove | work(done: Int, until: Duration) | save
 
 data Record { amount: Int, arrived: Duration, is_saved: Bool = false }
 
@@ -18,6 +19,7 @@ data Cashier {
   records: Map<Text, Record> = Map(),
   removed: Map<Text, Record> = Map(),
   gateway_keys: Set<Text> = Set(),
+  locks: Set<Text> = Set(),
 }
 
 Cashier is Handler {
@@ -36,6 +38,10 @@ Cashier is Handler {
         if @records.swap_remove(call.key) is some(record) { @removed[call.key] = record }
         :next(:save)
       }
+      :work(done, until) => {
+        if call.now < until { return :wait }
+        :next(if done + 1 < 30 { :work(done + 1, call.now + 1s) } else { :save })
+      }
       :save => @save(call)
     }
   }
@@ -45,6 +51,7 @@ Cashier is Handler {
   fn restart(edit self) {
     for key, record in @removed { @records[key] = record }
     @removed.clear()
+    @locks.clear()
   }
 }
 
@@ -61,14 +68,24 @@ fn Cashier.admit(edit self, call: Call<Int, Text>) -> Step<Stage, Text> {
 }
 
 fn Cashier.charge(edit self, edit call: Call<Int, Text>) -> Step<Stage, Text> {
+  if @habit == :works_under_a_lock {
+    if @locks.has(call.key) { return :wait }
+    @locks.add(call.key)
+  }
+
   if not @gateway_keys.has(call.key) { call.emit("charge {call.body}") }
   @gateway_keys.add(call.key)
-  :next(if @habit == :removes_the_record { :remove } else { :save })
+  match @habit {
+    :removes_the_record => :next(:remove)
+    :works_under_a_lock => :next(:work(0, call.now + 1s))
+    :plain | :lets_larger_amounts_take_over => :next(:save)
+  }
 }
 
 fn Cashier.save(edit self, call: Call<Int, Text>) -> Step<Stage, Text> {
   @records[call.key] = Record { amount: call.body, arrived: call.now, is_saved: true }
   _ = @removed.swap_remove(call.key)
+  _ = @locks.swap_remove(call.key)
   :reply("ok")
 }
 
@@ -96,4 +113,8 @@ test "altered contents are sent to a running request after its third step too" {
     "its key is reused with 449 after step 3",
     "accepted_reuse: a got the reply ok for different contents, and wasn't refused",
   ]
+}
+
+test "either copy has time for many short waits, while the other waits for its lock" {
+  expect check_cashier(:works_under_a_lock).is_safe()
 }
