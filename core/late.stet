@@ -23,9 +23,20 @@ pub fn Outcome.ends_as<Reply: Equal + Owned, Effect: Key + Copy + Owned>(
   self,
   other: Outcome<Reply, Effect>,
 ) -> Bool {
+  claim result == @is_same_ending(other)
+
   @answers == other.answers
     and @state == other.state
     and miscounts(other.effects, @effects).is_empty()
+}
+
+pub spec fn Outcome.is_same_ending<Reply: Equal + Owned, Effect: Key + Owned>(
+  self,
+  other: Outcome<Reply, Effect>,
+) -> Bool {
+  @answers == other.answers
+    and @state == other.state
+    and every effect: Effect { copies(@effects, effect) == copies(other.effects, effect) }
 }
 
 // Whether each effect happened as often as in one of the two, or some number of times in between,

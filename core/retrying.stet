@@ -103,8 +103,8 @@ fn Replay.judge_exactly(edit self, seen: Outcome<H.Reply, H.Effect>) {
   if not @problems.is_empty() { fail Stopped {} }
 }
 
-// Judges a late retry's effects and state, and returns whether its effects and replies are the
-// clean run's.
+// Judges a late retry's effects and state, and notes any doubt about how it ended. Returns
+// whether its effects and replies are the clean run's.
 fn Replay.judge_late(edit self, seen: Outcome<H.Reply, H.Effect>, retried_at: Duration) -> Bool {
   claim if succeeds and result {
     seen.answers.size == @sent - @target and @are_right(seen.answers, @target)
@@ -115,6 +115,15 @@ fn Replay.judge_late(edit self, seen: Outcome<H.Reply, H.Effect>, retried_at: Du
   }
 
   claim if (old self).has_outcome(seen) and @problems.is_empty() and succeeds { @is_excused() }
+
+  // It raises a doubt exactly when all were answered, and they ended as neither run does.
+  claim if succeeds and (old @misgiving) is none {
+    if seen.is_answered() and not seen.is_same_ending((old self).clean_outcome()) {
+      @late_runs is some(runs) and (@misgiving is none) == seen.is_same_ending(runs.reordered)
+    } else {
+      @misgiving is none
+    }
+  }
 
   clean = @clean_outcome()
   has_clean_effects = miscounts(clean.effects, seen.effects).is_empty()

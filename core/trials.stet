@@ -4,7 +4,7 @@ import ./clean { Exchange, is_valid, last_in_time }
 import ./handler { Handler }
 import ./judge { Problem }
 import ./replay { Misgiving, Replay, Stopped }
-import ./report { Doubt, Finding, Report, has_doubt, is_news }
+import ./report { Doubt, DoubtKind, Finding, Report, has_doubt, is_news }
 import ./run { Endless, Limits, TooLate }
 
 // `steps` is how many the original takes before it's disturbed, and `after` is the position of the
@@ -44,13 +44,20 @@ pub fn plan<H: Handler>(clean: [Exchange<H>], target: Size, limits: Limits) -> L
   claim has_reuses(result, clean[target].other_bodies.size, clean[target].steps)
 
   last = last_in_time(clean, target)
+  retries = crashes(target, last, clean[target].steps)
+  spec crash_trials = retries
   trials = resends(target, last)
-    + crashes(target, last, clean[target].steps)
+    + retries
     + overlaps(clean, target, last, limits)
     + reuses(clean[target].other_bodies.size, clean[target].steps)
     + abandonments(clean, target, limits)
 
-  trials + trials.filter_map(trial => trial.with_enough_time(clean, target, limits))
+  planned = trials + trials.filter_map(trial => trial.with_enough_time(clean, target, limits))
+
+  // Without these steps, the proof takes a long search.
+  prove every trial in crash_trials { planned.has(trial) }
+  proof crashes_are_kept(crash_trials, planned, target, last, clean[target].steps)
+  planned
 }
 
 spec fn has_resends(trials: [Trial], target: Size, last: Size) -> Bool {
@@ -66,6 +73,18 @@ spec fn has_crashes(trials: [Trial], target: Size, last: Size, all_steps: Int) -
         trials.has(:crashed_and_retried_late(steps, Size(after)))
       }
   }
+}
+
+proof fn crashes_are_kept(
+  some_trials: [Trial],
+  trials: [Trial],
+  target: Size,
+  last: Size,
+  all_steps: Int,
+) {
+  require has_crashes(some_trials, target, last, all_steps)
+  require every trial in some_trials { trials.has(trial) }
+  claim has_crashes(trials, target, last, all_steps)
 }
 
 spec fn has_reuses(trials: [Trial], bodies: Size, all_steps: Int) -> Bool {
@@ -252,6 +271,20 @@ pub spec fn has_pass<H: Handler>(clean: [Exchange<H>], target: Size, limits: Lim
   }
 }
 
+// Whether any of those trials is skipped with that kind of doubt.
+spec fn raises<H: Handler>(
+  trials: [Trial],
+  clean: [Exchange<H>],
+  target: Size,
+  limits: Limits,
+  kind: DoubtKind,
+) -> Bool {
+  any trial in trials {
+    trial.play_out(clean, target, limits).verdict is :skipped(some(misgiving))
+      and misgiving.kind == kind
+  }
+}
+
 // Plays each of one request's trials, and adds it to the report.
 pub fn play_all<H: Handler>(
   edit outcome: Report,
@@ -265,7 +298,14 @@ pub fn play_all<H: Handler>(
   claim outcome.findings.is_empty()
     == ((old outcome.findings).is_empty() and outcome.failed == old outcome.failed)
 
-  key = clean[target].request.key
+  // The request gets a doubt of each kind that its trials raise, and no doubt is dropped.
+  claim (old outcome.doubts).is_prefix_of(outcome.doubts)
+  claim every kind: DoubtKind {
+    has_doubt(outcome.doubts, clean[target].request.key, kind)
+      == (has_doubt(old outcome.doubts, clean[target].request.key, kind)
+        or raises(plan(clean, target, limits), clean, target, limits, kind))
+  }
+
   trials = plan(clean, target, limits)
   for at, trial in trials {
     invariant outcome.failed >= old outcome.failed and outcome.passed >= old outcome.passed
@@ -275,26 +315,65 @@ pub fn play_all<H: Handler>(
       == any done in trials[..at] { done.play_out(clean, target, limits).verdict is :passed }
     invariant outcome.findings.is_empty()
       == ((old outcome.findings).is_empty() and outcome.failed == old outcome.failed)
+    invariant (old outcome.doubts).is_prefix_of(outcome.doubts)
+    invariant every kind: DoubtKind {
+      has_doubt(outcome.doubts, clean[target].request.key, kind)
+        == (has_doubt(old outcome.doubts, clean[target].request.key, kind)
+          or raises(trials[..at], clean, target, limits, kind))
+    }
 
     match trial.play_out(clean, target, limits).verdict {
       :passed => outcome.passed += 1
       :skipped(misgiving) => {
         outcome.skipped += 1
-        if misgiving is some(Misgiving { kind, problems })
-            and not has_doubt(outcome.doubts, key, kind) {
-          (scenario, trace) = trial.explain(clean, target, limits)
-          outcome.doubts.push(Doubt { kind, key, scenario, problems, trace })
+        if misgiving is some(raised) {
+          trial.keep_doubt(edit outcome.doubts, raised, clean, target, limits)
         }
       }
       :failed(problems) => {
         outcome.failed += 1
-        if is_news(outcome.findings, key, problems) {
-          (scenario, trace) = trial.explain(clean, target, limits)
-          outcome.findings.push(Finding { key, scenario, problems, trace })
-        }
+        trial.keep_finding(edit outcome.findings, problems, clean, target, limits)
       }
     }
   }
+}
+
+// Adds a failed trial to the findings, if it shows a harm that's new for its request.
+fn Trial.keep_finding<H: Handler>(
+  self,
+  edit findings: List<Finding>,
+  problems: [Problem],
+  clean: [Exchange<H>],
+  target: Size,
+  limits: Limits,
+) {
+  claim findings.is_empty() == ((old findings).is_empty() and problems.is_empty())
+
+  key = clean[target].request.key
+  if not is_news(findings, key, problems) { return }
+  (scenario, trace) = @explain(clean, target, limits)
+  findings.push(Finding { key, scenario, problems, trace })
+}
+
+// Adds a skipped trial to the doubts, if it's its request's first of that kind.
+fn Trial.keep_doubt<H: Handler>(
+  self,
+  edit doubts: List<Doubt>,
+  misgiving: Misgiving,
+  clean: [Exchange<H>],
+  target: Size,
+  limits: Limits,
+) {
+  claim (old doubts).is_prefix_of(doubts)
+  claim every kind: DoubtKind {
+    has_doubt(doubts, clean[target].request.key, kind)
+      == (has_doubt(old doubts, clean[target].request.key, kind) or kind == misgiving.kind)
+  }
+
+  key = clean[target].request.key
+  if has_doubt(doubts, key, misgiving.kind) { return }
+  (scenario, trace) = @explain(clean, target, limits)
+  doubts.push(Doubt { kind: misgiving.kind, key, scenario, problems: misgiving.problems, trace })
 }
 
 // Plays a trial again, and returns its scenario and its steps. Recording those is too slow to do
