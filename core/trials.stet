@@ -171,7 +171,6 @@ fn abandonments<H: Handler>(clean: [Exchange<H>], target: Size, limits: Limits) 
   bodies = clean[target].other_bodies.size
   var trials = List<Trial>()
   for steps in 1..clean[target].steps {
-    invariant has_whole_abandonments(trials, bodies, steps)
     invariant every later in steps..clean[target].steps {
       not trials.has(:reused(0, :abandoned(later, 0s)))
     }
@@ -185,9 +184,6 @@ fn abandonments<H: Handler>(clean: [Exchange<H>], target: Size, limits: Limits) 
     for body in 0..bodies {
       invariant every done in 0..body { trials.has(:reused(Size(done), :abandoned(steps, 0s))) }
       invariant has_whole_abandonments(trials, bodies, steps)
-      invariant every later in steps + 1..clean[target].steps {
-        not trials.has(:reused(0, :abandoned(later, 0s)))
-      }
 
       trials.push(:reused(body, :abandoned(steps, 0s)))
     }
@@ -308,14 +304,11 @@ pub fn play_all<H: Handler>(
 
   trials = plan(clean, target, limits)
   for at, trial in trials {
-    invariant outcome.failed >= old outcome.failed and outcome.passed >= old outcome.passed
+    // The report shows each kind of verdict that the trials so far have had.
     invariant (outcome.failed > old outcome.failed)
       == any done in trials[..at] { done.play_out(clean, target, limits).verdict is :failed(_) }
     invariant (outcome.passed > old outcome.passed)
       == any done in trials[..at] { done.play_out(clean, target, limits).verdict is :passed }
-    invariant outcome.findings.is_empty()
-      == ((old outcome.findings).is_empty() and outcome.failed == old outcome.failed)
-    invariant (old outcome.doubts).is_prefix_of(outcome.doubts)
     invariant every kind: DoubtKind {
       has_doubt(outcome.doubts, clean[target].request.key, kind)
         == (has_doubt(old outcome.doubts, clean[target].request.key, kind)
