@@ -4,7 +4,7 @@
 1. If my handler does something once more, or once less, than in the clean run, I'm told. The order
    of the effects doesn't matter. The one exception is what a late retry may rightly have changed,
    and that trial is skipped. A second charge at a new price or with a new id is skipped that way,
-   and shown as a doubt.
+   and is left to rule 8.
 2. I'm never blamed for a duplicate or a retry that arrives after the memory period that I declared.
 3. If a reused key with different contents isn't refused, or has any effect, I'm told. But they may
    wait behind a crash that left the original half done, and that trial is skipped. It's a doubt if
@@ -21,7 +21,7 @@
 6. "Safe" means that each request in my script passed at least one trial. A script that can't be
    checked is an error.
 7. If a retry within the memory period repeats an effect, I'm told, however late it comes after a
-   crash. If the repeat differs, as in 1, I'm told by a doubt.
+   crash. A repeat at a new price or with a new id is left to rule 8.
 8. If a late retry and the requests sent ahead of it are answered, and end as neither the clean run
    nor the reordered run does, I'm told, by a finding or a doubt.
 9. A doubt never changes the verdict, the counts of trials or the findings.
