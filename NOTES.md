@@ -1,23 +1,26 @@
 # Notes
 
 ## Rules that must always hold
-1. If my handler does something once more, or once less, than in the clean run, I'm told. The order
-   of the effects doesn't matter. The one exception is what a late retry may rightly have changed,
-   and that trial is skipped. A second charge at a new price or with a new id is skipped that way,
-   and is left to rule 8.
+1. If my handler or its worker does something once more, or once less, than in the clean run, I'm
+   told, even after the last request. The order of the effects doesn't matter. The one exception is
+   what a late retry may rightly have changed, and that trial is skipped. A second charge at a new
+   price or with a new id is skipped that way, and is left to rule 8.
 2. I'm never blamed for a duplicate or a retry that arrives after the memory period that I declared.
 3. If a reused key with different contents isn't refused, or has any effect, I'm told. But they may
    wait behind a crash that left the original half done, and that trial is skipped. It's a doubt if
-   they had more than half of the period, and were never answered.
+   they had more than half of the period, and were never answered. Work that they leave for the
+   worker is an effect, but what it does for the original is never blamed on them.
 4. If a duplicate gets a different reply, or an old request undoes newer work, I'm told, with the
    same exception as in 1. So a retry that starts over may put back an old value, as in the
    reordered run.
 5. A handler that is safe to send twice passes, whether it makes a duplicate wait, turns it away as
    busy or lets it take over, and even when a late retry changes the order in which requests finish.
-   Three things are blamed even so, since I'd rather have a false alarm than miss harm:
+   So does a sound outbox, with a lease or without. Four things are blamed even so, since I'd rather
+   have a false alarm than miss harm:
    - an effect or a value that differs because requests overlap, if the replies don't show it
    - an item that a late retry gives back, if that looks like an overwrite
    - a copy that misses a cutoff because a lease or altered contents held it up
+   - a worker whose effects depend on when it runs, such as a digest
 6. "Safe" means that each request in my script passed at least one trial. A script that can't be
    checked is an error.
 7. If a retry within the memory period repeats an effect, I'm told, however late it comes after a
@@ -25,6 +28,7 @@
 8. If a late retry and the requests sent ahead of it are answered, and end as neither the clean run
    nor the reordered run does, I'm told, by a finding or a doubt.
 9. A doubt never changes the verdict, the counts of trials or the findings.
+10. A handler without a worker needs no line about one, and gets no trial, word or delay for one.
 
 ## Other rules
 - The memory period starts when the key first arrives, and duplicates don't extend it. Its very end
@@ -63,3 +67,24 @@
 - These scripts are errors: an empty one, one that repeats a key or has a negative pause, one whose
   altered body equals the request's own, and one with a request that's refused or never answered in
   the clean run. So is a memory period of 0s or less.
+- The worker has no turn before the script's first request. Nor does it get two turns at one instant
+  if nothing has happened in between, so a wait that follows a turn starts with its 1s delay.
+- In every trial, a crash after a request's last step comes before the worker's turn.
+- The worker's steps that a crash or a stall follows are those from the request's answer until it's
+  done in the clean run, including any that are blocked. `max_steps` limits its steps in one turn.
+- When a stalled worker goes on, it goes ahead of the second, which stays until it's next done. If
+  the clean run had to wait for the worker after a later request, the first goes on in two trials:
+  as soon as that request is answered, and once the second is done with it.
+- The last copy of a trial comes before a later request if the wait for the worker after that one
+  would outlast the period.
+- A request that's been answered isn't half done, even if a crash lost its reply or an earlier
+  attempt. A trial in which the worker is never done is judged as one that ran out of time.
+- A worker has no key, so a late retry's own repeats are those of its own steps. They're compared with
+  all that the request and the worker did for it in the clean run.
+- Altered contents have left work if the worker then has an effect more often, or leaves a value
+  otherwise, than both without them and in the clean run. If they make some other difference to an
+  abandoned request, it's retried, and compared with the clean run.
+- If altered contents win a race, the original is the one that's refused. It has left work if the
+  worker does more than it would for those contents alone.
+- A crash has left a request "with some effect" if the worker then does something that it wouldn't
+  have done without the request.
