@@ -15,6 +15,9 @@ pub trait Handler = handler.Handler
 pub type Request<Body: Owned> = handler.Request<Body>
 pub type Call<Body: Owned, Effect: Owned> = handler.Call<Body, Effect>
 pub type Step<Stage: Owned, Reply: Owned> = handler.Step<Stage, Reply>
+pub trait Worker = handler.Worker
+pub type WorkerCall<Effect: Owned> = handler.WorkerCall<Effect>
+pub type WorkerStep<Stage: Owned> = handler.WorkerStep<Stage>
 pub type State = states.State
 pub type ScriptError = clean.ScriptError
 pub type Report = report.Report

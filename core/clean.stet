@@ -17,6 +17,8 @@ pub type ScriptError =
   | refused(Text)
   | unanswered(Text)
   | endless(Text)
+  | unfinished_worker(Text)
+  | endless_worker(Text)
   | nothing_checked(Text)
 
 ScriptError is Shown {
@@ -32,13 +34,17 @@ ScriptError is Shown {
       :refused(key) => "the handler refused {key} in the clean run, where no key is reused"
       :unanswered(key) => "{key} wasn't answered within the memory period in the clean run"
       :endless(key) => "{key} took more than max_steps steps in the clean run"
+      :unfinished_worker(key) =>
+        "the worker wasn't done within a memory period of answering {key} in the clean run"
+      :endless_worker(key) =>
+        "the worker took more than max_steps steps around {key} in the clean run"
       :nothing_checked(key) =>
         "every trial of {key} was skipped, since the memory period left it too little time"
     }
   }
 }
 
-// What happened to one request.
+// What happened to one request, from the worker's turn before it until the worker was done.
 pub data Exchange<H: Handler> {
   request: Request<H.Body>,
   // The bodies that its key is to be reused with.
@@ -92,7 +98,8 @@ pub fn run_clean<H: Handler>(
       fail :repeated_key(request.key)
     }
 
-    exchanges.push(exchange(edit run, request, bodies_for_reuse<H>(script, request)))
+    other_bodies = bodies_for_reuse<H>(script, request)
+    exchanges.push(exchange(edit run, request, other_bodies, is_first: exchanges.is_empty()))
   }
 
   exchanges
@@ -137,6 +144,7 @@ fn exchange<H: Handler>(
   edit run: Run<H>,
   request: Request<H.Body>,
   take other_bodies: List<H.Body>,
+  is_first: Bool,
 ) -> Exchange<H> fails ScriptError {
   claim run.limits == old run.limits
   claim if succeeds {
@@ -148,8 +156,8 @@ fn exchange<H: Handler>(
     identical(result.handler_before, old run.handler) and result.state_after == run.handler.state()
   }
 
-  claim if succeeds and (old run.effects).is_empty() {
-    run.effects.is_empty() and every effect: H.Effect {
+  claim if succeeds and (old run).has_taken_all() {
+    run.has_taken_all() and every effect: H.Effect {
       copies(result.effects, effect)
         == copies(run.record.emitted, effect) - copies(old run.record.emitted, effect)
     }
@@ -174,8 +182,12 @@ fn exchange<H: Handler>(
   run.wait_until(run.now + request.pause)
   handler_before = run.handler
   var client = run.first_client(request)
-  run.persist(edit client) catch e {
+  {
+    if not is_first { run.give_turn() }
+    run.persist(edit client)
+  } catch e {
     match e {
+      Endless(endless) if endless.key is none => fail :endless_worker(request.key)
       Endless(_) => fail :endless(request.key)
       TooLate(_) => panic("a request is only run within the period that it starts")
     }
@@ -183,12 +195,15 @@ fn exchange<H: Handler>(
 
   answer = client.answer else fail :unanswered(request.key)
   :reply(reply) = answer else fail :refused(request.key)
+  answered_at = run.now
+  is_done = run.wait_for_worker() catch Endless(_) { fail :endless_worker(request.key) }
+  if not is_done { fail :unfinished_worker(request.key) }
   Exchange {
     request,
     other_bodies,
     handler_before,
     period: client.period,
-    answered_at: run.now,
+    answered_at,
     steps: client.steps,
     reply,
     effects: run.take_effects(),

@@ -52,8 +52,26 @@ spec fn Replay.has_judged_since(self, earlier: Replay<H>) -> Bool {
   @has_missed_nothing() or not earlier.has_missed_nothing()
 }
 
-// Fails unless all that has happened so far matches the clean run.
+// Waits for the worker, and fails unless all that has happened by then matches the clean run.
 pub fn Replay.compare(edit self) {
+  claim succeeds == @problems.is_empty() or not fails Stopped(_)
+  claim @has_judged_since(old self)
+  claim if succeeds { @matches_clean_run() }
+
+  @await_worker()
+  @compare_now()
+}
+
+// Ends the trial if the worker is never done.
+fn Replay.await_worker(edit self) {
+  if @run.wait_for_worker() { return }
+
+  @problems.push(worker_problem())
+  @judge_unfinished()
+  fail Stopped {}
+}
+
+fn Replay.compare_now(edit self) {
   claim succeeds == ((old @problems).is_empty() and (old self).matches_clean_run())
   claim succeeds == @problems.is_empty()
   claim @has_judged_since(old self)
@@ -91,11 +109,12 @@ pub fn Replay.judge_unfinished(edit self) {
   claim @problems.is_empty() == ((old @problems).is_empty() and @has_no_extra_effect())
 
   expected = effects_of(@clean[@compared..@sent])
-  @problems.append(excess_problems(effects_of(@clean[..@compared]), expected, @run.effects))
+  @problems.append(excess_problems(effects_of(@clean[..@compared]), expected, @run.all_effects()))
 }
 
 pub fn Replay.judge_endless(edit self, endless: Endless) {
-  detail = "{endless.key} was still running after {endless.max_steps} steps (max_steps)"
+  name = endless.key else "the worker"
+  detail = "{name} was still running after {endless.max_steps} steps (max_steps)"
   @problems.push(Problem { harm: :no_answer, detail })
 }
 

@@ -26,6 +26,9 @@ pub trait Handler: Copy + Owned {
   // How far an attempt has got, and all that it holds in local variables.
   type Stage: Copy + Owned + Shown
 
+  // The same for the background worker, if there is one.
+  type WorkerStage: Worker = NoWorker
+
   const first_stage: Self.Stage
 
   // Does one piece of work that can't be interrupted, such as a transaction or an outside call.
@@ -34,6 +37,15 @@ pub trait Handler: Copy + Owned {
     edit call: Call<Self.Body, Self.Effect>,
     stage: Self.Stage,
   ) -> Step<Self.Stage, Self.Reply> uses nothing
+
+  // Does one such piece of the background worker's work.
+  work(
+    edit self,
+    edit _call: WorkerCall<Self.Effect>,
+    _stage: Self.WorkerStage,
+  ) -> WorkerStep<Self.WorkerStage> uses nothing {
+    :done
+  }
 
   // The state that users care about, such as balances. Records of keys and locks are left out.
   state(self) -> State uses nothing
@@ -65,3 +77,33 @@ pub fn Call.new(take key: Text, take body: Body, now: Duration) -> Call<Body, Ef
 
 // Reports an outside effect.
 pub fn Call.emit(edit self, take effect: Effect) { @effects.push(effect) }
+
+// The stages of a background worker. The first is given here and not in Handler, where it would
+// need a default, and a worker whose author left it out would silently go unchecked.
+pub trait Worker: Copy + Owned + Shown {
+  // Only NoWorker has none.
+  const first_stage: Self?
+}
+
+pub data NoWorker {}
+
+NoWorker is Worker { first_stage = none }
+
+// How a worker's step ends.
+pub type WorkerStep<Stage: Owned> =
+  | next(Stage)  // It goes on from this stage.
+  | done         // Nothing is left to do, not even work that's leased or not yet due.
+  | busy         // It starts over later.
+  | wait         // It's blocked, and tries this step again later.
+
+// What a worker's step is told, and where it reports its outside effects.
+pub type WorkerCall<Effect: Owned> {
+  // The time since the script started.
+  pub readonly now: Duration,
+  pub readonly effects: List<Effect>,
+}
+
+pub fn WorkerCall.new(now: Duration) -> WorkerCall<Effect> { WorkerCall { now, effects: [] } }
+
+// Reports an outside effect.
+pub fn WorkerCall.emit(edit self, take effect: Effect) { @effects.push(effect) }

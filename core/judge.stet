@@ -13,7 +13,7 @@ pub type Harm =
   | wrong_state  // A value differs in some other way.
   | accepted_reuse  // A key was reused with different contents, and wasn't refused.
   | reuse_had_effect  // Such a request had an outside effect, or changed the state.
-  | no_answer  // A request was blocked for the whole memory period, or never stopped running.
+  | no_answer  // A request or the worker was blocked for a whole memory period, or never stopped.
 
 pub data Problem { harm: Harm, detail: Text }
 
@@ -85,6 +85,10 @@ pub fn silence_problem(key: Str) -> Problem {
     harm: :no_answer,
     detail: "{key} was still busy or waiting when its memory period ended",
   }
+}
+
+pub fn worker_problem() -> Problem {
+  Problem { harm: :no_answer, detail: "the worker was still busy or waiting after a memory period" }
 }
 
 // Judges a request that reused a key with different contents. It may not have an answer yet.

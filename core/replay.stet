@@ -7,7 +7,7 @@ import ./counts { copies, copies_add_up, miscounts }
 import ./handler { Handler }
 import ./judge {
   Problem, Snapshot, effect_problems, excess_problems, overwrites, reply_problem, reuse_problems,
-  silence_problem, state_problems, value_problem,
+  silence_problem, state_problems, value_problem, worker_problem,
 }
 import ./late { Outcome, damaged_names, late_problems }
 import ./period { Period }
@@ -92,7 +92,11 @@ pub spec fn Replay.is_sending(self, client: Client<H>, position: Int) -> Bool {
 
 // Starts just before the target, which the caller is to send.
 pub fn Replay.new(clean: [Exchange<H>], target: Size, limits: Limits) -> Replay<H> {
-  run = Run.new(clean[target].handler_before, clean[target].period.start, limits)
+  var run = Run.new(clean[target].handler_before, clean[target].period.start, limits)
+  if target > 0 {
+    run.give_turn() catch Endless(_) { panic("this turn goes as it did in the clean run") }
+  }
+
   Replay { run, clean, target, sent: target + 1, compared: target }
 }
 
@@ -213,12 +217,12 @@ pub fn Replay.send_through(edit self, last: Size) {
 }
 
 fn Replay.next_client(edit self) -> Client<H> {
-  claim result.period.start == @run.now
-  claim if (old self).is_on_course() { @has_right_period(result) }
+  claim if succeeds { result.period.start == @run.now }
+  claim if succeeds and (old self).is_on_course() { @has_right_period(result) }
 
   exchange = @clean[@sent]
   @sent += 1
-  @run.wait_until(exchange.period.start)
+  @run.work_until(exchange.period.start)
   @run.first_client(exchange.request)
 }
 
@@ -226,7 +230,7 @@ fn Replay.next_client(edit self) -> Client<H> {
 // sends the later requests that fit before it.
 pub fn Replay.go_to_last_moment(edit self, spare: Duration) {
   @send_through(last_in_time(@clean, @target, spare))
-  @run.wait_until(@clean[@target].period.shortened(spare).last_moment())
+  @run.work_until(@clean[@target].period.shortened(spare).last_moment())
 }
 
 // Sends one more copy of the target, as late in the script as it can, in case the disturbance has

@@ -55,7 +55,7 @@ pub fn Replay.retry_late(edit self, steps: Int, last: Size, spare: Duration? = n
   ahead = @send_ahead(last, period)
   can_overwrite = had_written and ahead.is_answered() and @has_clean_state()
 
-  if spare is not none { @run.wait_until(period.last_moment()) }
+  if spare is not none { @run.work_until(period.last_moment()) }
   retried_at = @run.now
   seen = @send_behind(ahead, @client())
   @has_unanswered_retry = seen.answers[0] is none
@@ -232,6 +232,7 @@ fn Replay.send_behind(
   }
 
   @run.persist(edit client)
+  _ = @run.wait_for_worker()
   retry_effects = @run.effects[ahead.effects.size..]
   prove every effect: H.Effect {
     copies(ahead.own + retry_effects, effect) - copies(ahead.own, effect)
@@ -240,7 +241,7 @@ fn Replay.send_behind(
 
   Outcome {
     answers: [client.answer] + ahead.answers,
-    effects: @run.effects,
+    effects: @run.all_effects(),
     own: ahead.own + retry_effects,
     state: @run.handler.state(),
   }
@@ -265,7 +266,7 @@ fn Replay.reordered_outcome(self, sent_at: Duration) -> Outcome<H.Reply, H.Effec
   var replay = Replay.new(@clean, @target, @run.limits)
   outcome = {
     ahead = replay.send_ahead(@sent - 1, @clean[@target].period)
-    replay.run.wait_until(sent_at)
+    replay.run.work_until(sent_at)
     replay.send_behind(ahead, replay.run.first_client(@clean[@target].request))
   } catch Endless(_) {
     return none

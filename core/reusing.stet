@@ -19,7 +19,7 @@ pub fn Replay.reuse_abandoned(edit self, body: Size, steps: Int, spare: Duration
   claim @has_judged_since(old self) or fails Endless(_)
 
   @crash_after(steps)
-  @run.wait_until(@clean[@target].period.shortened(spare).last_moment())
+  @run.work_until(@clean[@target].period.shortened(spare).last_moment())
 
   // They may rightly wait for the retry.
   @is_holding = true

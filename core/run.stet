@@ -1,11 +1,13 @@
 // Runs a handler a step at a time, on behalf of clients.
 
+part working
+
 import ./counts { copies, copies_add_up }
-import ./handler { Call, Handler, Request }
+import ./handler { Call, Handler, Request, Worker, WorkerCall }
 import ./pacing { Pacing }
 import ./period { Period }
 import ./states { State }
-import ./trace { describe_crash, describe_step }
+import ./trace { describe_crash, describe_step, describe_work }
 
 pub type Answer<Reply: Owned> = reply(Reply) | refused
 
@@ -37,6 +39,12 @@ pub data Client<H: Handler> {
 
 pub fn Client.is_active(self) -> Bool {
   @answer is none and @pause != :after_steps(@steps) and @pause != :at_depth(@depth)
+}
+
+// An attempt that's paused at its last step hasn't sent its answer, so a crash can still come
+// first.
+fn Client.has_answer_on_its_way(self) -> Bool {
+  @answer is not none and @pause != :after_steps(@steps)
 }
 
 fn Client.name(self) -> Text {
@@ -84,8 +92,8 @@ pub spec fn Client.shows(self, step: PastStep<H>) -> Bool {
     and (@had_effect or not (@is_watched and step.had_effect()))
 }
 
-// An attempt went past the limit on its steps.
-pub data Endless { key: Text, max_steps: Int }
+// An attempt went past the limit on its steps. The worker has no key.
+pub data Endless { key: Text?, max_steps: Int }
 
 // A trial could only go on after a key's memory period, which would be unfair to the handler.
 pub data TooLate {}
@@ -104,17 +112,26 @@ pub type Run<H: Handler> {
   pub readonly handler: H,
   pub readonly now: Duration,
   pub readonly limits: Limits,
-  // Those that haven't been taken yet.
+  // Those that haven't been taken yet: the requests', and the worker's.
   pub readonly effects: List<H.Effect> = [],
+  pub readonly worker_effects: List<H.Effect> = [],
+  // The workers that take turns, which is none if the handler has none.
+  pub readonly workers: List<Shift<H>>,
+  // When they last had a turn, unless something else has happened since.
+  pub readonly last_turn: Duration? = none,
   // A line for each step, if this starts as a list.
   pub trace: List<Text>? = none,
   pub readonly record: ProofOnly<Record<H>> = proof_only(Record {}),
 } where now >= 0s
   claim every effect: H.Effect {
-    copies(@record.emitted, effect) == copies(@record.taken, effect) + copies(@effects, effect)
+    copies(@record.emitted, effect)
+      == copies(@record.taken, effect) + copies(@effects, effect) + copies(@worker_effects, effect)
   }
 
-  claim if @record.taken.is_empty() { identical(@record.emitted, @effects) }
+  claim if @record.taken.is_empty() and @worker_effects.is_empty() {
+    identical(@record.emitted, @effects)
+  }
+
   claim every step in @record.past { not step.period.is_over(step.at) }
   claim every method except [take_effects] { identical(@record.taken, old @record.taken) }
 
@@ -158,7 +175,7 @@ pub spec fn Run.has_added_for(self, earlier: Run<H>, key: Str) -> Bool {
 }
 
 pub fn Run.new(take handler: H, now: Duration, limits: Limits) -> Run<H> {
-  Run { handler, now, limits }
+  Run { handler, now, limits, workers: starting_workers<H>() }
 }
 
 // Moves the clock on, unless it's already later.
@@ -170,7 +187,8 @@ pub fn Run.first_client(self, request: Request<H.Body>) -> Client<H> {
   Client { key: request.key, body: request.body, period }
 }
 
-// Runs a client's attempt until it's answered, paused or blocked.
+// Runs a client's attempt until it's answered, paused or blocked. Unless it's just paused, the
+// worker then has a turn.
 pub fn Run.advance(edit self, edit client: Client<H>) {
   claim client.continues(old client) and @has_served(old self, client, client)
   claim @has_added_for(old self, client.key)
@@ -186,7 +204,9 @@ pub fn Run.advance(edit self, edit client: Client<H>) {
       fail Endless { key: client.key, max_steps: @limits.max_steps }
     }
 
-    if @step(edit client) is :blocked { return }
+    progress = @step(edit client)
+    if progress is :blocked or client.has_answer_on_its_way() { @give_turn() }
+    if progress is :blocked { return }
     taken += 1
   }
 }
@@ -237,6 +257,8 @@ pub fn Run.persist_both(edit self, edit first: Client<H>, edit second: Client<H>
 pub fn Run.crash(edit self) {
   before = @handler.state()
   @handler.restart()
+  @workers = starting_workers<H>()
+  @last_turn = none
   if edit @trace is some(lines) {
     lines.push("{@now}: {describe_crash(before, @handler.state())}")
   }
@@ -249,15 +271,22 @@ fn Run.back_off(edit self, edit pacing: Pacing, period: Period, progress: Int) -
   true
 }
 
+pub spec fn Run.has_taken_all(self) -> Bool { @effects.is_empty() and @worker_effects.is_empty() }
+
+// Returns the effects that haven't been taken yet.
+pub fn Run.all_effects(self) -> List<H.Effect> { @effects + @worker_effects }
+
 // Returns the effects since the last call.
 pub fn Run.take_effects(edit self) -> List<H.Effect> {
   @record = proof_only(Record { ..@record, taken: @record.emitted })
-  replace(edit @effects, [])
+  var effects = replace(edit @effects, [])
+  effects.append(replace(edit @worker_effects, []))
+  effects
 }
 
 type Progress = moved | blocked
 
-// This is the only place where the handler takes a step.
+// This is the only place where the handler takes a step for a request.
 fn Run.step(edit self, edit client: Client<H>) -> Progress fails TooLate {
   claim fails
     == (old @now.micros() >= old client.period.start.micros() + old client.period.length.micros())
@@ -318,6 +347,7 @@ fn Run.step(edit self, edit client: Client<H>) -> Progress fails TooLate {
   }
 
   @effects.extend(call.effects)
+  @last_turn = none
   client.steps += 1
   match take step {
     :next(stage) => {

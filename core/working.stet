@@ -1,0 +1,97 @@
+// Runs a handler's background worker, between the steps of its requests.
+
+part of run
+
+// How far a worker has got since it was last done.
+pub data Shift<H: Handler> {
+  stage: H.WorkerStage,
+  is_done: Bool = false,
+  // As for a client.
+  depth: Int = 0,
+  furthest: Int = 0,
+}
+
+pub fn has_worker<H: Handler>() -> Bool { first_worker_stage<H.WorkerStage>() is not none }
+
+fn first_worker_stage<Stage: Worker>() -> Stage? { Stage.first_stage }
+
+fn starting_workers<H: Handler>() -> List<Shift<H>> {
+  stage = first_worker_stage<H.WorkerStage>() else return []
+  [Shift { stage }]
+}
+
+fn Shift.start_over(edit self) {
+  @stage = first_worker_stage<H.WorkerStage>() else panic("a worker has a first stage")
+  @depth = 0
+}
+
+// Runs the worker until it's done or blocked, unless it has just had its turn.
+pub fn Run.give_turn(edit self) {
+  if not has_worker<H>() or @last_turn == @now { return }
+
+  for at in 0..@workers.size {
+    var taken = 0
+    loop {
+      if taken >= @limits.max_steps { fail Endless { key: none, max_steps: @limits.max_steps } }
+      if @work(at) is :blocked or @workers[at].is_done { break }
+      taken += 1
+    }
+  }
+
+  @last_turn = @now
+}
+
+// Waits until it's time to send something, and gives the worker a turn just before that.
+pub fn Run.work_until(edit self, time: Duration) {
+  @wait_until(time)
+  @give_turn()
+}
+
+// Tries the worker again whenever it's blocked, for up to one memory period. Returns whether it's
+// done.
+pub fn Run.wait_for_worker(edit self) -> Bool {
+  if not has_worker<H>() { return true }
+
+  period = Period { start: @now, length: @limits.memory }
+  var pacing = Pacing.new()
+  loop {
+    @give_turn()
+    if @workers.all(worker => worker.is_done) { return true }
+    if not @back_off(edit pacing, period, @workers.sum(worker => worker.furthest)) { return false }
+  }
+}
+
+// This is the only place where the worker takes a step.
+fn Run.work(edit self, at: Size) -> Progress {
+  var call = WorkerCall<H.Effect>.new(@now)
+  before: State? = if @trace is not none { @handler.state() } else { none }
+  step = @handler.work(edit call, @workers[at].stage)
+  @record = proof_only(Record { ..@record, emitted: @record.emitted + call.effects })
+  @worker_effects.extend(call.effects)
+
+  edit worker = @workers[at]
+  if before is some(state) and edit @trace is some(lines) {
+    actions = describe_work(call.effects, state, @handler.state(), step)
+    lines.push("{@now}: the worker at {worker.stage}: {actions}")
+  }
+
+  worker.is_done = step is :done
+  match take step {
+    :next(stage) => {
+      worker.stage = stage
+      worker.depth += 1
+      worker.furthest = max(worker.furthest, worker.depth)
+    }
+    :done => {
+      worker.start_over()
+      worker.furthest = 0
+    }
+    :wait => return :blocked
+    :busy => {
+      worker.start_over()
+      return :blocked
+    }
+  }
+
+  :moved
+}
