@@ -11,7 +11,8 @@ pub data Outcome<Reply: Owned, Effect: Owned> {
   // In the script's order.
   answers: List<Answer<Reply>?>,
   effects: List<Effect>,
-  // Those of the effects that the one request's attempts had.
+  // Those of the effects that the one request's attempts had. In the clean run, that includes the
+  // worker's, since only there is it known which request they're for.
   own: List<Effect>,
   state: State,
 }

@@ -12,7 +12,7 @@ import ./judge {
 import ./late { Outcome, damaged_names, late_problems }
 import ./period { Period }
 import ./report { DoubtKind }
-import ./run { Answer, Client, Endless, Limits, Role, Run, TooLate }
+import ./run { Answer, Client, Endless, Limits, Role, Run, TooLate, has_worker }
 import ./states { changed_names }
 
 // Ends a trial early: once it has shown problems, since going on would only repeat them, or once a

@@ -50,17 +50,30 @@ pub fn Replay.retry_late(edit self, steps: Int, last: Size, spare: Duration? = n
   @crash_after(steps)
 
   // If the crashed attempt's writes weren't all in place, the retry is right to make them late.
+  // The worker has until the next request to make them.
+  if @sent <= last { @run.work_until(@clean[@sent].period.start) }
   had_written = @has_clean_state()
   period = @clean[@target].period.shortened(spare else 0s)
   ahead = @send_ahead(last, period)
-  can_overwrite = had_written and ahead.is_answered() and @has_clean_state()
+  var has_newer_work = had_written and @has_clean_state()
 
-  if spare is not none { @run.work_until(period.last_moment()) }
+  // The worker's turn may finish the newer work, or may be what overwrites it.
+  if spare is not none {
+    @run.work_until(period.last_moment())
+    if has_worker<H>() and had_written and @has_clean_state() { has_newer_work = true }
+  }
+
   retried_at = @run.now
   seen = @send_behind(ahead, @client())
   @has_unanswered_retry = seen.answers[0] is none
   prove if (old self).is_new() { identical(seen.effects, @run.record.emitted) }
   prove if (old self).is_new() and is_valid(@clean, @run.limits) { @has_outcome(seen) }
+
+  // A request that's still unanswered may be in the worker's way.
+  if seen.is_answered() and not @run.is_worker_done() {
+    @problems.push(worker_problem())
+    fail Stopped {}
+  }
 
   key = @clean[@target].request.key
   waited_in_vain = @has_unanswered_retry and @clean[@target].period.is_early(retried_at)
@@ -76,7 +89,7 @@ pub fn Replay.retry_late(edit self, steps: Int, last: Size, spare: Duration? = n
   }
 
   is_like_clean_run = @judge_late(seen, retried_at)
-  if can_overwrite { @judge_overwrites() }
+  if has_newer_work and ahead.is_answered() { @judge_overwrites() }
   if not is_like_clean_run or not @has_clean_state() or not @problems.is_empty() { fail Stopped {} }
 }
 
@@ -99,7 +112,7 @@ fn Replay.judge_exactly(edit self, seen: Outcome<H.Reply, H.Effect>) {
     and identical(@run.record.past, old @run.record.past)
 
   for at, answer in seen.answers { @judge_answer(answer, @target + at) }
-  if seen.is_answered() { @compare() } else { @judge_unfinished() }
+  if seen.is_answered() { @compare_now() } else { @judge_unfinished() }
   if not @problems.is_empty() { fail Stopped {} }
 }
 
@@ -210,7 +223,7 @@ fn Replay.send_ahead(edit self, last: Size, period: Period) -> Outcome<H.Reply, 
   Outcome { answers, effects: @run.effects, own, state: @run.handler.state() }
 }
 
-// Sends the target after those, and returns what came of them all.
+// Sends the target after those, waits for the worker, and returns what came of them all.
 fn Replay.send_behind(
   edit self,
   ahead: Outcome<H.Reply, H.Effect>,
@@ -261,7 +274,7 @@ fn Replay.clean_outcome(self) -> Outcome<H.Reply, H.Effect> {
 }
 
 // Runs the same requests with no crash, and the target first sent at that time, after the others.
-// Returns none if the handler can't answer them in that order.
+// Returns none if the handler can't answer them in that order, or its worker is then never done.
 fn Replay.reordered_outcome(self, sent_at: Duration) -> Outcome<H.Reply, H.Effect>? {
   var replay = Replay.new(@clean, @target, @run.limits)
   outcome = {
@@ -272,5 +285,5 @@ fn Replay.reordered_outcome(self, sent_at: Duration) -> Outcome<H.Reply, H.Effec
     return none
   }
 
-  if outcome.is_answered() { outcome } else { none }
+  if outcome.is_answered() and replay.run.is_worker_done() { outcome } else { none }
 }

@@ -25,6 +25,11 @@ fn Shift.start_over(edit self) {
   @depth = 0
 }
 
+// Whether the worker has said that it's done, and nothing has happened since.
+pub fn Run.is_worker_done(self) -> Bool {
+  not has_worker<H>() or (@last_turn == @now and @workers.all(worker => worker.is_done))
+}
+
 // Runs the worker until it's done or blocked, unless it has just had its turn.
 pub fn Run.give_turn(edit self) {
   if not has_worker<H>() or @last_turn == @now { return }
@@ -56,7 +61,7 @@ pub fn Run.wait_for_worker(edit self) -> Bool {
   var pacing = Pacing.new()
   loop {
     @give_turn()
-    if @workers.all(worker => worker.is_done) { return true }
+    if @is_worker_done() { return true }
     if not @back_off(edit pacing, period, @workers.sum(worker => worker.furthest)) { return false }
   }
 }
