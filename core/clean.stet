@@ -52,6 +52,8 @@ pub data Exchange<H: Handler> {
   handler_before: H,
   period: Period,
   answered_at: Duration,
+  // When the worker was done after that.
+  done_at: Duration,
   steps: Int,
   reply: H.Reply,
   effects: List<H.Effect>,
@@ -204,6 +206,7 @@ fn exchange<H: Handler>(
     handler_before,
     period: client.period,
     answered_at,
+    done_at: run.now,
     steps: client.steps,
     reply,
     effects: run.take_effects(),

@@ -66,6 +66,9 @@ pub fn Replay.compare(edit self) {
 fn Replay.await_worker(edit self) {
   if @run.wait_for_worker() { return }
 
+  // It's right for it to wait for an attempt or a worker that's held up.
+  if @is_holding { fail TooLate {} }
+
   @problems.push(worker_problem())
   @judge_unfinished()
   fail Stopped {}

@@ -1,6 +1,6 @@
 // Sends a script again from one request on, and compares what happens with the clean run.
 
-part comparing, retrying, reusing, timing
+part background, comparing, retrying, reusing, timing
 
 import ./clean { Exchange, is_valid, last_in_time }
 import ./counts { copies, copies_add_up, miscounts }
@@ -240,7 +240,10 @@ pub fn Replay.send_extra_copy(edit self) {
   claim if succeeds and (old self).is_settled() { @is_settled() }
   claim if fails Stopped(_) { not @problems.is_empty() }
 
-  @compare_each_through(last_in_time(@clean, @target))
+  // The wait for the worker after the last request in time may outlast the period.
+  last = last_in_time(@clean, @target)
+  is_done_in_time = not @clean[@target].period.is_over(@clean[last].done_at)
+  @compare_each_through(if is_done_in_time or last == 0 { last } else { last - 1 })
   if @clean[@target].period.is_over(@run.now) { return }
 
   @has_sent_extra_copy = true

@@ -5,7 +5,7 @@ import ./handler { Handler }
 import ./judge { Problem }
 import ./replay { Misgiving, Replay, Stopped }
 import ./report { Doubt, DoubtKind, Finding, Report, has_doubt, is_news }
-import ./run { Endless, Limits, TooLate }
+import ./run { Endless, Limits, TooLate, has_worker }
 
 // `steps` is how many the original takes before it's disturbed, and `after` is the position of the
 // last request that's answered before the late copy runs. `duplicate_steps` leaves out the steps
@@ -21,6 +21,9 @@ pub type Trial =
   | slow_original(steps: Int, after: Size)
   | slow_duplicate(steps: Int, duplicate_steps: Int, after: Size)
   | reused(body: Size, timing: Timing)  // `body` is a position in the exchange's `other_bodies`.
+  // The rest are only for a handler with a worker.
+  | resent_before_turn
+  | left_to_worker(steps: Int, crashes: Bool)
 
 pub type Timing =
   | at_once
@@ -47,6 +50,7 @@ pub fn plan<H: Handler>(clean: [Exchange<H>], target: Size, limits: Limits) -> L
   retries = crashes(target, last, clean[target].steps)
   spec crash_trials = retries
   trials = resends(target, last)
+    + worker_trials(clean, target)
     + retries
     + overlaps(clean, target, last, limits)
     + reuses(clean[target].other_bodies.size, clean[target].steps)
@@ -123,6 +127,18 @@ fn crashes(target: Size, last: Size, all_steps: Int) -> List<Trial> {
     }
 
     trials.push(:crashed_and_retried_at_last_moment(steps, 0s))
+  }
+
+  trials
+}
+
+fn worker_trials<H: Handler>(clean: [Exchange<H>], target: Size) -> List<Trial> {
+  if not has_worker<H>() { return [] }
+
+  var trials: List<Trial> = [:resent_before_turn]
+  for steps in 1..=clean[target].steps {
+    trials.push(:left_to_worker(steps, false))
+    trials.push(:left_to_worker(steps, true))
   }
 
   trials
@@ -401,6 +417,10 @@ fn Trial.describe<H: Handler>(self, clean: [Exchange<H>], target: Size) -> Text 
     :slow_duplicate(steps, duplicate_steps, after) => "a duplicate arrives after step {steps}, stalls after its own step {duplicate_steps} until the original is answered, and goes on {when(clean, target, after)}"
     :reused(body, timing) =>
       "its key is reused with {clean[target].other_bodies[body]} {timing.describe()}"
+    :resent_before_turn => "its reply is lost, and it's sent again before the worker's turn"
+    :left_to_worker(steps, false) => "it stalls after step {steps} until the worker is done"
+    :left_to_worker(steps, true) =>
+      "the handler crashes after step {steps}, and it's sent again once the worker is done"
   }
 }
 
@@ -574,6 +594,11 @@ fn Trial.play<H: Handler>(self, edit replay: Replay<H>) {
     :reused(body, :crashed(steps)) => if replay.contest(body, steps, crashes: true) is :impostor {
       return
     }
+    :resent_before_turn => {
+      replay.send_without_turn()
+      replay.send_copy()
+    }
+    :left_to_worker(steps, crashes) => replay.leave_to_worker(steps, crashes)
   }
 
   prove if (old replay).is_new() { replay.has_missed_nothing() }

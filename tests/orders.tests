@@ -6,6 +6,7 @@ import ./outbox { a_and_b }
 pub type Finishing =
   | with_the_same_key
   | with_its_own_key
+  | by_charging_and_waiting
   | by_waiting  // It leaves them to their clients.
 
 pub type Finisher = finish
@@ -15,8 +16,6 @@ Finisher is Worker { first_stage = :finish }
 
 pub data Orders {
   finishing: Finishing = :with_the_same_key,
-  // Whether the gateway's keys are only held in the handler's memory.
-  forgets_charges: Bool = false,
   records: Map<Text, Record> = Map(),
   gateway: Set<Text> = Set(),
 }
@@ -51,18 +50,15 @@ pub Orders is Handler {
     edit record = @records[key]
     if call.now - record.at < 5m or @finishing == :by_waiting { return :wait }
 
-    gateway_key: Text = if @finishing == :with_its_own_key { "worker/{key}" } else { key }
+    gateway_key: Text = if @finishing == :with_the_same_key { key } else { "worker/{key}" }
     if not @gateway.has(gateway_key) { call.emit("charge {record.body}") }
     @gateway.add(gateway_key)
+    if @finishing == :by_charging_and_waiting { return :wait }
     record.reply = "ok"
     :next(:finish)
   }
 
   fn state(self) -> State { Map() }
-
-  fn restart(edit self) {
-    if @forgets_charges { @gateway.clear() }
-  }
 }
 
 pub fn check_orders(orders: Orders) -> Report { check(orders, a_and_b, memory: 24h) }

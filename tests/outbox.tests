@@ -17,11 +17,11 @@ pub type Mailing =
   | always_waiting
   | spinning
 
-pub type Adding = once | until_mailed | unless_queued | before_refusing
+pub type Adding = once | until_mailed | unless_queued | before_refusing | on_the_third_copy
 
 pub data Row { key: Text, body: Int, due: Duration }
 pub type Job = look | send(Row) | remove(Row)
-data Record { body: Int, at: Duration }
+data Record { body: Int, at: Duration, copies: Int = 0 }
 
 Job is Worker { first_stage = :look }
 
@@ -34,6 +34,7 @@ pub data Outbox {
   // The age at which the worker drops a record.
   sweeps_at: Duration? = none,
   is_in_memory: Bool = false,
+  jams_on_a_crash: Bool = false,
   records: Map<Text, Record> = Map(),
   rows: List<Row> = [],
   mailed: Set<Text> = Set(),
@@ -50,17 +51,19 @@ pub Outbox is Handler {
   first_stage = 1
 
   fn step(edit self, edit call: Call<Int, Text>, _stage: Int) -> Step<Int, Text> {
-    is_new = not @records.has(call.key)
-    is_altered =
-      @records.get_or_insert(call.key, Record { body: call.body, at: call.now }).body != call.body
+    edit record = @records.get_or_insert(call.key, Record { body: call.body, at: call.now })
+    record.copies += 1
+    copies = record.copies
+    is_altered = record.body != call.body
     adds_again = match @adding {
       :once => false
       :until_mailed => not is_altered and not @mailed.has(call.key)
       :unless_queued => not is_altered and not @has_row(call.key)
       :before_refusing => is_altered
+      :on_the_third_copy => not is_altered and copies == 3
     }
 
-    if is_new or adds_again {
+    if copies == 1 or adds_again {
       @rows.push(Row { key: call.key, body: call.body, due: call.now + @delay })
     }
 
@@ -87,6 +90,7 @@ pub Outbox is Handler {
 
   fn restart(edit self) {
     if @is_in_memory { @rows.clear() }
+    if @jams_on_a_crash { @mailing = :always_waiting }
   }
 }
 

@@ -11,7 +11,7 @@ test "the relay and the quick worker are safe, whether or not a row is due at on
 
 test "an outbox that's only in memory loses a row to a crash just after the request's step" {
   found = first_finding(check_outbox(Outbox { mailing: :relay, is_in_memory: true }), "a")
-  expect found[0].starts_with("the handler crashes after step 1, and it's sent again at once")
+  expect found[0] == "the handler crashes after step 1, and it's sent again once the worker is done"
   expect found[1..] == ["missing_effect: mail 1 happened 0 times, and not 1"]
 }
 

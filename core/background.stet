@@ -1,0 +1,23 @@
+// The moves of a replay that only a handler with a worker gets.
+
+part of replay
+
+// Sends the target, and returns before the worker has had the turn that follows its answer.
+pub fn Replay.send_without_turn(edit self) {
+  claim @has_judged_since(old self) or fails Endless(_)
+
+  _ = @start_copy(@clean[@target].steps)
+}
+
+// Waits for the worker once the target has taken that many steps, and then lets it go on, or sends
+// it again if the handler has crashed.
+pub fn Replay.leave_to_worker(edit self, steps: Int, crashes: Bool) {
+  claim @has_judged_since(old self) or fails Endless(_)
+
+  var original = @start_copy(steps)
+  if crashes { @run.crash() }
+  @is_holding = original.answer is none
+  @await_worker()
+  @is_holding = false
+  if crashes { @send_copy() } else { @finish(edit original, @target) }
+}
