@@ -21,3 +21,16 @@ pub fn Replay.leave_to_worker(edit self, steps: Int, crashes: Bool) {
   @is_holding = false
   if crashes { @send_copy() } else { @finish(edit original, @target) }
 }
+
+// Sends the target, and holds the worker still once it has taken that many steps after the answer.
+fn Replay.start_worker(edit self, steps: Int) {
+  claim @has_judged_since(old self) or fails Endless(_)
+
+  @send_without_turn()
+  if not @run.wait_for_worker(pause: steps) { panic("the worker goes as it did in the clean run") }
+}
+
+pub fn Replay.crash_worker_after(edit self, steps: Int) {
+  @start_worker(steps)
+  @run.crash()
+}

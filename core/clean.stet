@@ -55,6 +55,8 @@ pub data Exchange<H: Handler> {
   // When the worker was done after that.
   done_at: Duration,
   steps: Int,
+  // From the answer until the worker was done.
+  worker_steps: Int,
   reply: H.Reply,
   effects: List<H.Effect>,
   state_after: State,
@@ -208,6 +210,7 @@ fn exchange<H: Handler>(
     answered_at,
     done_at: run.now,
     steps: client.steps,
+    worker_steps: run.worker_steps,
     reply,
     effects: run.take_effects(),
     state_after: run.handler.state(),

@@ -119,6 +119,8 @@ pub type Run<H: Handler> {
   pub readonly workers: List<Shift<H>>,
   // When they last had a turn, unless something else has happened since.
   pub readonly last_turn: Duration? = none,
+  // How many steps they've taken since a request took one.
+  pub readonly worker_steps: Int = 0,
   // A line for each step, if this starts as a list.
   pub trace: List<Text>? = none,
   pub readonly record: ProofOnly<Record<H>> = proof_only(Record {}),
@@ -348,6 +350,7 @@ fn Run.step(edit self, edit client: Client<H>) -> Progress fails TooLate {
 
   @effects.extend(call.effects)
   @last_turn = none
+  @worker_steps = 0
   client.steps += 1
   match take step {
     :next(stage) => {

@@ -24,6 +24,7 @@ pub type Trial =
   // The rest are only for a handler with a worker.
   | resent_before_turn
   | left_to_worker(steps: Int, crashes: Bool)
+  | worker_crashed(worker_steps: Int)
 
 pub type Timing =
   | at_once
@@ -140,6 +141,8 @@ fn worker_trials<H: Handler>(clean: [Exchange<H>], target: Size) -> List<Trial> 
     trials.push(:left_to_worker(steps, false))
     trials.push(:left_to_worker(steps, true))
   }
+
+  for steps in 1..=clean[target].worker_steps { trials.push(:worker_crashed(steps)) }
 
   trials
 }
@@ -421,6 +424,8 @@ fn Trial.describe<H: Handler>(self, clean: [Exchange<H>], target: Size) -> Text 
     :left_to_worker(steps, false) => "it stalls after step {steps} until the worker is done"
     :left_to_worker(steps, true) =>
       "the handler crashes after step {steps}, and it's sent again once the worker is done"
+    :worker_crashed(steps) =>
+      "the handler crashes after the worker's step {steps}, and the worker starts over"
   }
 }
 
@@ -599,6 +604,7 @@ fn Trial.play<H: Handler>(self, edit replay: Replay<H>) {
       replay.send_copy()
     }
     :left_to_worker(steps, crashes) => replay.leave_to_worker(steps, crashes)
+    :worker_crashed(steps) => replay.crash_worker_after(steps)
   }
 
   prove if (old replay).is_new() { replay.has_missed_nothing() }

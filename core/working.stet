@@ -30,13 +30,15 @@ pub fn Run.is_worker_done(self) -> Bool {
   not has_worker<H>() or (@last_turn == @now and @workers.all(worker => worker.is_done))
 }
 
-// Runs the worker until it's done or blocked, unless it has just had its turn.
-pub fn Run.give_turn(edit self) {
+// Runs the worker until it's done or blocked, unless it has just had its turn. It's held still
+// once `worker_steps` reaches `pause`.
+pub fn Run.give_turn(edit self, pause: Int? = none) {
   if not has_worker<H>() or @last_turn == @now { return }
 
   for at in 0..@workers.size {
     var taken = 0
     loop {
+      if pause == @worker_steps { return }
       if taken >= @limits.max_steps { fail Endless { key: none, max_steps: @limits.max_steps } }
       if @work(at) is :blocked or @workers[at].is_done { break }
       taken += 1
@@ -53,15 +55,15 @@ pub fn Run.work_until(edit self, time: Duration) {
 }
 
 // Tries the worker again whenever it's blocked, for up to one memory period. Returns whether it's
-// done.
-pub fn Run.wait_for_worker(edit self) -> Bool {
+// done, or has got to `pause`.
+pub fn Run.wait_for_worker(edit self, pause: Int? = none) -> Bool {
   if not has_worker<H>() { return true }
 
   period = Period { start: @now, length: @limits.memory }
   var pacing = Pacing.new()
   loop {
-    @give_turn()
-    if @is_worker_done() { return true }
+    @give_turn(pause)
+    if @is_worker_done() or pause == @worker_steps { return true }
     if not @back_off(edit pacing, period, @workers.sum(worker => worker.furthest)) { return false }
   }
 }
@@ -73,6 +75,7 @@ fn Run.work(edit self, at: Size) -> Progress {
   step = @handler.work(edit call, @workers[at].stage)
   @record = proof_only(Record { ..@record, emitted: @record.emitted + call.effects })
   @worker_effects.extend(call.effects)
+  @worker_steps += 1
 
   edit worker = @workers[at]
   if before is some(state) and edit @trace is some(lines) {

@@ -8,7 +8,6 @@ pub type Mailing =
   | relay               // Reads the oldest row, mails it with its key, and removes it.
   | relay_without_keys  // The mailer keeps no keys.
   | relay_that_removes_first
-  | relay_that_removes_the_oldest
   | quick            // Removes a row and mails it, in one step.
   | leasing          // Leases a row, and then mails it with no key and removes it.
   | careful_leasing  // The same, unless the row is gone.
@@ -23,6 +22,10 @@ pub data Row { key: Text, body: Int, due: Duration }
 pub type Job = look | send(Row) | remove(Row)
 data Record { body: Int, at: Duration, copies: Int = 0 }
 
+Row is Shown {
+  fn text(self) -> Text { @key }
+}
+
 Job is Worker { first_stage = :look }
 
 pub data Outbox {
@@ -34,7 +37,7 @@ pub data Outbox {
   // The age at which the worker drops a record.
   sweeps_at: Duration? = none,
   is_in_memory: Bool = false,
-  jams_on_a_crash: Bool = false,
+  after_a_crash: Mailing? = none,
   records: Map<Text, Record> = Map(),
   rows: List<Row> = [],
   mailed: Set<Text> = Set(),
@@ -75,12 +78,7 @@ pub Outbox is Handler {
       :look => @look(edit call)
       :send(row) => @send(edit call, row)
       :remove(row) => {
-        if @mailing != :relay_that_removes_the_oldest {
-          @remove(row)
-        } else if not @rows.is_empty() {
-          _ = @rows.remove(0)
-        }
-
+        @remove(row)
         :next(:look)
       }
     }
@@ -90,7 +88,7 @@ pub Outbox is Handler {
 
   fn restart(edit self) {
     if @is_in_memory { @rows.clear() }
-    if @jams_on_a_crash { @mailing = :always_waiting }
+    if @after_a_crash is some(mailing) { @mailing = mailing }
   }
 }
 

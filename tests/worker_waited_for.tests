@@ -41,10 +41,14 @@ test "unless it already has an effect too many" {
 }
 
 test "a request isn't half done if the handler crashes after its last step" {
-  expect first_finding(check_outbox(Outbox { mailing: :relay, jams_on_a_crash: true }), "a") == [
-    "the handler crashes after step 1, and it's sent again once the worker is done",
-    "no_answer: the worker was still busy or waiting after a memory period",
-  ]
+  expect first_finding(
+    check_outbox(Outbox { mailing: :relay, after_a_crash: :always_waiting }),
+    "a",
+  )
+    == [
+      "the handler crashes after step 1, and it's sent again once the worker is done",
+      "no_answer: the worker was still busy or waiting after a memory period",
+    ]
 }
 
 test "one more copy is sent before a request whose worker would outlast the period" {
