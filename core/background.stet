@@ -34,3 +34,19 @@ pub fn Replay.crash_worker_after(edit self, steps: Int) {
   @start_worker(steps)
   @run.crash()
 }
+
+// Holds the worker still after that many steps, while a second one is waited for and the requests
+// through `last` are answered, and then lets it go on. With `waits_again`, the second is first
+// waited for once more.
+pub fn Replay.overtake_worker(edit self, steps: Int, last: Size, waits_again: Bool) {
+  claim @has_judged_since(old self) or fails Endless(_)
+
+  @start_worker(steps)
+  first = @run.stall_worker()
+  @is_holding = true
+  @await_worker()
+  @send_through(last)
+  if waits_again { @await_worker() }
+  @is_holding = false
+  @run.resume_worker(first)
+}

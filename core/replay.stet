@@ -38,7 +38,7 @@ pub type Replay<H: Handler> {
   copies: Int = 0,
   pub readonly problems: List<Problem> = [],
   pub readonly misgiving: Misgiving? = none,
-  // Whether an unfinished attempt is being held up while others run.
+  // Whether an unfinished attempt or the worker is being held up while others run.
   is_holding: Bool = false,
   pub readonly has_sent_extra_copy: Bool = false,
   pub readonly has_unanswered_retry: Bool = false,

@@ -25,6 +25,7 @@ pub type Trial =
   | resent_before_turn
   | left_to_worker(steps: Int, crashes: Bool)
   | worker_crashed(worker_steps: Int)
+  | slow_worker(worker_steps: Int, after: Size, waits_again: Bool)
 
 pub type Timing =
   | at_once
@@ -51,7 +52,7 @@ pub fn plan<H: Handler>(clean: [Exchange<H>], target: Size, limits: Limits) -> L
   retries = crashes(target, last, clean[target].steps)
   spec crash_trials = retries
   trials = resends(target, last)
-    + worker_trials(clean, target)
+    + worker_trials(clean, target, last)
     + retries
     + overlaps(clean, target, last, limits)
     + reuses(clean[target].other_bodies.size, clean[target].steps)
@@ -133,7 +134,7 @@ fn crashes(target: Size, last: Size, all_steps: Int) -> List<Trial> {
   trials
 }
 
-fn worker_trials<H: Handler>(clean: [Exchange<H>], target: Size) -> List<Trial> {
+fn worker_trials<H: Handler>(clean: [Exchange<H>], target: Size, last: Size) -> List<Trial> {
   if not has_worker<H>() { return [] }
 
   var trials: List<Trial> = [:resent_before_turn]
@@ -143,6 +144,17 @@ fn worker_trials<H: Handler>(clean: [Exchange<H>], target: Size) -> List<Trial> 
   }
 
   for steps in 1..=clean[target].worker_steps { trials.push(:worker_crashed(steps)) }
+  for steps in 1..=clean[target].worker_steps {
+    for after in target..=last {
+      trials.push(:slow_worker(steps, after, false))
+
+      // If one turn isn't enough for a request's work, the first may go on before that work or
+      // after.
+      if after > target and clean[after].done_at > clean[after].answered_at {
+        trials.push(:slow_worker(steps, after, true))
+      }
+    }
+  }
 
   trials
 }
@@ -426,6 +438,8 @@ fn Trial.describe<H: Handler>(self, clean: [Exchange<H>], target: Size) -> Text 
       "the handler crashes after step {steps}, and it's sent again once the worker is done"
     :worker_crashed(steps) =>
       "the handler crashes after the worker's step {steps}, and the worker starts over"
+    :slow_worker(steps, after, false) => "the worker stalls after its step {steps} until a second worker is done, and goes on {when(clean, target, after)}"
+    :slow_worker(steps, after, true) => "the worker stalls after its step {steps}, and goes on once a second worker is done with {clean[after].request.key}"
   }
 }
 
@@ -605,6 +619,7 @@ fn Trial.play<H: Handler>(self, edit replay: Replay<H>) {
     }
     :left_to_worker(steps, crashes) => replay.leave_to_worker(steps, crashes)
     :worker_crashed(steps) => replay.crash_worker_after(steps)
+    :slow_worker(steps, after, waits_again) => replay.overtake_worker(steps, after, waits_again)
   }
 
   prove if (old replay).is_new() { replay.has_missed_nothing() }

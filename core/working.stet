@@ -5,6 +5,8 @@ part of run
 // How far a worker has got since it was last done.
 pub data Shift<H: Handler> {
   stage: H.WorkerStage,
+  // Whether it was started because the first one stalled.
+  is_second: Bool = false,
   is_done: Bool = false,
   // As for a client.
   depth: Int = 0,
@@ -45,7 +47,28 @@ pub fn Run.give_turn(edit self, pause: Int? = none) {
     }
   }
 
+  @retire_second_worker()
   @last_turn = @now
+}
+
+// Holds the worker still, and returns it. A second one takes its turns.
+pub fn Run.stall_worker(edit self) -> Shift<H> {
+  first = replace(edit @workers, starting_workers<H>())[0]
+  @workers[0].is_second = true
+  @last_turn = none
+  first
+}
+
+// Lets the first worker go on, ahead of the second.
+pub fn Run.resume_worker(edit self, take first: Shift<H>) {
+  @workers.insert(0, first)
+  @retire_second_worker()
+  @last_turn = none
+}
+
+// Once the first is back, the second only stays to finish what it has begun.
+fn Run.retire_second_worker(edit self) {
+  if @workers.size > 1 and @workers[1].is_done { @workers.truncate(1) }
 }
 
 // Waits until it's time to send something, and gives the worker a turn just before that.
@@ -80,7 +103,8 @@ fn Run.work(edit self, at: Size) -> Progress {
   edit worker = @workers[at]
   if before is some(state) and edit @trace is some(lines) {
     actions = describe_work(call.effects, state, @handler.state(), step)
-    lines.push("{@now}: the worker at {worker.stage}: {actions}")
+    name = if worker.is_second { "the second worker" } else { "the worker" }
+    lines.push("{@now}: {name} at {worker.stage}: {actions}")
   }
 
   worker.is_done = step is :done

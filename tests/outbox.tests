@@ -8,6 +8,7 @@ pub type Mailing =
   | relay               // Reads the oldest row, mails it with its key, and removes it.
   | relay_without_keys  // The mailer keeps no keys.
   | relay_that_removes_first
+  | relay_that_removes_the_oldest
   | quick            // Removes a row and mails it, in one step.
   | leasing          // Leases a row, and then mails it with no key and removes it.
   | careful_leasing  // The same, unless the row is gone.
@@ -78,7 +79,12 @@ pub Outbox is Handler {
       :look => @look(edit call)
       :send(row) => @send(edit call, row)
       :remove(row) => {
-        @remove(row)
+        if @mailing != :relay_that_removes_the_oldest {
+          @remove(row)
+        } else if not @rows.is_empty() {
+          _ = @rows.remove(0)
+        }
+
         :next(:look)
       }
     }
