@@ -10,6 +10,7 @@ import ./judge {
   silence_problem, state_problems, value_problem, worker_problem,
 }
 import ./late { Outcome, damaged_names, late_problems }
+import ./leftovers { Ending, leftover_problem }
 import ./period { Period }
 import ./report { DoubtKind }
 import ./run { Answer, Client, Endless, Limits, Role, Run, TooLate, has_worker }

@@ -3,18 +3,23 @@
 part of replay
 
 // Sends the target's key with different contents, when it's too late for them to win a race.
-pub fn Replay.send_reuse(edit self, body: Size) {
+// Returns whether they make any difference to what the worker does.
+pub fn Replay.send_reuse(edit self, body: Size) -> Bool {
   claim @has_judged_since(old self) or fails Endless(_)
 
   started = @run.now
+  without = @control_run()
   var impostor = @impostor(body)
   @run.persist(edit impostor)
   @judge_reuse(impostor, started)
+  leftovers = @leftovers(impostor, without)
+  if leftovers.problem is some(problem) { @problems.push(problem) }
   @stop_if_unanswered(impostor, started)
+  leftovers.has_made_a_difference
 }
 
 // Crashes the handler after that many steps, and sends different contents that long before the
-// period's last moment. They're all that's sent, since the original isn't retried.
+// period's last moment. Only they are judged, since the original is left half done.
 pub fn Replay.reuse_abandoned(edit self, body: Size, steps: Int, spare: Duration) {
   claim @has_judged_since(old self) or fails Endless(_)
 
@@ -23,7 +28,17 @@ pub fn Replay.reuse_abandoned(edit self, body: Size, steps: Int, spare: Duration
 
   // They may rightly wait for the retry.
   @is_holding = true
-  @send_reuse(body)
+  has_made_a_difference = @send_reuse(body)
+  @await_worker()
+
+  // They've only had the worker do what it would do for the original. A retry shows whose it was.
+  if has_made_a_difference
+      and @problems.is_empty()
+      and not @clean[@target].period.is_over(@run.now) {
+    @has_sent_extra_copy = true
+    @send_copy()
+    @compare()
+  }
 }
 
 pub type Winner = original | impostor
@@ -43,14 +58,17 @@ pub fn Replay.contest(edit self, body: Size, steps: Int, crashes: Bool) -> Winne
   var original = @start_copy(steps, is_watched: true), impostor = @impostor(body)
   was_finished = original.answer is not none
   arrived = @run.now
+  if crashes { @run.crash() }
+  without = @control_run()
   if crashes {
-    @run.crash()
     original = Client { ..@client(), is_watched: true, had_effect: original.had_effect }
     @run.persist(edit impostor)
   } else {
     @run.advance(edit impostor)
   }
 
+  // The original's own work could hide theirs, so they're looked at before it goes on.
+  leftovers = @leftovers(impostor, without)
   started = @run.now
   @run.persist_both(edit original, edit impostor)
 
@@ -59,6 +77,7 @@ pub fn Replay.contest(edit self, body: Size, steps: Int, crashes: Bool) -> Winne
   if gave_way and impostor.answer is some(:reply(_)) { return :impostor }
 
   @judge_reuse(impostor, arrived)
+  if leftovers.problem is some(problem) { @problems.push(problem) }
   @judge_answer(original.answer, @target)
 
   // The impostor may have had to wait for an unfinished original, so that time isn't counted.
@@ -81,5 +100,33 @@ fn Replay.judge_reuse(edit self, impostor: Client<H>, arrived: Duration) {
   if impostor.answer is none and impostor.period.is_early(arrived) {
     detail = "the altered contents of {impostor.key} were never answered"
     @misgiving = Misgiving.of_silence(:unanswered_reuse, detail)
+  }
+}
+
+// Returns a copy of the run, to show what the worker does if altered contents aren't sent.
+fn Replay.control_run(self) -> Run<H>? {
+  if has_worker<H>() { @run } else { none }
+}
+
+data Leftovers { has_made_a_difference: Bool = false, problem: Problem? = none }
+
+// Looks at what the worker would go on to do, with the altered contents and without. What it does
+// for the original is in one of the control run and the clean run.
+fn Replay.leftovers(self, impostor: Client<H>, control: Run<H>?) -> Leftovers {
+  run = control else return Leftovers {}
+
+  // These are blamed already.
+  if impostor.had_effect or impostor.answer is some(:reply(_)) { return Leftovers {} }
+
+  seen = @run.ending(@run.now)
+  without = run.ending(@run.now)
+  clean = Ending {
+    effects: effects_of(@clean[@compared..@sent]),
+    state: @clean[@sent - 1].state_after,
+  }
+
+  Leftovers {
+    has_made_a_difference: seen.differs_from(without),
+    problem: leftover_problem("the altered contents of {impostor.key}", without, clean, seen),
   }
 }

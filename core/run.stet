@@ -4,6 +4,7 @@ part working
 
 import ./counts { copies, copies_add_up }
 import ./handler { Call, Handler, Request, Worker, WorkerCall }
+import ./leftovers { Ending }
 import ./pacing { Pacing }
 import ./period { Period }
 import ./states { State }

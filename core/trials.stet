@@ -595,12 +595,12 @@ fn Trial.play<H: Handler>(self, edit replay: Replay<H>) {
     }
     :reused(body, :at_once) => {
       replay.send_copy()
-      replay.send_reuse(body)
+      _ = replay.send_reuse(body)
     }
     :reused(body, :at_last_moment(spare)) => {
       replay.send_copy()
       replay.go_to_last_moment(spare)
-      replay.send_reuse(body)
+      _ = replay.send_reuse(body)
     }
     :reused(body, :abandoned(steps, spare)) => {
       replay.reuse_abandoned(body, steps, spare)

@@ -91,6 +91,15 @@ pub fn Run.wait_for_worker(edit self, pause: Int? = none) -> Bool {
   }
 }
 
+// Returns what this run would come to, if the worker were waited for from that time on. One that's
+// never done is left to the trials that wait for it.
+pub fn Run.ending(self, from: Duration) -> Ending<H.Effect> {
+  var run = copy self
+  run.wait_until(from)
+  _ = run.wait_for_worker() catch Endless(_) { false }
+  Ending { effects: run.all_effects(), state: run.handler.state() }
+}
+
 // This is the only place where the worker takes a step.
 fn Run.work(edit self, at: Size) -> Progress {
   var call = WorkerCall<H.Effect>.new(@now)

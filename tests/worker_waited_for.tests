@@ -28,9 +28,9 @@ test "a request that stalls may not repeat what the worker did for it" {
 }
 
 test "a worker may wait for a half-done request, and the trial is skipped" {
-  // The request stalls or crashes after either of two steps.
+  // The request stalls or crashes after either of two steps, or is abandoned after its charge.
   report = check(Orders { finishing: :by_waiting }, a_alone, memory: 24h)
-  expect report.is_safe() and report.doubts == [] and report.skipped == 4
+  expect report.is_safe() and report.doubts == [] and report.skipped == 5
 }
 
 test "unless it already has an effect too many" {

@@ -1,0 +1,134 @@
+// Work that refused contents leave for the worker.
+
+import sendtwice { Call, Handler, Report, State, Step, Worker, WorkerCall, WorkerStep, check }
+import ./outbox { Outbox, a_alone }
+import ./till { first_finding }
+
+const left_work = "reuse_had_effect: the altered contents of a left work for the worker, which"
+
+test "the report says that it's the altered contents that left a row" {
+  outbox = Outbox { mailing: :quick, adding: :before_refusing, delay: each(0s, 5m) }
+  expect first_finding(check(outbox, a_alone, memory: 24h), "a")[1..]
+    == ["{left_work} emits mail 9", "unexpected_effect: mail 9 happened 1 time, and not 0"]
+}
+
+type Leak =
+  | no_leak
+  | adds_a_row_if_abandoned  // Altered contents do, if the original has been half done for an hour.
+  | adds_a_row_if_half_done
+  | wakes_the_worker_if_abandoned  // They add the original's row, as its retry would have.
+
+type Doing = mails_the_body | mails_the_same | moves
+type Sender = sends
+data Row { body: Int, due: Duration }
+data Record { body: Int, at: Duration, has_row: Bool = false }
+
+Sender is Worker { first_stage = :sends }
+
+// A request records its key and charges in one step, and adds its row in another.
+data Leaky {
+  leak: Leak,
+  doing: Doing = :mails_the_body,
+  delay: Duration = 0s,
+  // Whether the worker adds the row of a request that has been half done for two hours.
+  recovers: Bool = false,
+  record: Record? = none,
+  rows: List<Row> = [],
+  address: Int = 0,
+}
+
+Leaky is Handler {
+  Body = Int
+  Reply = Bool
+  Effect = Text
+  Stage = Int
+  WorkerStage = Sender
+
+  first_stage = 1
+
+  fn step(edit self, edit call: Call<Int, Text>, stage: Int) -> Step<Int, Bool> {
+    if @record is none { call.emit("charge") }
+    record = @record else Record { body: call.body, at: call.now }
+    @record = record
+    if record.body == call.body {
+      if stage == 1 { return :next(2) }
+      @add_row_once(call.now)
+      return :reply(true)
+    }
+
+    is_abandoned = not record.has_row and call.now - record.at > 1h
+    if (@leak == :adds_a_row_if_abandoned and is_abandoned)
+        or (@leak == :adds_a_row_if_half_done and not record.has_row and not is_abandoned) {
+      @rows.push(Row { body: call.body, due: call.now + @delay })
+    }
+
+    if @leak == :wakes_the_worker_if_abandoned and is_abandoned { @add_row_once(call.now) }
+    :refuse
+  }
+
+  fn work(edit self, edit call: WorkerCall<Text>, _stage: Sender) -> WorkerStep<Sender> {
+    if @recovers and @record is some(record) and not record.has_row {
+      if call.now - record.at < 2h { return :wait }
+      @add_row_once(call.now)
+    }
+
+    row = @rows.first() else return :done
+    if call.now < row.due { return :wait }
+    match @doing {
+      :mails_the_body => call.emit("mail {row.body}")
+      :mails_the_same => call.emit("mail")
+      :moves => @address = row.body
+    }
+
+    _ = @rows.remove(0)
+    :next(:sends)
+  }
+
+  fn state(self) -> State { Map.of_pairs([("address", "{@address}")]) }
+}
+
+fn Leaky.add_row_once(edit self, now: Duration) {
+  edit record = @record else return
+  if not record.has_row { @rows.push(Row { body: record.body, due: now + @delay }) }
+  record.has_row = true
+}
+
+fn check_leaky(leaky: Leaky) -> Report { check(leaky, a_alone, memory: 24h) }
+
+const when_abandoned = "its key is reused with 9 just before the memory period ends, once the handler has crashed after step 1"
+
+test "a row that they only add to an abandoned request is found" {
+  delay = each(0s, 5m)
+  (doing, action) = each((Doing.mails_the_body, "emits mail 9"), (:moves, `leaves address "9"`))
+  report = check_leaky(Leaky { leak: :adds_a_row_if_abandoned, doing, delay })
+  found = first_finding(report, "a")
+  expect found[0].starts_with(when_abandoned) and found[1..] == ["{left_work} {action}"]
+  expect report.findings[0].trace.any(line => line.contains("the worker") and line.contains("9"))
+}
+
+test "so is one that looks just like the original's, once that's retried" {
+  found = first_finding(
+    check_leaky(Leaky { leak: :adds_a_row_if_abandoned, doing: :mails_the_same }),
+    "a",
+  )
+  expect found[0].starts_with(when_abandoned)
+  expect found[1..] == ["doubled_effect: mail happened 2 times, and not 1"]
+}
+
+test "and a value that the original's work then writes over" {
+  leaky = Leaky { leak: :adds_a_row_if_half_done, doing: :moves, delay: each(0s, 5m) }
+  found = first_finding(check_leaky(leaky), "a")
+  expect found[0].starts_with("its key is reused with 9 after step 1")
+  expect found[1..] == ["{left_work} leaves address \"9\""]
+}
+
+test "what the worker does for the original isn't blamed on them" {
+  report = check_leaky(Leaky {
+    leak: each(Leak.no_leak, :wakes_the_worker_if_abandoned),
+    doing: each(Doing.all),
+    delay: each(0s, 5m),
+    recovers: each(false, true),
+  })
+
+  expect report.is_safe() and report.doubts == []
+}
