@@ -74,7 +74,10 @@ pub fn Replay.contest(edit self, body: Size, steps: Int, crashes: Bool) -> Winne
 
   // The original may not have claimed its key yet, and then it's the one that has to be refused.
   gave_way = not was_finished and original.answer is some(:refused) and not original.had_effect
-  if gave_way and impostor.answer is some(:reply(_)) { return :impostor }
+  if gave_way and impostor.answer is some(:reply(_)) {
+    @judge_loser(body, arrived)
+    return :impostor
+  }
 
   @judge_reuse(impostor, arrived)
   if leftovers.problem is some(problem) { @problems.push(problem) }
@@ -84,6 +87,37 @@ pub fn Replay.contest(edit self, body: Size, steps: Int, crashes: Bool) -> Winne
   @stop_if_unanswered(impostor, if was_finished { arrived } else { started })
   @stop_if_unanswered(original, started)
   :original
+}
+
+// An original that has given way may not have left work either. The clean run says nothing about
+// that, so this compares with a run of the altered contents alone, if the handler can answer them.
+fn Replay.judge_loser(edit self, body: Size, arrived: Duration) {
+  if not has_worker<H>() { return }
+  if not @run.wait_for_worker() {
+    @problems.push(worker_problem())
+    return
+  }
+
+  var control = Replay.new(@clean, @target, @run.limits).run, winner = @impostor(body)
+  control.wait_until(arrived)
+  control.persist(edit winner) catch _ { return }
+  if winner.answer is not some(:reply(_)) { return }
+
+  alone = control.ending(@run.now)
+  contents = "the refused original of {winner.key}"
+  if leftover_problem(contents, alone, alone, @run.ending(@run.now)) is some(problem) {
+    @problems.push(problem)
+  }
+}
+
+// Whether the worker does anything for what's been sent, if the handler crashes now and is left
+// until the last moment.
+pub fn Replay.has_left_work(self) -> Bool {
+  var crashed = @control_run() else return false
+  crashed.crash()
+  last_moment = @clean[@target].period.last_moment()
+  unsent = Replay.new(@clean, @target, @run.limits).run
+  crashed.ending(last_moment).differs_from(unsent.ending(last_moment))
 }
 
 // Returns a client with the target's key, and the body at that position in its `other_bodies`.

@@ -194,7 +194,8 @@ fn reuses(bodies: Size, all_steps: Int) -> List<Trial> {
   trials
 }
 
-// These start at the original's first effect. Until then, altered contents may take its place.
+// These start at the original's first effect, or its first work for the worker. Until then, altered
+// contents may take its place.
 fn abandonments<H: Handler>(clean: [Exchange<H>], target: Size, limits: Limits) -> List<Trial> {
   // A crash that's tried with the first of the other bodies is tried with them all.
   claim has_whole_abandonments(result, clean[target].other_bodies.size, clean[target].steps)
@@ -211,7 +212,7 @@ fn abandonments<H: Handler>(clean: [Exchange<H>], target: Size, limits: Limits) 
       panic("the original goes as it did in the clean run")
     }
 
-    if not original.had_effect { continue }
+    if not original.had_effect and not replay.has_left_work() { continue }
     for body in 0..bodies {
       invariant every done in 0..body { trials.has(:reused(Size(done), :abandoned(steps, 0s))) }
       invariant has_whole_abandonments(trials, bodies, steps)

@@ -132,3 +132,92 @@ test "what the worker does for the original isn't blamed on them" {
 
   expect report.is_safe() and report.doubts == []
 }
+
+// When a request adds its row: before it claims the key, as it does, or whether or not it gets it.
+type Order = row_then_claim | together | claim_or_not
+type Pass = passes
+
+Pass is Worker { first_stage = :passes }
+
+// A request looks at the key in one step, claims it in the next, and replies in a third.
+data Racing {
+  order: Order,
+  // How long a claim lasts, if its request is never answered.
+  claim_lasts: Duration = 24h,
+  jams_on_a_lost_race: Bool = false,
+  owner: Record? = none,
+  is_answered: Bool = false,
+  is_jammed: Bool = false,
+  queued: Set<Int> = Set(),
+  rows: List<Int> = [],
+}
+
+Racing is Handler {
+  Body = Int
+  Reply = Bool
+  Effect = Text
+  Stage = Int
+  WorkerStage = Pass
+
+  first_stage = 1
+
+  fn step(edit self, edit call: Call<Int, Text>, stage: Int) -> Step<Int, Bool> {
+    is_taken = @owner is some(owner)
+      and owner.body != call.body
+      and (@is_answered or call.now - owner.at < @claim_lasts)
+    adds_row = match @order {
+      :row_then_claim => stage == 1 and not is_taken
+      :together => stage == 2 and not is_taken
+      :claim_or_not => stage == 2
+    }
+
+    if adds_row and not @queued.has(call.body) {
+      @queued.add(call.body)
+      @rows.push(call.body)
+    }
+
+    if is_taken and stage == 2 and @jams_on_a_lost_race { @is_jammed = true }
+    if is_taken { return :refuse }
+    if stage == 2 { @owner = Record { body: call.body, at: call.now } }
+    if stage < 3 { return :next(stage + 1) }
+    @is_answered = true
+    :reply(true)
+  }
+
+  fn work(edit self, edit call: WorkerCall<Text>, _stage: Pass) -> WorkerStep<Pass> {
+    if @is_jammed { return :wait }
+    body = @rows.pop() else return :done
+    call.emit("mail {body}")
+    :next(:passes)
+  }
+
+  fn state(self) -> State { Map() }
+}
+
+test "altered contents may win a race, and have the worker do their work" {
+  report = check(Racing { order: :together }, a_alone, memory: 24h)
+  expect report.is_safe() and report.skipped == 0
+}
+
+test "then the original may not have left any" {
+  order = each(Order.row_then_claim, :claim_or_not)
+  found = first_finding(check(Racing { order }, a_alone, memory: 24h), "a")
+  expect found[0].starts_with("its key is reused with 9 after step 1")
+  expect found[1..]
+    == ["reuse_had_effect: the refused original of a left work for the worker, which emits mail 1"]
+}
+
+test "and the worker has to be done" {
+  racing = Racing { order: :together, jams_on_a_lost_race: true }
+  expect first_finding(check(racing, a_alone, memory: 24h), "a")[1..]
+    == ["no_answer: the worker was still busy or waiting after a memory period"]
+}
+
+test "they may not take the key of an abandoned request that has only left work for the worker" {
+  report = check(Racing { order: :together, claim_lasts: 1h }, a_alone, memory: 24h)
+  found = first_finding(report, "a")
+  expect found[0].contains(
+    "before the memory period ends, once the handler has crashed after step 2"
+  )
+  expect found[1].starts_with("accepted_reuse")
+}
