@@ -413,6 +413,10 @@ fn Trial.explain<H: Handler>(
   trace = replay.trace() else panic("the trial was traced")
 
   var scenario = @describe(clean, target)
+  if has_worker<H>() and @describe_worker(clean[target].steps) is some(aside) {
+    scenario.add(" ({aside})")
+  }
+
   if replay.has_sent_extra_copy { scenario.add(", and then one more copy arrives") }
   (scenario, trace)
 }
@@ -441,6 +445,25 @@ fn Trial.describe<H: Handler>(self, clean: [Exchange<H>], target: Size) -> Text 
       "the handler crashes after the worker's step {steps}, and the worker starts over"
     :slow_worker(steps, after, false) => "the worker stalls after its step {steps} until a second worker is done, and goes on {when(clean, target, after)}"
     :slow_worker(steps, after, true) => "the worker stalls after its step {steps}, and goes on once a second worker is done with {clean[after].request.key}"
+  }
+}
+
+// Says what happens to the worker, unless the trial's description does.
+fn Trial.describe_worker(self, all_steps: Int) -> Text? {
+  match self {
+    :resent(_) | :resent_at_last_moment(_) | :reused(_, :at_once | :at_last_moment(_)) =>
+      "after the worker's turn"
+    :crashed(steps)
+      | :crashed_and_retried_late(steps, _)
+      | :crashed_and_retried_at_last_moment(steps, _)
+      | :reused(_, :crashed(steps) | :abandoned(steps, _)) => if steps == all_steps {
+        "the crash comes before the worker's turn"
+      } else {
+        "the worker starts over, and takes its usual turns"
+      }
+    :raced(_, _) | :slow_original(_, _) | :slow_duplicate(_, _, _) | :reused(_, :running(_)) =>
+      "the worker takes its usual turns"
+    :resent_before_turn | :left_to_worker(_, _) | :worker_crashed(_) | :slow_worker(_, _, _) => none
   }
 }
 

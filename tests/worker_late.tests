@@ -116,6 +116,7 @@ test "a late retry may not have the worker write an old value again" {
 
 test "a worker that's never done after a late retry is reported" {
   found = first_finding(check_removals(Removals { slip: :jams_the_worker }), "a")
-  expect found[0].starts_with("the handler crashes after step 1, and it's sent again after b")
+  expect found[0]
+    == "the handler crashes after step 1, and it's sent again after b (the worker starts over, and takes its usual turns)"
   expect found[1..] == ["no_answer: the worker was still busy or waiting after a memory period"]
 }

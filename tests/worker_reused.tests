@@ -118,7 +118,7 @@ test "so is one that looks just like the original's, once that's retried" {
 test "and a value that the original's work then writes over" {
   leaky = Leaky { leak: :adds_a_row_if_half_done, doing: :moves, delay: each(0s, 5m) }
   found = first_finding(check_leaky(leaky), "a")
-  expect found[0].starts_with("its key is reused with 9 after step 1")
+  expect found[0] == "its key is reused with 9 after step 1 (the worker takes its usual turns)"
   expect found[1..] == ["{left_work} leaves address \"9\""]
 }
 

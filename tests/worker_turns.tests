@@ -18,7 +18,7 @@ test "an outbox that's only in memory loses a row to a crash just after the requ
 test "a copy that's sent after the worker's turn may not add the row again" {
   report = check(Outbox { mailing: :quick, adding: :unless_queued }, a_alone, memory: 24h)
   found = first_finding(report, "a")
-  expect found[0].starts_with("its reply is lost, and it's sent again at once")
+  expect found[0] == "its reply is lost, and it's sent again at once (after the worker's turn)"
   expect found[1..] == ["doubled_effect: mail 1 happened 2 times, and not 1"]
   expect report.findings[0].trace == [
     "1s: a at 1: replies ok",
