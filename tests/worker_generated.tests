@@ -1,0 +1,149 @@
+// Tries workers on generated scripts, with handlers whose right verdict is known.
+
+import sendtwice {
+  Call, Handler, Report, Request, State, Step, Worker, WorkerCall, WorkerStep, check,
+}
+import ./orders { Orders }
+import ./outbox { Job, Mailing, Outbox }
+import ./shop { Bug, Locking, Shop, Stage }
+import ./till { Order }
+
+// There are few values, so that mails often look alike and times often tie.
+type Small = Int where 0 <= it <= 3
+type Seconds = Int where 4 <= it <= 12
+data Line { body: Small, pause: Small }
+type Lines = List<Line> where 1 <= it.size <= 4
+
+fn script_of(lines: [Line], unit: Duration = 1s) -> List<Request<Int>> {
+  List.filled_by(lines.size, at => {
+    Request { key: "r{at}", body: Int(lines[at].body), pause: lines[at].pause * unit, altered: [9] }
+  })
+}
+
+// An outbox that panics if it's given a request's step after the key's memory period.
+data Strict { outbox: Outbox, memory: Duration, first_seen: Map<Text, Duration> = Map() }
+
+Strict is Handler {
+  Body = Int
+  Reply = Text
+  Effect = Text
+  Stage = Int
+  WorkerStage = Job
+
+  first_stage = 1
+
+  fn step(edit self, edit call: Call<Int, Text>, stage: Int) -> Step<Int, Text> {
+    age = call.now - @first_seen.get_or_insert(call.key, call.now)
+    if age >= @memory { panic("a key was used outside its memory period") }
+    @outbox.step(edit call, stage)
+  }
+
+  fn work(edit self, edit call: WorkerCall<Text>, job: Job) -> WorkerStep<Job> {
+    @outbox.work(edit call, job)
+  }
+
+  fn state(self) -> State { @outbox.state() }
+
+  fn restart(edit self) { @outbox.restart() }
+}
+
+test "a sound outbox passes on any script, and gets no copy after a period has ended" (
+  lines: Lines,
+  seconds: Seconds,
+  delay: Small,
+  lease: Small,
+  sweeps: Bool,
+) {
+  memory = seconds * 1s
+  outbox = Outbox {
+    mailing: each(Mailing.relay, :quick, :careful_leasing, :careful_moving),
+    delay: delay * 1s,
+    lease: lease * 1s,
+    sweeps_at: if sweeps { memory } else { none },
+  }
+
+  report = check(Strict { outbox, memory }, script_of(lines), memory)
+  expect report.findings == [] and report.doubts == []
+}
+
+test "each request's doubled or lost mail is reported, and nothing else is" (
+  lines: Lines,
+  seconds: Seconds,
+  delay: Small,
+) {
+  (mailing, harm) = each(
+    (Mailing.relay_without_keys, sendtwice.Harm.doubled_effect),
+    (:leasing, :doubled_effect),
+    (:relay_that_removes_first, :missing_effect),
+  )
+
+  script = script_of(lines)
+  report = check(Outbox { mailing, delay: delay * 1s, lease: 2s }, script, memory: seconds * 1s)
+  expect report.findings.map(finding => finding.key) == script.map(request => request.key)
+  expect report.findings.all(finding => finding.problems.all(problem => problem.harm == harm))
+}
+
+test "a worker that finishes abandoned orders is safe exactly if it uses their keys" (
+  lines: Lines,
+  seconds: Seconds,
+) {
+  script = script_of(lines, unit: 3m)
+  memory = seconds * 5m
+  expect check(Orders {}, script, memory).findings == []
+
+  report = check(Orders { finishing: :with_its_own_key }, script, memory)
+  expect script.all(request => {
+    report.findings.any(finding => finding.key == request.key and finding.has(:doubled_effect))
+  })
+}
+
+type Idler = idles
+
+Idler is Worker { first_stage = :idles }
+
+// A shop with a worker that never has anything to do.
+data Staffed { shop: Shop }
+
+Staffed is Handler {
+  Body = Order
+  Reply = Text
+  Effect = Text
+  Stage = Stage
+  WorkerStage = Idler
+
+  first_stage = :validate
+
+  fn step(edit self, edit call: Call<Order, Text>, stage: Stage) -> Step<Stage, Text> {
+    @shop.step(edit call, stage)
+  }
+
+  fn work(edit self, edit _call: WorkerCall<Text>, _stage: Idler) -> WorkerStep<Idler> { :done }
+
+  fn state(self) -> State { @shop.state() }
+
+  fn restart(edit self) { @shop.restart() }
+}
+
+fn has_each_harm(report: Report, other: Report) -> Bool {
+  other.findings.all(wanted => wanted.problems.all(problem => {
+    report.findings.any(finding => finding.key == wanted.key and finding.has(problem.harm))
+  }))
+}
+
+test "an idle worker hides no harm or doubt, and gets no sound handler blamed" (
+  lines: Lines,
+  locking: Locking,
+  bug: Bug?,
+) {
+  script = script_of(lines).map(request => {
+    body: Order = if request.body < 2 { :pay(request.body) } else { :move_to("{request.body}") }
+    Request { key: request.key, body, pause: request.pause, altered: [:pay(9)] }
+  })
+
+  shop = Shop { locking, bug, memory: 1h }
+  alone = check(shop, script, memory: 1h)
+  staffed = check(Staffed { shop }, script, memory: 1h)
+  expect has_each_harm(staffed, alone) and staffed.is_safe() == alone.is_safe()
+  expect staffed.doubts.map(doubt => (doubt.key, doubt.kind))
+    == alone.doubts.map(doubt => (doubt.key, doubt.kind))
+}
