@@ -13,6 +13,7 @@ pub fn Replay.send_without_turn(edit self) {
 // it again if the handler has crashed.
 pub fn Replay.leave_to_worker(edit self, steps: Int, crashes: Bool) {
   claim @has_judged_since(old self) or fails Endless(_)
+  claim if fails Stopped(_) { not @problems.is_empty() }
 
   var original = @start_copy(steps)
   if crashes { @run.crash() }
@@ -31,6 +32,8 @@ fn Replay.start_worker(edit self, steps: Int) {
 }
 
 pub fn Replay.crash_worker_after(edit self, steps: Int) {
+  claim @has_judged_since(old self) or fails Endless(_)
+
   @start_worker(steps)
   @run.crash()
 }
@@ -40,6 +43,7 @@ pub fn Replay.crash_worker_after(edit self, steps: Int) {
 // waited for once more.
 pub fn Replay.overtake_worker(edit self, steps: Int, last: Size, waits_again: Bool) {
   claim @has_judged_since(old self) or fails Endless(_)
+  claim if fails Stopped(_) { not @problems.is_empty() }
 
   @start_worker(steps)
   first = @run.stall_worker()

@@ -160,6 +160,7 @@ fn exchange<H: Handler>(
     identical(result.handler_before, old run.handler) and result.state_after == run.handler.state()
   }
 
+  claim if succeeds { run.has_finished_work() }
   claim if succeeds and (old run).has_taken_all() {
     run.has_taken_all() and every effect: H.Effect {
       copies(result.effects, effect)

@@ -14,6 +14,13 @@ pub spec fn Replay.has_clean_effects(self) -> Bool {
   }
 }
 
+// Whether these are all of the effects that the handler and its worker have reported, in any order.
+spec fn Replay.has_emitted(self, effects: [H.Effect]) -> Bool {
+  every effect: H.Effect {
+    copies(effects, effect) == copies(@run.record.emitted, effect)
+  }
+}
+
 pub spec fn Replay.has_no_extra_effect(self) -> Bool {
   every effect: H.Effect {
     copies(@run.record.emitted, effect) <= clean_copies(@clean[@target..@sent], effect)
@@ -54,9 +61,9 @@ spec fn Replay.has_judged_since(self, earlier: Replay<H>) -> Bool {
 
 // Waits for the worker, and fails unless all that has happened by then matches the clean run.
 pub fn Replay.compare(edit self) {
-  claim succeeds == @problems.is_empty() or not fails Stopped(_)
+  claim if succeeds { @is_settled() }
+  claim if fails Stopped(_) { not @problems.is_empty() }
   claim @has_judged_since(old self)
-  claim if succeeds { @matches_clean_run() }
 
   @await_worker()
   @compare_now()
@@ -64,6 +71,10 @@ pub fn Replay.compare(edit self) {
 
 // Ends the trial if the worker is never done.
 fn Replay.await_worker(edit self) {
+  claim @run.has_only_worked(old @run)
+  claim if succeeds { @run.has_finished_work() }
+  claim if fails Stopped(_) { not @problems.is_empty() }
+
   if @run.wait_for_worker() { return }
 
   // It's right for it to wait for an attempt or a worker that's held up.

@@ -118,6 +118,7 @@ fn Replay.client_with(self, body: H.Body, role: Role) -> Client<H> {
 // Sends the target, which has to get the clean run's reply.
 pub fn Replay.send_copy(edit self) {
   claim @has_judged_since(old self) or fails Endless(_)
+  claim if fails Stopped(_) { not @problems.is_empty() }
 
   var client = @client()
   @finish(edit client, @target)
@@ -167,6 +168,8 @@ pub fn Replay.finish_both(edit self, edit first: Client<H>, edit second: Client<
     @has_judged_since(old self) or fails Endless(_)
   }
 
+  claim if fails Stopped(_) { not @problems.is_empty() }
+
   started = @run.now
   @run.persist_both(edit first, edit second)
   @judge_answer(first.answer, @target)
@@ -185,6 +188,8 @@ pub fn Replay.overtake(edit self, edit slow: Client<H>, edit fast: Client<H>, la
   claim if @is_copy(old slow) and @is_copy(old fast) {
     @has_judged_since(old self) or fails Endless(_)
   }
+
+  claim if fails Stopped(_) { not @problems.is_empty() }
 
   @is_holding = true
   @finish(edit fast, @target)
@@ -218,7 +223,11 @@ pub fn Replay.send_through(edit self, last: Size) {
 }
 
 fn Replay.next_client(edit self) -> Client<H> {
-  claim if succeeds { result.period.start == @run.now }
+  claim @run.has_only_worked(old @run) and @sent == old @sent + 1
+  claim if succeeds {
+    result.period.start == @run.now and @is_sending(result, old @sent)
+  }
+
   claim if succeeds and (old self).is_on_course() { @has_right_period(result) }
 
   exchange = @clean[@sent]
@@ -230,6 +239,9 @@ fn Replay.next_client(edit self) -> Client<H> {
 // Waits for the last moment of the target's memory period that leaves that much time to spare, and
 // sends the later requests that fit before it.
 pub fn Replay.go_to_last_moment(edit self, spare: Duration) {
+  claim @has_judged_since(old self) or fails Endless(_)
+  claim if fails Stopped(_) { not @problems.is_empty() }
+
   @send_through(last_in_time(@clean, @target, spare))
   @run.work_until(@clean[@target].period.shortened(spare).last_moment())
 }
@@ -252,15 +264,20 @@ pub fn Replay.send_extra_copy(edit self) {
   @compare()
 }
 
+pub spec fn Replay.has_finished_work(self) -> Bool { @run.has_finished_work() }
+
 pub spec fn Replay.has_sent_all(self) -> Bool { @sent == @clean.size }
 
-// Whether no problem has been found, and nothing has happened that's yet to be compared.
-pub spec fn Replay.is_settled(self) -> Bool { @problems.is_empty() and @matches_clean_run() }
+// Whether no problem has been found, and nothing is yet to be compared or left to the worker.
+pub spec fn Replay.is_settled(self) -> Bool {
+  @problems.is_empty() and @matches_clean_run() and @run.has_finished_work()
+}
 
 // Sends the rest of the script, since harm may only show in how later requests are handled.
 pub fn Replay.send_rest(edit self) {
   claim @has_judged_since(old self) or fails Endless(_)
   claim if succeeds and (old self).is_settled() { @is_settled() and @has_sent_all() }
+  claim if fails Stopped(_) { not @problems.is_empty() }
 
   @compare_each_through(@clean.size - 1)
 }
@@ -280,6 +297,7 @@ fn Replay.compare_each_through(edit self, last: Size) {
 fn Replay.finish(edit self, edit client: Client<H>, position: Size) {
   claim if (old self).is_on_course() and (old self).has_right_period(old client) { @is_on_course() }
   claim if @is_sending(old client, position) { @has_judged_since(old self) or fails Endless(_) }
+  claim if fails Stopped(_) { not @problems.is_empty() }
 
   started = @run.now
   @run.persist(edit client)

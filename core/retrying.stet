@@ -20,7 +20,7 @@ pub spec fn Replay.is_excused(self) -> Bool {
 
 // Whether these are the effects that the handler has reported, in all and for the target.
 spec fn Replay.has_outcome(self, outcome: Outcome<H.Reply, H.Effect>) -> Bool {
-  identical(outcome.effects, @run.record.emitted) and @has_own_effects(outcome.own)
+  @has_emitted(outcome.effects) and @has_own_effects(outcome.own)
 }
 
 spec fn Replay.has_own_effects(self, own: [H.Effect]) -> Bool {
@@ -66,7 +66,7 @@ pub fn Replay.retry_late(edit self, steps: Int, last: Size, spare: Duration? = n
   retried_at = @run.now
   seen = @send_behind(ahead, @client())
   @has_unanswered_retry = seen.answers[0] is none
-  prove if (old self).is_new() { identical(seen.effects, @run.record.emitted) }
+  prove if (old self).is_new() { @has_emitted(seen.effects) }
   prove if (old self).is_new() and is_valid(@clean, @run.limits) { @has_outcome(seen) }
 
   // A request that's still unanswered may be in the worker's way.
@@ -108,6 +108,7 @@ spec fn Replay.are_right(self, answers: [Answer<H.Reply>?], first: Int) -> Bool 
 // Fails if anything differs from the clean run, other than by being unfinished.
 fn Replay.judge_exactly(edit self, seen: Outcome<H.Reply, H.Effect>) {
   claim succeeds == @problems.is_empty()
+  claim @run.has_finished_work() == (old @run).has_finished_work()
   claim identical(@run.record.emitted, old @run.record.emitted)
     and identical(@run.record.past, old @run.record.past)
 
@@ -123,9 +124,7 @@ fn Replay.judge_late(edit self, seen: Outcome<H.Reply, H.Effect>, retried_at: Du
     seen.answers.size == @sent - @target and @are_right(seen.answers, @target)
   }
 
-  claim if succeeds and result and identical(seen.effects, @run.record.emitted) {
-    @has_clean_effects()
-  }
+  claim if succeeds and result and @has_emitted(seen.effects) { @has_clean_effects() }
 
   claim if (old self).has_outcome(seen) and @problems.is_empty() and succeeds { @is_excused() }
 
@@ -230,9 +229,7 @@ fn Replay.send_behind(
   take client: Client<H>,
 ) -> Outcome<H.Reply, H.Effect> {
   claim if (old self).is_on_course() and @is_copy(old client) { @is_on_course() }
-  claim if succeeds and (old @run.record.taken).is_empty() {
-    identical(result.effects, @run.record.emitted)
-  }
+  claim if succeeds and (old @run.record.taken).is_empty() { @has_emitted(result.effects) }
 
   claim if succeeds and @is_copy(old client) and identical(ahead.effects, old @run.effects) {
     if (old self).has_own_effects(ahead.own) { @has_own_effects(result.own) }

@@ -6,6 +6,7 @@ part of replay
 // Returns whether they make any difference to what the worker does.
 pub fn Replay.send_reuse(edit self, body: Size) -> Bool {
   claim @has_judged_since(old self) or fails Endless(_)
+  claim if fails Stopped(_) { not @problems.is_empty() }
 
   started = @run.now
   without = @control_run()
@@ -22,6 +23,8 @@ pub fn Replay.send_reuse(edit self, body: Size) -> Bool {
 // period's last moment. Only they are judged, since the original is left half done.
 pub fn Replay.reuse_abandoned(edit self, body: Size, steps: Int, spare: Duration) {
   claim @has_judged_since(old self) or fails Endless(_)
+  claim if succeeds { @run.has_finished_work() }
+  claim if fails Stopped(_) { not @problems.is_empty() }
 
   @crash_after(steps)
   @run.work_until(@clean[@target].period.shortened(spare).last_moment())
@@ -54,6 +57,9 @@ pub fn Replay.contest(edit self, body: Size, steps: Int, crashes: Bool) -> Winne
   claim if (old self).is_new() and not fails Endless(_) {
     if succeeds and result == :impostor { @has_given_way() } else { @has_missed_nothing() }
   }
+
+  claim if succeeds and result == :impostor and @problems.is_empty() { @run.has_finished_work() }
+  claim if fails Stopped(_) { not @problems.is_empty() }
 
   var original = @start_copy(steps, is_watched: true), impostor = @impostor(body)
   was_finished = original.answer is not none
@@ -92,6 +98,9 @@ pub fn Replay.contest(edit self, body: Size, steps: Int, crashes: Bool) -> Winne
 // An original that has given way may not have left work either. The clean run says nothing about
 // that, so this compares with a run of the altered contents alone, if the handler can answer them.
 fn Replay.judge_loser(edit self, body: Size, arrived: Duration) {
+  claim @run.has_only_worked(old @run)
+  claim if succeeds and @problems.is_empty() { @run.has_finished_work() }
+
   if not has_worker<H>() { return }
   if not @run.wait_for_worker() {
     @problems.push(worker_problem())

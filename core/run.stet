@@ -101,12 +101,14 @@ pub data TooLate {}
 
 pub data Limits { memory: Duration, max_steps: Int } where memory > 0s
 
-// What proofs know of a run: every step, every effect that the handler has reported, and those of
-// the effects that have been taken.
+// What proofs know of a run: every request's step, every effect that the handler has reported, and
+// those of the effects that have been taken.
 pub spec data Record<H: Handler> {
   past: List<PastStep<H>> = [],
   emitted: List<H.Effect> = [],
   taken: List<H.Effect> = [],
+  // Whether the last thing that the handler did was for its worker to say that it's done.
+  ends_with_done: Bool = false,
 }
 
 pub type Run<H: Handler> {
@@ -134,6 +136,13 @@ pub type Run<H: Handler> {
   claim if @record.taken.is_empty() and @worker_effects.is_empty() {
     identical(@record.emitted, @effects)
   }
+
+  claim if has_worker<H>() { not @workers.is_empty() }
+  claim if has_worker<H>()
+      and @last_turn is not none
+      and (every worker in @workers { worker.is_done }) {
+        @record.ends_with_done
+      }
 
   claim every step in @record.past { not step.period.is_over(step.at) }
   claim every method except [take_effects] { identical(@record.taken, old @record.taken) }
@@ -260,6 +269,7 @@ pub fn Run.persist_both(edit self, edit first: Client<H>, edit second: Client<H>
 pub fn Run.crash(edit self) {
   before = @handler.state()
   @handler.restart()
+  @record = proof_only(Record { ..@record, ends_with_done: false })
   @workers = starting_workers<H>()
   @last_turn = none
   if edit @trace is some(lines) {
@@ -277,7 +287,15 @@ fn Run.back_off(edit self, edit pacing: Pacing, period: Period, progress: Int) -
 pub spec fn Run.has_taken_all(self) -> Bool { @effects.is_empty() and @worker_effects.is_empty() }
 
 // Returns the effects that haven't been taken yet.
-pub fn Run.all_effects(self) -> List<H.Effect> { @effects + @worker_effects }
+pub fn Run.all_effects(self) -> List<H.Effect> {
+  claim every effect: H.Effect {
+    copies(result, effect) == copies(@effects, effect) + copies(@worker_effects, effect)
+  } by {
+    copies_add_up(@effects, @worker_effects, effect)
+  }
+
+  @effects + @worker_effects
+}
 
 // Returns the effects since the last call.
 pub fn Run.take_effects(edit self) -> List<H.Effect> {
@@ -337,7 +355,12 @@ fn Run.step(edit self, edit client: Client<H>) -> Progress fails TooLate {
   }
 
   @record = proof_only(
-    Record { ..@record, past: @record.past + [past_step], emitted: @record.emitted + call.effects }
+    Record {
+      ..@record,
+      past: @record.past + [past_step],
+      emitted: @record.emitted + call.effects,
+      ends_with_done: false,
+    }
   )
 
   if before is some(state) {

@@ -48,11 +48,18 @@ pub fn plan<H: Handler>(clean: [Exchange<H>], target: Size, limits: Limits) -> L
   // Its key is reused with each other body: once it's answered, and after each of its steps.
   claim has_reuses(result, clean[target].other_bodies.size, clean[target].steps)
 
+  // If there's a worker, it gets its trials after each of the request's steps and each of its own.
+  claim if has_worker<H>() {
+    has_worker_trials(result, clean[target], target, last_in_time(clean, target))
+  }
+
   last = last_in_time(clean, target)
+  for_worker = worker_trials(clean, target, last)
+  spec worker_plan = for_worker
   retries = crashes(target, last, clean[target].steps)
   spec crash_trials = retries
   trials = resends(target, last)
-    + worker_trials(clean, target, last)
+    + for_worker
     + retries
     + overlaps(clean, target, last, limits)
     + reuses(clean[target].other_bodies.size, clean[target].steps)
@@ -63,6 +70,7 @@ pub fn plan<H: Handler>(clean: [Exchange<H>], target: Size, limits: Limits) -> L
   // Without these steps, the proof takes a long search.
   prove every trial in crash_trials { planned.has(trial) }
   proof crashes_are_kept(crash_trials, planned, target, last, clean[target].steps)
+  prove every trial in worker_plan { planned.has(trial) }
   planned
 }
 
@@ -102,6 +110,30 @@ spec fn has_reuses(trials: [Trial], bodies: Size, all_steps: Int) -> Bool {
   }
 }
 
+spec fn has_worker_trials<H: Handler>(
+  trials: [Trial],
+  exchange: Exchange<H>,
+  target: Size,
+  last: Size,
+) -> Bool {
+  trials.has(:resent_before_turn)
+    and has_waits(trials, exchange.steps)
+    and (every steps in 1..=exchange.worker_steps { trials.has(:worker_crashed(steps)) })
+    and has_slow_workers(trials, target, last, exchange.worker_steps)
+}
+
+spec fn has_waits(trials: [Trial], all_steps: Int) -> Bool {
+  every steps in 1..=all_steps {
+    trials.has(:left_to_worker(steps, false)) and trials.has(:left_to_worker(steps, true))
+  }
+}
+
+spec fn has_slow_workers(trials: [Trial], target: Size, last: Size, all_steps: Int) -> Bool {
+  every steps in 1..=all_steps {
+    every after in target..=last { trials.has(:slow_worker(steps, Size(after), false)) }
+  }
+}
+
 fn resends(target: Size, last: Size) -> List<Trial> {
   claim has_resends(result, target, last)
 
@@ -135,17 +167,31 @@ fn crashes(target: Size, last: Size, all_steps: Int) -> List<Trial> {
 }
 
 fn worker_trials<H: Handler>(clean: [Exchange<H>], target: Size, last: Size) -> List<Trial> {
+  claim if has_worker<H>() {
+    has_worker_trials(result, clean[target], target, last)
+  } else {
+    result.is_empty()
+  }
+
   if not has_worker<H>() { return [] }
 
   var trials: List<Trial> = [:resent_before_turn]
   for steps in 1..=clean[target].steps {
+    invariant trials.has(:resent_before_turn) and has_waits(trials, steps - 1)
+
     trials.push(:left_to_worker(steps, false))
     trials.push(:left_to_worker(steps, true))
   }
 
   for steps in 1..=clean[target].worker_steps { trials.push(:worker_crashed(steps)) }
   for steps in 1..=clean[target].worker_steps {
+    invariant trials.has(:resent_before_turn) and has_waits(trials, clean[target].steps)
+    invariant every done in 1..=clean[target].worker_steps { trials.has(:worker_crashed(done)) }
+    invariant has_slow_workers(trials, target, last, steps - 1)
+
     for after in target..=last {
+      invariant every done in target..after { trials.has(:slow_worker(steps, Size(done), false)) }
+
       trials.push(:slow_worker(steps, after, false))
 
       // If one turn isn't enough for a request's work, the first may go on before that work or
@@ -521,6 +567,9 @@ pub fn Trial.play_out<H: Handler>(
   // they do nothing to an abandoned key.
   claim if result.verdict is :passed { @has_ended_cleanly(result.replay) }
 
+  // No work is left undone in a trial that passes.
+  claim if result.verdict is :passed { result.replay.has_finished_work() }
+
   // Nor does a skip hide an effect too many or a wrong step, unless it's a late retry's.
   claim if result.verdict is :skipped(_) and not @is_late_retry() {
     result.replay.has_no_extra_effect() and result.replay.has_right_steps()
@@ -578,6 +627,10 @@ fn Trial.play<H: Handler>(self, edit replay: Replay<H>) {
 
   claim if (old replay).is_new() and (old replay).is_on_course() and replay.problems.is_empty() {
     if @is_late_retry() and (succeeds or fails Stopped(_)) { replay.is_excused() }
+  }
+
+  claim if (old replay).is_new() and succeeds and replay.problems.is_empty() {
+    replay.has_finished_work()
   }
 
   claim if fails Stopped(_) { @is_late_retry() or not replay.problems.is_empty() }

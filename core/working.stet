@@ -29,17 +29,36 @@ fn Shift.start_over(edit self) {
 
 // Whether the worker has said that it's done, and nothing has happened since.
 pub fn Run.is_worker_done(self) -> Bool {
+  claim if result { @has_finished_work() }
+
   not has_worker<H>() or (@last_turn == @now and @workers.all(worker => worker.is_done))
+}
+
+// Whether no step or crash has followed one in which the worker said that it's done.
+pub spec fn Run.has_finished_work(self) -> Bool { not has_worker<H>() or @record.ends_with_done }
+
+// Whether no request has taken a step since `earlier`.
+pub spec fn Run.has_only_worked(self, earlier: Run<H>) -> Bool {
+  earlier.now <= @now
+    and identical(@record.past, earlier.record.past)
+    and identical(@effects, earlier.effects)
 }
 
 // Runs the worker until it's done or blocked, unless it has just had its turn. It's held still
 // once `worker_steps` reaches `pause`.
 pub fn Run.give_turn(edit self, pause: Int? = none) {
+  claim @has_only_worked(old self) and @now == old @now
+
   if not has_worker<H>() or @last_turn == @now { return }
 
   for at in 0..@workers.size {
+    invariant @has_only_worked(old self) and @workers.size == old @workers.size
+    invariant at == 0 or @record.ends_with_done == @workers[at - 1].is_done
+
     var taken = 0
     loop {
+      invariant @has_only_worked(old self) and @workers.size == old @workers.size
+
       if pause == @worker_steps { return }
       if taken >= @limits.max_steps { fail Endless { key: none, max_steps: @limits.max_steps } }
       if @work(at) is :blocked or @workers[at].is_done { break }
@@ -61,18 +80,20 @@ pub fn Run.stall_worker(edit self) -> Shift<H> {
 
 // Lets the first worker go on, ahead of the second.
 pub fn Run.resume_worker(edit self, take first: Shift<H>) {
+  @last_turn = none
   @workers.insert(0, first)
   @retire_second_worker()
-  @last_turn = none
 }
 
 // Once the first is back, the second only stays to finish what it has begun.
 fn Run.retire_second_worker(edit self) {
-  if @workers.size > 1 and @workers[1].is_done { @workers.truncate(1) }
+  if @workers.size > 1 and @workers[1].is_done { _ = @workers.remove(1) }
 }
 
 // Waits until it's time to send something, and gives the worker a turn just before that.
 pub fn Run.work_until(edit self, time: Duration) {
+  claim @has_only_worked(old self) and @now == max(old @now, time)
+
   @wait_until(time)
   @give_turn()
 }
@@ -80,11 +101,16 @@ pub fn Run.work_until(edit self, time: Duration) {
 // Tries the worker again whenever it's blocked, for up to one memory period. Returns whether it's
 // done, or has got to `pause`.
 pub fn Run.wait_for_worker(edit self, pause: Int? = none) -> Bool {
+  claim @has_only_worked(old self)
+  claim if succeeds and result and pause is none { @has_finished_work() }
+
   if not has_worker<H>() { return true }
 
   period = Period { start: @now, length: @limits.memory }
   var pacing = Pacing.new()
   loop {
+    invariant @has_only_worked(old self)
+
     @give_turn(pause)
     if @is_worker_done() or pause == @worker_steps { return true }
     if not @back_off(edit pacing, period, @workers.sum(worker => worker.furthest)) { return false }
@@ -102,10 +128,22 @@ pub fn Run.ending(self, from: Duration) -> Ending<H.Effect> {
 
 // This is the only place where the worker takes a step.
 fn Run.work(edit self, at: Size) -> Progress {
+  claim @has_only_worked(old self) and @now == old @now and @workers.size == old @workers.size
+  claim @record.ends_with_done == @workers[at].is_done
+
   var call = WorkerCall<H.Effect>.new(@now)
   before: State? = if @trace is not none { @handler.state() } else { none }
   step = @handler.work(edit call, @workers[at].stage)
-  @record = proof_only(Record { ..@record, emitted: @record.emitted + call.effects })
+  prove every effect: H.Effect {
+    copies(@record.emitted + call.effects, effect)
+      == copies(@record.emitted, effect) + copies(call.effects, effect)
+  } by {
+    copies_add_up(@record.emitted, call.effects, effect)
+  }
+
+  @record = proof_only(
+    Record { ..@record, emitted: @record.emitted + call.effects, ends_with_done: step is :done }
+  )
   @worker_effects.extend(call.effects)
   @worker_steps += 1
 
