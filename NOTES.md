@@ -54,8 +54,11 @@
   late retry or late altered contents after a crash, and a race that the altered contents won don't.
 - A late retry's trial ends with the retry, so the rest of the script isn't sent. If a later request
   is still blocked at the crashed one's last moment, the retry is sent then.
-- If the handler can't answer the requests in the reordered run, a late retry's effects are compared
-  with the clean run alone, and its state is only judged for overwrites.
+- If the handler can't answer the requests in the reordered run, or its worker is never done there, a
+  late retry's effects are compared with the clean run alone, and its state is only judged for
+  overwrites.
+- A value that the worker writes for a crashed attempt, by the time that the next request is sent,
+  counts as that attempt's write.
 - If the two runs disagree on a value, a late retry is only blamed for overwriting it if the crashed
   attempt had changed it, and had made all of its writes.
 - If there's no reordered run, an answered late retry that differs from the clean run and isn't
@@ -79,8 +82,9 @@
   would outlast the period.
 - A request that's been answered isn't half done, even if a crash lost its reply or an earlier
   attempt. A trial in which the worker is never done is judged as one that ran out of time.
-- A worker has no key, so a late retry's own repeats are those of its own steps. They're compared with
-  all that the request and the worker did for it in the clean run.
+- A late retry's own repeats are compared with all that the request and the worker did for it in the
+  clean run. A worker's repeat counts as the retry's if the total is above both runs', the crashed
+  attempt alone would have led to that effect, and the retry adds to it.
 - Altered contents have left work if the worker then has an effect more often, or leaves a value
   otherwise, than both without them and in the clean run. If they make some other difference to an
   abandoned request, it's retried, and compared with the clean run.

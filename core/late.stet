@@ -195,6 +195,33 @@ pub fn late_problems<Reply: Equal + Owned, Effect: Key + Copy + Owned + Shown>(
   problems
 }
 
+// The effects that a late retry's trial would come to if nothing more were sent: after the crash,
+// and just before the retry. They show what each attempt has the worker do, though it has no key.
+pub data Forecasts<Effect: Owned> { after_crash: List<Effect>, before_retry: List<Effect> }
+
+// Returns each effect that happened more often than in both runs, because the retry caused it
+// again. As with a request's own repeat, other replies are no excuse.
+pub fn repeats_by_worker<Reply: Owned, Effect: Key + Copy + Owned + Shown>(
+  earlier: [Effect],
+  clean: Outcome<Reply, Effect>,
+  reordered: Outcome<Reply, Effect>,
+  seen: Outcome<Reply, Effect>,
+  forecasts: Forecasts<Effect>,
+) -> List<Problem> {
+  claim result.is_empty() or any effect: Effect {
+    is_repeated(effect, clean.effects, reordered.effects, seen.effects)
+  }
+
+  outliers(clean.effects, reordered.effects, seen.effects).filter_map((effect, counts) => {
+    by_crashed = forecasts.after_crash.count(other => other == effect)
+    by_retry = counts.actual - forecasts.before_retry.count(other => other == effect)
+    is_repeat = by_crashed > 0
+      and by_retry > 0
+      and by_crashed + by_retry > clean.own.count(other => other == effect)
+    if counts.is_doubled() and is_repeat { effect_problem(earlier, effect, counts) } else { none }
+  })
+}
+
 // Returns the names of the values that a late retry is blamed for: those that don't depend on which
 // of the two orders is taken, and that it left otherwise.
 pub fn damaged_names<Reply: Equal + Owned, Effect: Key + Copy + Owned>(

@@ -9,7 +9,7 @@ import ./judge {
   Problem, Snapshot, effect_problems, excess_problems, overwrites, reply_problem, reuse_problems,
   silence_problem, state_problems, value_problem, worker_problem,
 }
-import ./late { Outcome, damaged_names, late_problems }
+import ./late { Forecasts, Outcome, damaged_names, late_problems, repeats_by_worker }
 import ./leftovers { Ending, leftover_problem }
 import ./period { Period }
 import ./report { DoubtKind }

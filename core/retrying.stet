@@ -48,6 +48,7 @@ pub fn Replay.retry_late(edit self, steps: Int, last: Size, spare: Duration? = n
   }
 
   @crash_after(steps)
+  after_crash = @forecast()
 
   // If the crashed attempt's writes weren't all in place, the retry is right to make them late.
   // The worker has until the next request to make them.
@@ -64,6 +65,7 @@ pub fn Replay.retry_late(edit self, steps: Int, last: Size, spare: Duration? = n
   }
 
   retried_at = @run.now
+  forecasts = Forecasts { after_crash, before_retry: @forecast() }
   seen = @send_behind(ahead, @client())
   @has_unanswered_retry = seen.answers[0] is none
   prove if (old self).is_new() { @has_emitted(seen.effects) }
@@ -88,7 +90,7 @@ pub fn Replay.retry_late(edit self, steps: Int, last: Size, spare: Duration? = n
     @misgiving = Misgiving.of_silence(:unanswered_retry, "the retry of {key} was never answered")
   }
 
-  is_like_clean_run = @judge_late(seen, retried_at)
+  is_like_clean_run = @judge_late(seen, retried_at, forecasts)
   if has_newer_work and ahead.is_answered() { @judge_overwrites() }
   if not is_like_clean_run or not @has_clean_state() or not @problems.is_empty() { fail Stopped {} }
 }
@@ -119,7 +121,12 @@ fn Replay.judge_exactly(edit self, seen: Outcome<H.Reply, H.Effect>) {
 
 // Judges a late retry's effects and state, and notes any doubt about how it ended. Returns
 // whether its effects and replies are the clean run's.
-fn Replay.judge_late(edit self, seen: Outcome<H.Reply, H.Effect>, retried_at: Duration) -> Bool {
+fn Replay.judge_late(
+  edit self,
+  seen: Outcome<H.Reply, H.Effect>,
+  retried_at: Duration,
+  forecasts: Forecasts<H.Effect>,
+) -> Bool {
   claim if succeeds and result {
     seen.answers.size == @sent - @target and @are_right(seen.answers, @target)
   }
@@ -147,7 +154,12 @@ fn Replay.judge_late(edit self, seen: Outcome<H.Reply, H.Effect>, retried_at: Du
     other_order = @reordered_outcome(retried_at)
     reordered = other_order else copy clean
     @late_runs = proof_only(LateRuns { clean, reordered, seen })
-    @problems.append(late_problems(effects_of(@clean[..@target]), clean, reordered, seen))
+    earlier = effects_of(@clean[..@target])
+    @problems.append(late_problems(earlier, clean, reordered, seen))
+    if has_worker<H>() {
+      @add_problems(repeats_by_worker(earlier, clean, reordered, seen, forecasts))
+    }
+
     if other_order is not none { @blame_values(damaged_names(clean, reordered, seen)) }
     if is_unlike_clean_run and not seen.ends_as(reordered) {
       @misgiving = Misgiving { kind: :unlike_both_runs, problems: @differences(clean, seen) }
@@ -185,8 +197,16 @@ fn Replay.blame_values(edit self, names: Set<Text>) {
 fn Replay.judge_overwrites(edit self) {
   // The crashed attempt is only known to have written the values that it changed.
   written = changed_names(@clean[@target].handler_before.state(), @clean[@target].state_after)
-  found = overwrites(@history(), @run.handler.state(), written)
+  @add_problems(overwrites(@history(), @run.handler.state(), written))
+}
+
+fn Replay.add_problems(edit self, found: [Problem]) {
   for problem in found { @problems.push_unique(problem) }
+}
+
+// Returns the effects that there would be if nothing more were sent, or none without a worker.
+fn Replay.forecast(self) -> List<H.Effect> {
+  if has_worker<H>() { @run.ending(@run.now).effects } else { [] }
 }
 
 // Sends the later requests through `last`, while the target is unanswered. One that's blocked is

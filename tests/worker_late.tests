@@ -120,3 +120,69 @@ test "a worker that's never done after a late retry is reported" {
     == "the handler crashes after step 1, and it's sent again after b (the worker starts over, and takes its usual turns)"
   expect found[1..] == ["no_answer: the worker was still busy or waiting after a memory period"]
 }
+
+type Sweeper = sweeps
+data Order { body: Int, receipt: Int, at: Duration, is_answered: Bool = false }
+
+Sweeper is Worker { first_stage = :sweeps }
+
+// A request takes a receipt number and adds a row, and replies in a second step. A retry that comes
+// an hour later takes a new number, so its reply is that of neither run.
+data Renumbering {
+  adds_another_row: Bool,
+  delay: Duration,
+  orders: Map<Text, Order> = Map(),
+  receipts: Int = 0,
+  rows: List<Row> = [],
+}
+
+Renumbering is Handler {
+  Body = Int
+  Reply = Int
+  Effect = Text
+  Stage = Int
+  WorkerStage = Sweeper
+
+  first_stage = 1
+
+  fn step(edit self, edit call: Call<Int, Text>, stage: Int) -> Step<Int, Int> {
+    is_new = not @orders.has(call.key)
+    edit order =
+      @orders.get_or_insert(call.key, Order { body: call.body, receipt: 0, at: call.now })
+    if order.body != call.body { return :refuse }
+    if stage == 2 { order.is_answered = true }
+    if order.is_answered { return :reply(order.receipt) }
+
+    is_stale = call.now - order.at > 1h
+    if is_new or is_stale {
+      @receipts += 1
+      order.receipt = @receipts
+    }
+
+    if is_new or (is_stale and @adds_another_row) {
+      @rows.push(Row { body: call.body, due: call.now + @delay })
+    }
+
+    :next(2)
+  }
+
+  fn work(edit self, edit call: WorkerCall<Text>, _stage: Sweeper) -> WorkerStep<Sweeper> {
+    row = @rows.first() else return :done
+    if call.now < row.due { return :wait }
+    call.emit("mail")
+    _ = @rows.remove(0)
+    :next(:sweeps)
+  }
+
+  fn state(self) -> State { Map() }
+}
+
+test "a late retry that has the worker repeat itself is blamed, whatever its reply" {
+  report = check(Renumbering { adds_another_row: true, delay: each(0s, 5m) }, a_and_b, memory: 24h)
+  expect first_finding(report, "a")[1..] == ["doubled_effect: mail happened 3 times, and not 2"]
+}
+
+test "with no repeat, that reply is only a doubt" {
+  report = check(Renumbering { adds_another_row: false, delay: each(0s, 5m) }, a_and_b, memory: 24h)
+  expect report.is_safe() and report.doubts[0].kind == :unlike_both_runs
+}
