@@ -1,5 +1,10 @@
 # Notes
 
+## Open questions
+- A worker has no key. If a late retry has it repeat an effect, and another request loses the same
+  effect, the total is right and nothing is noticed, though a request's own repeat would be. Is that
+  acceptable? Effects that name their order avoid it.
+
 ## Rules that must always hold
 1. If my handler or its worker does something once more, or once less, than in the clean run, I'm
    told, even after the last request. The order of the effects doesn't matter. The one exception is
