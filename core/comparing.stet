@@ -62,6 +62,10 @@ spec fn Replay.has_judged_since(self, earlier: Replay<H>) -> Bool {
 // Waits for the worker, and fails unless all that has happened by then matches the clean run.
 pub fn Replay.compare(edit self) {
   claim if succeeds { @is_settled() }
+  claim if not has_worker<H>() {
+    succeeds == ((old @problems).is_empty() and (old self).matches_clean_run())
+  }
+
   claim if fails Stopped(_) { not @problems.is_empty() }
   claim @has_judged_since(old self)
 
@@ -73,6 +77,7 @@ pub fn Replay.compare(edit self) {
 fn Replay.await_worker(edit self) {
   claim @run.has_only_worked(old @run)
   claim if succeeds { @run.has_finished_work() }
+  claim if not has_worker<H>() { succeeds and identical(self, old self) }
   claim if fails Stopped(_) { not @problems.is_empty() }
 
   if @run.wait_for_worker() { return }

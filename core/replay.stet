@@ -214,7 +214,6 @@ pub fn Replay.send_through(edit self, last: Size) {
 
   while @sent <= last {
     invariant @has_judged_since(old self)
-    invariant if (old self).is_on_course() { @is_on_course() }
 
     position = @sent
     var client = @next_client()

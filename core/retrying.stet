@@ -227,10 +227,6 @@ fn Replay.send_ahead(edit self, last: Size, period: Period) -> Outcome<H.Reply, 
   own = @run.effects
   var answers = List<Answer<H.Reply>?>()
   while @sent <= last {
-    invariant if is_valid(@clean, @run.limits) and (old self).has_own_effects(own) {
-      @has_own_effects(own)
-    }
-
     invariant answers.size == @sent - old @sent
 
     var client = @next_client()

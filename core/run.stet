@@ -290,8 +290,6 @@ pub spec fn Run.has_taken_all(self) -> Bool { @effects.is_empty() and @worker_ef
 pub fn Run.all_effects(self) -> List<H.Effect> {
   claim every effect: H.Effect {
     copies(result, effect) == copies(@effects, effect) + copies(@worker_effects, effect)
-  } by {
-    copies_add_up(@effects, @worker_effects, effect)
   }
 
   @effects + @worker_effects

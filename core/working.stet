@@ -52,13 +52,11 @@ pub fn Run.give_turn(edit self, pause: Int? = none) {
   if not has_worker<H>() or @last_turn == @now { return }
 
   for at in 0..@workers.size {
-    invariant @has_only_worked(old self) and @workers.size == old @workers.size
+    // The turn's last step is the last worker's, so it's a `done` if they're all done.
     invariant at == 0 or @record.ends_with_done == @workers[at - 1].is_done
 
     var taken = 0
     loop {
-      invariant @has_only_worked(old self) and @workers.size == old @workers.size
-
       if pause == @worker_steps { return }
       if taken >= @limits.max_steps { fail Endless { key: none, max_steps: @limits.max_steps } }
       if @work(at) is :blocked or @workers[at].is_done { break }
@@ -102,6 +100,7 @@ pub fn Run.work_until(edit self, time: Duration) {
 // done, or has got to `pause`.
 pub fn Run.wait_for_worker(edit self, pause: Int? = none) -> Bool {
   claim @has_only_worked(old self)
+  claim if not has_worker<H>() { succeeds and result and identical(self, old self) }
   claim if succeeds and result and pause is none { @has_finished_work() }
 
   if not has_worker<H>() { return true }
@@ -109,8 +108,6 @@ pub fn Run.wait_for_worker(edit self, pause: Int? = none) -> Bool {
   period = Period { start: @now, length: @limits.memory }
   var pacing = Pacing.new()
   loop {
-    invariant @has_only_worked(old self)
-
     @give_turn(pause)
     if @is_worker_done() or pause == @worker_steps { return true }
     if not @back_off(edit pacing, period, @workers.sum(worker => worker.furthest)) { return false }
@@ -134,13 +131,6 @@ fn Run.work(edit self, at: Size) -> Progress {
   var call = WorkerCall<H.Effect>.new(@now)
   before: State? = if @trace is not none { @handler.state() } else { none }
   step = @handler.work(edit call, @workers[at].stage)
-  prove every effect: H.Effect {
-    copies(@record.emitted + call.effects, effect)
-      == copies(@record.emitted, effect) + copies(call.effects, effect)
-  } by {
-    copies_add_up(@record.emitted, call.effects, effect)
-  }
-
   @record = proof_only(
     Record { ..@record, emitted: @record.emitted + call.effects, ends_with_done: step is :done }
   )
