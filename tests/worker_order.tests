@@ -14,6 +14,7 @@ data Tripwire {
   // Whether a request has to wait once, for the worker.
   waits: Bool = false,
   seen: List<Text> = [],
+  charged: Set<Text> = Set(),
   is_tripped: Bool = false,
 }
 
@@ -30,6 +31,8 @@ Tripwire is Handler {
     is_altered = call.body != call.key
     if @sees("{call.key}{if is_altered { "x" } else { "{stage}" }}", call.now) { call.emit("trip") }
     if is_altered { return :refuse }
+    if not @charged.has(call.key) { call.emit("charge") }
+    @charged.add(call.key)
     if @waits and not @seen.has("w2") { return :wait }
     if stage == 1 { :next(2) } else { :reply(true) }
   }
@@ -101,6 +104,10 @@ test "each trial has the worker's steps where its scenario says" {
     (
       "a1 a1 a2 w1 w2 a2 w1",
       "a duplicate arrives after step 1, and runs first (the worker takes its usual turns)",
+    ),
+    (
+      "a1 crash w1! w2! ax!",
+      "its key is reused with b {last_moment}, once the handler has crashed after step 1 (the worker starts over, and takes its usual turns)",
     ),
     (
       "a1 a2 w1 w2 ax w1",
