@@ -1,0 +1,62 @@
+// Crashes and stalls between the steps that a worker takes for an abandoned request.
+
+import sendtwice { Report, check }
+import ./outbox { a_alone }
+import ./sales { Lock, Sales, check_sales }
+
+// Lists the problems of all of a request's findings.
+fn problems_of(report: Report, key: Str) -> List<Text> {
+  report.findings
+    .filter(finding => finding.key == key)
+    .flat_map(finding => finding.problems.map(problem => "{problem.harm.name}: {problem.detail}"))
+}
+
+const a_counted_twice = `wrong_state: sales is "2", and not "1"`
+
+test "a worker that charges and then closes is safe, with a lock or without" {
+  (lock, memory) =
+    each<(Lock, Duration)>((:no_lock, 24h), (:for_30s, 24h), (:for_30s, 310s), (:for_30s, 4m))
+  report = check_sales(Sales { actions: [:charge, :close], lock, memory })
+  expect report.is_safe() and report.doubts == []
+}
+
+test "one that closes and then charges loses the charge to a crash" {
+  sales = Sales { actions: [:close, :charge] }
+  report = check_sales(sales)
+  expect problems_of(report, "a") == ["missing_effect: charge 1 happened 0 times, and not 1"]
+  expect problems_of(report, "b") == ["missing_effect: charge 2 happened 0 times, and not 1"]
+  expect problems_of(check(sales, a_alone, memory: 24h), "a") == problems_of(report, "a")
+}
+
+test "one that closes blindly counts a sale twice if the request finishes first" {
+  lock = each(Lock.no_lock, :for_30s)
+  report = check_sales(Sales { actions: [:charge, :close_blindly], lock })
+  expect problems_of(report, "a") == [a_counted_twice]
+}
+
+test "so does one that adds the sale and marks the order in two steps" {
+  report = check_sales(Sales { actions: [:charge, :add_sale, :mark_finished] })
+  expect problems_of(report, "a") == [a_counted_twice]
+  expect problems_of(report, "b") == [`wrong_state: sales is "5", and not "3"`]
+}
+
+test "a lock that never runs out leaves the retry without an answer after a crash" {
+  report = check_sales(Sales { actions: [:charge, :close], lock: :for_ever })
+  expect problems_of(report, "a")
+    == ["no_answer: a was still busy or waiting when its memory period ended"]
+  expect not report.has(:doubled_effect)
+}
+
+fn behind_a_lock() -> Sales {
+  Sales { actions: [:charge, :close_blindly], lock: :until_a_crash, requests_wait: true }
+}
+
+test "closing blindly is safe behind a lock that all wait for, and those trials are skipped" {
+  report = check_sales(behind_a_lock())
+  expect report.is_safe() and report.skipped > 0 and report.doubts == []
+}
+
+test "it isn't if a second worker pays no heed to the lock" {
+  report = check_sales(Sales { ..behind_a_lock(), worker_heeds_lock: false })
+  expect problems_of(report, "a") == [a_counted_twice]
+}
