@@ -9,12 +9,12 @@ import ./shop { Bug, Locking, Shop, Stage }
 import ./till { Order }
 
 // There are few values, so that mails often look alike and times often tie.
-type Small = Int where 0 <= it <= 3
+pub type Small = Int where 0 <= it <= 3
 type Seconds = Int where 4 <= it <= 12
-data Line { body: Small, pause: Small }
-type Lines = List<Line> where 1 <= it.size <= 4
+pub data Line { body: Small, pause: Small }
+pub type Lines = List<Line> where 1 <= it.size <= 4
 
-fn script_of(lines: [Line], unit: Duration = 1s) -> List<Request<Int>> {
+pub fn script_of(lines: [Line], unit: Duration = 1s) -> List<Request<Int>> {
   List.filled_by(lines.size, at => {
     Request { key: "r{at}", body: Int(lines[at].body), pause: lines[at].pause * unit, altered: [9] }
   })
