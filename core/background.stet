@@ -9,18 +9,84 @@ pub fn Replay.send_without_turn(edit self) {
   _ = @start_copy(@clean[@target].steps)
 }
 
+// Stalls the target after that many steps, or crashes the handler then. Returns the attempt.
+fn Replay.abandon(edit self, steps: Int, crashes: Bool) -> Client<H> {
+  // After a stall, the turn that follows a blocked step is left to the wait for the worker, where
+  // it can be interrupted.
+  original = @start_copy(steps, pauses_before_turn: not crashes)
+  if crashes { @run.crash() }
+  original
+}
+
 // Waits for the worker once the target has taken that many steps, and then lets it go on, or sends
 // it again if the handler has crashed.
 pub fn Replay.leave_to_worker(edit self, steps: Int, crashes: Bool) {
   claim @has_judged_since(old self) or fails Endless(_)
   claim if fails Stopped(_) { not @problems.is_empty() }
 
-  var original = @start_copy(steps)
-  if crashes { @run.crash() }
+  var original = @abandon(steps, crashes)
   @is_holding = original.answer is none
   @await_worker()
   @is_holding = false
   if crashes { @send_copy() } else { @finish(edit original, @target) }
+}
+
+// Counts the steps that the worker takes while it's waited for there. If it never stops, that trial
+// reports it, and none are counted.
+pub fn Replay.count_worker_steps(edit self, steps: Int, crashes: Bool) -> Int {
+  {
+    _ = @abandon(steps, crashes)
+    _ = @run.wait_for_worker()
+    @run.worker_steps
+  } catch _ {
+    0
+  }
+}
+
+// What happens to a worker that an unfinished request has been left to.
+pub type Mishap =
+  | crash              // The handler crashes, and the request is retried at once.
+  | crash_and_wait     // It's retried once the worker has been waited for.
+  | stall_for_request  // No worker runs until the request is answered.
+  | stall_for_second   // A second worker is waited for, and then the first, before the request.
+
+// Leaves the target to the worker after that many steps, which aren't all of them. The worker has
+// the mishap after `worker_steps` of its own, and then the target is finished.
+pub fn Replay.interrupt_worker(
+  edit self,
+  steps: Int,
+  crashes: Bool,
+  worker_steps: Int,
+  mishap: Mishap,
+) {
+  claim @has_judged_since(old self) or fails Endless(_)
+  claim if fails Stopped(_) { not @problems.is_empty() }
+
+  var original = @abandon(steps, crashes)
+  if not @run.wait_for_worker(pause: worker_steps) { panic("those steps were counted") }
+
+  @is_holding = true
+  match mishap {
+    :crash => @run.crash()
+    :crash_and_wait => {
+      @run.crash()
+      @await_worker()
+    }
+    :stall_for_request => @run.is_worker_held = true
+    :stall_for_second => {
+      first = @run.stall_worker()
+      @await_worker()
+      @run.resume_worker(first)
+      @await_worker()
+    }
+  }
+
+  // Only a worker that's still stalled is in the request's way.
+  @is_holding = @run.is_worker_held
+  is_lost = crashes or mishap is :crash | :crash_and_wait
+  if is_lost { @send_copy() } else { @finish(edit original, @target) }
+  @is_holding = false
+  @run.is_worker_held = false
 }
 
 // Sends the target, and holds the worker still once it has taken that many steps after the answer.

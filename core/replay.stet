@@ -125,14 +125,19 @@ pub fn Replay.send_copy(edit self) {
 }
 
 // Sends the target, and returns its client once the attempt has taken that many steps.
-pub fn Replay.start_copy(edit self, steps: Int, is_watched: Bool = false) -> Client<H> {
+pub fn Replay.start_copy(
+  edit self,
+  steps: Int,
+  is_watched: Bool = false,
+  pauses_before_turn: Bool = false,
+) -> Client<H> {
   claim @has_judged_since(old self) or fails Endless(_)
   claim identical(@run.record.taken, old @run.record.taken)
   claim @run.has_added_for(old @run, @clean[@target].request.key)
   claim if succeeds { @is_copy(result) and result.is_watched == is_watched }
   claim if succeeds { @run.has_served(old @run, result, result) }
 
-  var client = Client { ..@client(), pause: :after_steps(steps), is_watched }
+  var client = Client { ..@client(), pause: :after_steps(steps), pauses_before_turn, is_watched }
   @run.persist(edit client)
   @judge_answer(client.answer, @target)
   client.pause = none

@@ -32,6 +32,8 @@ pub data Client<H: Handler> {
   depth: Int = 0,
   furthest: Int = 0,
   pause: Pause? = none,
+  // Whether a pause after a blocked step comes before the worker's turn.
+  pauses_before_turn: Bool = false,
   // Whether any of its steps has had an outside effect or changed the state. That can only be
   // relied on if the client is watched, since reading the state at every step is slow.
   is_watched: Bool = false,
@@ -122,8 +124,10 @@ pub type Run<H: Handler> {
   pub readonly workers: List<Shift<H>>,
   // When they last had a turn, unless something else has happened since.
   pub readonly last_turn: Duration? = none,
-  // How many steps they've taken since a request took one.
+  // How many steps they've taken since a request took one, or the handler crashed.
   pub readonly worker_steps: Int = 0,
+  // Whether the worker is stalled, with no second one to take its turns.
+  pub is_worker_held: Bool = false,
   // A line for each step, if this starts as a list.
   pub trace: List<Text>? = none,
   pub readonly record: ProofOnly<Record<H>> = proof_only(Record {}),
@@ -217,6 +221,7 @@ pub fn Run.advance(edit self, edit client: Client<H>) {
     }
 
     progress = @step(edit client)
+    if client.pauses_before_turn and client.pause == :after_steps(client.steps) { return }
     if progress is :blocked or client.has_answer_on_its_way() { @give_turn() }
     if progress is :blocked { return }
     taken += 1
@@ -272,6 +277,7 @@ pub fn Run.crash(edit self) {
   @record = proof_only(Record { ..@record, ends_with_done: false })
   @workers = starting_workers<H>()
   @last_turn = none
+  @worker_steps = 0
   if edit @trace is some(lines) {
     lines.push("{@now}: {describe_crash(before, @handler.state())}")
   }

@@ -3,7 +3,7 @@
 import ./clean { Exchange, is_valid, last_in_time }
 import ./handler { Handler }
 import ./judge { Problem }
-import ./replay { Misgiving, Replay, Stopped }
+import ./replay { Misgiving, Mishap, Replay, Stopped }
 import ./report { Doubt, DoubtKind, Finding, Report, has_doubt, is_news }
 import ./run { Endless, Limits, TooLate, has_worker }
 
@@ -26,6 +26,7 @@ pub type Trial =
   | left_to_worker(steps: Int, crashes: Bool)
   | worker_crashed(worker_steps: Int)
   | slow_worker(worker_steps: Int, after: Size, waits_again: Bool)
+  | interrupted_worker(steps: Int, crashes: Bool, worker_steps: Int, mishap: Mishap)
 
 pub type Timing =
   | at_once
@@ -65,7 +66,10 @@ pub fn plan<H: Handler>(clean: [Exchange<H>], target: Size, limits: Limits) -> L
     + reuses(clean[target].other_bodies.size, clean[target].steps)
     + abandonments(clean, target, limits)
 
-  planned = trials + trials.filter_map(trial => trial.with_enough_time(clean, target, limits))
+  // The interruptions come last, so that a harm is shown with just one disturbance if it can be.
+  planned = trials
+    + trials.filter_map(trial => trial.with_enough_time(clean, target, limits))
+    + interruptions(clean, target, limits)
 
   // Without these steps, the proof takes a long search.
   prove every trial in crash_trials { planned.has(trial) }
@@ -198,6 +202,26 @@ fn worker_trials<H: Handler>(clean: [Exchange<H>], target: Size, last: Size) -> 
       // after.
       if after > target and clean[after].done_at > clean[after].answered_at {
         trials.push(:slow_worker(steps, after, true))
+      }
+    }
+  }
+
+  trials
+}
+
+// The clean run abandons nothing, so it doesn't show the steps that the worker takes for a request
+// that's left unfinished.
+fn interruptions<H: Handler>(clean: [Exchange<H>], target: Size, limits: Limits) -> List<Trial> {
+  if not has_worker<H>() { return [] }
+
+  var trials = List<Trial>()
+  for steps in 1..clean[target].steps {
+    for crashes in [false, true] {
+      var replay = Replay.new(clean, target, limits)
+      for worker_steps in 1..=replay.count_worker_steps(steps, crashes) {
+        for mishap in Mishap.all {
+          trials.push(:interrupted_worker(steps, crashes, worker_steps, mishap))
+        }
       }
     }
   }
@@ -491,6 +515,23 @@ fn Trial.describe<H: Handler>(self, clean: [Exchange<H>], target: Size) -> Text 
       "the handler crashes after the worker's step {steps}, and the worker starts over"
     :slow_worker(steps, after, false) => "the worker stalls after its step {steps} until a second worker is done, and goes on {when(clean, target, after)}"
     :slow_worker(steps, after, true) => "the worker stalls after its step {steps}, and goes on once a second worker is done with {clean[after].request.key}"
+    :interrupted_worker(steps, crashes, worker_steps, mishap) =>
+      describe_interruption(steps, crashes, worker_steps, mishap)
+  }
+}
+
+fn describe_interruption(steps: Int, crashes: Bool, worker_steps: Int, mishap: Mishap) -> Text {
+  start = "{if crashes { "the handler crashes" } else { "it stalls" }} after step {steps}"
+  crash = "the handler crashes after the worker's step {worker_steps}, the worker starts over"
+  stall = "the worker stalls after its step {worker_steps}"
+  request = "the request {if crashes { "is sent again" } else { "goes on" }}"
+  match mishap {
+    :crash => "{start}, then {crash}, and the request is sent again at once"
+    :crash_and_wait =>
+      "{start}, then {crash}, and the request is sent again once the worker is done"
+    :stall_for_request => "{start}, then {stall} until {request} and is answered"
+    :stall_for_second =>
+      "{start}, then {stall} until a second worker is done, and {request} once the first is done"
   }
 }
 
@@ -509,7 +550,11 @@ fn Trial.describe_worker(self, all_steps: Int) -> Text? {
       }
     :raced(_, _) | :slow_original(_, _) | :slow_duplicate(_, _, _) | :reused(_, :running(_)) =>
       "the worker takes its usual turns"
-    :resent_before_turn | :left_to_worker(_, _) | :worker_crashed(_) | :slow_worker(_, _, _) => none
+    :resent_before_turn
+      | :left_to_worker(_, _)
+      | :worker_crashed(_)
+      | :slow_worker(_, _, _)
+      | :interrupted_worker(_, _, _, _) => none
   }
 }
 
@@ -697,6 +742,8 @@ fn Trial.play<H: Handler>(self, edit replay: Replay<H>) {
     :left_to_worker(steps, crashes) => replay.leave_to_worker(steps, crashes)
     :worker_crashed(steps) => replay.crash_worker_after(steps)
     :slow_worker(steps, after, waits_again) => replay.overtake_worker(steps, after, waits_again)
+    :interrupted_worker(steps, crashes, worker_steps, mishap) =>
+      replay.interrupt_worker(steps, crashes, worker_steps, mishap)
   }
 
   prove if (old replay).is_new() { replay.has_missed_nothing() }

@@ -44,12 +44,12 @@ pub spec fn Run.has_only_worked(self, earlier: Run<H>) -> Bool {
     and identical(@effects, earlier.effects)
 }
 
-// Runs the worker until it's done or blocked, unless it has just had its turn. It's held still
+// Runs the worker until it's done or blocked, unless it's held or has just had its turn. It stops
 // once `worker_steps` reaches `pause`.
 pub fn Run.give_turn(edit self, pause: Int? = none) {
   claim @has_only_worked(old self) and @now == old @now
 
-  if not has_worker<H>() or @last_turn == @now { return }
+  if not has_worker<H>() or @is_worker_held or @last_turn == @now { return }
 
   for at in 0..@workers.size {
     // The turn's last step is the last worker's, so it's a `done` if they're all done.

@@ -60,3 +60,17 @@ test "it isn't if a second worker pays no heed to the lock" {
   report = check_sales(Sales { ..behind_a_lock(), worker_heeds_lock: false })
   expect problems_of(report, "a") == [a_counted_twice]
 }
+
+test "the report shows what happened to both the request and the worker" {
+  finding = check_sales(Sales { actions: [:close, :charge] }).findings[0]
+  expect finding.scenario
+    == "it stalls after step 1, then the handler crashes after the worker's step 11, the worker starts over, and the request is sent again at once"
+  expect finding.trace.last_items(6) == [
+    "256s: the worker at pick: waits",
+    "512s: the worker at pick: goes on",
+    `512s: the worker at act("a", 0): sets sales to "1"`,
+    "512s: the handler crashes and restarts",
+    "512s: a (copy 2) at 1: replies ok",
+    "512s: the worker at pick: is done",
+  ]
+}

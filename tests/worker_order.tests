@@ -118,10 +118,62 @@ test "each trial has the worker's steps where its scenario says" {
   expect scenario_of(order) == scenario
 }
 
+test "a worker that a request has been left to is cut short by a crash where its scenario says" {
+  (start, how) = each(("a1", "it stalls"), ("a1 crash", "the handler crashes"))
+  (worked, steps) = each(("w1", 1), ("w1 w2", 2))
+  crash = "the handler crashes after the worker's step {steps}, the worker starts over"
+  (rest, then) = each(
+    ("crash a1 a2 w1", "{crash}, and the request is sent again at once"),
+    ("crash w1 w2 a1 a2 w1", "{crash}, and the request is sent again once the worker is done"),
+  )
+
+  expect scenario_of("{start} {worked} {rest}") == "{how} after step 1, then {then}"
+}
+
+test "it stalls until the request is answered, or until a second worker is done" {
+  (start, how, rest, request) = each(
+    ("a1", "it stalls", "a2", "the request goes on"),
+    ("a1 crash", "the handler crashes", "a1 a2", "the request is sent again"),
+  )
+
+  stall = "{how} after step 1, then the worker stalls after its step 1 until"
+  expect scenario_of("{start} w1 {rest} w2") == "{stall} {request} and is answered"
+  expect scenario_of("{start} w1 w1 w2 w2 {rest} w1")
+    == "{stall} a second worker is done, and {request} once the first is done"
+}
+
+test "it's also interrupted in the turn that follows a stalled request's blocked step" {
+  start = "it stalls after step 1, then"
+  expect scenario_of("a1 w1 crash a1", waits: true)
+    == "{start} the handler crashes after the worker's step 1, the worker starts over, and the request is sent again at once"
+
+  // A stalled worker gets no turn, however often the request is blocked.
+  expect scenario_of("a1 w1 a1 a1 a1", waits: true)
+    == "{start} the worker stalls after its step 1 until the request goes on and is answered"
+}
+
+test "a crash after a blocked step follows that turn, and the worker's steps are counted from it" {
+  expect scenario_of("a1 w1 w2 crash w1 a1", waits: true)
+    == "the handler crashes after step 1, then the worker stalls after its step 1 until the request is sent again and is answered"
+}
+
 test "the new trials end with one more copy" {
-  start = each("a1 a2 a1 a2", "a1 w1 w2 a2", "a1 crash w1 w2 a1 a2", "a1 a2 w1 crash")
+  start = each(
+    "a1 a2 a1 a2",
+    "a1 w1 w2 a2",
+    "a1 crash w1 w2 a1 a2",
+    "a1 a2 w1 crash",
+    "a1 w1 crash a1 a2",
+    "a1 w1 crash w1 w2 a1 a2",
+    "a1 w1 w1 w2 w2 a2",
+  )
   scenario = scenario_of("{start} w1 w2 w1 w2 b1 b2 w1 w2 a1") else panic("that's tried")
   expect scenario.ends_with("and then one more copy arrives")
+}
+
+test "so does the one in which the worker stalls until the request is answered" {
+  scenario = scenario_of("a1 w1 a2 w2 w1 w2 b1 b2 w1 w2 a1") else panic("that's tried")
+  expect scenario.ends_with("and is answered, and then one more copy arrives")
 }
 
 test "the worker has a turn when a request is blocked" {

@@ -29,8 +29,10 @@ test "a request that stalls may not repeat what the worker did for it" {
 
 test "a worker may wait for a half-done request, and the trial is skipped" {
   // The request stalls or crashes after either of two steps, or is abandoned after its charge.
+  // In the first four, the worker is tried 33 times, and each try is followed by four mishaps. A
+  // crash with a wait and a second worker are the two that wait for the half-done request again.
   report = check(Orders { finishing: :by_waiting }, a_alone, memory: 24h)
-  expect report.is_safe() and report.doubts == [] and report.skipped == 5
+  expect report.is_safe() and report.doubts == [] and report.skipped == 5 + 4 * 33 * 2
 }
 
 test "unless it already has an effect too many" {
