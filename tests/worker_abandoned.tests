@@ -74,3 +74,22 @@ test "the report shows what happened to both the request and the worker" {
     "512s: the worker at pick: is done",
   ]
 }
+
+test "it shows a stalled worker going on once the request is answered" {
+  finding = check_sales(Sales { actions: [:charge, :close_blindly] }).findings[0]
+  expect finding.scenario
+    == "it stalls after step 1, then the worker stalls after its step 10 until the request goes on and is answered"
+  expect finding.trace.last_items(6) == [
+    "512s: the worker at pick: goes on",
+    "512s: a at 2: emits charge 1",
+    `512s: a at 3: sets sales to "1", replies ok`,
+    `512s: the worker at act("a", 0): goes on`,
+    `512s: the worker at act("a", 1): sets sales to "2"`,
+    "512s: the worker at pick: is done",
+  ]
+}
+
+test "a loss isn't judged if the worker only gets to the order after the period" {
+  report = check_sales(Sales { actions: [:close, :charge], memory: 4m })
+  expect report.is_safe() and report.skipped > 0 and report.doubts == []
+}
