@@ -31,16 +31,11 @@ pub fn Replay.leave_to_worker(edit self, steps: Int, crashes: Bool) {
   if crashes { @send_copy() } else { @finish(edit original, @target) }
 }
 
-// Counts the steps that the worker takes while it's waited for there. If it never stops, that trial
-// reports it, and none are counted.
+// Counts the steps that the worker takes while it's waited for there.
 pub fn Replay.count_worker_steps(edit self, steps: Int, crashes: Bool) -> Int {
-  {
-    _ = @abandon(steps, crashes)
-    _ = @run.wait_for_worker()
-    @run.worker_steps
-  } catch _ {
-    0
-  }
+  _ = @abandon(steps, crashes)
+  _ = @run.wait_for_worker()
+  @run.worker_steps
 }
 
 // What happens to a worker that an unfinished request has been left to.

@@ -54,6 +54,11 @@ pub fn plan<H: Handler>(clean: [Exchange<H>], target: Size, limits: Limits) -> L
     has_worker_trials(result, clean[target], target, last_in_time(clean, target))
   }
 
+  // So it does after each step that it takes once the request is left to it unfinished.
+  claim if has_worker<H>() {
+    has_interruptions(result, clean, target, limits, clean[target].steps)
+  }
+
   last = last_in_time(clean, target)
   for_worker = worker_trials(clean, target, last)
   spec worker_plan = for_worker
@@ -138,6 +143,27 @@ spec fn has_slow_workers(trials: [Trial], target: Size, last: Size, all_steps: I
   }
 }
 
+spec fn has_interruptions<H: Handler>(
+  trials: [Trial],
+  clean: [Exchange<H>],
+  target: Size,
+  limits: Limits,
+  all_steps: Int,
+) -> Bool {
+  every steps in 1..all_steps {
+    has_mishaps(trials, steps, false, steps_left_to_worker(clean, target, limits, steps, false))
+      and has_mishaps(trials, steps, true, steps_left_to_worker(clean, target, limits, steps, true))
+  }
+}
+
+spec fn has_mishaps(trials: [Trial], steps: Int, crashes: Bool, all_worker_steps: Int) -> Bool {
+  every worker_steps in 1..=all_worker_steps {
+    every mishap: Mishap {
+      trials.has(:interrupted_worker(steps, crashes, worker_steps, mishap))
+    }
+  }
+}
+
 fn resends(target: Size, last: Size) -> List<Trial> {
   claim has_resends(result, target, last)
 
@@ -212,21 +238,52 @@ fn worker_trials<H: Handler>(clean: [Exchange<H>], target: Size, last: Size) -> 
 // The clean run abandons nothing, so it doesn't show the steps that the worker takes for a request
 // that's left unfinished.
 fn interruptions<H: Handler>(clean: [Exchange<H>], target: Size, limits: Limits) -> List<Trial> {
+  claim if has_worker<H>() {
+    has_interruptions(result, clean, target, limits, clean[target].steps)
+  }
+
+  claim if not has_worker<H>() or clean[target].steps == 1 { result.is_empty() }
+
   if not has_worker<H>() { return [] }
 
   var trials = List<Trial>()
   for steps in 1..clean[target].steps {
-    for crashes in [false, true] {
-      var replay = Replay.new(clean, target, limits)
-      for worker_steps in 1..=replay.count_worker_steps(steps, crashes) {
-        for mishap in Mishap.all {
-          trials.push(:interrupted_worker(steps, crashes, worker_steps, mishap))
-        }
-      }
-    }
+    invariant has_interruptions(trials, clean, target, limits, steps)
+
+    trials += mishaps(steps, false, steps_left_to_worker(clean, target, limits, steps, false))
+    trials += mishaps(steps, true, steps_left_to_worker(clean, target, limits, steps, true))
   }
 
   trials
+}
+
+fn mishaps(steps: Int, crashes: Bool, all_worker_steps: Int) -> List<Trial> {
+  claim has_mishaps(result, steps, crashes, all_worker_steps)
+
+  var trials = List<Trial>()
+  for worker_steps in 1..=all_worker_steps {
+    invariant has_mishaps(trials, steps, crashes, worker_steps - 1)
+
+    trials += Mishap.all.map(
+      mishap => Trial.interrupted_worker(steps, crashes, worker_steps, mishap)
+    )
+  }
+
+  trials
+}
+
+// Counts the steps that the worker takes, if the request stalls or crashes after that many.
+fn steps_left_to_worker<H: Handler>(
+  clean: [Exchange<H>],
+  target: Size,
+  limits: Limits,
+  steps: Int,
+  crashes: Bool,
+) -> Int {
+  var replay = Replay.new(clean, target, limits)
+
+  // If this fails, then so does the trial that just waits for the worker, which reports it.
+  replay.count_worker_steps(steps, crashes) catch _ { 0 }
 }
 
 fn overlaps<H: Handler>(
