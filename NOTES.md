@@ -1,9 +1,9 @@
 # Notes
 
 ## Open questions
-- A worker has no key. If a late retry has it repeat an effect, and another request loses the same
-  effect, the total is right and nothing is noticed, though a request's own repeat would be. Is that
-  acceptable? Effects that name their order avoid it.
+- If the worker only gets to an abandoned order after its memory period, no retry can be sent, so the
+  trial is skipped, with no doubt. A worker that closes and then charges after five minutes is thus
+  "Safe" with a period of four. Should such a trial be judged without the retry?
 
 ## Rules that must always hold
 1. If my handler or its worker does something once more, or once less, than in the clean run, I'm
@@ -20,8 +20,9 @@
    reordered run.
 5. A handler that is safe to send twice passes, whether it makes a duplicate wait, turns it away as
    busy or lets it take over, and even when a late retry changes the order in which requests finish.
-   So does a sound outbox, with a lease or without. Four things are blamed even so, since I'd rather
-   have a false alarm than miss harm:
+   So does a sound outbox, with a lease or without, and a sound worker that finishes abandoned
+   orders, with a lock or without. Four things are blamed even so, since I'd rather have a false
+   alarm than miss harm:
    - an effect or a value that differs because requests overlap, if the replies don't show it
    - an item that a late retry gives back, if that looks like an overwrite
    - a copy that misses a cutoff because a lease or altered contents held it up
@@ -29,11 +30,15 @@
 6. "Safe" means that each request in my script passed at least one trial. A script that can't be
    checked is an error.
 7. If a retry within the memory period repeats an effect, I'm told, however late it comes after a
-   crash. A repeat at a new price or with a new id is left to rule 8.
+   crash. A repeat at a new price or with a new id is left to rule 8. One that's left to the worker
+   may go unnoticed if another request's loss evens out the total.
 8. If a late retry and the requests sent ahead of it are answered, and end as neither the clean run
    nor the reordered run does, I'm told, by a finding or a doubt.
 9. A doubt never changes the verdict, the counts of trials or the findings.
 10. A handler without a worker needs no line about one, and gets no trial, word or delay for one.
+11. If a crash or a stall between my worker's steps makes it lose or repeat part of an abandoned
+    request, I'm told. Rule 2 comes first: if the period is over before the request can go on, only
+    an effect too many is blamed.
 
 ## Other rules
 - The memory period starts when the key first arrives, and duplicates don't extend it. Its very end
@@ -46,10 +51,10 @@
   up to `max_steps` stages. No delay over 1s takes more than half of the time that's left.
 - Later requests keep their times, unless a wait has made them late.
 - A client that's never answered is only a problem if it had more than half of the period to try in,
-  and no stalled attempt was in its way. Otherwise the trial is skipped, as it always is with the
-  late retry of a half-done request, though that may be a doubt. A later request that's still blocked
-  counts as in the way of a retry, and an attempt that crashed halfway as in the way of altered
-  contents.
+  and no stalled attempt or worker was in its way. Otherwise the trial is skipped, as it always is
+  with the late retry of a half-done request, though that may be a doubt. A later request that's still
+  blocked counts as in the way of a retry, and an attempt that crashed halfway as in the way of
+  altered contents.
 - Altered contents only win a race once they're answered and the original is refused. If time runs
   out first, any effect that they had is blamed.
 - A trial that runs out of time still fails if a reply was wrong, or an effect has already happened
@@ -80,6 +85,11 @@
 - In every trial, a crash after a request's last step comes before the worker's turn.
 - The worker's steps that a crash or a stall follows are those from the request's answer until it's
   done in the clean run, including any that are blocked. `max_steps` limits its steps in one turn.
+- For an unfinished request, they're the worker's steps from the stall or the crash until it's done
+  or its time is up, and are numbered from there. A worker that passes `max_steps` there is reported,
+  and isn't interrupted.
+- A request's blocked step counts as one of its steps. A stall after it comes before the worker's
+  turn, and a crash after it follows that turn.
 - When a stalled worker goes on, it goes ahead of the second, which stays until it's next done. If
   the clean run had to wait for the worker after a later request, the first goes on in two trials:
   as soon as that request is answered, and once the second is done with it.
