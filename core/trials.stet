@@ -64,11 +64,13 @@ pub fn plan<H: Handler>(clean: [Exchange<H>], target: Size, limits: Limits) -> L
   spec worker_plan = for_worker
   retries = crashes(target, last, clean[target].steps)
   spec crash_trials = retries
+  altered = reuses(clean[target].other_bodies.size, clean[target].steps)
+  spec reuse_trials = altered
   trials = resends(target, last)
     + for_worker
     + retries
     + overlaps(clean, target, last, limits)
-    + reuses(clean[target].other_bodies.size, clean[target].steps)
+    + altered
     + abandonments(clean, target, limits)
 
   // The interruptions come last, so that a harm is shown with just one disturbance if it can be.
@@ -77,9 +79,20 @@ pub fn plan<H: Handler>(clean: [Exchange<H>], target: Size, limits: Limits) -> L
     + interruptions(clean, target, limits)
 
   // Without these steps, the proof takes a long search.
-  prove every trial in crash_trials { planned.has(trial) }
-  proof crashes_are_kept(crash_trials, planned, target, last, clean[target].steps)
-  prove every trial in worker_plan { planned.has(trial) }
+  prove has_crashes(planned, target, last, clean[target].steps) by {
+    prove every trial in crash_trials { planned.has(trial) }
+    crashes_are_kept(crash_trials, planned, target, last, clean[target].steps)
+  }
+
+  prove has_reuses(planned, clean[target].other_bodies.size, clean[target].steps) by {
+    prove every trial in reuse_trials { planned.has(trial) }
+    reuses_are_kept(reuse_trials, planned, clean[target].other_bodies.size, clean[target].steps)
+  }
+
+  prove if has_worker<H>() { has_worker_trials(planned, clean[target], target, last) } by {
+    prove every trial in worker_plan { planned.has(trial) }
+  }
+
   planned
 }
 
@@ -117,6 +130,12 @@ spec fn has_reuses(trials: [Trial], bodies: Size, all_steps: Int) -> Bool {
       and (every steps in 1..all_steps { trials.has(:reused(Size(body), :running(steps))) })
       and every steps in 1..=all_steps { trials.has(:reused(Size(body), :crashed(steps))) }
   }
+}
+
+proof fn reuses_are_kept(some_trials: [Trial], trials: [Trial], bodies: Size, all_steps: Int) {
+  require has_reuses(some_trials, bodies, all_steps)
+  require every trial in some_trials { trials.has(trial) }
+  claim has_reuses(trials, bodies, all_steps)
 }
 
 spec fn has_worker_trials<H: Handler>(
