@@ -267,6 +267,7 @@ fn interruptions<H: Handler>(clean: [Exchange<H>], target: Size, limits: Limits)
 
   var trials = List<Trial>()
   for steps in 1..clean[target].steps {
+    // The earlier steps have their mishaps. Without this, the proof takes a long search.
     invariant has_interruptions(trials, clean, target, limits, steps)
 
     trials += mishaps(steps, false, steps_left_to_worker(clean, target, limits, steps, false))
@@ -281,8 +282,6 @@ fn mishaps(steps: Int, crashes: Bool, all_worker_steps: Int) -> List<Trial> {
 
   var trials = List<Trial>()
   for worker_steps in 1..=all_worker_steps {
-    invariant has_mishaps(trials, steps, crashes, worker_steps - 1)
-
     trials += Mishap.all.map(
       mishap => Trial.interrupted_worker(steps, crashes, worker_steps, mishap)
     )
