@@ -1,9 +1,9 @@
 # Notes
 
 ## Open questions
-- If the worker only gets to an abandoned order after its memory period, no retry can be sent, so the
-  trial is skipped, with no doubt. A worker that closes and then charges after five minutes is thus
-  "Safe" with a period of four. Should such a trial be judged without the retry?
+- If a later request goes ahead of a delayed copy, and is still blocked when the copy is due, which
+  gives way? After a crash, the retry is sent on time, since that request may be waiting for it. After
+  a lost reply, the copy waits for that request's answer, as a resend after a later request does.
 
 ## Rules that must always hold
 1. If my handler or its worker does something once more, or once less, than in the clean run, I'm
@@ -39,6 +39,8 @@
 11. If a crash or a stall between my worker's steps makes it lose or repeat part of an abandoned
     request, I'm told. Rule 2 comes first: if the period is over before the request can go on, only
     an effect too many is blamed.
+12. A copy is never sent before its retry delay is up.
+13. Listing retry delays never hides a harm or a doubt that's found without them.
 
 ## Other rules
 - The memory period starts when the key first arrives, and duplicates don't extend it. Its very end
@@ -60,10 +62,15 @@
 - A trial that runs out of time still fails if a reply was wrong, or an effect has already happened
   more often than in the clean run. Its state and its missing effects aren't judged, since its work
   may be half done.
-- Most trials end with one more exact copy, in case the key's record was damaged. A plain resend, a
-  late retry or late altered contents after a crash, and a race that the altered contents won don't.
+- Most trials end with one more exact copy, in case the key's record was damaged. A plain or delayed
+  resend, a late retry or late altered contents after a crash, and a race that the altered contents won
+  don't.
 - A late retry's trial ends with the retry, so the rest of the script isn't sent. If a later request
-  is still blocked at the crashed one's last moment, the retry is sent then.
+  is still blocked at the crashed one's last moment, or when its delay is up, the retry is sent then.
+- If a delay is only up once the memory period is over, its trial counts as skipped, with no doubt.
+  Neither the copy nor any later request is sent.
+- A request's delayed trials come after its others, with the shortest delay first. So a finding or a
+  doubt only names a delay if no other trial of that request shows it.
 - If the handler can't answer the requests in the reordered run, or its worker is never done there, a
   late retry's effects are compared with the clean run alone, and its state is only judged for
   overwrites.
