@@ -31,29 +31,33 @@ const default_max_steps = 1000
 
 // Runs every trial, and reports what went wrong. `memory` is how long the handler promises to
 // remember a key. An attempt that takes more than `max_steps` steps in a row is taken to be stuck.
+// Each request is also retried after each of `retry_delays`, counted from a lost reply or a crash.
 pub fn check<H: Handler>(
   subject: H,
   script: [Request<H.Body>],
   memory: Duration,
   max_steps: Int = default_max_steps,
+  retry_delays: [Duration] = [],
 ) -> Report fails ScriptError {
   // The handler is called safe exactly when no trial failed, and then each request has passed one.
   claim if succeeds {
     bounds = Limits { memory, max_steps }
     run = clean.run_clean(subject, script, bounds)
     result.is_safe()
-        == not (any target in 0..script.size { trials.has_failure(run, target, bounds) })
+        == not (any target in 0..script.size {
+          trials.has_failure(run, target, bounds, retry_delays)
+        })
       and (not result.is_safe()
-        or every target in 0..script.size { trials.has_pass(run, target, bounds) })
+        or every target in 0..script.size { trials.has_pass(run, target, bounds, retry_delays) })
   }
 
   // A request is only called unchecked if no trial failed, and it's the first without a pass.
   claim if fails ScriptError.nothing_checked(key) {
     bounds = Limits { memory, max_steps }
     run = clean.run_clean(subject, script, bounds)
-    not (any target in 0..script.size { trials.has_failure(run, target, bounds) })
+    not (any target in 0..script.size { trials.has_failure(run, target, bounds, retry_delays) })
       and any target in 0..script.size {
-        script[target].key == key and is_first_unchecked(run, target, bounds)
+        script[target].key == key and is_first_unchecked(run, target, bounds, retry_delays)
       }
   }
 
@@ -67,6 +71,7 @@ pub fn check<H: Handler>(
   claim if succeeds { result.findings.is_empty() == result.is_safe() }
 
   if memory <= 0s { fail :no_memory }
+  if retry_delays.min() is some(delay) and delay <= 0s { fail :delay_too_short(delay) }
 
   limits = Limits { memory, max_steps }
   exchanges = clean.run_clean(subject, script, limits)
@@ -74,15 +79,18 @@ pub fn check<H: Handler>(
   for target in 0..script.size {
     invariant outcome.failed >= 0 and outcome.findings.is_empty() == outcome.is_safe()
     invariant outcome.is_safe()
-      == not (any earlier in 0..target { trials.has_failure(exchanges, earlier, limits) })
+      == not (any earlier in 0..target {
+        trials.has_failure(exchanges, earlier, limits, retry_delays)
+      })
+
     invariant if unchecked is some(first) {
-      first < target and is_first_unchecked(exchanges, first, limits)
+      first < target and is_first_unchecked(exchanges, first, limits, retry_delays)
     } else {
-      every earlier in 0..target { trials.has_pass(exchanges, earlier, limits) }
+      every earlier in 0..target { trials.has_pass(exchanges, earlier, limits, retry_delays) }
     }
 
     passed_before = outcome.passed
-    trials.play_all(edit outcome, exchanges, target, limits)
+    trials.play_all(edit outcome, exchanges, target, limits, retry_delays)
     if unchecked is none and outcome.passed == passed_before { unchecked = target }
   }
 
@@ -90,9 +98,14 @@ pub fn check<H: Handler>(
   outcome
 }
 
-spec fn is_first_unchecked<H: Handler>(run: [Exchange<H>], target: Size, limits: Limits) -> Bool {
-  not trials.has_pass(run, target, limits)
-    and every earlier in 0..target { trials.has_pass(run, earlier, limits) }
+spec fn is_first_unchecked<H: Handler>(
+  run: [Exchange<H>],
+  target: Size,
+  limits: Limits,
+  retry_delays: [Duration],
+) -> Bool {
+  not trials.has_pass(run, target, limits, retry_delays)
+    and every earlier in 0..target { trials.has_pass(run, earlier, limits, retry_delays) }
 }
 
 // Does the same, but fails with the report unless the handler is safe, which suits a test.
@@ -101,10 +114,12 @@ pub fn verify<H: Handler>(
   script: [Request<H.Body>],
   memory: Duration,
   max_steps: Int = default_max_steps,
+  retry_delays: [Duration] = [],
 ) fails ScriptError | Report {
   claim succeeds
-    == (check(subject, script, memory, max_steps) returns outcome and outcome.is_safe())
+    == (check(subject, script, memory, max_steps, retry_delays) returns outcome
+      and outcome.is_safe())
 
-  outcome = check(subject, script, memory, max_steps)
+  outcome = check(subject, script, memory, max_steps, retry_delays)
   if not outcome.is_safe() { fail outcome }
 }

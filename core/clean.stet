@@ -9,6 +9,7 @@ import ./states { State }
 // Why a script can't be checked. A Text is the key of the request at fault.
 pub type ScriptError =
   | no_memory
+  | delay_too_short(Duration)
   | empty
   | repeated_key(Text)
   | negative_pause(Text)
@@ -25,6 +26,7 @@ ScriptError is Shown {
   fn text(self) -> Text {
     match self {
       :no_memory => "the memory period has to be longer than 0s"
+      :delay_too_short(delay) => "a retry delay has to be longer than 0s, and one is {delay}"
       :empty => "the script has no requests"
       :repeated_key(key) => "the script uses the key {key} twice, so it isn't a clean run"
       :negative_pause(key) => "the pause before {key} is negative"
@@ -230,4 +232,14 @@ pub fn last_in_time<H: Handler>(clean: [Exchange<H>], target: Size, spare: Durat
   period = clean[target].period.shortened(spare)
   clean.find_last_where(exchange => not period.is_over(exchange.answered_at))
     else panic("the target itself is answered with that much time to spare")
+}
+
+// Returns the position of the last request that's answered by that time, or the target's if no
+// later one is.
+pub fn last_answered_by<H: Handler>(clean: [Exchange<H>], target: Size, time: Duration) -> Size {
+  for later in reverse target + 1..clean.size {
+    if clean[later].answered_at <= time { return later }
+  }
+
+  target
 }

@@ -2,7 +2,7 @@
 
 part background, comparing, retrying, reusing, timing
 
-import ./clean { Exchange, is_valid, last_in_time }
+import ./clean { Exchange, is_valid, last_answered_by, last_in_time }
 import ./counts { copies, copies_add_up, miscounts }
 import ./handler { Handler }
 import ./judge {
@@ -248,6 +248,24 @@ pub fn Replay.go_to_last_moment(edit self, spare: Duration) {
 
   @send_through(last_in_time(@clean, @target, spare))
   @run.work_until(@clean[@target].period.shortened(spare).last_moment())
+}
+
+// Waits until that delay is up, and sends the later requests that the clean run has answered by
+// then.
+pub fn Replay.wait_out(edit self, delay: Duration) {
+  claim @has_judged_since(old self) or fails Endless(_)
+  claim if fails Stopped(_) { not @problems.is_empty() }
+
+  due = @due_after(delay)
+  @send_through(last_answered_by(@clean, @target, due))
+  @run.work_until(due)
+}
+
+// Returns when a delay that starts now is up. If the target's period is over by then, the trial
+// ends here, so that nothing is blamed on a copy that can't be sent.
+fn Replay.due_after(self, delay: Duration) -> Duration {
+  if delay > @clean[@target].period.last_moment() - @run.now { fail TooLate {} }
+  @run.now + delay
 }
 
 // Sends one more copy of the target, as late in the script as it can, in case the disturbance has

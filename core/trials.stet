@@ -14,6 +14,7 @@ import ./run { Endless, Limits, TooLate, has_worker }
 pub type Trial =
   | resent(after: Size)
   | resent_at_last_moment(spare: Duration)
+  | resent_after_delay(delay: Duration)
   | crashed(steps: Int)
   | crashed_and_retried_late(steps: Int, after: Size)
   | crashed_and_retried_at_last_moment(steps: Int, spare: Duration)
@@ -39,8 +40,19 @@ pub type Timing =
 // misgiving is also a doubt.
 pub type Verdict = passed | failed(List<Problem>) | skipped(Misgiving?)
 
-// Lists the trials for one request, with the simplest first.
-pub fn plan<H: Handler>(clean: [Exchange<H>], target: Size, limits: Limits) -> List<Trial> {
+// Lists the trials for one request. Those for the retry delays come last, so that they never take
+// the place of another's finding or doubt.
+pub fn plan<H: Handler>(
+  clean: [Exchange<H>],
+  target: Size,
+  limits: Limits,
+  delays: [Duration],
+) -> List<Trial> {
+  usual_trials(clean, target, limits) + delayed_trials(delays)
+}
+
+// Lists those that need no retry delay, with the simplest first.
+fn usual_trials<H: Handler>(clean: [Exchange<H>], target: Size, limits: Limits) -> List<Trial> {
   // It's resent after each request that's answered in time, and at the last moment. So is a crash
   // after any step retried.
   claim has_resends(result, target, last_in_time(clean, target))
@@ -212,6 +224,15 @@ fn crashes(target: Size, last: Size, all_steps: Int) -> List<Trial> {
     trials.push(:crashed_and_retried_at_last_moment(steps, 0s))
   }
 
+  trials
+}
+
+fn delayed_trials(delays: [Duration]) -> List<Trial> {
+  var distinct_delays = delays.sorted()
+  distinct_delays.dedup()
+
+  var trials = List<Trial>()
+  for delay in distinct_delays { trials.push(:resent_after_delay(delay)) }
   trials
 }
 
@@ -432,14 +453,24 @@ fn Trial.with_spare(self, spare: Duration) -> Trial? {
   }
 }
 
-pub spec fn has_failure<H: Handler>(clean: [Exchange<H>], target: Size, limits: Limits) -> Bool {
-  any trial in plan(clean, target, limits) {
+pub spec fn has_failure<H: Handler>(
+  clean: [Exchange<H>],
+  target: Size,
+  limits: Limits,
+  delays: [Duration],
+) -> Bool {
+  any trial in plan(clean, target, limits, delays) {
     trial.play_out(clean, target, limits).verdict is :failed(_)
   }
 }
 
-pub spec fn has_pass<H: Handler>(clean: [Exchange<H>], target: Size, limits: Limits) -> Bool {
-  any trial in plan(clean, target, limits) {
+pub spec fn has_pass<H: Handler>(
+  clean: [Exchange<H>],
+  target: Size,
+  limits: Limits,
+  delays: [Duration],
+) -> Bool {
+  any trial in plan(clean, target, limits, delays) {
     trial.play_out(clean, target, limits).verdict is :passed
   }
 }
@@ -464,10 +495,11 @@ pub fn play_all<H: Handler>(
   clean: [Exchange<H>],
   target: Size,
   limits: Limits,
+  delays: [Duration],
 ) {
   claim outcome.failed >= old outcome.failed
-  claim (outcome.failed > old outcome.failed) == has_failure(clean, target, limits)
-  claim (outcome.passed != old outcome.passed) == has_pass(clean, target, limits)
+  claim (outcome.failed > old outcome.failed) == has_failure(clean, target, limits, delays)
+  claim (outcome.passed != old outcome.passed) == has_pass(clean, target, limits, delays)
   claim outcome.findings.is_empty()
     == ((old outcome.findings).is_empty() and outcome.failed == old outcome.failed)
 
@@ -476,10 +508,10 @@ pub fn play_all<H: Handler>(
   claim every kind: DoubtKind {
     has_doubt(outcome.doubts, clean[target].request.key, kind)
       == (has_doubt(old outcome.doubts, clean[target].request.key, kind)
-        or raises(plan(clean, target, limits), clean, target, limits, kind))
+        or raises(plan(clean, target, limits, delays), clean, target, limits, kind))
   }
 
-  trials = plan(clean, target, limits)
+  trials = plan(clean, target, limits, delays)
   for at, trial in trials {
     // The report shows each kind of verdict that the trials so far have had.
     invariant (outcome.failed > old outcome.failed)
@@ -571,6 +603,7 @@ fn Trial.describe<H: Handler>(self, clean: [Exchange<H>], target: Size) -> Text 
     :resent(after) => "its reply is lost, and it's sent again {when(clean, target, after)}"
     :resent_at_last_moment(spare) =>
       "its reply is lost, and it's sent again {before_the_end(spare)}"
+    :resent_after_delay(delay) => "its reply is lost, and it's sent again after a delay of {delay}"
     :crashed(steps) => "the handler crashes after step {steps}, and it's sent again at once"
     :crashed_and_retried_late(steps, after) =>
       "the handler crashes after step {steps}, and it's sent again {when(clean, target, after)}"
@@ -613,8 +646,10 @@ fn describe_interruption(steps: Int, crashes: Bool, worker_steps: Int, mishap: M
 // Says what happens to the worker, unless the trial's description does.
 fn Trial.describe_worker(self, all_steps: Int) -> Text? {
   match self {
-    :resent(_) | :resent_at_last_moment(_) | :reused(_, :at_once | :at_last_moment(_)) =>
-      "after the worker's turn"
+    :resent(_)
+      | :resent_at_last_moment(_)
+      | :resent_after_delay(_)
+      | :reused(_, :at_once | :at_last_moment(_)) => "after the worker's turn"
     :crashed(steps)
       | :crashed_and_retried_late(steps, _)
       | :crashed_and_retried_at_last_moment(steps, _)
@@ -766,6 +801,11 @@ fn Trial.play<H: Handler>(self, edit replay: Replay<H>) {
       replay.go_to_last_moment(spare)
       replay.send_copy()
     }
+    :resent_after_delay(delay) => {
+      replay.send_copy()
+      replay.wait_out(delay)
+      replay.send_copy()
+    }
     :crashed(steps) => {
       replay.crash_after(steps)
       replay.send_copy()
@@ -826,6 +866,6 @@ fn Trial.play<H: Handler>(self, edit replay: Replay<H>) {
 
   // A plain resend goes without, so that harm from one late copy is shown by the trial that sends
   // just that.
-  if self is not :resent(_) { replay.send_extra_copy() }
+  if self is not :resent(_) | :resent_after_delay(_) { replay.send_extra_copy() }
   replay.send_rest()
 }

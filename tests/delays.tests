@@ -1,0 +1,72 @@
+// Copies that are sent after the retry delays that the user lists.
+
+import sendtwice { Handler, Report, ScriptError, check, verify }
+import ./archive { ArchivingTill, CachingTill }
+import ./outbox { a_alone }
+import ./till { first_finding }
+
+pub fn counts(report: Report) -> (Int, Int, Int) { (report.passed, report.failed, report.skipped) }
+
+fn check_till(retry_delays: [Duration], opens_at: Duration = 0s, memory: Duration = 24h) -> Report {
+  check(CachingTill { opens_at }, a_alone, memory, retry_delays: retry_delays)
+}
+
+test "a gap between the cache and the archive isn't found without delays" {
+  report = check(CachingTill {}, a_alone, memory: 24h)
+  expect counts(report) == (7, 0, 0) and check_till([]) == report
+}
+
+test "a delay that falls in the gap shows the doubled charge" {
+  report = check_till([5m])
+  expect counts(report) == (7, 1, 0) and counts(check_till([60s])) == (7, 1, 0)
+  expect first_finding(report, "a") == [
+    "its reply is lost, and it's sent again after a delay of 300s",
+    "doubled_effect: charge 1 happened 2 times, and not 1",
+  ]
+
+  expect report.findings[0].trace == [
+    "1s: a at 1: emits charge 1, replies ok",
+    "301s: a (copy 2) at 1: emits charge 1, replies ok",
+  ]
+}
+
+test "verify takes delays too" {
+  expect verify(CachingTill {}, a_alone, memory: 24h, retry_delays: [59s]) succeeds
+  expect verify(CachingTill {}, a_alone, memory: 24h, retry_delays: [5m]) fails Report { .. }
+}
+
+test "delays don't add up, and their order and repeats don't matter" {
+  expect counts(check_till([59s, 10m])) == (9, 0, 0)
+  expect check_till([10m, 59s, 10m]) == check_till([59s, 10m])
+  expect check_till([5m, 2m, 5m]) == check_till([2m, 5m])
+  expect check_till([30s, 40s]).is_safe()
+}
+
+test "a delay starts at the answer, and not when the request arrives" {
+  expect counts(check_till([59s], opens_at: 4s)) == (20, 0, 0)
+
+  report = check_till([60s], opens_at: 4s)
+  expect counts(report) == (19, 1, 0)
+  expect report.findings[0].trace.last() == "64s: a (copy 2) at 1: emits charge 1, replies ok"
+}
+
+test "the worker has a turn just before the copy" {
+  expect counts(check(ArchivingTill {}, a_alone, memory: 24h, retry_delays: [5m])) == (13, 0, 0)
+}
+
+test "a copy that's due once the period is over is skipped" {
+  forever = Duration.from_seconds(Int.max_value())
+  expect counts(check_till([60s - 1us], memory: 60s)) == (8, 0, 0)
+  expect check_till([each(60s, 5m, forever)], memory: 60s) == Report { passed: 7, skipped: 1 }
+  expect check_till([forever], memory: forever) == Report { passed: 7, skipped: 1 }
+}
+
+test "a delay of 0s or less is an error" {
+  expect check_till([0s]) fails :delay_too_short(0s)
+  expect check_till([5m, -1s]) fails :delay_too_short(-1s)
+  expect verify(CachingTill {}, a_alone, memory: 24h, retry_delays: [
+    0s,
+  ]) fails ScriptError.delay_too_short(0s)
+  expect "{ScriptError.delay_too_short(-1s)}"
+    == "a retry delay has to be longer than 0s, and one is -1s"
+}
