@@ -35,11 +35,14 @@ spec fn Replay.is_clean_outcome(self, outcome: Outcome<H.Reply, H.Effect>) -> Bo
   }
 }
 
-// Crashes the handler after that many steps, and lets the requests through `last` go before the
-// target's retry. That's sent once they're answered, or if `spare` is given, that long before the
-// period's last moment. The trial only passes if it matches the clean run, and is skipped if it
-// differs in ways that finishing late may explain.
-pub fn Replay.retry_late(edit self, steps: Int, last: Size, spare: Duration? = none) {
+// When a late retry is sent: once the request at that position is answered, or that long before the
+// period's last moment.
+pub type Lateness = after_request(Size) | at_last_moment(spare: Duration)
+
+// Crashes the handler after that many steps, and lets the later requests that are due go before the
+// target's retry. The trial only passes if it matches the clean run, and is skipped if it differs
+// in ways that finishing late may explain.
+pub fn Replay.retry_late(edit self, steps: Int, lateness: Lateness) {
   claim if succeeds and (old self).is_new() { @is_settled() and @has_right_steps() }
 
   // Whether it then passes or is skipped, its effects have been judged.
@@ -48,18 +51,18 @@ pub fn Replay.retry_late(edit self, steps: Int, last: Size, spare: Duration? = n
   }
 
   @crash_after(steps)
+  (last, period) = @schedule(lateness)
   after_crash = @forecast()
 
   // If the crashed attempt's writes weren't all in place, the retry is right to make them late.
   // The worker has until the next request to make them.
   if @sent <= last { @run.work_until(@clean[@sent].period.start) }
   had_written = @has_clean_state()
-  period = @clean[@target].period.shortened(spare else 0s)
   ahead = @send_ahead(last, period)
   var has_newer_work = had_written and @has_clean_state()
 
   // The worker's turn may finish the newer work, or may be what overwrites it.
-  if spare is not none {
+  if lateness is not :after_request(_) {
     @run.work_until(period.last_moment())
     if has_worker<H>() and had_written and @has_clean_state() { has_newer_work = true }
   }
@@ -95,9 +98,14 @@ pub fn Replay.retry_late(edit self, steps: Int, last: Size, spare: Duration? = n
   if not is_like_clean_run or not @has_clean_state() or not @problems.is_empty() { fail Stopped {} }
 }
 
-// Does the same after all of the later requests that fit in the target's memory period.
-pub fn Replay.retry_at_last_moment(edit self, steps: Int, spare: Duration) {
-  @retry_late(steps, last_in_time(@clean, @target, spare), spare)
+// Returns the position of the last request that goes ahead of a late retry, and the part of the
+// target's period that those requests have.
+fn Replay.schedule(self, lateness: Lateness) -> (Size, Period) {
+  period = @clean[@target].period
+  match lateness {
+    :after_request(last) => (last, period)
+    :at_last_moment(spare) => (last_in_time(@clean, @target, spare), period.shortened(spare))
+  }
 }
 
 // Whether each answer that was given is the clean run's, for the requests from `first` on.

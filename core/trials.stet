@@ -811,11 +811,11 @@ fn Trial.play<H: Handler>(self, edit replay: Replay<H>) {
       replay.send_copy()
     }
     :crashed_and_retried_late(steps, after) => {
-      replay.retry_late(steps, after)
+      replay.retry_late(steps, :after_request(after))
       return
     }
     :crashed_and_retried_at_last_moment(steps, spare) => {
-      replay.retry_at_last_moment(steps, spare)
+      replay.retry_late(steps, :at_last_moment(spare))
       return
     }
     :raced(steps, duplicate_steps) => {
