@@ -26,3 +26,8 @@ pub fn Period.is_early(self, now: Duration) -> Bool { now + @length / 2 <= @last
 pub fn Period.shortened(self, spare: Duration) -> Period {
   Period { start: @start, length: @length - spare }
 }
+
+// Returns the part of it whose last moment is that time.
+pub fn Period.through(self, time: Duration) -> Period {
+  Period { start: @start, length: time - @start + 1us }
+}

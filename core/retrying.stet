@@ -35,9 +35,9 @@ spec fn Replay.is_clean_outcome(self, outcome: Outcome<H.Reply, H.Effect>) -> Bo
   }
 }
 
-// When a late retry is sent: once the request at that position is answered, or that long before the
-// period's last moment.
-pub type Lateness = after_request(Size) | at_last_moment(spare: Duration)
+// When a late retry is sent: once the request at that position is answered, that long before the
+// period's last moment, or that long after the crash.
+pub type Lateness = after_request(Size) | at_last_moment(spare: Duration) | after_delay(Duration)
 
 // Crashes the handler after that many steps, and lets the later requests that are due go before the
 // target's retry. The trial only passes if it matches the clean run, and is skipped if it differs
@@ -105,6 +105,10 @@ fn Replay.schedule(self, lateness: Lateness) -> (Size, Period) {
   match lateness {
     :after_request(last) => (last, period)
     :at_last_moment(spare) => (last_in_time(@clean, @target, spare), period.shortened(spare))
+    :after_delay(delay) => {
+      due = @due_after(delay)
+      (last_answered_by(@clean, @target, due), period.through(due))
+    }
   }
 }
 

@@ -18,6 +18,7 @@ pub type Trial =
   | crashed(steps: Int)
   | crashed_and_retried_late(steps: Int, after: Size)
   | crashed_and_retried_at_last_moment(steps: Int, spare: Duration)
+  | crashed_and_retried_after_delay(steps: Int, delay: Duration)
   | raced(steps: Int, duplicate_steps: Int?)
   | slow_original(steps: Int, after: Size)
   | slow_duplicate(steps: Int, duplicate_steps: Int, after: Size)
@@ -48,7 +49,7 @@ pub fn plan<H: Handler>(
   limits: Limits,
   delays: [Duration],
 ) -> List<Trial> {
-  usual_trials(clean, target, limits) + delayed_trials(delays)
+  usual_trials(clean, target, limits) + delayed_trials(delays, clean[target].steps)
 }
 
 // Lists those that need no retry delay, with the simplest first.
@@ -227,12 +228,16 @@ fn crashes(target: Size, last: Size, all_steps: Int) -> List<Trial> {
   trials
 }
 
-fn delayed_trials(delays: [Duration]) -> List<Trial> {
+fn delayed_trials(delays: [Duration], all_steps: Int) -> List<Trial> {
   var distinct_delays = delays.sorted()
   distinct_delays.dedup()
 
   var trials = List<Trial>()
-  for delay in distinct_delays { trials.push(:resent_after_delay(delay)) }
+  for delay in distinct_delays {
+    trials.push(:resent_after_delay(delay))
+    for steps in 1..=all_steps { trials.push(:crashed_and_retried_after_delay(steps, delay)) }
+  }
+
   trials
 }
 
@@ -609,6 +614,8 @@ fn Trial.describe<H: Handler>(self, clean: [Exchange<H>], target: Size) -> Text 
       "the handler crashes after step {steps}, and it's sent again {when(clean, target, after)}"
     :crashed_and_retried_at_last_moment(steps, spare) =>
       "the handler crashes after step {steps}, and it's sent again {before_the_end(spare)}"
+    :crashed_and_retried_after_delay(steps, delay) =>
+      "the handler crashes after step {steps}, and it's sent again after a delay of {delay}"
     :raced(steps, none) => "a duplicate arrives after step {steps}, and runs first"
     :raced(steps, some(duplicate_steps)) => "a duplicate arrives after step {steps}, and the original goes on after the duplicate's step {duplicate_steps}"
     :slow_original(steps, after) => "it stalls after step {steps} until a duplicate is answered, and goes on {when(clean, target, after)}"
@@ -653,6 +660,7 @@ fn Trial.describe_worker(self, all_steps: Int) -> Text? {
     :crashed(steps)
       | :crashed_and_retried_late(steps, _)
       | :crashed_and_retried_at_last_moment(steps, _)
+      | :crashed_and_retried_after_delay(steps, _)
       | :reused(_, :crashed(steps) | :abandoned(steps, _)) => if steps == all_steps {
         "the crash comes before the worker's turn"
       } else {
@@ -688,7 +696,9 @@ fn when<H: Handler>(clean: [Exchange<H>], target: Size, after: Size) -> Text {
 }
 
 pub spec fn Trial.is_late_retry(self) -> Bool {
-  self is :crashed_and_retried_late(_, _) | :crashed_and_retried_at_last_moment(_, _)
+  self is :crashed_and_retried_late(_, _)
+    | :crashed_and_retried_at_last_moment(_, _)
+    | :crashed_and_retried_after_delay(_, _)
 }
 
 // Whether altered contents race the original, and so may rightly win.
@@ -816,6 +826,10 @@ fn Trial.play<H: Handler>(self, edit replay: Replay<H>) {
     }
     :crashed_and_retried_at_last_moment(steps, spare) => {
       replay.retry_late(steps, :at_last_moment(spare))
+      return
+    }
+    :crashed_and_retried_after_delay(steps, delay) => {
+      replay.retry_late(steps, :after_delay(delay))
       return
     }
     :raced(steps, duplicate_steps) => {

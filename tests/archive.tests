@@ -75,3 +75,61 @@ pub ArchivingTill is Handler {
 
   fn state(self) -> State { Map() }
 }
+
+pub data Purchase { body: Int, reply: Text? = none }
+
+// Takes three steps: it records the key, charges, and saves a receipt.
+pub data CachingCheckout {
+  has_gap: Bool = true,
+  numbers_charges: Bool = false,
+  purchases: Map<Text, Purchase> = Map(),
+  charges: Map<Text, Charge> = Map(),
+  charge_count: Int = 0,
+  receipt_count: Int = 0,
+}
+
+pub CachingCheckout is Handler {
+  Body = Int
+  Reply = Text
+  Effect = Text
+  Stage = Int
+
+  first_stage = 1
+
+  fn step(edit self, edit call: Call<Int, Text>, stage: Int) -> Step<Int, Text> {
+    match stage {
+      1 => @record(call)
+      2 => @charge(edit call)
+      else => :reply(@receipt(call.key))
+    }
+  }
+
+  fn state(self) -> State { Map() }
+}
+
+fn CachingCheckout.record(edit self, call: Call<Int, Text>) -> Step<Int, Text> {
+  purchase = @purchases.get_or_insert(call.key, Purchase { body: call.body })
+  if purchase.body != call.body { return :refuse }
+  if purchase.reply is some(reply) { :reply(reply) } else { :next(2) }
+}
+
+fn CachingCheckout.charge(edit self, edit call: Call<Int, Text>) -> Step<Int, Text> {
+  if @charges.get(call.key) is some(charge) and (not @has_gap or charge.is_in_sight(call.now)) {
+    return :next(3)
+  }
+
+  @charges[call.key] = Charge { body: call.body, at: call.now }
+  @charge_count += 1
+  call.emit(
+    if @numbers_charges { "charge {call.body} id {@charge_count}" } else { "charge {call.body}" }
+  )
+  :next(3)
+}
+
+fn CachingCheckout.receipt(edit self, key: Str) -> Text {
+  if @purchases[key].reply is some(reply) { return reply }
+  @receipt_count += 1
+  reply = "receipt {@receipt_count}"
+  @purchases[key].reply = reply
+  reply
+}
