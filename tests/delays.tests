@@ -5,7 +5,7 @@ import ./archive { ArchivingTill, CachingCheckout, CachingTill }
 import ./outbox { a_alone, a_and_b }
 import ./till { first_finding }
 
-pub fn counts(report: Report) -> (Int, Int, Int) { (report.passed, report.failed, report.skipped) }
+fn counts(report: Report) -> (Int, Int, Int) { (report.passed, report.failed, report.skipped) }
 
 fn check_till(retry_delays: [Duration], opens_at: Duration = 0s, memory: Duration = 24h) -> Report {
   check(CachingTill { opens_at }, a_alone, memory, retry_delays: retry_delays)
