@@ -69,6 +69,9 @@
   is still blocked at the crashed one's last moment, or when its delay is up, the retry is sent then.
 - If a delay is only up once the memory period is over, its trial counts as skipped, with no doubt.
   Neither the copy nor any later request is sent.
+- A request that the clean run has sent but not answered when a delayed resend is due is held back
+  until the copy is answered. If the delay alone, with no copy, would change how it or a later one
+  goes, the trial stops before that one, and is skipped unless it has already failed (rule 5).
 - A request's delayed trials come after its others, with the shortest delay first. So a finding or a
   doubt only names a delay if no other trial of that request shows it.
 - If the handler can't answer the requests in the reordered run, or its worker is never done there, a

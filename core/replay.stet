@@ -268,6 +268,29 @@ fn Replay.due_after(self, delay: Duration) -> Duration {
   @run.now + delay
 }
 
+// A request that the clean run has sent but not answered when the delay is up is held back for the
+// copy. If that alone changes how it or a later one goes, the trial ends just before that one.
+pub fn Replay.stop_where_wait_matters(edit self, delay: Duration) {
+  claim @has_judged_since(old self) or fails Endless(_)
+  claim if succeeds { identical(self, old self) }
+  claim if fails Stopped(_) { not @problems.is_empty() }
+
+  next = @clean.get(@sent) else return
+  if next.period.start >= @clean[@target].answered_at + delay { return }
+
+  // This has the original and the wait, but no second copy.
+  var control = Replay.new(@clean, @target, @run.limits)
+  {
+    control.send_copy()
+    control.wait_out(delay)
+    control.send_rest()
+  } catch _ {
+    changed = control.sent - 1
+    if changed > @sent { @compare_each_through(changed - 1) }
+    fail TooLate {}
+  }
+}
+
 // Sends one more copy of the target, as late in the script as it can, in case the disturbance has
 // damaged the key's record.
 pub fn Replay.send_extra_copy(edit self) {

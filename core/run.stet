@@ -98,7 +98,8 @@ pub spec fn Client.shows(self, step: PastStep<H>) -> Bool {
 // An attempt went past the limit on its steps. The worker has no key.
 pub data Endless { key: Text?, max_steps: Int }
 
-// A trial could only go on after a key's memory period, which would be unfair to the handler.
+// A trial could only go on so late that it would be unfair to the handler, such as after a key's
+// memory period.
 pub data TooLate {}
 
 pub data Limits { memory: Duration, max_steps: Int } where memory > 0s

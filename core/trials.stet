@@ -877,6 +877,7 @@ fn Trial.play<H: Handler>(self, edit replay: Replay<H>) {
 
   prove if (old replay).is_new() { replay.has_missed_nothing() }
   replay.compare()
+  if self is :resent_after_delay(delay) { replay.stop_where_wait_matters(delay) }
 
   // A plain resend goes without, so that harm from one late copy is shown by the trial that sends
   // just that.
