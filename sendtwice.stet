@@ -70,6 +70,11 @@ pub fn check<H: Handler>(
   // It has findings exactly when it isn't safe.
   claim if succeeds { result.findings.is_empty() == result.is_safe() }
 
+  // A delay of 0s or less is never accepted.
+  claim if succeeds {
+    every delay in retry_delays { delay > 0s }
+  }
+
   if memory <= 0s { fail :no_memory }
   if retry_delays.min() is some(delay) and delay <= 0s { fail :delay_too_short(delay) }
 

@@ -87,6 +87,7 @@ pub fn run_clean<H: Handler>(
   limits: Limits,
 ) -> List<Exchange<H>> fails ScriptError {
   claim if succeeds { is_valid(result, limits) }
+  claim never fails ScriptError.nothing_checked(_)
 
   // No request is left out, and each has a key of its own and something to reuse it with.
   claim if succeeds {
@@ -237,6 +238,9 @@ pub fn last_in_time<H: Handler>(clean: [Exchange<H>], target: Size, spare: Durat
 // Returns the position of the last request that's answered by that time, or the target's if no
 // later one is.
 pub fn last_answered_by<H: Handler>(clean: [Exchange<H>], target: Size, time: Duration) -> Size {
+  claim result == target or (target < result < clean.size and clean[result].answered_at <= time)
+  claim every later in result + 1..clean.size { clean[later].answered_at > time }
+
   for later in reverse target + 1..clean.size {
     if clean[later].answered_at <= time { return later }
   }

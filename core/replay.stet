@@ -253,6 +253,7 @@ pub fn Replay.go_to_last_moment(edit self, spare: Duration) {
 // Waits until that delay is up, and sends the later requests that the clean run has answered by
 // then.
 pub fn Replay.wait_out(edit self, delay: Duration) {
+  claim if succeeds { @has_waited(old @run.now, delay) }
   claim @has_judged_since(old self) or fails Endless(_)
   claim if fails Stopped(_) { not @problems.is_empty() }
 

@@ -51,6 +51,7 @@ pub fn Replay.retry_late(edit self, steps: Int, lateness: Lateness) {
   }
 
   @crash_after(steps)
+  spec crashed_at = @run.now
   (last, period) = @schedule(lateness)
   after_crash = @forecast()
 
@@ -67,6 +68,9 @@ pub fn Replay.retry_late(edit self, steps: Int, lateness: Lateness) {
     if has_worker<H>() and had_written and @has_clean_state() { has_newer_work = true }
   }
 
+  // The retry is never sent before its delay is up. README.md relies on this line, so don't prune
+  // it.
+  prove if lateness is :after_delay(delay) { @has_waited(crashed_at, delay) }
   retried_at = @run.now
   forecasts = Forecasts { after_crash, before_retry: @forecast() }
   seen = @send_behind(ahead, @client())

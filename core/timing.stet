@@ -35,3 +35,8 @@ pub spec fn Replay.has_steps_within(self, memory: Duration) -> Bool {
     }
   }
 }
+
+// Whether at least that long has gone by since that time.
+spec fn Replay.has_waited(self, since: Duration, delay: Duration) -> Bool {
+  @run.now.micros() - since.micros() >= delay.micros()
+}

@@ -49,6 +49,10 @@ pub fn plan<H: Handler>(
   limits: Limits,
   delays: [Duration],
 ) -> List<Trial> {
+  claim usual_trials(clean, target, limits).is_prefix_of(result)
+  claim if delays.is_empty() { result == usual_trials(clean, target, limits) }
+  claim every delay in delays { has_delay(result, delay, clean[target].steps) }
+
   usual_trials(clean, target, limits) + delayed_trials(delays, clean[target].steps)
 }
 
@@ -85,6 +89,9 @@ fn usual_trials<H: Handler>(clean: [Exchange<H>], target: Size, limits: Limits) 
     + overlaps(clean, target, last, limits)
     + altered
     + abandonments(clean, target, limits)
+
+  // This is quick to show here, and takes a long search once more lists have been added.
+  prove every trial in worker_plan { trials.has(trial) }
 
   // The interruptions come last, so that a harm is shown with just one disturbance if it can be.
   planned = trials
@@ -134,6 +141,11 @@ proof fn crashes_are_kept(
   require has_crashes(some_trials, target, last, all_steps)
   require every trial in some_trials { trials.has(trial) }
   claim has_crashes(trials, target, last, all_steps)
+}
+
+spec fn has_delay(trials: [Trial], delay: Duration, all_steps: Int) -> Bool {
+  trials.has(:resent_after_delay(delay))
+    and every steps in 1..=all_steps { trials.has(:crashed_and_retried_after_delay(steps, delay)) }
 }
 
 spec fn has_reuses(trials: [Trial], bodies: Size, all_steps: Int) -> Bool {
@@ -229,11 +241,16 @@ fn crashes(target: Size, last: Size, all_steps: Int) -> List<Trial> {
 }
 
 fn delayed_trials(delays: [Duration], all_steps: Int) -> List<Trial> {
+  claim every delay in delays { has_delay(result, delay, all_steps) }
+  claim if delays.is_empty() { result.is_empty() }
+
   var distinct_delays = delays.sorted()
   distinct_delays.dedup()
 
   var trials = List<Trial>()
-  for delay in distinct_delays {
+  for at, delay in distinct_delays {
+    invariant every done in distinct_delays[..at] { has_delay(trials, done, all_steps) }
+
     trials.push(:resent_after_delay(delay))
     for steps in 1..=all_steps { trials.push(:crashed_and_retried_after_delay(steps, delay)) }
   }
@@ -514,6 +531,14 @@ pub fn play_all<H: Handler>(
     has_doubt(outcome.doubts, clean[target].request.key, kind)
       == (has_doubt(old outcome.doubts, clean[target].request.key, kind)
         or raises(plan(clean, target, limits, delays), clean, target, limits, kind))
+  }
+
+  // Delays hide no failure or doubt that the trials without them have.
+  claim if has_failure(clean, target, limits, []) { outcome.failed > old outcome.failed }
+  claim every kind: DoubtKind {
+    if raises(plan(clean, target, limits, []), clean, target, limits, kind) {
+      has_doubt(outcome.doubts, clean[target].request.key, kind)
+    }
   }
 
   trials = plan(clean, target, limits, delays)
