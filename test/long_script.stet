@@ -1,4 +1,5 @@
-// Checks a long script in the built program. An argument gives another number of requests.
+// Checks a long script with retry delays in the built program. An argument gives another number of
+// requests.
 
 import sendtwice { Call, Handler, Request, State, Step }
 
@@ -41,7 +42,7 @@ Register is Handler {
 fn main() {
   size = if Env.args() is [count] { count.to_int() else panic("expected a number") } else { 30 }
   script = List.filled_by(size, at => Request { key: "request-{at}", body: at })
-  report = sendtwice.check(Register {}, script, memory: 24h)
+  report = sendtwice.check(Register {}, script, memory: 24h, retry_delays: [10s, 5m, 1h])
   Console.print("{report}")
   if not report.is_safe() or report.skipped > 0 { panic("a sound handler didn't pass every trial") }
 }
