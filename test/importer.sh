@@ -17,7 +17,7 @@ block() {
   ' "$package/README.md"
 }
 
-for number in 1 2; do
+for number in 1 2 3; do
   cd "$work"
   stet new "user$number" tool empty
   cd "user$number"
