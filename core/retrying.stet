@@ -68,8 +68,7 @@ pub fn Replay.retry_late(edit self, steps: Int, lateness: Lateness) {
     if has_worker<H>() and had_written and @has_clean_state() { has_newer_work = true }
   }
 
-  // The retry is never sent before its delay is up. README.md relies on this line, so don't prune
-  // it.
+  // The retry is never sent before its delay is up.
   prove if lateness is :after_delay(delay) { @has_waited(crashed_at, delay) }
   retried_at = @run.now
   forecasts = Forecasts { after_crash, before_retry: @forecast() }

@@ -101,14 +101,13 @@ fn usual_trials<H: Handler>(clean: [Exchange<H>], target: Size, limits: Limits) 
   // Without these steps, the proof takes a long search.
   prove has_crashes(planned, target, last, clean[target].steps) by {
     prove every trial in crash_trials { planned.has(trial) }
-    crashes_are_kept(crash_trials, planned, target, last, clean[target].steps)
   }
 
   prove has_reuses(planned, clean[target].other_bodies.size, clean[target].steps) by {
     prove every trial in reuse_trials { planned.has(trial) }
-    reuses_are_kept(reuse_trials, planned, clean[target].other_bodies.size, clean[target].steps)
   }
 
+  // The worker's trials are kept in the same way.
   prove if has_worker<H>() { has_worker_trials(planned, clean[target], target, last) } by {
     prove every trial in worker_plan { planned.has(trial) }
   }
@@ -131,18 +130,6 @@ spec fn has_crashes(trials: [Trial], target: Size, last: Size, all_steps: Int) -
   }
 }
 
-proof fn crashes_are_kept(
-  some_trials: [Trial],
-  trials: [Trial],
-  target: Size,
-  last: Size,
-  all_steps: Int,
-) {
-  require has_crashes(some_trials, target, last, all_steps)
-  require every trial in some_trials { trials.has(trial) }
-  claim has_crashes(trials, target, last, all_steps)
-}
-
 spec fn has_delay(trials: [Trial], delay: Duration, all_steps: Int) -> Bool {
   trials.has(:resent_after_delay(delay))
     and every steps in 1..=all_steps { trials.has(:crashed_and_retried_after_delay(steps, delay)) }
@@ -155,12 +142,6 @@ spec fn has_reuses(trials: [Trial], bodies: Size, all_steps: Int) -> Bool {
       and (every steps in 1..all_steps { trials.has(:reused(Size(body), :running(steps))) })
       and every steps in 1..=all_steps { trials.has(:reused(Size(body), :crashed(steps))) }
   }
-}
-
-proof fn reuses_are_kept(some_trials: [Trial], trials: [Trial], bodies: Size, all_steps: Int) {
-  require has_reuses(some_trials, bodies, all_steps)
-  require every trial in some_trials { trials.has(trial) }
-  claim has_reuses(trials, bodies, all_steps)
 }
 
 spec fn has_worker_trials<H: Handler>(
@@ -546,6 +527,8 @@ pub fn play_all<H: Handler>(
     // The report shows each kind of verdict that the trials so far have had.
     invariant (outcome.failed > old outcome.failed)
       == any done in trials[..at] { done.play_out(clean, target, limits).verdict is :failed(_) }
+
+    // That goes for a pass too.
     invariant (outcome.passed > old outcome.passed)
       == any done in trials[..at] { done.play_out(clean, target, limits).verdict is :passed }
     invariant every kind: DoubtKind {
