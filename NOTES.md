@@ -1,9 +1,7 @@
 # Notes
 
 ## Open questions
-- If a later request goes ahead of a delayed copy, and is still blocked when the copy is due, which
-  gives way? After a crash, the retry is sent on time, since that request may be waiting for it. After
-  a lost reply, the copy waits for that request's answer, as a resend after a later request does.
+None.
 
 ## Rules that must always hold
 1. If my handler or its worker does something once more, or once less, than in the clean run, I'm
@@ -67,6 +65,7 @@
   don't.
 - A late retry's trial ends with the retry, so the rest of the script isn't sent. If a later request
   is still blocked at the crashed one's last moment, or when its delay is up, the retry is sent then.
+  A resend after a lost reply waits for that request's answer.
 - If a delay is only up once the memory period is over, its trial counts as skipped, with no doubt.
   Neither the copy nor any later request is sent.
 - A request that the clean run has sent but not answered when a delayed resend is due is held back
