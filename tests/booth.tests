@@ -1,0 +1,92 @@
+// A handler for one key, with a choice of what each step looks at before it goes on. Its last step
+// bills an amount, finishes the key with its own body, and replies.
+
+import sendtwice {
+  Call, Handler, Report, Request, State, Step, Worker, WorkerCall, WorkerStep, check,
+}
+
+// The records whose contents a step compares with its own. If it finds a finished one, it answers.
+pub type Look = at_none | at_finished | at_any
+
+data Record { body: Int, is_finished: Bool = false }
+
+pub data Booth {
+  // There's one for each step.
+  looks: List<Look>,
+  // The step that writes an unfinished record, over any other that's unfinished.
+  records_at: Int? = none,
+  // Whether it bills the draft, which is the first body to get past a step, and not its own.
+  bills_draft: Bool = false,
+  // Whether the bill is a reported value. Otherwise it's a charge, which the gateway only makes
+  // once for each amount.
+  shows_bill: Bool = false,
+  record: Record? = none,
+  draft: Int? = none,
+  billed: List<Int> = [],
+}
+
+pub Booth is Handler {
+  Body = Int
+  Reply = Text
+  Effect = Text
+  Stage = Int
+
+  first_stage = 1
+
+  fn step(edit self, edit call: Call<Int, Text>, stage: Int) -> Step<Int, Text> {
+    look = @looks[stage - 1]
+    if @record is some(record) and look != :at_none {
+      if record.body != call.body and (record.is_finished or look == :at_any) { return :refuse }
+      if record.is_finished { return :reply("ok") }
+    }
+
+    if @records_at == stage and @record?.is_finished != true {
+      @record = Record { body: call.body }
+    }
+
+    draft = @draft else call.body
+    @draft = draft
+    if stage < @looks.size { return :next(stage + 1) }
+
+    amount = if @bills_draft { draft } else { call.body }
+    if not @shows_bill and not @billed.has(amount) { call.emit("charge {amount}") }
+    @billed.push_unique(amount)
+    @record = Record { body: call.body, is_finished: true }
+    :reply("ok")
+  }
+
+  fn state(self) -> State {
+    if @shows_bill { Map.of_pairs([("billed", "{@billed.sum()}")]) } else { Map() }
+  }
+}
+
+pub type Idler = idles
+
+Idler is Worker { first_stage = :idles }
+
+// A booth with a worker that never has anything to do.
+pub data Staffed { booth: Booth }
+
+pub Staffed is Handler {
+  Body = Int
+  Reply = Text
+  Effect = Text
+  Stage = Int
+  WorkerStage = Idler
+
+  first_stage = 1
+
+  fn step(edit self, edit call: Call<Int, Text>, stage: Int) -> Step<Int, Text> {
+    @booth.step(edit call, stage)
+  }
+
+  fn state(self) -> State { @booth.state() }
+
+  fn restart(edit self) { @booth.restart() }
+}
+
+// Checks the request a, with that body and the altered body 9.
+pub fn check_booth(booth: Booth, body: Int = 1, is_staffed: Bool = false) -> Report {
+  script = [Request { key: "a", body, altered: [9] }]
+  if is_staffed { check(Staffed { booth }, script, 24h) } else { check(booth, script, 24h) }
+}
