@@ -12,7 +12,8 @@ None.
 3. If a reused key with different contents isn't refused, or has any effect, I'm told. But they may
    wait behind a crash that left the original half done, and that trial is skipped. It's a doubt if
    they had more than half of the period, and were never answered. Work that they leave for the
-   worker is an effect, but what it does for the original is never blamed on them.
+   worker is an effect, but what it does for the original is never blamed on them. If they win a
+   race, it's the original that may have no effect, even through their steps.
 4. If a duplicate gets a different reply, or an old request undoes newer work, I'm told, with the
    same exception as in 1. So a retry that starts over may put back an old value, as in the
    reordered run.
@@ -112,7 +113,8 @@ None.
 - Altered contents have left work if the worker then has an effect more often, or leaves a value
   otherwise, than both without them and in the clean run. If they make some other difference to an
   abandoned request, it's retried, and compared with the clean run.
-- If altered contents win a race, the original is the one that's refused. It has left work if the
-  worker does more than it would for those contents alone.
+- If altered contents win a race, the original is the one that's refused. It has had an effect if
+  there's an extra effect or a different value, compared with those contents sent alone at the time
+  when they arrived. If they're never answered alone, nothing is compared.
 - A crash has left a request "with some effect" if the worker then does something that it wouldn't
   have done without the request.

@@ -1,5 +1,5 @@
-// Decides whether refused contents have left work for the worker. It has no key, so that's told by
-// comparing with runs that don't have them.
+// Decides whether refused contents have left work for the worker, or for the contents that won. No
+// step says whose work it does, so that's told by comparing with runs that don't have them.
 
 import ./counts { copies, miscounts, outliers }
 import ./judge { Problem }
@@ -15,6 +15,7 @@ pub fn Ending.differs_from<Effect: Key + Copy + Owned>(self, other: Ending<Effec
 // Blames `contents` for each effect and value in `seen` that neither of the others explains.
 pub fn leftover_problem<Effect: Key + Copy + Owned + Shown>(
   contents: Str,
+  doer: Str,
   first: Ending<Effect>,
   second: Ending<Effect>,
   seen: Ending<Effect>,
@@ -39,8 +40,5 @@ pub fn leftover_problem<Effect: Key + Copy + Owned + Shown>(
 
   if effects.is_empty() and values.is_empty() { return none }
   actions = (effects + values).join(", ")
-  Problem {
-    harm: :reuse_had_effect,
-    detail: "{contents} left work for the worker, which {actions}",
-  }
+  Problem { harm: :reuse_had_effect, detail: "{contents} left work for {doer}, which {actions}" }
 }

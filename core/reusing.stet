@@ -95,13 +95,13 @@ pub fn Replay.contest(edit self, body: Size, steps: Int, crashes: Bool) -> Winne
   :original
 }
 
-// An original that has given way may not have left work either. The clean run says nothing about
-// that, so this compares with a run of the altered contents alone, if the handler can answer them.
+// An original that has given way may not have left work either, for the winner or the worker. The
+// clean run says nothing about that, so this compares with a run of the altered contents alone, if
+// the handler can answer them.
 fn Replay.judge_loser(edit self, body: Size, arrived: Duration) {
   claim @run.has_only_worked(old @run)
   claim if succeeds and @problems.is_empty() { @run.has_finished_work() }
 
-  if not has_worker<H>() { return }
   if not @run.wait_for_worker() {
     @problems.push(worker_problem())
     return
@@ -110,11 +110,12 @@ fn Replay.judge_loser(edit self, body: Size, arrived: Duration) {
   var control = Replay.new(@clean, @target, @run.limits).run, winner = @impostor(body)
   control.wait_until(arrived)
   control.persist(edit winner) catch _ { return }
-  if winner.answer is not some(:reply(_)) { return }
+  if winner.answer is none { return }
 
   alone = control.ending(@run.now)
   contents = "the refused original of {winner.key}"
-  if leftover_problem(contents, alone, alone, @run.ending(@run.now)) is some(problem) {
+  doer = if has_worker<H>() { "the worker" } else { "the altered copy" }
+  if leftover_problem(contents, doer, alone, alone, @run.ending(@run.now)) is some(problem) {
     @problems.push(problem)
   }
 }
@@ -168,8 +169,9 @@ fn Replay.leftovers(self, impostor: Client<H>, control: Run<H>?) -> Leftovers {
     state: @clean[@sent - 1].state_after,
   }
 
+  contents = "the altered contents of {impostor.key}"
   Leftovers {
     has_made_a_difference: seen.differs_from(without),
-    problem: leftover_problem("the altered contents of {impostor.key}", without, clean, seen),
+    problem: leftover_problem(contents, "the worker", without, clean, seen),
   }
 }

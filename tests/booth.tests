@@ -17,6 +17,8 @@ pub data Booth {
   records_at: Int? = none,
   // Whether it bills the draft, which is the first body to get past a step, and not its own.
   bills_draft: Bool = false,
+  // A body that's refused where it would become the draft.
+  wont_draft: Int? = none,
   // Whether the bill is a reported value. Otherwise it's a charge, which the gateway only makes
   // once for each amount.
   shows_bill: Bool = false,
@@ -45,6 +47,7 @@ pub Booth is Handler {
     }
 
     draft = @draft else call.body
+    if draft == @wont_draft { return :refuse }
     @draft = draft
     if stage < @looks.size { return :next(stage + 1) }
 

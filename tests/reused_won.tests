@@ -18,6 +18,11 @@ test "nor may the draft end up in a reported value" {
     == ["its key is reused with 9 after step 1", "{left_work} leaves billed \"500\""]
 }
 
+test "nor may it be charged to contents that would have been refused alone" {
+  expect first_finding(check_booth(Booth { ..drafting, wont_draft: 9 }, 500), "a")[1..]
+    == ["{left_work} emits charge 500"]
+}
+
 test "a winner that's billed for its own body is safe" {
   booth = Booth { ..drafting, bills_draft: false, shows_bill: each(false, true) }
   report = check_booth(booth, 500, is_staffed: each(false, true))
