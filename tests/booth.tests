@@ -6,7 +6,7 @@ import sendtwice {
 }
 
 // The records whose contents a step compares with its own. If it finds a finished one, it answers.
-pub type Look = at_none | at_finished | at_any
+pub type Look = at_none | at_finished | unless_lease_ran_out | at_any
 
 data Record { body: Int, is_finished: Bool = false }
 
@@ -15,6 +15,8 @@ pub data Booth {
   looks: List<Look>,
   // The step that writes an unfinished record, over any other that's unfinished.
   records_at: Int? = none,
+  // Whether that step takes a lease for 30s, and says busy while an unfinished key has a live one.
+  is_leasing: Bool = false,
   // Whether it bills the draft, which is the first body to get past a step, and not its own.
   bills_draft: Bool = false,
   // A body that's refused where it would become the draft.
@@ -23,6 +25,7 @@ pub data Booth {
   // once for each amount.
   shows_bill: Bool = false,
   record: Record? = none,
+  leased_until: Duration? = none,
   draft: Int? = none,
   billed: List<Int> = [],
 }
@@ -36,14 +39,19 @@ pub Booth is Handler {
   first_stage = 1
 
   fn step(edit self, edit call: Call<Int, Text>, stage: Int) -> Step<Int, Text> {
+    has_run_out = @leased_until is some(end) and call.now >= end
+    if @records_at == stage and @leased_until is not none and not has_run_out { return :busy }
+
     look = @looks[stage - 1]
     if @record is some(record) and look != :at_none {
-      if record.body != call.body and (record.is_finished or look == :at_any) { return :refuse }
+      is_defended = look == :at_any or (look == :unless_lease_ran_out and not has_run_out)
+      if record.body != call.body and (record.is_finished or is_defended) { return :refuse }
       if record.is_finished { return :reply("ok") }
     }
 
     if @records_at == stage and @record?.is_finished != true {
       @record = Record { body: call.body }
+      if @is_leasing { @leased_until = call.now + 30s }
     }
 
     draft = @draft else call.body
@@ -55,12 +63,15 @@ pub Booth is Handler {
     if not @shows_bill and not @billed.has(amount) { call.emit("charge {amount}") }
     @billed.push_unique(amount)
     @record = Record { body: call.body, is_finished: true }
+    @leased_until = none
     :reply("ok")
   }
 
   fn state(self) -> State {
     if @shows_bill { Map.of_pairs([("billed", "{@billed.sum()}")]) } else { Map() }
   }
+
+  fn restart(edit self) { @leased_until = none }
 }
 
 pub type Idler = idles
