@@ -99,6 +99,7 @@ test "an overwrite is reported exactly when a different address follows in time"
 type Lease = no_lease | says_busy | blocks
 
 // Takes four steps for each attempt, and only misbehaves if its steps come in one exact order.
+// Those of altered contents are "x1" and so on, and end in a refusal.
 data Tripwire { order: List<Text>, lease: Lease, seen: List<Text> = [] }
 
 Tripwire is Handler {
@@ -110,15 +111,15 @@ Tripwire is Handler {
   first_stage = 1
 
   fn step(edit self, edit call: Call<Text, Text>, stage: Int) -> Step<Int, Bool> {
-    if call.body != call.key { return :refuse }
+    is_altered = call.body != call.key
     if stage == 1 and @seen.has("{call.key}1") and call.now < 30s {
       if @lease == :says_busy { return :busy }
       if @lease == :blocks { return :wait }
     }
 
-    @seen.push("{call.key}{stage}")
+    @seen.push(if is_altered { "x{stage}" } else { "{call.key}{stage}" })
     if @seen == @order { call.emit("tripped") }
-    if stage < 4 { :next(stage + 1) } else { :reply(true) }
+    if stage < 4 { :next(stage + 1) } else if is_altered { :refuse } else { :reply(true) }
   }
 
   fn state(self) -> State { Map() }
@@ -144,6 +145,13 @@ test "two copies are switched at every pair of steps, with and without a request
     start + steps("a", 0, duplicate) + steps("a", original, 4) + between + steps("a", duplicate, 4),
     lease,
   )
+}
+
+test "so are the original and altered contents, with no request between" {
+  original = each(1..4)
+  altered = each(1..=4)
+  start = steps("a", 0, original) + steps("x", 0, altered)
+  expect is_tried(start + steps("a", original, 4) + steps("x", altered, 4), each(Lease.all))
 }
 
 test "the tripwire isn't set off by an order that's never tried" {

@@ -6,7 +6,14 @@ import ./booth { Booth, Look, check_booth }
 
 type Looks = List<Look> where 2 <= it.size <= 4
 type StepNumber = Int where 1 <= it <= 3
-data Design { looks: Looks, records_at: StepNumber?, bills_draft: Bool, shows_bill: Bool }
+
+data Design {
+  looks: Looks,
+  records_at: StepNumber?,
+  is_leasing: Bool,
+  bills_draft: Bool,
+  shows_bill: Bool,
+}
 
 fn booth_of(design: Design) -> Booth {
   // A finished key is always noticed, so that it takes a race to do harm.
@@ -15,6 +22,7 @@ fn booth_of(design: Design) -> Booth {
   Booth {
     looks,
     records_at: design.records_at.map(step => Int(step)),
+    is_leasing: design.is_leasing,
     bills_draft: design.bills_draft,
     shows_bill: design.shows_bill,
   }
@@ -22,15 +30,20 @@ fn booth_of(design: Design) -> Booth {
 
 // It has no stage once it's answered.
 data Attempt { body: Int, stage: Int? = 1 }
-data Race { booth: Booth, accepted: List<Int> = [] }
+data Race { booth: Booth, now: Duration = 1s, accepted: List<Int> = [] }
 
 // Runs an attempt until it's answered, or has got past that step.
 fn Race.run(edit self, edit attempt: Attempt, last_step: Int) {
   while attempt.stage is some(stage) and stage <= last_step {
-    var call = Call<Int, Text>.new("a", attempt.body, 1s)
+    var call = Call<Int, Text>.new("a", attempt.body, @now)
     step = @booth.step(edit call, stage)
     if step is :reply(_) { @accepted.push(attempt.body) }
-    attempt.stage = if step is :next(next) { next } else { none }
+    if step is :busy { @now += 1m }
+    attempt.stage = match step {
+      :next(next) => next
+      :busy => 1
+      else => none
+    }
   }
 }
 
@@ -45,7 +58,12 @@ fn race(booth: Booth, steps: Int, altered_steps: Int) -> Race {
 }
 
 fn races(booth: Booth) -> List<Race> {
-  List.filled_by(booth.looks.size - 1, at => race(booth, at + 1, booth.looks.size))
+  var played = List<Race>()
+  for steps in 1..booth.looks.size {
+    for altered_steps in 1..=booth.looks.size { played.push(race(booth, steps, altered_steps)) }
+  }
+
+  played
 }
 
 fn Race.is_fair(self) -> Bool { @accepted.size == 1 and @booth.billed == @accepted }
@@ -57,4 +75,5 @@ test "a booth is safe exactly when each race accepts one body, and bills just th
   booth = booth_of(design)
   report = check_booth(booth, is_staffed: is_staffed)
   expect report.is_safe() == races(booth).all(played => played.is_fair())
+  expect report.has(:accepted_reuse) == races(booth).any(played => played.accepted.size == 2)
 }
