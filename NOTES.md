@@ -40,6 +40,7 @@ None.
     an effect too many is blamed.
 12. A copy is never sent before its retry delay is up.
 13. Listing retry delays never hides a harm or a doubt that's found without them.
+14. If two different contents both get a reply under one key, I'm told, whichever came first.
 
 ## Other rules
 - The memory period starts when the key first arrives, and duplicates don't extend it. Its very end
@@ -57,7 +58,13 @@ None.
   blocked counts as in the way of a retry, and an attempt that crashed halfway as in the way of
   altered contents.
 - Altered contents only win a race once they're answered and the original is refused. If time runs
-  out first, any effect that they had is blamed.
+  out first, any effect that they had is blamed, unless the trial paused them or stalled the original.
+  That trial is skipped, with no doubt, if the silence is excused, they wouldn't lose if both went on
+  at once, and there's been no effect that they wouldn't have alone.
+- If the original has had an effect, and waits for stalled altered contents until the last moment, both
+  go on then if that gets it refused.
+- Work that half-done altered contents have left counts against them if the worker could finish it
+  while both copies stood still, and they would then lose.
 - A trial that runs out of time still fails if a reply was wrong, or an effect has already happened
   more often than in the clean run. Its state and its missing effects aren't judged, since its work
   may be half done.

@@ -160,11 +160,14 @@ fn Replay.judge_answer(edit self, answer: Answer<H.Reply>?, position: Size) {
 // answer that was given has to be judged first.
 fn Replay.stop_if_unanswered(edit self, client: Client<H>, started: Duration) {
   if client.answer is not none { return }
-
-  // It's right to make others wait for an attempt that's held up. And a client that came late may
-  // have run out of time during an ordinary wait.
-  if @is_holding or not client.period.is_early(started) { fail TooLate {} }
+  if @excuses_silence(client.period, started) { fail TooLate {} }
 
   @problems.push(silence_problem(client.key))
   fail Stopped {}
+}
+
+// It's right to make others wait for an attempt that's held up. And a client that came late may
+// have run out of time during an ordinary wait.
+fn Replay.excuses_silence(self, period: Period, started: Duration) -> Bool {
+  @is_holding or not period.is_early(started)
 }

@@ -1,6 +1,6 @@
 // Sends a script again from one request on, and compares what happens with the clean run.
 
-part background, comparing, retrying, reusing, timing
+part background, comparing, racing, retrying, reusing, timing
 
 import ./clean { Exchange, is_valid, last_answered_by, last_in_time }
 import ./counts { copies, copies_add_up, miscounts }
@@ -16,8 +16,8 @@ import ./report { DoubtKind }
 import ./run { Answer, Client, Endless, Limits, Role, Run, TooLate, has_worker }
 import ./states { changed_names }
 
-// Ends a trial early: once it has shown problems, since going on would only repeat them, or once a
-// late retry has made it differ from the clean run.
+// Ends a trial early: once it has shown problems, since going on would only repeat them, once a
+// late retry has made it differ from the clean run, or once there's no time to decide a race.
 pub data Stopped {}
 
 // Why a trial is a doubt if it's skipped: what differed from the clean run, or who wasn't answered.

@@ -46,6 +46,17 @@ pub fn Replay.reuse_abandoned(edit self, body: Size, steps: Int, spare: Duration
 
 pub type Winner = original | impostor
 
+// The original may not have claimed its key yet, and then it's the one that has to be refused.
+fn can_win<H: Handler>(impostor: Client<H>, original: Client<H>) -> Bool {
+  not original.had_effect
+    and original.answer is not some(:reply(_))
+    and impostor.answer is not some(:refused)
+}
+
+fn has_won<H: Handler>(impostor: Client<H>, original: Client<H>) -> Bool {
+  can_win(impostor, original) and impostor.answer is not none and original.answer is not none
+}
+
 // Whether altered contents took the key, before the original had any effect or got a reply.
 pub spec fn Replay.has_given_way(self) -> Bool {
   every step in @run.record.past { @is_altered(step.key, step.body) or step.is_harmless() }
@@ -78,9 +89,7 @@ pub fn Replay.contest(edit self, body: Size, steps: Int, crashes: Bool) -> Winne
   started = @run.now
   @run.persist_both(edit original, edit impostor)
 
-  // The original may not have claimed its key yet, and then it's the one that has to be refused.
-  gave_way = not was_finished and original.answer is some(:refused) and not original.had_effect
-  if gave_way and impostor.answer is some(:reply(_)) {
+  if not was_finished and has_won(impostor, original) {
     @judge_loser(body, arrived)
     return :impostor
   }
@@ -96,8 +105,7 @@ pub fn Replay.contest(edit self, body: Size, steps: Int, crashes: Bool) -> Winne
 }
 
 // An original that has given way may not have left work either, for the winner or the worker. The
-// clean run says nothing about that, so this compares with a run of the altered contents alone, if
-// the handler can answer them.
+// clean run says nothing about that, so this compares with a run of the altered contents alone.
 fn Replay.judge_loser(edit self, body: Size, arrived: Duration) {
   claim @run.has_only_worked(old @run)
   claim if succeeds and @problems.is_empty() { @run.has_finished_work() }
@@ -107,17 +115,21 @@ fn Replay.judge_loser(edit self, body: Size, arrived: Duration) {
     return
   }
 
-  var control = Replay.new(@clean, @target, @run.limits).run, winner = @impostor(body)
-  control.wait_until(arrived)
-  control.persist(edit winner) catch _ { return }
-  if winner.answer is none { return }
-
-  alone = control.ending(@run.now)
-  contents = "the refused original of {winner.key}"
+  alone = @ending_alone(body, arrived) else return
+  contents = "the refused original of {@clean[@target].request.key}"
   doer = if has_worker<H>() { "the worker" } else { "the altered copy" }
   if leftover_problem(contents, doer, alone, alone, @run.ending(@run.now)) is some(problem) {
     @problems.push(problem)
   }
+}
+
+// Returns what altered contents come to by now, if they're sent at that time with no original, or
+// none if the handler can't answer them.
+fn Replay.ending_alone(self, body: Size, arrived: Duration) -> Ending<H.Effect>? {
+  var run = Replay.new(@clean, @target, @run.limits).run, client = @impostor(body)
+  run.wait_until(arrived)
+  run.persist(edit client) catch _ { return none }
+  if client.answer is none { none } else { run.ending(@run.now) }
 }
 
 // Whether the worker does anything for what's been sent, if the handler crashes now and is left

@@ -3,7 +3,7 @@
 import ./clean { Exchange, is_valid, last_in_time }
 import ./handler { Handler }
 import ./judge { Problem }
-import ./replay { Misgiving, Mishap, Replay, Stopped }
+import ./replay { Misgiving, Mishap, Race, Replay, Stopped }
 import ./report { Doubt, DoubtKind, Finding, Report, has_doubt, is_news }
 import ./run { Endless, Limits, TooLate, has_worker }
 
@@ -34,6 +34,7 @@ pub type Timing =
   | at_once
   | at_last_moment(spare: Duration)
   | running(steps: Int)
+  | racing(steps: Int, race: Race)
   | crashed(steps: Int)
   | abandoned(steps: Int, spare: Duration)
 
@@ -96,6 +97,7 @@ fn usual_trials<H: Handler>(clean: [Exchange<H>], target: Size, limits: Limits) 
   // The interruptions come last, so that a harm is shown with just one disturbance if it can be.
   planned = trials
     + trials.filter_map(trial => trial.with_enough_time(clean, target, limits))
+    + altered_races(clean, target, limits)
     + interruptions(clean, target, limits)
 
   // Without these steps, the proof takes a long search.
@@ -358,6 +360,27 @@ fn reuses(bodies: Size, all_steps: Int) -> List<Trial> {
     trials.push(:reused(body, :at_last_moment(0s)))
     for steps in 1..all_steps { trials.push(:reused(body, :running(steps))) }
     for steps in 1..=all_steps { trials.push(:reused(body, :crashed(steps))) }
+  }
+
+  trials
+}
+
+// Altered contents race the original as a duplicate does, but neither goes on after a later
+// request. The race in which they just run first is one of the reuses.
+fn altered_races<H: Handler>(clean: [Exchange<H>], target: Size, limits: Limits) -> List<Trial> {
+  var trials = List<Trial>()
+  for body in 0..clean[target].other_bodies.size {
+    for steps in 1..clean[target].steps {
+      trials.push(:reused(body, :racing(steps, :slow_original)))
+      var replay = Replay.new(clean, target, limits)
+
+      // If this fails, then so does the trial in which the original stalls, which reports it.
+      pauses = replay.count_altered_pauses(body, steps) catch _ { 0 }
+      for altered_steps in 1..=pauses {
+        trials.push(:reused(body, :racing(steps, :hands_back(altered_steps))))
+        trials.push(:reused(body, :racing(steps, :slow_impostor(altered_steps))))
+      }
+    }
   }
 
   trials
@@ -674,8 +697,10 @@ fn Trial.describe_worker(self, all_steps: Int) -> Text? {
       } else {
         "the worker starts over, and takes its usual turns"
       }
-    :raced(_, _) | :slow_original(_, _) | :slow_duplicate(_, _, _) | :reused(_, :running(_)) =>
-      "the worker takes its usual turns"
+    :raced(_, _)
+      | :slow_original(_, _)
+      | :slow_duplicate(_, _, _)
+      | :reused(_, :running(_) | :racing(_, _)) => "the worker takes its usual turns"
     :resent_before_turn
       | :left_to_worker(_, _)
       | :worker_crashed(_)
@@ -689,9 +714,19 @@ fn Timing.describe(self) -> Text {
     :at_once => "as soon as it's answered"
     :at_last_moment(spare) => before_the_end(spare)
     :running(steps) => "after step {steps}"
+    :racing(steps, race) => "after step {steps}, and {describe_race(race)}"
     :crashed(steps) => "once the handler has crashed after step {steps}"
     :abandoned(steps, spare) =>
       "{before_the_end(spare)}, once the handler has crashed after step {steps}"
+  }
+}
+
+fn describe_race(race: Race) -> Text {
+  match race {
+    :slow_original => "the original stalls until the altered copy is answered"
+    :hands_back(steps) => "the original goes on after the altered copy's step {steps}"
+    :slow_impostor(steps) =>
+      "the altered copy stalls after its own step {steps} until the original is answered"
   }
 }
 
@@ -710,7 +745,12 @@ pub spec fn Trial.is_late_retry(self) -> Bool {
 }
 
 // Whether altered contents race the original, and so may rightly win.
-pub spec fn Trial.is_contest(self) -> Bool { self is :reused(_, :running(_) | :crashed(_)) }
+pub spec fn Trial.is_contest(self) -> Bool {
+  self is :reused(_, :running(_) | :racing(_, _) | :crashed(_))
+}
+
+// Whether the trial itself holds up such a race, which may then have no time to be decided.
+pub spec fn Trial.holds_up_contest(self) -> Bool { self is :reused(_, :racing(_, _)) }
 
 // Whether the original is left half done, so that only the altered contents are judged.
 pub spec fn Trial.is_abandonment(self) -> Bool { self is :reused(_, :abandoned(_, _)) }
@@ -743,9 +783,11 @@ pub fn Trial.play_out<H: Handler>(
   // No work is left undone in a trial that passes.
   claim if result.verdict is :passed { result.replay.has_finished_work() }
 
-  // Nor does a skip hide an effect too many or a wrong step, unless it's a late retry's.
+  // Nor does a skip hide an effect too many or a wrong step, unless it's a late retry's, or altered
+  // contents were held up while they could still win.
   claim if result.verdict is :skipped(_) and not @is_late_retry() {
-    result.replay.has_no_extra_effect() and result.replay.has_right_steps()
+    (result.replay.has_no_extra_effect() and result.replay.has_right_steps())
+      or (@holds_up_contest() and result.replay.has_given_way())
   }
 
   // A late retry that doesn't fail has no effect too many, or the rule for late retries excused it.
@@ -795,6 +837,8 @@ fn Trial.play<H: Handler>(self, edit replay: Replay<H>) {
       @has_ended_cleanly(replay)
     } else if fails TooLate(_) {
       @is_late_retry() or replay.has_right_steps()
+    } else if fails Stopped(_) {
+      @is_late_retry() or replay.has_given_way()
     }
   }
 
@@ -806,7 +850,9 @@ fn Trial.play<H: Handler>(self, edit replay: Replay<H>) {
     replay.has_finished_work()
   }
 
-  claim if fails Stopped(_) { @is_late_retry() or not replay.problems.is_empty() }
+  claim if fails Stopped(_) {
+    @is_late_retry() or @holds_up_contest() or not replay.problems.is_empty()
+  }
 
   match self {
     :resent(after) => {
@@ -872,6 +918,7 @@ fn Trial.play<H: Handler>(self, edit replay: Replay<H>) {
     :reused(body, :crashed(steps)) => if replay.contest(body, steps, crashes: true) is :impostor {
       return
     }
+    :reused(body, :racing(steps, race)) => if replay.race(body, steps, race) is :impostor { return }
     :resent_before_turn => {
       replay.send_without_turn()
       replay.send_copy()

@@ -108,7 +108,9 @@ test "each altered body is sent to an abandoned key, wherever it is in the list"
 
 test "altered contents are sent to a running request after its third step too" {
   report = check_cashier(:removes_the_record)
-  expect report.failed == 2
+
+  // Each of two bodies runs first, outwaits the original, and hands back or stalls at three places.
+  expect report.failed == 2 * (2 + 3 * 2)
   expect first_finding(report, "a") == [
     "its key is reused with 449 after step 3",
     "accepted_reuse: a got the reply ok for different contents, and wasn't refused",

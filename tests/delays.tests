@@ -43,10 +43,10 @@ test "delays don't add up, and their order and repeats don't matter" {
 }
 
 test "a delay starts at the answer, and not when the request arrives" {
-  expect counts(check_till([59s], opens_at: 4s)) == (23, 0, 0)
+  expect counts(check_till([59s], opens_at: 4s)) == (25, 0, 0)
 
   report = check_till([60s], opens_at: 4s)
-  expect counts(report) == (21, 2, 0)
+  expect counts(report) == (23, 2, 0)
   expect report.findings[0].trace.last() == "64s: a (copy 2) at 1: emits charge 1, replies ok"
 }
 
@@ -72,10 +72,10 @@ test "a delay of 0s or less is an error" {
 }
 
 test "a retry that falls in the gap after a crash shows the doubled charge" {
-  expect counts(check(CachingCheckout {}, a_alone, memory: 24h)) == (28, 0, 0)
+  expect counts(check(CachingCheckout {}, a_alone, memory: 24h)) == (30, 0, 0)
 
   report = check(CachingCheckout {}, a_alone, memory: 24h, retry_delays: [5m])
-  expect counts(report) == (31, 1, 0)
+  expect counts(report) == (33, 1, 0)
   expect first_finding(report, "a") == [
     "the handler crashes after step 2, and it's sent again after a delay of 300s",
     "doubled_effect: charge 1 happened 2 times, and not 1",
@@ -85,7 +85,7 @@ test "a retry that falls in the gap after a crash shows the doubled charge" {
 test "a second charge with a new id is a doubt" {
   checkout = CachingCheckout { numbers_charges: true }
   report = check(checkout, a_alone, memory: 24h, retry_delays: [5m])
-  expect counts(report) == (31, 0, 1)
+  expect counts(report) == (33, 0, 1)
   expect report.doubts.map(doubt => doubt.kind) == [:unlike_both_runs]
   expect report.doubts[0].scenario.ends_with("after a delay of 300s")
 }
@@ -93,11 +93,11 @@ test "a second charge with a new id is a doubt" {
 test "a later request goes ahead if it's answered when the copy is due, even at that instant" {
   script = a_and_b.map(request => Request { ..request, altered: [9] })
   (retry_delays, passed, skipped) = each<(List<Duration>, Int, Int)>(
-    ([], 78, 4),
-    ([500ms], 86, 4),
-    ([1s - 1us], 86, 4),
-    ([1s], 84, 6),
-    ([5m], 84, 6),
+    ([], 86, 4),
+    ([500ms], 94, 4),
+    ([1s - 1us], 94, 4),
+    ([1s], 92, 6),
+    ([5m], 92, 6),
   )
 
   checkout = CachingCheckout { has_gap: false }

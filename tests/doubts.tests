@@ -22,7 +22,7 @@ test "a charge at the old price and another at the new one is a doubt, and is st
   grocer = Grocer { gateway: :holds_keys_with_amounts }
   expect verify(grocer, asking(price_change), memory: 24h) succeeds
   expect "{check(grocer, asking(price_change), memory: 24h)}" == """
-    Safe to send twice. Trials: 25 passed, 0 failed, 8 skipped. 1 doubt.
+    Safe to send twice. Trials: 27 passed, 0 failed, 8 skipped. 1 doubt.
 
     Doubt about a: the handler crashes after step 2, and it's sent again after b
       unexpected effect: charge 500 happened 1 time, and not 0
@@ -38,7 +38,7 @@ test "a charge at the old price and another at the new one is a doubt, and is st
 
 test "a charge at just the new price is as in the reordered run, and isn't a doubt" {
   expect "{check(Grocer {}, asking(price_change), memory: 24h)}"
-    == "Safe to send twice. Trials: 27 passed, 0 failed, 6 skipped."
+    == "Safe to send twice. Trials: 29 passed, 0 failed, 6 skipped."
 }
 
 test "a second charge with a new id is a doubt" {
@@ -98,8 +98,9 @@ test "altered contents that are never answered after a crash are a doubt" {
 test "but not if they only wait for the original to finish" {
   report = check(Grocer { stalling: :until_saved }, lone_order, memory: 24h)
 
-  // The lock rules out two stalls, and after a crash they go unanswered at the last moment.
-  expect report.is_safe() and report.skipped == 3 and report.doubts == []
+  // The lock rules out two stalls for a duplicate, and they wait through the same two. After a
+  // crash, they go unanswered at the last moment.
+  expect report.is_safe() and report.skipped == 5 and report.doubts == []
 }
 
 // Opens at 1s, and then takes two steps. After a crash between those, it never answers another

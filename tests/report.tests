@@ -8,7 +8,7 @@ test "a report shows each step that led to a problem" {
   report =
     check(Shop { locking: :lease, bug: :charges_without_a_key, lease: 2s }, one_payment, memory: 1h)
   expect "{report}" == """
-    Not safe to send twice. Trials: 15 passed, 13 failed, 0 skipped.
+    Not safe to send twice. Trials: 17 passed, 13 failed, 0 skipped.
 
     a: the handler crashes after step 2, and it's sent again at once
       doubled effect: charge 5 happened 2 times, and not 1

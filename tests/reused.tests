@@ -66,8 +66,9 @@ test "nor one whose lease has run out since the crash" {
 test "they may be kept waiting for the crashed attempt's retry" {
   report = check_clerk(Clerk { refuses_late: true })
 
-  // They're sent at the last moment after a crash at step 2, and never answered.
-  expect report.is_safe() and report.skipped == 1
+  // They're sent at the last moment after a crash at step 2, and never answered. Nor are they while
+  // the original stalls after either step.
+  expect report.is_safe() and report.skipped == 3
 }
 
 test "if the original hasn't claimed its key yet, it may be the one that's refused" {

@@ -5,6 +5,7 @@ import ./till { first_finding }
 
 const accepted = "accepted_reuse: a got the reply ok for different contents, and wasn't refused"
 const had_effect = "reuse_had_effect: a had an effect when it was sent with different contents"
+const charged = "unexpected_effect: charge 9 happened 1 time, and not 0"
 
 const overwriting = Booth { looks: [:at_any, :at_finished, :at_none], records_at: 2 }
 
@@ -14,6 +15,7 @@ test "two contents may not both get past a gap between looking at the key and re
     "its key is reused with 9 after step 1, and the original goes on after the altered copy's step 2",
     accepted,
     had_effect,
+    charged,
   ]
 
   expect report.findings[0].trace == [
@@ -39,6 +41,7 @@ test "altered contents may not take over the lease of an original that then fini
     "its key is reused with 9 after step 1, and the original stalls until the altered copy is answered",
     accepted,
     had_effect,
+    charged,
   ]
 
   expect report.findings[0].trace.last_items(2) == [
