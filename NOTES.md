@@ -79,6 +79,8 @@ None.
 - A request that the clean run has sent but not answered when a delayed resend is due is held back
   until the copy is answered. If the delay alone, with no copy, would change how it or a later one
   goes, the trial stops before that one, and is skipped unless it has already failed (rule 5).
+- A trial stops in the same way if it makes the next request late by a pause or a stall in a race with
+  altered contents. Its last copy is still sent.
 - A request's delayed trials come after its others, with the shortest delay first. So a finding or a
   doubt only names a delay if no other trial of that request shows it.
 - If the handler can't answer the requests in the reordered run, or its worker is never done there, a

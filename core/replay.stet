@@ -292,15 +292,47 @@ pub fn Replay.stop_where_wait_matters(edit self, delay: Duration) {
   }
 }
 
+// The trial may have made the next request late. If that alone changes how it or a later one goes,
+// the trial ends just before that one.
+pub fn Replay.stop_where_lateness_matters(edit self, has_extra_copy: Bool) {
+  claim @has_judged_since(old self) or fails Endless(_)
+  claim if succeeds { identical(self, old self) }
+  claim if fails Stopped(_) { not @problems.is_empty() }
+
+  changed = @first_changed_by_lateness() else return
+  if has_extra_copy { @send_extra_copy(before: changed) }
+  if changed > @sent { @compare_each_through(changed - 1) }
+  fail TooLate {}
+}
+
+// Returns the position of the first request that would go otherwise than in the clean run, if
+// nothing had gone wrong and the next one weren't sent until now.
+fn Replay.first_changed_by_lateness(self) -> Size? {
+  next = try @clean.get(@sent)
+  if next.period.start >= @run.now { return none }
+
+  var control = Replay.new(@clean, @target, @run.limits)
+  {
+    control.send_copy()
+    control.compare()
+    control.run.wait_until(@run.now)
+    control.send_rest()
+  } catch _ {
+    return control.sent - 1
+  }
+
+  none
+}
+
 // Sends one more copy of the target, as late in the script as it can, in case the disturbance has
-// damaged the key's record.
-pub fn Replay.send_extra_copy(edit self) {
+// damaged the key's record. It comes before the request at `before`, if that's given.
+pub fn Replay.send_extra_copy(edit self, before: Size? = none) {
   claim @has_judged_since(old self) or fails Endless(_)
   claim if succeeds and (old self).is_settled() { @is_settled() }
   claim if fails Stopped(_) { not @problems.is_empty() }
 
   // The wait for the worker after the last request in time may outlast the period.
-  last = last_in_time(@clean, @target)
+  last = min(last_in_time(@clean, @target), (before else @clean.size) - 1)
   is_done_in_time = not @clean[@target].period.is_over(@clean[last].done_at)
   @compare_each_through(if is_done_in_time or last == 0 { last } else { last - 1 })
   if @clean[@target].period.is_over(@run.now) { return }

@@ -936,6 +936,8 @@ fn Trial.play<H: Handler>(self, edit replay: Replay<H>) {
 
   // A plain resend goes without, so that harm from one late copy is shown by the trial that sends
   // just that.
-  if self is not :resent(_) | :resent_after_delay(_) { replay.send_extra_copy() }
+  has_extra_copy = self is not :resent(_) | :resent_after_delay(_)
+  if self is :reused(_, :racing(_, _)) { replay.stop_where_lateness_matters(has_extra_copy) }
+  if has_extra_copy { replay.send_extra_copy() }
   replay.send_rest()
 }

@@ -1,0 +1,76 @@
+// Later requests that are sent late, because a trial has held things up.
+
+import sendtwice { Call, Handler, State, Step, check }
+import ./outbox { a_and_b }
+import ./till { first_finding }
+
+// What altered contents do when they've waited for a lease.
+type Slip = no_slip | loses_b | forgets_the_shipment
+
+data Order { body: Int, at: Duration }
+
+// Ships an order today if it arrives before the cutoff. Altered contents are told that an
+// unfinished order is busy for 30s, unless there's a crash.
+data Shipper {
+  cutoff: Duration,
+  slip: Slip = :no_slip,
+  orders: Map<Text, Order> = Map(),
+  leased: Set<Text> = Set(),
+  shipped: Set<Text> = Set(),
+  is_forgetful: Bool = false,
+}
+
+Shipper is Handler {
+  Body = Int
+  Reply = Text
+  Effect = Text
+  Stage = Int
+
+  first_stage = 1
+
+  fn step(edit self, edit call: Call<Int, Text>, stage: Int) -> Step<Int, Text> {
+    order = @orders.get_or_insert(call.key, Order { body: call.body, at: call.now })
+    if order.body != call.body {
+      if not @leased.has(call.key) { return :refuse }
+      if call.now < order.at + 30s { return :busy }
+      if @slip == :loses_b { @shipped.add("b") }
+      if @slip == :forgets_the_shipment { @is_forgetful = true }
+      return :refuse
+    }
+
+    if stage == 1 {
+      @leased.add(call.key)
+      return :next(2)
+    }
+
+    if not @shipped.has(call.key) { call.emit("ship {call.key}") }
+    if not replace(edit @is_forgetful, false) { @shipped.add(call.key) }
+    @leased.clear()
+    :reply(if order.at < @cutoff { "ships today" } else { "ships tomorrow" })
+  }
+
+  fn state(self) -> State { Map() }
+
+  fn restart(edit self) { @leased.clear() }
+}
+
+const stalled = "its key is reused with 2 after step 1, and the original stalls until the altered copy is answered"
+
+test "a later request isn't blamed for missing a cutoff because a race held it up" {
+  report = check(Shipper { cutoff: 20s }, a_and_b, memory: 24h)
+  unhurried = check(Shipper { cutoff: 40s }, a_and_b, memory: 24h)
+  expect report.is_safe() and report.doubts == [] and report.skipped == unhurried.skipped + 1
+}
+
+test "harm to it is found if being late makes no difference" {
+  expect first_finding(check(Shipper { cutoff: 40s, slip: :loses_b }, a_and_b, memory: 24h), "a")
+    == [stalled, "missing_effect: ship b happened 0 times, and not 1"]
+}
+
+test "the trial's last copy is sent, even if the later request isn't" {
+  shipper = Shipper { cutoff: each(20s, 40s), slip: :forgets_the_shipment }
+  expect first_finding(check(shipper, a_and_b, memory: 24h), "a") == [
+    "{stalled}, and then one more copy arrives",
+    "doubled_effect: ship a happened 2 times, and not 1",
+  ]
+}
