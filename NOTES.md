@@ -69,8 +69,8 @@ None.
   more often than in the clean run. Its state and its missing effects aren't judged, since its work
   may be half done.
 - Most trials end with one more exact copy, in case the key's record was damaged. A plain or delayed
-  resend, a late retry or late altered contents after a crash, and a race that the altered contents won
-  don't.
+  resend, a resend after one of the worker's steps, a late retry or late altered contents after a crash,
+  and a race that the altered contents won don't.
 - A late retry's trial ends with the retry, so the rest of the script isn't sent. If a later request
   is still blocked at the crashed one's last moment, or when its delay is up, the retry is sent then.
   A resend after a lost reply waits for that request's answer.
@@ -80,7 +80,7 @@ None.
   until the copy is answered. If the delay alone, with no copy, would change how it or a later one
   goes, the trial stops before that one, and is skipped unless it has already failed (rule 5).
 - A trial stops in the same way if it makes the next request late by a pause or a stall in a race with
-  altered contents. Its last copy is still sent.
+  altered contents, or by sending something after one of the worker's steps. Any last copy is still sent.
 - A request's delayed trials come after its others, with the shortest delay first. So a finding or a
   doubt only names a delay if no other trial of that request shows it.
 - If the handler can't answer the requests in the reordered run, or its worker is never done there, a
@@ -102,8 +102,8 @@ None.
 - The worker has no turn before the script's first request. Nor does it get two turns at one instant
   if nothing has happened in between, so a wait that follows a turn starts with its 1s delay.
 - In every trial, a crash after a request's last step comes before the worker's turn.
-- The worker's steps that a crash or a stall follows are those from the request's answer until it's
-  done in the clean run, including any that are blocked. `max_steps` limits its steps in one turn.
+- The worker's steps that a crash, a stall or a copy follows are those from the request's answer until
+  it's done in the clean run, including any that are blocked. `max_steps` limits its steps in one turn.
 - For an unfinished request, they're the worker's steps from the stall or the crash until it's done
   or its time is up, and are numbered from there. A worker that passes `max_steps` there is reported,
   and isn't interrupted.

@@ -85,7 +85,7 @@ pub fn Replay.interrupt_worker(
 }
 
 // Sends the target, and holds the worker still once it has taken that many steps after the answer.
-fn Replay.start_worker(edit self, steps: Int) {
+pub fn Replay.start_worker(edit self, steps: Int) {
   claim @has_judged_since(old self) or fails Endless(_)
 
   @send_without_turn()

@@ -25,6 +25,7 @@ pub type Trial =
   | reused(body: Size, timing: Timing)  // `body` is a position in the exchange's `other_bodies`.
   // The rest are only for a handler with a worker.
   | resent_before_turn
+  | resent_during_work(worker_steps: Int)
   | left_to_worker(steps: Int, crashes: Bool)
   | worker_crashed(worker_steps: Int)
   | slow_worker(worker_steps: Int, after: Size, waits_again: Bool)
@@ -37,6 +38,7 @@ pub type Timing =
   | racing(steps: Int, race: Race)
   | crashed(steps: Int)
   | abandoned(steps: Int, spare: Duration)
+  | during_work(worker_steps: Int)
 
 // A trial is skipped if it turns out that it can't be played or judged fairly. One with a
 // misgiving is also a doubt.
@@ -72,7 +74,10 @@ fn usual_trials<H: Handler>(clean: [Exchange<H>], target: Size, limits: Limits) 
     has_worker_trials(result, clean[target], target, last_in_time(clean, target))
   }
 
-  // So it does after each step that it takes once the request is left to it unfinished.
+  // A copy arrives after each step that it takes once the request is answered, as does each body.
+  claim has_arrivals(result, clean[target].other_bodies.size, clean[target].worker_steps)
+
+  // It gets its trials after each step that it takes once the request is left to it unfinished.
   claim if has_worker<H>() {
     has_interruptions(result, clean, target, limits, clean[target].steps)
   }
@@ -98,6 +103,7 @@ fn usual_trials<H: Handler>(clean: [Exchange<H>], target: Size, limits: Limits) 
   planned = trials
     + trials.filter_map(trial => trial.with_enough_time(clean, target, limits))
     + altered_races(clean, target, limits)
+    + arrivals_during_work(clean[target].other_bodies.size, clean[target].worker_steps)
     + interruptions(clean, target, limits)
 
   // Without these steps, the proof takes a long search.
@@ -167,6 +173,13 @@ spec fn has_waits(trials: [Trial], all_steps: Int) -> Bool {
 spec fn has_slow_workers(trials: [Trial], target: Size, last: Size, all_steps: Int) -> Bool {
   every steps in 1..=all_steps {
     every after in target..=last { trials.has(:slow_worker(steps, Size(after), false)) }
+  }
+}
+
+spec fn has_arrivals(trials: [Trial], bodies: Size, all_worker_steps: Int) -> Bool {
+  every steps in 1..=all_worker_steps {
+    trials.has(:resent_during_work(steps))
+      and every body in 0..bodies { trials.has(:reused(Size(body), :during_work(steps))) }
   }
 }
 
@@ -275,6 +288,20 @@ fn worker_trials<H: Handler>(clean: [Exchange<H>], target: Size, last: Size) -> 
         trials.push(:slow_worker(steps, after, true))
       }
     }
+  }
+
+  trials
+}
+
+fn arrivals_during_work(bodies: Size, all_worker_steps: Int) -> List<Trial> {
+  claim has_arrivals(result, bodies, all_worker_steps)
+
+  var trials = List<Trial>()
+  for steps in 1..=all_worker_steps {
+    invariant has_arrivals(trials, bodies, steps - 1)
+
+    trials.push(:resent_during_work(steps))
+    for body in 0..bodies { trials.push(:reused(body, :during_work(steps))) }
   }
 
   trials
@@ -654,6 +681,8 @@ fn Trial.describe<H: Handler>(self, clean: [Exchange<H>], target: Size) -> Text 
     :reused(body, timing) =>
       "its key is reused with {clean[target].other_bodies[body]} {timing.describe()}"
     :resent_before_turn => "its reply is lost, and it's sent again before the worker's turn"
+    :resent_during_work(steps) =>
+      "its reply is lost, and it's sent again after the worker's step {steps}"
     :left_to_worker(steps, false) => "it stalls after step {steps} until the worker is done"
     :left_to_worker(steps, true) =>
       "the handler crashes after step {steps}, and it's sent again once the worker is done"
@@ -702,6 +731,8 @@ fn Trial.describe_worker(self, all_steps: Int) -> Text? {
       | :slow_duplicate(_, _, _)
       | :reused(_, :running(_) | :racing(_, _)) => "the worker takes its usual turns"
     :resent_before_turn
+      | :resent_during_work(_)
+      | :reused(_, :during_work(_))
       | :left_to_worker(_, _)
       | :worker_crashed(_)
       | :slow_worker(_, _, _)
@@ -718,6 +749,7 @@ fn Timing.describe(self) -> Text {
     :crashed(steps) => "once the handler has crashed after step {steps}"
     :abandoned(steps, spare) =>
       "{before_the_end(spare)}, once the handler has crashed after step {steps}"
+    :during_work(steps) => "after the worker's step {steps}"
   }
 }
 
@@ -923,6 +955,14 @@ fn Trial.play<H: Handler>(self, edit replay: Replay<H>) {
       replay.send_without_turn()
       replay.send_copy()
     }
+    :resent_during_work(steps) => {
+      replay.start_worker(steps)
+      replay.send_copy()
+    }
+    :reused(body, :during_work(steps)) => {
+      replay.start_worker(steps)
+      _ = replay.send_reuse(body)
+    }
     :left_to_worker(steps, crashes) => replay.leave_to_worker(steps, crashes)
     :worker_crashed(steps) => replay.crash_worker_after(steps)
     :slow_worker(steps, after, waits_again) => replay.overtake_worker(steps, after, waits_again)
@@ -936,8 +976,11 @@ fn Trial.play<H: Handler>(self, edit replay: Replay<H>) {
 
   // A plain resend goes without, so that harm from one late copy is shown by the trial that sends
   // just that.
-  has_extra_copy = self is not :resent(_) | :resent_after_delay(_)
-  if self is :reused(_, :racing(_, _)) { replay.stop_where_lateness_matters(has_extra_copy) }
+  has_extra_copy = self is not :resent(_) | :resent_after_delay(_) | :resent_during_work(_)
+  if self is :resent_during_work(_) | :reused(_, :racing(_, _) | :during_work(_)) {
+    replay.stop_where_lateness_matters(has_extra_copy)
+  }
+
   if has_extra_copy { replay.send_extra_copy() }
   replay.send_rest()
 }

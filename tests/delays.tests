@@ -51,7 +51,7 @@ test "a delay starts at the answer, and not when the request arrives" {
 }
 
 test "the worker has a turn just before the copy" {
-  expect counts(check(ArchivingTill {}, a_alone, memory: 24h, retry_delays: [5m])) == (14, 0, 0)
+  expect counts(check(ArchivingTill {}, a_alone, memory: 24h, retry_delays: [5m])) == (16, 0, 0)
 }
 
 test "a copy that's due once the period is over is skipped" {

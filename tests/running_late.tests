@@ -1,7 +1,7 @@
 // Later requests that are sent late, because a trial has held things up.
 
-import sendtwice { Call, Handler, State, Step, check }
-import ./outbox { a_and_b }
+import sendtwice { Call, Handler, State, Step, WorkerCall, WorkerStep, check }
+import ./outbox { Job, a_and_b }
 import ./till { first_finding }
 
 // What altered contents do when they've waited for a lease.
@@ -73,4 +73,51 @@ test "the trial's last copy is sent, even if the later request isn't" {
     "{stalled}, and then one more copy arrives",
     "doubled_effect: ship a happened 2 times, and not 1",
   ]
+}
+
+// Replies by the same cutoff. Its worker mails each order once it has waited for the delay.
+data Mailer {
+  cutoff: Duration,
+  delay: Duration,
+  orders: Map<Text, Order> = Map(),
+  rows: List<Order> = [],
+}
+
+Mailer is Handler {
+  Body = Int
+  Reply = Text
+  Effect = Text
+  Stage = Int
+  WorkerStage = Job
+
+  first_stage = 1
+
+  fn step(edit self, edit call: Call<Int, Text>, _stage: Int) -> Step<Int, Text> {
+    fresh = Order { body: call.body, at: call.now }
+    if not @orders.has(call.key) { @rows.push(fresh) }
+    order = @orders.get_or_insert(call.key, fresh)
+    if order.body != call.body { return :refuse }
+    :reply(if order.at < @cutoff { "ships today" } else { "ships tomorrow" })
+  }
+
+  fn work(edit self, edit call: WorkerCall<Text>, _job: Job) -> WorkerStep<Job> {
+    row = @rows.first() else return :done
+    if call.now < row.at + @delay { return :wait }
+    call.emit("mail {@rows.remove(0).body}")
+    :next(:look)
+  }
+
+  fn state(self) -> State { Map() }
+}
+
+test "an outbox with a cutoff stays safe when copies arrive while its worker waits" {
+  report = check(Mailer { cutoff: 40s, delay: 30s }, a_and_b, memory: 24h)
+  expect report.is_safe() and report.skipped == 0
+}
+
+test "nor are those trials failed if the worker's new start makes the next request late" {
+  // That happens after one of its steps. The crash and the three stalls there are still blamed,
+  // which is the first review's bug 3 in REVIEWS.md.
+  report = check(Mailer { cutoff: 20m, delay: 15m }, a_and_b, memory: 24h)
+  expect report.failed == 4 and report.skipped == 2
 }

@@ -72,6 +72,8 @@ test "each trial has the worker's steps where its scenario says" {
     ("a1 a2 w1 w2 w1 w2 b1 b2 w1 w2 a1", "{lost} after b (after the worker's turn)"),
     ("a1 a2 w1 w2 w1 w2 b1 b2 w1 w2 w1! w2! a1!", "{lost} {last_moment} (after the worker's turn)"),
     ("a1 a2 a1 a2 w1", "{lost} before the worker's turn"),
+    ("a1 a2 w1 a1 a2 w2", "{lost} after the worker's step 1"),
+    ("a1 a2 w1 ax w2", "its key is reused with b after the worker's step 1"),
     ("a1 w1 w2 a2 w1", "it stalls after step 1 until the worker is done"),
     (
       "a1 crash w1 w2 a1 a2",
@@ -174,6 +176,13 @@ test "the new trials end with one more copy" {
 test "so does the one in which the worker stalls until the request is answered" {
   scenario = scenario_of("a1 w1 a2 w2 w1 w2 b1 b2 w1 w2 a1") else panic("that's tried")
   expect scenario.ends_with("and is answered, and then one more copy arrives")
+}
+
+test "altered contents between the worker's steps are followed by one more copy, and a copy isn't" {
+  expect scenario_of("a1 a2 w1 ax w2 w1 w2 b1 b2 w1 w2 a1")
+    == "its key is reused with b after the worker's step 1, and then one more copy arrives"
+  expect scenario_of("a1 a2 w1 a1 a2 w2 w1 w2 b1") == "{lost} after the worker's step 1"
+  expect scenario_of("a1 a2 w1 a1 a2 w2 w1 w2 b1 b2 w1 w2 a1") is none
 }
 
 test "the worker has a turn when a request is blocked" {
