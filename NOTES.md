@@ -50,7 +50,8 @@ None.
   request to make.
 - A client that's blocked or told "busy" tries again after 1s, 2s, 4s and so on, and a last time 1us
   before the period ends. It starts again at 1s whenever its attempt gets further than before, for
-  up to `max_steps` stages. No delay over 1s takes more than half of the time that's left.
+  up to `max_steps` stages. No delay over 1s takes more than half of the time that's left. If it
+  was sent after one of the worker's steps, it also starts again whenever the worker gets further.
 - Later requests keep their times, unless a wait has made them late.
 - A client that's never answered is only a problem if it had more than half of the period to try in,
   and no stalled attempt or worker was in its way. Otherwise the trial is skipped, as it always is

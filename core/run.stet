@@ -129,6 +129,8 @@ pub type Run<H: Handler> {
   pub readonly worker_steps: Int = 0,
   // Whether the worker is stalled, with no second one to take its turns.
   pub is_worker_held: Bool = false,
+  // Whether a blocked client's delay also starts again whenever the worker gets further.
+  pub follows_worker: Bool = false,
   // A line for each step, if this starts as a list.
   pub trace: List<Text>? = none,
   pub readonly record: ProofOnly<Record<H>> = proof_only(Record {}),
@@ -245,7 +247,8 @@ pub fn Run.persist_through(edit self, edit client: Client<H>, period: Period) {
     invariant if period == client.period { @has_kept_time(old self, period, false) }
 
     @advance(edit client)
-    if not client.is_active() or not @back_off(edit pacing, period, client.furthest) { return }
+    progress = client.furthest + if @follows_worker { @worker_progress() } else { 0 }
+    if not client.is_active() or not @back_off(edit pacing, period, progress) { return }
   }
 }
 

@@ -955,14 +955,8 @@ fn Trial.play<H: Handler>(self, edit replay: Replay<H>) {
       replay.send_without_turn()
       replay.send_copy()
     }
-    :resent_during_work(steps) => {
-      replay.start_worker(steps)
-      replay.send_copy()
-    }
-    :reused(body, :during_work(steps)) => {
-      replay.start_worker(steps)
-      _ = replay.send_reuse(body)
-    }
+    :resent_during_work(steps) => replay.send_during_work(steps)
+    :reused(body, :during_work(steps)) => replay.send_during_work(steps, body)
     :left_to_worker(steps, crashes) => replay.leave_to_worker(steps, crashes)
     :worker_crashed(steps) => replay.crash_worker_after(steps)
     :slow_worker(steps, after, waits_again) => replay.overtake_worker(steps, after, waits_again)

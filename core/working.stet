@@ -110,9 +110,11 @@ pub fn Run.wait_for_worker(edit self, pause: Int? = none) -> Bool {
   loop {
     @give_turn(pause)
     if @is_worker_done() or pause == @worker_steps { return true }
-    if not @back_off(edit pacing, period, @workers.sum(worker => worker.furthest)) { return false }
+    if not @back_off(edit pacing, period, @worker_progress()) { return false }
   }
 }
+
+fn Run.worker_progress(self) -> Int { @workers.sum(worker => worker.furthest) }
 
 // Returns what this run would come to, if the worker were waited for from that time on. One that's
 // never done is left to the trials that wait for it.

@@ -2,7 +2,7 @@
 
 import sendtwice { Call, Handler, State, Step, Worker, WorkerCall, WorkerStep }
 
-// What happens to a request for a known key, while its charge is in the odd place.
+// What happens to a request for a known key, while its charge is in an odd place.
 pub type Quirk = charges_a_copy | accepts_other_contents | waits | says_busy
 
 pub type Mover = moves
@@ -15,8 +15,9 @@ pub data Pipeline {
   // How long after the one before it each move is due.
   waits: List<Duration>,
   quirk: Quirk? = none,
-  // The number of moves that take a charge to the odd place.
+  // The number of moves that take a charge to the first odd place, and how many there are in a row.
   odd_place: Int = 0,
+  odd_places: Int = 1,
   charges: Map<Text, Charge> = Map(),
 }
 
@@ -32,7 +33,7 @@ pub Pipeline is Handler {
   fn step(edit self, edit call: Call<Int, Text>, _stage: Int) -> Step<Int, Text> {
     if not @charges.has(call.key) { call.emit("charge {call.body}") }
     charge = @charges.get_or_insert(call.key, Charge { body: call.body, moved_at: call.now })
-    if charge.moves == @odd_place and @quirk is some(quirk) {
+    if 0 <= charge.moves - @odd_place < @odd_places and @quirk is some(quirk) {
       match quirk {
         :charges_a_copy => if charge.body == call.body { call.emit("charge {call.body}") }
         :accepts_other_contents => return :reply("ok")

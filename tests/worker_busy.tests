@@ -10,11 +10,11 @@ type Chore = pick | run(Size)
 data Job { key: Text, body: Int, status: Status = :queued }
 
 // What a request does about a running job for its key.
-type Handling = overlooks_it | looks_at_it | waits_for_it
+type Handling = overlooks_it | looks_at_it | waits_for_it | jams_it
 
 Chore is Worker { first_stage = :pick }
 
-data Queue { handling: Handling, jobs: List<Job> = [] }
+data Queue { handling: Handling, jobs: List<Job> = [], is_jammed: Bool = false }
 
 Queue is Handler {
   Body = Int
@@ -28,7 +28,11 @@ Queue is Handler {
   fn step(edit self, edit call: Call<Int, Text>, _stage: Int) -> Step<Int, Text> {
     for job in @jobs {
       if job.key != call.key or (job.status == :running and @handling == :overlooks_it) { continue }
-      if job.status == :running and @handling == :waits_for_it { return :wait }
+      if job.status == :running and @handling != :looks_at_it {
+        @is_jammed = @handling == :jams_it
+        return :wait
+      }
+
       return if job.body == call.body { :reply("ok") } else { :refuse }
     }
 
@@ -37,6 +41,7 @@ Queue is Handler {
   }
 
   fn work(edit self, edit call: WorkerCall<Text>, chore: Chore) -> WorkerStep<Chore> {
+    if @is_jammed { return :wait }
     if chore is :run(at) {
       if @jobs[at].status != :finished { call.emit("charge {@jobs[at].body}") }
       @jobs[at].status = :finished
@@ -84,4 +89,17 @@ test "a till that charges a copy between evicting a charge and archiving it is c
 test "one that never charges a copy is safe" {
   report = check(archiving, a_alone, memory: 24h)
   expect report.is_safe() and report.skipped == 0
+}
+
+test "a copy that waits for the job leaves the worker time for many short waits" {
+  till = Pipeline { waits: List.filled(40, 1s), quirk: :waits, odd_place: 3, odd_places: 37 }
+  report = check(till, a_alone, memory: 1h)
+  expect report.is_safe() and report.skipped == 0
+}
+
+test "one that the worker waits for in turn is reported" {
+  expect first_finding(check(Queue { handling: :jams_it }, a_alone, memory: 24h), "a") == [
+    "its reply is lost, and it's sent again after the worker's step 1",
+    "no_answer: a was still busy or waiting when its memory period ended",
+  ]
 }
