@@ -11,6 +11,10 @@ data Record { body: Int, has_moved: Bool = false, number: Int? = none }
 data Registry {
   moves_once: Bool = false,
   shows_order_numbers: Bool = true,
+  shows_restarts: Bool = false,
+  // Whether a request is shown as pending between its steps, so that step 2 has a write to make.
+  shows_pending: Bool = false,
+  restarts: Int = 0,
   address: Int = 0,
   last_number: Int = 0,
   records: Map<Text, Record> = Map(),
@@ -41,7 +45,9 @@ Registry is Handler {
 
   fn state(self) -> State {
     var state: State = Map.of_pairs([("address", "{@address}")])
+    if @shows_restarts { state["restarts"] = "{@restarts}" }
     for key, record in @records {
+      if @shows_pending and record.number is none { state[key] = "pending" }
       if @shows_order_numbers and record.body == order and record.number is some(number) {
         state["{key}'s number"] = "{number}"
       }
@@ -49,6 +55,8 @@ Registry is Handler {
 
     state
   }
+
+  fn restart(edit self) { @restarts += 1 }
 }
 
 // Checks requests with those bodies, and the keys a, b and so on.
@@ -73,4 +81,37 @@ test "moving just once is safe, with a doubt about that number" {
   expect report.is_safe() and report.doubts.size == 1
   expect report.doubts[0].problems.map(problem => problem.detail)
     == [`b's number is "1", and not "2"`]
+}
+
+// A line with no address is an order.
+type Address = Int where 1 <= it <= 3
+type Lines = List<Address?> where 1 <= it.size <= 5
+
+test "a move is blamed exactly if it had made its writes and another follows, whatever is shown" (
+  lines: Lines,
+  moves_once: Bool,
+  shows_pending: Bool,
+) {
+  registry = Registry {
+    moves_once,
+    shows_pending,
+    shows_order_numbers: each(false, true),
+    shows_restarts: each(false, true),
+  }
+
+  report = check_registry(registry, lines.map(line => if line is some(address) {
+    Int(address)
+  } else {
+    order
+  }))
+
+  for at, line in lines {
+    is_a_move = line is not none and line != lines[..at].filter_map(earlier => earlier).last()
+    is_followed = lines[at + 1..].any(later => later is not none and later != line)
+    is_blamed = report.findings.any(
+      finding => finding.key == "abcde"[at..at + 1] and finding.has(:overwrote_newer_work)
+    )
+
+    expect is_blamed == (is_a_move and is_followed and not moves_once and not shows_pending)
+  }
 }
