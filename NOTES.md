@@ -90,7 +90,9 @@ None.
 - A value that the worker writes for a crashed attempt, by the time that the next request is sent,
   counts as that attempt's write.
 - If the two runs disagree on a value, a late retry is only blamed for overwriting it if the crashed
-  attempt had changed it, and had made all of its writes.
+  attempt had changed it, and had made all of its writes. That goes by the values that the request, or
+  the worker until it's done, changes at any step of the clean run. They have to be as in the clean run
+  both after the crash and before the retry.
 - If there's no reordered run, an answered late retry that differs from the clean run and isn't
   blamed is a doubt.
 - Only a trial that's counted can be a doubt. A last-moment copy's earlier sendings aren't counted

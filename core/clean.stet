@@ -62,6 +62,8 @@ pub data Exchange<H: Handler> {
   reply: H.Reply,
   effects: List<H.Effect>,
   state_after: State,
+  // The values that it or the worker changed once it was sent, even if they were changed back.
+  changed: Set<Text>,
 }
 
 pub spec fn Exchange.is_for(self, key: Str, body: H.Body) -> Bool {
@@ -192,6 +194,7 @@ fn exchange<H: Handler>(
   var client = run.first_client(request)
   {
     if not is_first { run.give_turn() }
+    run.changed = Set<Text>()
     run.persist(edit client)
   } catch e {
     match e {
@@ -218,6 +221,7 @@ fn exchange<H: Handler>(
     reply,
     effects: run.take_effects(),
     state_after: run.handler.state(),
+    changed: run.changed else panic("the changes were noted"),
   }
 }
 

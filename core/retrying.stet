@@ -58,14 +58,14 @@ pub fn Replay.retry_late(edit self, steps: Int, lateness: Lateness) {
   // If the crashed attempt's writes weren't all in place, the retry is right to make them late.
   // The worker has until the next request to make them.
   if @sent <= last { @run.work_until(@clean[@sent].period.start) }
-  had_written = @has_clean_state()
+  had_written = @has_clean_writes()
   ahead = @send_ahead(last, period)
-  var has_newer_work = had_written and @has_clean_state()
+  var newer_work = if had_written { @newer_work() } else { Set<Text>() }
 
   // The worker's turn may finish the newer work, or may be what overwrites it.
   if lateness is not :after_request(_) {
     @run.work_until(period.last_moment())
-    if has_worker<H>() and had_written and @has_clean_state() { has_newer_work = true }
+    if has_worker<H>() and had_written { newer_work.add_all(@newer_work()) }
   }
 
   // The retry is never sent before its delay is up.
@@ -97,7 +97,7 @@ pub fn Replay.retry_late(edit self, steps: Int, lateness: Lateness) {
   }
 
   is_like_clean_run = @judge_late(seen, retried_at, forecasts)
-  if has_newer_work and ahead.is_answered() { @judge_overwrites() }
+  if ahead.is_answered() { @judge_overwrites(newer_work) }
   if not is_like_clean_run or not @has_clean_state() or not @problems.is_empty() { fail Stopped {} }
 }
 
@@ -209,10 +209,25 @@ fn Replay.blame_values(edit self, names: Set<Text>) {
   @problems.append(names.map(name => value_problem(@history(), state, name)))
 }
 
-fn Replay.judge_overwrites(edit self) {
-  // The crashed attempt is only known to have written the values that it changed.
+// Whether the values that the target changes are as the clean run has them by now. No other value
+// says whether its writes, or newer ones over them, are in place.
+fn Replay.has_clean_writes(self) -> Bool { not @unclean_names().has_any(@clean[@target].changed) }
+
+// Returns the values that the target's retry could overwrite, if it were sent now.
+fn Replay.newer_work(self) -> Set<Text> {
+  if not @has_clean_writes() { return Set() }
+
+  // The crashed attempt is only known to have written the values that it left changed.
   written = changed_names(@clean[@target].handler_before.state(), @clean[@target].state_after)
-  @add_problems(overwrites(@history(), @run.handler.state(), written))
+  written.difference(@unclean_names())
+}
+
+fn Replay.unclean_names(self) -> Set<Text> {
+  changed_names(@clean[@sent - 1].state_after, @run.handler.state())
+}
+
+fn Replay.judge_overwrites(edit self, names: Set<Text>) {
+  @add_problems(overwrites(@history(), @run.handler.state(), names))
 }
 
 fn Replay.add_problems(edit self, found: [Problem]) {

@@ -7,7 +7,7 @@ import ./handler { Call, Handler, Request, Worker, WorkerCall }
 import ./leftovers { Ending }
 import ./pacing { Pacing }
 import ./period { Period }
-import ./states { State }
+import ./states { State, changed_names }
 import ./trace { describe_crash, describe_step, describe_work }
 
 pub type Answer<Reply: Owned> = reply(Reply) | refused
@@ -133,6 +133,8 @@ pub type Run<H: Handler> {
   pub follows_worker: Bool = false,
   // A line for each step, if this starts as a list.
   pub trace: List<Text>? = none,
+  // The name of each value that a step has changed, if this starts as a set.
+  pub changed: Set<Text>? = none,
   pub readonly record: ProofOnly<Record<H>> = proof_only(Record {}),
 } where now >= 0s
   claim every effect: H.Effect {
@@ -313,6 +315,9 @@ pub fn Run.take_effects(edit self) -> List<H.Effect> {
   effects
 }
 
+// Whether the state has to be read around each step.
+fn Run.is_watched(self) -> Bool { @trace is not none or @changed is not none }
+
 type Progress = moved | blocked
 
 // This is the only place where the handler takes a step for a request.
@@ -337,7 +342,7 @@ fn Run.step(edit self, edit client: Client<H>) -> Progress fails TooLate {
   if client.period.is_over(@now) { fail TooLate {} }
 
   var call = Call<H.Body, H.Effect>.new(copy client.key, copy client.body, @now)
-  before: State? = if client.is_watched or @trace is not none { @handler.state() } else { none }
+  before: State? = if client.is_watched or @is_watched() { @handler.state() } else { none }
   spec given = call
   spec state_before = @handler.state()
   step = @handler.step(edit call, client.stage)
@@ -374,6 +379,7 @@ fn Run.step(edit self, edit client: Client<H>) -> Progress fails TooLate {
   if before is some(state) {
     after = @handler.state()
     if not call.effects.is_empty() or after != state { client.had_effect = true }
+    if edit @changed is some(names) { names.add_all(changed_names(state, after)) }
     if edit @trace is some(lines) {
       actions = describe_step(call.effects, state, after, step)
       lines.push("{@now}: {client.name()} at {client.stage}: {actions}")

@@ -131,13 +131,16 @@ fn Run.work(edit self, at: Size) -> Progress {
   claim @record.ends_with_done == @workers[at].is_done
 
   var call = WorkerCall<H.Effect>.new(@now)
-  before: State? = if @trace is not none { @handler.state() } else { none }
+  before: State? = if @is_watched() { @handler.state() } else { none }
   step = @handler.work(edit call, @workers[at].stage)
   @record = proof_only(
     Record { ..@record, emitted: @record.emitted + call.effects, ends_with_done: step is :done }
   )
   @worker_effects.extend(call.effects)
   @worker_steps += 1
+  if before is some(state) and edit @changed is some(names) {
+    names.add_all(changed_names(state, @handler.state()))
+  }
 
   edit worker = @workers[at]
   if before is some(state) and edit @trace is some(lines) {
