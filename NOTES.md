@@ -41,6 +41,8 @@ None.
 12. A copy is never sent before its retry delay is up.
 13. Listing retry delays never hides a harm or a doubt that's found without them.
 14. If two different contents both get a reply under one key, I'm told, whichever came first.
+15. If one of a request's attempts in the clean run has an effect that an earlier one had, my script
+    is an error. A repeat that's left to the worker isn't noticed.
 
 ## Other rules
 - The memory period starts when the key first arrives, and duplicates don't extend it. Its very end
@@ -101,7 +103,8 @@ None.
   isn't a refusal, and a change of state that's undone before the refusal is still an effect.
 - These scripts are errors: an empty one, one that repeats a key or has a negative pause, one whose
   altered body equals the request's own, and one with a request that's refused or never answered in
-  the clean run. So is a memory period of 0s or less.
+  the clean run. So is a memory period of 0s or less. If a request also repeated an effect there, that's
+  the error that's given.
 - The worker has no turn before the script's first request. Nor does it get two turns at one instant
   if nothing has happened in between, so a wait that follows a turn starts with its 1s delay.
 - In every trial, a crash after a request's last step comes before the worker's turn.

@@ -1,12 +1,12 @@
 // The clean run, in which each request is sent once and nothing goes wrong.
 
-import ./counts { copies }
+import ./counts { copies, first_repeat }
 import ./handler { Handler, Request }
 import ./period { Period }
 import ./run { Answer, Endless, Limits, Run, TooLate }
 import ./states { State }
 
-// Why a script can't be checked. A Text is the key of the request at fault.
+// Why a script can't be checked. A lone Text is the key of the request at fault.
 pub type ScriptError =
   | no_memory
   | delay_too_short(Duration)
@@ -15,6 +15,7 @@ pub type ScriptError =
   | negative_pause(Text)
   | not_altered(Text)
   | nothing_to_alter(Text)
+  | repeated_effect(key: Text, effect: Text)
   | refused(Text)
   | unanswered(Text)
   | endless(Text)
@@ -33,6 +34,7 @@ ScriptError is Shown {
       :not_altered(key) => "one of the altered bodies of {key} is the same as its own"
       :nothing_to_alter(key) =>
         "there's no other body to reuse {key} with, so list one in `altered`"
+      :repeated_effect(key, effect) => "{key} was turned away as busy in the clean run, and being sent again repeated its effect {effect}"
       :refused(key) => "the handler refused {key} in the clean run, where no key is reused"
       :unanswered(key) => "{key} wasn't answered within the memory period in the clean run"
       :endless(key) => "{key} took more than max_steps steps in the clean run"
@@ -192,16 +194,26 @@ fn exchange<H: Handler>(
   run.wait_until(run.now + request.pause)
   handler_before = run.handler
   var client = run.first_client(request)
+  var stuck: Endless? = none
   {
     if not is_first { run.give_turn() }
     run.changed = Set<Text>()
     run.persist(edit client)
   } catch e {
     match e {
-      Endless(endless) if endless.key is none => fail :endless_worker(request.key)
-      Endless(_) => fail :endless(request.key)
+      Endless(endless) => stuck = endless
       TooLate(_) => panic("a request is only run within the period that it starts")
     }
+  }
+
+  // The trials are compared with this run, so none of them could show a repeat that it has too.
+  if first_repeat(run.effects, client.attempt_ends) is some(effect) {
+    fail :repeated_effect(request.key, "{effect}")
+  }
+
+  if stuck is some(endless) {
+    if endless.key is none { fail :endless_worker(request.key) }
+    fail :endless(request.key)
   }
 
   answer = client.answer else fail :unanswered(request.key)

@@ -45,19 +45,19 @@ test "a script that has no clean run is an error" {
   expect counting([("a", 5), ("b", 6)]) fails :endless("b")
 }
 
-// Reports each stage that it's given, and is busy at its second until 3s.
+// Reports each stage that it's given, with the time, and is busy at its second until 3s.
 data Congested {}
 
 Congested is Handler {
   Body = Int
   Reply = Bool
-  Effect = Int
+  Effect = Text
   Stage = Int
 
   first_stage = 1
 
-  fn step(edit self, edit call: Call<Int, Int>, stage: Int) -> Step<Int, Bool> {
-    call.emit(stage)
+  fn step(edit self, edit call: Call<Int, Text>, stage: Int) -> Step<Int, Bool> {
+    call.emit("{stage} at {call.now}")
     if stage == 1 { :next(2) } else if call.now < 3s { :busy } else { :reply(true) }
   }
 
@@ -68,7 +68,7 @@ test "a request that's turned away as busy starts again, and its period doesn't"
   script = [Request { key: "a", body: 1, altered: [2] }]
   recorded = run_clean(Congested {}, script, Limits { memory: 1h, max_steps: 5 })[0]
 
-  // It's sent at 1s, 2s and 4s.
-  expect recorded.effects == [1, 2, 1, 2, 1, 2] and recorded.steps == 6
+  expect recorded.effects == ["1 at 1s", "2 at 1s", "1 at 2s", "2 at 2s", "1 at 4s", "2 at 4s"]
+  expect recorded.steps == 6
   expect recorded.period == Period { start: 1s, length: 1h } and recorded.answered_at == 4s
 }

@@ -43,6 +43,18 @@ pub fn outliers<T: Key + Copy + Owned>(first: [T], second: [T], actual: [T]) -> 
   on_one_side(miscounts(first, actual), miscounts(second, actual))
 }
 
+// Cuts a list at those positions, and returns the first item that an earlier part has too.
+pub fn first_repeat<T: Key + Copy + Owned>(items: [T], cuts: [Size]) -> T? {
+  var earlier = Set<T>(), start = 0
+  for end in cuts + [items.size] {
+    if items[start..end].first_where(item => earlier.has(item)) is some(repeat) { return repeat }
+    earlier.extend(items[start..end])
+    start = end
+  }
+
+  none
+}
+
 fn on_one_side<T: Key + Copy + Owned>(
   first: Map<T, Counts>,
   second: Map<T, Counts>,

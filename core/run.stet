@@ -31,6 +31,8 @@ pub data Client<H: Handler> {
   // How many times this attempt has gone on to a next stage, and the most that any of them has.
   depth: Int = 0,
   furthest: Int = 0,
+  // How many effects the run held each time that an attempt was turned away as busy.
+  attempt_ends: List<Size> = [],
   pause: Pause? = none,
   // Whether a pause after a blocked step comes before the worker's turn.
   pauses_before_turn: Bool = false,
@@ -402,6 +404,7 @@ fn Run.step(edit self, edit client: Client<H>) -> Progress fails TooLate {
     :busy => {
       client.stage = H.first_stage
       client.depth = 0
+      client.attempt_ends.push(@effects.size)
       return :blocked
     }
   }
