@@ -96,15 +96,17 @@ fn usual_trials<H: Handler>(clean: [Exchange<H>], target: Size, limits: Limits) 
     + altered
     + abandonments(clean, target, limits)
 
-  // This is quick to show here, and takes a long search once more lists have been added.
+  // These are quick to show here, and take a long search once more lists have been added.
+  prove has_resends(trials, target, last)
   prove every trial in worker_plan { trials.has(trial) }
+  prove every trial in crash_trials { trials.has(trial) }
+  prove every trial in reuse_trials { trials.has(trial) }
 
-  // The interruptions come last, so that a harm is shown with just one disturbance if it can be.
+  spec simple_trials = trials
   planned = trials
     + trials.filter_map(trial => trial.with_enough_time(clean, target, limits))
-    + altered_races(clean, target, limits)
-    + arrivals_during_work(clean[target].other_bodies.size, clean[target].worker_steps)
-    + interruptions(clean, target, limits)
+    + intricate_trials(clean, target, limits)
+  prove every trial in simple_trials { planned.has(trial) }
 
   // Without these steps, the proof takes a long search.
   prove has_crashes(planned, target, last, clean[target].steps) by {
@@ -121,6 +123,18 @@ fn usual_trials<H: Handler>(clean: [Exchange<H>], target: Size, limits: Limits) 
   }
 
   planned
+}
+
+// The interruptions come last, so that a harm is shown with just one disturbance if it can be.
+fn intricate_trials<H: Handler>(clean: [Exchange<H>], target: Size, limits: Limits) -> List<Trial> {
+  claim has_arrivals(result, clean[target].other_bodies.size, clean[target].worker_steps)
+  claim if has_worker<H>() {
+    has_interruptions(result, clean, target, limits, clean[target].steps)
+  }
+
+  altered_races(clean, target, limits)
+    + arrivals_during_work(clean[target].other_bodies.size, clean[target].worker_steps)
+    + interruptions(clean, target, limits)
 }
 
 spec fn has_resends(trials: [Trial], target: Size, last: Size) -> Bool {
