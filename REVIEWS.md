@@ -88,6 +88,8 @@ I found six bugs. Unless a case says otherwise, the period is 24h, the script is
 the altered body 9, and there's no worker or reported state. Counts are passed, failed and skipped. No
 "Safe" below had a doubt. I saw the harm in bugs 1 to 4 by calling the handler's steps by hand.
 
+Bugs 1 to 4 and gap 1 have since been fixed, and the till in the first review's bug 1 is now caught.
+
 ### Bugs
 **1. "Safe", though one key is accepted and charged with two different contents.**
 - Input: step 1 refuses contents that differ from the key's record, and replies "ok" if that's finished.
