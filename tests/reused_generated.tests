@@ -38,7 +38,7 @@ fn Race.run(edit self, edit attempt: Attempt, last_step: Int) {
     var call = Call<Int, Text>.new("a", attempt.body, @now)
     step = @booth.step(edit call, stage)
     if step is :reply(_) { @accepted.push(attempt.body) }
-    if step is :busy { @now += 1m }
+    if step is :busy { @now += 1s }
     attempt.stage = match step {
       :next(next) => next
       :busy => 1
