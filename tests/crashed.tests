@@ -1,4 +1,6 @@
 import sendtwice { Call, Handler, Request, State, Step, check }
+import ./outbox { a_alone }
+import ./plain_till { PlainTill }
 import ./shop { Bug, Locking, Shop, check_shop }
 import ./till { Order, day, first_finding }
 
@@ -23,6 +25,16 @@ test "a crash between the last step and the reply loses receipts that were only 
   expect first_finding(check_shop(:mutex, :keeps_receipts_in_memory), "a") == [
     "the handler crashes after step 3, and it's sent again at once",
     `wrong_state: paid is "10", and not "5"`,
+  ]
+}
+
+test "a trace shows the values that a crash removes" {
+  report = check(PlainTill { forgets_in_a_crash: true }, a_alone, memory: 24h)
+  expect not report.is_safe() and (report.passed, report.failed, report.skipped) == (4, 3, 0)
+  expect report.findings[0].trace == [
+    `1s: a at 1: emits charge 1, sets a to "1", replies ok`,
+    "1s: the handler crashes and restarts, removes a",
+    `1s: a (copy 2) at 1: emits charge 1, sets a to "1", replies ok`,
   ]
 }
 

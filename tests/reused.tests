@@ -1,5 +1,6 @@
-import sendtwice { Call, Handler, Request, State, Step, check }
+import sendtwice { Call, Handler, Report, Request, State, Step, check }
 import ./clerk { Clerk, check_clerk }
+import ./plain_till { PlainTill }
 import ./shop { Locking, Shop, check_shop }
 import ./till { Order, Till, day, first_finding }
 
@@ -39,6 +40,20 @@ test "a near miss catches a handler that only compares part of a request" {
 test "an altered body has to differ" {
   script: List<Request<Order>> = [Request { key: "a", body: :pay(5), altered: [:pay(6), :pay(5)] }]
   expect check(Till(:sound), script, memory: 24h) fails :not_altered("a")
+}
+
+fn check_altered(take altered: List<Int>, later: [Request<Int>] = []) -> Report {
+  check(PlainTill {}, [Request { key: "a", body: 1, altered }] + later, memory: 24h)
+}
+
+test "an altered body that's listed twice counts once" {
+  expect check_altered([9, 9]) == Report { passed: 7 }
+  expect check_altered([9, 8]) == Report { passed: 10 }
+}
+
+test "an altered body that's also another request's body counts once" {
+  altered = each<List<Int>>([2], [])
+  expect check_altered(altered, [Request { key: "b", body: 2 }]) == Report { passed: 16 }
 }
 
 test "different contents may not take over a key that's in progress" {

@@ -1,6 +1,6 @@
 // Races with altered contents that run out of time, or that the worker takes part in.
 
-import sendtwice { Call, Handler, State, Step, WorkerCall, WorkerStep, check }
+import sendtwice { Call, Handler, Report, State, Step, WorkerCall, WorkerStep, check }
 import ./booth { Idler }
 import ./outbox { a_alone }
 import ./till { first_finding }
@@ -84,6 +84,64 @@ test "nor may an original that's waiting for them" {
   report = check(Locker { impatience: :original_charges }, a_alone, memory: 24h)
   expect first_finding(report, "a")[0]
     .ends_with("the altered copy stalls after its own step 2 until the original is answered")
+}
+
+// Saves the first body that it sees as a draft, and then works as a patient Locker does, except
+// that it only ever charges once.
+data Drafter {
+  charges_draft: Bool,
+  draft: Int? = none,
+  owner: Int? = none,
+  is_locked: Bool = false,
+  has_charged: Bool = false,
+}
+
+Drafter is Handler {
+  Body = Int
+  Reply = Text
+  Effect = Text
+  Stage = Stage
+
+  first_stage = :validate
+
+  fn step(edit self, edit call: Call<Int, Text>, stage: Stage) -> Step<Stage, Text> {
+    draft = @draft else call.body
+    match stage {
+      :validate => {
+        @draft = draft
+        :next(:lock)
+      }
+      :lock => {
+        if @is_locked { return :wait }
+        @owner = @owner else call.body
+        if @owner != call.body { return :refuse }
+        @is_locked = true
+        :next(:charge)
+      }
+      :charge => {
+        amount = if @charges_draft { draft } else { call.body }
+        if not replace(edit @has_charged, true) { call.emit("charge {amount}") }
+        :next(:commit)
+      }
+      :commit => {
+        @is_locked = false
+        :reply("ok")
+      }
+    }
+  }
+
+  fn state(self) -> State { Map() }
+
+  fn restart(edit self) { @is_locked = false }
+}
+
+test "altered contents that stall with the lock are only skipped if they did what they would alone" {
+  expect check(Drafter { charges_draft: false }, a_alone, memory: 24h)
+    == Report { passed: 41, skipped: 8 }
+
+  // The skip that's lost is the one in which 9 arrives after step 1, and stalls after its step 3.
+  report = check(Drafter { charges_draft: true }, a_alone, memory: 24h)
+  expect (report.passed, report.failed, report.skipped) == (36, 6, 7)
 }
 
 type Leg = arrive | settle(due: Duration)
