@@ -1,0 +1,479 @@
+// Decides which trials a request gets, and in what order.
+
+part of trials
+
+// Lists the trials for one request. Those for the retry delays come last, so that they never take
+// the place of another's finding or doubt.
+pub fn plan<H: Handler>(
+  clean: [Exchange<H>],
+  target: Size,
+  limits: Limits,
+  delays: [Duration],
+) -> List<Trial> {
+  claim usual_trials(clean, target, limits).is_prefix_of(result)
+  claim if delays.is_empty() { result == usual_trials(clean, target, limits) }
+  claim every delay in delays { has_delay(result, delay, clean[target].steps) }
+
+  usual_trials(clean, target, limits) + delayed_trials(delays, clean[target].steps)
+}
+
+// Lists those that need no retry delay, with the simplest first.
+fn usual_trials<H: Handler>(clean: [Exchange<H>], target: Size, limits: Limits) -> List<Trial> {
+  // It's resent after each request that's answered in time, and at the last moment. So is a crash
+  // after any step retried.
+  claim has_resends(result, target, last_in_time(clean, target))
+  claim has_crashes(result, target, last_in_time(clean, target), clean[target].steps)
+
+  // Its key is reused with each other body: once it's answered, and after each of its steps.
+  claim has_reuses(result, clean[target].other_bodies.size, clean[target].steps)
+
+  // If there's a worker, it gets its trials after each of the request's steps and each of its own.
+  claim if has_worker<H>() {
+    has_worker_trials(result, clean[target], target, last_in_time(clean, target))
+  }
+
+  // A copy arrives after each step that it takes once the request is answered, as does each body.
+  claim has_arrivals(result, clean[target].other_bodies.size, clean[target].worker_steps)
+
+  // It gets its trials after each step that it takes once the request is left to it unfinished.
+  claim if has_worker<H>() {
+    has_interruptions(result, clean, target, limits, clean[target].steps)
+  }
+
+  last = last_in_time(clean, target)
+  for_worker = worker_trials(clean, target, last)
+  spec worker_plan = for_worker
+  retries = crashes(target, last, clean[target].steps)
+  spec crash_trials = retries
+  altered = reuses(clean[target].other_bodies.size, clean[target].steps)
+  spec reuse_trials = altered
+  trials = resends(target, last)
+    + for_worker
+    + retries
+    + overlaps(clean, target, last, limits)
+    + altered
+    + abandonments(clean, target, limits)
+
+  // These are quick to show here, and take a long search once more lists have been added.
+  prove has_resends(trials, target, last)
+  prove every trial in worker_plan { trials.has(trial) }
+  prove every trial in crash_trials { trials.has(trial) }
+  prove every trial in reuse_trials { trials.has(trial) }
+
+  spec simple_trials = trials
+  planned = trials
+    + trials.filter_map(trial => trial.with_enough_time(clean, target, limits))
+    + intricate_trials(clean, target, limits)
+  prove every trial in simple_trials { planned.has(trial) }
+
+  // Without these steps, the proof takes a long search.
+  prove has_crashes(planned, target, last, clean[target].steps) by {
+    prove every trial in crash_trials { planned.has(trial) }
+  }
+
+  prove has_reuses(planned, clean[target].other_bodies.size, clean[target].steps) by {
+    prove every trial in reuse_trials { planned.has(trial) }
+  }
+
+  // The worker's trials are kept in the same way.
+  prove if has_worker<H>() { has_worker_trials(planned, clean[target], target, last) } by {
+    prove every trial in worker_plan { planned.has(trial) }
+  }
+
+  planned
+}
+
+// The interruptions come last, so that a harm is shown with just one disturbance if it can be.
+fn intricate_trials<H: Handler>(clean: [Exchange<H>], target: Size, limits: Limits) -> List<Trial> {
+  claim has_arrivals(result, clean[target].other_bodies.size, clean[target].worker_steps)
+  claim if has_worker<H>() {
+    has_interruptions(result, clean, target, limits, clean[target].steps)
+  }
+
+  altered_races(clean, target, limits)
+    + arrivals_during_work(clean[target].other_bodies.size, clean[target].worker_steps)
+    + interruptions(clean, target, limits)
+}
+
+spec fn has_resends(trials: [Trial], target: Size, last: Size) -> Bool {
+  trials.has(:resent_at_last_moment(0s))
+    and every after in target..=last { trials.has(:resent(Size(after))) }
+}
+
+spec fn has_crashes(trials: [Trial], target: Size, last: Size, all_steps: Int) -> Bool {
+  every steps in 1..=all_steps {
+    trials.has(:crashed(steps))
+      and trials.has(:crashed_and_retried_at_last_moment(steps, 0s))
+      and every after in target + 1..=last {
+        trials.has(:crashed_and_retried_late(steps, Size(after)))
+      }
+  }
+}
+
+spec fn has_delay(trials: [Trial], delay: Duration, all_steps: Int) -> Bool {
+  trials.has(:resent_after_delay(delay))
+    and every steps in 1..=all_steps { trials.has(:crashed_and_retried_after_delay(steps, delay)) }
+}
+
+spec fn has_reuses(trials: [Trial], bodies: Size, all_steps: Int) -> Bool {
+  every body in 0..bodies {
+    trials.has(:reused(Size(body), :at_once))
+      and trials.has(:reused(Size(body), :at_last_moment(0s)))
+      and (every steps in 1..all_steps { trials.has(:reused(Size(body), :running(steps))) })
+      and every steps in 1..=all_steps { trials.has(:reused(Size(body), :crashed(steps))) }
+  }
+}
+
+spec fn has_worker_trials<H: Handler>(
+  trials: [Trial],
+  exchange: Exchange<H>,
+  target: Size,
+  last: Size,
+) -> Bool {
+  trials.has(:resent_before_turn)
+    and has_waits(trials, exchange.steps)
+    and (every steps in 1..=exchange.worker_steps { trials.has(:worker_crashed(steps)) })
+    and has_slow_workers(trials, target, last, exchange.worker_steps)
+}
+
+spec fn has_waits(trials: [Trial], all_steps: Int) -> Bool {
+  every steps in 1..=all_steps {
+    trials.has(:left_to_worker(steps, false)) and trials.has(:left_to_worker(steps, true))
+  }
+}
+
+spec fn has_slow_workers(trials: [Trial], target: Size, last: Size, all_steps: Int) -> Bool {
+  every steps in 1..=all_steps {
+    every after in target..=last { trials.has(:slow_worker(steps, Size(after), false)) }
+  }
+}
+
+spec fn has_arrivals(trials: [Trial], bodies: Size, all_worker_steps: Int) -> Bool {
+  every steps in 1..=all_worker_steps {
+    trials.has(:resent_during_work(steps))
+      and every body in 0..bodies { trials.has(:reused(Size(body), :during_work(steps))) }
+  }
+}
+
+spec fn has_interruptions<H: Handler>(
+  trials: [Trial],
+  clean: [Exchange<H>],
+  target: Size,
+  limits: Limits,
+  all_steps: Int,
+) -> Bool {
+  every steps in 1..all_steps {
+    has_mishaps(trials, steps, false, steps_left_to_worker(clean, target, limits, steps, false))
+      and has_mishaps(trials, steps, true, steps_left_to_worker(clean, target, limits, steps, true))
+  }
+}
+
+spec fn has_mishaps(trials: [Trial], steps: Int, crashes: Bool, all_worker_steps: Int) -> Bool {
+  every worker_steps in 1..=all_worker_steps {
+    every mishap: Mishap {
+      trials.has(:interrupted_worker(steps, crashes, worker_steps, mishap))
+    }
+  }
+}
+
+fn resends(target: Size, last: Size) -> List<Trial> {
+  claim has_resends(result, target, last)
+
+  var trials = List<Trial>()
+  for after in target..=last { trials.push(:resent(after)) }
+  trials.push(:resent_at_last_moment(0s))
+  trials
+}
+
+fn crashes(target: Size, last: Size, all_steps: Int) -> List<Trial> {
+  claim has_crashes(result, target, last, all_steps)
+
+  var trials = List<Trial>()
+  for steps in 1..=all_steps { trials.push(:crashed(steps)) }
+  for steps in 1..=all_steps {
+    invariant every any_steps in 1..=all_steps { trials.has(:crashed(any_steps)) }
+    invariant has_crashes(trials, target, last, steps - 1)
+
+    for after in target + 1..=last {
+      invariant every done in target + 1..after {
+        trials.has(:crashed_and_retried_late(steps, Size(done)))
+      }
+
+      trials.push(:crashed_and_retried_late(steps, after))
+    }
+
+    trials.push(:crashed_and_retried_at_last_moment(steps, 0s))
+  }
+
+  trials
+}
+
+fn delayed_trials(delays: [Duration], all_steps: Int) -> List<Trial> {
+  claim every delay in delays { has_delay(result, delay, all_steps) }
+  claim if delays.is_empty() { result.is_empty() }
+
+  var distinct_delays = delays.sorted()
+  distinct_delays.dedup()
+
+  var trials = List<Trial>()
+  for at, delay in distinct_delays {
+    invariant every done in distinct_delays[..at] { has_delay(trials, done, all_steps) }
+
+    trials.push(:resent_after_delay(delay))
+    for steps in 1..=all_steps { trials.push(:crashed_and_retried_after_delay(steps, delay)) }
+  }
+
+  trials
+}
+
+fn worker_trials<H: Handler>(clean: [Exchange<H>], target: Size, last: Size) -> List<Trial> {
+  claim if has_worker<H>() {
+    has_worker_trials(result, clean[target], target, last)
+  } else {
+    result.is_empty()
+  }
+
+  if not has_worker<H>() { return [] }
+
+  var trials: List<Trial> = [:resent_before_turn]
+  for steps in 1..=clean[target].steps {
+    invariant trials.has(:resent_before_turn) and has_waits(trials, steps - 1)
+
+    trials.push(:left_to_worker(steps, false))
+    trials.push(:left_to_worker(steps, true))
+  }
+
+  for steps in 1..=clean[target].worker_steps { trials.push(:worker_crashed(steps)) }
+  for steps in 1..=clean[target].worker_steps {
+    invariant trials.has(:resent_before_turn) and has_waits(trials, clean[target].steps)
+    invariant every done in 1..=clean[target].worker_steps { trials.has(:worker_crashed(done)) }
+    invariant has_slow_workers(trials, target, last, steps - 1)
+
+    for after in target..=last {
+      invariant every done in target..after { trials.has(:slow_worker(steps, Size(done), false)) }
+
+      trials.push(:slow_worker(steps, after, false))
+
+      // If one turn isn't enough for a request's work, the first may go on before that work or
+      // after.
+      if after > target and clean[after].done_at > clean[after].answered_at {
+        trials.push(:slow_worker(steps, after, true))
+      }
+    }
+  }
+
+  trials
+}
+
+fn arrivals_during_work(bodies: Size, all_worker_steps: Int) -> List<Trial> {
+  claim has_arrivals(result, bodies, all_worker_steps)
+
+  var trials = List<Trial>()
+  for steps in 1..=all_worker_steps {
+    invariant has_arrivals(trials, bodies, steps - 1)
+
+    trials.push(:resent_during_work(steps))
+    for body in 0..bodies { trials.push(:reused(body, :during_work(steps))) }
+  }
+
+  trials
+}
+
+// The clean run abandons nothing, so it doesn't show the steps that the worker takes for a request
+// that's left unfinished.
+fn interruptions<H: Handler>(clean: [Exchange<H>], target: Size, limits: Limits) -> List<Trial> {
+  claim if has_worker<H>() {
+    has_interruptions(result, clean, target, limits, clean[target].steps)
+  }
+
+  claim if not has_worker<H>() or clean[target].steps == 1 { result.is_empty() }
+
+  if not has_worker<H>() { return [] }
+
+  var trials = List<Trial>()
+  for steps in 1..clean[target].steps {
+    // The earlier steps have their mishaps. Without this, the proof takes a long search.
+    invariant has_interruptions(trials, clean, target, limits, steps)
+
+    trials += mishaps(steps, false, steps_left_to_worker(clean, target, limits, steps, false))
+    trials += mishaps(steps, true, steps_left_to_worker(clean, target, limits, steps, true))
+  }
+
+  trials
+}
+
+fn mishaps(steps: Int, crashes: Bool, all_worker_steps: Int) -> List<Trial> {
+  claim has_mishaps(result, steps, crashes, all_worker_steps)
+
+  var trials = List<Trial>()
+  for worker_steps in 1..=all_worker_steps {
+    trials += Mishap.all.map(
+      mishap => Trial.interrupted_worker(steps, crashes, worker_steps, mishap)
+    )
+  }
+
+  trials
+}
+
+// Counts the steps that the worker takes, if the request stalls or crashes after that many.
+fn steps_left_to_worker<H: Handler>(
+  clean: [Exchange<H>],
+  target: Size,
+  limits: Limits,
+  steps: Int,
+  crashes: Bool,
+) -> Int {
+  var replay = Replay.new(clean, target, limits)
+
+  // If this fails, then so does the trial that just waits for the worker, which reports it.
+  replay.count_worker_steps(steps, crashes) catch _ { 0 }
+}
+
+fn overlaps<H: Handler>(
+  clean: [Exchange<H>],
+  target: Size,
+  last: Size,
+  limits: Limits,
+) -> List<Trial> {
+  var trials = List<Trial>()
+  for steps in 1..clean[target].steps {
+    trials.push(:raced(steps, none))
+    for after in target..=last { trials.push(:slow_original(steps, after)) }
+    for duplicate_steps in 1..=duplicate_pauses(clean, target, limits, steps) {
+      trials.push(:raced(steps, duplicate_steps))
+      for after in target..=last { trials.push(:slow_duplicate(steps, duplicate_steps, after)) }
+    }
+  }
+
+  trials
+}
+
+fn reuses(bodies: Size, all_steps: Int) -> List<Trial> {
+  claim has_reuses(result, bodies, all_steps)
+
+  var trials = List<Trial>()
+  for body in 0..bodies {
+    invariant has_reuses(trials, body, all_steps)
+
+    trials.push(:reused(body, :at_once))
+    trials.push(:reused(body, :at_last_moment(0s)))
+    for steps in 1..all_steps { trials.push(:reused(body, :running(steps))) }
+    for steps in 1..=all_steps { trials.push(:reused(body, :crashed(steps))) }
+  }
+
+  trials
+}
+
+// Altered contents race the original as a duplicate does, but neither goes on after a later
+// request. The race in which they just run first is one of the reuses.
+fn altered_races<H: Handler>(clean: [Exchange<H>], target: Size, limits: Limits) -> List<Trial> {
+  var trials = List<Trial>()
+  for body in 0..clean[target].other_bodies.size {
+    for steps in 1..clean[target].steps {
+      trials.push(:reused(body, :racing(steps, :slow_original)))
+      var replay = Replay.new(clean, target, limits)
+
+      // If this fails, then so does the trial in which the original stalls, which reports it.
+      pauses = replay.count_altered_pauses(body, steps) catch _ { 0 }
+      for altered_steps in 1..=pauses {
+        trials.push(:reused(body, :racing(steps, :hands_back(altered_steps))))
+        trials.push(:reused(body, :racing(steps, :slow_impostor(altered_steps))))
+      }
+    }
+  }
+
+  trials
+}
+
+// These start at the original's first effect, or its first work for the worker. Until then, altered
+// contents may take its place.
+fn abandonments<H: Handler>(clean: [Exchange<H>], target: Size, limits: Limits) -> List<Trial> {
+  // A crash that's tried with the first of the other bodies is tried with them all.
+  claim has_whole_abandonments(result, clean[target].other_bodies.size, clean[target].steps)
+
+  bodies = clean[target].other_bodies.size
+  var trials = List<Trial>()
+  for steps in 1..clean[target].steps {
+    invariant every later in steps..clean[target].steps {
+      not trials.has(:reused(0, :abandoned(later, 0s)))
+    }
+
+    var replay = Replay.new(clean, target, limits)
+    original = replay.start_copy(steps, is_watched: true) catch _ {
+      panic("the original goes as it did in the clean run")
+    }
+
+    if not original.had_effect and not replay.has_left_work() { continue }
+    for body in 0..bodies {
+      invariant every done in 0..body { trials.has(:reused(Size(done), :abandoned(steps, 0s))) }
+      invariant has_whole_abandonments(trials, bodies, steps)
+
+      trials.push(:reused(body, :abandoned(steps, 0s)))
+    }
+  }
+
+  trials
+}
+
+spec fn has_whole_abandonments(trials: [Trial], bodies: Size, all_steps: Int) -> Bool {
+  every steps in 1..all_steps {
+    if trials.has(:reused(0, :abandoned(steps, 0s))) {
+      every body in 0..bodies { trials.has(:reused(Size(body), :abandoned(steps, 0s))) }
+    }
+  }
+}
+
+// Counts the places where a duplicate can be paused, if it arrives after that many steps. Those
+// include any that it only reaches by waiting, as it does for a lease.
+fn duplicate_pauses<H: Handler>(
+  clean: [Exchange<H>],
+  target: Size,
+  limits: Limits,
+  steps: Int,
+) -> Int {
+  var replay = Replay.new(clean, target, limits)
+
+  // If this fails, then so does the trial in which the original stalls, which reports it.
+  duplicate = {
+    _ = replay.start_copy(steps)
+    replay.start_duplicate(Int.max_value())
+  } catch _ {
+    return 0
+  }
+
+  duplicate.furthest
+}
+
+// A copy that's sent at the last moment has no time for a wait. If this trial is skipped for that,
+// returns one that sends it 1s, 2s, 4s or so on earlier, whichever is the first to be played out.
+fn Trial.with_enough_time<H: Handler>(
+  self,
+  clean: [Exchange<H>],
+  target: Size,
+  limits: Limits,
+) -> Trial? {
+  var spare = 0s
+  while spare <= clean[target].period.last_moment() - clean[target].answered_at {
+    trial = try @with_spare(spare)
+    played = trial.play_out(clean, target, limits)
+    if played.verdict is not :skipped(_) or not played.has_run_out {
+      return if spare > 0s { trial } else { none }
+    }
+
+    spare = max(spare * 2, 1s)
+  }
+
+  none
+}
+
+// Returns none unless this trial sends a copy at the last moment.
+fn Trial.with_spare(self, spare: Duration) -> Trial? {
+  match self {
+    :resent_at_last_moment(_) => :resent_at_last_moment(spare)
+    :crashed_and_retried_at_last_moment(steps, _) =>
+      :crashed_and_retried_at_last_moment(steps, spare)
+    :reused(body, :at_last_moment(_)) => :reused(body, :at_last_moment(spare))
+    :reused(body, :abandoned(steps, _)) => :reused(body, :abandoned(steps, spare))
+    else => none
+  }
+}

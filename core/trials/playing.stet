@@ -1,0 +1,199 @@
+// Plays one trial, and gives its verdict.
+
+part of trials
+
+// A trial is skipped if it turns out that it can't be played or judged fairly. One with a
+// misgiving is also a doubt.
+pub type Verdict = passed | failed(List<Problem>) | skipped(Misgiving?)
+
+// A trial that has been played, whether it ran out of time, and the replay as it was left.
+pub data Played<H: Handler> { verdict: Verdict, has_run_out: Bool, replay: Replay<H> }
+
+pub fn Trial.play_out<H: Handler>(
+  self,
+  clean: [Exchange<H>],
+  target: Size,
+  limits: Limits,
+  is_traced: Bool = false,
+) -> Played<H> {
+  claim result.replay.is_of(clean, target, limits)
+
+  // Each client is given its key's period, so no step comes that long after another for its key.
+  claim if is_valid(clean, limits) {
+    result.replay.is_timely() and result.replay.has_steps_within(limits.memory)
+  }
+
+  // A trial fails exactly when it has a problem, and all of its problems are reported.
+  claim (result.verdict is :failed(_)) == not result.replay.problems.is_empty()
+  claim if result.verdict is :failed(problems) { problems == result.replay.problems }
+
+  // It only passes if it goes as the clean run does, or altered contents rightly win a race, or
+  // they do nothing to an abandoned key.
+  claim if result.verdict is :passed { @has_ended_cleanly(result.replay) }
+
+  // No work is left undone in a trial that passes.
+  claim if result.verdict is :passed { result.replay.has_finished_work() }
+
+  // Nor does a skip hide an effect too many or a wrong step, unless it's a late retry's, or altered
+  // contents were held up while they could still win.
+  claim if result.verdict is :skipped(_) and not @is_late_retry() {
+    (result.replay.has_no_extra_effect() and result.replay.has_right_steps())
+      or (@holds_up_contest() and result.replay.has_given_way())
+  }
+
+  // A late retry that doesn't fail has no effect too many, or the rule for late retries excused it.
+  claim if @is_late_retry() and is_valid(clean, limits) and result.verdict is not :failed(_) {
+    result.replay.is_excused() or result.replay.has_no_extra_effect()
+  }
+
+  var replay = Replay.new(clean, target, limits)
+  if is_traced { replay.start_tracing() }
+  var has_ended = true, has_run_out = false
+  @play(edit replay) catch e {
+    has_ended = false
+    match e {
+      Stopped(_) => has_run_out = replay.has_unanswered_retry
+      TooLate(_) => {
+        has_run_out = true
+        replay.judge_unfinished()
+      }
+      Endless(endless) => replay.judge_endless(endless)
+    }
+  }
+
+  verdict: Verdict = if not replay.problems.is_empty() {
+    :failed(replay.problems)
+  } else if has_ended {
+    :passed
+  } else {
+    :skipped(replay.misgiving)
+  }
+
+  Played { verdict, has_run_out, replay }
+}
+
+spec fn Trial.has_ended_cleanly<H: Handler>(self, replay: Replay<H>) -> Bool {
+  (replay.matches_clean_run()
+      and replay.has_right_steps()
+      and (@is_late_retry() or replay.has_sent_all()))
+    or (@is_contest() and replay.has_given_way())
+    or (@is_abandonment() and replay.has_right_steps())
+}
+
+fn Trial.play<H: Handler>(self, edit replay: Replay<H>) {
+  claim replay.is_same_trial(old replay)
+  claim if (old replay).is_on_course() { replay.is_on_course() }
+  claim if (old replay).is_new() and replay.problems.is_empty() {
+    if succeeds {
+      @has_ended_cleanly(replay)
+    } else if fails TooLate(_) {
+      @is_late_retry() or replay.has_right_steps()
+    } else if fails Stopped(_) {
+      @is_late_retry() or replay.has_given_way()
+    }
+  }
+
+  claim if (old replay).is_new() and (old replay).is_on_course() and replay.problems.is_empty() {
+    if @is_late_retry() and (succeeds or fails Stopped(_)) { replay.is_excused() }
+  }
+
+  claim if (old replay).is_new() and succeeds and replay.problems.is_empty() {
+    replay.has_finished_work()
+  }
+
+  claim if fails Stopped(_) {
+    @is_late_retry() or @holds_up_contest() or not replay.problems.is_empty()
+  }
+
+  match self {
+    :resent(after) => {
+      replay.send_copy()
+      replay.send_through(after)
+      replay.send_copy()
+    }
+    :resent_at_last_moment(spare) => {
+      replay.send_copy()
+      replay.go_to_last_moment(spare)
+      replay.send_copy()
+    }
+    :resent_after_delay(delay) => {
+      replay.send_copy()
+      replay.wait_out(delay)
+      replay.send_copy()
+    }
+    :crashed(steps) => {
+      replay.crash_after(steps)
+      replay.send_copy()
+    }
+    :crashed_and_retried_late(steps, after) => {
+      replay.retry_late(steps, :after_request(after))
+      return
+    }
+    :crashed_and_retried_at_last_moment(steps, spare) => {
+      replay.retry_late(steps, :at_last_moment(spare))
+      return
+    }
+    :crashed_and_retried_after_delay(steps, delay) => {
+      replay.retry_late(steps, :after_delay(delay))
+      return
+    }
+    :raced(steps, duplicate_steps) => {
+      var original = replay.start_copy(steps), duplicate = replay.start_duplicate(duplicate_steps)
+      replay.finish_both(edit original, edit duplicate)
+    }
+    :slow_original(steps, after) => {
+      var original = replay.start_copy(steps), duplicate = replay.client()
+      replay.overtake(slow: edit original, fast: edit duplicate, last: after)
+    }
+    :slow_duplicate(steps, duplicate_steps, after) => {
+      var original = replay.start_copy(steps), duplicate = replay.start_duplicate(duplicate_steps)
+      replay.overtake(slow: edit duplicate, fast: edit original, last: after)
+    }
+    :reused(body, :at_once) => {
+      replay.send_copy()
+      _ = replay.send_reuse(body)
+    }
+    :reused(body, :at_last_moment(spare)) => {
+      replay.send_copy()
+      replay.go_to_last_moment(spare)
+      _ = replay.send_reuse(body)
+    }
+    :reused(body, :abandoned(steps, spare)) => {
+      replay.reuse_abandoned(body, steps, spare)
+      return
+    }
+    // If the impostor wins, the clean run says nothing about what should follow.
+    :reused(body, :running(steps)) => if replay.contest(body, steps, crashes: false) is :impostor {
+      return
+    }
+    :reused(body, :crashed(steps)) => if replay.contest(body, steps, crashes: true) is :impostor {
+      return
+    }
+    :reused(body, :racing(steps, race)) => if replay.race(body, steps, race) is :impostor { return }
+    :resent_before_turn => {
+      replay.send_without_turn()
+      replay.send_copy()
+    }
+    :resent_during_work(steps) => replay.send_during_work(steps)
+    :reused(body, :during_work(steps)) => replay.send_during_work(steps, body)
+    :left_to_worker(steps, crashes) => replay.leave_to_worker(steps, crashes)
+    :worker_crashed(steps) => replay.crash_worker_after(steps)
+    :slow_worker(steps, after, waits_again) => replay.overtake_worker(steps, after, waits_again)
+    :interrupted_worker(steps, crashes, worker_steps, mishap) =>
+      replay.interrupt_worker(steps, crashes, worker_steps, mishap)
+  }
+
+  prove if (old replay).is_new() { replay.has_missed_nothing() }
+  replay.compare()
+  if self is :resent_after_delay(delay) { replay.stop_where_wait_matters(delay) }
+
+  // A plain resend goes without, so that harm from one late copy is shown by the trial that sends
+  // just that.
+  has_extra_copy = self is not :resent(_) | :resent_after_delay(_) | :resent_during_work(_)
+  if self is :resent_during_work(_) | :reused(_, :racing(_, _) | :during_work(_)) {
+    replay.stop_where_lateness_matters(has_extra_copy)
+  }
+
+  if has_extra_copy { replay.send_extra_copy() }
+  replay.send_rest()
+}
