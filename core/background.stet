@@ -3,7 +3,7 @@
 part of replay
 
 // Sends the target, and returns before the worker has had the turn that follows its answer.
-pub fn Replay.send_without_turn(edit self) {
+fn Replay.send_without_turn(edit self) {
   claim @has_judged_since(old self) or fails Endless(_)
 
   _ = @start_copy(@clean[@target].steps)
@@ -90,20 +90,6 @@ fn Replay.start_worker(edit self, steps: Int) {
 
   @send_without_turn()
   if not @run.wait_for_worker(pause: steps) { panic("the worker goes as it did in the clean run") }
-}
-
-// Sends a copy once the worker has taken that many steps, or else the altered contents at `body`.
-pub fn Replay.send_during_work(edit self, steps: Int, body: Size? = none) {
-  claim @has_judged_since(old self) or fails Endless(_)
-  claim if fails Stopped(_) { not @problems.is_empty() }
-
-  @start_worker(steps)
-
-  // If it waits for the job, the worker only gets a turn after each of its tries. Ever longer
-  // delays would leave too few for a job with many waits.
-  @run.follows_worker = true
-  if body is some(altered) { _ = @send_reuse(altered) } else { @send_copy() }
-  @run.follows_worker = false
 }
 
 pub fn Replay.crash_worker_after(edit self, steps: Int) {

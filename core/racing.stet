@@ -2,11 +2,21 @@
 
 part of replay
 
-// `altered_steps` leaves out the steps at which they were blocked, as for an exact duplicate.
+// How a copy that arrives while the original is running takes turns with it. `copy_steps` leaves
+// out the steps at which the copy was blocked, and any attempts that it gave up.
 pub type Race =
-  | slow_original                      // It stalls until the altered contents are answered.
-  | hands_back(altered_steps: Int)     // The original goes on first, if it can.
-  | slow_impostor(altered_steps: Int)  // They stall until the original is answered.
+  | copy_runs_first                   // The original goes on once it's answered or first blocked.
+  | original_stalls                   // The original goes on once it's answered.
+  | copy_hands_back(copy_steps: Int)  // The original then goes on first, if it can.
+  | copy_stalls(copy_steps: Int)      // The copy goes on once the original is answered.
+
+// Returns how far the copy gets before the trial pauses it, if it does.
+pub fn Race.copy_steps(self) -> Int? {
+  match self {
+    :copy_runs_first | :original_stalls => none
+    :copy_hands_back(steps) | :copy_stalls(steps) => steps
+  }
+}
 
 // Sends the target's key with different contents after the original has taken that many steps,
 // which aren't all of them, and lets the two race.
@@ -24,17 +34,17 @@ pub fn Replay.race(edit self, body: Size, steps: Int, race: Race) -> Winner {
   var original = @start_copy(steps, is_watched: true), impostor = @impostor(body)
   arrived = @run.now
   without = @control_run()
-  if race is :hands_back(depth) | :slow_impostor(depth) { impostor.pause = :at_depth(depth) }
+  if race.copy_steps() is some(depth) { impostor.pause = :at_depth(depth) }
   @run.persist(edit impostor)
   impostor.pause = none
 
   // The original's own work could hide theirs, so they're looked at before it goes on.
   var leftover = @leftover_so_far(original, impostor, without)
-  if race is :slow_impostor(_) { @run.persist(edit original) }
+  if race is :copy_stalls(_) { @run.persist(edit original) }
   @is_holding = match race {
-    :slow_original => impostor.answer is none
-    :hands_back(_) => false
-    :slow_impostor(_) => original.answer is none and not has_acted_in_vain(original, impostor, @run)
+    :original_stalls => impostor.answer is none
+    :copy_runs_first | :copy_hands_back(_) => false
+    :copy_stalls(_) => original.answer is none and not has_acted_in_vain(original, impostor, @run)
   }
 
   resumed = @run.now
@@ -64,12 +74,18 @@ pub fn Replay.race(edit self, body: Size, steps: Int, race: Race) -> Winner {
   :original
 }
 
-// Counts the places where altered contents can be paused, if they arrive after that many steps.
-pub fn Replay.count_altered_pauses(edit self, body: Size, steps: Int) -> Int {
+// Counts the stages that a copy gets past while the original stalls after that many steps. Those
+// include any that it only reaches by waiting, as it does for a lease.
+pub fn Replay.count_pauses(edit self, steps: Int, body: Size?) -> Int {
   _ = @start_copy(steps)
-  var impostor = Client { ..@impostor(body), is_watched: false }
-  @run.persist(edit impostor)
-  impostor.furthest
+  var client = if body is some(altered) {
+    Client { ..@impostor(altered), is_watched: false }
+  } else {
+    @client()
+  }
+
+  @run.persist(edit client)
+  client.furthest
 }
 
 // Whether a race is unfinished, the altered contents may still win it, and there's been no effect

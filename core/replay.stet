@@ -1,6 +1,6 @@
 // Sends a script again from one request on, and compares what happens with the clean run.
 
-part background, comparing, racing, retrying, reusing, timing
+part background, comparing, period_claims, racing, retrying, reusing, timing
 
 import ./clean { Exchange, is_valid, last_answered_by, last_in_time }
 import ./counts { copies, copies_add_up, miscounts }
@@ -106,7 +106,7 @@ pub fn Replay.start_tracing(edit self) { @run.trace = [] }
 pub fn Replay.trace(self) -> List<Text>? { @run.trace }
 
 // Returns a client with an exact copy of the target.
-pub fn Replay.client(edit self) -> Client<H> {
+fn Replay.client(edit self) -> Client<H> {
   @copies += 1
   @client_with(@clean[@target].request.body, :copy_number(@copies))
 }
@@ -144,9 +144,29 @@ pub fn Replay.start_copy(
   client
 }
 
+// Sends a duplicate after the original has taken that many steps, and lets the two race. If either
+// stalls, the requests through `last` are answered before it goes on.
+pub fn Replay.race_duplicate(edit self, steps: Int, race: Race, last: Size) {
+  claim @has_judged_since(old self) or fails Endless(_)
+  claim if fails Stopped(_) { not @problems.is_empty() }
+
+  var original = @start_copy(steps)
+  var duplicate = if race is :original_stalls {
+    @client()
+  } else {
+    @start_duplicate(race.copy_steps())
+  }
+
+  match race {
+    :copy_runs_first | :copy_hands_back(_) => @finish_both(edit original, edit duplicate)
+    :original_stalls => @overtake(slow: edit original, fast: edit duplicate, last: last)
+    :copy_stalls(_) => @overtake(slow: edit duplicate, fast: edit original, last: last)
+  }
+}
+
 // Sends a duplicate, and returns its client once it's at that depth, however long it has to wait.
 // With no depth, it runs until it's answered or first blocked.
-pub fn Replay.start_duplicate(edit self, depth: Int?) -> Client<H> {
+fn Replay.start_duplicate(edit self, depth: Int?) -> Client<H> {
   claim @has_judged_since(old self) or fails Endless(_)
   claim if succeeds { @is_copy(result) }
 
@@ -164,7 +184,7 @@ pub fn Replay.start_duplicate(edit self, depth: Int?) -> Client<H> {
 }
 
 // Lets two copies finish, the first of them first if it can.
-pub fn Replay.finish_both(edit self, edit first: Client<H>, edit second: Client<H>) {
+fn Replay.finish_both(edit self, edit first: Client<H>, edit second: Client<H>) {
   claim if (old self).is_on_course() and @is_copy(old first) and @is_copy(old second) {
     @is_on_course()
   }
@@ -185,7 +205,7 @@ pub fn Replay.finish_both(edit self, edit first: Client<H>, edit second: Client<
 
 // Holds one copy still while another finishes and the requests through `last` are answered, and
 // then lets it go on.
-pub fn Replay.overtake(edit self, edit slow: Client<H>, edit fast: Client<H>, last: Size) {
+fn Replay.overtake(edit self, edit slow: Client<H>, edit fast: Client<H>, last: Size) {
   claim if (old self).is_on_course() and @is_copy(old slow) and @is_copy(old fast) {
     @is_on_course()
   }
@@ -240,35 +260,6 @@ fn Replay.next_client(edit self) -> Client<H> {
   @run.first_client(exchange.request)
 }
 
-// Waits for the last moment of the target's memory period that leaves that much time to spare, and
-// sends the later requests that fit before it.
-pub fn Replay.go_to_last_moment(edit self, spare: Duration) {
-  claim @has_judged_since(old self) or fails Endless(_)
-  claim if fails Stopped(_) { not @problems.is_empty() }
-
-  @send_through(last_in_time(@clean, @target, spare))
-  @run.work_until(@clean[@target].period.shortened(spare).last_moment())
-}
-
-// Waits until that delay is up, and sends the later requests that the clean run has answered by
-// then.
-pub fn Replay.wait_out(edit self, delay: Duration) {
-  claim if succeeds { @has_waited(old @run.now, delay) }
-  claim @has_judged_since(old self) or fails Endless(_)
-  claim if fails Stopped(_) { not @problems.is_empty() }
-
-  due = @due_after(delay)
-  @send_through(last_answered_by(@clean, @target, due))
-  @run.work_until(due)
-}
-
-// Returns when a delay that starts now is up. If the target's period is over by then, the trial
-// ends here, so that nothing is blamed on a copy that can't be sent.
-fn Replay.due_after(self, delay: Duration) -> Duration {
-  if delay > @clean[@target].period.last_moment() - @run.now { fail TooLate {} }
-  @run.now + delay
-}
-
 // A request that the clean run has sent but not answered when the delay is up is held back for the
 // copy. If that alone changes how it or a later one goes, the trial ends just before that one.
 pub fn Replay.stop_where_wait_matters(edit self, delay: Duration) {
@@ -283,7 +274,7 @@ pub fn Replay.stop_where_wait_matters(edit self, delay: Duration) {
   var control = Replay.new(@clean, @target, @run.limits)
   {
     control.send_copy()
-    control.wait_out(delay)
+    control.wait_until_due(:after_delay(delay))
     control.send_rest()
   } catch _ {
     changed = control.sent - 1

@@ -35,14 +35,10 @@ spec fn Replay.is_clean_outcome(self, outcome: Outcome<H.Reply, H.Effect>) -> Bo
   }
 }
 
-// When a late retry is sent: once the request at that position is answered, that long before the
-// period's last moment, or that long after the crash.
-pub type Lateness = after_request(Size) | at_last_moment(spare: Duration) | after_delay(Duration)
-
 // Crashes the handler after that many steps, and lets the later requests that are due go before the
 // target's retry. The trial only passes if it matches the clean run, and is skipped if it differs
 // in ways that finishing late may explain.
-pub fn Replay.retry_late(edit self, steps: Int, lateness: Lateness) {
+pub fn Replay.retry_late(edit self, steps: Int, timing: Timing) {
   claim if succeeds and (old self).is_new() { @is_settled() and @has_right_steps() }
 
   // Whether it then passes or is skipped, its effects have been judged.
@@ -52,24 +48,24 @@ pub fn Replay.retry_late(edit self, steps: Int, lateness: Lateness) {
 
   @crash_after(steps)
   spec crashed_at = @run.now
-  (last, period) = @schedule(lateness)
+  schedule = @schedule(timing)
   after_crash = @forecast()
 
   // If the crashed attempt's writes weren't all in place, the retry is right to make them late.
   // The worker has until the next request to make them.
-  if @sent <= last { @run.work_until(@clean[@sent].period.start) }
+  if @sent <= schedule.last { @run.work_until(@clean[@sent].period.start) }
   had_written = @has_clean_writes()
-  ahead = @send_ahead(last, period)
+  ahead = @send_ahead(schedule)
   var newer_work = if had_written { @newer_work() } else { Set<Text>() }
 
   // The worker's turn may finish the newer work, or may be what overwrites it.
-  if lateness is not :after_request(_) {
-    @run.work_until(period.last_moment())
+  if schedule.due is some(time) {
+    @run.work_until(time)
     if has_worker<H>() and had_written { newer_work.add_all(@newer_work()) }
   }
 
   // The retry is never sent before its delay is up.
-  prove if lateness is :after_delay(delay) { @has_waited(crashed_at, delay) }
+  prove if timing is :after_delay(delay) { @has_waited(crashed_at, delay) }
   retried_at = @run.now
   forecasts = Forecasts { after_crash, before_retry: @forecast() }
   seen = @send_behind(ahead, @client())
@@ -99,20 +95,6 @@ pub fn Replay.retry_late(edit self, steps: Int, lateness: Lateness) {
   is_like_clean_run = @judge_late(seen, retried_at, forecasts)
   if ahead.is_answered() { @judge_overwrites(newer_work) }
   if not is_like_clean_run or not @has_clean_state() or not @problems.is_empty() { fail Stopped {} }
-}
-
-// Returns the position of the last request that goes ahead of a late retry, and the part of the
-// target's period that those requests have.
-fn Replay.schedule(self, lateness: Lateness) -> (Size, Period) {
-  period = @clean[@target].period
-  match lateness {
-    :after_request(last) => (last, period)
-    :at_last_moment(spare) => (last_in_time(@clean, @target, spare), period.shortened(spare))
-    :after_delay(delay) => {
-      due = @due_after(delay)
-      (last_answered_by(@clean, @target, due), period.through(due))
-    }
-  }
 }
 
 // Whether each answer that was given is the clean run's, for the requests from `first` on.
@@ -239,9 +221,9 @@ fn Replay.forecast(self) -> List<H.Effect> {
   if has_worker<H>() { @run.ending(@run.now).effects } else { [] }
 }
 
-// Sends the later requests through `last`, while the target is unanswered. One that's blocked is
-// given up on at that period's last moment, so that there's still time for the retry.
-fn Replay.send_ahead(edit self, last: Size, period: Period) -> Outcome<H.Reply, H.Effect> {
+// Sends the later requests that go ahead, while the target is unanswered. One that's blocked is
+// given up on when the retry is due, or else at the last moment at which that can be sent.
+fn Replay.send_ahead(edit self, schedule: Schedule) -> Outcome<H.Reply, H.Effect> {
   claim identical(@run.record.taken, old @run.record.taken)
   claim if succeeds { identical(result.effects, @run.effects) }
   claim if succeeds
@@ -254,9 +236,11 @@ fn Replay.send_ahead(edit self, last: Size, period: Period) -> Outcome<H.Reply, 
     @has_right_steps()
   }
 
+  var period = @clean[@target].period
+  if schedule.due is some(time) { period = period.through(time) }
   own = @run.effects
   var answers = List<Answer<H.Reply>?>()
-  while @sent <= last {
+  while @sent <= schedule.last {
     invariant answers.size == @sent - old @sent
 
     var client = @next_client()
@@ -321,7 +305,7 @@ fn Replay.clean_outcome(self) -> Outcome<H.Reply, H.Effect> {
 fn Replay.reordered_outcome(self, sent_at: Duration) -> Outcome<H.Reply, H.Effect>? {
   var replay = Replay.new(@clean, @target, @run.limits)
   outcome = {
-    ahead = replay.send_ahead(@sent - 1, @clean[@target].period)
+    ahead = replay.send_ahead(Schedule { last: @sent - 1 })
     replay.run.work_until(sent_at)
     replay.send_behind(ahead, replay.run.first_client(@clean[@target].request))
   } catch Endless(_) {

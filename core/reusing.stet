@@ -19,15 +19,15 @@ pub fn Replay.send_reuse(edit self, body: Size) -> Bool {
   leftovers.has_made_a_difference
 }
 
-// Crashes the handler after that many steps, and sends different contents that long before the
-// period's last moment. Only they are judged, since the original is left half done.
-pub fn Replay.reuse_abandoned(edit self, body: Size, steps: Int, spare: Duration) {
+// Crashes the handler after that many steps, and sends different contents when they're due, with no
+// request between. Only they are judged, since the original is left half done.
+pub fn Replay.reuse_abandoned(edit self, body: Size, steps: Int, timing: Timing) {
   claim @has_judged_since(old self) or fails Endless(_)
   claim if succeeds { @run.has_finished_work() }
   claim if fails Stopped(_) { not @problems.is_empty() }
 
   @crash_after(steps)
-  @run.work_until(@clean[@target].period.shortened(spare).last_moment())
+  if @schedule(timing).due is some(time) { @run.work_until(time) }
 
   // They may rightly wait for the retry.
   @is_holding = true

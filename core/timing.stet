@@ -1,42 +1,70 @@
-// What's claimed of the times at which a replay gives the handler its steps.
+// When a trial's copy comes, and the moves of a replay that wait until then.
 
 part of replay
 
-// Whether each key's steps have one period, which has the declared length and holds them all. The
-// target's is the one that it had in the clean run.
-pub spec fn Replay.is_timely(self) -> Bool {
-  @clean[@target].period.start <= @run.now and every step in @run.record.past {
-    step.period.start <= step.at and @is_period_of(step.key, step.period)
+// It's counted from the original's answer, or from the crash that cut it short.
+pub type Timing =
+  | at_once
+  | after_request(position: Size)    // Once that later request is answered.
+  | at_last_moment(spare: Duration)  // That long before the period's last moment.
+  | after_delay(Duration)
+  | before_turn                     // Before the worker's turn that follows the answer.
+  | during_work(worker_steps: Int)  // Once the worker has taken that many steps since the answer.
+
+// A crash loses the answer, so it can't be followed by the last two.
+pub type CrashTiming = Timing where it is not :before_turn | :during_work(_)
+
+// The position of the last request that goes ahead of a copy, and the time at which the copy is
+// due, unless it just follows that request.
+data Schedule { last: Size, due: Duration? = none }
+
+// Any delay starts now. If the target's period is over when that's up, the trial ends here, so that
+// nothing is blamed on a copy that can't be sent.
+fn Replay.schedule(self, timing: Timing) -> Schedule {
+  period = @clean[@target].period
+  match timing {
+    :at_once | :before_turn | :during_work(_) => Schedule { last: @target }
+    :after_request(last) => Schedule { last }
+    :at_last_moment(spare) => Schedule {
+      last: last_in_time(@clean, @target, spare),
+      due: period.shortened(spare).last_moment(),
+    }
+    :after_delay(delay) => {
+      if delay > period.last_moment() - @run.now { fail TooLate {} }
+      due = @run.now + delay
+      Schedule { last: last_answered_by(@clean, @target, due), due }
+    }
   }
 }
 
-// Whether that key has been sent, and this is its period.
-spec fn Replay.is_period_of(self, key: Str, period: Period) -> Bool {
-  period.length == @run.limits.memory
-    and (every step in @run.record.past { step.key != key or step.period == period })
-    and if key == @clean[@target].request.key {
-      period == @clean[@target].period
-    } else {
-      any at in @target..@sent { @clean[at].request.key == key }
-    }
-}
+// Sends the target, and then a copy with that timing, or else the altered contents at `body`.
+pub fn Replay.send_twice(edit self, timing: Timing, body: Size? = none) {
+  claim @has_judged_since(old self) or fails Endless(_)
+  claim if fails Stopped(_) { not @problems.is_empty() }
 
-pub spec fn Replay.has_right_period(self, client: Client<H>) -> Bool {
-  client.period.start <= @run.now and @is_period_of(client.key, client.period)
-}
-
-pub spec fn Replay.is_on_course(self) -> Bool { is_valid(@clean, @run.limits) and @is_timely() }
-
-// Whether any two steps for one key were less than that long apart.
-pub spec fn Replay.has_steps_within(self, memory: Duration) -> Bool {
-  every first in @run.record.past {
-    every second in @run.record.past {
-      first.key != second.key or second.at.micros() - first.at.micros() < memory.micros()
+  match timing {
+    :before_turn => @send_without_turn()
+    :during_work(steps) => @start_worker(steps)
+    :at_once | :after_request(_) | :at_last_moment(_) | :after_delay(_) => {
+      @send_copy()
+      @wait_until_due(timing)
     }
   }
+
+  // If it waits for the job, the worker only gets a turn after each of its tries. Ever longer
+  // delays would leave too few for a job with many waits.
+  @run.follows_worker = timing is :during_work(_)
+  if body is some(altered) { _ = @send_reuse(altered) } else { @send_copy() }
+  @run.follows_worker = false
 }
 
-// Whether at least that long has gone by since that time.
-spec fn Replay.has_waited(self, since: Duration, delay: Duration) -> Bool {
-  @run.now.micros() - since.micros() >= delay.micros()
+// Sends the later requests that go ahead of a copy with that timing, and waits until it's due.
+fn Replay.wait_until_due(edit self, timing: Timing) {
+  claim if succeeds and timing is :after_delay(delay) { @has_waited(old @run.now, delay) }
+  claim @has_judged_since(old self) or fails Endless(_)
+  claim if fails Stopped(_) { not @problems.is_empty() }
+
+  schedule = @schedule(timing)
+  @send_through(schedule.last)
+  if schedule.due is some(time) { @run.work_until(time) }
 }

@@ -96,31 +96,36 @@ fn intricate_trials<H: Handler>(clean: [Exchange<H>], target: Size, limits: Limi
 }
 
 spec fn has_resends(trials: [Trial], target: Size, last: Size) -> Bool {
-  trials.has(:resent_at_last_moment(0s))
-    and every after in target..=last { trials.has(:resent(Size(after))) }
+  trials.has(:resent(:at_once))
+    and trials.has(:resent(:at_last_moment(0s)))
+    and every after in target + 1..=last { trials.has(:resent(:after_request(Size(after)))) }
 }
 
 spec fn has_crashes(trials: [Trial], target: Size, last: Size, all_steps: Int) -> Bool {
   every steps in 1..=all_steps {
-    trials.has(:crashed(steps))
-      and trials.has(:crashed_and_retried_at_last_moment(steps, 0s))
+    trials.has(:retried(steps, :at_once))
+      and trials.has(:retried(steps, :at_last_moment(0s)))
       and every after in target + 1..=last {
-        trials.has(:crashed_and_retried_late(steps, Size(after)))
+        trials.has(:retried(steps, :after_request(Size(after))))
       }
   }
 }
 
 spec fn has_delay(trials: [Trial], delay: Duration, all_steps: Int) -> Bool {
-  trials.has(:resent_after_delay(delay))
-    and every steps in 1..=all_steps { trials.has(:crashed_and_retried_after_delay(steps, delay)) }
+  trials.has(:resent(:after_delay(delay)))
+    and every steps in 1..=all_steps { trials.has(:retried(steps, :after_delay(delay))) }
 }
 
 spec fn has_reuses(trials: [Trial], bodies: Size, all_steps: Int) -> Bool {
   every body in 0..bodies {
     trials.has(:reused(Size(body), :at_once))
       and trials.has(:reused(Size(body), :at_last_moment(0s)))
-      and (every steps in 1..all_steps { trials.has(:reused(Size(body), :running(steps))) })
-      and every steps in 1..=all_steps { trials.has(:reused(Size(body), :crashed(steps))) }
+      and (every steps in 1..all_steps {
+        trials.has(:altered_race(Size(body), steps, :copy_runs_first))
+      })
+      and every steps in 1..=all_steps {
+        trials.has(:reused_after_crash(Size(body), steps, :at_once))
+      }
   }
 }
 
@@ -130,7 +135,7 @@ spec fn has_worker_trials<H: Handler>(
   target: Size,
   last: Size,
 ) -> Bool {
-  trials.has(:resent_before_turn)
+  trials.has(:resent(:before_turn))
     and has_waits(trials, exchange.steps)
     and (every steps in 1..=exchange.worker_steps { trials.has(:worker_crashed(steps)) })
     and has_slow_workers(trials, target, last, exchange.worker_steps)
@@ -150,7 +155,7 @@ spec fn has_slow_workers(trials: [Trial], target: Size, last: Size, all_steps: I
 
 spec fn has_arrivals(trials: [Trial], bodies: Size, all_worker_steps: Int) -> Bool {
   every steps in 1..=all_worker_steps {
-    trials.has(:resent_during_work(steps))
+    trials.has(:resent(:during_work(steps)))
       and every body in 0..bodies { trials.has(:reused(Size(body), :during_work(steps))) }
   }
 }
@@ -179,9 +184,9 @@ spec fn has_mishaps(trials: [Trial], steps: Int, crashes: Bool, all_worker_steps
 fn resends(target: Size, last: Size) -> List<Trial> {
   claim has_resends(result, target, last)
 
-  var trials = List<Trial>()
-  for after in target..=last { trials.push(:resent(after)) }
-  trials.push(:resent_at_last_moment(0s))
+  var trials: List<Trial> = [:resent(:at_once)]
+  for after in target + 1..=last { trials.push(:resent(:after_request(after))) }
+  trials.push(:resent(:at_last_moment(0s)))
   trials
 }
 
@@ -189,20 +194,20 @@ fn crashes(target: Size, last: Size, all_steps: Int) -> List<Trial> {
   claim has_crashes(result, target, last, all_steps)
 
   var trials = List<Trial>()
-  for steps in 1..=all_steps { trials.push(:crashed(steps)) }
+  for steps in 1..=all_steps { trials.push(:retried(steps, :at_once)) }
   for steps in 1..=all_steps {
-    invariant every any_steps in 1..=all_steps { trials.has(:crashed(any_steps)) }
+    invariant every any_steps in 1..=all_steps { trials.has(:retried(any_steps, :at_once)) }
     invariant has_crashes(trials, target, last, steps - 1)
 
     for after in target + 1..=last {
       invariant every done in target + 1..after {
-        trials.has(:crashed_and_retried_late(steps, Size(done)))
+        trials.has(:retried(steps, :after_request(Size(done))))
       }
 
-      trials.push(:crashed_and_retried_late(steps, after))
+      trials.push(:retried(steps, :after_request(after)))
     }
 
-    trials.push(:crashed_and_retried_at_last_moment(steps, 0s))
+    trials.push(:retried(steps, :at_last_moment(0s)))
   }
 
   trials
@@ -219,8 +224,8 @@ fn delayed_trials(delays: [Duration], all_steps: Int) -> List<Trial> {
   for at, delay in distinct_delays {
     invariant every done in distinct_delays[..at] { has_delay(trials, done, all_steps) }
 
-    trials.push(:resent_after_delay(delay))
-    for steps in 1..=all_steps { trials.push(:crashed_and_retried_after_delay(steps, delay)) }
+    trials.push(:resent(:after_delay(delay)))
+    for steps in 1..=all_steps { trials.push(:retried(steps, :after_delay(delay))) }
   }
 
   trials
@@ -235,9 +240,9 @@ fn worker_trials<H: Handler>(clean: [Exchange<H>], target: Size, last: Size) -> 
 
   if not has_worker<H>() { return [] }
 
-  var trials: List<Trial> = [:resent_before_turn]
+  var trials: List<Trial> = [:resent(:before_turn)]
   for steps in 1..=clean[target].steps {
-    invariant trials.has(:resent_before_turn) and has_waits(trials, steps - 1)
+    invariant trials.has(:resent(:before_turn)) and has_waits(trials, steps - 1)
 
     trials.push(:left_to_worker(steps, false))
     trials.push(:left_to_worker(steps, true))
@@ -245,7 +250,7 @@ fn worker_trials<H: Handler>(clean: [Exchange<H>], target: Size, last: Size) -> 
 
   for steps in 1..=clean[target].worker_steps { trials.push(:worker_crashed(steps)) }
   for steps in 1..=clean[target].worker_steps {
-    invariant trials.has(:resent_before_turn) and has_waits(trials, clean[target].steps)
+    invariant trials.has(:resent(:before_turn)) and has_waits(trials, clean[target].steps)
     invariant every done in 1..=clean[target].worker_steps { trials.has(:worker_crashed(done)) }
     invariant has_slow_workers(trials, target, last, steps - 1)
 
@@ -272,7 +277,7 @@ fn arrivals_during_work(bodies: Size, all_worker_steps: Int) -> List<Trial> {
   for steps in 1..=all_worker_steps {
     invariant has_arrivals(trials, bodies, steps - 1)
 
-    trials.push(:resent_during_work(steps))
+    trials.push(:resent(:during_work(steps)))
     for body in 0..bodies { trials.push(:reused(body, :during_work(steps))) }
   }
 
@@ -337,11 +342,13 @@ fn overlaps<H: Handler>(
 ) -> List<Trial> {
   var trials = List<Trial>()
   for steps in 1..clean[target].steps {
-    trials.push(:raced(steps, none))
-    for after in target..=last { trials.push(:slow_original(steps, after)) }
-    for duplicate_steps in 1..=duplicate_pauses(clean, target, limits, steps) {
-      trials.push(:raced(steps, duplicate_steps))
-      for after in target..=last { trials.push(:slow_duplicate(steps, duplicate_steps, after)) }
+    trials.push(:duplicate_race(steps, :copy_runs_first, target))
+    for after in target..=last { trials.push(:duplicate_race(steps, :original_stalls, after)) }
+    for copy_steps in 1..=copy_pauses(clean, target, limits, steps) {
+      trials.push(:duplicate_race(steps, :copy_hands_back(copy_steps), target))
+      for after in target..=last {
+        trials.push(:duplicate_race(steps, :copy_stalls(copy_steps), after))
+      }
     }
   }
 
@@ -357,8 +364,8 @@ fn reuses(bodies: Size, all_steps: Int) -> List<Trial> {
 
     trials.push(:reused(body, :at_once))
     trials.push(:reused(body, :at_last_moment(0s)))
-    for steps in 1..all_steps { trials.push(:reused(body, :running(steps))) }
-    for steps in 1..=all_steps { trials.push(:reused(body, :crashed(steps))) }
+    for steps in 1..all_steps { trials.push(:altered_race(body, steps, :copy_runs_first)) }
+    for steps in 1..=all_steps { trials.push(:reused_after_crash(body, steps, :at_once)) }
   }
 
   trials
@@ -370,14 +377,10 @@ fn altered_races<H: Handler>(clean: [Exchange<H>], target: Size, limits: Limits)
   var trials = List<Trial>()
   for body in 0..clean[target].other_bodies.size {
     for steps in 1..clean[target].steps {
-      trials.push(:reused(body, :racing(steps, :slow_original)))
-      var replay = Replay.new(clean, target, limits)
-
-      // If this fails, then so does the trial in which the original stalls, which reports it.
-      pauses = replay.count_altered_pauses(body, steps) catch _ { 0 }
-      for altered_steps in 1..=pauses {
-        trials.push(:reused(body, :racing(steps, :hands_back(altered_steps))))
-        trials.push(:reused(body, :racing(steps, :slow_impostor(altered_steps))))
+      trials.push(:altered_race(body, steps, :original_stalls))
+      for copy_steps in 1..=copy_pauses(clean, target, limits, steps, body) {
+        trials.push(:altered_race(body, steps, :copy_hands_back(copy_steps)))
+        trials.push(:altered_race(body, steps, :copy_stalls(copy_steps)))
       }
     }
   }
@@ -395,7 +398,7 @@ fn abandonments<H: Handler>(clean: [Exchange<H>], target: Size, limits: Limits) 
   var trials = List<Trial>()
   for steps in 1..clean[target].steps {
     invariant every later in steps..clean[target].steps {
-      not trials.has(:reused(0, :abandoned(later, 0s)))
+      not trials.has(:reused_after_crash(0, later, :at_last_moment(0s)))
     }
 
     var replay = Replay.new(clean, target, limits)
@@ -405,10 +408,13 @@ fn abandonments<H: Handler>(clean: [Exchange<H>], target: Size, limits: Limits) 
 
     if not original.had_effect and not replay.has_left_work() { continue }
     for body in 0..bodies {
-      invariant every done in 0..body { trials.has(:reused(Size(done), :abandoned(steps, 0s))) }
+      invariant every done in 0..body {
+        trials.has(:reused_after_crash(Size(done), steps, :at_last_moment(0s)))
+      }
+
       invariant has_whole_abandonments(trials, bodies, steps)
 
-      trials.push(:reused(body, :abandoned(steps, 0s)))
+      trials.push(:reused_after_crash(body, steps, :at_last_moment(0s)))
     }
   }
 
@@ -417,31 +423,27 @@ fn abandonments<H: Handler>(clean: [Exchange<H>], target: Size, limits: Limits) 
 
 spec fn has_whole_abandonments(trials: [Trial], bodies: Size, all_steps: Int) -> Bool {
   every steps in 1..all_steps {
-    if trials.has(:reused(0, :abandoned(steps, 0s))) {
-      every body in 0..bodies { trials.has(:reused(Size(body), :abandoned(steps, 0s))) }
+    if trials.has(:reused_after_crash(0, steps, :at_last_moment(0s))) {
+      every body in 0..bodies {
+        trials.has(:reused_after_crash(Size(body), steps, :at_last_moment(0s)))
+      }
     }
   }
 }
 
-// Counts the places where a duplicate can be paused, if it arrives after that many steps. Those
-// include any that it only reaches by waiting, as it does for a lease.
-fn duplicate_pauses<H: Handler>(
+// Counts the places where a duplicate can be paused, or else the altered contents at `body`, if
+// that copy arrives after that many steps.
+fn copy_pauses<H: Handler>(
   clean: [Exchange<H>],
   target: Size,
   limits: Limits,
   steps: Int,
+  body: Size? = none,
 ) -> Int {
   var replay = Replay.new(clean, target, limits)
 
   // If this fails, then so does the trial in which the original stalls, which reports it.
-  duplicate = {
-    _ = replay.start_copy(steps)
-    replay.start_duplicate(Int.max_value())
-  } catch _ {
-    return 0
-  }
-
-  duplicate.furthest
+  replay.count_pauses(steps, body) catch _ { 0 }
 }
 
 // A copy that's sent at the last moment has no time for a wait. If this trial is skipped for that,
@@ -469,11 +471,11 @@ fn Trial.with_enough_time<H: Handler>(
 // Returns none unless this trial sends a copy at the last moment.
 fn Trial.with_spare(self, spare: Duration) -> Trial? {
   match self {
-    :resent_at_last_moment(_) => :resent_at_last_moment(spare)
-    :crashed_and_retried_at_last_moment(steps, _) =>
-      :crashed_and_retried_at_last_moment(steps, spare)
+    :resent(:at_last_moment(_)) => :resent(:at_last_moment(spare))
+    :retried(steps, :at_last_moment(_)) => :retried(steps, :at_last_moment(spare))
     :reused(body, :at_last_moment(_)) => :reused(body, :at_last_moment(spare))
-    :reused(body, :abandoned(steps, _)) => :reused(body, :abandoned(steps, spare))
+    :reused_after_crash(body, steps, :at_last_moment(_)) =>
+      :reused_after_crash(body, steps, :at_last_moment(spare))
     else => none
   }
 }

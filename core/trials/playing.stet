@@ -106,76 +106,31 @@ fn Trial.play<H: Handler>(self, edit replay: Replay<H>) {
   }
 
   match self {
-    :resent(after) => {
-      replay.send_copy()
-      replay.send_through(after)
-      replay.send_copy()
-    }
-    :resent_at_last_moment(spare) => {
-      replay.send_copy()
-      replay.go_to_last_moment(spare)
-      replay.send_copy()
-    }
-    :resent_after_delay(delay) => {
-      replay.send_copy()
-      replay.wait_out(delay)
-      replay.send_copy()
-    }
-    :crashed(steps) => {
+    :resent(timing) => replay.send_twice(timing)
+    :retried(steps, :at_once) => {
       replay.crash_after(steps)
       replay.send_copy()
     }
-    :crashed_and_retried_late(steps, after) => {
-      replay.retry_late(steps, :after_request(after))
+    :retried(steps, timing) => {
+      replay.retry_late(steps, timing)
       return
     }
-    :crashed_and_retried_at_last_moment(steps, spare) => {
-      replay.retry_late(steps, :at_last_moment(spare))
-      return
-    }
-    :crashed_and_retried_after_delay(steps, delay) => {
-      replay.retry_late(steps, :after_delay(delay))
-      return
-    }
-    :raced(steps, duplicate_steps) => {
-      var original = replay.start_copy(steps), duplicate = replay.start_duplicate(duplicate_steps)
-      replay.finish_both(edit original, edit duplicate)
-    }
-    :slow_original(steps, after) => {
-      var original = replay.start_copy(steps), duplicate = replay.client()
-      replay.overtake(slow: edit original, fast: edit duplicate, last: after)
-    }
-    :slow_duplicate(steps, duplicate_steps, after) => {
-      var original = replay.start_copy(steps), duplicate = replay.start_duplicate(duplicate_steps)
-      replay.overtake(slow: edit duplicate, fast: edit original, last: after)
-    }
-    :reused(body, :at_once) => {
-      replay.send_copy()
-      _ = replay.send_reuse(body)
-    }
-    :reused(body, :at_last_moment(spare)) => {
-      replay.send_copy()
-      replay.go_to_last_moment(spare)
-      _ = replay.send_reuse(body)
-    }
-    :reused(body, :abandoned(steps, spare)) => {
-      replay.reuse_abandoned(body, steps, spare)
-      return
-    }
+    :duplicate_race(steps, race, after) => replay.race_duplicate(steps, race, after)
+    :reused(body, timing) => replay.send_twice(timing, body)
     // If the impostor wins, the clean run says nothing about what should follow.
-    :reused(body, :running(steps)) => if replay.contest(body, steps, crashes: false) is :impostor {
+    :reused_after_crash(body, steps, :at_once) => if replay.contest(body, steps, crashes: true)
+        is :impostor {
       return
     }
-    :reused(body, :crashed(steps)) => if replay.contest(body, steps, crashes: true) is :impostor {
+    :reused_after_crash(body, steps, timing) => {
+      replay.reuse_abandoned(body, steps, timing)
       return
     }
-    :reused(body, :racing(steps, race)) => if replay.race(body, steps, race) is :impostor { return }
-    :resent_before_turn => {
-      replay.send_without_turn()
-      replay.send_copy()
+    :altered_race(body, steps, :copy_runs_first) => if replay.contest(body, steps, crashes: false)
+        is :impostor {
+      return
     }
-    :resent_during_work(steps) => replay.send_during_work(steps)
-    :reused(body, :during_work(steps)) => replay.send_during_work(steps, body)
+    :altered_race(body, steps, race) => if replay.race(body, steps, race) is :impostor { return }
     :left_to_worker(steps, crashes) => replay.leave_to_worker(steps, crashes)
     :worker_crashed(steps) => replay.crash_worker_after(steps)
     :slow_worker(steps, after, waits_again) => replay.overtake_worker(steps, after, waits_again)
@@ -185,12 +140,14 @@ fn Trial.play<H: Handler>(self, edit replay: Replay<H>) {
 
   prove if (old replay).is_new() { replay.has_missed_nothing() }
   replay.compare()
-  if self is :resent_after_delay(delay) { replay.stop_where_wait_matters(delay) }
+  if self is :resent(:after_delay(delay)) { replay.stop_where_wait_matters(delay) }
 
   // A plain resend goes without, so that harm from one late copy is shown by the trial that sends
   // just that.
-  has_extra_copy = self is not :resent(_) | :resent_after_delay(_) | :resent_during_work(_)
-  if self is :resent_during_work(_) | :reused(_, :racing(_, _) | :during_work(_)) {
+  has_extra_copy =
+    self is not :resent(:at_once | :after_request(_) | :after_delay(_) | :during_work(_))
+  if self is :resent(:during_work(_)) | :reused(_, :during_work(_))
+      or (self is :altered_race(_, _, race) and race != :copy_runs_first) {
     replay.stop_where_lateness_matters(has_extra_copy)
   }
 

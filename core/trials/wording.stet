@@ -19,26 +19,20 @@ fn Trial.scenario<H: Handler>(
 
 fn Trial.describe<H: Handler>(self, clean: [Exchange<H>], target: Size) -> Text {
   match self {
-    :resent(after) => "its reply is lost, and it's sent again {when(clean, target, after)}"
-    :resent_at_last_moment(spare) =>
-      "its reply is lost, and it's sent again {before_the_end(spare)}"
-    :resent_after_delay(delay) => "its reply is lost, and it's sent again after a delay of {delay}"
-    :crashed(steps) => "the handler crashes after step {steps}, and it's sent again at once"
-    :crashed_and_retried_late(steps, after) =>
-      "the handler crashes after step {steps}, and it's sent again {when(clean, target, after)}"
-    :crashed_and_retried_at_last_moment(steps, spare) =>
-      "the handler crashes after step {steps}, and it's sent again {before_the_end(spare)}"
-    :crashed_and_retried_after_delay(steps, delay) =>
-      "the handler crashes after step {steps}, and it's sent again after a delay of {delay}"
-    :raced(steps, none) => "a duplicate arrives after step {steps}, and runs first"
-    :raced(steps, some(duplicate_steps)) => "a duplicate arrives after step {steps}, and the original goes on after the duplicate's step {duplicate_steps}"
-    :slow_original(steps, after) => "it stalls after step {steps} until a duplicate is answered, and goes on {when(clean, target, after)}"
-    :slow_duplicate(steps, duplicate_steps, after) => "a duplicate arrives after step {steps}, stalls after its own step {duplicate_steps} until the original is answered, and goes on {when(clean, target, after)}"
+    :resent(timing) => "its reply is lost, and it's sent again {describe_timing(clean, timing)}"
+    :retried(steps, timing) =>
+      "the handler crashes after step {steps}, and it's sent again {describe_timing(clean, timing)}"
+    :duplicate_race(steps, race, after) =>
+      describe_duplicate_race(steps, race, when(clean, target, after))
+    :reused(body, :at_once) => "{describe_reuse(clean[target], body)} as soon as it's answered"
     :reused(body, timing) =>
-      "its key is reused with {clean[target].other_bodies[body]} {timing.describe()}"
-    :resent_before_turn => "its reply is lost, and it's sent again before the worker's turn"
-    :resent_during_work(steps) =>
-      "its reply is lost, and it's sent again after the worker's step {steps}"
+      "{describe_reuse(clean[target], body)} {describe_timing(clean, timing)}"
+    :reused_after_crash(body, steps, timing) => {
+      wait: Text = if timing == :at_once { "" } else { " {describe_timing(clean, timing)}," }
+      "{describe_reuse(clean[target], body)}{wait} once the handler has crashed after step {steps}"
+    }
+    :altered_race(body, steps, race) =>
+      "{describe_reuse(clean[target], body)} {describe_altered_race(steps, race)}"
     :left_to_worker(steps, false) => "it stalls after step {steps} until the worker is done"
     :left_to_worker(steps, true) =>
       "the handler crashes after step {steps}, and it's sent again once the worker is done"
@@ -69,57 +63,60 @@ fn describe_interruption(steps: Int, crashes: Bool, worker_steps: Int, mishap: M
 // Says what happens to the worker, unless the trial's description does.
 fn Trial.describe_worker(self, all_steps: Int) -> Text? {
   match self {
-    :resent(_)
-      | :resent_at_last_moment(_)
-      | :resent_after_delay(_)
-      | :reused(_, :at_once | :at_last_moment(_)) => "after the worker's turn"
-    :crashed(steps)
-      | :crashed_and_retried_late(steps, _)
-      | :crashed_and_retried_at_last_moment(steps, _)
-      | :crashed_and_retried_after_delay(steps, _)
-      | :reused(_, :crashed(steps) | :abandoned(steps, _)) => if steps == all_steps {
-        "the crash comes before the worker's turn"
-      } else {
-        "the worker starts over, and takes its usual turns"
-      }
-    :raced(_, _)
-      | :slow_original(_, _)
-      | :slow_duplicate(_, _, _)
-      | :reused(_, :running(_) | :racing(_, _)) => "the worker takes its usual turns"
-    :resent_before_turn
-      | :resent_during_work(_)
-      | :reused(_, :during_work(_))
+    :resent(:before_turn | :during_work(_))
+      | :reused(_, :before_turn | :during_work(_))
       | :left_to_worker(_, _)
       | :worker_crashed(_)
       | :slow_worker(_, _, _)
       | :interrupted_worker(_, _, _, _) => none
+    :resent(_) | :reused(_, _) => "after the worker's turn"
+    :retried(steps, _) | :reused_after_crash(_, steps, _) => if steps == all_steps {
+      "the crash comes before the worker's turn"
+    } else {
+      "the worker starts over, and takes its usual turns"
+    }
+    :duplicate_race(_, _, _) | :altered_race(_, _, _) => "the worker takes its usual turns"
   }
 }
 
-fn Timing.describe(self) -> Text {
-  match self {
-    :at_once => "as soon as it's answered"
-    :at_last_moment(spare) => before_the_end(spare)
-    :running(steps) => "after step {steps}"
-    :racing(steps, race) => "after step {steps}, and {describe_race(race)}"
-    :crashed(steps) => "once the handler has crashed after step {steps}"
-    :abandoned(steps, spare) =>
-      "{before_the_end(spare)}, once the handler has crashed after step {steps}"
+fn describe_timing<H: Handler>(clean: [Exchange<H>], timing: Timing) -> Text {
+  match timing {
+    :at_once => "at once"
+    :after_request(position) => "after {clean[position].request.key}"
+    :at_last_moment(spare) =>
+      "{if spare == 0s { "just" } else { "{spare}" }} before the memory period ends"
+    :after_delay(delay) => "after a delay of {delay}"
+    :before_turn => "before the worker's turn"
     :during_work(steps) => "after the worker's step {steps}"
   }
 }
 
-fn describe_race(race: Race) -> Text {
+fn describe_reuse<H: Handler>(exchange: Exchange<H>, body: Size) -> Text {
+  "its key is reused with {exchange.other_bodies[body]}"
+}
+
+// `goes_on` says when a copy that has stalled goes on.
+fn describe_duplicate_race(steps: Int, race: Race, goes_on: Str) -> Text {
+  arrival = "a duplicate arrives after step {steps}"
   match race {
-    :slow_original => "the original stalls until the altered copy is answered"
-    :hands_back(steps) => "the original goes on after the altered copy's step {steps}"
-    :slow_impostor(steps) =>
-      "the altered copy stalls after its own step {steps} until the original is answered"
+    :copy_runs_first => "{arrival}, and runs first"
+    :original_stalls =>
+      "it stalls after step {steps} until a duplicate is answered, and goes on {goes_on}"
+    :copy_hands_back(copy_steps) =>
+      "{arrival}, and the original goes on after the duplicate's step {copy_steps}"
+    :copy_stalls(copy_steps) => "{arrival}, stalls after its own step {copy_steps} until the original is answered, and goes on {goes_on}"
   }
 }
 
-fn before_the_end(spare: Duration) -> Text {
-  "{if spare == 0s { "just" } else { "{spare}" }} before the memory period ends"
+fn describe_altered_race(steps: Int, race: Race) -> Text {
+  arrival = "after step {steps}"
+  match race {
+    :copy_runs_first => arrival
+    :original_stalls => "{arrival}, and the original stalls until the altered copy is answered"
+    :copy_hands_back(copy_steps) =>
+      "{arrival}, and the original goes on after the altered copy's step {copy_steps}"
+    :copy_stalls(copy_steps) => "{arrival}, and the altered copy stalls after its own step {copy_steps} until the original is answered"
+  }
 }
 
 fn when<H: Handler>(clean: [Exchange<H>], target: Size, after: Size) -> Text {
