@@ -1,6 +1,6 @@
 // The ways in which a request is disturbed.
 
-part trials/planning, trials/playing, trials/reporting, trials/wording
+part trials/plan_claims, trials/planning, trials/playing, trials/reporting, trials/wording
 
 import ./clean { Exchange, is_valid, last_in_time }
 import ./handler { Handler }

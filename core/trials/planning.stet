@@ -10,15 +10,16 @@ pub fn plan<H: Handler>(
   limits: Limits,
   delays: [Duration],
 ) -> List<Trial> {
-  claim usual_trials(clean, target, limits).is_prefix_of(result)
-  claim if delays.is_empty() { result == usual_trials(clean, target, limits) }
+  claim undelayed_trials(clean, target, limits).is_prefix_of(result)
+  claim if delays.is_empty() { result == undelayed_trials(clean, target, limits) }
   claim every delay in delays { has_delay(result, delay, clean[target].steps) }
 
-  usual_trials(clean, target, limits) + delayed_trials(delays, clean[target].steps)
+  undelayed_trials(clean, target, limits) + delayed_trials(delays, clean[target].steps)
 }
 
-// Lists those that need no retry delay, with the simplest first.
-fn usual_trials<H: Handler>(clean: [Exchange<H>], target: Size, limits: Limits) -> List<Trial> {
+// Lists those that need no retry delay. A harm's finding is the first trial that shows it, so the
+// order is part of the answer. The simplest come first, and those with two disturbances last.
+fn undelayed_trials<H: Handler>(clean: [Exchange<H>], target: Size, limits: Limits) -> List<Trial> {
   // It's resent after each request that's answered in time, and at the last moment. So is a crash
   // after any step retried.
   claim has_resends(result, target, last_in_time(clean, target))
@@ -50,7 +51,7 @@ fn usual_trials<H: Handler>(clean: [Exchange<H>], target: Size, limits: Limits) 
   trials = resends(target, last)
     + for_worker
     + retries
-    + overlaps(clean, target, last, limits)
+    + duplicate_races(clean, target, last, limits)
     + altered
     + abandonments(clean, target, limits)
 
@@ -63,7 +64,9 @@ fn usual_trials<H: Handler>(clean: [Exchange<H>], target: Size, limits: Limits) 
   spec simple_trials = trials
   planned = trials
     + trials.filter_map(trial => trial.with_enough_time(clean, target, limits))
-    + intricate_trials(clean, target, limits)
+    + altered_races(clean, target, limits)
+    + arrivals_during_work(clean[target].other_bodies.size, clean[target].worker_steps)
+    + interruptions(clean, target, limits)
   prove every trial in simple_trials { planned.has(trial) }
 
   // Without these steps, the proof takes a long search.
@@ -81,104 +84,6 @@ fn usual_trials<H: Handler>(clean: [Exchange<H>], target: Size, limits: Limits) 
   }
 
   planned
-}
-
-// The interruptions come last, so that a harm is shown with just one disturbance if it can be.
-fn intricate_trials<H: Handler>(clean: [Exchange<H>], target: Size, limits: Limits) -> List<Trial> {
-  claim has_arrivals(result, clean[target].other_bodies.size, clean[target].worker_steps)
-  claim if has_worker<H>() {
-    has_interruptions(result, clean, target, limits, clean[target].steps)
-  }
-
-  altered_races(clean, target, limits)
-    + arrivals_during_work(clean[target].other_bodies.size, clean[target].worker_steps)
-    + interruptions(clean, target, limits)
-}
-
-spec fn has_resends(trials: [Trial], target: Size, last: Size) -> Bool {
-  trials.has(:resent(:at_once))
-    and trials.has(:resent(:at_last_moment(0s)))
-    and every after in target + 1..=last { trials.has(:resent(:after_request(Size(after)))) }
-}
-
-spec fn has_crashes(trials: [Trial], target: Size, last: Size, all_steps: Int) -> Bool {
-  every steps in 1..=all_steps {
-    trials.has(:retried(steps, :at_once))
-      and trials.has(:retried(steps, :at_last_moment(0s)))
-      and every after in target + 1..=last {
-        trials.has(:retried(steps, :after_request(Size(after))))
-      }
-  }
-}
-
-spec fn has_delay(trials: [Trial], delay: Duration, all_steps: Int) -> Bool {
-  trials.has(:resent(:after_delay(delay)))
-    and every steps in 1..=all_steps { trials.has(:retried(steps, :after_delay(delay))) }
-}
-
-spec fn has_reuses(trials: [Trial], bodies: Size, all_steps: Int) -> Bool {
-  every body in 0..bodies {
-    trials.has(:reused(Size(body), :at_once))
-      and trials.has(:reused(Size(body), :at_last_moment(0s)))
-      and (every steps in 1..all_steps {
-        trials.has(:altered_race(Size(body), steps, :copy_runs_first))
-      })
-      and every steps in 1..=all_steps {
-        trials.has(:reused_after_crash(Size(body), steps, :at_once))
-      }
-  }
-}
-
-spec fn has_worker_trials<H: Handler>(
-  trials: [Trial],
-  exchange: Exchange<H>,
-  target: Size,
-  last: Size,
-) -> Bool {
-  trials.has(:resent(:before_turn))
-    and has_waits(trials, exchange.steps)
-    and (every steps in 1..=exchange.worker_steps { trials.has(:worker_crashed(steps)) })
-    and has_slow_workers(trials, target, last, exchange.worker_steps)
-}
-
-spec fn has_waits(trials: [Trial], all_steps: Int) -> Bool {
-  every steps in 1..=all_steps {
-    trials.has(:left_to_worker(steps, false)) and trials.has(:left_to_worker(steps, true))
-  }
-}
-
-spec fn has_slow_workers(trials: [Trial], target: Size, last: Size, all_steps: Int) -> Bool {
-  every steps in 1..=all_steps {
-    every after in target..=last { trials.has(:slow_worker(steps, Size(after), false)) }
-  }
-}
-
-spec fn has_arrivals(trials: [Trial], bodies: Size, all_worker_steps: Int) -> Bool {
-  every steps in 1..=all_worker_steps {
-    trials.has(:resent(:during_work(steps)))
-      and every body in 0..bodies { trials.has(:reused(Size(body), :during_work(steps))) }
-  }
-}
-
-spec fn has_interruptions<H: Handler>(
-  trials: [Trial],
-  clean: [Exchange<H>],
-  target: Size,
-  limits: Limits,
-  all_steps: Int,
-) -> Bool {
-  every steps in 1..all_steps {
-    has_mishaps(trials, steps, false, steps_left_to_worker(clean, target, limits, steps, false))
-      and has_mishaps(trials, steps, true, steps_left_to_worker(clean, target, limits, steps, true))
-  }
-}
-
-spec fn has_mishaps(trials: [Trial], steps: Int, crashes: Bool, all_worker_steps: Int) -> Bool {
-  every worker_steps in 1..=all_worker_steps {
-    every mishap: Mishap {
-      trials.has(:interrupted_worker(steps, crashes, worker_steps, mishap))
-    }
-  }
 }
 
 fn resends(target: Size, last: Size) -> List<Trial> {
@@ -334,7 +239,7 @@ fn steps_left_to_worker<H: Handler>(
   replay.count_worker_steps(steps, crashes) catch _ { 0 }
 }
 
-fn overlaps<H: Handler>(
+fn duplicate_races<H: Handler>(
   clean: [Exchange<H>],
   target: Size,
   last: Size,
@@ -419,16 +324,6 @@ fn abandonments<H: Handler>(clean: [Exchange<H>], target: Size, limits: Limits) 
   }
 
   trials
-}
-
-spec fn has_whole_abandonments(trials: [Trial], bodies: Size, all_steps: Int) -> Bool {
-  every steps in 1..all_steps {
-    if trials.has(:reused_after_crash(0, steps, :at_last_moment(0s))) {
-      every body in 0..bodies {
-        trials.has(:reused_after_crash(Size(body), steps, :at_last_moment(0s)))
-      }
-    }
-  }
 }
 
 // Counts the places where a duplicate can be paused, or else the altered contents at `body`, if
