@@ -1,6 +1,6 @@
 // Sends a script again from one request on, and compares what happens with the clean run.
 
-part background, comparing, period_claims, racing, retrying, reusing, timing
+part background, comparing, period_claims, racing, retrying, reusing, sequel, timing
 
 import ./clean { Exchange, is_valid, last_answered_by, last_in_time }
 import ./counts { copies, copies_add_up, miscounts }
@@ -260,79 +260,6 @@ fn Replay.next_client(edit self) -> Client<H> {
   @run.first_client(exchange.request)
 }
 
-// A request that the clean run has sent but not answered when the delay is up is held back for the
-// copy. If that alone changes how it or a later one goes, the trial ends just before that one.
-pub fn Replay.stop_where_wait_matters(edit self, delay: Duration) {
-  claim @has_judged_since(old self) or fails Endless(_)
-  claim if succeeds { identical(self, old self) }
-  claim if fails Stopped(_) { not @problems.is_empty() }
-
-  next = @clean.get(@sent) else return
-  if next.period.start >= @clean[@target].answered_at + delay { return }
-
-  // This has the original and the wait, but no second copy.
-  var control = Replay.new(@clean, @target, @run.limits)
-  {
-    control.send_copy()
-    control.wait_until_due(:after_delay(delay))
-    control.send_rest()
-  } catch _ {
-    changed = control.sent - 1
-    if changed > @sent { @compare_each_through(changed - 1) }
-    fail TooLate {}
-  }
-}
-
-// The trial may have made the next request late. If that alone changes how it or a later one goes,
-// the trial ends just before that one.
-pub fn Replay.stop_where_lateness_matters(edit self, has_extra_copy: Bool) {
-  claim @has_judged_since(old self) or fails Endless(_)
-  claim if succeeds { identical(self, old self) }
-  claim if fails Stopped(_) { not @problems.is_empty() }
-
-  changed = @first_changed_by_lateness() else return
-  if has_extra_copy { @send_extra_copy(before: changed) }
-  if changed > @sent { @compare_each_through(changed - 1) }
-  fail TooLate {}
-}
-
-// Returns the position of the first request that would go otherwise than in the clean run, if
-// nothing had gone wrong and the next one weren't sent until now.
-fn Replay.first_changed_by_lateness(self) -> Size? {
-  next = try @clean.get(@sent)
-  if next.period.start >= @run.now { return none }
-
-  var control = Replay.new(@clean, @target, @run.limits)
-  {
-    control.send_copy()
-    control.compare()
-    control.run.wait_until(@run.now)
-    control.send_rest()
-  } catch _ {
-    return control.sent - 1
-  }
-
-  none
-}
-
-// Sends one more copy of the target, as late in the script as it can, in case the disturbance has
-// damaged the key's record. It comes before the request at `before`, if that's given.
-pub fn Replay.send_extra_copy(edit self, before: Size? = none) {
-  claim @has_judged_since(old self) or fails Endless(_)
-  claim if succeeds and (old self).is_settled() { @is_settled() }
-  claim if fails Stopped(_) { not @problems.is_empty() }
-
-  // The wait for the worker after the last request in time may outlast the period.
-  last = min(last_in_time(@clean, @target), (before else @clean.size) - 1)
-  is_done_in_time = not @clean[@target].period.is_over(@clean[last].done_at)
-  @compare_each_through(if is_done_in_time or last == 0 { last } else { last - 1 })
-  if @clean[@target].period.is_over(@run.now) { return }
-
-  @has_sent_extra_copy = true
-  @send_copy()
-  @compare()
-}
-
 pub spec fn Replay.has_finished_work(self) -> Bool { @run.has_finished_work() }
 
 pub spec fn Replay.has_sent_all(self) -> Bool { @sent == @clean.size }
@@ -340,27 +267,6 @@ pub spec fn Replay.has_sent_all(self) -> Bool { @sent == @clean.size }
 // Whether no problem has been found, and nothing is yet to be compared or left to the worker.
 pub spec fn Replay.is_settled(self) -> Bool {
   @problems.is_empty() and @matches_clean_run() and @run.has_finished_work()
-}
-
-// Sends the rest of the script, since harm may only show in how later requests are handled.
-pub fn Replay.send_rest(edit self) {
-  claim @has_judged_since(old self) or fails Endless(_)
-  claim if succeeds and (old self).is_settled() { @is_settled() and @has_sent_all() }
-  claim if fails Stopped(_) { not @problems.is_empty() }
-
-  @compare_each_through(@clean.size - 1)
-}
-
-fn Replay.compare_each_through(edit self, last: Size) {
-  claim @has_judged_since(old self) or fails Endless(_)
-  claim if succeeds and (old self).is_settled() { @is_settled() }
-  claim if succeeds { @sent > last }
-  claim if fails Stopped(_) { not @problems.is_empty() }
-
-  for position in @sent..=last {
-    @send_through(position)
-    @compare()
-  }
 }
 
 fn Replay.finish(edit self, edit client: Client<H>, position: Size) {

@@ -5,7 +5,7 @@ part trials/plan_claims, trials/planning, trials/playing, trials/reporting, tria
 import ./clean { Exchange, is_valid, last_in_time }
 import ./handler { Handler }
 import ./judge { Problem }
-import ./replay { CrashTiming, Misgiving, Mishap, Race, Replay, Stopped, Timing }
+import ./replay { CrashTiming, Misgiving, Mishap, Race, Replay, Sequel, Stopped, Timing, Winner }
 import ./report { Doubt, DoubtKind, Finding, Report, has_doubt, is_news }
 import ./run { Endless, Limits, TooLate, has_worker }
 

@@ -105,32 +105,29 @@ fn Trial.play<H: Handler>(self, edit replay: Replay<H>) {
     @is_late_retry() or @holds_up_contest() or not replay.problems.is_empty()
   }
 
+  // If altered contents win, the clean run says nothing about what should follow.
+  winner = @disturb(edit replay)
+  if winner == :original and @sequel() is some(sequel) { replay.play_sequel(sequel) }
+}
+
+// Sends the target, and does to it what this trial says. Returns whose contents have the key.
+fn Trial.disturb<H: Handler>(self, edit replay: Replay<H>) -> Winner {
+  var winner = Winner.original
   match self {
     :resent(timing) => replay.send_twice(timing)
     :retried(steps, :at_once) => {
       replay.crash_after(steps)
       replay.send_copy()
     }
-    :retried(steps, timing) => {
-      replay.retry_late(steps, timing)
-      return
-    }
+    :retried(steps, timing) => replay.retry_late(steps, timing)
     :duplicate_race(steps, race, after) => replay.race_duplicate(steps, race, after)
     :reused(body, timing) => replay.send_twice(timing, body)
-    // If the impostor wins, the clean run says nothing about what should follow.
-    :reused_after_crash(body, steps, :at_once) => if replay.contest(body, steps, crashes: true)
-        is :impostor {
-      return
-    }
-    :reused_after_crash(body, steps, timing) => {
-      replay.reuse_abandoned(body, steps, timing)
-      return
-    }
-    :altered_race(body, steps, :copy_runs_first) => if replay.contest(body, steps, crashes: false)
-        is :impostor {
-      return
-    }
-    :altered_race(body, steps, race) => if replay.race(body, steps, race) is :impostor { return }
+    :reused_after_crash(body, steps, :at_once) =>
+      winner = replay.contest(body, steps, crashes: true)
+    :reused_after_crash(body, steps, timing) => replay.reuse_abandoned(body, steps, timing)
+    :altered_race(body, steps, :copy_runs_first) =>
+      winner = replay.contest(body, steps, crashes: false)
+    :altered_race(body, steps, race) => winner = replay.race(body, steps, race)
     :left_to_worker(steps, crashes) => replay.leave_to_worker(steps, crashes)
     :worker_crashed(steps) => replay.crash_worker_after(steps)
     :slow_worker(steps, after, waits_again) => replay.overtake_worker(steps, after, waits_again)
@@ -138,19 +135,36 @@ fn Trial.play<H: Handler>(self, edit replay: Replay<H>) {
       replay.interrupt_worker(steps, crashes, worker_steps, mishap)
   }
 
-  prove if (old replay).is_new() { replay.has_missed_nothing() }
-  replay.compare()
-  if self is :resent(:after_delay(delay)) { replay.stop_where_wait_matters(delay) }
+  winner
+}
 
-  // A plain resend goes without, so that harm from one late copy is shown by the trial that sends
-  // just that.
-  has_extra_copy =
-    self is not :resent(:at_once | :after_request(_) | :after_delay(_) | :during_work(_))
-  if self is :resent(:during_work(_)) | :reused(_, :during_work(_))
-      or (self is :altered_race(_, _, race) and race != :copy_runs_first) {
-    replay.stop_where_lateness_matters(has_extra_copy)
+// Returns what follows this trial's disturbance, if anything does.
+fn Trial.sequel(self) -> Sequel? {
+  match self {
+    // A plain resend has no extra copy, so that harm from one late copy is shown by the trial that
+    // sends just that.
+    :resent(:at_once | :after_request(_)) => Sequel { has_extra_copy: false }
+    :resent(:after_delay(delay)) => Sequel { has_extra_copy: false, excuse: :retry_delay(delay) }
+    :resent(:during_work(_)) => Sequel { has_extra_copy: false, excuse: :any_wait }
+    :reused(_, :during_work(_))
+      | :altered_race(_, _, :original_stalls | :copy_hands_back(_) | :copy_stalls(_)) => Sequel {
+        has_extra_copy: true,
+        excuse: :any_wait,
+      }
+
+    // These can make a later request late too. README.md lists that among the false alarms.
+    :resent(:at_last_moment(_) | :before_turn)
+      | :retried(_, :at_once)
+      | :duplicate_race(_, _, _)
+      | :reused(_, _)
+      | :reused_after_crash(_, _, :at_once)
+      | :altered_race(_, _, :copy_runs_first)
+      | :left_to_worker(_, _)
+      | :worker_crashed(_)
+      | :slow_worker(_, _, _)
+      | :interrupted_worker(_, _, _, _) => Sequel { has_extra_copy: true }
+
+    // A request that finishes late, or is left half done, may rightly change what follows.
+    :retried(_, _) | :reused_after_crash(_, _, _) => none
   }
-
-  if has_extra_copy { replay.send_extra_copy() }
-  replay.send_rest()
 }
