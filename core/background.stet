@@ -22,7 +22,7 @@ fn Replay.abandon(edit self, steps: Int, crashes: Bool) -> Client<H> {
 // it again if the handler has crashed.
 pub fn Replay.leave_to_worker(edit self, steps: Int, crashes: Bool) {
   claim @has_judged_since(old self) or fails Endless(_)
-  claim if fails Stopped(_) { not @problems.is_empty() }
+  claim if fails FoundProblems(_) { not @problems.is_empty() }
 
   var original = @abandon(steps, crashes)
   @is_holding = original.answer is none
@@ -55,7 +55,7 @@ pub fn Replay.interrupt_worker(
   mishap: Mishap,
 ) {
   claim @has_judged_since(old self) or fails Endless(_)
-  claim if fails Stopped(_) { not @problems.is_empty() }
+  claim if fails FoundProblems(_) { not @problems.is_empty() }
 
   var original = @abandon(steps, crashes)
   if not @run.wait_for_worker(pause: worker_steps) { panic("those steps were counted") }
@@ -104,7 +104,7 @@ pub fn Replay.crash_worker_after(edit self, steps: Int) {
 // waited for once more.
 pub fn Replay.overtake_worker(edit self, steps: Int, last: Size, waits_again: Bool) {
   claim @has_judged_since(old self) or fails Endless(_)
-  claim if fails Stopped(_) { not @problems.is_empty() }
+  claim if fails FoundProblems(_) { not @problems.is_empty() }
 
   @start_worker(steps)
   first = @run.stall_worker()

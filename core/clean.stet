@@ -3,7 +3,7 @@
 import ./counts { copies, first_repeat }
 import ./handler { Handler, Request }
 import ./period { Period }
-import ./run { Answer, Endless, Limits, Run, TooLate }
+import ./run { Answer, Endless, Limits, Run, OutOfTime }
 import ./states { State }
 
 // Why a script can't be checked. A lone Text is the key of the request at fault.
@@ -202,7 +202,7 @@ fn exchange<H: Handler>(
   } catch e {
     match e {
       Endless(endless) => stuck = endless
-      TooLate(_) => panic("a request is only run within the period that it starts")
+      OutOfTime(_) => panic("a request is only run within the period that it starts")
     }
   }
 

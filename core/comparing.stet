@@ -66,7 +66,7 @@ pub fn Replay.compare(edit self) {
     succeeds == ((old @problems).is_empty() and (old self).matches_clean_run())
   }
 
-  claim if fails Stopped(_) { not @problems.is_empty() }
+  claim if fails FoundProblems(_) { not @problems.is_empty() }
   claim @has_judged_since(old self)
 
   @await_worker()
@@ -78,16 +78,16 @@ fn Replay.await_worker(edit self) {
   claim @run.has_only_worked(old @run)
   claim if succeeds { @run.has_finished_work() }
   claim if not has_worker<H>() { succeeds and identical(self, old self) }
-  claim if fails Stopped(_) { not @problems.is_empty() }
+  claim if fails FoundProblems(_) { not @problems.is_empty() }
 
   if @run.wait_for_worker() { return }
 
   // It's right for it to wait for an attempt or a worker that's held up.
-  if @is_holding { fail TooLate {} }
+  if @is_holding { fail OutOfTime {} }
 
   @problems.push(worker_problem())
   @judge_unfinished()
-  fail Stopped {}
+  fail FoundProblems {}
 }
 
 fn Replay.compare_now(edit self) {
@@ -98,7 +98,7 @@ fn Replay.compare_now(edit self) {
 
   @compare_effects()
   @problems.append(state_problems(@history(), @run.handler.state()))
-  if not @problems.is_empty() { fail Stopped {} }
+  if not @problems.is_empty() { fail FoundProblems {} }
 }
 
 fn Replay.history(self) -> List<Snapshot> {
@@ -160,10 +160,10 @@ fn Replay.judge_answer(edit self, answer: Answer<H.Reply>?, position: Size) {
 // answer that was given has to be judged first.
 fn Replay.stop_if_unanswered(edit self, client: Client<H>, started: Duration) {
   if client.answer is not none { return }
-  if @excuses_silence(client.period, started) { fail TooLate {} }
+  if @excuses_silence(client.period, started) { fail OutOfTime {} }
 
   @problems.push(silence_problem(client.key))
-  fail Stopped {}
+  fail FoundProblems {}
 }
 
 // It's right to make others wait for an attempt that's held up. And a client that came late may

@@ -22,7 +22,7 @@ pub fn Race.copy_steps(self) -> Int? {
 // which aren't all of them, and lets the two race.
 pub fn Replay.race(edit self, body: Size, steps: Int, race: Race) -> Winner {
   claim if (old self).is_new() and @problems.is_empty() and not fails Endless(_) {
-    if (succeeds and result == :impostor) or fails Stopped(_) {
+    if (succeeds and result == :impostor) or fails Skip(_) {
       @has_given_way()
     } else {
       @has_right_steps()
@@ -63,7 +63,7 @@ pub fn Replay.race(edit self, body: Size, steps: Int, race: Race) -> Winner {
   // If the trial's own delays have used up the period, a winner's work isn't blamed for that.
   if @excuses_silence(original.period, resumed)
       and @is_undecided(original, impostor, body, arrived) {
-    fail Stopped {}
+    fail Skip.undecided_race
   }
 
   @problems.append(reuse_problems(impostor.key, impostor.answer, impostor.had_effect))

@@ -13,12 +13,18 @@ import ./late { Forecasts, Outcome, damaged_names, late_problems, repeats_by_wor
 import ./leftovers { Ending, leftover_problem }
 import ./period { Period }
 import ./report { DoubtKind }
-import ./run { Answer, Client, Endless, Limits, Role, Run, TooLate, has_worker }
+import ./run { Answer, Client, Endless, Limits, Role, Run, OutOfTime, has_worker }
 import ./states { changed_names }
 
-// Ends a trial early: once it has shown problems, since going on would only repeat them, once a
-// late retry has made it differ from the clean run, or once there's no time to decide a race.
-pub data Stopped {}
+// Ends a trial that has shown problems, since going on would only repeat them.
+pub data FoundProblems {}
+
+// Ends a trial that has been judged as far as it fairly can be, and can't pass.
+pub type Skip =
+  | unanswered_retry  // A late retry had no answer when the period ended.
+  | different_ending  // It was answered, and may rightly have changed the outcome.
+  | undecided_race    // The period ended while altered contents could still win.
+  | late_request      // The next request would go otherwise just for being sent late.
 
 // Why a trial is a doubt if it's skipped: what differed from the clean run, or who wasn't answered.
 pub data Misgiving { kind: DoubtKind, problems: List<Problem> }
@@ -42,7 +48,6 @@ pub type Replay<H: Handler> {
   // Whether an unfinished attempt or the worker is being held up while others run.
   is_holding: Bool = false,
   pub readonly has_sent_extra_copy: Bool = false,
-  pub readonly has_unanswered_retry: Bool = false,
   // For proofs: what a late retry's effects were judged on.
   late_runs: ProofOnly<LateRuns<H>?> = proof_only(none),
 }
@@ -118,7 +123,7 @@ fn Replay.client_with(self, body: H.Body, role: Role) -> Client<H> {
 // Sends the target, which has to get the clean run's reply.
 pub fn Replay.send_copy(edit self) {
   claim @has_judged_since(old self) or fails Endless(_)
-  claim if fails Stopped(_) { not @problems.is_empty() }
+  claim if fails FoundProblems(_) { not @problems.is_empty() }
 
   var client = @client()
   @finish(edit client, @target)
@@ -148,7 +153,7 @@ pub fn Replay.start_copy(
 // stalls, the requests through `last` are answered before it goes on.
 pub fn Replay.race_duplicate(edit self, steps: Int, race: Race, last: Size) {
   claim @has_judged_since(old self) or fails Endless(_)
-  claim if fails Stopped(_) { not @problems.is_empty() }
+  claim if fails FoundProblems(_) { not @problems.is_empty() }
 
   var original = @start_copy(steps)
   var duplicate = if race is :original_stalls {
@@ -193,7 +198,7 @@ fn Replay.finish_both(edit self, edit first: Client<H>, edit second: Client<H>) 
     @has_judged_since(old self) or fails Endless(_)
   }
 
-  claim if fails Stopped(_) { not @problems.is_empty() }
+  claim if fails FoundProblems(_) { not @problems.is_empty() }
 
   started = @run.now
   @run.persist_both(edit first, edit second)
@@ -214,7 +219,7 @@ fn Replay.overtake(edit self, edit slow: Client<H>, edit fast: Client<H>, last: 
     @has_judged_since(old self) or fails Endless(_)
   }
 
-  claim if fails Stopped(_) { not @problems.is_empty() }
+  claim if fails FoundProblems(_) { not @problems.is_empty() }
 
   @is_holding = true
   @finish(edit fast, @target)
@@ -235,7 +240,7 @@ fn Replay.has_clean_state(self) -> Bool { @run.handler.state() == @clean[@sent -
 pub fn Replay.send_through(edit self, last: Size) {
   claim @has_judged_since(old self) or fails Endless(_)
   claim if succeeds { @sent > last }
-  claim if fails Stopped(_) { not @problems.is_empty() }
+  claim if fails FoundProblems(_) { not @problems.is_empty() }
 
   while @sent <= last {
     invariant @has_judged_since(old self)
@@ -272,7 +277,7 @@ pub spec fn Replay.is_settled(self) -> Bool {
 fn Replay.finish(edit self, edit client: Client<H>, position: Size) {
   claim if (old self).is_on_course() and (old self).has_right_period(old client) { @is_on_course() }
   claim if @is_sending(old client, position) { @has_judged_since(old self) or fails Endless(_) }
-  claim if fails Stopped(_) { not @problems.is_empty() }
+  claim if fails FoundProblems(_) { not @problems.is_empty() }
 
   started = @run.now
   @run.persist(edit client)

@@ -43,8 +43,10 @@ pub fn Replay.retry_late(edit self, steps: Int, timing: Timing) {
 
   // Whether it then passes or is skipped, its effects have been judged.
   claim if (old self).is_new() and is_valid(@clean, @run.limits) and @problems.is_empty() {
-    if succeeds or fails Stopped(_) { @is_excused() }
+    if succeeds or fails Skip(_) { @is_excused() }
   }
+
+  claim if fails FoundProblems(_) { not @problems.is_empty() }
 
   @crash_after(steps)
   spec crashed_at = @run.now
@@ -69,18 +71,17 @@ pub fn Replay.retry_late(edit self, steps: Int, timing: Timing) {
   retried_at = @run.now
   forecasts = Forecasts { after_crash, before_retry: @forecast() }
   seen = @send_behind(ahead, @client())
-  @has_unanswered_retry = seen.answers[0] is none
   prove if (old self).is_new() { @has_emitted(seen.effects) }
   prove if (old self).is_new() and is_valid(@clean, @run.limits) { @has_outcome(seen) }
 
   // A request that's still unanswered may be in the worker's way.
   if seen.is_answered() and not @run.is_worker_done() {
     @problems.push(worker_problem())
-    fail Stopped {}
+    fail FoundProblems {}
   }
 
   key = @clean[@target].request.key
-  waited_in_vain = @has_unanswered_retry and @clean[@target].period.is_early(retried_at)
+  waited_in_vain = seen.answers[0] is none and @clean[@target].period.is_early(retried_at)
 
   // A request that had finished before the crash isn't late, and lateness is no reason to refuse.
   if steps == @clean[@target].steps {
@@ -94,7 +95,9 @@ pub fn Replay.retry_late(edit self, steps: Int, timing: Timing) {
 
   is_like_clean_run = @judge_late(seen, retried_at, forecasts)
   if ahead.is_answered() { @judge_overwrites(newer_work) }
-  if not is_like_clean_run or not @has_clean_state() or not @problems.is_empty() { fail Stopped {} }
+  if not @problems.is_empty() { fail FoundProblems {} }
+  if seen.answers[0] is none { fail Skip.unanswered_retry }
+  if not is_like_clean_run or not @has_clean_state() { fail Skip.different_ending }
 }
 
 // Whether each answer that was given is the clean run's, for the requests from `first` on.
@@ -113,7 +116,7 @@ fn Replay.judge_exactly(edit self, seen: Outcome<H.Reply, H.Effect>) {
 
   for at, answer in seen.answers { @judge_answer(answer, @target + at) }
   if seen.is_answered() { @compare_now() } else { @judge_unfinished() }
-  if not @problems.is_empty() { fail Stopped {} }
+  if not @problems.is_empty() { fail FoundProblems {} }
 }
 
 // Judges a late retry's effects and state, and notes any doubt about how it ended. Returns

@@ -6,7 +6,7 @@ part of replay
 // Returns whether they make any difference to what the worker does.
 pub fn Replay.send_reuse(edit self, body: Size) -> Bool {
   claim @has_judged_since(old self) or fails Endless(_)
-  claim if fails Stopped(_) { not @problems.is_empty() }
+  claim if fails FoundProblems(_) { not @problems.is_empty() }
 
   started = @run.now
   without = @control_run()
@@ -24,7 +24,7 @@ pub fn Replay.send_reuse(edit self, body: Size) -> Bool {
 pub fn Replay.reuse_abandoned(edit self, body: Size, steps: Int, timing: Timing) {
   claim @has_judged_since(old self) or fails Endless(_)
   claim if succeeds { @run.has_finished_work() }
-  claim if fails Stopped(_) { not @problems.is_empty() }
+  claim if fails FoundProblems(_) { not @problems.is_empty() }
 
   @crash_after(steps)
   if @schedule(timing).due is some(time) { @run.work_until(time) }
@@ -70,7 +70,7 @@ pub fn Replay.contest(edit self, body: Size, steps: Int, crashes: Bool) -> Winne
   }
 
   claim if succeeds and result == :impostor and @problems.is_empty() { @run.has_finished_work() }
-  claim if fails Stopped(_) { not @problems.is_empty() }
+  claim if fails FoundProblems(_) { not @problems.is_empty() }
 
   var original = @start_copy(steps, is_watched: true), impostor = @impostor(body)
   was_finished = original.answer is not none

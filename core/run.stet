@@ -100,9 +100,9 @@ pub spec fn Client.shows(self, step: PastStep<H>) -> Bool {
 // An attempt went past the limit on its steps. The worker has no key.
 pub data Endless { key: Text?, max_steps: Int }
 
-// A trial could only go on so late that it would be unfair to the handler, such as after a key's
-// memory period.
-pub data TooLate {}
+// A key's memory period ended before the trial could go on, and the handler isn't to blame for
+// that.
+pub data OutOfTime {}
 
 pub data Limits { memory: Duration, max_steps: Int } where memory > 0s
 
@@ -173,11 +173,11 @@ pub spec fn Run.has_served(self, earlier: Run<H>, first: Client<H>, second: Clie
 
 // Whether no step has been taken since `earlier` if the period was over by then, and if it wasn't,
 // whether it still isn't.
-pub spec fn Run.has_kept_time(self, earlier: Run<H>, period: Period, is_too_late: Bool) -> Bool {
+pub spec fn Run.has_kept_time(self, earlier: Run<H>, period: Period, is_out_of_time: Bool) -> Bool {
   if period.is_over(earlier.now) {
     @record.past.size == earlier.record.past.size and @now == earlier.now
   } else {
-    not period.is_over(@now) and not is_too_late
+    not period.is_over(@now) and not is_out_of_time
   }
 }
 
@@ -218,7 +218,7 @@ pub fn Run.advance(edit self, edit client: Client<H>) {
   claim if client.period.is_over(@now) {
     @record.past.size == old @record.past.size
   } else {
-    never fails TooLate(_)
+    never fails OutOfTime(_)
   }
 
   var taken = 0
@@ -244,7 +244,7 @@ pub fn Run.persist(edit self, edit client: Client<H>) {
 pub fn Run.persist_through(edit self, edit client: Client<H>, period: Period) {
   claim client.continues(old client) and @has_served(old self, client, client)
   claim @has_added_for(old self, client.key)
-  claim if period == client.period { @has_kept_time(old self, period, fails TooLate(_)) }
+  claim if period == client.period { @has_kept_time(old self, period, fails OutOfTime(_)) }
 
   var pacing = Pacing.new()
   loop {
@@ -261,7 +261,7 @@ pub fn Run.persist_both(edit self, edit first: Client<H>, edit second: Client<H>
   claim first.continues(old first) and second.continues(old second)
   claim @has_served(old self, first, second)
   claim if first.period == second.period {
-    @has_kept_time(old self, first.period, fails TooLate(_))
+    @has_kept_time(old self, first.period, fails OutOfTime(_))
   }
 
   var pacing = Pacing.new()
@@ -323,7 +323,7 @@ fn Run.is_watched(self) -> Bool { @trace is not none or @changed is not none }
 type Progress = moved | blocked
 
 // This is the only place where the handler takes a step for a request.
-fn Run.step(edit self, edit client: Client<H>) -> Progress fails TooLate {
+fn Run.step(edit self, edit client: Client<H>) -> Progress fails OutOfTime {
   claim fails
     == (old @now.micros() >= old client.period.start.micros() + old client.period.length.micros())
   claim if fails { identical(self, old self) and identical(client, old client) }
@@ -341,7 +341,7 @@ fn Run.step(edit self, edit client: Client<H>) -> Progress fails TooLate {
     client.continues(old client) and @has_served(old self, client, client)
   }
 
-  if client.period.is_over(@now) { fail TooLate {} }
+  if client.period.is_over(@now) { fail OutOfTime {} }
 
   var call = Call<H.Body, H.Effect>.new(copy client.key, copy client.body, @now)
   before: State? = if client.is_watched or @is_watched() { @handler.state() } else { none }

@@ -19,7 +19,8 @@ pub type Holdup =
 pub fn Replay.play_sequel(edit self, sequel: Sequel) {
   claim @has_judged_since(old self) or fails Endless(_)
   claim if succeeds { @is_settled() and @has_sent_all() }
-  claim if fails Stopped(_) { not @problems.is_empty() }
+  claim if fails Skip(skip) { skip == :late_request and @is_settled() }
+  claim if fails FoundProblems(_) { not @problems.is_empty() }
 
   @compare()
 
@@ -28,7 +29,7 @@ pub fn Replay.play_sequel(edit self, sequel: Sequel) {
   end = changed else @clean.size
   if sequel.has_extra_copy { @send_extra_copy(before: end) }
   @compare_each(before: end)
-  if changed is not none { fail TooLate {} }
+  if changed is not none { fail Skip.late_request }
 }
 
 // Returns the position of the first request that goes otherwise than in the clean run, in a run
@@ -67,7 +68,7 @@ fn Replay.first_changed_by(self, holdup: Holdup) -> Size? {
 fn Replay.send_extra_copy(edit self, before: Size) {
   claim @has_judged_since(old self) or fails Endless(_)
   claim if succeeds and (old self).is_settled() { @is_settled() }
-  claim if fails Stopped(_) { not @problems.is_empty() }
+  claim if fails FoundProblems(_) { not @problems.is_empty() }
 
   // The wait for the worker after the last request in time may outlast the period.
   last = min(last_in_time(@clean, @target), before - 1)
@@ -85,7 +86,7 @@ fn Replay.compare_each(edit self, before: Size) {
   claim @has_judged_since(old self) or fails Endless(_)
   claim if succeeds and (old self).is_settled() { @is_settled() }
   claim if succeeds { @sent >= before }
-  claim if fails Stopped(_) { not @problems.is_empty() }
+  claim if fails FoundProblems(_) { not @problems.is_empty() }
 
   for position in @sent..before {
     @send_through(position)

@@ -30,7 +30,7 @@ fn Replay.schedule(self, timing: Timing) -> Schedule {
       due: period.shortened(spare).last_moment(),
     }
     :after_delay(delay) => {
-      if delay > period.last_moment() - @run.now { fail TooLate {} }
+      if delay > period.last_moment() - @run.now { fail OutOfTime {} }
       due = @run.now + delay
       Schedule { last: last_answered_by(@clean, @target, due), due }
     }
@@ -40,7 +40,7 @@ fn Replay.schedule(self, timing: Timing) -> Schedule {
 // Sends the target, and then a copy with that timing, or else the altered contents at `body`.
 pub fn Replay.send_twice(edit self, timing: Timing, body: Size? = none) {
   claim @has_judged_since(old self) or fails Endless(_)
-  claim if fails Stopped(_) { not @problems.is_empty() }
+  claim if fails FoundProblems(_) { not @problems.is_empty() }
 
   match timing {
     :before_turn => @send_without_turn()
@@ -62,7 +62,7 @@ pub fn Replay.send_twice(edit self, timing: Timing, body: Size? = none) {
 fn Replay.wait_until_due(edit self, timing: Timing) {
   claim if succeeds and timing is :after_delay(delay) { @has_waited(old @run.now, delay) }
   claim @has_judged_since(old self) or fails Endless(_)
-  claim if fails Stopped(_) { not @problems.is_empty() }
+  claim if fails FoundProblems(_) { not @problems.is_empty() }
 
   schedule = @schedule(timing)
   @send_through(schedule.last)

@@ -5,9 +5,11 @@ part trials/plan_claims, trials/planning, trials/playing, trials/reporting, tria
 import ./clean { Exchange, is_valid, last_in_time }
 import ./handler { Handler }
 import ./judge { Problem }
-import ./replay { CrashTiming, Misgiving, Mishap, Race, Replay, Sequel, Stopped, Timing, Winner }
+import ./replay {
+  CrashTiming, Misgiving, Mishap, Race, Replay, Sequel, Skip, FoundProblems, Timing, Winner,
+}
 import ./report { Doubt, DoubtKind, Finding, Report, has_doubt, is_news }
-import ./run { Endless, Limits, TooLate, has_worker }
+import ./run { Endless, Limits, OutOfTime, has_worker }
 
 // `steps` is how many the original takes before it's disturbed, and `body` is a position in the
 // exchange's `other_bodies`. Whoever stalls goes on once the request at `after` is answered, which

@@ -353,7 +353,7 @@ fn Trial.with_enough_time<H: Handler>(
   while spare <= clean[target].period.last_moment() - clean[target].answered_at {
     trial = try @with_spare(spare)
     played = trial.play_out(clean, target, limits)
-    if played.verdict is not :skipped(_) or not played.has_run_out {
+    if played.verdict is not :skipped(_) or not played.needs_more_time {
       return if spare > 0s { trial } else { none }
     }
 

@@ -6,8 +6,8 @@ part of trials
 // misgiving is also a doubt.
 pub type Verdict = passed | failed(List<Problem>) | skipped(Misgiving?)
 
-// A trial that has been played, whether it ran out of time, and the replay as it was left.
-pub data Played<H: Handler> { verdict: Verdict, has_run_out: Bool, replay: Replay<H> }
+// `needs_more_time` says that the trial's copy might have finished if it had been sent earlier.
+pub data Played<H: Handler> { verdict: Verdict, needs_more_time: Bool, replay: Replay<H> }
 
 pub fn Trial.play_out<H: Handler>(
   self,
@@ -48,13 +48,14 @@ pub fn Trial.play_out<H: Handler>(
 
   var replay = Replay.new(clean, target, limits)
   if is_traced { replay.start_tracing() }
-  var has_ended = true, has_run_out = false
+  var has_ended = true, needs_more_time = false
   @play(edit replay) catch e {
     has_ended = false
     match e {
-      Stopped(_) => has_run_out = replay.has_unanswered_retry
-      TooLate(_) => {
-        has_run_out = true
+      FoundProblems(_) => {}
+      Skip(skip) => needs_more_time = skip == :unanswered_retry
+      OutOfTime(_) => {
+        needs_more_time = true
         replay.judge_unfinished()
       }
       Endless(endless) => replay.judge_endless(endless)
@@ -69,7 +70,7 @@ pub fn Trial.play_out<H: Handler>(
     :skipped(replay.misgiving)
   }
 
-  Played { verdict, has_run_out, replay }
+  Played { verdict, needs_more_time, replay }
 }
 
 spec fn Trial.has_ended_cleanly<H: Handler>(self, replay: Replay<H>) -> Bool {
@@ -86,24 +87,24 @@ fn Trial.play<H: Handler>(self, edit replay: Replay<H>) {
   claim if (old replay).is_new() and replay.problems.is_empty() {
     if succeeds {
       @has_ended_cleanly(replay)
-    } else if fails TooLate(_) {
+    } else if fails OutOfTime(_) {
       @is_late_retry() or replay.has_right_steps()
-    } else if fails Stopped(_) {
-      @is_late_retry() or replay.has_given_way()
+    } else if fails Skip(_) {
+      @is_late_retry()
+        or (@holds_up_contest() and replay.has_given_way())
+        or (replay.has_no_extra_effect() and replay.has_right_steps())
     }
   }
 
   claim if (old replay).is_new() and (old replay).is_on_course() and replay.problems.is_empty() {
-    if @is_late_retry() and (succeeds or fails Stopped(_)) { replay.is_excused() }
+    if @is_late_retry() and (succeeds or fails Skip(_)) { replay.is_excused() }
   }
 
   claim if (old replay).is_new() and succeeds and replay.problems.is_empty() {
     replay.has_finished_work()
   }
 
-  claim if fails Stopped(_) {
-    @is_late_retry() or @holds_up_contest() or not replay.problems.is_empty()
-  }
+  claim if fails FoundProblems(_) { not replay.problems.is_empty() }
 
   // If altered contents win, the clean run says nothing about what should follow.
   winner = @disturb(edit replay)
