@@ -1,4 +1,4 @@
-// The races with altered contents in which they're interrupted too, or either copy stalls.
+// The ways in which a copy can race a running original, and the moves that race an exact duplicate.
 
 part of replay
 
@@ -18,64 +18,8 @@ pub fn Race.copy_steps(self) -> Int? {
   }
 }
 
-// Sends the target's key with different contents after the original has taken that many steps,
-// which aren't all of them, and lets the two race.
-pub fn Replay.race(edit self, body: Size, steps: Int, race: Race) -> Winner {
-  claim if (old self).is_new() and @problems.is_empty() and not fails Endless(_) {
-    if (succeeds and result == :impostor) or fails Skip(_) {
-      @has_given_way()
-    } else {
-      @has_right_steps()
-    }
-  }
-
-  claim if succeeds and result == :impostor and @problems.is_empty() { @run.has_finished_work() }
-
-  var original = @start_copy(steps, is_watched: true), impostor = @impostor(body)
-  arrived = @run.now
-  without = @control_run()
-  if race.copy_steps() is some(depth) { impostor.pause = :at_depth(depth) }
-  @run.persist(edit impostor)
-  impostor.pause = none
-
-  // The original's own work could hide theirs, so they're looked at before it goes on.
-  var leftover = @leftover_so_far(original, impostor, without)
-  if race is :copy_stalls(_) { @run.persist(edit original) }
-  @is_holding = match race {
-    :original_stalls => impostor.answer is none
-    :copy_runs_first | :copy_hands_back(_) => false
-    :copy_stalls(_) => original.answer is none and not has_acted_in_vain(original, impostor, @run)
-  }
-
-  resumed = @run.now
-  if not @is_holding {
-    // Once the original is answered, any steps that follow are theirs alone.
-    without_the_rest = if original.answer is none { none } else { @control_run() }
-    @run.persist_both(edit original, edit impostor)
-    leftover = leftover else @leftovers(impostor, without_the_rest).problem
-  }
-
-  if has_won(impostor, original) {
-    @judge_loser(body, arrived)
-    return :impostor
-  }
-
-  // If the trial's own delays have used up the period, a winner's work isn't blamed for that.
-  if @excuses_silence(original.period, resumed)
-      and @is_undecided(original, impostor, body, arrived) {
-    fail Skip.undecided_race
-  }
-
-  @problems.append(reuse_problems(impostor.key, impostor.answer, impostor.had_effect))
-  if leftover is some(problem) { @problems.push(problem) }
-  @judge_answer(original.answer, @target)
-  @stop_if_unanswered(impostor, resumed)
-  @stop_if_unanswered(original, resumed)
-  :original
-}
-
-// Counts the stages that a copy gets past while the original stalls after that many steps. Those
-// include any that it only reaches by waiting, as it does for a lease.
+// Counts the stages that a duplicate gets past, or else the altered contents at `body`, while the
+// original stalls after that many steps. Those include any that it only reaches by waiting.
 pub fn Replay.count_pauses(edit self, steps: Int, body: Size?) -> Int {
   _ = @start_copy(steps)
   var client = if body is some(altered) {
@@ -88,62 +32,81 @@ pub fn Replay.count_pauses(edit self, steps: Int, body: Size?) -> Int {
   client.furthest
 }
 
-// Whether a race is unfinished, the altered contents may still win it, and there's been no effect
-// that they wouldn't have alone.
-fn Replay.is_undecided(
-  self,
-  original: Client<H>,
-  impostor: Client<H>,
-  body: Size,
-  arrived: Duration,
-) -> Bool {
-  claim if result { can_win(impostor, original) }
+// Sends a duplicate after the original has taken that many steps, and lets the two race. If either
+// stalls, the requests through `last` are answered before it goes on.
+pub fn Replay.race_duplicate(edit self, steps: Int, race: Race, last: Size) {
+  claim @has_judged_since(old self) or fails Endless(_)
+  claim if fails FoundProblems(_) { not @problems.is_empty() }
 
-  if original.answer is not none and impostor.answer is not none { return false }
-  if would_lose(impostor, original, @run) { return false }
-  alone = @ending_alone(body, arrived) else return true
-  miscounts(alone.effects, @run.all_effects()).all((_, counts) => counts.actual < counts.expected)
+  var original = @start_copy(steps)
+  var duplicate = if race is :original_stalls {
+    @client()
+  } else {
+    @start_duplicate(race.copy_steps())
+  }
+
+  match race {
+    :copy_runs_first | :copy_hands_back(_) => @finish_both(edit original, edit duplicate)
+    :original_stalls => @overtake(slow: edit original, fast: edit duplicate, last: last)
+    :copy_stalls(_) => @overtake(slow: edit duplicate, fast: edit original, last: last)
+  }
 }
 
-// Returns the work that altered contents have left for the worker. While they're half done, they
-// may rightly keep it from the original's work, or win by having it finish their own.
-fn Replay.leftover_so_far(
-  self,
-  original: Client<H>,
-  impostor: Client<H>,
-  control: Run<H>?,
-) -> Problem? {
-  problem = try @leftovers(impostor, control).problem
-  if impostor.answer is not none { return problem }
+// Sends a duplicate, and returns its client once it's at that depth, however long it has to wait.
+// With no depth, it runs until it's answered or first blocked.
+fn Replay.start_duplicate(edit self, depth: Int?) -> Client<H> {
+  claim @has_judged_since(old self) or fails Endless(_)
+  claim if succeeds { @is_copy(result) }
 
-  var run = copy @run
-  is_done = run.wait_for_worker() catch Endless(_) { false }
-  has_worked =
-    run.worker_effects != @run.worker_effects or run.handler.state() != @run.handler.state()
-  if is_done and has_worked and would_lose(impostor, original, run) { problem } else { none }
+  var client = @client()
+  if depth is some(stages) {
+    client.pause = :at_depth(stages)
+    @run.persist(edit client)
+  } else {
+    @run.advance(edit client)
+  }
+
+  @judge_answer(client.answer, @target)
+  client.pause = none
+  client
 }
 
-// Whether altered contents would lose, if both copies went on from there.
-fn would_lose<H: Handler>(
-  take impostor: Client<H>,
-  take original: Client<H>,
-  take run: Run<H>,
-) -> Bool {
-  claim result or can_win(old impostor, old original)
+// Lets two copies finish, the first of them first if it can.
+fn Replay.finish_both(edit self, edit first: Client<H>, edit second: Client<H>) {
+  claim if (old self).is_on_course() and @is_copy(old first) and @is_copy(old second) {
+    @is_on_course()
+  }
 
-  // A race that can't be played out is left as far as it got.
-  run.persist_both(edit original, edit impostor) catch _ {}
-  not can_win(impostor, original)
+  claim if @is_copy(old first) and @is_copy(old second) {
+    @has_judged_since(old self) or fails Endless(_)
+  }
+
+  claim if fails FoundProblems(_) { not @problems.is_empty() }
+
+  started = @run.now
+  @run.persist_both(edit first, edit second)
+  @judge_answer(first.answer, @target)
+  @judge_answer(second.answer, @target)
+  @stop_if_unanswered(first, started)
+  @stop_if_unanswered(second, started)
 }
 
-// Whether the original has had an effect, and would still be refused. Then its wait can't excuse
-// the trial, which goes on to show that.
-fn has_acted_in_vain<H: Handler>(
-  take original: Client<H>,
-  take impostor: Client<H>,
-  take run: Run<H>,
-) -> Bool {
-  if not original.had_effect { return false }
-  run.persist_both(edit original, edit impostor) catch _ {}
-  original.answer is some(:refused)
+// Holds one copy still while another finishes and the requests through `last` are answered, and
+// then lets it go on.
+fn Replay.overtake(edit self, edit slow: Client<H>, edit fast: Client<H>, last: Size) {
+  claim if (old self).is_on_course() and @is_copy(old slow) and @is_copy(old fast) {
+    @is_on_course()
+  }
+
+  claim if @is_copy(old slow) and @is_copy(old fast) {
+    @has_judged_since(old self) or fails Endless(_)
+  }
+
+  claim if fails FoundProblems(_) { not @problems.is_empty() }
+
+  @is_holding = true
+  @finish(edit fast, @target)
+  @send_through(last)
+  @is_holding = false
+  @finish(edit slow, @target)
 }

@@ -1,6 +1,6 @@
 // Sends a script again from one request on, and compares what happens with the clean run.
 
-part background, comparing, period_claims, racing, retrying, reusing, sequel, timing
+part background, comparing, contests, period_claims, racing, retrying, reusing, sequel, timing
 
 import ./clean { Exchange, is_valid, last_answered_by, last_in_time }
 import ./counts { copies, copies_add_up, miscounts }
@@ -147,85 +147,6 @@ pub fn Replay.start_copy(
   @judge_answer(client.answer, @target)
   client.pause = none
   client
-}
-
-// Sends a duplicate after the original has taken that many steps, and lets the two race. If either
-// stalls, the requests through `last` are answered before it goes on.
-pub fn Replay.race_duplicate(edit self, steps: Int, race: Race, last: Size) {
-  claim @has_judged_since(old self) or fails Endless(_)
-  claim if fails FoundProblems(_) { not @problems.is_empty() }
-
-  var original = @start_copy(steps)
-  var duplicate = if race is :original_stalls {
-    @client()
-  } else {
-    @start_duplicate(race.copy_steps())
-  }
-
-  match race {
-    :copy_runs_first | :copy_hands_back(_) => @finish_both(edit original, edit duplicate)
-    :original_stalls => @overtake(slow: edit original, fast: edit duplicate, last: last)
-    :copy_stalls(_) => @overtake(slow: edit duplicate, fast: edit original, last: last)
-  }
-}
-
-// Sends a duplicate, and returns its client once it's at that depth, however long it has to wait.
-// With no depth, it runs until it's answered or first blocked.
-fn Replay.start_duplicate(edit self, depth: Int?) -> Client<H> {
-  claim @has_judged_since(old self) or fails Endless(_)
-  claim if succeeds { @is_copy(result) }
-
-  var client = @client()
-  if depth is some(stages) {
-    client.pause = :at_depth(stages)
-    @run.persist(edit client)
-  } else {
-    @run.advance(edit client)
-  }
-
-  @judge_answer(client.answer, @target)
-  client.pause = none
-  client
-}
-
-// Lets two copies finish, the first of them first if it can.
-fn Replay.finish_both(edit self, edit first: Client<H>, edit second: Client<H>) {
-  claim if (old self).is_on_course() and @is_copy(old first) and @is_copy(old second) {
-    @is_on_course()
-  }
-
-  claim if @is_copy(old first) and @is_copy(old second) {
-    @has_judged_since(old self) or fails Endless(_)
-  }
-
-  claim if fails FoundProblems(_) { not @problems.is_empty() }
-
-  started = @run.now
-  @run.persist_both(edit first, edit second)
-  @judge_answer(first.answer, @target)
-  @judge_answer(second.answer, @target)
-  @stop_if_unanswered(first, started)
-  @stop_if_unanswered(second, started)
-}
-
-// Holds one copy still while another finishes and the requests through `last` are answered, and
-// then lets it go on.
-fn Replay.overtake(edit self, edit slow: Client<H>, edit fast: Client<H>, last: Size) {
-  claim if (old self).is_on_course() and @is_copy(old slow) and @is_copy(old fast) {
-    @is_on_course()
-  }
-
-  claim if @is_copy(old slow) and @is_copy(old fast) {
-    @has_judged_since(old self) or fails Endless(_)
-  }
-
-  claim if fails FoundProblems(_) { not @problems.is_empty() }
-
-  @is_holding = true
-  @finish(edit fast, @target)
-  @send_through(last)
-  @is_holding = false
-  @finish(edit slow, @target)
 }
 
 pub fn Replay.crash_after(edit self, steps: Int) {

@@ -123,12 +123,9 @@ fn Trial.disturb<H: Handler>(self, edit replay: Replay<H>) -> Winner {
     :retried(steps, timing) => replay.retry_late(steps, timing)
     :duplicate_race(steps, race, after) => replay.race_duplicate(steps, race, after)
     :reused(body, timing) => replay.send_twice(timing, body)
-    :reused_after_crash(body, steps, :at_once) =>
-      winner = replay.contest(body, steps, crashes: true)
+    :reused_after_crash(body, steps, :at_once) => winner = replay.contest(body, steps, :after_crash)
     :reused_after_crash(body, steps, timing) => replay.reuse_abandoned(body, steps, timing)
-    :altered_race(body, steps, :copy_runs_first) =>
-      winner = replay.contest(body, steps, crashes: false)
-    :altered_race(body, steps, race) => winner = replay.race(body, steps, race)
+    :altered_race(body, steps, race) => winner = replay.contest(body, steps, :while_running(race))
     :left_to_worker(steps, crashes) => replay.leave_to_worker(steps, crashes)
     :worker_crashed(steps) => replay.crash_worker_after(steps)
     :slow_worker(steps, after, waits_again) => replay.overtake_worker(steps, after, waits_again)
