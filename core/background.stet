@@ -6,14 +6,14 @@ part of replay
 fn Replay.send_without_turn(edit self) {
   claim @has_judged_since(old self) or fails Endless(_)
 
-  _ = @start_copy(@clean[@target].steps)
+  _ = @start_copy(:after_steps(@clean[@target].steps))
 }
 
 // Stalls the target after that many steps, or crashes the handler then. Returns the attempt.
 fn Replay.abandon(edit self, steps: Int, crashes: Bool) -> Client<H> {
   // After a stall, the turn that follows a blocked step is left to the wait for the worker, where
   // it can be interrupted.
-  original = @start_copy(steps, pauses_before_turn: not crashes)
+  original = @start_copy(if crashes { :after_steps(steps) } else { :before_turn(steps) })
   if crashes { @run.crash() }
   original
 }

@@ -44,7 +44,7 @@ pub fn Replay.contest(edit self, body: Size, steps: Int, contest: Contest) -> Wi
   claim if fails FoundProblems(_) { not @problems.is_empty() }
   claim if fails Skip(_) { contest.is_held_up() }
 
-  var original = @start_copy(steps, is_watched: true), impostor = @impostor(body)
+  var original = @start_copy(:after_steps(steps), is_watched: true), impostor = @impostor(body)
   arrived = @run.now
 
   // A crash may follow the original's last step. It then keeps the key, whatever its retry is told.
@@ -103,11 +103,8 @@ fn Replay.give_head_start(
   match contest {
     :after_crash | :while_running(:original_stalls) => @run.persist(edit impostor)
     :while_running(:copy_runs_first) => @run.advance(edit impostor)
-    :while_running(:copy_hands_back(depth) | :copy_stalls(depth)) => {
-      impostor.pause = :at_depth(depth)
-      @run.persist(edit impostor)
-      impostor.pause = none
-    }
+    :while_running(:copy_hands_back(depth) | :copy_stalls(depth)) =>
+      @run.persist(edit impostor, :at_depth(depth))
   }
 
   problem = try @leftovers(impostor, without).problem

@@ -10,18 +10,10 @@ pub type Race =
   | copy_hands_back(copy_steps: Int)  // The original then goes on first, if it can.
   | copy_stalls(copy_steps: Int)      // The copy goes on once the original is answered.
 
-// Returns how far the copy gets before the trial pauses it, if it does.
-pub fn Race.copy_steps(self) -> Int? {
-  match self {
-    :copy_runs_first | :original_stalls => none
-    :copy_hands_back(steps) | :copy_stalls(steps) => steps
-  }
-}
-
 // Counts the stages that a duplicate gets past, or else the altered contents at `body`, while the
 // original stalls after that many steps. Those include any that it only reaches by waiting.
 pub fn Replay.count_pauses(edit self, steps: Int, body: Size?) -> Int {
-  _ = @start_copy(steps)
+  _ = @start_copy(:after_steps(steps))
   var client = if body is some(altered) {
     Client { ..@impostor(altered), is_watched: false }
   } else {
@@ -38,13 +30,7 @@ pub fn Replay.race_duplicate(edit self, steps: Int, race: Race, last: Size) {
   claim @has_judged_since(old self) or fails Endless(_)
   claim if fails FoundProblems(_) { not @problems.is_empty() }
 
-  var original = @start_copy(steps)
-  var duplicate = if race is :original_stalls {
-    @client()
-  } else {
-    @start_duplicate(race.copy_steps())
-  }
-
+  var original = @start_copy(:after_steps(steps)), duplicate = @start_duplicate(race)
   match race {
     :copy_runs_first | :copy_hands_back(_) => @finish_both(edit original, edit duplicate)
     :original_stalls => @overtake(slow: edit original, fast: edit duplicate, last: last)
@@ -52,22 +38,19 @@ pub fn Replay.race_duplicate(edit self, steps: Int, race: Race, last: Size) {
   }
 }
 
-// Sends a duplicate, and returns its client once it's at that depth, however long it has to wait.
-// With no depth, it runs until it's answered or first blocked.
-fn Replay.start_duplicate(edit self, depth: Int?) -> Client<H> {
+// Returns a duplicate's client, as far on as it gets before the two copies are finished.
+fn Replay.start_duplicate(edit self, race: Race) -> Client<H> {
   claim @has_judged_since(old self) or fails Endless(_)
   claim if succeeds { @is_copy(result) }
 
   var client = @client()
-  if depth is some(stages) {
-    client.pause = :at_depth(stages)
-    @run.persist(edit client)
-  } else {
-    @run.advance(edit client)
+  match race {
+    :copy_runs_first => @run.advance(edit client)
+    :original_stalls => {}
+    :copy_hands_back(depth) | :copy_stalls(depth) => @run.persist(edit client, :at_depth(depth))
   }
 
   @judge_answer(client.answer, @target)
-  client.pause = none
   client
 }
 

@@ -13,7 +13,7 @@ import ./late { Forecasts, Outcome, damaged_names, late_problems, repeats_by_wor
 import ./leftovers { Ending, leftover_problem }
 import ./period { Period }
 import ./report { DoubtKind }
-import ./run { Answer, Client, Endless, Limits, Role, Run, OutOfTime, has_worker }
+import ./run { Answer, Client, Endless, Limits, Pause, Role, Run, OutOfTime, has_worker }
 import ./states { changed_names }
 
 // Ends a trial that has shown problems, since going on would only repeat them.
@@ -129,28 +129,22 @@ pub fn Replay.send_copy(edit self) {
   @finish(edit client, @target)
 }
 
-// Sends the target, and returns its client once the attempt has taken that many steps.
-pub fn Replay.start_copy(
-  edit self,
-  steps: Int,
-  is_watched: Bool = false,
-  pauses_before_turn: Bool = false,
-) -> Client<H> {
+// Sends the target, and returns its client once the attempt is paused, however long it has to wait.
+pub fn Replay.start_copy(edit self, pause: Pause, is_watched: Bool = false) -> Client<H> {
   claim @has_judged_since(old self) or fails Endless(_)
   claim identical(@run.record.taken, old @run.record.taken)
   claim @run.has_added_for(old @run, @clean[@target].request.key)
   claim if succeeds { @is_copy(result) and result.is_watched == is_watched }
   claim if succeeds { @run.has_served(old @run, result, result) }
 
-  var client = Client { ..@client(), pause: :after_steps(steps), pauses_before_turn, is_watched }
-  @run.persist(edit client)
+  var client = Client { ..@client(), is_watched }
+  @run.persist(edit client, pause)
   @judge_answer(client.answer, @target)
-  client.pause = none
   client
 }
 
 pub fn Replay.crash_after(edit self, steps: Int) {
-  _ = @start_copy(steps)
+  _ = @start_copy(:after_steps(steps))
   @run.crash()
 }
 

@@ -15,9 +15,11 @@ pub type Answer<Reply: Owned> = reply(Reply) | refused
 // Which sending of a key this is. The original is copy 1, and an impostor has different contents.
 pub type Role = copy_number(Int) | impostor
 
-// Where an attempt is held still: once its client has taken that many steps, counting those that
-// were blocked, or once it has gone on to a next stage that many times.
-pub type Pause = after_steps(Int) | at_depth(Int)
+// Where an attempt is held still. Its client's steps include those that were blocked.
+pub type Pause =
+  | after_steps(Int)         // If the last of them was blocked, the worker first has its turn.
+  | before_turn(steps: Int)  // The same, but ahead of that turn.
+  | at_depth(Int)            // Once the attempt has gone on to a next stage that many times.
 
 // Someone who has sent a request, and the attempt that the handler is making at it.
 pub data Client<H: Handler> {
@@ -33,23 +35,18 @@ pub data Client<H: Handler> {
   furthest: Int = 0,
   // How many effects the run held each time that an attempt was turned away as busy.
   attempt_ends: List<Size> = [],
-  pause: Pause? = none,
-  // Whether a pause after a blocked step comes before the worker's turn.
-  pauses_before_turn: Bool = false,
   // Whether any of its steps has had an outside effect or changed the state. That can only be
   // relied on if the client is watched, since reading the state at every step is slow.
   is_watched: Bool = false,
   had_effect: Bool = false,
 }
 
-pub fn Client.is_active(self) -> Bool {
-  @answer is none and @pause != :after_steps(@steps) and @pause != :at_depth(@depth)
-}
-
-// An attempt that's paused at its last step hasn't sent its answer, so a crash can still come
-// first.
-fn Client.has_answer_on_its_way(self) -> Bool {
-  @answer is not none and @pause != :after_steps(@steps)
+fn Client.is_paused(self, pause: Pause?) -> Bool {
+  match pause {
+    none => false
+    some(:after_steps(steps) | :before_turn(steps)) => @steps == steps
+    some(:at_depth(depth)) => @depth == depth
+  }
 }
 
 fn Client.name(self) -> Text {
@@ -212,7 +209,7 @@ pub fn Run.first_client(self, request: Request<H.Body>) -> Client<H> {
 
 // Runs a client's attempt until it's answered, paused or blocked. Unless it's just paused, the
 // worker then has a turn.
-pub fn Run.advance(edit self, edit client: Client<H>) {
+pub fn Run.advance(edit self, edit client: Client<H>, pause: Pause? = none) {
   claim client.continues(old client) and @has_served(old self, client, client)
   claim @has_added_for(old self, client.key)
   claim if client.period.is_over(@now) {
@@ -222,26 +219,35 @@ pub fn Run.advance(edit self, edit client: Client<H>) {
   }
 
   var taken = 0
-  while client.is_active() {
+  while client.answer is none and not client.is_paused(pause) {
     if taken >= @limits.max_steps {
       fail Endless { key: client.key, max_steps: @limits.max_steps }
     }
 
     progress = @step(edit client)
-    if client.pauses_before_turn and client.pause == :after_steps(client.steps) { return }
-    if progress is :blocked or client.has_answer_on_its_way() { @give_turn() }
-    if progress is :blocked { return }
+    if progress is :blocked {
+      if pause != :before_turn(client.steps) { @give_turn() }
+      return
+    }
+
+    // An attempt that's paused at its last step hasn't sent its answer, so a crash can come first.
+    if client.answer is not none and not client.is_paused(pause) { @give_turn() }
     taken += 1
   }
 }
 
 // Tries again whenever the client is blocked, for as long as its key's memory period lasts.
-pub fn Run.persist(edit self, edit client: Client<H>) {
-  @persist_through(edit client, client.period)
+pub fn Run.persist(edit self, edit client: Client<H>, pause: Pause? = none) {
+  @persist_through(edit client, client.period, pause)
 }
 
 // Does the same, but only for as long as that period lasts.
-pub fn Run.persist_through(edit self, edit client: Client<H>, period: Period) {
+pub fn Run.persist_through(
+  edit self,
+  edit client: Client<H>,
+  period: Period,
+  pause: Pause? = none,
+) {
   claim client.continues(old client) and @has_served(old self, client, client)
   claim @has_added_for(old self, client.key)
   claim if period == client.period { @has_kept_time(old self, period, fails OutOfTime(_)) }
@@ -250,9 +256,10 @@ pub fn Run.persist_through(edit self, edit client: Client<H>, period: Period) {
   loop {
     invariant if period == client.period { @has_kept_time(old self, period, false) }
 
-    @advance(edit client)
+    @advance(edit client, pause)
+    if client.answer is not none or client.is_paused(pause) { return }
     progress = client.furthest + if @follows_worker { @worker_progress() } else { 0 }
-    if not client.is_active() or not @back_off(edit pacing, period, progress) { return }
+    if not @back_off(edit pacing, period, progress) { return }
   }
 }
 
@@ -271,7 +278,7 @@ pub fn Run.persist_both(edit self, edit first: Client<H>, edit second: Client<H>
 
     @advance(edit first)
     @advance(edit second)
-    if not first.is_active() or not second.is_active() { break }
+    if first.answer is not none or second.answer is not none { break }
     if not @back_off(edit pacing, first.period, first.furthest + second.furthest) { return }
   }
 

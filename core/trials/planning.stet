@@ -307,7 +307,7 @@ fn abandonments<H: Handler>(clean: [Exchange<H>], target: Size, limits: Limits) 
     }
 
     var replay = Replay.new(clean, target, limits)
-    original = replay.start_copy(steps, is_watched: true) catch _ {
+    original = replay.start_copy(:after_steps(steps), is_watched: true) catch _ {
       panic("the original goes as it did in the clean run")
     }
 
