@@ -25,9 +25,7 @@ pub fn Replay.leave_to_worker(edit self, steps: Int, crashes: Bool) {
   claim if fails FoundProblems(_) { not @problems.is_empty() }
 
   var original = @abandon(steps, crashes)
-  @is_holding = original.answer is none
-  @await_worker()
-  @is_holding = false
+  @await_worker(if original.answer is none { :another_is_held } else { :nothing })
   if crashes { @send_copy() } else { @finish(edit original, @target) }
 }
 
@@ -60,28 +58,25 @@ pub fn Replay.interrupt_worker(
   var original = @abandon(steps, crashes)
   if not @run.wait_for_worker(pause: worker_steps) { panic("those steps were counted") }
 
-  @is_holding = true
   match mishap {
     :crash => @run.crash()
     :crash_and_wait => {
       @run.crash()
-      @await_worker()
+      @await_worker(:another_is_held)
     }
-    :stall_for_request => @run.is_worker_held = true
+    :stall_for_request => {}
     :stall_for_second => {
       first = @run.stall_worker()
-      @await_worker()
+      @await_worker(:another_is_held)
       @run.resume_worker(first)
-      @await_worker()
+      @await_worker(:another_is_held)
     }
   }
 
   // Only a worker that's still stalled is in the request's way.
-  @is_holding = @run.is_worker_held
+  meanwhile: Meanwhile = if mishap == :stall_for_request { :no_worker_runs } else { :nothing }
   is_lost = crashes or mishap is :crash | :crash_and_wait
-  if is_lost { @send_copy() } else { @finish(edit original, @target) }
-  @is_holding = false
-  @run.is_worker_held = false
+  if is_lost { @send_copy(meanwhile) } else { @finish(edit original, @target, meanwhile) }
 }
 
 // Sends the target, and holds the worker still once it has taken that many steps after the answer.
@@ -108,10 +103,8 @@ pub fn Replay.overtake_worker(edit self, steps: Int, last: Size, waits_again: Bo
 
   @start_worker(steps)
   first = @run.stall_worker()
-  @is_holding = true
-  @await_worker()
-  @send_through(last)
-  if waits_again { @await_worker() }
-  @is_holding = false
+  @await_worker(:another_is_held)
+  @send_through(last, :another_is_held)
+  if waits_again { @await_worker(:another_is_held) }
   @run.resume_worker(first)
 }

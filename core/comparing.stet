@@ -60,7 +60,7 @@ spec fn Replay.has_judged_since(self, earlier: Replay<H>) -> Bool {
 }
 
 // Waits for the worker, and fails unless all that has happened by then matches the clean run.
-pub fn Replay.compare(edit self) {
+fn Replay.compare(edit self, meanwhile: Meanwhile = :nothing) {
   claim if succeeds { @is_settled() }
   claim if not has_worker<H>() {
     succeeds == ((old @problems).is_empty() and (old self).matches_clean_run())
@@ -69,21 +69,19 @@ pub fn Replay.compare(edit self) {
   claim if fails FoundProblems(_) { not @problems.is_empty() }
   claim @has_judged_since(old self)
 
-  @await_worker()
+  @await_worker(meanwhile)
   @compare_now()
 }
 
 // Ends the trial if the worker is never done.
-fn Replay.await_worker(edit self) {
+fn Replay.await_worker(edit self, meanwhile: Meanwhile = :nothing) {
   claim @run.has_only_worked(old @run)
   claim if succeeds { @run.has_finished_work() }
   claim if not has_worker<H>() { succeeds and identical(self, old self) }
   claim if fails FoundProblems(_) { not @problems.is_empty() }
 
   if @run.wait_for_worker() { return }
-
-  // It's right for it to wait for an attempt or a worker that's held up.
-  if @is_holding { fail OutOfTime {} }
+  if is_in_the_way(meanwhile) { fail OutOfTime {} }
 
   @problems.push(worker_problem())
   @judge_unfinished()
@@ -158,16 +156,26 @@ fn Replay.judge_answer(edit self, answer: Answer<H.Reply>?, position: Size) {
 
 // Ends the trial if a client that has been trying since `started` never got an answer. So each
 // answer that was given has to be judged first.
-fn Replay.stop_if_unanswered(edit self, client: Client<H>, started: Duration) {
+fn Replay.stop_if_unanswered(
+  edit self,
+  client: Client<H>,
+  started: Duration,
+  meanwhile: Meanwhile = :nothing,
+) {
   if client.answer is not none { return }
-  if @excuses_silence(client.period, started) { fail OutOfTime {} }
+  if excuses_silence(client.period, started, meanwhile) { fail OutOfTime {} }
 
   @problems.push(silence_problem(client.key))
   fail FoundProblems {}
 }
 
-// It's right to make others wait for an attempt that's held up. And a client that came late may
-// have run out of time during an ordinary wait.
-fn Replay.excuses_silence(self, period: Period, started: Duration) -> Bool {
-  @is_holding or not period.is_early(started)
+// A client that came late may have run out of time during an ordinary wait.
+fn excuses_silence(period: Period, started: Duration, meanwhile: Meanwhile) -> Bool {
+  is_in_the_way(meanwhile) or not period.is_early(started)
+}
+
+// It's right to wait for whatever the trial itself is holding up.
+table is_in_the_way(meanwhile: Meanwhile) -> Bool {
+  :another_is_held or :no_worker_runs => true
+  :nothing or :job_is_running         => false
 }

@@ -59,8 +59,8 @@ pub fn Replay.contest(edit self, body: Size, steps: Int, contest: Contest) -> Wi
   if contest is :while_running(:copy_stalls(_)) { @run.persist(edit original) }
 
   resumed = @run.now
-  @is_holding = @is_at_standstill(original, impostor, contest)
-  if not @is_holding {
+  is_at_standstill = @is_at_standstill(original, impostor, contest)
+  if not is_at_standstill {
     // If the original was answered while they were held, any steps that follow are theirs alone.
     is_overtaken = contest.is_held_up() and original.answer is not none
     without_the_rest = if is_overtaken { @control_run() } else { none }
@@ -73,9 +73,11 @@ pub fn Replay.contest(edit self, body: Size, steps: Int, contest: Contest) -> Wi
     return :impostor
   }
 
+  meanwhile: Meanwhile = if is_at_standstill { :another_is_held } else { :nothing }
+
   // If the trial's own delays have used up the period, a winner's work isn't blamed for that.
   if contest.is_held_up()
-      and @excuses_silence(original.period, resumed)
+      and excuses_silence(original.period, resumed, meanwhile)
       and @is_undecided(original, impostor, body, arrived) {
     fail Skip.undecided_race
   }
@@ -87,8 +89,8 @@ pub fn Replay.contest(edit self, body: Size, steps: Int, contest: Contest) -> Wi
   if contest is :after_crash { @doubt_if_unanswered(impostor, arrived) }
 
   // They may have had to wait for an unfinished original, so that time isn't counted.
-  @stop_if_unanswered(impostor, if was_finished { arrived } else { resumed })
-  @stop_if_unanswered(original, resumed)
+  @stop_if_unanswered(impostor, if was_finished { arrived } else { resumed }, meanwhile)
+  @stop_if_unanswered(original, resumed, meanwhile)
   :original
 }
 

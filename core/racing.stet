@@ -87,9 +87,7 @@ fn Replay.overtake(edit self, edit slow: Client<H>, edit fast: Client<H>, last: 
 
   claim if fails FoundProblems(_) { not @problems.is_empty() }
 
-  @is_holding = true
-  @finish(edit fast, @target)
-  @send_through(last)
-  @is_holding = false
+  @finish(edit fast, @target, :another_is_held)
+  @send_through(last, :another_is_held)
   @finish(edit slow, @target)
 }

@@ -13,7 +13,7 @@ import ./late { Forecasts, Outcome, damaged_names, late_problems, repeats_by_wor
 import ./leftovers { Ending, leftover_problem }
 import ./period { Period }
 import ./report { DoubtKind }
-import ./run { Answer, Client, Endless, Limits, Pause, Role, Run, OutOfTime, has_worker }
+import ./run { Answer, Client, Endless, Limits, Meanwhile, Pause, Role, Run, OutOfTime, has_worker }
 import ./states { changed_names }
 
 // Ends a trial that has shown problems, since going on would only repeat them.
@@ -45,8 +45,6 @@ pub type Replay<H: Handler> {
   copies: Int = 0,
   pub readonly problems: List<Problem> = [],
   pub readonly misgiving: Misgiving? = none,
-  // Whether an unfinished attempt or the worker is being held up while others run.
-  is_holding: Bool = false,
   pub readonly has_sent_extra_copy: Bool = false,
   // For proofs: what a late retry's effects were judged on.
   late_runs: ProofOnly<LateRuns<H>?> = proof_only(none),
@@ -121,12 +119,12 @@ fn Replay.client_with(self, body: H.Body, role: Role) -> Client<H> {
 }
 
 // Sends the target, which has to get the clean run's reply.
-pub fn Replay.send_copy(edit self) {
+pub fn Replay.send_copy(edit self, meanwhile: Meanwhile = :nothing) {
   claim @has_judged_since(old self) or fails Endless(_)
   claim if fails FoundProblems(_) { not @problems.is_empty() }
 
   var client = @client()
-  @finish(edit client, @target)
+  @finish(edit client, @target, meanwhile)
 }
 
 // Sends the target, and returns its client once the attempt is paused, however long it has to wait.
@@ -152,7 +150,7 @@ pub fn Replay.crash_after(edit self, steps: Int) {
 fn Replay.has_clean_state(self) -> Bool { @run.handler.state() == @clean[@sent - 1].state_after }
 
 // Sends the later requests, up to and including the one at `last`.
-pub fn Replay.send_through(edit self, last: Size) {
+fn Replay.send_through(edit self, last: Size, meanwhile: Meanwhile = :nothing) {
   claim @has_judged_since(old self) or fails Endless(_)
   claim if succeeds { @sent > last }
   claim if fails FoundProblems(_) { not @problems.is_empty() }
@@ -162,7 +160,7 @@ pub fn Replay.send_through(edit self, last: Size) {
 
     position = @sent
     var client = @next_client()
-    @finish(edit client, position)
+    @finish(edit client, position, meanwhile)
   }
 }
 
@@ -189,13 +187,18 @@ pub spec fn Replay.is_settled(self) -> Bool {
   @problems.is_empty() and @matches_clean_run() and @run.has_finished_work()
 }
 
-fn Replay.finish(edit self, edit client: Client<H>, position: Size) {
+fn Replay.finish(
+  edit self,
+  edit client: Client<H>,
+  position: Size,
+  meanwhile: Meanwhile = :nothing,
+) {
   claim if (old self).is_on_course() and (old self).has_right_period(old client) { @is_on_course() }
   claim if @is_sending(old client, position) { @has_judged_since(old self) or fails Endless(_) }
   claim if fails FoundProblems(_) { not @problems.is_empty() }
 
   started = @run.now
-  @run.persist(edit client)
+  @run.persist(edit client, meanwhile: meanwhile)
   @judge_answer(client.answer, position)
-  @stop_if_unanswered(client, started)
+  @stop_if_unanswered(client, started, meanwhile)
 }

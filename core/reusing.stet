@@ -4,18 +4,18 @@ part of replay
 
 // Sends the target's key with different contents, when it's too late for them to win a race.
 // Returns whether they make any difference to what the worker does.
-pub fn Replay.send_reuse(edit self, body: Size) -> Bool {
+fn Replay.send_reuse(edit self, body: Size, meanwhile: Meanwhile) -> Bool {
   claim @has_judged_since(old self) or fails Endless(_)
   claim if fails FoundProblems(_) { not @problems.is_empty() }
 
   started = @run.now
   without = @control_run()
   var impostor = @impostor(body)
-  @run.persist(edit impostor)
+  @run.persist(edit impostor, meanwhile: meanwhile)
   leftovers = @leftovers(impostor, without)
   @judge_reuse(impostor, leftovers.problem)
   @doubt_if_unanswered(impostor, started)
-  @stop_if_unanswered(impostor, started)
+  @stop_if_unanswered(impostor, started, meanwhile)
   leftovers.has_made_a_difference
 }
 
@@ -29,18 +29,18 @@ pub fn Replay.reuse_abandoned(edit self, body: Size, steps: Int, timing: Timing)
   @crash_after(steps)
   if @schedule(timing).due is some(time) { @run.work_until(time) }
 
-  // They may rightly wait for the retry.
-  @is_holding = true
-  has_made_a_difference = @send_reuse(body)
-  @await_worker()
+  // They and the worker may rightly wait for a retry. That goes for the whole trial, since any
+  // retry comes at the end of the period, and may have no time to finish.
+  has_made_a_difference = @send_reuse(body, :another_is_held)
+  @await_worker(:another_is_held)
 
   // They've only had the worker do what it would do for the original. A retry shows whose it was.
   if has_made_a_difference
       and @problems.is_empty()
       and not @clean[@target].period.is_over(@run.now) {
     @has_sent_extra_copy = true
-    @send_copy()
-    @compare()
+    @send_copy(:another_is_held)
+    @compare(:another_is_held)
   }
 }
 

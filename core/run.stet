@@ -21,6 +21,13 @@ pub type Pause =
   | before_turn(steps: Int)  // The same, but ahead of that turn.
   | at_depth(Int)            // Once the attempt has gone on to a next stage that many times.
 
+// What else is going on while a client is served, or the worker is waited for.
+pub type Meanwhile =
+  | nothing
+  | another_is_held  // An attempt, or the first of two workers, is stalled or was left half done.
+  | no_worker_runs   // The only worker is stalled, so it gets no turns.
+  | job_is_running   // The worker is partway through the job of the client's key.
+
 // Someone who has sent a request, and the attempt that the handler is making at it.
 pub data Client<H: Handler> {
   key: Text,
@@ -126,10 +133,6 @@ pub type Run<H: Handler> {
   pub readonly last_turn: Duration? = none,
   // How many steps they've taken since a request took one, or the handler crashed.
   pub readonly worker_steps: Int = 0,
-  // Whether the worker is stalled, with no second one to take its turns.
-  pub is_worker_held: Bool = false,
-  // Whether a blocked client's delay also starts again whenever the worker gets further.
-  pub follows_worker: Bool = false,
   // A line for each step, if this starts as a list.
   pub trace: List<Text>? = none,
   // The name of each value that a step has changed, if this starts as a set.
@@ -209,7 +212,12 @@ pub fn Run.first_client(self, request: Request<H.Body>) -> Client<H> {
 
 // Runs a client's attempt until it's answered, paused or blocked. Unless it's just paused, the
 // worker then has a turn.
-pub fn Run.advance(edit self, edit client: Client<H>, pause: Pause? = none) {
+pub fn Run.advance(
+  edit self,
+  edit client: Client<H>,
+  pause: Pause? = none,
+  meanwhile: Meanwhile = :nothing,
+) {
   claim client.continues(old client) and @has_served(old self, client, client)
   claim @has_added_for(old self, client.key)
   claim if client.period.is_over(@now) {
@@ -225,20 +233,27 @@ pub fn Run.advance(edit self, edit client: Client<H>, pause: Pause? = none) {
     }
 
     progress = @step(edit client)
-    if progress is :blocked {
-      if pause != :before_turn(client.steps) { @give_turn() }
-      return
-    }
 
     // An attempt that's paused at its last step hasn't sent its answer, so a crash can come first.
-    if client.answer is not none and not client.is_paused(pause) { @give_turn() }
+    is_turn_due = match progress {
+      :blocked => pause != :before_turn(client.steps)
+      :moved => client.answer is not none and not client.is_paused(pause)
+    }
+
+    if is_turn_due and meanwhile != :no_worker_runs { @give_turn() }
+    if progress is :blocked { return }
     taken += 1
   }
 }
 
 // Tries again whenever the client is blocked, for as long as its key's memory period lasts.
-pub fn Run.persist(edit self, edit client: Client<H>, pause: Pause? = none) {
-  @persist_through(edit client, client.period, pause)
+pub fn Run.persist(
+  edit self,
+  edit client: Client<H>,
+  pause: Pause? = none,
+  meanwhile: Meanwhile = :nothing,
+) {
+  @persist_through(edit client, client.period, pause, meanwhile)
 }
 
 // Does the same, but only for as long as that period lasts.
@@ -247,6 +262,7 @@ pub fn Run.persist_through(
   edit client: Client<H>,
   period: Period,
   pause: Pause? = none,
+  meanwhile: Meanwhile = :nothing,
 ) {
   claim client.continues(old client) and @has_served(old self, client, client)
   claim @has_added_for(old self, client.key)
@@ -256,9 +272,13 @@ pub fn Run.persist_through(
   loop {
     invariant if period == client.period { @has_kept_time(old self, period, false) }
 
-    @advance(edit client, pause)
+    @advance(edit client, pause, meanwhile)
     if client.answer is not none or client.is_paused(pause) { return }
-    progress = client.furthest + if @follows_worker { @worker_progress() } else { 0 }
+
+    // If it waits for a job, the worker only gets a turn after each of its tries. Ever longer
+    // delays would leave too few for a job with many waits, so they start again as the worker gets
+    // further.
+    progress = client.furthest + if meanwhile == :job_is_running { @worker_progress() } else { 0 }
     if not @back_off(edit pacing, period, progress) { return }
   }
 }
@@ -324,8 +344,8 @@ pub fn Run.take_effects(edit self) -> List<H.Effect> {
   effects
 }
 
-// Whether the state has to be read around each step.
-fn Run.is_watched(self) -> Bool { @trace is not none or @changed is not none }
+// Whether each step's changes of state are written down, whoever takes it.
+fn Run.notes_changes(self) -> Bool { @trace is not none or @changed is not none }
 
 type Progress = moved | blocked
 
@@ -351,7 +371,7 @@ fn Run.step(edit self, edit client: Client<H>) -> Progress fails OutOfTime {
   if client.period.is_over(@now) { fail OutOfTime {} }
 
   var call = Call<H.Body, H.Effect>.new(copy client.key, copy client.body, @now)
-  before: State? = if client.is_watched or @is_watched() { @handler.state() } else { none }
+  before: State? = if client.is_watched or @notes_changes() { @handler.state() } else { none }
   spec given = call
   spec state_before = @handler.state()
   step = @handler.step(edit call, client.stage)

@@ -51,11 +51,8 @@ pub fn Replay.send_twice(edit self, timing: Timing, body: Size? = none) {
     }
   }
 
-  // If it waits for the job, the worker only gets a turn after each of its tries. Ever longer
-  // delays would leave too few for a job with many waits.
-  @run.follows_worker = timing is :during_work(_)
-  if body is some(altered) { _ = @send_reuse(altered) } else { @send_copy() }
-  @run.follows_worker = false
+  meanwhile: Meanwhile = if timing is :during_work(_) { :job_is_running } else { :nothing }
+  if body is some(altered) { _ = @send_reuse(altered, meanwhile) } else { @send_copy(meanwhile) }
 }
 
 // Sends the later requests that go ahead of a copy with that timing, and waits until it's due.

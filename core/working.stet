@@ -44,12 +44,12 @@ pub spec fn Run.has_only_worked(self, earlier: Run<H>) -> Bool {
     and identical(@effects, earlier.effects)
 }
 
-// Runs the worker until it's done or blocked, unless it's held or has just had its turn. It stops
-// once `worker_steps` reaches `pause`.
+// Runs the worker until it's done or blocked, unless it has just had its turn. It stops once
+// `worker_steps` reaches `pause`.
 pub fn Run.give_turn(edit self, pause: Int? = none) {
   claim @has_only_worked(old self) and @now == old @now
 
-  if not has_worker<H>() or @is_worker_held or @last_turn == @now { return }
+  if not has_worker<H>() or @last_turn == @now { return }
 
   for at in 0..@workers.size {
     // The turn's last step is the last worker's, so it's a `done` if they're all done.
@@ -131,7 +131,7 @@ fn Run.work(edit self, at: Size) -> Progress {
   claim @record.ends_with_done == @workers[at].is_done
 
   var call = WorkerCall<H.Effect>.new(@now)
-  before: State? = if @is_watched() { @handler.state() } else { none }
+  before: State? = if @notes_changes() { @handler.state() } else { none }
   step = @handler.work(edit call, @workers[at].stage)
   @record = proof_only(
     Record { ..@record, emitted: @record.emitted + call.effects, ends_with_done: step is :done }
