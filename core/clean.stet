@@ -3,7 +3,7 @@
 import ./counts { copies, first_repeat }
 import ./handler { Handler, Request }
 import ./period { Period }
-import ./run { Answer, Endless, Limits, Run, OutOfTime }
+import ./run { Answer, Client, Endless, Limits, Run, OutOfTime }
 import ./states { State }
 
 // Why a script can't be checked. A lone Text is the key of the request at fault.
@@ -194,30 +194,8 @@ fn exchange<H: Handler>(
   run.wait_until(run.now + request.pause)
   handler_before = run.handler
   var client = run.first_client(request)
-  var stuck: Endless? = none
-  {
-    if not is_first { run.give_turn() }
-    run.changed = Set<Text>()
-    run.persist(edit client)
-  } catch e {
-    match e {
-      Endless(endless) => stuck = endless
-      OutOfTime(_) => panic("a request is only run within the period that it starts")
-    }
-  }
-
-  // The trials are compared with this run, so none of them could show a repeat that it has too.
-  if first_repeat(run.effects, client.attempt_ends) is some(effect) {
-    fail :repeated_effect(request.key, "{effect}")
-  }
-
-  if stuck is some(endless) {
-    if endless.key is none { fail :endless_worker(request.key) }
-    fail :endless(request.key)
-  }
-
-  answer = client.answer else fail :unanswered(request.key)
-  :reply(reply) = answer else fail :refused(request.key)
+  endless = send_request(edit run, edit client, is_first)
+  reply = clean_reply(client, run.effects, endless)
   answered_at = run.now
   is_done = run.wait_for_worker() catch Endless(_) { fail :endless_worker(request.key) }
   if not is_done { fail :unfinished_worker(request.key) }
@@ -235,6 +213,40 @@ fn exchange<H: Handler>(
     state_after: run.handler.state(),
     changed: run.changed else panic("the changes were noted"),
   }
+}
+
+// Runs a request until it's answered or its period ends, unless it or the worker never stops.
+fn send_request<H: Handler>(edit run: Run<H>, edit client: Client<H>, is_first: Bool) -> Endless? {
+  {
+    if not is_first { run.give_turn() }
+    run.changed = Set<Text>()
+    run.persist(edit client)
+  } catch e {
+    match e {
+      Endless(endless) => return endless
+      OutOfTime(_) => panic("a request is only run within the period that it starts")
+    }
+  }
+
+  none
+}
+
+// Returns a request's reply, or fails with the first of its errors in this order.
+fn clean_reply<H: Handler>(client: Client<H>, effects: [H.Effect], endless: Endless?) -> H.Reply
+    fails ScriptError {
+  // The trials are compared with this run, so none of them could show a repeat that it has too.
+  if first_repeat(effects, client.attempt_ends) is some(effect) {
+    fail :repeated_effect(client.key, "{effect}")
+  }
+
+  if endless is some(culprit) {
+    if culprit.key is none { fail :endless_worker(client.key) }
+    fail :endless(client.key)
+  }
+
+  answer = client.answer else fail :unanswered(client.key)
+  :reply(reply) = answer else fail :refused(client.key)
+  reply
 }
 
 // Returns the position of the last request that's answered within the target's memory period, with

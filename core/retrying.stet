@@ -38,7 +38,7 @@ spec fn Replay.is_clean_outcome(self, outcome: Outcome<H.Reply, H.Effect>) -> Bo
 // Crashes the handler after that many steps, and lets the later requests that are due go before the
 // target's retry. The trial only passes if it matches the clean run, and is skipped if it differs
 // in ways that finishing late may explain.
-pub fn Replay.retry_late(edit self, steps: Int, timing: Timing) {
+pub fn Replay.retry_late(edit self, steps: Int, timing: CrashTiming) {
   claim if succeeds and (old self).is_new() { @is_settled() and @has_right_steps() }
 
   // Whether it then passes or is skipped, its effects have been judged.
@@ -47,6 +47,34 @@ pub fn Replay.retry_late(edit self, steps: Int, timing: Timing) {
   }
 
   claim if fails FoundProblems(_) { not @problems.is_empty() }
+
+  retry = @play_late_retry(steps, timing)
+  @judge_late_retry(retry)
+}
+
+// What was seen while a late retry was played.
+data LateRetry<H: Handler> {
+  // Whether the crash came after the target's last step.
+  had_finished: Bool,
+  sent_at: Duration,
+  // Whether a later request was still blocked then.
+  is_behind_blocked_request: Bool,
+  // The values that it could overwrite.
+  newer_work: Set<Text>,
+  forecasts: Forecasts<H.Effect>,
+  seen: Outcome<H.Reply, H.Effect>,
+}
+
+fn Replay.play_late_retry(edit self, steps: Int, timing: CrashTiming) -> LateRetry<H> {
+  // What it returns is what the handler did.
+  claim if succeeds and (old self).is_new() { @has_emitted(result.seen.effects) }
+  claim if succeeds and (old self).is_new() and is_valid(@clean, @run.limits) {
+    @has_outcome(result.seen)
+  }
+
+  claim if succeeds and (old self).is_new() and @are_right(result.seen.answers, @target) {
+    @has_missed_nothing()
+  }
 
   @crash_after(steps)
   spec crashed_at = @run.now
@@ -68,35 +96,55 @@ pub fn Replay.retry_late(edit self, steps: Int, timing: Timing) {
 
   // The retry is never sent before its delay is up.
   prove if timing is :after_delay(delay) { @has_waited(crashed_at, delay) }
-  retried_at = @run.now
+  sent_at = @run.now
   forecasts = Forecasts { after_crash, before_retry: @forecast() }
   seen = @send_behind(ahead, @client())
-  prove if (old self).is_new() { @has_emitted(seen.effects) }
-  prove if (old self).is_new() and is_valid(@clean, @run.limits) { @has_outcome(seen) }
+  LateRetry {
+    had_finished: steps == @clean[@target].steps,
+    sent_at,
+    is_behind_blocked_request: not ahead.is_answered(),
+    newer_work,
+    forecasts,
+    seen,
+  }
+}
+
+// Ends the trial, unless it matches the clean run.
+fn Replay.judge_late_retry(edit self, retry: LateRetry<H>) {
+  claim identical(@run.record.past, old @run.record.past)
+  claim if succeeds { @are_right(retry.seen.answers, @target) }
+  claim if succeeds and (old self).has_emitted(retry.seen.effects) { @is_settled() }
+  claim if (succeeds or fails Skip(_)) and (old self).has_outcome(retry.seen) { @is_excused() }
+  claim if fails FoundProblems(_) { not @problems.is_empty() }
 
   // A request that's still unanswered may be in the worker's way.
+  seen = retry.seen
   if seen.is_answered() and not @run.is_worker_done() {
     @problems.push(worker_problem())
     fail FoundProblems {}
   }
 
   key = @clean[@target].request.key
-  waited_in_vain = seen.answers[0] is none and @clean[@target].period.is_early(retried_at)
+  answer = seen.answers[0]
+  waited_in_vain = answer is none and @clean[@target].period.is_early(retry.sent_at)
 
   // A request that had finished before the crash isn't late, and lateness is no reason to refuse.
-  if steps == @clean[@target].steps {
-    if waited_in_vain and ahead.is_answered() { @problems.push(silence_problem(key)) }
+  if retry.had_finished {
+    if waited_in_vain and not retry.is_behind_blocked_request {
+      @problems.push(silence_problem(key))
+    }
+
     @judge_exactly(seen)
-  } else if seen.answers[0] is some(:refused) {
-    @judge_answer(seen.answers[0], @target)
+  } else if answer is some(:refused) {
+    @judge_answer(answer, @target)
   } else if waited_in_vain {
     @misgiving = Misgiving.of_silence(:unanswered_retry, "the retry of {key} was never answered")
   }
 
-  is_like_clean_run = @judge_late(seen, retried_at, forecasts)
-  if ahead.is_answered() { @judge_overwrites(newer_work) }
+  is_like_clean_run = @judge_by_both_runs(seen, retry.sent_at, retry.forecasts)
+  if not retry.is_behind_blocked_request { @judge_overwrites(retry.newer_work) }
   if not @problems.is_empty() { fail FoundProblems {} }
-  if seen.answers[0] is none { fail Skip.unanswered_retry }
+  if answer is none { fail Skip.unanswered_retry }
   if not is_like_clean_run or not @has_clean_state() { fail Skip.different_ending }
 }
 
@@ -121,7 +169,7 @@ fn Replay.judge_exactly(edit self, seen: Outcome<H.Reply, H.Effect>) {
 
 // Judges a late retry's effects and state, and notes any doubt about how it ended. Returns
 // whether its effects and replies are the clean run's.
-fn Replay.judge_late(
+fn Replay.judge_by_both_runs(
   edit self,
   seen: Outcome<H.Reply, H.Effect>,
   retried_at: Duration,

@@ -21,7 +21,7 @@ fn Replay.send_reuse(edit self, body: Size, meanwhile: Meanwhile) -> Bool {
 
 // Crashes the handler after that many steps, and sends different contents when they're due, with no
 // request between. Only they are judged, since the original is left half done.
-pub fn Replay.reuse_abandoned(edit self, body: Size, steps: Int, timing: Timing) {
+pub fn Replay.reuse_abandoned(edit self, body: Size, steps: Int, timing: CrashTiming) {
   claim @has_judged_since(old self) or fails Endless(_)
   claim if succeeds { @run.has_finished_work() }
   claim if fails FoundProblems(_) { not @problems.is_empty() }
