@@ -1,8 +1,8 @@
 import sendtwice { Call, Handler, Request, State, Step, check }
-import ./outbox { a_alone }
-import ./plain_till { PlainTill }
-import ./shop { Bug, Locking, Shop, check_shop }
-import ./till { Order, day, first_finding }
+import ./handlers/outbox { a_alone }
+import ./handlers/plain_till { PlainTill }
+import ./handlers/shop { Bug, Locking, Shop, check_shop }
+import ./handlers/till { Order, day, first_finding }
 
 test "each sound way of locking passes" { expect check_shop(each(Locking.all), none).is_safe() }
 

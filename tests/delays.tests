@@ -1,9 +1,9 @@
 // Copies that are sent after the retry delays that the user lists.
 
 import sendtwice { Report, Request, ScriptError, check, verify }
-import ./archive { ArchivingTill, CachingCheckout, CachingTill }
-import ./outbox { a_alone, a_and_b }
-import ./till { first_finding }
+import ./handlers/archive { ArchivingTill, CachingCheckout, CachingTill }
+import ./handlers/outbox { a_alone, a_and_b }
+import ./handlers/till { first_finding }
 
 fn counts(report: Report) -> (Int, Int, Int) { (report.passed, report.failed, report.skipped) }
 

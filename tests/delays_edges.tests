@@ -1,11 +1,11 @@
 // Retry delays among later requests, locks, workers and the end of the memory period.
 
 import sendtwice { Call, Handler, Report, Request, State, Step, check }
-import ./archive { CachingCheckout }
-import ./checkout { Wallet }
-import ./outbox { Outbox, a_alone, a_and_b }
-import ./till { first_finding }
-import ./trap { Fault, Trap }
+import ./handlers/archive { CachingCheckout }
+import ./handlers/checkout { Wallet }
+import ./handlers/outbox { Outbox, a_alone, a_and_b }
+import ./handlers/till { first_finding }
+import ./handlers/trap { Fault, Trap }
 
 // Only a delay sends a copy in the hour's last minute and ahead of c.
 fn check_delayed_trap(trap: Trap, retry_delays: [Duration] = [59m + 10s]) -> Report {

@@ -1,10 +1,10 @@
 // Tries retry delays on generated scripts.
 
 import sendtwice { Call, Handler, Report, Request, State, Step, check }
-import ./archive { CachingCheckout }
-import ./checkout { Checkout, Wallet }
-import ./outbox { Adding, Mailing, Outbox }
-import ./sales { Lock, Sales }
+import ./handlers/archive { CachingCheckout }
+import ./handlers/checkout { Checkout, Wallet }
+import ./handlers/outbox { Adding, Mailing, Outbox }
+import ./handlers/sales { Lock, Sales }
 import ./worker_generated { Lines, Small, script_of }
 
 // There are few values, so that a copy is often due just as a request is answered or a period ends.

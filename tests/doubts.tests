@@ -1,8 +1,8 @@
 // Which skipped trials are shown as doubts, and how.
 
 import sendtwice { Call, Handler, Report, Request, State, Step, check, verify }
-import ./grocer { Ask, Grocer, asking }
-import ./trap { Trap, check_trap }
+import ./handlers/grocer { Ask, Grocer, asking }
+import ./handlers/trap { Trap, check_trap }
 
 const price_change: List<Ask> = [:order(1), :set_price(500)]
 const lone_order: List<Request<Ask>> = [Request { key: "a", body: :order(1), altered: [:order(2)] }]

@@ -1,9 +1,9 @@
 // Checks the doubts about answered late retries, in every mix of outcomes and on generated scripts.
 
 import sendtwice { Call, Handler, Request, State, Step, check }
-import ./checkout { Checkout, GatewayKey, Wallet }
+import ./handlers/checkout { Checkout, GatewayKey, Wallet }
 import ./doubts { doubts_of }
-import ./grocer { Ask, Gateway, Grocer }
+import ./handlers/grocer { Ask, Gateway, Grocer }
 
 // A late retry gets the clean run's number by arrival, and the reordered run's by finish.
 type Numbering = unnumbered | by_arrival | by_finish | by_both

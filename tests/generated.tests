@@ -1,8 +1,8 @@
 // Tries the checker on generated scripts, with handlers whose right verdict is known.
 
 import sendtwice { Call, Handler, Request, State, Step, check }
-import ./shop { Bug, Locking, Shop, Stage }
-import ./till { Order, Till }
+import ./handlers/shop { Bug, Locking, Shop, Stage }
+import ./handlers/till { Order, Till }
 
 // There are few values, so that requests often look alike and times often tie.
 type Small = Int where 0 <= it <= 3

@@ -1,8 +1,8 @@
 // Retries that come late after a crash.
 
 import sendtwice { Report, Request, check }
-import ./checkout { Checkout, Wallet }
-import ./till { first_finding }
+import ./handlers/checkout { Checkout, Wallet }
+import ./handlers/till { first_finding }
 
 const two_orders: List<Request<Int>> = [
   Request { key: "a", body: 450 },

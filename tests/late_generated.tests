@@ -1,7 +1,7 @@
 // Tries late retries on generated scripts, and checks each report against playing them by hand.
 
 import sendtwice { Call, Handler, Request, check }
-import ./checkout { Checkout, GatewayKey, Wallet }
+import ./handlers/checkout { Checkout, GatewayKey, Wallet }
 
 // There are few values, so that amounts often match and times often tie.
 type Small = Int where 0 <= it <= 3

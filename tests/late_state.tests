@@ -1,7 +1,7 @@
 // Late retries that give the right replies and effects, and leave the wrong state.
 
 import sendtwice { Call, Handler, Request, State, Step, check }
-import ./till { first_finding }
+import ./handlers/till { first_finding }
 
 // How a ledger keeps a retry from taking the money again.
 type Guard =

@@ -1,7 +1,7 @@
 // Late retries that put back an old address, beside values that have nothing to do with it.
 
 import sendtwice { Call, Handler, Report, Request, State, Step, check }
-import ./till { first_finding }
+import ./handlers/till { first_finding }
 
 const order = 7
 

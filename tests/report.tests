@@ -1,6 +1,6 @@
 import sendtwice { Report, Request, ScriptError, check, verify }
-import ./shop { Shop, check_shop }
-import ./till { Order, Till, day }
+import ./handlers/shop { Shop, check_shop }
+import ./handlers/till { Order, Till, day }
 
 const one_payment: List<Request<Order>> = [Request { key: "a", body: :pay(5), altered: [:pay(6)] }]
 

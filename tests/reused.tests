@@ -1,8 +1,8 @@
 import sendtwice { Call, Handler, Report, Request, State, Step, check }
-import ./clerk { Clerk, check_clerk }
-import ./plain_till { PlainTill }
-import ./shop { Locking, Shop, check_shop }
-import ./till { Order, Till, day, first_finding }
+import ./handlers/clerk { Clerk, check_clerk }
+import ./handlers/plain_till { PlainTill }
+import ./handlers/shop { Locking, Shop, check_shop }
+import ./handlers/till { Order, Till, day, first_finding }
 
 test "answering different contents with the saved reply isn't a refusal" {
   expect first_finding(check(Till(:ignores_contents), day, memory: 24h), "a") == [

@@ -2,7 +2,7 @@
 // playing the races by hand.
 
 import sendtwice { Call, Handler }
-import ./booth { Booth, Look, check_booth }
+import ./handlers/booth { Booth, Look, check_booth }
 
 type Looks = List<Look> where 2 <= it.size <= 4
 type StepNumber = Int where 1 <= it <= 3

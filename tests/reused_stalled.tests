@@ -1,9 +1,9 @@
 // Races with altered contents that run out of time, or that the worker takes part in.
 
 import sendtwice { Call, Handler, Report, State, Step, WorkerCall, WorkerStep, check }
-import ./booth { Idler }
-import ./outbox { a_alone }
-import ./till { first_finding }
+import ./handlers/booth { Idler }
+import ./handlers/outbox { a_alone }
+import ./handlers/till { first_finding }
 
 const original_stalls = "the original stalls until the altered copy is answered"
 

@@ -1,8 +1,8 @@
 // The words of the errors in a script, and which one is given if there are several.
 
 import sendtwice { Call, Handler, Request, State, Step, check }
-import ./outbox { a_alone }
-import ./plain_till { PlainTill }
+import ./handlers/outbox { a_alone }
+import ./handlers/plain_till { PlainTill }
 
 fn error_of<H: Handler>(
   handler: H,

@@ -1,8 +1,8 @@
 // Scripts in which some requests take too long for any of their trials to be played out.
 
 import sendtwice { ScriptError, check, verify }
-import ./grocer { Ask, Grocer, asking }
-import ./till { first_finding }
+import ./handlers/grocer { Ask, Grocer, asking }
+import ./handlers/till { first_finding }
 
 const slow_grocer = Grocer { large_order_takes: 40m }
 const small_and_large: List<Ask> = [:order(1), :order(10)]

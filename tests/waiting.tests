@@ -1,7 +1,7 @@
 // Handlers that wait for outside services.
 
 import sendtwice { Call, Handler, Request, State, Step, check }
-import ./clerk { Clerk, check_clerk }
+import ./handlers/clerk { Clerk, check_clerk }
 
 test "twenty waits of a second fit in a day" {
   expect check_clerk(Clerk { waits: List.filled(20, 1s) }).findings == []

@@ -1,8 +1,8 @@
 // Crashes and stalls between the steps that a worker takes for an abandoned request.
 
 import sendtwice { Report, check }
-import ./outbox { a_alone }
-import ./sales { Lock, Sales, check_sales }
+import ./handlers/outbox { a_alone }
+import ./handlers/sales { Lock, Sales, check_sales }
 
 // Lists the problems of all of a request's findings.
 fn problems_of(report: Report, key: Str) -> List<Text> {

@@ -1,7 +1,7 @@
 // Draws workers that finish abandoned orders, and works out from their steps alone which are sound.
 
 import sendtwice { Harm, Report, Request, check }
-import ./sales { Action, Lock, Sales }
+import ./handlers/sales { Action, Lock, Sales }
 import ./worker_generated { Lines, script_of }
 
 type Actions = List<Action> where it.size <= 2

@@ -1,7 +1,7 @@
 // Tries generated workers that move a request's record about, and puts a quirk in each place.
 
 import sendtwice { Harm, Report, check }
-import ./pipeline { Pipeline, Quirk }
+import ./handlers/pipeline { Pipeline, Quirk }
 import ./worker_generated { Lines, Small, script_of }
 
 type Waits = List<Small> where 1 <= it.size <= 4

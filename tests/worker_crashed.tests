@@ -1,8 +1,8 @@
 // Crashes after each of the worker's steps.
 
 import sendtwice { check }
-import ./outbox { Outbox, a_alone, check_outbox }
-import ./till { first_finding }
+import ./handlers/outbox { Outbox, a_alone, check_outbox }
+import ./handlers/till { first_finding }
 
 const after_step_1 = "the handler crashes after the worker's step 1, and the worker starts over"
 const after_step_2 = "the handler crashes after the worker's step 2, and the worker starts over"

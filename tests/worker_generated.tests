@@ -3,10 +3,10 @@
 import sendtwice {
   Call, Handler, Report, Request, State, Step, Worker, WorkerCall, WorkerStep, check,
 }
-import ./orders { Orders }
-import ./outbox { Job, Mailing, Outbox }
-import ./shop { Bug, Locking, Shop, Stage }
-import ./till { Order }
+import ./handlers/orders { Orders }
+import ./handlers/outbox { Job, Mailing, Outbox }
+import ./handlers/shop { Bug, Locking, Shop, Stage }
+import ./handlers/till { Order }
 
 // There are few values, so that mails often look alike and times often tie.
 pub type Small = Int where 0 <= it <= 3

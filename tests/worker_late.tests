@@ -1,9 +1,9 @@
 // Late retries of a handler that has a worker.
 
 import sendtwice { Call, Handler, Report, State, Step, Worker, WorkerCall, WorkerStep, check }
-import ./orders { Orders, check_orders }
-import ./outbox { a_and_b }
-import ./till { first_finding }
+import ./handlers/orders { Orders, check_orders }
+import ./handlers/outbox { a_and_b }
+import ./handlers/till { first_finding }
 
 test "a worker that finishes abandoned orders with their own keys is safe" {
   report = check_orders(Orders {})

@@ -1,9 +1,9 @@
 // Requests that are sent again before the worker's turn, or held up until the worker is done.
 
 import sendtwice { check }
-import ./orders { Orders, check_orders }
-import ./outbox { Outbox, a_alone, a_and_b, check_outbox }
-import ./till { first_finding }
+import ./handlers/orders { Orders, check_orders }
+import ./handlers/outbox { Outbox, a_alone, a_and_b, check_outbox }
+import ./handlers/till { first_finding }
 
 test "a copy that's sent before the worker's turn may not add the row again" {
   expect first_finding(check_outbox(Outbox { mailing: :quick, adding: :until_mailed }), "a") == [
