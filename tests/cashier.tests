@@ -2,7 +2,7 @@
 // gateway, and saves its reply. By default it's sound.
 
 import sendtwice { Call, Handler, Report, Request, State, Step, check }
-import ./handlers/till { first_finding }
+import ./helpers/reports { first_finding }
 
 type Habit =
   | plain

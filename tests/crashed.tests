@@ -1,8 +1,9 @@
 import sendtwice { Call, Handler, Request, State, Step, check }
-import ./handlers/outbox { a_alone }
 import ./handlers/plain_till { PlainTill }
 import ./handlers/shop { Bug, Locking, Shop, check_shop }
-import ./handlers/till { Order, day, first_finding }
+import ./handlers/till { Order, day }
+import ./helpers/reports { counts, first_finding }
+import ./helpers/scripts { a_alone }
 
 test "each sound way of locking passes" { expect check_shop(each(Locking.all), none).is_safe() }
 
@@ -30,7 +31,7 @@ test "a crash between the last step and the reply loses receipts that were only 
 
 test "a trace shows the values that a crash removes" {
   report = check(PlainTill { forgets_in_a_crash: true }, a_alone, memory: 24h)
-  expect not report.is_safe() and (report.passed, report.failed, report.skipped) == (4, 3, 0)
+  expect not report.is_safe() and counts(report) == (4, 3, 0)
   expect report.findings[0].trace == [
     `1s: a at 1: emits charge 1, sets a to "1", replies ok`,
     "1s: the handler crashes and restarts, removes a",

@@ -1,7 +1,7 @@
 // Trials that can't be played out, and what's still reported of them.
 
 import sendtwice { Call, Handler, Request, State, Step, check }
-import ./handlers/till { first_finding }
+import ./helpers/reports { first_finding }
 
 const one_order: List<Request<Int>> = [Request { key: "a", body: 1, altered: [2] }]
 

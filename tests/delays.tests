@@ -2,10 +2,8 @@
 
 import sendtwice { Report, Request, ScriptError, check, verify }
 import ./handlers/archive { ArchivingTill, CachingCheckout, CachingTill }
-import ./handlers/outbox { a_alone, a_and_b }
-import ./handlers/till { first_finding }
-
-fn counts(report: Report) -> (Int, Int, Int) { (report.passed, report.failed, report.skipped) }
+import ./helpers/reports { counts, first_finding }
+import ./helpers/scripts { a_alone, a_and_b }
 
 fn check_till(retry_delays: [Duration], opens_at: Duration = 0s, memory: Duration = 24h) -> Report {
   check(CachingTill { opens_at }, a_alone, memory, retry_delays: retry_delays)

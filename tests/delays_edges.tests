@@ -3,9 +3,10 @@
 import sendtwice { Call, Handler, Report, Request, State, Step, check }
 import ./handlers/archive { CachingCheckout }
 import ./handlers/checkout { Wallet }
-import ./handlers/outbox { Outbox, a_alone, a_and_b }
-import ./handlers/till { first_finding }
+import ./handlers/outbox { Outbox }
 import ./handlers/trap { Fault, Trap }
+import ./helpers/reports { first_finding }
+import ./helpers/scripts { a_alone, a_and_b }
 
 // Only a delay sends a copy in the hour's last minute and ahead of c.
 fn check_delayed_trap(trap: Trap, retry_delays: [Duration] = [59m + 10s]) -> Report {

@@ -5,7 +5,7 @@ import ./handlers/archive { CachingCheckout }
 import ./handlers/checkout { Checkout, Wallet }
 import ./handlers/outbox { Adding, Mailing, Outbox }
 import ./handlers/sales { Lock, Sales }
-import ./worker_generated { Lines, Small, script_of }
+import ./helpers/scripts { Lines, Small, script_of }
 
 // There are few values, so that a copy is often due just as a request is answered or a period ends.
 type Units = Int where 1 <= it <= 8

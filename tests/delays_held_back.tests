@@ -1,7 +1,7 @@
 // A later request that the clean run has sent but not answered when a delayed copy is due.
 
 import sendtwice { Call, Handler, Report, Request, State, Step, check }
-import ./handlers/till { first_finding }
+import ./helpers/reports { first_finding }
 
 // Ships an order today if it arrives before the cutoff, and keeps b waiting until 10s.
 data Shipper {

@@ -3,20 +3,10 @@
 import sendtwice { Call, Handler, Report, Request, State, Step, check, verify }
 import ./handlers/grocer { Ask, Grocer, asking }
 import ./handlers/trap { Trap, check_trap }
+import ./helpers/reports { doubts_of }
 
 const price_change: List<Ask> = [:order(1), :set_price(500)]
 const lone_order: List<Request<Ask>> = [Request { key: "a", body: :order(1), altered: [:order(2)] }]
-
-// Lists each doubt's key and scenario, and then its problems.
-pub fn doubts_of(report: Report) -> List<Text> {
-  var lines = List<Text>()
-  for doubt in report.doubts {
-    lines.push("{doubt.key}: {doubt.scenario}")
-    for problem in doubt.problems { lines.push("{problem.harm.name}: {problem.detail}") }
-  }
-
-  lines
-}
 
 test "a charge at the old price and another at the new one is a doubt, and is still safe" {
   grocer = Grocer { gateway: :holds_keys_with_amounts }

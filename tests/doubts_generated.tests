@@ -2,8 +2,9 @@
 
 import sendtwice { Call, Handler, Request, State, Step, check }
 import ./handlers/checkout { Checkout, GatewayKey, Wallet }
-import ./doubts { doubts_of }
 import ./handlers/grocer { Ask, Gateway, Grocer }
+import ./helpers/reports { doubts_of }
+import ./helpers/scripts { Hours, Lines, script_of, script_with }
 
 // A late retry gets the clean run's number by arrival, and the reordered run's by finish.
 type Numbering = unnumbered | by_arrival | by_finish | by_both
@@ -154,21 +155,13 @@ fn expect_to_be_told<H: Handler>(handler: H, script: [Request<H.Body>], memory: 
   }
 }
 
-// There are few values, so that amounts often match and times often tie.
-type Small = Int where 0 <= it <= 3
-type Hours = Int where 1 <= it <= 5
-data Line { is_order: Bool, value: Small, pause: Small }
-type Lines = List<Line> where 1 <= it.size <= 4
-
 test "I'm told of each late retry that ends as neither run does, whatever the prices" (
   lines: Lines,
   gateway: Gateway,
   hours: Hours,
 ) {
-  script = List.filled_by(lines.size, at => {
-    line = lines[at]
-    body: Ask = if line.is_order { :order(line.value) } else { :set_price(line.value) }
-    Request { key: "r{at}", body, pause: line.pause * 1h, altered: [:order(99)] }
+  script = script_with<Ask>(lines, 1h, :order(99), line => {
+    if line.is_payment { :order(line.value) } else { :set_price(line.value) }
   })
 
   expect_to_be_told(Grocer { gateway }, script, hours * 1h)
@@ -182,10 +175,7 @@ test "and whichever request gets the first receipt, or the money" (
   balance: Hours,
   hours: Hours,
 ) {
-  script = List.filled_by(lines.size, at => {
-    Request { key: "r{at}", body: Int(lines[at].value), pause: lines[at].pause * 1h, altered: [99] }
-  })
-
+  script = script_of(lines, 1h)
   expect_to_be_told(Checkout { gateway_key, numbers_first, mails }, script, hours * 1h)
   expect_to_be_told(Wallet { balance }, script, hours * 1h)
 }

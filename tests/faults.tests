@@ -1,8 +1,8 @@
 // Puts each kind of fault at the end of each kind of trial, where no other trial shows it.
 
 import sendtwice { Harm }
-import ./handlers/till { first_finding }
 import ./handlers/trap { Fault, Trap, check_trap }
+import ./helpers/reports { first_finding }
 
 // `can_wait` says that the last step's client is excused if it's never answered, and
 // `is_doubtful` that it's then shown as a doubt.

@@ -3,18 +3,14 @@
 import sendtwice { Call, Handler, Request, State, Step, check }
 import ./handlers/shop { Bug, Locking, Shop, Stage }
 import ./handlers/till { Order, Till }
+import ./helpers/scripts { Line, Small, script_with }
 
-// There are few values, so that requests often look alike and times often tie.
-type Small = Int where 0 <= it <= 3
 type Seconds = Int where 1 <= it <= 6
-data Line { is_payment: Bool, value: Small, pause: Small }
-type Lines = List<Line> where 1 <= it.size <= 5
+type MoreLines = List<Line> where 1 <= it.size <= 5
 
-fn script_of(lines: [Line]) -> List<Request<Order>> {
-  List.filled_by(lines.size, at => {
-    line = lines[at]
-    body: Order = if line.is_payment { :pay(line.value) } else { :move_to("house {line.value}") }
-    Request { key: "r{at}", body, pause: line.pause * 1s, altered: [:pay(99)] }
+fn orders_of(lines: [Line]) -> List<Request<Order>> {
+  script_with<Order>(lines, 1s, :pay(99), line => {
+    if line.is_payment { :pay(line.value) } else { :move_to("house {line.value}") }
   })
 }
 
@@ -41,7 +37,7 @@ Strict is Handler {
 }
 
 test "a sound handler passes on any script" (
-  lines: Lines,
+  lines: MoreLines,
   locking: Locking,
   validates_first: Bool,
   seconds: Seconds,
@@ -49,11 +45,11 @@ test "a sound handler passes on any script" (
 ) {
   memory = seconds * 1s
   shop = Shop { locking, validates_first, memory, lease: min(lease * 1s, memory - 1us) }
-  expect check(Strict { shop }, script_of(lines), memory).findings == []
+  expect check(Strict { shop }, orders_of(lines), memory).findings == []
 }
 
 test "no handler is given a step after the period, however it behaves" (
-  lines: Lines,
+  lines: MoreLines,
   locking: Locking,
   bug: Bug,
   seconds: Seconds,
@@ -61,14 +57,14 @@ test "no handler is given a step after the period, however it behaves" (
 ) {
   memory = seconds * 1s
   shop = Shop { locking, bug, memory, lease: lease * 1s }
-  expect check(Strict { shop }, script_of(lines), memory) succeeds
+  expect check(Strict { shop }, orders_of(lines), memory) succeeds
 }
 
 test "every payment that can be doubled is reported, and nothing else is" (
-  lines: Lines,
+  lines: MoreLines,
   locking: Locking,
 ) {
-  report = check(Shop { locking, bug: :charges_without_a_key }, script_of(lines), memory: 1h)
+  report = check(Shop { locking, bug: :charges_without_a_key }, orders_of(lines), memory: 1h)
   for at, line in lines {
     findings = report.findings.filter(finding => finding.key == "r{at}")
     expect findings.size == if line.is_payment { 1 } else { 0 }
@@ -77,10 +73,10 @@ test "every payment that can be doubled is reported, and nothing else is" (
 }
 
 test "an overwrite is reported exactly when a different address follows in time" (
-  lines: Lines,
+  lines: MoreLines,
   seconds: Seconds,
 ) {
-  report = check(Till(:stores_each_copy), script_of(lines), memory: seconds * 1s)
+  report = check(Till(:stores_each_copy), orders_of(lines), memory: seconds * 1s)
   for at, line in lines {
     var age = 0, can_overwrite = false
     for later in lines[at + 1..] {

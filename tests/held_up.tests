@@ -1,7 +1,7 @@
 // Trials in which a later request is held up by a crash, or the reordered run has to wait.
 
 import sendtwice { Call, Handler, Report, Request, State, Step, check }
-import ./handlers/till { first_finding }
+import ./helpers/reports { first_finding }
 
 type Habit =
   | takes_turns           // It writes, and starts again if an older job is unfinished.

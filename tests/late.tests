@@ -2,7 +2,7 @@
 
 import sendtwice { Report, Request, check }
 import ./handlers/checkout { Checkout, Wallet }
-import ./handlers/till { first_finding }
+import ./helpers/reports { first_finding }
 
 const two_orders: List<Request<Int>> = [
   Request { key: "a", body: 450 },

@@ -1,8 +1,8 @@
 // What the rule for late retries blames and skips, beyond a gateway that forgets.
 
 import sendtwice { Call, Handler, Report, Request, State, Step, check }
-import ./handlers/till { first_finding }
 import ./handlers/trap { Fault, Trap, check_trap }
+import ./helpers/reports { first_finding }
 
 // None of these shows unless another request or an hour comes between a crash and its retry.
 type Quirk =

@@ -2,18 +2,7 @@
 
 import sendtwice { Call, Handler, Request, check }
 import ./handlers/checkout { Checkout, GatewayKey, Wallet }
-
-// There are few values, so that amounts often match and times often tie.
-type Small = Int where 0 <= it <= 3
-type Hours = Int where 1 <= it <= 5
-data Line { cents: Small, pause: Small }
-type Lines = List<Line> where 1 <= it.size <= 4
-
-fn script_of(lines: [Line]) -> List<Request<Int>> {
-  List.filled_by(lines.size, at => {
-    Request { key: "r{at}", body: Int(lines[at].cents), pause: lines[at].pause * 1h, altered: [99] }
-  })
-}
+import ./helpers/scripts { Hours, Lines, script_of }
 
 // Takes an attempt's first steps, and returns how many charges they made.
 fn attempt(edit checkout: Checkout, request: Request<Int>, now: Duration, steps: Int = 3) -> Int {
@@ -78,7 +67,7 @@ test "a request is reported exactly when some retry within the period charges it
     mails,
   }
 
-  script = script_of(lines)
+  script = script_of(lines, 1h)
   report = check(checkout, script, memory: hours * 1h)
   for at, request in script {
     is_told =
@@ -99,9 +88,9 @@ test "a checkout whose gateway remembers for the whole period passes on any scri
   mails: Bool,
 ) {
   checkout = Checkout { gateway_memory: hours * 1h, numbers_first, mails }
-  expect check(checkout, script_of(lines), memory: hours * 1h).findings == []
+  expect check(checkout, script_of(lines, 1h), memory: hours * 1h).findings == []
 }
 
 test "a wallet passes, whichever payments get its money" (lines: Lines, balance: Hours) {
-  expect check(Wallet { balance }, script_of(lines), memory: 24h).findings == []
+  expect check(Wallet { balance }, script_of(lines, 1h), memory: 24h).findings == []
 }

@@ -1,7 +1,8 @@
 // Late retries that give the right replies and effects, and leave the wrong state.
 
 import sendtwice { Call, Handler, Request, State, Step, check }
-import ./handlers/till { first_finding }
+import ./helpers/reports { first_finding }
+import ./helpers/scripts { Hours, Lines, script_of }
 
 // How a ledger keeps a retry from taking the money again.
 type Guard =
@@ -68,12 +69,6 @@ test "so is one that wipes out a newer payment" {
   ]
 }
 
-// There are few values, so that amounts often match and times often tie.
-type Small = Int where 0 <= it <= 3
-type Hours = Int where 1 <= it <= 5
-data Line { cents: Small, pause: Small }
-type Lines = List<Line> where 1 <= it.size <= 4
-
 fn attempt(edit ledger: Ledger, request: Request<Int>, steps: Int = 3) {
   var call = Call<Int, Text>.new(request.key, request.body, 0s)
   for stage in 1..=steps {
@@ -99,10 +94,7 @@ test "a request is reported exactly when some retry within the period unbalances
   guard: Guard,
   hours: Hours,
 ) {
-  script = List.filled_by(lines.size, at => {
-    Request { key: "r{at}", body: Int(lines[at].cents), pause: lines[at].pause * 1h, altered: [99] }
-  })
-
+  script = script_of(lines, 1h)
   report = check(Ledger { guard }, script, memory: hours * 1h)
   for target, request in script {
     var can_harm = false

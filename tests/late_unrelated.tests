@@ -1,7 +1,7 @@
 // Late retries that put back an old address, beside values that have nothing to do with it.
 
 import sendtwice { Call, Handler, Report, Request, State, Step, check }
-import ./handlers/till { first_finding }
+import ./helpers/reports { first_finding }
 
 const order = 7
 
@@ -85,10 +85,10 @@ test "moving just once is safe, with a doubt about that number" {
 
 // A line with no address is an order.
 type Address = Int where 1 <= it <= 3
-type Lines = List<Address?> where 1 <= it.size <= 5
+type Moves = List<Address?> where 1 <= it.size <= 5
 
 test "a move is blamed exactly if it had made its writes and another follows, whatever is shown" (
-  lines: Lines,
+  lines: Moves,
   moves_once: Bool,
   shows_pending: Bool,
 ) {

@@ -1,5 +1,6 @@
 import sendtwice { Request, check }
-import ./handlers/till { Order, Till, day, first_finding }
+import ./handlers/till { Order, Till, day }
+import ./helpers/reports { first_finding }
 
 test "a handler may forget a key as soon as the period ends" {
   memory = each(1us, 1s, 2s, 2s + 1us, 24h)

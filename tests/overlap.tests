@@ -1,6 +1,6 @@
 import sendtwice { Call, Handler, Request, State, Step, check }
 import ./handlers/shop { check_shop }
-import ./handlers/till { first_finding }
+import ./helpers/reports { first_finding }
 
 test "a gap between checking a key and locking it is found" {
   expect first_finding(check_shop(:mutex, :checks_and_then_locks), "a") == [

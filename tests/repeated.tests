@@ -1,7 +1,7 @@
 // Effects that a request repeats in the clean run itself, when it's told to send again.
 
 import sendtwice { Call, Handler, State, Step, check }
-import ./handlers/outbox { a_alone, a_and_b }
+import ./helpers/scripts { a_alone, a_and_b }
 
 data Record { body: Int, attempts: Size = 0, is_finished: Bool = false }
 

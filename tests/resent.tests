@@ -1,5 +1,6 @@
 import sendtwice { Report, Request, check }
-import ./handlers/till { Flaw, Order, Till, day, first_finding }
+import ./handlers/till { Flaw, Order, Till, day }
+import ./helpers/reports { first_finding }
 
 fn check_till(flaw: Flaw) -> Report { check(Till(flaw), day, memory: 24h) }
 

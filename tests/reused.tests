@@ -2,7 +2,8 @@ import sendtwice { Call, Handler, Report, Request, State, Step, check }
 import ./handlers/clerk { Clerk, check_clerk }
 import ./handlers/plain_till { PlainTill }
 import ./handlers/shop { Locking, Shop, check_shop }
-import ./handlers/till { Order, Till, day, first_finding }
+import ./handlers/till { Order, Till, day }
+import ./helpers/reports { first_finding }
 
 test "answering different contents with the saved reply isn't a refusal" {
   expect first_finding(check(Till(:ignores_contents), day, memory: 24h), "a") == [

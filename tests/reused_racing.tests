@@ -1,7 +1,7 @@
 // Altered contents that are interrupted too, or that outwait a stalled original.
 
 import ./handlers/booth { Booth, Look, check_booth }
-import ./handlers/till { first_finding }
+import ./helpers/reports { first_finding }
 
 const accepted = "accepted_reuse: a got the reply ok for different contents, and wasn't refused"
 const had_effect = "reuse_had_effect: a had an effect when it was sent with different contents"

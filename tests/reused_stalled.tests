@@ -2,8 +2,8 @@
 
 import sendtwice { Call, Handler, Report, State, Step, WorkerCall, WorkerStep, check }
 import ./handlers/booth { Idler }
-import ./handlers/outbox { a_alone }
-import ./handlers/till { first_finding }
+import ./helpers/reports { counts, first_finding }
+import ./helpers/scripts { a_alone }
 
 const original_stalls = "the original stalls until the altered copy is answered"
 
@@ -141,7 +141,7 @@ test "altered contents that stall with the lock are only skipped if they did wha
 
   // The skip that's lost is the one in which 9 arrives after step 1, and stalls after its step 3.
   report = check(Drafter { charges_draft: true }, a_alone, memory: 24h)
-  expect (report.passed, report.failed, report.skipped) == (36, 6, 7)
+  expect counts(report) == (36, 6, 7)
 }
 
 type Leg = arrive | settle(due: Duration)

@@ -1,7 +1,7 @@
 // Races that altered contents win, so that the original is the one that may have no effect.
 
 import ./handlers/booth { Booth, check_booth }
-import ./handlers/till { first_finding }
+import ./helpers/reports { first_finding }
 
 const drafting = Booth { looks: [:at_finished, :at_finished], bills_draft: true }
 

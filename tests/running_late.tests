@@ -1,8 +1,9 @@
 // Later requests that are sent late, because a trial has held things up.
 
 import sendtwice { Call, Handler, State, Step, WorkerCall, WorkerStep, check }
-import ./handlers/outbox { Job, a_and_b }
-import ./handlers/till { first_finding }
+import ./handlers/outbox { Job }
+import ./helpers/reports { first_finding }
+import ./helpers/scripts { a_and_b }
 
 // What altered contents do when they've waited for a lease.
 type Slip = no_slip | loses_b | forgets_the_shipment

@@ -1,8 +1,8 @@
 // The words of the errors in a script, and which one is given if there are several.
 
 import sendtwice { Call, Handler, Request, State, Step, check }
-import ./handlers/outbox { a_alone }
 import ./handlers/plain_till { PlainTill }
+import ./helpers/scripts { a_alone }
 
 fn error_of<H: Handler>(
   handler: H,

@@ -2,7 +2,7 @@
 
 import sendtwice { ScriptError, check, verify }
 import ./handlers/grocer { Ask, Grocer, asking }
-import ./handlers/till { first_finding }
+import ./helpers/reports { first_finding }
 
 const slow_grocer = Grocer { large_order_takes: 40m }
 const small_and_large: List<Ask> = [:order(1), :order(10)]

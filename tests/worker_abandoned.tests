@@ -1,15 +1,9 @@
 // Crashes and stalls between the steps that a worker takes for an abandoned request.
 
 import sendtwice { Report, check }
-import ./handlers/outbox { a_alone }
 import ./handlers/sales { Lock, Sales, check_sales }
-
-// Lists the problems of all of a request's findings.
-fn problems_of(report: Report, key: Str) -> List<Text> {
-  report.findings
-    .filter(finding => finding.key == key)
-    .flat_map(finding => finding.problems.map(problem => "{problem.harm.name}: {problem.detail}"))
-}
+import ./helpers/reports { problems_of }
+import ./helpers/scripts { a_alone }
 
 const a_counted_twice = `wrong_state: sales is "2", and not "1"`
 

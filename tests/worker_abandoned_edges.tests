@@ -1,8 +1,8 @@
 // When a trial that interrupts the worker is skipped, and the blocked steps that it follows.
 
 import sendtwice { Call, Handler, Report, State, Step, Worker, WorkerCall, WorkerStep, check }
-import ./handlers/outbox { a_alone }
-import ./handlers/till { first_finding }
+import ./helpers/reports { first_finding }
+import ./helpers/scripts { a_alone }
 
 type Flaw =
   | hangs_if_overtaken     // It waits for ever if the request has shipped the order that it picked.

@@ -2,7 +2,7 @@
 
 import sendtwice { Harm, Report, Request, check }
 import ./handlers/sales { Action, Lock, Sales }
-import ./worker_generated { Lines, script_of }
+import ./helpers/scripts { Lines, script_of }
 
 type Actions = List<Action> where it.size <= 2
 type Finish = Action where it is :close | :close_blindly | :mark_finished

@@ -1,9 +1,9 @@
 // Copies and altered contents that arrive while the worker is on an answered request's job.
 
 import sendtwice { Call, Handler, State, Step, Worker, WorkerCall, WorkerStep, check }
-import ./handlers/outbox { a_alone }
 import ./handlers/pipeline { Pipeline }
-import ./handlers/till { first_finding }
+import ./helpers/reports { first_finding }
+import ./helpers/scripts { a_alone }
 
 type Status = queued | running | finished
 type Chore = pick | run(Size)

@@ -2,7 +2,7 @@
 
 import sendtwice { Harm, Report, check }
 import ./handlers/pipeline { Pipeline, Quirk }
-import ./worker_generated { Lines, Small, script_of }
+import ./helpers/scripts { Lines, Small, script_of }
 
 type Waits = List<Small> where 1 <= it.size <= 4
 

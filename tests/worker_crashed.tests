@@ -1,8 +1,9 @@
 // Crashes after each of the worker's steps.
 
 import sendtwice { check }
-import ./handlers/outbox { Outbox, a_alone, check_outbox }
-import ./handlers/till { first_finding }
+import ./handlers/outbox { Outbox, check_outbox }
+import ./helpers/reports { first_finding }
+import ./helpers/scripts { a_alone }
 
 const after_step_1 = "the handler crashes after the worker's step 1, and the worker starts over"
 const after_step_2 = "the handler crashes after the worker's step 2, and the worker starts over"

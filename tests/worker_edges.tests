@@ -1,8 +1,8 @@
 // How a blocked worker is tried again, and the turns that only show if time matters to it.
 
 import sendtwice { Call, Handler, Request, State, Step, Worker, WorkerCall, WorkerStep, check }
-import ./handlers/outbox { a_alone }
-import ./handlers/till { first_finding }
+import ./helpers/reports { first_finding }
+import ./helpers/scripts { a_alone }
 
 data Leg { number: Int = 0, due: Duration = 0s }
 

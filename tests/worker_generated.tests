@@ -7,18 +7,9 @@ import ./handlers/orders { Orders }
 import ./handlers/outbox { Job, Mailing, Outbox }
 import ./handlers/shop { Bug, Locking, Shop, Stage }
 import ./handlers/till { Order }
+import ./helpers/scripts { Lines, Small, script_of }
 
-// There are few values, so that mails often look alike and times often tie.
-pub type Small = Int where 0 <= it <= 3
 type Seconds = Int where 4 <= it <= 12
-pub data Line { body: Small, pause: Small }
-pub type Lines = List<Line> where 1 <= it.size <= 4
-
-pub fn script_of(lines: [Line], unit: Duration = 1s) -> List<Request<Int>> {
-  List.filled_by(lines.size, at => {
-    Request { key: "r{at}", body: Int(lines[at].body), pause: lines[at].pause * unit, altered: [9] }
-  })
-}
 
 // An outbox that panics if it's given a request's step after the key's memory period.
 data Strict { outbox: Outbox, memory: Duration, first_seen: Map<Text, Duration> = Map() }

@@ -2,8 +2,8 @@
 
 import sendtwice { Call, Handler, Report, State, Step, Worker, WorkerCall, WorkerStep, check }
 import ./handlers/orders { Orders, check_orders }
-import ./handlers/outbox { a_and_b }
-import ./handlers/till { first_finding }
+import ./helpers/reports { first_finding }
+import ./helpers/scripts { a_and_b }
 
 test "a worker that finishes abandoned orders with their own keys is safe" {
   report = check_orders(Orders {})

@@ -1,8 +1,9 @@
 // Work that refused contents leave for the worker.
 
 import sendtwice { Call, Handler, Report, State, Step, Worker, WorkerCall, WorkerStep, check }
-import ./handlers/outbox { Outbox, a_alone }
-import ./handlers/till { first_finding }
+import ./handlers/outbox { Outbox }
+import ./helpers/reports { first_finding }
+import ./helpers/scripts { a_alone }
 
 const left_work = "reuse_had_effect: the altered contents of a left work for the worker, which"
 

@@ -1,8 +1,9 @@
 // A worker that stalls, while a second one takes its place.
 
 import sendtwice { Call, Handler, State, Step, Worker, WorkerCall, WorkerStep, check }
-import ./handlers/outbox { Mailing, Outbox, a_alone, a_and_b, check_outbox }
-import ./handlers/till { first_finding }
+import ./handlers/outbox { Mailing, Outbox, check_outbox }
+import ./helpers/reports { first_finding }
+import ./helpers/scripts { a_alone, a_and_b }
 
 test "a worker that trusts its lease mails twice, and the report tells the two apart" {
   report = check(Outbox { mailing: :leasing, lease: 2s }, a_alone, memory: 24h)

@@ -1,8 +1,9 @@
 // When the worker runs, in the clean run and in the trials that any handler gets.
 
 import sendtwice { ScriptError, check }
-import ./handlers/outbox { Mailing, Outbox, a_alone, a_and_b, check_outbox }
-import ./handlers/till { first_finding }
+import ./handlers/outbox { Mailing, Outbox, check_outbox }
+import ./helpers/reports { first_finding }
+import ./helpers/scripts { a_alone, a_and_b }
 
 test "the relay and the quick worker are safe, whether or not a row is due at once" {
   report = check_outbox(Outbox { mailing: each(Mailing.relay, :quick), delay: each(0s, 5m) })

@@ -2,8 +2,9 @@
 
 import sendtwice { check }
 import ./handlers/orders { Orders, check_orders }
-import ./handlers/outbox { Outbox, a_alone, a_and_b, check_outbox }
-import ./handlers/till { first_finding }
+import ./handlers/outbox { Outbox, check_outbox }
+import ./helpers/reports { first_finding }
+import ./helpers/scripts { a_alone, a_and_b }
 
 test "a copy that's sent before the worker's turn may not add the row again" {
   expect first_finding(check_outbox(Outbox { mailing: :quick, adding: :until_mailed }), "a") == [

@@ -1,7 +1,7 @@
 // A shop whose requests take three steps, and whose worker finishes those that were abandoned.
 
 import sendtwice { Call, Handler, Report, State, Step, Worker, WorkerCall, WorkerStep, check }
-import ./outbox { a_and_b }
+import ../helpers/scripts { a_and_b }
 
 pub type Finishing =
   | with_the_same_key

@@ -1,8 +1,7 @@
 // A shop that writes a row to an outbox for each request, with a choice of workers and of flaws.
 
-import sendtwice {
-  Call, Handler, Report, Request, State, Step, Worker, WorkerCall, WorkerStep, check,
-}
+import sendtwice { Call, Handler, Report, State, Step, Worker, WorkerCall, WorkerStep, check }
+import ../helpers/scripts { a_and_b }
 
 pub type Mailing =
   | relay               // Reads the oldest row, mails it with its key, and removes it.
@@ -143,12 +142,5 @@ fn Outbox.has_row(self, key: Str) -> Bool { @rows.any(row => row.key == key) }
 fn Outbox.remove(edit self, row: Row) {
   if @rows.find_where(other => other.key == row.key) is some(at) { _ = @rows.remove(at) }
 }
-
-pub const a_and_b: List<Request<Int>> = [
-  Request { key: "a", body: 1 },
-  Request { key: "b", body: 2 },
-]
-
-pub const a_alone: List<Request<Int>> = [Request { key: "a", body: 1, altered: [9] }]
 
 pub fn check_outbox(outbox: Outbox) -> Report { check(outbox, a_and_b, memory: 24h) }

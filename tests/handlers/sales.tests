@@ -2,7 +2,7 @@
 // steps.
 
 import sendtwice { Call, Handler, Report, State, Step, Worker, WorkerCall, WorkerStep, check }
-import ./outbox { a_and_b }
+import ../helpers/scripts { a_and_b }
 
 pub type Action =
   | charge         // Unless the gateway already holds the order's key.

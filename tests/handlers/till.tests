@@ -1,6 +1,6 @@
 // A handler that does all of its work in one step, with a choice of flaws.
 
-import sendtwice { Call, Handler, Report, Request, State, Step }
+import sendtwice { Call, Handler, Request, State, Step }
 
 pub type Order = pay(Int) | move_to(Text)
 
@@ -105,11 +105,3 @@ pub const day: List<Request<Order>> = [
   Request { key: "c", body: :pay(5) },
   Request { key: "d", body: :move_to("Elm St") },
 ]
-
-// Lists the first finding for a key: its scenario, and then its problems.
-pub fn first_finding(report: Report, key: Str) -> List<Text> {
-  finding = report.findings.first_where(finding => finding.key == key) else return []
-  var lines: List<Text> = [finding.scenario]
-  for problem in finding.problems { lines.push("{problem.harm.name}: {problem.detail}") }
-  lines
-}
