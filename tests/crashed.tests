@@ -1,6 +1,6 @@
 import sendtwice { Call, Handler, Request, State, Step, check }
 import ./handlers/plain_till { PlainTill }
-import ./handlers/shop { Bug, Locking, Shop, check_shop }
+import ./handlers/shop { Locking, Shop, check_shop }
 import ./handlers/till { Order, day }
 import ./helpers/reports { counts, first_finding }
 import ./helpers/scripts { a_alone }

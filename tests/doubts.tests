@@ -1,6 +1,6 @@
 // Which skipped trials are shown as doubts, and how.
 
-import sendtwice { Call, Handler, Report, Request, State, Step, check, verify }
+import sendtwice { Call, Handler, Request, State, Step, check, verify }
 import ./handlers/grocer { Ask, Grocer, asking }
 import ./handlers/trap { Trap, check_trap }
 import ./helpers/reports { doubts_of }

@@ -1,8 +1,9 @@
 // Tries the checker on generated scripts, with handlers whose right verdict is known.
 
 import sendtwice { Call, Handler, Request, State, Step, check }
-import ./handlers/shop { Bug, Locking, Shop, Stage }
+import ./handlers/shop { Bug, Locking, Shop }
 import ./handlers/till { Order, Till }
+import ./handlers/wrappers { Strict }
 import ./helpers/scripts { Line, Small, script_with }
 
 type Seconds = Int where 1 <= it <= 6
@@ -14,28 +15,6 @@ fn orders_of(lines: [Line]) -> List<Request<Order>> {
   })
 }
 
-// A shop that panics if it's given a step for a key after the memory period.
-data Strict { shop: Shop, first_seen: Map<Text, Duration> = Map() }
-
-Strict is Handler {
-  Body = Order
-  Reply = Text
-  Effect = Text
-  Stage = Stage
-
-  first_stage = :validate
-
-  fn step(edit self, edit call: Call<Order, Text>, stage: Stage) -> Step<Stage, Text> {
-    age = call.now - @first_seen.get_or_insert(call.key, call.now)
-    if age < 0s or age >= @shop.memory { panic("a key was used outside its memory period") }
-    @shop.step(edit call, stage)
-  }
-
-  fn state(self) -> State { @shop.state() }
-
-  fn restart(edit self) { @shop.restart() }
-}
-
 test "a sound handler passes on any script" (
   lines: MoreLines,
   locking: Locking,
@@ -45,7 +24,7 @@ test "a sound handler passes on any script" (
 ) {
   memory = seconds * 1s
   shop = Shop { locking, validates_first, memory, lease: min(lease * 1s, memory - 1us) }
-  expect check(Strict { shop }, orders_of(lines), memory).findings == []
+  expect check(Strict { handler: shop, memory }, orders_of(lines), memory).findings == []
 }
 
 test "no handler is given a step after the period, however it behaves" (
@@ -57,7 +36,7 @@ test "no handler is given a step after the period, however it behaves" (
 ) {
   memory = seconds * 1s
   shop = Shop { locking, bug, memory, lease: lease * 1s }
-  expect check(Strict { shop }, orders_of(lines), memory) succeeds
+  expect check(Strict { handler: shop, memory }, orders_of(lines), memory) succeeds
 }
 
 test "every payment that can be doubled is reported, and nothing else is" (

@@ -1,18 +1,11 @@
 // Tries late retries on generated scripts, and checks each report against playing them by hand.
 
-import sendtwice { Call, Handler, Request, check }
+import sendtwice { Handler, Request, check }
 import ./handlers/checkout { Checkout, GatewayKey, Wallet }
+import ./helpers/by_hand { attempt }
 import ./helpers/scripts { Hours, Lines, script_of }
 
-// Takes an attempt's first steps, and returns how many charges they made.
-fn attempt(edit checkout: Checkout, request: Request<Int>, now: Duration, steps: Int = 3) -> Int {
-  var call = Call<Int, Text>.new(request.key, request.body, now)
-  for stage in 1..=steps {
-    if checkout.step(edit call, stage) is not :next(_) { break }
-  }
-
-  call.effects.count(effect => effect.starts_with("charge"))
-}
+fn charges(effects: [Text]) -> Int { effects.count(effect => effect.starts_with("charge")) }
 
 // Whether a crash after any step, and a retry at any of the promised times, charges a request
 // twice.
@@ -31,7 +24,7 @@ fn can_charge_twice(
 
     now += script[target].pause
     end = now + memory
-    charged = attempt(edit checkout, script[target], now, steps)
+    charged = charges(attempt(edit checkout, script[target], now, steps))
     checkout.restart()
     for request in script[target + 1..] {
       now += request.pause
@@ -47,7 +40,7 @@ fn can_charge_twice(
 }
 
 fn charges_on_retry(take checkout: Checkout, request: Request<Int>, now: Duration) -> Int {
-  attempt(edit checkout, request, now)
+  charges(attempt(edit checkout, request, now))
 }
 
 test "a request is reported exactly when some retry within the period charges it twice" (

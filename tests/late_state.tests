@@ -1,6 +1,7 @@
 // Late retries that give the right replies and effects, and leave the wrong state.
 
 import sendtwice { Call, Handler, Request, State, Step, check }
+import ./helpers/by_hand { attempt }
 import ./helpers/reports { first_finding }
 import ./helpers/scripts { Hours, Lines, script_of }
 
@@ -69,22 +70,15 @@ test "so is one that wipes out a newer payment" {
   ]
 }
 
-fn attempt(edit ledger: Ledger, request: Request<Int>, steps: Int = 3) {
-  var call = Call<Int, Text>.new(request.key, request.body, 0s)
-  for stage in 1..=steps {
-    if ledger.step(edit call, stage) is not :next(_) { break }
-  }
-}
-
 // Whether a crash in the target, and a retry after the last of these, can leave the books wrong.
 fn can_unbalance(guard: Guard, script: [Request<Int>], target: Size) -> Bool {
   [1, 2, 3].any(steps => {
     var ledger = Ledger { guard }
     for at, request in script {
-      attempt(edit ledger, request, if at == target { steps } else { 3 })
+      _ = attempt(edit ledger, request, steps: if at == target { steps } else { 3 })
     }
 
-    attempt(edit ledger, script[target])
+    _ = attempt(edit ledger, script[target])
     ledger.balance != 100 - script.sum(request => request.body)
   })
 }

@@ -1,5 +1,5 @@
 import sendtwice { Report, Request, ScriptError, check, verify }
-import ./handlers/shop { Shop, check_shop }
+import ./handlers/shop { Shop }
 import ./handlers/till { Order, Till, day }
 
 const one_payment: List<Request<Order>> = [Request { key: "a", body: :pay(5), altered: [:pay(6)] }]

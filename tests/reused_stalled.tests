@@ -1,7 +1,7 @@
 // Races with altered contents that run out of time, or that the worker takes part in.
 
 import sendtwice { Call, Handler, Report, State, Step, WorkerCall, WorkerStep, check }
-import ./handlers/booth { Idler }
+import ./handlers/wrappers { Idler }
 import ./helpers/reports { counts, first_finding }
 import ./helpers/scripts { a_alone }
 

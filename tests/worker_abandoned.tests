@@ -1,6 +1,6 @@
 // Crashes and stalls between the steps that a worker takes for an abandoned request.
 
-import sendtwice { Report, check }
+import sendtwice { check }
 import ./handlers/sales { Lock, Sales, check_sales }
 import ./helpers/reports { problems_of }
 import ./helpers/scripts { a_alone }

@@ -1,42 +1,14 @@
 // Tries workers on generated scripts, with handlers whose right verdict is known.
 
-import sendtwice {
-  Call, Handler, Report, Request, State, Step, Worker, WorkerCall, WorkerStep, check,
-}
+import sendtwice { Report, Request, check }
 import ./handlers/orders { Orders }
-import ./handlers/outbox { Job, Mailing, Outbox }
-import ./handlers/shop { Bug, Locking, Shop, Stage }
+import ./handlers/outbox { Mailing, Outbox }
+import ./handlers/shop { Bug, Locking, Shop }
 import ./handlers/till { Order }
+import ./handlers/wrappers { Staffed, Strict }
 import ./helpers/scripts { Lines, Small, script_of }
 
 type Seconds = Int where 4 <= it <= 12
-
-// An outbox that panics if it's given a request's step after the key's memory period.
-data Strict { outbox: Outbox, memory: Duration, first_seen: Map<Text, Duration> = Map() }
-
-Strict is Handler {
-  Body = Int
-  Reply = Text
-  Effect = Text
-  Stage = Int
-  WorkerStage = Job
-
-  first_stage = 1
-
-  fn step(edit self, edit call: Call<Int, Text>, stage: Int) -> Step<Int, Text> {
-    age = call.now - @first_seen.get_or_insert(call.key, call.now)
-    if age >= @memory { panic("a key was used outside its memory period") }
-    @outbox.step(edit call, stage)
-  }
-
-  fn work(edit self, edit call: WorkerCall<Text>, job: Job) -> WorkerStep<Job> {
-    @outbox.work(edit call, job)
-  }
-
-  fn state(self) -> State { @outbox.state() }
-
-  fn restart(edit self) { @outbox.restart() }
-}
 
 test "a sound outbox passes on any script, and gets no copy after a period has ended" (
   lines: Lines,
@@ -53,7 +25,7 @@ test "a sound outbox passes on any script, and gets no copy after a period has e
     sweeps_at: if sweeps { memory } else { none },
   }
 
-  report = check(Strict { outbox, memory }, script_of(lines), memory)
+  report = check(Strict { handler: outbox, memory }, script_of(lines), memory)
   expect report.findings == [] and report.doubts == []
 }
 
@@ -88,33 +60,6 @@ test "a worker that finishes abandoned orders is safe exactly if it uses their k
   })
 }
 
-type Idler = idles
-
-Idler is Worker { first_stage = :idles }
-
-// A shop with a worker that never has anything to do.
-data Staffed { shop: Shop }
-
-Staffed is Handler {
-  Body = Order
-  Reply = Text
-  Effect = Text
-  Stage = Stage
-  WorkerStage = Idler
-
-  first_stage = :validate
-
-  fn step(edit self, edit call: Call<Order, Text>, stage: Stage) -> Step<Stage, Text> {
-    @shop.step(edit call, stage)
-  }
-
-  fn work(edit self, edit _call: WorkerCall<Text>, _stage: Idler) -> WorkerStep<Idler> { :done }
-
-  fn state(self) -> State { @shop.state() }
-
-  fn restart(edit self) { @shop.restart() }
-}
-
 fn has_each_harm(report: Report, other: Report) -> Bool {
   other.findings.all(wanted => wanted.problems.all(problem => {
     report.findings.any(finding => finding.key == wanted.key and finding.has(problem.harm))
@@ -133,7 +78,7 @@ test "an idle worker hides no harm or doubt, and gets no sound handler blamed" (
 
   shop = Shop { locking, bug, memory: 1h }
   alone = check(shop, script, memory: 1h)
-  staffed = check(Staffed { shop }, script, memory: 1h)
+  staffed = check(Staffed { handler: shop }, script, memory: 1h)
   expect has_each_harm(staffed, alone) and staffed.is_safe() == alone.is_safe()
   expect staffed.doubts.map(doubt => (doubt.key, doubt.kind))
     == alone.doubts.map(doubt => (doubt.key, doubt.kind))

@@ -1,9 +1,8 @@
 // A handler for one key, with a choice of what each step looks at before it goes on. Its last step
 // bills an amount, finishes the key with its own body, and replies.
 
-import sendtwice {
-  Call, Handler, Report, Request, State, Step, Worker, WorkerCall, WorkerStep, check,
-}
+import sendtwice { Call, Handler, Report, Request, State, Step, check }
+import ./wrappers { Staffed }
 
 // The records whose contents a step compares with its own. If it finds a finished one, it answers.
 pub type Look = at_none | at_finished | unless_lease_ran_out | at_any
@@ -74,33 +73,12 @@ pub Booth is Handler {
   fn restart(edit self) { @leased_until = none }
 }
 
-pub type Idler = idles
-
-Idler is Worker { first_stage = :idles }
-
-// A booth with a worker that never has anything to do.
-pub data Staffed { booth: Booth }
-
-pub Staffed is Handler {
-  Body = Int
-  Reply = Text
-  Effect = Text
-  Stage = Int
-  WorkerStage = Idler
-
-  first_stage = 1
-
-  fn step(edit self, edit call: Call<Int, Text>, stage: Int) -> Step<Int, Text> {
-    @booth.step(edit call, stage)
-  }
-
-  fn state(self) -> State { @booth.state() }
-
-  fn restart(edit self) { @booth.restart() }
-}
-
 // Checks the request a, with that body and the altered body 9.
 pub fn check_booth(booth: Booth, body: Int = 1, is_staffed: Bool = false) -> Report {
   script = [Request { key: "a", body, altered: [9] }]
-  if is_staffed { check(Staffed { booth }, script, 24h) } else { check(booth, script, 24h) }
+  if is_staffed {
+    check(Staffed { handler: booth }, script, 24h)
+  } else {
+    check(booth, script, 24h)
+  }
 }
