@@ -1,4 +1,4 @@
-test "order doesn't matter" {
+test "the order of the items doesn't change their counts" {
   expect miscounts<Text>(["charge", "mail", "charge"], ["mail", "charge", "charge"]).is_empty()
 }
 

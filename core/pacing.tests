@@ -13,6 +13,6 @@ test "the delay doubles, and then shrinks toward the last moment" {
   expect tries([0; 12]) == [0s, 1s, 3s, 7s, 13.5s, 16.75s, 18.375s, 19.375s, 20s]
 }
 
-test "it starts again once the attempt has got further" {
+test "the delay starts again once the attempt has got further" {
   expect tries([1, 1, 1, 2, 2]) == [0s, 1s, 3s, 7s, 8s, 10s]
 }

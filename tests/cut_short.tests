@@ -54,7 +54,7 @@ test "a second charge is reported, though the duplicate that made it is never an
   ]
 }
 
-test "so is an effect that the clean run doesn't have" {
+test "an unexpected effect is reported, though the duplicate that had it is never answered" {
   expect first_finding(check(Impatient { impatience: :complains }, one_order, 1h), "a")[1..]
     == ["unexpected_effect: complaint happened 1 time, and not 0"]
 }

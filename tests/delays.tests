@@ -48,7 +48,7 @@ test "a delay starts at the answer, and not when the request arrives" {
   expect report.findings[0].trace.last() == "64s: a (copy 2) at 1: emits charge 1, replies ok"
 }
 
-test "the worker has a turn just before the copy" {
+test "the worker has a turn just before a delayed copy" {
   expect counts(check(ArchivingTill {}, a_alone, memory: 24h, retry_delays: [5m])) == (16, 0, 0)
 }
 
@@ -80,7 +80,7 @@ test "a retry that falls in the gap after a crash shows the doubled charge" {
   ]
 }
 
-test "a second charge with a new id is a doubt" {
+test "a delayed retry's second charge with a new id is a doubt" {
   checkout = CachingCheckout { numbers_charges: true }
   report = check(checkout, a_alone, memory: 24h, retry_delays: [5m])
   expect counts(report) == (33, 0, 1)

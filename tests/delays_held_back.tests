@@ -52,7 +52,7 @@ test "a request isn't blamed for missing a cutoff because it was held back for a
     == Report { passed: unhurried.passed - 1, skipped: unhurried.skipped + 1 }
 }
 
-test "harm to it is still found, even if a request behind it would miss the cutoff" {
+test "harm to a held-back request is found, even if one behind it would miss the cutoff" {
   report = check_shipper(Shipper { cutoff: each(20s, 48h), is_flawed: true })
   expect first_finding(report, "a") == [
     "its reply is lost, and it's sent again after a delay of 5s",

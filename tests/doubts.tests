@@ -68,7 +68,7 @@ test "a late retry that's never answered is a doubt" {
   ]
 }
 
-test "but not if it had half of the period or less" {
+test "an unanswered late retry isn't a doubt if it had half of the period or less" {
   pause = each(30m - 1us, 30m)
   report = check_trap(Trap { order: "a1 crash b1 b2 a1", fault: :hangs }, pause: pause)
   expect report.is_safe() and report.skipped == 1
@@ -85,7 +85,7 @@ test "altered contents that are never answered after a crash are a doubt" {
   ]
 }
 
-test "but not if they only wait for the original to finish" {
+test "altered contents that only wait for the original to finish aren't a doubt" {
   report = check(Grocer { stalling: :until_saved }, lone_order, memory: 24h)
 
   // The lock rules out two stalls for a duplicate, and they wait through the same two. After a
@@ -120,7 +120,7 @@ Kiosk is Handler {
   fn restart(edit self) { @is_jammed = @is_serving }
 }
 
-test "nor if they had half of the period or less" {
+test "unanswered altered contents aren't a doubt if they had half of the period or less" {
   memory = each(2s, 2s + 1us)
   report = check(Kiosk {}, [Request { key: "a", body: 1, pause: 0s, altered: [2] }], memory)
   expect report.is_safe() and report.skipped == 1

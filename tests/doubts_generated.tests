@@ -55,7 +55,7 @@ fn number(numbering: Numbering, ticket: Int, place: Int) -> Text {
 
 const pair: List<Request<Text>> = [Request { key: "a", body: "a" }, Request { key: "b", body: "b" }]
 
-test "the replies, the effects and the state all have to be one run's" {
+test "a late retry is a doubt unless its replies, effects and state are all one run's" {
   parts = [each(Numbering.all), each(Numbering.all), each(Numbering.all)]
   is_as_clean = parts.all(part => part is :unnumbered | :by_arrival)
   is_as_reordered = parts.all(part => part is :unnumbered | :by_finish)
@@ -167,7 +167,7 @@ test "I'm told of each late retry that ends as neither run does, whatever the pr
   expect_to_be_told(Grocer { gateway }, script, hours * 1h)
 }
 
-test "and whichever request gets the first receipt, or the money" (
+test "I'm told of each late retry that ends as neither run does, whoever gets a receipt or money" (
   lines: Lines,
   gateway_key: GatewayKey,
   numbers_first: Bool,

@@ -122,7 +122,7 @@ test "two copies are switched at every pair of steps, with and without a request
   )
 }
 
-test "so are the original and altered contents, with no request between" {
+test "the original and altered contents are switched at every pair of steps" {
   original = each(1..4)
   altered = each(1..=4)
   start = steps("a", 0, original) + steps("x", 0, altered)

@@ -146,7 +146,7 @@ test "a request that had finished before the crash has to get its reply" {
   ]
 }
 
-test "and it can't be kept waiting for that reply all through the period" {
+test "a request that had finished before the crash can't be kept waiting all through the period" {
   expect first_finding(check_trap(Trap { order: "a1 a2 crash b1 b2 a1", fault: :hangs }), "a") == [
     "the handler crashes after step 2, and it's sent again after b",
     "no_answer: a was still busy or waiting when its memory period ended",

@@ -63,7 +63,7 @@ test "a late retry that takes the money again is found" {
   ]
 }
 
-test "so is one that wipes out a newer payment" {
+test "a late retry that wipes out a newer payment is found" {
   expect first_finding(check(Ledger { guard: :saves_the_new_balance }, payments, 1h), "a") == [
     "the handler crashes after step 1, and it's sent again after b",
     `overwrote_newer_work: balance is "70", as a left it, and not "65", as b left it`,

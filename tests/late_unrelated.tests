@@ -76,7 +76,7 @@ test "an overwrite is reported, whether or not another order's number is in the 
   ]
 }
 
-test "moving just once is safe, with a doubt about that number" {
+test "moving just once is safe, with a doubt about another order's number" {
   report = check_registry(Registry { moves_once: true })
   expect report.is_safe() and report.doubts.size == 1
   expect report.doubts[0].problems.map(problem => problem.detail)

@@ -34,7 +34,7 @@ test "a memory period that's as good as forever can be checked" {
   expect check(Till(:sound, memory: 24h), day, memory: forever).has(:doubled_effect)
 }
 
-test "and a handler that keeps its keys for that long passes" {
+test "a handler that keeps its keys forever passes with a period that long" {
   forever = Duration.from_seconds(Int.max_value())
   expect check(Till(:sound, memory: forever), day, memory: forever).findings == []
 }

@@ -42,7 +42,7 @@ test "a slow duplicate that overwrites newer work is found" {
   ]
 }
 
-test "so does one that had to wait for a lease before it took over" {
+test "a slow duplicate's overwrite is found even if it had to wait for a lease to take over" {
   expect first_finding(check_shop(:lease, :stores_again_on_taking_over), "b")
     == first_finding(check_shop(:unlocked, :stores_again_on_taking_over), "b")
 }

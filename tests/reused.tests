@@ -64,7 +64,7 @@ test "different contents may not take over a key that's in progress" {
   ]
 }
 
-test "nor one whose attempt has crashed, however long they wait" {
+test "different contents may not take over a crashed attempt's key, however long they wait" {
   expect first_finding(
     check_shop(each(Locking.lease, :mutex), :compares_only_finished_orders),
     "a",
@@ -75,11 +75,11 @@ test "nor one whose attempt has crashed, however long they wait" {
     ]
 }
 
-test "nor one whose lease has run out since the crash" {
+test "different contents may not take over a key whose lease has run out since a crash" {
   expect check_clerk(Clerk { lease: 30s, keeps_unpaid_bodies: 30s }).has(:accepted_reuse)
 }
 
-test "they may be kept waiting for the crashed attempt's retry" {
+test "different contents may be kept waiting for a crashed attempt's retry" {
   report = check_clerk(Clerk { refuses_late: true })
 
   // They're sent at the last moment after a crash at step 2, and never answered. Nor are they while

@@ -28,7 +28,7 @@ test "two contents may not both get past a gap between looking at the key and re
   ]
 }
 
-test "it's safe if the step that records the key compares the contents too" {
+test "a gap before recording the key is safe if that step compares the contents too" {
   report = check_booth(Booth { ..overwriting, looks: [:at_any, :at_any, :at_none] })
   expect report.is_safe() and report.skipped == 0
 }
@@ -50,7 +50,7 @@ test "altered contents may not take over the lease of an original that then fini
   ]
 }
 
-test "it's safe if the takeover refuses them, or if the original is then refused" {
+test "a lease is safe if its takeover refuses altered contents, or the original is then refused" {
   looks = each<List<Look>>([:at_any, :at_none], [:unless_lease_ran_out, :at_any])
   report = check_booth(Booth { ..leasing, looks })
   expect report.is_safe() and report.skipped == 0

@@ -80,7 +80,7 @@ test "altered contents that are bound to lose may have no effect while they wait
   ]
 }
 
-test "nor may an original that's waiting for them" {
+test "an original may have no effect while it waits for altered contents that have the key" {
   report = check(Locker { impatience: :original_charges }, a_alone, memory: 24h)
   expect first_finding(report, "a")[0]
     .ends_with("the altered copy stalls after its own step 2 until the original is answered")
@@ -233,6 +233,6 @@ test "work that half-done contents leave is found, though the original's then wr
   ]
 }
 
-test "it isn't blamed if they would win by having it done" {
+test "work that half-done contents leave isn't blamed if they would win by having it done" {
   expect check(Auction { awards_key: true }, a_alone, memory: 24h).is_safe()
 }

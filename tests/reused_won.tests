@@ -13,12 +13,12 @@ test "the winner may not be charged the refused original's draft" {
     == ["its key is reused with 9 after step 1", "{left_work} emits charge 500"]
 }
 
-test "nor may the draft end up in a reported value" {
+test "the refused original's draft may not end up in a reported value" {
   expect first_finding(check_booth(Booth { ..drafting, shows_bill: true }, 500), "a")
     == ["its key is reused with 9 after step 1", "{left_work} leaves billed \"500\""]
 }
 
-test "nor may it be charged to contents that would have been refused alone" {
+test "the refused original's draft may not be charged to contents that would be refused alone" {
   expect first_finding(check_booth(Booth { ..drafting, wont_draft: 9 }, 500), "a")[1..]
     == ["{left_work} emits charge 500"]
 }

@@ -63,7 +63,7 @@ test "a later request isn't blamed for missing a cutoff because a race held it u
   expect report.is_safe() and report.doubts == [] and report.skipped == unhurried.skipped + 1
 }
 
-test "harm to it is found if being late makes no difference" {
+test "harm to a request that a race held up is found, if being late makes no difference" {
   expect first_finding(check(Shipper { cutoff: 40s, slip: :loses_b }, a_and_b, memory: 24h), "a")
     == [stalled, "missing_effect: ship b happened 0 times, and not 1"]
 }
@@ -116,9 +116,9 @@ test "an outbox with a cutoff stays safe when copies arrive while its worker wai
   expect report.is_safe() and report.skipped == 0
 }
 
-test "nor are those trials failed if the worker's new start makes the next request late" {
-  // That happens after one of its steps. The crash and the three stalls there are still blamed,
-  // which is the first review's bug 3 in REVIEWS.md.
+test "a copy between the worker's steps isn't blamed for making the next request late" {
+  // That happens after one of those steps. The crash and the three stalls there are still blamed,
+  // which is one of the false alarms that README.md lists.
   report = check(Mailer { cutoff: 20m, delay: 15m }, a_and_b, memory: 24h)
   expect report.failed == 4 and report.skipped == 2
 }

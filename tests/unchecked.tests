@@ -19,7 +19,7 @@ test "the first unchecked request is named, though a later one passes" {
   expect check(slow_grocer, script, memory: 1h) fails :nothing_checked("a")
 }
 
-test "a longer period leaves time to check the large one" {
+test "a longer period leaves time to check a large order" {
   expect check(slow_grocer, asking(small_and_large), memory: 24h).is_safe()
 }
 

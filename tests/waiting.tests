@@ -7,7 +7,7 @@ test "twenty waits of a second fit in a day" {
   expect check_clerk(Clerk { waits: List.filled(20, 1s) }).findings == []
 }
 
-test "they also fit in two minutes, with two copies waiting side by side" {
+test "twenty waits of a second fit in two minutes, with two copies waiting side by side" {
   expect check_clerk(Clerk { lease: 0s, waits: List.filled(20, 1s) }, memory: 2m).findings == []
 }
 
@@ -23,11 +23,11 @@ test "a key that's forgotten early is found, though its copy has to wait before 
   expect check_clerk(Clerk { waits: [1s], keeps_keys: 1h }).has(:wrong_state)
 }
 
-test "so is a gateway that forgets early" {
+test "a gateway that forgets early is found, though the retry has to wait before it charges" {
   expect check_clerk(Clerk { waits: [1s], gateway_keeps_keys: 1h }).has(:doubled_effect)
 }
 
-test "so are contents that are forgotten early" {
+test "contents that are forgotten early are found, though altered ones have to wait for a reply" {
   expect check_clerk(Clerk { waits: [1s], keeps_bodies: 1h }).has(:accepted_reuse)
 }
 

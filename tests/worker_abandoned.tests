@@ -14,7 +14,7 @@ test "a worker that charges and then closes is safe, with a lock or without" {
   expect report.is_safe() and report.doubts == []
 }
 
-test "one that closes and then charges loses the charge to a crash" {
+test "a worker that closes and then charges loses the charge to a crash" {
   sales = Sales { actions: [:close, :charge] }
   report = check_sales(sales)
   expect problems_of(report, "a") == ["missing_effect: charge 1 happened 0 times, and not 1"]
@@ -22,13 +22,13 @@ test "one that closes and then charges loses the charge to a crash" {
   expect problems_of(check(sales, a_alone, memory: 24h), "a") == problems_of(report, "a")
 }
 
-test "one that closes blindly counts a sale twice if the request finishes first" {
+test "a worker that closes blindly counts a sale twice if the request finishes first" {
   lock = each(Lock.no_lock, :for_30s)
   report = check_sales(Sales { actions: [:charge, :close_blindly], lock })
   expect problems_of(report, "a") == [a_counted_twice]
 }
 
-test "so does one that adds the sale and marks the order in two steps" {
+test "a worker that adds the sale and marks the order in two steps counts the sale twice" {
   report = check_sales(Sales { actions: [:charge, :add_sale, :mark_finished] })
   expect problems_of(report, "a") == [a_counted_twice]
   expect problems_of(report, "b") == [`wrong_state: sales is "5", and not "3"`]
@@ -50,7 +50,7 @@ test "closing blindly is safe behind a lock that all wait for, and those trials 
   expect report.is_safe() and report.skipped > 0 and report.doubts == []
 }
 
-test "it isn't if a second worker pays no heed to the lock" {
+test "closing blindly counts a sale twice if a second worker pays no heed to the lock" {
   report = check_sales(Sales { ..behind_a_lock(), worker_heeds_lock: false })
   expect problems_of(report, "a") == [a_counted_twice]
 }
@@ -69,7 +69,7 @@ test "the report shows what happened to both the request and the worker" {
   ]
 }
 
-test "it shows a stalled worker going on once the request is answered" {
+test "the report shows a stalled worker going on once the request is answered" {
   finding = check_sales(Sales { actions: [:charge, :close_blindly] }).findings[0]
   expect finding.scenario
     == "it stalls after step 1, then the worker stalls after its step 10 until the request goes on and is answered"

@@ -73,7 +73,7 @@ test "a queue that overlooks running jobs charges a copy again, and accepts alte
   expect report.findings[1].has(:accepted_reuse)
 }
 
-test "one that looks at them is safe, and so is one whose copies wait for them" {
+test "a queue is safe if it looks at running jobs, or its copies wait for them" {
   report = check(Queue { handling: each(Handling.looks_at_it, :waits_for_it) }, a_alone, 24h)
   expect report.is_safe() and report.skipped == 0
 }
@@ -86,7 +86,7 @@ test "a till that charges a copy between evicting a charge and archiving it is c
     == ["its reply is lost, and it's sent again after the worker's step 12", doubled]
 }
 
-test "one that never charges a copy is safe" {
+test "an archiving till that never charges a copy is safe" {
   report = check(archiving, a_alone, memory: 24h)
   expect report.is_safe() and report.skipped == 0
 }
@@ -97,7 +97,7 @@ test "a copy that waits for the job leaves the worker time for many short waits"
   expect report.is_safe() and report.skipped == 0
 }
 
-test "one that the worker waits for in turn is reported" {
+test "a copy and a job that wait for each other are reported" {
   expect first_finding(check(Queue { handling: :jams_it }, a_alone, memory: 24h), "a") == [
     "its reply is lost, and it's sent again after the worker's step 1",
     "no_answer: a was still busy or waiting when its memory period ended",

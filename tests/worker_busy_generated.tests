@@ -24,7 +24,7 @@ test "harm to a copy or to altered contents is found, wherever the worker has go
   expect report.findings.all(finding => finding.problems.all(problem => problem.harm == harm))
 }
 
-test "they may be kept waiting anywhere that the worker moves on from" (
+test "copies and altered contents may be kept waiting anywhere that the worker moves on from" (
   lines: Lines,
   waits: Waits,
   place: Small,

@@ -14,7 +14,7 @@ test "a relay mails twice if the mailer keeps no keys, even for the last request
     == [after_step_2, "doubled_effect: mail {body} happened 2 times, and not 1"]
 }
 
-test "that's found with one request, and the report shows the worker's steps" {
+test "a relay's second mail is found with one request, and the report shows the worker's steps" {
   report = check(Outbox { mailing: :relay_without_keys }, a_alone, memory: 24h)
   expect "{report.findings[0]}" == """
     a: the handler crashes after the worker's step 2, and the worker starts over

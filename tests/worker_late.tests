@@ -10,7 +10,7 @@ test "a worker that finishes abandoned orders with their own keys is safe" {
   expect report.is_safe() and report.doubts == [] and report.skipped == 0
 }
 
-test "one that gives the gateway a key of its own doubles a charge" {
+test "a worker that gives the gateway a key of its own doubles a charge" {
   expect first_finding(check_orders(Orders { finishing: :with_its_own_key }), "a")[1..]
     == ["doubled_effect: charge 1 happened 2 times, and not 1"]
 }
@@ -182,7 +182,7 @@ test "a late retry that has the worker repeat itself is blamed, whatever its rep
   expect first_finding(report, "a")[1..] == ["doubled_effect: mail happened 3 times, and not 2"]
 }
 
-test "with no repeat, that reply is only a doubt" {
+test "a late retry whose reply is neither run's is only a doubt, if the worker repeats nothing" {
   report = check(Renumbering { adds_another_row: false, delay: each(0s, 5m) }, a_and_b, memory: 24h)
   expect report.is_safe() and report.doubts[0].kind == :unlike_both_runs
 }

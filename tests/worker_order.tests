@@ -132,7 +132,7 @@ test "a worker that a request has been left to is cut short by a crash where its
   expect scenario_of("{start} {worked} {rest}") == "{how} after step 1, then {then}"
 }
 
-test "it stalls until the request is answered, or until a second worker is done" {
+test "an abandoned request's worker stalls until that's answered, or a second worker is done" {
   (start, how, rest, request) = each(
     ("a1", "it stalls", "a2", "the request goes on"),
     ("a1 crash", "the handler crashes", "a1 a2", "the request is sent again"),
@@ -144,7 +144,7 @@ test "it stalls until the request is answered, or until a second worker is done"
     == "{stall} a second worker is done, and {request} once the first is done"
 }
 
-test "it's also interrupted in the turn that follows a stalled request's blocked step" {
+test "the worker is interrupted in the turn that follows a stalled request's blocked step" {
   start = "it stalls after step 1, then"
   expect scenario_of("a1 w1 crash a1", waits: true)
     == "{start} the handler crashes after the worker's step 1, the worker starts over, and the request is sent again at once"
@@ -154,12 +154,12 @@ test "it's also interrupted in the turn that follows a stalled request's blocked
     == "{start} the worker stalls after its step 1 until the request goes on and is answered"
 }
 
-test "a crash after a blocked step follows that turn, and the worker's steps are counted from it" {
+test "a crash after a blocked step follows the worker's turn, and restarts the count of its steps" {
   expect scenario_of("a1 w1 w2 crash w1 a1", waits: true)
     == "the handler crashes after step 1, then the worker stalls after its step 1 until the request is sent again and is answered"
 }
 
-test "the new trials end with one more copy" {
+test "a resend before the worker's turn, a wait for it and its mishaps end with one more copy" {
   start = each(
     "a1 a2 a1 a2",
     "a1 w1 w2 a2",
@@ -173,7 +173,7 @@ test "the new trials end with one more copy" {
   expect scenario.ends_with("and then one more copy arrives")
 }
 
-test "so does the one in which the worker stalls until the request is answered" {
+test "a trial in which the worker stalls until the request is answered ends with one more copy" {
   scenario = scenario_of("a1 w1 a2 w2 w1 w2 b1 b2 w1 w2 a1") else panic("that's tried")
   expect scenario.ends_with("and is answered, and then one more copy arrives")
 }
@@ -189,6 +189,6 @@ test "the worker has a turn when a request is blocked" {
   expect scenario_of("a1 w1 w2 a1 a2 a1", waits: true) == "{lost} before the worker's turn"
 }
 
-test "it has none before the first request, or between the steps of one that's running" {
+test "the worker has no turn before the first request, or between a running request's steps" {
   expect scenario_of(each("w1", "a1 crash a1 w1", "a1 a2 a1 w1")) is none
 }

@@ -98,7 +98,7 @@ fn check_leaky(leaky: Leaky) -> Report { check(leaky, a_alone, memory: 24h) }
 
 const when_abandoned = "its key is reused with 9 just before the memory period ends, once the handler has crashed after step 1"
 
-test "a row that they only add to an abandoned request is found" {
+test "a row that altered contents only add to an abandoned request is found" {
   delay = each(0s, 5m)
   (doing, action) = each((Doing.mails_the_body, "emits mail 9"), (:moves, `leaves address "9"`))
   report = check_leaky(Leaky { leak: :adds_a_row_if_abandoned, doing, delay })
@@ -107,7 +107,7 @@ test "a row that they only add to an abandoned request is found" {
   expect report.findings[0].trace.any(line => line.contains("the worker") and line.contains("9"))
 }
 
-test "so is one that looks just like the original's, once that's retried" {
+test "an altered row that looks just like the original's is found once the original is retried" {
   found = first_finding(
     check_leaky(Leaky { leak: :adds_a_row_if_abandoned, doing: :mails_the_same }),
     "a",
@@ -116,14 +116,14 @@ test "so is one that looks just like the original's, once that's retried" {
   expect found[1..] == ["doubled_effect: mail happened 2 times, and not 1"]
 }
 
-test "and a value that the original's work then writes over" {
+test "a value that altered contents leave is found, though the original's work writes over it" {
   leaky = Leaky { leak: :adds_a_row_if_half_done, doing: :moves, delay: each(0s, 5m) }
   found = first_finding(check_leaky(leaky), "a")
   expect found[0] == "its key is reused with 9 after step 1 (the worker takes its usual turns)"
   expect found[1..] == ["{left_work} leaves address \"9\""]
 }
 
-test "what the worker does for the original isn't blamed on them" {
+test "what the worker does for the original isn't blamed on altered contents" {
   report = check_leaky(Leaky {
     leak: each(Leak.no_leak, :wakes_the_worker_if_abandoned),
     doing: each(Doing.all),
@@ -200,7 +200,7 @@ test "altered contents may win a race, and have the worker do their work" {
   expect report.is_safe() and report.skipped == 0
 }
 
-test "then the original may not have left any" {
+test "an original that loses a race may not have left work for the worker" {
   order = each(Order.row_then_claim, :claim_or_not)
   found = first_finding(check(Racing { order }, a_alone, memory: 24h), "a")
   expect found[0].starts_with("its key is reused with 9 after step 1")
@@ -208,13 +208,13 @@ test "then the original may not have left any" {
     == ["reuse_had_effect: the refused original of a left work for the worker, which emits mail 1"]
 }
 
-test "and the worker has to be done" {
+test "the worker has to be done after a race that altered contents win" {
   racing = Racing { order: :together, jams_on_a_lost_race: true }
   expect first_finding(check(racing, a_alone, memory: 24h), "a")[1..]
     == ["no_answer: the worker was still busy or waiting after a memory period"]
 }
 
-test "they may not take the key of an abandoned request that has only left work for the worker" {
+test "altered contents may not take the key of an abandoned request that has only left work" {
   report = check(Racing { order: :together, claim_lasts: 1h }, a_alone, memory: 24h)
   found = first_finding(report, "a")
   expect found[0].contains(

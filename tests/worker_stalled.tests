@@ -25,7 +25,7 @@ test "a worker that trusts its lease mails twice, and the report tells the two a
     == ["doubled_effect: mail 1 happened 2 times, and not 1"]
 }
 
-test "one that does nothing once the row is gone is safe" {
+test "a stalled worker that does nothing once its row is gone is safe" {
   mailing = each(Mailing.careful_leasing, :careful_moving)
   report = check_outbox(Outbox { mailing, delay: each(0s, 5m) })
   expect report.is_safe() and report.doubts == [] and report.skipped == 0
@@ -46,14 +46,14 @@ test "a worker that stalls until a later request is done overwrites it" {
   ]
 }
 
-test "that's found even if the later request's row isn't due at once" {
+test "a stalled worker's overwrite is found even if the later request's row isn't due at once" {
   expect first_finding(check_outbox(Outbox { mailing: :moving, delay: 1s }), "a") == [
     "the worker stalls after its step 2, and goes on once a second worker is done with b",
     overwrite,
   ]
 }
 
-test "the first also goes on while that row is still waiting" {
+test "a stalled worker also goes on while a later request's row is still waiting" {
   outbox = Outbox { mailing: :relay_that_removes_the_oldest, delay: 1s }
   expect first_finding(check_outbox(outbox), "a") == [
     "the worker stalls after its step 2 until a second worker is done, and goes on after b",

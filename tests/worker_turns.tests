@@ -39,7 +39,7 @@ test "a worker that sweeps keys too soon is caught at the last moment" {
   expect found[1].has(:accepted_reuse)
 }
 
-test "one that sweeps them as their period ends is safe" {
+test "a worker that sweeps keys as their period ends is safe" {
   memory = each(23h, 24h)
   expect check(Outbox { mailing: :quick, sweeps_at: memory }, a_and_b, memory).is_safe()
 }
@@ -68,7 +68,7 @@ test "the worker has one memory period to be done in" {
   )
 }
 
-test "the limit on steps is for one turn" {
+test "the limit on the worker's steps is for one turn" {
   expect check(Outbox { mailing: :relay }, a_and_b, memory: 1h, max_steps: 3) fails :endless_worker(
     "a"
   )

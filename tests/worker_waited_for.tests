@@ -36,7 +36,7 @@ test "a worker may wait for a half-done request, and the trial is skipped" {
   expect report.is_safe() and report.doubts == [] and report.skipped == 5 + 4 * 33 * 2
 }
 
-test "unless it already has an effect too many" {
+test "a worker that waits for a half-done request is blamed if it already has an effect too many" {
   expect first_finding(check_orders(Orders { finishing: :by_charging_and_waiting }), "a") == [
     "it stalls after step 2 until the worker is done",
     "doubled_effect: charge 1 happened 2 times, and not 1",
