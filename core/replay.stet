@@ -1,6 +1,7 @@
 // Sends a script again from one request on, and compares what happens with the clean run.
 
-part background, comparing, contests, period_claims, racing, retrying, reusing, sequel, timing
+part replay/comparing, replay/contests, replay/period_claims, replay/racing, replay/retrying
+part replay/reusing, replay/sequel, replay/timing, replay/worker_trials
 
 import ./clean { Exchange, is_valid, last_answered_by, last_in_time }
 import ./counts { copies, copies_add_up, miscounts }

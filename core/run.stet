@@ -1,6 +1,6 @@
 // Runs a handler a step at a time, on behalf of clients.
 
-part working
+part run/worker_turns
 
 import ./counts { copies, copies_add_up }
 import ./handler { Call, Handler, Request, Worker, WorkerCall }
