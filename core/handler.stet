@@ -6,7 +6,8 @@ import ./states { State }
 pub data Request<Body: Owned> {
   key: Text,
   body: Body,
-  // The time from the previous request's answer, or from the start, until this one is sent.
+  // How long before this one is sent, once the previous one is answered and any worker is done. The
+  // first request's is counted from the start.
   pause: Duration = 1s,
   // Contents to reuse this key with, besides the script's other bodies. Near misses are best, since
   // they catch a handler that only compares some fields.

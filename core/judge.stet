@@ -12,7 +12,7 @@ pub type Harm =
   | overwrote_newer_work  // A value went back to what an older request left.
   | wrong_state  // A value differs in some other way.
   | accepted_reuse  // A key was reused with different contents, and wasn't refused.
-  | reuse_had_effect  // Such a request had an outside effect, or changed the state.
+  | reuse_had_effect  // Contents that didn't win the key had an effect, changed state or left work.
   | no_answer  // A request or the worker was blocked for a whole memory period, or never stopped.
 
 pub data Problem { harm: Harm, detail: Text }

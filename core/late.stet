@@ -103,6 +103,9 @@ pub fn late_problems<Reply: Equal + Owned, Effect: Key + Copy + Owned + Shown>(
 ) -> List<Problem> {
   claim result.is_empty() == seen.is_blameless(clean, reordered)
 
+  // The next three follow from that one, but only while `is_blameless` is right. They state the
+  // harm without it, so a slip that's made both there and in the code is still refused.
+
   // No repeat by the retried request is excused, whatever else has changed.
   claim every effect: Effect {
     if 0 < copies(clean.own, effect) < copies(seen.own, effect)

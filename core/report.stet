@@ -30,9 +30,9 @@ pub data Doubt {
 pub data Report {
   passed: Int = 0,
   failed: Int = 0,
-  // Trials that couldn't be played out, because the memory period ended or the handler rightly made
-  // others wait for a stalled attempt, and those in which a late retry may rightly have changed
-  // things.
+  // Trials that found no problem, but couldn't be played out or fairly judged. The period ended, or
+  // someone rightly waited for what the trial was holding up, or a late retry may rightly have
+  // changed things, or a later request would have differed just for being sent late.
   skipped: Int = 0,
   // For each request and each kind of harm, the first trial that showed it.
   findings: List<Finding> = [],
