@@ -65,7 +65,7 @@ pub type Replay<H: Handler> {
 
   // Each client is given its key's period. The moves that are handed a client claim that
   // themselves.
-  claim every method except [finish, finish_both, overtake, send_behind] {
+  claim every method except [finish, finish_both, give_head_start, overtake, send_behind] {
     if (old self).is_on_course() { @is_on_course() }
   }
 

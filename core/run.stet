@@ -276,8 +276,7 @@ pub fn Run.persist_through(
     if client.answer is not none or client.is_paused(pause) { return }
 
     // If it waits for a job, the worker only gets a turn after each of its tries. Ever longer
-    // delays would leave too few for a job with many waits, so they start again as the worker gets
-    // further.
+    // delays would leave too few for a job with many waits, so the worker's progress counts too.
     progress = client.furthest + if meanwhile == :job_is_running { @worker_progress() } else { 0 }
     if not @back_off(edit pacing, period, progress) { return }
   }

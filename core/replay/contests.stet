@@ -48,6 +48,7 @@ pub fn Replay.contest(edit self, body: Size, steps: Int, contest: Contest) -> Wi
   arrived = @run.now
 
   // A crash may follow the original's last step. It then keeps the key, whatever its retry is told.
+  // A race that's held up takes it to be unfinished, as the clean run had it after those steps.
   was_finished = original.answer is not none and not contest.is_held_up()
   if contest is :after_crash {
     @run.crash()
@@ -62,7 +63,7 @@ pub fn Replay.contest(edit self, body: Size, steps: Int, contest: Contest) -> Wi
   is_at_standstill = @is_at_standstill(original, impostor, contest)
   if not is_at_standstill {
     // If the original was answered while they were held, any steps that follow are theirs alone.
-    is_overtaken = contest.is_held_up() and original.answer is not none
+    is_overtaken = original.answer is not none and not was_finished
     without_the_rest = if is_overtaken { @control_run() } else { none }
     @run.persist_both(edit original, edit impostor)
     leftover = leftover else @leftovers(impostor, without_the_rest).problem
@@ -101,6 +102,10 @@ fn Replay.give_head_start(
   original: Client<H>,
   contest: Contest,
 ) -> Problem? {
+  claim if (old self).is_on_course() and (old self).has_right_period(old impostor) {
+    @is_on_course()
+  }
+
   without = @control_run()
   match contest {
     :after_crash | :while_running(:original_stalls) => @run.persist(edit impostor)
@@ -115,8 +120,7 @@ fn Replay.give_head_start(
 }
 
 // Whether the worker could do what half-done altered contents have left, and they'd still lose.
-// Otherwise they may rightly keep it from the original's work, or win by having it finish their
-// own.
+// Otherwise they may rightly keep it from the original's work, or win by having it do their own.
 fn Replay.would_work_in_vain(self, original: Client<H>, impostor: Client<H>) -> Bool {
   var run = copy @run
   is_done = run.wait_for_worker() catch Endless(_) { false }

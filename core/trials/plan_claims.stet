@@ -24,16 +24,14 @@ spec fn has_delay(trials: [Trial], delay: Duration, all_steps: Int) -> Bool {
 }
 
 spec fn has_reuses(trials: [Trial], bodies: Size, all_steps: Int) -> Bool {
-  every body in 0..bodies {
-    trials.has(:reused(Size(body), :at_once))
-      and trials.has(:reused(Size(body), :at_last_moment(0s)))
-      and (every steps in 1..all_steps {
-        trials.has(:altered_race(Size(body), steps, :copy_runs_first))
-      })
-      and every steps in 1..=all_steps {
-        trials.has(:reused_after_crash(Size(body), steps, :at_once))
-      }
-  }
+  every body in 0..bodies { has_reuses_with(trials, Size(body), all_steps) }
+}
+
+spec fn has_reuses_with(trials: [Trial], body: Size, all_steps: Int) -> Bool {
+  trials.has(:reused(body, :at_once))
+    and trials.has(:reused(body, :at_last_moment(0s)))
+    and (every steps in 1..all_steps { trials.has(:altered_race(body, steps, :copy_runs_first)) })
+    and every steps in 1..=all_steps { trials.has(:reused_after_crash(body, steps, :at_once)) }
 }
 
 spec fn has_worker_trials<H: Handler>(
@@ -95,5 +93,26 @@ spec fn has_whole_abandonments(trials: [Trial], bodies: Size, all_steps: Int) ->
         trials.has(:reused_after_crash(Size(body), steps, :at_last_moment(0s)))
       }
     }
+  }
+}
+
+// A list that has all of another's trials is at least as complete.
+proof fn stays_complete<H: Handler>(
+  fewer: [Trial],
+  more: [Trial],
+  exchange: Exchange<H>,
+  target: Size,
+  last: Size,
+) {
+  require every trial in fewer { more.has(trial) }
+
+  spec bodies = exchange.other_bodies.size
+  spec steps = exchange.steps
+
+  claim if has_resends(fewer, target, last) { has_resends(more, target, last) }
+  claim if has_crashes(fewer, target, last, steps) { has_crashes(more, target, last, steps) }
+  claim if has_reuses(fewer, bodies, steps) { has_reuses(more, bodies, steps) }
+  claim if has_worker_trials(fewer, exchange, target, last) {
+    has_worker_trials(more, exchange, target, last)
   }
 }

@@ -41,49 +41,28 @@ fn undelayed_trials<H: Handler>(clean: [Exchange<H>], target: Size, limits: Limi
     has_interruptions(result, clean, target, limits, clean[target].steps)
   }
 
+  exchange = clean[target]
+  bodies = exchange.other_bodies.size
   last = last_in_time(clean, target)
-  for_worker = worker_trials(clean, target, last)
-  spec worker_plan = for_worker
-  retries = crashes(target, last, clean[target].steps)
-  spec crash_trials = retries
-  altered = reuses(clean[target].other_bodies.size, clean[target].steps)
-  spec reuse_trials = altered
-  trials = resends(target, last)
-    + for_worker
-    + retries
+  var trials = resends(target, last)
+    + worker_trials(clean, target, last)
+    + crashes(target, last, exchange.steps)
     + duplicate_races(clean, target, last, limits)
-    + altered
+    + reuses(bodies, exchange.steps)
     + abandonments(clean, target, limits)
 
-  // These are quick to show here, and take a long search once more lists have been added.
-  prove has_resends(trials, target, last)
-  prove every trial in worker_plan { trials.has(trial) }
-  prove every trial in crash_trials { trials.has(trial) }
-  prove every trial in reuse_trials { trials.has(trial) }
-
-  spec simple_trials = trials
-  planned = trials
-    + trials.filter_map(trial => trial.with_enough_time(clean, target, limits))
-    + altered_races(clean, target, limits)
-    + arrivals_during_work(clean[target].other_bodies.size, clean[target].worker_steps)
-    + interruptions(clean, target, limits)
-  prove every trial in simple_trials { planned.has(trial) }
+  // Those above include all that send a copy at the last moment.
+  trials += trials.filter_map(trial => trial.with_enough_time(clean, target, limits))
+  trials += altered_races(clean, target, limits)
+  trials += arrivals_during_work(bodies, exchange.worker_steps)
+  trials += interruptions(clean, target, limits)
 
   // Without these steps, the proof takes a long search.
-  prove has_crashes(planned, target, last, clean[target].steps) by {
-    prove every trial in crash_trials { planned.has(trial) }
-  }
-
-  prove has_reuses(planned, clean[target].other_bodies.size, clean[target].steps) by {
-    prove every trial in reuse_trials { planned.has(trial) }
-  }
-
-  // The worker's trials are kept in the same way.
-  prove if has_worker<H>() { has_worker_trials(planned, clean[target], target, last) } by {
-    prove every trial in worker_plan { planned.has(trial) }
-  }
-
-  planned
+  proof stays_complete(resends(target, last), trials, exchange, target, last)
+  proof stays_complete(worker_trials(clean, target, last), trials, exchange, target, last)
+  proof stays_complete(crashes(target, last, exchange.steps), trials, exchange, target, last)
+  proof stays_complete(reuses(bodies, exchange.steps), trials, exchange, target, last)
+  trials
 }
 
 fn resends(target: Size, last: Size) -> List<Trial> {
@@ -267,12 +246,18 @@ fn reuses(bodies: Size, all_steps: Int) -> List<Trial> {
   for body in 0..bodies {
     invariant has_reuses(trials, body, all_steps)
 
-    trials.push(:reused(body, :at_once))
-    trials.push(:reused(body, :at_last_moment(0s)))
-    for steps in 1..all_steps { trials.push(:altered_race(body, steps, :copy_runs_first)) }
-    for steps in 1..=all_steps { trials.push(:reused_after_crash(body, steps, :at_once)) }
+    trials += reuses_with(body, all_steps)
   }
 
+  trials
+}
+
+fn reuses_with(body: Size, all_steps: Int) -> List<Trial> {
+  claim has_reuses_with(result, body, all_steps)
+
+  var trials: List<Trial> = [:reused(body, :at_once), :reused(body, :at_last_moment(0s))]
+  for steps in 1..all_steps { trials.push(:altered_race(body, steps, :copy_runs_first)) }
+  for steps in 1..=all_steps { trials.push(:reused_after_crash(body, steps, :at_once)) }
   trials
 }
 
