@@ -292,8 +292,6 @@ fn Replay.send_ahead(edit self, schedule: Schedule) -> Outcome<H.Reply, H.Effect
   own = @run.effects
   var answers = List<Answer<H.Reply>?>()
   while @sent <= schedule.last {
-    invariant answers.size == @sent - old @sent
-
     var client = @next_client()
     @run.persist_through(edit client, period)
     answers.push(client.answer)

@@ -57,11 +57,13 @@ fn undelayed_trials<H: Handler>(clean: [Exchange<H>], target: Size, limits: Limi
   trials += arrivals_during_work(bodies, exchange.worker_steps)
   trials += interruptions(clean, target, limits)
 
-  // Without these steps, the proof takes a long search.
+  // Each list is complete, so the whole is.
   proof stays_complete(resends(target, last), trials, exchange, target, last)
-  proof stays_complete(worker_trials(clean, target, last), trials, exchange, target, last)
   proof stays_complete(crashes(target, last, exchange.steps), trials, exchange, target, last)
   proof stays_complete(reuses(bodies, exchange.steps), trials, exchange, target, last)
+
+  // This one can be left out, but the proof then takes a long search.
+  proof stays_complete(worker_trials(clean, target, last), trials, exchange, target, last)
   trials
 }
 
@@ -243,12 +245,7 @@ fn reuses(bodies: Size, all_steps: Int) -> List<Trial> {
   claim has_reuses(result, bodies, all_steps)
 
   var trials = List<Trial>()
-  for body in 0..bodies {
-    invariant has_reuses(trials, body, all_steps)
-
-    trials += reuses_with(body, all_steps)
-  }
-
+  for body in 0..bodies { trials += reuses_with(body, all_steps) }
   trials
 }
 
