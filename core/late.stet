@@ -64,7 +64,7 @@ pub spec fn is_repeated<Effect: Key>(
   0 < max(copies(first, effect), copies(second, effect)) < copies(seen, effect)
 }
 
-// The rule for late retries, as README.md gives it, with its limits.
+// The rule for late retries, as docs/trials.md gives it, with its exceptions.
 pub spec fn Outcome.is_blameless<Reply: Equal + Owned, Effect: Key + Owned>(
   self,
   first: Outcome<Reply, Effect>,
