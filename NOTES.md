@@ -5,48 +5,42 @@ None.
 
 ## Rules that must always hold
 1. If my handler or its worker does something once more, or once less, than in the clean run, I'm
-   told, even after the last request. The order of the effects doesn't matter. The one exception is
-   what a late retry may rightly have changed, and that trial is skipped. A second charge at a new
-   price or with a new id is skipped that way, and is left to rule 8.
+   told. That holds after the last request too, however late a retry comes within the period, and
+   when a crash or a stall interrupts the worker on an abandoned request. The order of the effects
+   doesn't matter. The exceptions are rules 2 and 7, and the
+   [harm that can be missed](README.md#harm-that-can-be-missed).
 2. I'm never blamed for a duplicate or a retry that arrives after the memory period that I declared.
-3. If a reused key with different contents isn't refused, or has any effect, I'm told. But they may
-   wait behind a crash that left the original half done, and that trial is skipped. It's a doubt if
-   they had more than half of the period, and were never answered. Work that they leave for the
-   worker is an effect, but what it does for the original is never blamed on them. If they win a
-   race, it's the original that may have no effect, even through their steps.
+   If the period is over before a request can go on, only an effect too many or a wrong reply is blamed.
+3. If a reused key with different contents isn't refused, or has any effect, I'm told. If they win a
+   race, that goes for the original in their place, even through their steps. So two contents can't
+   both get a reply under one key unnoticed. Work that they leave for the worker is an effect, but
+   what it does for the original is never blamed on them. They may wait behind a crash that left the
+   original half done, and that trial is skipped.
 4. If a duplicate gets a different reply, or an old request undoes newer work, I'm told, with the
-   same exception as in 1. So a retry that starts over may put back an old value, as in the
-   reordered run.
+   same exceptions as in rule 1.
 5. A handler that is safe to send twice passes, whether it makes a duplicate wait, turns it away as
    busy or lets it take over, and even when a late retry changes the order in which requests finish.
    So does a sound outbox, with a lease or without, and a sound worker that finishes abandoned
-   orders, with a lock or without. Four things are blamed even so, since I'd rather have a false
-   alarm than miss harm:
-   - an effect or a value that differs because requests overlap, if the replies don't show it
+   orders, with a lock or without. I'd rather have a false alarm than miss harm, and
+   [six things](README.md#sound-handlers-that-can-be-blamed) can be blamed even so:
+   - an effect or a value that depends on another request being half done, if the replies don't show it
    - an item that a late retry gives back, if that looks like an overwrite
    - a copy that misses a cutoff because a lease or altered contents held it up
+   - a later request that goes otherwise because a trial sent it late
+   - work that's undone because a waiting worker got no turns during a pause
    - a worker whose effects depend on when it runs, such as a digest
 6. "Safe" means that each request in my script passed at least one trial. A script that can't be
-   checked is an error.
-7. If a retry within the memory period repeats an effect, I'm told, however late it comes after a
-   crash. A repeat at a new price or with a new id is left to rule 8. One that's left to the worker
-   may go unnoticed if another request's loss evens out the total.
-8. If a late retry and the requests sent ahead of it are answered, and end as neither the clean run
-   nor the reordered run does, I'm told, by a finding or a doubt.
-9. A doubt never changes the verdict, the counts of trials or the findings.
-10. A handler without a worker needs no line about one, and gets no trial, word or delay for one.
-11. If a crash or a stall between my worker's steps makes it lose or repeat part of an abandoned
-    request, I'm told. Rule 2 comes first: if the period is over before the request can go on, only
-    an effect too many is blamed.
-12. A copy is never sent before its retry delay is up.
-13. Listing retry delays never hides a harm or a doubt that's found without them.
-14. If two different contents both get a reply under one key, I'm told, whichever came first.
-15. If one of a request's attempts in the clean run has an effect that an earlier one had, my script
-    is an error. A repeat that's left to the worker isn't noticed.
+   checked is an error. So is one in whose clean run a request's attempt repeats an earlier one's effect.
+7. A trial is skipped if a late retry may rightly have changed it. But if that retry and the requests
+   sent ahead of it are answered, and end as neither the clean run nor the reordered run does, I'm
+   told, by a finding or a doubt.
+8. A copy is never sent before its retry delay is up, and listing a delay never hides a harm or a doubt.
 
 ## Other rules
-- The memory period starts when the key first arrives, and duplicates don't extend it. Its very end
-  is after it, so a handler may forget a key with either `>` or `>=`.
+These aren't in SPEC.md, README.md or the pages in docs/.
+
+- Duplicates don't extend the memory period. Its very end is after it, so a handler may forget a key
+  with either `>` or `>=`.
 - A trial is compared with the clean run once its copies have finished, and again after each later
   request. It stops at the first comparison that differs, so an effect can't be left for a later
   request to make.
@@ -68,22 +62,13 @@ None.
   go on then if that gets it refused.
 - Work that half-done altered contents have left counts against them if the worker could finish it
   while both copies stood still, and they would then lose.
-- A trial that runs out of time still fails if a reply was wrong, or an effect has already happened
-  more often than in the clean run. Its state and its missing effects aren't judged, since its work
-  may be half done.
 - Most trials end with one more exact copy, in case the key's record was damaged. A plain or delayed
   resend, a resend after one of the worker's steps, a late retry or late altered contents after a crash,
   and a race that the altered contents won don't.
-- A late retry's trial ends with the retry, so the rest of the script isn't sent. If a later request
-  is still blocked at the crashed one's last moment, or when its delay is up, the retry is sent then.
-  A resend after a lost reply waits for that request's answer.
-- If a delay is only up once the memory period is over, its trial counts as skipped, with no doubt.
-  Neither the copy nor any later request is sent.
-- A request that the clean run has sent but not answered when a delayed resend is due is held back
-  until the copy is answered. If the delay alone, with no copy, would change how it or a later one
-  goes, the trial stops before that one, and is skipped unless it has already failed (rule 5).
-- A trial stops in the same way if it makes the next request late by a pause or a stall in a race with
-  altered contents, or by sending something after one of the worker's steps. Any last copy is still sent.
+- If a later request is still blocked at a crashed one's last moment, the retry is sent then. A resend
+  after a lost reply waits for that request's answer.
+- If a delay is only up once the memory period is over, its trial sends no later request.
+- A trial that stops short of a later request, because that would be late, still sends any last copy.
 - A request's delayed trials come after its others, with the shortest delay first. So a finding or a
   doubt only names a delay if no other trial of that request shows it.
 - If the handler can't answer the requests in the reordered run, or its worker is never done there, a
@@ -101,15 +86,10 @@ None.
   unless one is played out, so those that go unanswered raise none.
 - Refusing an exact duplicate is a changed reply. Answering altered contents with the saved reply
   isn't a refusal, and a change of state that's undone before the refusal is still an effect.
-- These scripts are errors: an empty one, one that repeats a key or has a negative pause, one whose
-  altered body equals the request's own, and one with a request that's refused or never answered in
-  the clean run. So is a memory period of 0s or less. If a request also repeated an effect there, that's
-  the error that's given.
 - The worker has no turn before the script's first request. Nor does it get two turns at one instant
   if nothing has happened in between, so a wait that follows a turn starts with its 1s delay.
-- In every trial, a crash after a request's last step comes before the worker's turn.
 - The worker's steps that a crash, a stall or a copy follows are those from the request's answer until
-  it's done in the clean run, including any that are blocked. `max_steps` limits its steps in one turn.
+  it's done in the clean run, including any that are blocked.
 - For an unfinished request, they're the worker's steps from the stall or the crash until it's done
   or its time is up, and are numbered from there. A worker that passes `max_steps` there is reported,
   and isn't interrupted.
@@ -128,8 +108,7 @@ None.
 - Altered contents have left work if the worker then has an effect more often, or leaves a value
   otherwise, than both without them and in the clean run. If they make some other difference to an
   abandoned request, it's retried, and compared with the clean run.
-- If altered contents win a race, the original is the one that's refused. It has had an effect if
-  there's an extra effect or a different value, compared with those contents sent alone at the time
-  when they arrived. If they're never answered alone, nothing is compared.
+- Altered contents that win a race are compared with sending them alone at the time when they arrived.
+  If they're never answered alone, nothing is compared.
 - A crash has left a request "with some effect" if the worker then does something that it wouldn't
   have done without the request.
